@@ -1,0 +1,27 @@
+// The values that the fault memory holds.
+
+// Most urgent first. Warnings and info are the lesser records.
+pub type Priority = critical | warning | info
+
+pub const snapshot_size = 16
+
+// The caller's own bytes about a fault, such as the time, speed and pressure when it happened.
+pub type Snapshot = [u8; snapshot_size]
+
+// A fault, the number of times that it was reported, and the snapshot from the last of those.
+pub data Record { code: u32, count: u32, snapshot: Snapshot }
+
+pub data ByPriority<T: Owned> { critical: T, warning: T, info: T }
+
+pub fn ByPriority.get(self, priority: Priority) -> edit T {
+  match priority {
+    :critical => @critical
+    :warning => @warning
+    :info => @info
+  }
+}
+
+// Numbers of records or slots. No sector has more slots than these can count.
+pub type Counts = ByPriority<u16>
+
+pub const no_counts = Counts { critical: 0, warning: 0, info: 0 }
