@@ -1,0 +1,132 @@
+// One priority's records in memory, and the queue of those that are waiting to be written.
+//
+// All its memory is allocated when it's made. A record keeps its place until the table is cleared.
+
+import ./record { Record, Snapshot, snapshot_size }
+
+pub type Capacity = u16 where it > 0
+
+const vacant = u16.max_value()
+const max_count = u32.max_value()
+
+type Waiter { place: u16, since_tick: Int }
+
+pub type Table {
+  pub readonly capacity: Capacity,
+  pub readonly size: u16 = 0,
+  pub readonly waiting: u16 = 0,
+  records: List<Record>,
+  is_waiting: List<Bool>,
+  // A hash table of places, with linear probing. It's never more than half full.
+  buckets: List<u16>,
+  // A ring, whose oldest entry is at `front`.
+  queue: List<Waiter>,
+  front: Size = 0,
+}
+  claim @size <= @capacity and @waiting <= @capacity and @records.size == @capacity
+
+pub fn Table.new(capacity: Capacity) -> Table {
+  claim result.capacity == capacity and result.size == 0 and result.waiting == 0
+
+  Table {
+    capacity,
+    records: List.filled(capacity, Record { code: 0, count: 0, snapshot: [0; snapshot_size] }),
+    is_waiting: List.filled(capacity, false),
+    buckets: List.filled(2 << Int(capacity).bit_width(), vacant),
+    queue: List.filled(capacity, Waiter { place: 0, since_tick: 0 }),
+  }
+}
+
+// In the order that they were first stored.
+pub fn Table.all(self) -> [Record] { @records[..@size] }
+
+// Returns the code's place, or the one that it would get, or none if it's new and there's no room.
+pub fn Table.place_for(self, code: u32) -> u16? {
+  place = @buckets[@bucket_for(code)]
+  if place != vacant { place } else if @size < @capacity { @size } else { none }
+}
+
+// Returns the bucket that has this code, or else the vacant one where it belongs.
+fn Table.bucket_for(self, code: u32) -> Size {
+  mask = @buckets.size - 1
+  var bucket = Int((u64(code) *% 0x9e37_79b9_7f4a_7c15) >> 40) & mask
+  while @buckets[bucket] != vacant and @records[@buckets[bucket]].code != code {
+    bucket = (bucket + 1) & mask
+  }
+
+  bucket
+}
+
+// Returns what the record at this place becomes when its fault is reported once more. A count stops
+// at its largest value, where it can only be an understatement.
+pub fn Table.after_report(self, place: u16, code: u32, snapshot: Snapshot) -> Record {
+  claim result.code == code and result.snapshot == snapshot
+  claim result.count == if place < @size { min(@all()[place].count + 1, max_count) } else { 1 }
+
+  count = if place < @size { @records[place].count.saturating_add(1) } else { 1 }
+  Record { code, count, snapshot }
+}
+
+// The place has to be the one that `place_for` gives for the record's code.
+pub fn Table.store(edit self, place: u16, record: Record) {
+  require place <= @size, place < @capacity
+
+  if place == @size {
+    @buckets[@bucket_for(record.code)] = place
+    @size += 1
+  }
+
+  @records[place] = record
+}
+
+pub fn Table.is_queued(self, place: u16) -> Bool { @is_waiting[place] }
+
+pub fn Table.enqueue(edit self, place: u16, tick: Int) {
+  require not @is_queued(place), @waiting < @capacity
+  claim @waiting == old @waiting + 1
+
+  @is_waiting[place] = true
+  @queue[@ring_index(@waiting)] = Waiter { place, since_tick: tick }
+  @waiting += 1
+}
+
+// Returns the place of the waiting record that has `ahead` others before it.
+pub fn Table.queued(self, ahead: u16) -> u16 {
+  require ahead < @waiting
+
+  @queue[@ring_index(ahead)].place
+}
+
+// Whether a record has been waiting since this tick, or longer.
+pub fn Table.has_waited_since(self, tick: Int) -> Bool {
+  @waiting > 0 and @queue[@front].since_tick <= tick
+}
+
+pub fn Table.dequeue(edit self) {
+  require @waiting > 0
+  claim @waiting == old @waiting - 1
+
+  @is_waiting[@queue[@front].place] = false
+  @front = @ring_index(1)
+  @waiting -= 1
+}
+
+pub fn Table.dequeue_all(edit self) {
+  claim @waiting == 0
+
+  @is_waiting.fill(false)
+  @waiting = 0
+}
+
+pub fn Table.clear(edit self) {
+  claim @size == 0 and @waiting == 0
+
+  @dequeue_all()
+  @buckets.fill(vacant)
+  @size = 0
+}
+
+fn Table.ring_index(self, ahead: u16) -> Size {
+  index = @front + ahead
+  if index < @capacity { index } else { index - @capacity }
+}

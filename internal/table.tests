@@ -1,0 +1,69 @@
+type Code = u8 where it < 12
+type Step = report(Code, u8) | dequeue | dequeue_all | clear
+
+fn Table.report(edit self, code: u32, detail: u8) -> Bool {
+  place = @place_for(code) else return false
+  @store(place, @after_report(place, code, [detail; snapshot_size]))
+  if not @is_queued(place) { @enqueue(place, 0) }
+  true
+}
+
+test "a table agrees with a plain map and list" (steps: List<Step>) {
+  var table = Table(7), model = Map<u32, Record>(), queue = List<u32>()
+  for step in steps {
+    match step {
+      :report(code, detail) => {
+        fits = model.has(code) or model.size < 7
+        expect table.report(code, detail) == fits
+        if fits {
+          count = (model.get(code)?.count else 0) + 1
+          model[code] = Record { code, count, snapshot: [detail; snapshot_size] }
+          queue.push_unique(code)
+        }
+      }
+      :dequeue => if not queue.is_empty() {
+        table.dequeue()
+        queue.remove(0)
+      }
+      :dequeue_all => {
+        table.dequeue_all()
+        queue.clear()
+      }
+      :clear => {
+        table.clear()
+        model.clear()
+        queue.clear()
+      }
+    }
+
+    expect table.all() == model.values()
+    expect List.filled_by(table.waiting, i => table.all()[table.queued(u16(i))].code) == queue
+  }
+}
+
+test "a large table tells all its codes apart" {
+  var table = Table(5000)
+  for _ in 0..2 {
+    for n in 0..5000 { expect table.report(u32(n * n), 0) }
+  }
+
+  expect table.size == 5000 and table.all().all(record => record.count == 2)
+  expect not table.report(2, 0)
+}
+
+test "a count stops at its largest value" {
+  var table = Table(1)
+  table.store(0, Record { code: 5, count: max_count - 1, snapshot: [0; snapshot_size] })
+  for _ in 0..3 { expect table.report(5, 0) }
+  expect table.all()[0].count == max_count
+}
+
+test "the oldest waiting record says how long the queue has waited" {
+  var table = Table(2)
+  expect not table.has_waited_since(99)
+  table.enqueue(1, tick: 10)
+  table.enqueue(0, tick: 20)
+  expect table.has_waited_since(10) and not table.has_waited_since(9)
+  table.dequeue()
+  expect table.has_waited_since(20) and not table.has_waited_since(19)
+}
