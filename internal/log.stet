@@ -1,0 +1,213 @@
+// One priority's sectors in flash.
+//
+// The active sector holds a seal and then a log, in which a record's later slots replace its
+// earlier ones. Before it fills up, the log moves: a spare sector is erased, given a copy of every
+// record, and only then sealed with the next generation. So the newest sealed sector always has
+// everything, and a move can be cut short any number of times without using anything up.
+
+import ../flash { Flash, SlotBytes, slot_size }
+import ./record { Record }
+import ./slot { Layout, Seal, Slot, decode, encode }
+
+pub const max_slots = 32_768
+
+// While it's :filling, the spare has the first `copied` records.
+pub type Spare = needs_erase | erasing | erased | filling(Filling)
+
+pub data Filling { copied: Size, next_slot: Size }
+
+pub type Log {
+  layout: Layout,
+  pub readonly slots: u16,
+  // A move has to leave this many slots erased.
+  pub readonly min_free: u16,
+  // This is 0 until a sector has been sealed, and till then no sector is active.
+  generation: u64 = 0,
+  active: u32,
+  // The number of erased slots at the end of the active sector.
+  pub readonly free: u16 = 0,
+  spare: u32,
+  pub readonly spare_state: Spare = :needs_erase,
+}
+  claim @layout.sectors >= 2 and @free <= @slots
+  claim @generation == 0 or @spare != @active
+
+// The flash holds records that were saved with other sizes or numbers of sectors.
+pub data OtherLayout {}
+
+// Finds the active sector. Nothing can be appended until `resume_at` or a move.
+pub fn Log.find(layout: Layout, min_free: u16) -> Log {
+  require layout.sectors >= 2, layout.sector_size / slot_size <= max_slots
+  claim if succeeds { result.spare_state == :needs_erase }
+
+  var generation: u64 = 0, active = layout.sectors - 1
+  for sector in 0..layout.sectors {
+    if decode(Flash.read(address(layout, u32(sector), 0))) is some(:seal(seal)) {
+      if seal.layout != layout { fail OtherLayout {} }
+      if seal.generation > generation { (generation, active) = (seal.generation, u32(sector)) }
+    }
+  }
+
+  slots = u16(layout.sector_size / slot_size)
+  Log { layout, slots, min_free, generation, active, spare: sector_after(layout, active) }
+}
+
+pub fn Log.is_sealed(self) -> Bool { @generation > 0 }
+
+pub fn Log.read(self, slot: u16) -> SlotBytes {
+  require @is_sealed(), slot < @slots
+
+  Flash.read(address(@layout, @active, slot))
+}
+
+pub fn Log.next_slot(self) -> u16 { @slots - @free }
+
+// The caller has to know that no write to this slot or a later one was ever begun.
+pub fn Log.resume_at(edit self, slot: u16) {
+  require @is_sealed(), slot <= @slots
+
+  @free = @slots - slot
+}
+
+// Returns whether the slot was saved. One that wasn't is still used up.
+pub fn Log.append(edit self, slot: Slot) -> Bool {
+  require @free > 0
+  claim @free == old @free - 1
+  claim Flash.write.calls.size == 1
+
+  is_saved = write_and_verify(address(@layout, @active, @next_slot()), slot)
+  @free -= 1
+  is_saved
+}
+
+pub fn Log.start_erase(edit self) {
+  require @spare_state == :needs_erase
+
+  // The sector that has the records is never erased.
+  claim before Flash.start_erase(sector) {
+    not (old self).is_sealed() or sector != old @layout.first_sector + old @active
+  }
+
+  Flash.start_erase(Int(@layout.first_sector) + @spare)
+  @spare_state = :erasing
+}
+
+pub fn Log.poll_erase(edit self) {
+  require @spare_state == :erasing
+
+  match Flash.poll_erase() {
+    :busy => {}
+    :done => @spare_state = :erased
+    :failed => @try_another_spare()
+  }
+}
+
+pub fn Log.wait_for_erase(edit self) {
+  claim @spare_state != :erasing
+
+  while @spare_state == :erasing { @poll_erase() }
+}
+
+// Whether the spare that `find` would choose is fully erased.
+pub fn Log.is_next_sector_erased(self) -> Bool {
+  @spare_state == :erased and @spare == sector_after(@layout, @active)
+}
+
+// The caller has to know that `is_next_sector_erased` was true when the flash was last used.
+pub fn Log.trust_spare(edit self) { @spare_state = :erased }
+
+pub fn Log.begin_move(edit self) {
+  require @spare_state == :erased
+
+  @spare_state = :filling(Filling { copied: 0, next_slot: 1 })
+}
+
+// Copies one more record to the spare, or seals it if it has them all. Between the steps of a move,
+// records may be added at the end, and any that's appended has to be passed to `mirror` too.
+pub fn Log.step_move(edit self, records: [Record]) {
+  claim @free == old @free or @free >= @min_free
+  claim @spare_state != :erasing
+  claim Flash.write.calls.size <= 1
+
+  :filling(filling) = @spare_state else panic("no move is under way")
+  if filling.copied > records.size { panic("records were removed during a move") }
+
+  if filling.next_slot + (records.size - filling.copied) + @min_free > @slots {
+    @try_another_spare()  // Too many of its slots have failed.
+  } else if filling.copied < records.size {
+    is_saved = @write_spare(filling.next_slot, :record(records[filling.copied]))
+    copied = filling.copied + Int(is_saved)
+    @spare_state = :filling(Filling { copied, next_slot: filling.next_slot + 1 })
+  } else if @write_spare(0, :seal(Seal { generation: @generation + 1, layout: @layout })) {
+    @generation += 1
+    @free = u16(@slots - filling.next_slot)
+    (@active, @spare) = (@spare, sector_after(@layout, @spare))
+    @spare_state = :needs_erase
+  } else {
+    @try_another_spare()
+  }
+}
+
+// Updates the spare's copy of a record, if it has one, so that sealing it can't undo an append.
+pub fn Log.mirror(edit self, place: u16, record: Record) {
+  claim (@spare_state == :erasing) == (old @spare_state == :erasing)
+  claim Flash.write.calls.size <= Int(old @spare_state is :filling(_))
+
+  :filling(filling) = @spare_state else return
+  if place >= filling.copied { return }
+
+  if filling.next_slot < @slots and @write_spare(filling.next_slot, :record(record)) {
+    @spare_state = :filling(Filling { ..filling, next_slot: filling.next_slot + 1 })
+  } else {
+    @try_another_spare()
+  }
+}
+
+pub fn Log.abandon_move(edit self) {
+  if @spare_state is :filling(_) { @spare_state = :needs_erase }
+}
+
+// Makes a whole move, waiting for its erase. Returns false if every spare sector failed, in which
+// case the log is as it was.
+pub fn Log.move_now(edit self, records: [Record]) -> Bool {
+  claim @spare_state != :erasing
+
+  generation = @generation
+  @abandon_move()
+  for _ in 0..@layout.sectors {
+    if @spare_state == :needs_erase { @start_erase() }
+    @wait_for_erase()
+    if @spare_state == :erased { @begin_move() }
+    while @spare_state is :filling(_) { @step_move(records) }
+    if @generation != generation { return true }
+  }
+
+  false
+}
+
+// The sectors take turns, which spreads the wear and gets past any that are worn out.
+fn Log.try_another_spare(edit self) {
+  next = sector_after(@layout, @spare)
+  @spare = if @is_sealed() and next == @active { sector_after(@layout, next) } else { next }
+  @spare_state = :needs_erase
+}
+
+fn Log.write_spare(self, at: Size, slot: Slot) -> Bool {
+  write_and_verify(address(@layout, @spare, at), slot)
+}
+
+// What's read back decides, and not what the chip reports. If a seal that seemed to have failed
+// were found at the next startup, it would hide all that was appended to the old sector after it.
+fn write_and_verify(at: Size, slot: Slot) -> Bool {
+  bytes = encode(slot)
+  Flash.write(at, bytes)
+  Flash.read(at) == bytes
+}
+
+fn sector_after(layout: Layout, sector: u32) -> u32 {
+  if sector + 1 < layout.sectors { sector + 1 } else { 0 }
+}
+
+fn address(layout: Layout, sector: u32, slot: Size) -> Size {
+  (Int(layout.first_sector) + sector) * layout.sector_size + slot * slot_size
+}
