@@ -5,7 +5,7 @@
 // record, and only then sealed with the next generation. So the newest sealed sector always has
 // everything, and a move can be cut short any number of times without using anything up.
 
-import ../flash { Flash, SlotBytes, slot_size }
+import ../flash { Flash, SlotBytes, erased_slot, slot_size }
 import ./record { Record }
 import ./slot { Layout, Seal, Slot, decode, encode }
 
@@ -58,6 +58,15 @@ pub fn Log.read(self, slot: u16) -> SlotBytes {
   require @is_sealed(), slot < @slots
 
   Flash.read(address(@layout, @active, slot))
+}
+
+// Returns the slot after the last one that doesn't read as erased, or 0 if no sector is active.
+pub fn Log.end(self) -> u16 {
+  if not @is_sealed() { return 0 }
+
+  var end = @slots
+  while end > 0 and @read(end - 1) == erased_slot { end -= 1 }
+  end
 }
 
 pub fn Log.next_slot(self) -> u16 { @slots - @free }

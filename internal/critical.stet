@@ -1,0 +1,106 @@
+// When critical records are held, written and refused. Nothing here can see a lesser record.
+
+import ../flash { Flash }
+import ./area { Area }
+import ./budget { Budget, plan_notes, writes_in_a_call }
+import ./record { Snapshot }
+import ./table { Capacity }
+
+pub type Refusal = table_full | no_erased_space | write_failed
+
+Refusal is Shown {
+  fn text(self) -> Text {
+    match self {
+      :table_full => "there's no room for another fault code at this priority"
+      :no_erased_space => "the critical records have used erased space faster than ticks made it"
+      :write_failed => "the record had to be saved at once, and the flash failed to write"
+    }
+  }
+}
+
+// The plan's notes need a slot each, and so does the next startup's.
+const note_slots = plan_notes + 1
+
+// A report takes one unclaimed slot, and has to leave one for the writes that drain the backlog.
+const slots_to_accept = 2
+
+// The backlog can be saved on the capacitor: there's time for it, and erased space.
+pub spec fn is_covered(area: Area, budget: Budget) -> Bool {
+  budget.covers(area.table.waiting, area.log.spare_state == :erasing)
+    and (area.table.waiting == 0 or area.log.free >= area.table.waiting + note_slots)
+    and area.log.min_free >= area.table.capacity + note_slots
+}
+
+// A move takes a tick for each record and one for the seal. It begins while there are still enough
+// unclaimed slots to accept a report in each of those ticks.
+fn move_margin(capacity: Capacity) -> Int { Int(capacity) + slots_to_accept }
+
+// With this many erased slots, even a full backlog doesn't call for a move.
+pub fn min_free(capacity: Capacity) -> Int { move_margin(capacity) + capacity + note_slots + 1 }
+
+// A sector holds its seal, a copy of each record, those that changed in the move, and `min_free`.
+pub fn slots_needed(capacity: Capacity) -> Int {
+  1 + Int(capacity) + move_margin(capacity) + min_free(capacity)
+}
+
+// The erased slots that aren't being kept for the emergency plan.
+fn unclaimed_slots(area: Area) -> Int { Int(area.log.free) - area.table.waiting - note_slots }
+
+pub fn needs_move(area: Area) -> Bool { unclaimed_slots(area) <= move_margin(area.table.capacity) }
+
+// The limit tightens as soon as an erase is wanted, so that the backlog shrinks until it can begin.
+pub fn backlog_limit(area: Area, budget: Budget) -> Size {
+  budget.records(is_erasing: area.log.spare_state is :needs_erase | :erasing)
+}
+
+pub fn report(edit area: Area, budget: Budget, code: u32, snapshot: Snapshot, now: Int) {
+  proved require is_covered(area, budget)
+  claim is_covered(area, budget)
+  claim Flash.write.calls.size <= writes_in_a_call
+
+  place = area.table.place_for(code) else fail Refusal.table_full
+  record = area.table.after_report(place, code, snapshot)
+  if area.table.is_queued(place) { return area.table.store(place, record) }
+  if unclaimed_slots(area) < slots_to_accept { fail Refusal.no_erased_space }
+
+  if area.table.waiting >= backlog_limit(area, budget) {
+    if area.log.spare_state == :erasing { Flash.pause_erase() }
+
+    if area.table.waiting == 0 {
+      if not area.save(place, record) { fail Refusal.write_failed }
+      return area.table.store(place, record)
+    }
+
+    // The oldest record gives way, since the new one is likelier to be repeated.
+    if not area.save_oldest() { fail Refusal.write_failed }
+  }
+
+  area.table.store(place, record)
+  area.table.enqueue(place, now)
+}
+
+// Takes the next step of the background work, and never waits for an erase.
+pub fn tick(edit area: Area, budget: Budget, now: Int) {
+  proved require is_covered(area, budget)
+  claim is_covered(area, budget)
+  claim Flash.write.calls.size <= 1
+
+  match area.log.spare_state {
+    :needs_erase => {
+      limit = backlog_limit(area, budget)
+      if area.is_due(now) or area.table.waiting > limit { save_oldest_if_room(edit area) }
+      if area.table.waiting <= limit { area.log.start_erase() }
+    }
+    :erasing => area.log.poll_erase()
+    :erased => {
+      if area.is_due(now) { save_oldest_if_room(edit area) }
+      if needs_move(area) { area.log.begin_move() }
+    }
+    :filling(_) => area.log.step_move(area.table.all())
+  }
+}
+
+// The record has a slot kept for it, but needs an unclaimed one too in case the write fails.
+fn save_oldest_if_room(edit area: Area) {
+  if unclaimed_slots(area) > 0 { _ = area.save_oldest() }
+}

@@ -1,0 +1,117 @@
+import ../simulated { Chip, SimulatedFlash }
+import ./log { Log }
+import ./slot { Layout }
+
+const chip = Chip { sector_size: 1024, sectors: 2, write_us: 100, erase_us: 300 }
+
+// This has time for four records, or for one if an erase is under way.
+const stated = Budget { capacitor_us: 800, write_us: 100, erase_wait_us: 300 }
+
+with Flash = SimulatedFlash.new(chip)
+
+fn load() -> Area {
+  layout = Layout { sector_size: 1024, first_sector: 0, sectors: 2 }
+  Area.load(Log.find(layout, u16(min_free(5))), capacity: 5, hold_ticks: 100)
+}
+
+// Returns an area whose spare has yet to be erased.
+fn fresh() -> Area {
+  var area = load()
+  expect area.move_now()
+  area
+}
+
+fn ready() -> Area {
+  var area = fresh()
+  area.log.start_erase()
+  area.log.wait_for_erase()
+  area
+}
+
+fn report_all(edit area: Area, codes: [u32], limits: Budget = stated) {
+  for code in codes { report(edit area, limits, code, [0; 16], now: 0) }
+}
+
+fn saved() -> List<(u32, u32)> {
+  load().table.all().map(record => (record.code, record.count))
+}
+
+test "repeats are combined, and written once they have been held long enough" {
+  var area = ready()
+  report_all(edit area, [7, 7, 7])
+  tick(edit area, stated, now: 99)
+  expect saved() == []
+  tick(edit area, stated, now: 100)
+  expect saved() == [(7, 3)]
+}
+
+test "a record beyond the budget pushes the oldest one out to flash" {
+  var area = ready()
+  report_all(edit area, [1, 2, 3, 4, 1])
+  expect saved() == []
+  report_all(edit area, [5])
+  expect saved() == [(1, 2)] and area.table.waiting == 4
+  expect report_all(edit area, [6]) fails :table_full
+}
+
+test "with no time for any record, each is saved before it's accepted" {
+  var area = ready()
+  report_all(edit area, [1, 1], Budget { ..stated, capacitor_us: 499 })
+  expect saved() == [(1, 2)] and area.table.waiting == 0
+}
+
+test "an erase doesn't begin until the backlog is small enough to wait for it" {
+  var area = ready()
+  report_all(edit area, [1, 2, 3, 4])
+  area.log.begin_move()
+  area.log.abandon_move()
+  for now in 0..2 { tick(edit area, stated, now) }
+  expect area.table.waiting == 2 and not Flash.is_erasing()
+  tick(edit area, stated, now: 2)
+  expect area.table.waiting == 1 and Flash.is_erasing()
+
+  report_all(edit area, [5])
+  expect area.table.waiting == 1 and saved().size == 4
+}
+
+test "a record is refused if the write that would make room for it fails" {
+  var area = fresh()
+  Flash.wear_out_slot(32)
+  report_all(edit area, [1])
+  expect report_all(edit area, [2]) fails :write_failed
+  expect area.table.size == 1 and area.table.waiting == 1
+
+  report_all(edit area, [2])
+  expect saved() == [(1, 1)]
+}
+
+test "without ticks, erased space runs out, and ticks bring it back" {
+  var area = fresh()
+  for n in 0..27 { report_all(edit area, [u32(n % 2)]) }
+  expect report_all(edit area, [1]) fails :no_erased_space
+
+  for now in 0..9 {
+    tick(edit area, stated, now)
+    Flash.wait(1000)
+  }
+
+  expect report_all(edit area, [1]) succeeds
+}
+
+// Five faults take turns in a backlog of four, so every report is a write. The sector has to last
+// through the ticks between two moves too: three to shrink the backlog, and four for the erase.
+test "a write in every tick is never refused, if the sector has room for an erase's worth" {
+  sector_size = u32((slots_needed(5) + 7) * 32)
+  layout = Layout { sector_size, first_sector: 0, sectors: 2 }
+  with Flash = SimulatedFlash.new(Chip { ..chip, sector_size }) {
+    var area = Area.load(Log.find(layout, u16(min_free(5))), capacity: 5, hold_ticks: 100)
+    expect area.move_now()
+    for now in 0..500 {
+      report(edit area, stated, u32(now % 5), [0; 16], now)
+      tick(edit area, stated, now)
+      Flash.wait(1000)
+    }
+
+    expect area.table.all().all(record => record.count == 100)
+  }
+}
