@@ -18,22 +18,46 @@ pub data Chip {
   suspend_us: u32? = none,
 }
 
+// The test rig around the chip. Provide both ports at once, as in `with Flash, Rig = chip { … }`.
+pub port Rig {
+  // Lets time pass, in which an erase goes on and the supply may die.
+  wait(time_us: Size)
+
+  // From now on the chip runs on a capacitor, which lasts this long.
+  lose_supply(capacitor_us: Size)
+
+  power_off()
+
+  // If the chip hadn't died yet, it carries on with what it was doing.
+  power_on()
+
+  // These make every later write to a slot, or erase of a sector, fail.
+  wear_out_slot(address: Size)
+  wear_out_sector(sector: Size)
+
+  now_us() readonly -> Int
+  is_dead() readonly -> Bool
+  is_erasing() readonly -> Bool
+  writes() readonly -> Int
+  erases_by_sector() readonly -> List<Int>
+}
+
 // A slot that was disturbed may still read as erased, so its bytes don't tell its condition.
 type Condition = erased | torn(SlotBytes) | used
 
 type Erase { sector: Size, left_us: Int, is_paused: Bool = false }
 
 pub type SimulatedFlash {
-  pub readonly chip: Chip,
-  pub readonly now_us: Int = 0,
-  pub readonly writes: Int = 0,
-  pub readonly erases_by_sector: List<Int>,
+  chip: Chip,
+  clock_us: Int = 0,
+  write_count: Int = 0,
+  erase_counts: List<Int>,
   slots: List<SlotBytes>,
   conditions: List<Condition>,
   erase: Erase? = none,
   has_erase_failed: Bool = false,
   dies_at_us: Int? = none,
-  pub readonly is_dead: Bool = false,
+  has_died: Bool = false,
   worn_slots: Set<Size> = Set(),
   worn_sectors: Set<Size> = Set(),
   rng: random.Rng,
@@ -49,64 +73,49 @@ pub fn SimulatedFlash.new(chip: Chip, seed: u64 = 0) -> SimulatedFlash {
   slot_count = chip.sectors * (chip.sector_size / slot_size)
   SimulatedFlash {
     chip,
-    erases_by_sector: List.filled(chip.sectors, 0),
+    erase_counts: List.filled(chip.sectors, 0),
     slots: List.filled(slot_count, erased_slot),
     conditions: List.filled(slot_count, Condition.erased),
     rng: random.new(seed),
   }
 }
 
-// Lets time pass, in which an erase goes on and the supply may die.
-pub fn SimulatedFlash.wait(edit self, time_us: Size) {
-  if @is_dead { return }
+pub SimulatedFlash is Rig {
+  fn wait(edit self, time_us: Size) { @spend(time_us) }
+  fn lose_supply(edit self, capacitor_us: Size) { @dies_at_us = @clock_us + capacitor_us }
+  fn power_off(edit self) { @die() }
 
-  powered_us = if @dies_at_us is some(end) { min(time_us, end - @now_us) } else { time_us }
-  @now_us += powered_us
-  if edit @erase is some(erase) and not erase.is_paused { erase.left_us -= powered_us }
-  if @erase is some(erase) and erase.left_us <= 0 { @finish_erase(erase.sector) }
-  if powered_us < time_us { @power_off() }
+  fn power_on(edit self) {
+    @has_died = false
+    @dies_at_us = none
+  }
+
+  fn wear_out_slot(edit self, address: Size) { @worn_slots.add(address) }
+  fn wear_out_sector(edit self, sector: Size) { @worn_sectors.add(sector) }
+
+  fn now_us(self) -> Int { @clock_us }
+  fn is_dead(self) -> Bool { @has_died }
+  fn is_erasing(self) -> Bool { @erase is not none }
+  fn writes(self) -> Int { @write_count }
+  fn erases_by_sector(self) -> List<Int> { @erase_counts }
 }
-
-// From now on the chip runs on a capacitor, which lasts this long.
-pub fn SimulatedFlash.lose_supply(edit self, capacitor_us: Size) {
-  @dies_at_us = @now_us + capacitor_us
-}
-
-pub fn SimulatedFlash.power_off(edit self) {
-  if @erase.take() is some(erase) { @tear_erase(erase.sector) }
-  @is_dead = true
-}
-
-// Restores the supply. If it hadn't died yet, the chip carries on with what it was doing.
-pub fn SimulatedFlash.power_on(edit self) {
-  @is_dead = false
-  @dies_at_us = none
-}
-
-pub fn SimulatedFlash.is_erasing(self) -> Bool { @erase is not none }
-
-// Makes every later write to this slot fail.
-pub fn SimulatedFlash.wear_out_slot(edit self, address: Size) { @worn_slots.add(address) }
-
-// Makes every later erase of this sector fail.
-pub fn SimulatedFlash.wear_out_sector(edit self, sector: Size) { @worn_sectors.add(sector) }
 
 pub SimulatedFlash is Flash {
   fn read(self, address: Size) -> SlotBytes {
-    if @is_dead { [0; slot_size] } else { @slots[@reachable_slot(address)] }
+    if @has_died { [0; slot_size] } else { @slots[@reachable_slot(address)] }
   }
 
   fn write(edit self, address: Size, bytes: SlotBytes) {
-    if @is_dead { return }
+    if @has_died { return }
 
     // Nothing can tell that a torn write began if it changed no bit, so it may be made again.
     slot = @reachable_slot(address)
     is_repeat = @conditions[slot] == :torn(bytes) and @slots[slot] == erased_slot
     if @conditions[slot] != :erased and not is_repeat { panic("wrote a slot that isn't erased") }
 
-    @writes += 1
-    @wait(@chip.write_us)
-    if @is_dead {
+    @write_count += 1
+    @spend(@chip.write_us)
+    if @has_died {
       @tear_write(slot, bytes)
     } else if @worn_slots.has(address) {
       @tear_write(slot, bytes)
@@ -118,10 +127,10 @@ pub SimulatedFlash is Flash {
   }
 
   fn start_erase(edit self, sector: Size) {
-    if @is_dead { return }
+    if @has_died { return }
     if @erase is not none { panic("started an erase before the last one had ended") }
 
-    @erases_by_sector[sector] += 1
+    @erase_counts[sector] += 1
     @erase = Erase { sector, left_us: @chip.erase_us }
   }
 
@@ -129,19 +138,34 @@ pub SimulatedFlash is Flash {
     erase = @erase else return
     if erase.is_paused { return }
 
-    @wait(min(erase.left_us, Int(@chip.suspend_us else @chip.erase_us)))
+    @spend(min(erase.left_us, Int(@chip.suspend_us else @chip.erase_us)))
     if edit @erase is some(unfinished) { unfinished.is_paused = true }
   }
 
   fn poll_erase(edit self) -> Flash.poll_erase {
     if edit @erase is some(erase) {
       erase.is_paused = false
-      @wait(poll_us)
+      @spend(poll_us)
       return :busy
     }
 
-    if @is_dead or @has_erase_failed { :failed } else { :done }
+    if @has_died or @has_erase_failed { :failed } else { :done }
   }
+}
+
+fn SimulatedFlash.spend(edit self, time_us: Size) {
+  if @has_died { return }
+
+  powered_us = if @dies_at_us is some(end) { min(time_us, end - @clock_us) } else { time_us }
+  @clock_us += powered_us
+  if edit @erase is some(erase) and not erase.is_paused { erase.left_us -= powered_us }
+  if @erase is some(erase) and erase.left_us <= 0 { @finish_erase(erase.sector) }
+  if powered_us < time_us { @die() }
+}
+
+fn SimulatedFlash.die(edit self) {
+  if @erase.take() is some(erase) { @tear_erase(erase.sector) }
+  @has_died = true
 }
 
 fn SimulatedFlash.reachable_slot(self, address: Size) -> Size {

@@ -1,35 +1,35 @@
 const plain = Chip { sector_size: 128, sectors: 2, write_us: 100, erase_us: 5000 }
 const sample: SlotBytes = [0x12; slot_size]
 
-test "a write lasts until its sector is erased" with Flash = SimulatedFlash.new(plain) {
+test "a write lasts until its sector is erased" with Flash, Rig = SimulatedFlash.new(plain) {
   Flash.write(32, sample)
   Flash.write(128, sample)
-  expect Flash.read(32) == sample and Flash.now_us == 200
+  expect Flash.read(32) == sample and Rig.now_us() == 200
 
   Flash.start_erase(0)
   expect Flash.poll_erase() == :busy
-  Flash.wait(5000)
+  Rig.wait(5000)
   expect Flash.poll_erase() == :done
   expect Flash.read(32) == erased_slot and Flash.read(128) == sample
 }
 
-test "a chip that can't suspend an erase waits for it" with Flash = SimulatedFlash.new(plain) {
+test "a chip that can't suspend an erase waits for it" with Flash, Rig = SimulatedFlash.new(plain) {
   Flash.start_erase(0)
-  Flash.wait(1000)
+  Rig.wait(1000)
   Flash.pause_erase()
-  expect Flash.now_us == 5000 and Flash.poll_erase() == :done
+  expect Rig.now_us() == 5000 and Flash.poll_erase() == :done
 }
 
 test "a suspended erase stands still until it's polled" {
-  with Flash = SimulatedFlash.new(Chip { ..plain, suspend_us: 30 }) {
+  with Flash, Rig = SimulatedFlash.new(Chip { ..plain, suspend_us: 30 }) {
     Flash.start_erase(0)
     Flash.pause_erase()
     Flash.write(128, sample)
-    expect Flash.now_us == 130
+    expect Rig.now_us() == 130
 
-    Flash.wait(9000)
+    Rig.wait(9000)
     expect Flash.poll_erase() == :busy
-    Flash.wait(5000)
+    Rig.wait(5000)
     expect Flash.poll_erase() == :done
   }
 }
@@ -37,12 +37,12 @@ test "a suspended erase stands still until it's polled" {
 test "a dying capacitor tears one write, and the later ones do nothing" {
   var torn = Set<List<u8>>()
   for seed in 0..40 {
-    with Flash = SimulatedFlash.new(plain, u64(seed)) {
-      Flash.lose_supply(100)
+    with Flash, Rig = SimulatedFlash.new(plain, u64(seed)) {
+      Rig.lose_supply(100)
       for slot in 0..3 { Flash.write(slot * slot_size, sample) }
-      expect Flash.is_dead
+      expect Rig.is_dead()
 
-      Flash.power_on()
+      Rig.power_on()
       expect Flash.read(0) == sample and Flash.read(64) == erased_slot
       torn.add(copy Flash.read(32)[..])
     }
@@ -51,12 +51,12 @@ test "a dying capacitor tears one write, and the later ones do nothing" {
   expect torn.has(sample[..]) and torn.has(erased_slot[..]) and torn.size > 10
 }
 
-test "worn parts fail" with Flash = SimulatedFlash.new(plain) {
-  Flash.wear_out_slot(0)
+test "worn parts fail" with Flash, Rig = SimulatedFlash.new(plain) {
+  Rig.wear_out_slot(0)
   Flash.write(0, sample)
   expect Flash.read(0) != sample
 
-  Flash.wear_out_sector(1)
+  Rig.wear_out_sector(1)
   Flash.start_erase(1)
   Flash.pause_erase()
   expect Flash.poll_erase() == :failed

@@ -1,4 +1,4 @@
-import ../simulated { Chip, SimulatedFlash }
+import ../simulated { Chip, Rig, SimulatedFlash }
 import ./log { Log }
 import ./slot { Layout }
 
@@ -7,7 +7,7 @@ const chip = Chip { sector_size: 1024, sectors: 2, write_us: 100, erase_us: 300 
 // This has time for four records, or for one if an erase is under way.
 const stated = Budget { capacitor_us: 800, write_us: 100, erase_wait_us: 300 }
 
-with Flash = SimulatedFlash.new(chip)
+with Flash, Rig = SimulatedFlash.new(chip)
 
 fn load() -> Area {
   layout = Layout { sector_size: 1024, first_sector: 0, sectors: 2 }
@@ -66,9 +66,9 @@ test "an erase doesn't begin until the backlog is small enough to wait for it" {
   area.log.begin_move()
   area.log.abandon_move()
   for now in 0..2 { tick(edit area, stated, now) }
-  expect area.table.waiting == 2 and not Flash.is_erasing()
+  expect area.table.waiting == 2 and not Rig.is_erasing()
   tick(edit area, stated, now: 2)
-  expect area.table.waiting == 1 and Flash.is_erasing()
+  expect area.table.waiting == 1 and Rig.is_erasing()
 
   report_all(edit area, [5])
   expect area.table.waiting == 1 and saved().size == 4
@@ -76,7 +76,7 @@ test "an erase doesn't begin until the backlog is small enough to wait for it" {
 
 test "a record is refused if the write that would make room for it fails" {
   var area = fresh()
-  Flash.wear_out_slot(32)
+  Rig.wear_out_slot(32)
   report_all(edit area, [1])
   expect report_all(edit area, [2]) fails :write_failed
   expect area.table.size == 1 and area.table.waiting == 1
@@ -92,7 +92,7 @@ test "without ticks, erased space runs out, and ticks bring it back" {
 
   for now in 0..9 {
     tick(edit area, stated, now)
-    Flash.wait(1000)
+    Rig.wait(1000)
   }
 
   expect report_all(edit area, [1]) succeeds
@@ -103,13 +103,13 @@ test "without ticks, erased space runs out, and ticks bring it back" {
 test "a write in every tick is never refused, if the sector has room for an erase's worth" {
   sector_size = u32((slots_needed(5) + 7) * 32)
   layout = Layout { sector_size, first_sector: 0, sectors: 2 }
-  with Flash = SimulatedFlash.new(Chip { ..chip, sector_size }) {
+  with Flash, Rig = SimulatedFlash.new(Chip { ..chip, sector_size }) {
     var area = Area.load(Log.find(layout, u16(min_free(5))), capacity: 5, hold_ticks: 100)
     expect area.move_now()
     for now in 0..500 {
       report(edit area, stated, u32(now % 5), [0; 16], now)
       tick(edit area, stated, now)
-      Flash.wait(1000)
+      Rig.wait(1000)
     }
 
     expect area.table.all().all(record => record.count == 100)

@@ -1,10 +1,10 @@
 import ../flash { erased_slot }
-import ../simulated { Chip, SimulatedFlash }
+import ../simulated { Chip, Rig, SimulatedFlash }
 
 const chip = Chip { sector_size: 256, sectors: 4, write_us: 100, erase_us: 500 }
 const layout = Layout { sector_size: 256, first_sector: 1, sectors: 3 }
 
-with Flash = SimulatedFlash.new(chip)
+with Flash, Rig = SimulatedFlash.new(chip)
 
 fn fault(code: u32, count: u32) -> Record { Record { code, count, snapshot: [0; 16] } }
 
@@ -36,18 +36,18 @@ test "the sectors are worn evenly, and no others are touched" {
     expect log.move_now([])
   }
 
-  expect Flash.erases_by_sector == [0, 3, 3, 3]
+  expect Rig.erases_by_sector() == [0, 3, 3, 3]
 }
 
 test "a move that's cut short at any moment leaves the old records or the new ones" {
   for cut_us in 0..1000 by 25 {
-    with Flash = SimulatedFlash.new(chip, u64(cut_us)) {
+    with Flash, Rig = SimulatedFlash.new(chip, u64(cut_us)) {
       var log = Log.find(layout, 2)
       for _ in 0..3 { expect log.move_now([fault(1, 1), fault(2, 1)]) }
 
-      Flash.lose_supply(cut_us)
+      Rig.lose_supply(cut_us)
       is_moved = log.move_now([fault(1, 2), fault(2, 2)])
-      Flash.power_on()
+      Rig.power_on()
       expect found() == [fault(1, 2), fault(2, 2)]
         or (not is_moved and found() == [fault(1, 1), fault(2, 1)])
     }
@@ -70,9 +70,9 @@ test "a record that's appended after it was copied survives the move" {
 
 test "a move gets past worn slots and sectors" {
   var log = Log.find(layout, 2)
-  Flash.wear_out_sector(1)
-  Flash.wear_out_slot(2 * 256)
-  Flash.wear_out_slot(3 * 256 + 32)
+  Rig.wear_out_sector(1)
+  Rig.wear_out_slot(2 * 256)
+  Rig.wear_out_slot(3 * 256 + 32)
   expect log.move_now([fault(1, 1)]) and found() == [fault(1, 1)] and log.free == 5
 
   // Only the active sector still works, and it's left alone.
