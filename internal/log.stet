@@ -135,7 +135,7 @@ pub fn Log.begin_move(edit self) {
 // records may be added at the end, and any that's appended has to be passed to `mirror` too.
 pub fn Log.step_move(edit self, records: [Record]) {
   claim @free == old @free or @free >= @min_free
-  claim @spare_state != :erasing
+  claim @spare_state is :needs_erase | :filling(_)
   claim Flash.write.calls.size <= 1
 
   :filling(filling) = @spare_state else panic("no move is under way")
@@ -179,11 +179,14 @@ pub fn Log.abandon_move(edit self) {
 // Makes a whole move, waiting for its erase. Returns false if every spare sector failed, in which
 // case the log is as it was.
 pub fn Log.move_now(edit self, records: [Record]) -> Bool {
-  claim @spare_state != :erasing
+  claim @spare_state == :needs_erase
 
   generation = @generation
   @abandon_move()
-  for _ in 0..@layout.sectors {
+  for attempt in 0..@layout.sectors {
+    invariant attempt == 0 or @spare_state == :needs_erase
+    invariant @spare_state is not :filling(_)
+
     if @spare_state == :needs_erase { @start_erase() }
     @wait_for_erase()
     if @spare_state == :erased { @begin_move() }

@@ -1,0 +1,127 @@
+import ./simulated { Chip, Rig, SimulatedFlash }
+
+const chip = Chip { sector_size: 1024, sectors: 6, write_us: 100, erase_us: 500 }
+
+// The plan has time for six records, or for one if an erase is under way.
+const small = Config {
+  sector_size: 1024,
+  budget: Budget { capacitor_us: 1000, write_us: 100, erase_wait_us: 500 },
+  priorities: ByPriority {
+    critical: Allotment { codes: 4, hold_ticks: 10 },
+    warning: Allotment { codes: 4, hold_ticks: 20 },
+    info: Allotment { codes: 4, hold_ticks: 20 },
+  },
+}
+
+with Flash, Rig = SimulatedFlash.new(chip)
+
+fn FaultMemory.run(edit self, ticks: Int) {
+  for _ in 0..ticks {
+    @tick()
+    Rig.wait(1000)
+  }
+}
+
+fn FaultMemory.counts(self, priority: Priority) -> List<(u32, u32)> {
+  @records(priority).map(each => (each.code, each.count))
+}
+
+// Opens the memory, and gives it time to erase its spare sector.
+fn start(settings: Config = small) -> FaultMemory {
+  var memory = FaultMemory.open(settings)
+  memory.run(3)
+  memory
+}
+
+fn restart(settings: Config = small) -> FaultMemory {
+  Rig.power_off()
+  Rig.power_on()
+  FaultMemory.open(settings)
+}
+
+test "records that were held long enough are there after a restart, with their last snapshot" {
+  var memory = start()
+  for priority in Priority.all {
+    memory.report(priority, 7, [1; 16])
+    memory.report(priority, 7, [2; 16])
+  }
+
+  memory.run(21)
+  next = restart()
+  for priority in Priority.all {
+    expect next.records(priority) == [Record { code: 7, count: 2, snapshot: [2; 16] }]
+  }
+}
+
+test "a fault that keeps recurring is written once in each holding period" {
+  var memory = start()
+  before = Rig.writes()
+  for _ in 0..100 {
+    for _ in 0..50 { memory.report(:critical, 7) }
+    memory.run(1)
+  }
+
+  expect Rig.writes() - before == 10 and restart().counts(:critical) == [(7, 5000)]
+}
+
+test "a lesser record that's due waits until no critical one does" {
+  var memory = start()
+  memory.report(:info, 1)
+  memory.report(:warning, 2)
+  memory.run(19)
+  memory.report(:critical, 3)
+
+  before = Rig.writes()
+  memory.run(9)
+  expect Rig.writes() == before
+  memory.run(1)
+
+  next = restart()
+  expect next.counts(:critical) == [(3, 1)] and next.counts(:warning) == [(2, 1)]
+  expect next.counts(:info) == []
+}
+
+test "a full table refuses only new codes of its own priority" {
+  var memory = start()
+  for code in 0..4 { memory.report(:warning, u32(code)) }
+  expect memory.report(:warning, 9) fails :table_full
+  expect memory.report(:warning, 3) succeeds
+  expect memory.report(:critical, 9) succeeds
+}
+
+test "a sector size that can't work is refused" {
+  expect FaultMemory.open(Config {
+    ..small,
+    sector_size: each(u32(1000), 1 << 21),
+  }) fails :bad_sector_size
+
+  needed = SizeNeeded { priority: :critical, bytes: 800 }
+  expect FaultMemory.open(Config { ..small, sector_size: 768 }) fails :sector_too_small(needed)
+}
+
+test "a config that doesn't match the flash is refused, and nothing is lost" {
+  var memory = start()
+  for code in 0..2 { memory.report(:info, u32(code)) }
+  memory.run(21)
+
+  var changed = small
+  changed.priorities.info.codes = 1
+  expect restart(changed) fails :too_many_records(:info)
+  changed.priorities.critical.sectors = 3
+  expect restart(changed) fails :other_layout
+  expect restart().counts(:info) == [(0, 1), (1, 1)]
+}
+
+test "worn-out lesser sectors keep their records, and don't stop critical ones" {
+  var memory = start()
+  memory.report(:warning, 1)
+  memory.run(20)
+  for sector in 2..6 { Rig.wear_out_sector(sector) }
+
+  memory = restart()
+  memory.report(:warning, 1)
+  memory.report(:critical, 2)
+  memory.run(30)
+  memory = restart()
+  expect memory.counts(:warning) == [(1, 1)] and memory.counts(:critical) == [(2, 1)]
+}

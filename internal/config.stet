@@ -1,0 +1,77 @@
+// How a fault memory is set up, and how that's laid out in flash.
+
+import ../flash { slot_size }
+import ./budget { Budget }
+import ./critical
+import ./lesser
+import ./log { max_slots }
+import ./record { ByPriority, Priority }
+import ./slot { Layout }
+import ./table { Capacity }
+
+pub data Config {
+  // The bytes that one erase clears. It's a multiple of 32, up to 1 MiB.
+  sector_size: u32,
+  budget: Budget,
+  // Each priority has sectors of its own. They follow one another from sector 0, critical first.
+  priorities: ByPriority<Allotment>,
+}
+
+pub data Allotment {
+  // The most fault codes that can be remembered.
+  codes: Capacity,
+  // How long a record waits for repeats before it's written.
+  hold_ticks: u32,
+  // With more sectors, each one wears more slowly.
+  sectors: SectorCount = 2,
+}
+
+pub type SectorCount = u16 where it >= 2
+
+pub type OpenError =
+  | bad_sector_size
+  | sector_too_small(SizeNeeded)
+  | other_layout
+  | too_many_records(Priority)
+
+pub data SizeNeeded { priority: Priority, bytes: Int }
+
+OpenError is Shown {
+  fn text(self) -> Text {
+    match self {
+      :bad_sector_size => "sector_size has to be a multiple of 32, up to 1 MiB"
+      :sector_too_small(needed) => {
+        "that many {needed.priority.name} codes need a sector_size of {needed.bytes}"
+      }
+      :other_layout => "the flash was written with another sector_size or number of sectors"
+      :too_many_records(priority) => "the flash has more {priority.name} codes than are allotted"
+    }
+  }
+}
+
+pub fn Config.validate(self) fails OpenError {
+  if @sector_size % slot_size != 0 or @sector_size > max_slots * slot_size { fail :bad_sector_size }
+
+  for priority in Priority.all {
+    codes = @priorities.get(priority).codes
+    slots = if priority == :critical {
+      critical.slots_needed(codes)
+    } else {
+      lesser.slots_needed(codes)
+    }
+
+    bytes = slots * slot_size
+    if @sector_size < bytes { fail :sector_too_small(SizeNeeded { priority, bytes }) }
+  }
+}
+
+pub fn layout(config: Config, priority: Priority) -> Layout {
+  first_sector: u32 = match priority {
+    :critical => 0
+    :warning => config.priorities.critical.sectors
+    :info => u32(config.priorities.critical.sectors) + config.priorities.warning.sectors
+  }
+
+  sectors = config.priorities.get(priority).sectors
+  Layout { sector_size: config.sector_size, first_sector, sectors }
+}

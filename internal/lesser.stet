@@ -1,0 +1,37 @@
+// When lesser records are held and written. They're never written as they're reported, and their
+// sectors are never erased in the background, since a critical record might have to wait for that.
+
+import ./area { Area }
+import ./record { Snapshot }
+import ./table { Capacity }
+
+// The plan has a slot kept for every record, and at least one more is left for saving early.
+pub fn min_free(capacity: Capacity) -> Int { Int(capacity) + 1 }
+
+pub fn slots_needed(capacity: Capacity) -> Int { 1 + Int(capacity) + min_free(capacity) }
+
+pub fn has_room(area: Area) -> Bool { area.log.free > area.table.capacity }
+
+// Whether half of the slots for saving early have gone, of those that any move would leave.
+pub fn needs_move(area: Area) -> Bool {
+  capacity = Int(area.table.capacity)
+  area.log.free <= capacity + (area.log.slots - 1 - 2 * capacity) / 2
+}
+
+// Nothing is ever under way in a lesser record's spare sector.
+pub spec fn is_at_rest(area: Area) -> Bool { area.log.spare_state == :needs_erase }
+
+// Returns false if the code is new and the table is full.
+pub fn report(edit area: Area, code: u32, snapshot: Snapshot, now: Int) -> Bool {
+  place = area.table.place_for(code) else return false
+  area.table.store(place, area.table.after_report(place, code, snapshot))
+  if not area.table.is_queued(place) { area.table.enqueue(place, now) }
+  true
+}
+
+// Tries to write one record that has been held long enough, and returns whether there was one.
+pub fn tick(edit area: Area, now: Int) -> Bool {
+  if not (area.is_due(now) and has_room(area)) { return false }
+  _ = area.save_oldest()
+  true
+}
