@@ -2,6 +2,8 @@
 // critical records small enough to save on a dying capacitor.
 //
 // Open it at startup, `report` each fault, and call `tick` once in each cycle of the controller.
+// When the supply fails, call `power_failing`.
+//
 // Every call uses the nearest provider of `flash.Flash`, which has to be the same chip each time.
 
 pub module
@@ -11,6 +13,7 @@ import ./internal/area { Area }
 import ./internal/budget { writes_in_a_call }
 import ./internal/config
 import ./internal/critical
+import ./internal/emergency { is_erasing }
 import ./internal/lesser
 import ./internal/record
 import ./internal/startup
@@ -29,6 +32,11 @@ pub type Priority = record.Priority
 pub type ByPriority<T: Owned> = record.ByPriority<T>
 pub type Record = record.Record
 pub type Snapshot = record.Snapshot
+
+// The emergency plan
+pub type Counts = record.Counts
+pub type Plan = emergency.Plan
+pub type Progress = emergency.Progress
 
 // The failures
 pub type OpenError = config.OpenError
@@ -88,8 +96,19 @@ pub fn FaultMemory.tick(edit self) uses flash.Flash {
 
   @ticks += 1
   critical.tick(edit @areas.critical, @budget, @ticks)
-  if @areas.critical.table.waiting > 0 or @is_erasing() { return }
+  if @areas.critical.table.waiting > 0 or is_erasing(@areas) { return }
   _ = lesser.tick(edit @areas.warning, @ticks) or lesser.tick(edit @areas.info, @ticks)
 }
 
-fn FaultMemory.is_erasing(self) -> Bool { @areas.critical.log.spare_state == :erasing }
+// Returns what `power_failing` would write if it were called now.
+pub fn FaultMemory.plan(self) -> Plan {
+  claim result.planned.critical == result.waiting.critical
+
+  emergency.plan(@areas, @budget)
+}
+
+// Carries out the plan. Call it when the supply's warning comes, as soon as any call that's under
+// way has returned. If the controller is still running afterward, `open` the memory again.
+pub fn FaultMemory.power_failing(take self) -> Progress uses flash.Flash {
+  emergency.run(edit @areas, @budget)
+}

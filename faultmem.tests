@@ -125,3 +125,59 @@ test "worn-out lesser sectors keep their records, and don't stop critical ones" 
   memory = restart()
   expect memory.counts(:warning) == [(1, 1)] and memory.counts(:critical) == [(2, 1)]
 }
+
+fn FaultMemory.report_codes(edit self, priority: Priority, count: Int) {
+  for code in 0..count { @report(priority, u32(code)) }
+}
+
+fn counts(critical: u16, warning: u16, info: u16) -> Counts { Counts { critical, warning, info } }
+
+test "the plan saves every critical record, and then as many lesser ones as there's time for" {
+  var memory = start()
+  memory.report_codes(:info, 2)
+  memory.report_codes(:warning, 2)
+  memory.report_codes(:critical, 3)
+  expect memory.plan() == Plan { waiting: counts(3, 2, 2), planned: counts(3, 2, 1) }
+
+  Rig.lose_supply(800)  // Two writes' time has gone on the call that was under way.
+  expect memory.power_failing().saved == counts(3, 2, 1) and not Rig.is_dead()
+
+  next = restart()
+  expect next.records(:critical).size == 3 and next.records(:warning).size == 2
+  expect next.counts(:info) == [(0, 1)]
+}
+
+test "the plan allows for an erase that's under way" {
+  var memory = FaultMemory.open(small)
+  memory.report(:warning, 1)
+  memory.report(:critical, 2)
+  expect memory.plan().planned == counts(1, 1, 0)
+
+  memory.tick()
+  expect Rig.is_erasing() and memory.plan().planned == counts(1, 0, 0)
+  Rig.lose_supply(800)
+  expect memory.power_failing().saved == counts(1, 0, 0) and not Rig.is_dead()
+  expect restart().counts(:critical) == [(2, 1)]
+}
+
+test "a critical record whose write fails takes a lesser one's time" {
+  var memory = start()
+  memory.report_codes(:critical, 2)
+  memory.report_codes(:warning, 4)
+  Rig.wear_out_slot(2 * 32)
+
+  Rig.lose_supply(800)
+  expect memory.power_failing().saved == counts(2, 3, 0) and not Rig.is_dead()
+  expect restart().counts(:critical) == [(0, 1), (1, 1)]
+}
+
+test "lesser records stop being saved early before they use the plan's erased space" {
+  var memory = start()
+  for _ in 0..20 {
+    memory.report_codes(:warning, 4)
+    memory.run(25)
+  }
+
+  expect memory.power_failing().saved == counts(0, 4, 0)
+  expect restart().records(:warning).map(each => each.count) == [20, 20, 20, 20]
+}

@@ -1,0 +1,87 @@
+// The plan for the capacitor's last milliseconds, and carrying it out.
+//
+// There's nothing to search or sort when the supply fails. The plan is the front of each priority's
+// queue, which is kept up to date as records are reported and saved.
+
+import ../flash { Flash }
+import ./area { Area }
+import ./budget { Budget, plan_notes, share_out, total }
+import ./critical
+import ./record { ByPriority, Counts, no_counts }
+import ./slot { PlanNote }
+
+// How many records are waiting in memory, and how many of those the plan would write. It writes
+// the most urgent priority first, and in each one the records that have waited longest.
+pub data Plan { waiting: Counts, planned: Counts }
+
+// A plan, and how many of its records reached the flash.
+pub data Progress { waiting: Counts, planned: Counts, saved: Counts }
+
+pub fn plan(areas: ByPriority<Area>, budget: Budget) -> Plan {
+  proved require critical.is_covered(areas.critical, budget)
+  claim result.planned.critical == areas.critical.table.waiting
+  claim budget.covers(total(result.planned), is_erasing(areas))
+
+  waiting = counts(areas, area => area.table.waiting)
+  with_room = counts(areas, area => min(area.table.waiting, area.log.free))
+  Plan { waiting, planned: share_out(budget.records(is_erasing(areas)), with_room) }
+}
+
+pub fn is_erasing(areas: ByPriority<Area>) -> Bool { areas.critical.log.spare_state == :erasing }
+
+pub fn run(edit areas: ByPriority<Area>, budget: Budget) -> Progress {
+  proved require critical.is_covered(areas.critical, budget)
+
+  Plan { waiting, planned } = plan(areas, budget)
+  var progress = Progress { waiting, planned, saved: no_counts }
+  var writes_left = budget.writes(is_erasing(areas))
+  if writes_left < plan_notes { return progress }
+
+  if is_erasing(areas) { Flash.pause_erase() }
+  write_note(edit areas, progress, has_ended: false)
+  writes_left -= 1
+
+  // If a write fails, a critical record gets another try, at the cost of all that comes after it.
+  progress.saved.critical = save(edit areas.critical, planned.critical, edit writes_left)
+  if writes_left == 0 { return progress }
+
+  if progress.saved.critical == planned.critical {
+    writes_left -= 1  // This one is kept for the last note.
+    progress.saved.warning = save(edit areas.warning, planned.warning, edit writes_left)
+    progress.saved.info = save(edit areas.info, planned.info, edit writes_left)
+  }
+
+  write_note(edit areas, progress, has_ended: true)
+  progress
+}
+
+// Returns how many records were saved.
+fn save(edit area: Area, planned: u16, edit writes_left: Size) -> u16 {
+  var saved: u16 = 0
+  while saved < planned and writes_left > 0 and area.log.free > 0 {
+    writes_left -= 1
+    if area.log.append(:record(area.table.all()[area.table.queued(saved)])) { saved += 1 }
+  }
+
+  saved
+}
+
+// If a note isn't saved, the next startup knows less and takes more care, but no record is lost.
+fn write_note(edit areas: ByPriority<Area>, progress: Progress, has_ended: Bool) {
+  if areas.critical.log.free == 0 { return }
+
+  var next_slots = counts(areas, area => area.log.next_slot())
+  next_slots.critical += 1
+  _ = areas.critical.log.append(:plan_note(PlanNote {
+    waiting: progress.waiting,
+    planned: progress.planned,
+    saved: progress.saved,
+    next_slots,
+    has_ended,
+    is_spare_erased: areas.critical.log.is_next_sector_erased(),
+  }))
+}
+
+fn counts(areas: ByPriority<Area>, count: fn(Area) -> u16) -> Counts {
+  Counts { critical: count(areas.critical), warning: count(areas.warning), info: count(areas.info) }
+}
