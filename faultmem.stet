@@ -37,6 +37,7 @@ pub type Snapshot = record.Snapshot
 pub type Counts = record.Counts
 pub type Plan = emergency.Plan
 pub type Progress = emergency.Progress
+pub type Shutdown = startup.Shutdown
 
 // The failures
 pub type OpenError = config.OpenError
@@ -44,7 +45,12 @@ pub type SizeNeeded = config.SizeNeeded
 pub type Refusal = critical.Refusal
 
 // It's unique because two copies would write the same slots.
-pub unique type FaultMemory { budget: Budget, areas: ByPriority<Area>, ticks: Int = 0 }
+pub unique type FaultMemory {
+  pub readonly last_shutdown: Shutdown,
+  budget: Budget,
+  areas: ByPriority<Area>,
+  ticks: Int = 0,
+}
   // The capacitor can always save the critical backlog.
   claim critical.is_covered(@areas.critical, @budget)
   claim lesser.is_at_rest(@areas.warning) and lesser.is_at_rest(@areas.info)
@@ -53,8 +59,10 @@ pub unique type FaultMemory { budget: Budget, areas: ByPriority<Area>, ticks: In
 // fails, the flash hasn't been changed.
 pub fn FaultMemory.open(settings: Config) -> FaultMemory fails OpenError uses flash.Flash {
   var areas = startup.load(settings)
-  startup.prepare(edit areas)
-  FaultMemory { budget: settings.budget, areas }
+  note = startup.last_note(areas.critical.log)
+  last_shutdown = startup.last_shutdown(areas, note)
+  startup.prepare(edit areas, note)
+  FaultMemory { last_shutdown, budget: settings.budget, areas }
 }
 
 // Returns the records of one priority, saved or not, in the order that they were first reported.

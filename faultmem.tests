@@ -181,3 +181,64 @@ test "lesser records stop being saved early before they use the plan's erased sp
   expect memory.power_failing().saved == counts(0, 4, 0)
   expect restart().records(:warning).map(each => each.count) == [20, 20, 20, 20]
 }
+
+test "the next startup says how far the plan got" {
+  writes = each(0..9)
+  var memory = start()
+  expect memory.last_shutdown == :first_start
+  memory.report_codes(:critical, 3)
+  memory.report_codes(:warning, 2)
+  memory.report_codes(:info, 2)
+
+  // The capacitor lasts for this many writes, and the next one may or may not get through.
+  Rig.lose_supply(writes * 100 + 50)
+  _ = memory.power_failing()
+
+  next = restart()
+  saved = counts(
+    u16(next.records(:critical).size),
+    u16(next.records(:warning).size),
+    u16(next.records(:info).size),
+  )
+
+  progress = Progress { waiting: counts(3, 2, 2), planned: counts(3, 2, 1), saved }
+  match next.last_shutdown {
+    :first_start => expect false
+    :no_plan => expect writes == 0 and saved == counts(0, 0, 0)
+    :cut_short(found) => expect found == progress and writes < 8
+    :finished(found) => expect found == progress and saved == progress.planned and writes >= 7
+  }
+
+  if writes < 8 {
+    expect writes - 1 <= saved.critical + saved.warning + saved.info <= writes
+  }
+}
+
+test "an earlier run's plan isn't reported again" {
+  _ = start().power_failing()
+  expect restart().last_shutdown is :finished(_)
+  expect restart().last_shutdown == :no_plan
+}
+
+test "a startup after a finished plan erases nothing" {
+  _ = start().power_failing()
+  before = Rig.erases_by_sector()
+  for _ in 0..4 {
+    var memory = restart()
+    memory.report(:critical, 1)
+    memory.run(3)
+    _ = memory.power_failing()
+  }
+
+  expect Rig.erases_by_sector() == before and restart().counts(:critical) == [(1, 4)]
+}
+
+test "the memory can be opened again if the supply recovers during a suspended erase" {
+  with Flash, Rig = SimulatedFlash.new(Chip { ..chip, erase_us: 9000, suspend_us: 50 }) {
+    var memory = start()
+    memory.report(:critical, 1)
+    _ = memory.power_failing()
+    expect Rig.is_erasing()
+    expect FaultMemory.open(small).counts(:critical) == [(1, 1)]
+  }
+}

@@ -4,9 +4,22 @@ import ../flash { Flash }
 import ./area { Area }
 import ./config { Config, OpenError, layout }
 import ./critical
+import ./emergency { Progress }
 import ./lesser
 import ./log { Log }
 import ./record { ByPriority, Priority }
+import ./slot { PlanNote, decode }
+
+// How the last run ended.
+pub type Shutdown =
+  // The flash had no fault memory in it.
+  | first_start
+  // Nothing of a plan reached the flash. Either no warning came, or the capacitor died at once.
+  | no_plan
+  // The capacitor died during the plan.
+  | cut_short(Progress)
+  // The plan ran to its end. It saved all that it planned to, unless the flash failed to write.
+  | finished(Progress)
 
 // This only reads, so a config that doesn't match the flash destroys nothing.
 pub fn load(config: Config) -> ByPriority<Area> fails OpenError {
@@ -32,10 +45,75 @@ fn load_area(config: Config, priority: Priority, min_free: Int) -> Area fails Op
   Area.load(log, allotment.codes, allotment.hold_ticks) catch _ { fail :too_many_records(priority) }
 }
 
+// Returns the last note of the last run's plan, if one reached the flash.
+pub fn last_note(log: Log) -> PlanNote? {
+  for slot in reverse 1..log.end() {
+    match decode(log.read(u16(slot))) {
+      some(:plan_note(note)) => return note
+      some(:started) => return none
+      else => {}
+    }
+  }
+
+  none
+}
+
+pub fn last_shutdown(areas: ByPriority<Area>, note: PlanNote?) -> Shutdown {
+  if not areas.critical.log.is_sealed() { return :first_start }
+  some(last) = note else return :no_plan
+
+  var progress = Progress { waiting: last.waiting, planned: last.planned, saved: last.saved }
+  if last.has_ended { return :finished(progress) }
+
+  for priority in Priority.all {
+    log = areas.get(priority).log
+    progress.saved.get(priority) = records_from(log, last.next_slots.get(priority))
+  }
+
+  :cut_short(progress)
+}
+
+fn records_from(log: Log, first: u16) -> u16 {
+  var count: u16 = 0
+  for slot in first..log.end() {
+    if decode(log.read(u16(slot))) is some(:record(_)) { count += 1 }
+  }
+
+  count
+}
+
 // A write or an erase that was cut short can leave cells that read as erased but aren't fit to be
-// written, so every log moves. One that can't has no erased space, but its records are still there.
-pub fn prepare(edit areas: ByPriority<Area>) {
-  _ = areas.critical.move_now()
-  _ = areas.warning.move_now()
-  _ = areas.info.move_now()
+// written. So the logs carry on where they were only if the last plan ended, and otherwise they all
+// move. One that can't has no erased space, but its records are still there.
+pub fn prepare(edit areas: ByPriority<Area>, note: PlanNote?) {
+  if note is some(last) and last.has_ended and resume_critical(edit areas.critical.log, last) {
+    resume_lesser(edit areas.warning.log, last.next_slots.warning)
+    resume_lesser(edit areas.info.log, last.next_slots.info)
+  }
+
+  // The critical log goes first. That retires its notes, which refer to slots in the other logs.
+  if critical.needs_move(areas.critical) { _ = areas.critical.move_now() }
+  if lesser.needs_move(areas.warning) { _ = areas.warning.move_now() }
+  if lesser.needs_move(areas.info) { _ = areas.info.move_now() }
+}
+
+// Records that a new run has started, so that nothing will take this note to be its last word.
+// Returns false, and leaves the log without erased space, if that can't be done.
+fn resume_critical(edit log: Log, note: PlanNote) -> Bool {
+  end = log.end()
+  if end != note.next_slots.critical or end == log.slots { return false }
+
+  log.resume_at(end)
+  if not log.append(:started) {
+    log.resume_at(log.slots)
+    return false
+  }
+
+  if note.is_spare_erased { log.trust_spare() }
+  true
+}
+
+// The note's slot is the later one if the last writes failed and left no trace.
+fn resume_lesser(edit log: Log, noted_slot: u16) {
+  if log.is_sealed() and noted_slot <= log.slots { log.resume_at(max(noted_slot, log.end())) }
 }
