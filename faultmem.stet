@@ -44,6 +44,12 @@ pub type OpenError = config.OpenError
 pub type SizeNeeded = config.SizeNeeded
 pub type Refusal = critical.Refusal
 
+pub data WornOut {}
+
+WornOut is Shown {
+  fn text(self) -> Text { "the flash has failed too many writes or erases" }
+}
+
 // It's unique because two copies would write the same slots.
 pub unique type FaultMemory {
   pub readonly last_shutdown: Shutdown,
@@ -106,6 +112,22 @@ pub fn FaultMemory.tick(edit self) uses flash.Flash {
   critical.tick(edit @areas.critical, @budget, @ticks)
   if @areas.critical.table.waiting > 0 or is_erasing(@areas) { return }
   _ = lesser.tick(edit @areas.warning, @ticks) or lesser.tick(edit @areas.info, @ticks)
+}
+
+// Saves every waiting record now, most urgent first, and makes erased space for lesser ones. It
+// waits for erases, so call it when no fault needs reporting quickly, such as at a standstill.
+pub fn FaultMemory.flush(edit self) fails WornOut uses flash.Flash {
+  if not critical.flush(edit @areas.critical, @budget) { fail WornOut {} }
+
+  are_warnings_saved = lesser.flush(edit @areas.warning)
+  is_info_saved = lesser.flush(edit @areas.info)
+  if not (are_warnings_saved and is_info_saved) { fail WornOut {} }
+}
+
+// Whether some lesser records can now only be saved by `flush` or by the emergency plan, since
+// their erased space is down to what the plan needs.
+pub fn FaultMemory.needs_flush(self) -> Bool {
+  not (lesser.has_room(@areas.warning) and lesser.has_room(@areas.info))
 }
 
 // Returns what `power_failing` would write if it were called now.

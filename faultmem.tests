@@ -242,3 +242,35 @@ test "the memory can be opened again if the supply recovers during a suspended e
     expect FaultMemory.open(small).counts(:critical) == [(1, 1)]
   }
 }
+
+test "a flush saves everything, even during an erase" {
+  var memory = FaultMemory.open(small)
+  for priority in Priority.all { memory.report_codes(priority, 1) }
+  memory.tick()
+  expect Rig.is_erasing()
+
+  memory.flush()
+  expect memory.plan().waiting == counts(0, 0, 0) and not Rig.is_erasing()
+  next = restart()
+  expect Priority.all.all(priority => next.counts(priority) == [(0, 1)])
+}
+
+test "a flush gives lesser records erased space again, unless their sectors are worn out" {
+  var memory = start()
+  for is_worn in [false, true] {
+    while not memory.needs_flush() {
+      memory.report(:info, 1)
+      memory.run(20)
+    }
+
+    memory.report(:info, 1)
+    if is_worn {
+      for sector in 4..6 { Rig.wear_out_sector(sector) }
+      expect memory.flush() fails WornOut {}
+    } else {
+      memory.flush()
+    }
+
+    expect memory.needs_flush() == is_worn and memory.plan().planned.info == u16(is_worn)
+  }
+}

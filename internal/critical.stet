@@ -100,6 +100,29 @@ pub fn tick(edit area: Area, budget: Budget, now: Int) {
   }
 }
 
+// Saves the backlog, and then waits for the spare's erase, which leaves the chip idle. The backlog
+// goes first, with one write for each record, so it's within the budget if the supply fails now.
+// Returns false if failed writes have used up the erased space.
+pub fn flush(edit area: Area, budget: Budget) -> Bool {
+  proved require is_covered(area, budget)
+  claim is_covered(area, budget)
+  claim if result { area.table.waiting == 0 and area.log.spare_state != :erasing }
+
+  area.log.abandon_move()
+  if area.log.spare_state == :erasing { Flash.pause_erase() }
+  while area.table.waiting > 0 {
+    invariant is_covered(area, budget)
+
+    if unclaimed_slots(area) <= 0 { return false }
+    _ = area.save_oldest()
+  }
+
+  if needs_move(area) { _ = area.move_now() }
+  if area.log.spare_state == :needs_erase { area.log.start_erase() }
+  area.log.wait_for_erase()
+  true
+}
+
 // The record has a slot kept for it, but needs an unclaimed one too in case the write fails.
 fn save_oldest_if_room(edit area: Area) {
   if unclaimed_slots(area) > 0 { _ = area.save_oldest() }

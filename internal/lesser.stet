@@ -35,3 +35,9 @@ pub fn tick(edit area: Area, now: Int) -> Bool {
   _ = area.save_oldest()
   true
 }
+
+// Saves every waiting record, and makes erased space if it's low. Returns false if that fails.
+pub fn flush(edit area: Area) -> Bool {
+  while area.table.waiting > 0 and has_room(area) { _ = area.save_oldest() }
+  not needs_move(area) or area.move_now()
+}
