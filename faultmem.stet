@@ -130,6 +130,13 @@ pub fn FaultMemory.needs_flush(self) -> Bool {
   not (lesser.has_room(@areas.warning) and lesser.has_room(@areas.info))
 }
 
+// Forgets one priority's records, as a workshop does after a repair. If it fails or the power dies,
+// either all of them are kept or none is. Like `flush`, it waits for erases.
+pub fn FaultMemory.clear(edit self, priority: Priority) fails WornOut uses flash.Flash {
+  if not critical.flush(edit @areas.critical, @budget) { fail WornOut {} }
+  if not @areas.get(priority).clear() { fail WornOut {} }
+}
+
 // Returns what `power_failing` would write if it were called now.
 pub fn FaultMemory.plan(self) -> Plan {
   claim result.planned.critical == result.waiting.critical

@@ -274,3 +274,37 @@ test "a flush gives lesser records erased space again, unless their sectors are 
     expect memory.needs_flush() == is_worn and memory.plan().planned.info == u16(is_worn)
   }
 }
+
+test "clearing a priority makes room in it, and leaves the others alone" {
+  cleared = each(Priority.all)
+  var memory = start()
+  for priority in Priority.all { memory.report_codes(priority, 4) }
+  memory.flush()
+
+  memory.clear(cleared)
+  memory.report(cleared, 9)
+  _ = memory.power_failing()
+
+  next = restart()
+  for priority in Priority.all {
+    expect next.counts(priority)
+      == if priority == cleared { [(9, 1)] } else { [(0, 1), (1, 1), (2, 1), (3, 1)] }
+  }
+}
+
+test "a clear that's cut short keeps all of the records or none" {
+  var memory = start()
+  memory.report_codes(:warning, 4)
+  memory.flush()
+
+  Rig.lose_supply(each(0..14) * 50)
+  is_cleared = {
+    memory.clear(:warning)
+    true
+  } catch _ {
+    false
+  }
+
+  left = restart().records(:warning).size
+  expect left == 0 or (left == 4 and not is_cleared)
+}

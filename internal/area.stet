@@ -57,3 +57,10 @@ pub fn Area.move_now(edit self) -> Bool {
   @table.dequeue_all()
   true
 }
+
+// Forgets every record, in flash and then in memory. If the flash fails, they're all kept.
+pub fn Area.clear(edit self) -> Bool {
+  if not @log.move_now([]) { return false }
+  @table.clear()
+  true
+}
