@@ -1,0 +1,175 @@
+// Runs controllers through many power cycles, with random settings, faults and moments of failure,
+// and checks each startup against a plain history of what was reported.
+
+import faultmem { Allotment, Budget, ByPriority, Config, FaultMemory, Plan, Priority, Snapshot }
+import random
+import faultmem/flash { Flash }
+import faultmem/simulated { Chip, Rig, SimulatedFlash }
+
+const sector_size = 1024
+const write_us = 100
+const codes = 5
+
+// What's known of one fault. Its nth report had `snapshots[n - 1]`.
+data History { snapshots: List<Snapshot> = [], accepted: Size = 0, surely_saved: Size = 0 }
+
+type Ending = full_capacitor | weak_capacitor | no_warning
+
+type Life {
+  config: Config,
+  rng: random.Rng,
+  is_worn: Bool,
+  faults: Map<(Priority, u32), History> = Map(),
+  // The last run's plan, if the supply lasted until it was begun.
+  plan: Plan? = none,
+}
+
+fn live(seed: u64, is_worn: Bool) {
+  var rng = random.new(seed)
+  erase_us = u32(200 + rng.below(4000))
+  suspend_us: u32? = if rng.below(2) == 0 { 30 } else { none }
+  sectors = u16(2 + rng.below(2))
+  allotment = Allotment { codes, hold_ticks: u32(rng.below(30)), sectors }
+  config = Config {
+    sector_size,
+    budget: Budget {
+      capacitor_us: u32(rng.below(2500)),
+      write_us,
+      erase_wait_us: suspend_us else erase_us,
+    },
+    priorities: ByPriority { critical: allotment, warning: allotment, info: allotment },
+  }
+
+  chip = Chip { sector_size, sectors: 3 * sectors, write_us, erase_us, suspend_us }
+  var life = Life { config, rng, is_worn }
+  with Flash, Rig = SimulatedFlash.new(chip, seed) {
+    for _ in 0..40 {
+      if is_worn { life.wear(chip) }
+      life.power_cycle()
+    }
+  }
+}
+
+fn Life.wear(edit self, chip: Chip) {
+  Rig.wear_out_slot(@rng.below(chip.sectors * sector_size / 32) * 32)
+  if @rng.below(20) == 0 { Rig.wear_out_sector(@rng.below(chip.sectors)) }
+}
+
+fn Life.power_cycle(edit self) {
+  ending = Ending.all[@rng.below(3)]
+  stated_us = Int(@config.budget.capacitor_us)
+  capacitor_us = if ending == :full_capacitor { stated_us } else { @rng.below(stated_us + 1) }
+
+  // The warning comes at any microsecond, which may be in the middle of a call or of the startup.
+  run_us = @rng.below(if @rng.below(4) == 0 { 8000 } else { 60_000 })
+  warning_us = Rig.now_us() + run_us
+  Rig.power_on()
+  Rig.lose_supply(run_us + capacitor_us)
+
+  var memory = FaultMemory.open(@config)
+  @check_startup(memory)
+
+  reports_in_ten = @rng.below(10)
+  while Rig.now_us() < warning_us { @step(edit memory, reports_in_ten, warning_us) }
+
+  @plan = none
+  if ending != :no_warning and not Rig.is_dead() {
+    @plan = memory.plan()
+    _ = memory.power_failing()
+  }
+
+  if ending == :full_capacitor and not @is_worn { @mark_saved(:critical) }
+  Rig.power_off()
+}
+
+fn Life.step(edit self, edit memory: FaultMemory, reports_in_ten: Int, warning_us: Int) {
+  if @rng.below(200) == 0 {
+    memory.flush() catch _ { expect @is_worn or Rig.is_dead() }
+  } else if @rng.below(10) < reports_in_ten {
+    @report(edit memory)
+  } else if @rng.below(2) == 0 {
+    memory.tick()
+  } else {
+    Rig.wait(min(@rng.below(500), max(warning_us - Rig.now_us(), 0)))
+  }
+
+  for priority in Priority.all {
+    if memory.plan().waiting.get(priority) == 0 { @mark_saved(priority) }
+  }
+}
+
+fn Life.report(edit self, edit memory: FaultMemory) {
+  priority = Priority.all[@rng.below(3)]
+  code = u32(@rng.below(codes))
+  var snapshot: Snapshot = [0; 16]
+  for edit byte in snapshot { byte = u8(@rng.below(256)) }
+
+  edit history = @faults.get_or_insert((priority, code), History {})
+  memory.report(priority, code, snapshot) catch refusal {
+    expect priority == :critical and refusal != :table_full
+    expect refusal == :no_erased_space or @is_worn or Rig.is_dead()
+
+    // A call that the power cut short gave no answer, so its record may have been saved.
+    if Rig.is_dead() { history.snapshots.push(snapshot) }
+    return
+  }
+
+  history.snapshots.push(snapshot)
+  history.accepted += 1
+}
+
+fn Life.mark_saved(edit self, priority: Priority) {
+  for key in @faults.keys() {
+    edit history = @faults.get_or_insert(key, History {})
+    if key.0 == priority { history.surely_saved = history.accepted }
+  }
+}
+
+fn Life.check_startup(edit self, memory: FaultMemory) {
+  var behind = ByPriority<Int> { critical: 0, warning: 0, info: 0 }
+  for priority in Priority.all {
+    records = memory.records(priority)
+    expect Set.of(records.map(record => record.code)).size == records.size
+    expect records.all(record => record.code < codes and record.count > 0)
+
+    for code in 0..codes {
+      edit history = @faults.get_or_insert((priority, u32(code)), History {})
+      found = records.first_where(record => record.code == code)
+      count = Int(found?.count else 0)
+      expect history.surely_saved <= count <= history.snapshots.size
+      if found is some(record) { expect record.snapshot == history.snapshots[count - 1] }
+
+      behind.get(priority) += Int(count < history.accepted)
+      history.snapshots.truncate(count)
+      (history.accepted, history.surely_saved) = (count, count)
+    }
+  }
+
+  if @plan is some(plan) and not @is_worn { check_progress(memory, plan, behind) }
+}
+
+// `behind` counts the faults whose last reports were lost.
+fn check_progress(memory: FaultMemory, plan: Plan, behind: ByPriority<Int>) {
+  var saved = faultmem.Counts { critical: 0, warning: 0, info: 0 }
+  if memory.last_shutdown is :cut_short(progress) | :finished(progress) {
+    expect progress.waiting == plan.waiting and progress.planned == plan.planned
+    saved = progress.saved
+  }
+
+  expect memory.last_shutdown != :first_start
+  if memory.last_shutdown is :finished(_) { expect saved == plan.planned }
+  if saved.warning + saved.info > 0 { expect saved.critical == plan.waiting.critical }
+
+  // A move may have saved a critical record that was still waiting.
+  expect behind.critical <= plan.waiting.critical - saved.critical
+  expect behind.warning == plan.waiting.warning - saved.warning
+  expect behind.info == plan.waiting.info - saved.info
+}
+
+test "whenever the power fails, the next startup finds what it should" (seed: u64) {
+  live(seed, is_worn: false)
+}
+
+test "on flash that's wearing out, records stay whole and saved ones stay saved" (seed: u64) {
+  live(seed, is_worn: true)
+}
