@@ -308,3 +308,25 @@ test "a clear that's cut short keeps all of the records or none" {
   left = restart().records(:warning).size
   expect left == 0 or (left == 4 and not is_cleared)
 }
+
+test "a startup whose first write is torn doesn't spoil the next one" {
+  with Flash, Rig = SimulatedFlash.new(chip, u64(each(0..12))) {
+    var memory = start()
+    memory.report(:critical, 1)
+    _ = memory.power_failing()
+
+    Rig.lose_supply(50)
+    _ = FaultMemory.open(small)
+    memory = restart()
+    memory.report(:critical, 1)
+    _ = memory.power_failing()
+    expect restart().counts(:critical) == [(1, 2)]
+  }
+}
+
+test "each failure says what's wrong" {
+  needed = SizeNeeded { priority: :info, bytes: 640 }
+  expect "{OpenError.sector_too_small(needed)}" == "that many info codes need a sector_size of 640"
+  expect "{Refusal.table_full}" == "there's no room for another fault code at this priority"
+  expect "{WornOut {}}" == "the flash has failed too many writes or erases"
+}

@@ -115,3 +115,16 @@ test "a write in every tick is never refused, if the sector has room for an eras
     expect area.table.all().all(record => record.count == 100)
   }
 }
+
+test "a flush in the middle of a move saves the backlog within the budget" {
+  var area = ready()
+  report_all(edit area, [1, 2, 3, 4])
+  area.log.begin_move()
+  for now in 0..4 { tick(edit area, stated, now) }
+
+  Rig.lose_supply(400)
+  _ = flush(edit area, stated)
+  Rig.power_off()
+  Rig.power_on()
+  expect saved().size == 4
+}
