@@ -3,6 +3,7 @@
 import ../flash { Flash }
 import ./area { Area }
 import ./budget { Budget, plan_notes, writes_in_a_call }
+import ./log { Log }
 import ./record { Snapshot }
 import ./table { Capacity }
 
@@ -57,6 +58,19 @@ pub fn report(edit area: Area, budget: Budget, code: u32, snapshot: Snapshot, no
   proved require is_covered(area, budget)
   claim is_covered(area, budget)
   claim Flash.write.calls.size <= writes_in_a_call
+
+  // A record is accepted only if it's in the backlog, which is covered, or has just been saved.
+  claim if succeeds {
+    (old area).table.place_for(code) is some(at)
+      and (area.table.is_queued(at) or last Area.save(place: at) returned true)
+  }
+
+  // It's refused only for a full table, a lack of erased space or a failed write.
+  claim if fails {
+    (old area).table.place_for(code) is none
+      or unclaimed_slots(old area) < slots_to_accept
+      or Log.append returned false
+  }
 
   place = area.table.place_for(code) else fail Refusal.table_full
   record = area.table.after_report(place, code, snapshot)

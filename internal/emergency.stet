@@ -7,6 +7,7 @@ import ../flash { Flash }
 import ./area { Area }
 import ./budget { Budget, plan_notes, share_out, total }
 import ./critical
+import ./log { Log }
 import ./record { ByPriority, Counts, no_counts }
 import ./slot { PlanNote }
 
@@ -31,6 +32,22 @@ pub fn is_erasing(areas: ByPriority<Area>) -> Bool { areas.critical.log.spare_st
 
 pub fn run(edit areas: ByPriority<Area>, budget: Budget) -> Progress {
   proved require critical.is_covered(areas.critical, budget)
+
+  // With the erase and the call that may be under way, it never takes longer than the budget.
+  claim Flash.start_erase never called
+  claim if not is_erasing(old areas) { Flash.pause_erase never called }
+  claim Flash.write.calls.size == 0
+    or budget.time_to_save(Flash.write.calls.size - plan_notes, is_erasing(old areas))
+      <= budget.capacitor_us
+
+  // Unless a write fails, every critical record is saved. No lesser one is until they all are.
+  claim if every Log.append returned is_saved { is_saved } {
+    result.saved.critical == old areas.critical.table.waiting
+  }
+
+  claim if result.saved.critical != old areas.critical.table.waiting {
+    identical(areas.warning, old areas.warning) and identical(areas.info, old areas.info)
+  }
 
   Plan { waiting, planned } = plan(areas, budget)
   var progress = Progress { waiting, planned, saved: no_counts }
@@ -57,8 +74,19 @@ pub fn run(edit areas: ByPriority<Area>, budget: Budget) -> Progress {
 
 // Returns how many records were saved.
 fn save(edit area: Area, planned: u16, edit writes_left: Size) -> u16 {
+  claim Flash.write.calls.size == old writes_left - writes_left
+  claim if every Log.append returned is_saved { is_saved } {
+    result == min(Int(planned), min(old writes_left, Int(old area.log.free)))
+  }
+
   var saved: u16 = 0
   while saved < planned and writes_left > 0 and area.log.free > 0 {
+    invariant Flash.write.calls.size == old writes_left - writes_left
+    invariant saved <= planned
+    invariant if every Log.append returned is_saved { is_saved } {
+      saved == old writes_left - writes_left and saved == old area.log.free - area.log.free
+    }
+
     writes_left -= 1
     if area.log.append(:record(area.table.all()[area.table.queued(saved)])) { saved += 1 }
   }
