@@ -73,10 +73,10 @@ pub fn report(edit area: Area, budget: Budget, code: u32, snapshot: Snapshot, no
   }
 
   place = area.table.place_for(code) else fail Refusal.table_full
-  record = area.table.after_report(place, code, snapshot)
-  if area.table.is_queued(place) { return area.table.store(place, record) }
+  if area.table.is_queued(place) { return area.table.repeat(place, snapshot) }
   if unclaimed_slots(area) < slots_to_accept { fail Refusal.no_erased_space }
 
+  record = area.table.after_report(place, code, snapshot)
   if area.table.waiting >= backlog_limit(area, budget) {
     if area.log.spare_state == :erasing { Flash.pause_erase() }
 

@@ -24,8 +24,13 @@ pub spec fn is_at_rest(area: Area) -> Bool { area.log.spare_state == :needs_eras
 // Returns false if the code is new and the table is full.
 pub fn report(edit area: Area, code: u32, snapshot: Snapshot, now: Int) -> Bool {
   place = area.table.place_for(code) else return false
-  area.table.store(place, area.table.after_report(place, code, snapshot))
-  if not area.table.is_queued(place) { area.table.enqueue(place, now) }
+  if area.table.is_queued(place) {
+    area.table.repeat(place, snapshot)
+  } else {
+    area.table.store(place, area.table.after_report(place, code, snapshot))
+    area.table.enqueue(place, now)
+  }
+
   true
 }
 

@@ -67,6 +67,16 @@ pub fn Table.after_report(self, place: u16, code: u32, snapshot: Snapshot) -> Re
   Record { code, count, snapshot }
 }
 
+// Counts a repeat in place. It's the usual case, and much faster than storing a new record.
+pub fn Table.repeat(edit self, place: u16, snapshot: Snapshot) {
+  require place < @size
+  claim @all()[place] == (old self).after_report(place, old @records[place].code, snapshot)
+
+  edit record = @records[place]
+  record.count = record.count.saturating_add(1)
+  record.snapshot = snapshot
+}
+
 // The place has to be the one that `place_for` gives for the record's code.
 pub fn Table.store(edit self, place: u16, record: Record) {
   require place <= @size, place < @capacity
