@@ -14,3 +14,13 @@
 6. Repeats don't wear out the flash: a fault that keeps recurring is written once in each holding period, and not once for each report.
 
 ## Other rules
+- A record keeps the snapshot of its latest report. Its count stops at 2^32 - 1.
+- A refused report isn't counted. One that the power cut short may or may not be.
+- A full table refuses new codes of its own priority, and never evicts a record.
+- A record's holding period runs from its first unsaved report. A critical one that comes due during an erase or a move to another sector waits until that's over, and stays in the plan meanwhile.
+- If the budget has time for no record, each critical report is saved before it's accepted. If it hasn't time for the plan's two notes, no plan is begun.
+- `:no_plan` covers both a loss of power with no warning and a capacitor that died before the plan's first write.
+- A startup after anything but a finished plan erases a sector for each priority, and copies all the records, before it returns.
+- A startup changes nothing and fails if it finds sectors that were laid out differently, or more codes than are allotted. Changing the layout takes erasing the flash first.
+- Worn-out slots and sectors are skipped. If a priority has no sector left to move to, the startup still returns its records, but once it has no erased space nothing more is saved there, and critical reports are refused. If that's the critical priority, `last_shutdown` may be out of date.
+- If failed writes use up the critical records' last unclaimed slot while the backlog is too large to wait for an erase, new ones are refused until the next startup. The backlog keeps its slots.
