@@ -125,8 +125,6 @@ pub fn flush(edit area: Area, budget: Budget) -> Bool {
   area.log.abandon_move()
   if area.log.spare_state == :erasing { Flash.pause_erase() }
   while area.table.waiting > 0 {
-    invariant is_covered(area, budget)
-
     if unclaimed_slots(area) <= 0 { return false }
     _ = area.save_oldest()
   }

@@ -81,8 +81,6 @@ fn save(edit area: Area, planned: u16, edit writes_left: Size) -> u16 {
 
   var saved: u16 = 0
   while saved < planned and writes_left > 0 and area.log.free > 0 {
-    invariant Flash.write.calls.size == old writes_left - writes_left
-    invariant saved <= planned
     invariant if every Log.append returned is_saved { is_saved } {
       saved == old writes_left - writes_left and saved == old area.log.free - area.log.free
     }

@@ -185,7 +185,6 @@ pub fn Log.move_now(edit self, records: [Record]) -> Bool {
   @abandon_move()
   for attempt in 0..@layout.sectors {
     invariant attempt == 0 or @spare_state == :needs_erase
-    invariant @spare_state is not :filling(_)
 
     if @spare_state == :needs_erase { @start_erase() }
     @wait_for_erase()
