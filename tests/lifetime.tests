@@ -20,6 +20,8 @@ type Life {
   rng: random.Rng,
   is_worn: Bool,
   faults: Map<(Priority, u32), History> = Map(),
+  // The faults in the order of their first reports, without those that a power failure lost.
+  order: List<(Priority, u32)> = [],
   // The last run's plan, if the supply lasted until it was begun.
   plan: Plan? = none,
 }
@@ -110,10 +112,15 @@ fn Life.report(edit self, edit memory: FaultMemory) {
     expect refusal == :no_erased_space or @is_worn or Rig.is_dead()
 
     // A call that the power cut short gave no answer, so its record may have been saved.
-    if Rig.is_dead() { history.snapshots.push(snapshot) }
+    if Rig.is_dead() {
+      @order.push_unique((priority, code))
+      history.snapshots.push(snapshot)
+    }
+
     return
   }
 
+  @order.push_unique((priority, code))
   history.snapshots.push(snapshot)
   history.accepted += 1
 }
@@ -131,6 +138,9 @@ fn Life.check_startup(edit self, memory: FaultMemory) {
     records = memory.records(priority)
     expect Set.of(records.map(record => record.code)).size == records.size
     expect records.all(record => record.code < codes and record.count > 0)
+
+    @order.retain(key => key.0 != priority or records.any(record => record.code == key.1))
+    expect records.map(record => (priority, record.code)) == @order.filter(key => key.0 == priority)
 
     for code in 0..codes {
       edit history = @faults.get_or_insert((priority, u32(code)), History {})
