@@ -37,9 +37,9 @@ pub fn Area.save_oldest(edit self) -> Bool {
   require @table.waiting > 0, @log.free > 0
   claim @table.waiting == old @table.waiting - Int(result) and @log.free == old @log.free - 1
 
-  place = @table.queued(0)
+  place = @table.oldest()
   if not @save(place, @table.all()[place]) { return false }
-  @table.dequeue()
+  @table.dequeue(place)
   true
 }
 

@@ -86,7 +86,11 @@ fn save(edit area: Area, planned: u16, edit writes_left: Size) -> u16 {
     }
 
     writes_left -= 1
-    if area.log.append(:record(area.table.all()[area.table.queued(saved)])) { saved += 1 }
+    place = area.table.oldest()
+    if area.log.append(:record(area.table.all()[place])) {
+      area.table.dequeue(place)
+      saved += 1
+    }
   }
 
   saved

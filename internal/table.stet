@@ -2,6 +2,7 @@
 //
 // All its memory is allocated when it's made. A record keeps its place until the table is cleared.
 
+import ./queue { Queue }
 import ./record { Record, Snapshot, snapshot_size }
 
 pub type Capacity = u16 where it > 0
@@ -9,19 +10,17 @@ pub type Capacity = u16 where it > 0
 const vacant = u16.max_value()
 const max_count = u32.max_value()
 
-type Waiter { place: u16, since_tick: Int }
-
 pub type Table {
   pub readonly capacity: Capacity,
   pub readonly size: u16 = 0,
   pub readonly waiting: u16 = 0,
   records: List<Record>,
   is_waiting: List<Bool>,
+  since_tick: List<Int>,
   // A hash table of places, with linear probing. It's never more than half full.
   buckets: List<u16>,
-  // A ring, whose oldest entry is at `front`.
-  queue: List<Waiter>,
-  front: Size = 0,
+  // The waiting records, oldest first.
+  by_age: Queue,
 }
   claim @size <= @capacity and @waiting <= @capacity and @records.size == @capacity
 
@@ -32,8 +31,9 @@ pub fn Table.new(capacity: Capacity) -> Table {
     capacity,
     records: List.filled(capacity, Record { code: 0, count: 0, snapshot: [0; snapshot_size] }),
     is_waiting: List.filled(capacity, false),
+    since_tick: List.filled(capacity, 0),
     buckets: List.filled(2 << Int(capacity).bit_width(), vacant),
-    queue: List.filled(capacity, Waiter { place: 0, since_tick: 0 }),
+    by_age: Queue(capacity),
   }
 }
 
@@ -96,28 +96,29 @@ pub fn Table.enqueue(edit self, place: u16, tick: Int) {
   claim @waiting == old @waiting + 1
 
   @is_waiting[place] = true
-  @queue[@ring_index(@waiting)] = Waiter { place, since_tick: tick }
+  @since_tick[place] = tick
+  @by_age.push(place)
   @waiting += 1
 }
 
-// Returns the place of the waiting record that has `ahead` others before it.
-pub fn Table.queued(self, ahead: u16) -> u16 {
-  require ahead < @waiting
+// Returns the place of the record that has waited longest.
+pub fn Table.oldest(self) -> u16 {
+  require @waiting > 0
 
-  @queue[@ring_index(ahead)].place
+  @by_age.first()
 }
 
 // Whether a record has been waiting since this tick, or longer.
 pub fn Table.has_waited_since(self, tick: Int) -> Bool {
-  @waiting > 0 and @queue[@front].since_tick <= tick
+  @waiting > 0 and @since_tick[@oldest()] <= tick
 }
 
-pub fn Table.dequeue(edit self) {
-  require @waiting > 0
+pub fn Table.dequeue(edit self, place: u16) {
+  require @is_queued(place), @waiting > 0
   claim @waiting == old @waiting - 1
 
-  @is_waiting[@queue[@front].place] = false
-  @front = @ring_index(1)
+  @is_waiting[place] = false
+  @by_age.remove(place)
   @waiting -= 1
 }
 
@@ -125,6 +126,7 @@ pub fn Table.dequeue_all(edit self) {
   claim @waiting == 0
 
   @is_waiting.fill(false)
+  @by_age.clear()
   @waiting = 0
 }
 
@@ -134,9 +136,4 @@ pub fn Table.clear(edit self) {
   @dequeue_all()
   @buckets.fill(vacant)
   @size = 0
-}
-
-fn Table.ring_index(self, ahead: u16) -> Size {
-  index = @front + ahead
-  if index < @capacity { index } else { index - @capacity }
 }

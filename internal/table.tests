@@ -1,11 +1,22 @@
 type Code = u8 where it < 12
-type Step = report(Code, u8) | dequeue | dequeue_all | clear
+type Step = report(Code, u8) | dequeue(Code) | dequeue_all | clear
 
 fn Table.report(edit self, code: u32, detail: u8) -> Bool {
   place = @place_for(code) else return false
   @store(place, @after_report(place, code, [detail; snapshot_size]))
   if not @is_queued(place) { @enqueue(place, 0) }
   true
+}
+
+// Oldest first.
+fn Table.waiting_codes(take self) -> List<u32> {
+  var codes = List<u32>()
+  while @waiting > 0 {
+    codes.push(@all()[@oldest()].code)
+    @dequeue(@oldest())
+  }
+
+  codes
 }
 
 test "a table agrees with a plain map and list" (steps: List<Step>) {
@@ -21,9 +32,9 @@ test "a table agrees with a plain map and list" (steps: List<Step>) {
           queue.push_unique(code)
         }
       }
-      :dequeue => if not queue.is_empty() {
-        table.dequeue()
-        queue.remove(0)
+      :dequeue(ahead) => if not queue.is_empty() {
+        code = queue.remove(ahead % queue.size)
+        table.dequeue(table.place_for(code) else panic("a waiting record has a place"))
       }
       :dequeue_all => {
         table.dequeue_all()
@@ -37,7 +48,7 @@ test "a table agrees with a plain map and list" (steps: List<Step>) {
     }
 
     expect table.all() == model.values()
-    expect List.filled_by(table.waiting, i => table.all()[table.queued(u16(i))].code) == queue
+    expect table.waiting_codes() == queue
   }
 }
 
@@ -64,6 +75,6 @@ test "the oldest waiting record says how long the queue has waited" {
   table.enqueue(1, tick: 10)
   table.enqueue(0, tick: 20)
   expect table.has_waited_since(10) and not table.has_waited_since(9)
-  table.dequeue()
+  table.dequeue(1)
   expect table.has_waited_since(20) and not table.has_waited_since(19)
 }
