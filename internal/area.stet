@@ -5,7 +5,14 @@ import ./record { Record }
 import ./slot { decode }
 import ./table { Capacity, Table }
 
-pub data Area { table: Table, log: Log, hold_ticks: u32 }
+pub data Area {
+  table: Table,
+  log: Log,
+  hold_ticks: u32,
+  // Each record before this place has been saved at least once, and all the rest are waiting. A
+  // startup finds records in the order of their first saves, so those can't skip a place.
+  first_unsaved: u16,
+}
 
 // The flash holds more records than the table can.
 pub data TooManyRecords {}
@@ -26,27 +33,29 @@ pub fn Area.load(take log: Log, capacity: Capacity, hold_ticks: u32) -> Area {
     }
   }
 
-  Area { table, log, hold_ticks }
+  Area { first_unsaved: table.size, table, log, hold_ticks }
 }
 
 // Whether a record has been held for as long as it should be.
 pub fn Area.is_due(self, now: Int) -> Bool { @table.has_waited_since(now - @hold_ticks) }
 
-// Writes the record that has waited longest. If the write fails, it goes on waiting.
-pub fn Area.save_oldest(edit self) -> Bool {
+pub fn Area.save_oldest(edit self) -> Bool { @save_waiting(@table.oldest()) }
+
+// Writes a record that's waiting. If the write fails, it goes on waiting.
+pub fn Area.save_waiting(edit self, place: u16) -> Bool {
   require @table.waiting > 0, @log.free > 0
   claim @table.waiting == old @table.waiting - Int(result) and @log.free == old @log.free - 1
 
-  place = @table.oldest()
   if not @save(place, @table.all()[place]) { return false }
   @table.dequeue(place)
   true
 }
 
 pub fn Area.save(edit self, place: u16, record: Record) -> Bool {
-  require @log.free > 0
+  require @log.free > 0, place <= @first_unsaved
 
   if not @log.append(:record(record)) { return false }
+  if place == @first_unsaved { @first_unsaved += 1 }
   @log.mirror(place, record)
   true
 }
@@ -55,6 +64,7 @@ pub fn Area.save(edit self, place: u16, record: Record) -> Bool {
 pub fn Area.move_now(edit self) -> Bool {
   if not @log.move_now(@table.all()) { return false }
   @table.dequeue_all()
+  @first_unsaved = @table.size
   true
 }
 
@@ -62,5 +72,6 @@ pub fn Area.move_now(edit self) -> Bool {
 pub fn Area.clear(edit self) -> Bool {
   if not @log.move_now([]) { return false }
   @table.clear()
+  @first_unsaved = 0
   true
 }

@@ -54,6 +54,14 @@ pub fn backlog_limit(area: Area, budget: Budget) -> Size {
   budget.records(is_erasing: area.log.spare_state is :needs_erase | :erasing)
 }
 
+// Returns the record to write when the fault at `place` finds the backlog full. It's that fault's
+// own, so that the others stay where their repeats are free, unless one of them seems to have
+// stopped. But no record's first save may overtake an earlier record's.
+fn place_to_write(area: Area, place: u16) -> u16 {
+  wanted = area.table.quiet_since_write_of(place) else place
+  min(wanted, area.first_unsaved)
+}
+
 pub fn report(edit area: Area, budget: Budget, code: u32, snapshot: Snapshot, now: Int) {
   proved require is_covered(area, budget)
   claim is_covered(area, budget)
@@ -80,13 +88,14 @@ pub fn report(edit area: Area, budget: Budget, code: u32, snapshot: Snapshot, no
   if area.table.waiting >= backlog_limit(area, budget) {
     if area.log.spare_state == :erasing { Flash.pause_erase() }
 
-    if area.table.waiting == 0 {
+    written = place_to_write(area, place)
+    if written == place {
       if not area.save(place, record) { fail Refusal.write_failed }
+      area.table.count_direct_write(place)
       return area.table.store(place, record)
     }
 
-    // The oldest record gives way, since the new one is likelier to be repeated.
-    if not area.save_oldest() { fail Refusal.write_failed }
+    if not area.save_waiting(written) { fail Refusal.write_failed }
   }
 
   area.table.store(place, record)

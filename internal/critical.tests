@@ -32,6 +32,12 @@ fn report_all(edit area: Area, codes: [u32], limits: Budget = stated) {
   for code in codes { report(edit area, limits, code, [0; 16], now: 0) }
 }
 
+// Returns one of the first `codes` faults that isn't waiting, so that a full backlog has to write.
+fn not_waiting(area: Area, codes: Int) -> u32 {
+  code = List.filled_by(codes, n => n).find_where(n => not area.table.is_queued(u16(n)))
+  u32(code else panic("they're all waiting"))
+}
+
 fn saved() -> List<(u32, u32)> {
   load().table.all().map(record => (record.code, record.count))
 }
@@ -45,13 +51,50 @@ test "repeats are combined, and written once they have been held long enough" {
   expect saved() == [(7, 3)]
 }
 
-test "a record beyond the budget pushes the oldest one out to flash" {
+test "a new record beyond the budget pushes out the first one that has never been saved" {
   var area = ready()
   report_all(edit area, [1, 2, 3, 4, 1])
   expect saved() == []
   report_all(edit area, [5])
   expect saved() == [(1, 2)] and area.table.waiting == 4
   expect report_all(edit area, [6]) fails :table_full
+}
+
+test "a fault too many is written directly, for as long as the others keep recurring" {
+  var area = ready()
+  report_all(edit area, [1, 2, 3, 4, 5])
+  for _ in 0..3 { report_all(edit area, [1, 2, 3, 4, 5]) }
+  expect saved() == [(1, 4)] and area.table.waiting == 4
+}
+
+test "a record that wasn't reported between two of a fault's reports gives way to it" {
+  stopped = u32(each(2..6))
+  var area = ready()
+  report_all(edit area, [1, 2, 3, 4, 5])
+  expect flush(edit area, stated)
+
+  report_all(edit area, [2, 3, 4, 5, 1])
+  report_all(edit area, [u32(2), 3, 4, 5].filter(code => code != stopped))
+  report_all(edit area, [1, 1])
+  expect saved()
+    == [u32(1), 2, 3, 4, 5].map(code => (code, u32(1) + u32(code == 1 or code == stopped)))
+}
+
+test "a record that has stopped doesn't reach the flash before one that was reported earlier" {
+  var area = ready()
+  report_all(edit area, [1, 2, 3, 4, 5])
+  report_all(edit area, [1, 2, 3, 5, 1])
+  expect saved() == [(1, 2), (2, 2)]
+}
+
+test "a report isn't counted if its direct write fails" {
+  var area = ready()
+  report_all(edit area, [1, 2, 3, 4, 5])
+  Rig.wear_out_slot(2 * 32)
+  expect report_all(edit area, [1]) fails :write_failed
+
+  report_all(edit area, [1])
+  expect saved() == [(1, 2)]
 }
 
 test "with no time for any record, each is saved before it's accepted" {
@@ -87,32 +130,36 @@ test "a record is refused if the write that would make room for it fails" {
 
 test "without ticks, erased space runs out, and ticks bring it back" {
   var area = fresh()
-  for n in 0..27 { report_all(edit area, [u32(n % 2)]) }
-  expect report_all(edit area, [1]) fails :no_erased_space
+  for _ in 0..27 { report_all(edit area, [not_waiting(area, 2)]) }
+  refused = not_waiting(area, 2)
+  expect report_all(edit area, [refused]) fails :no_erased_space
 
   for now in 0..9 {
     tick(edit area, stated, now)
     Rig.wait(1000)
   }
 
-  expect report_all(edit area, [1]) succeeds
+  expect report_all(edit area, [refused]) succeeds
 }
 
-// Five faults take turns in a backlog of four, so every report is a write. The sector has to last
-// through the ticks between two moves too: three to shrink the backlog, and four for the erase.
+// Each report is of a fault that the backlog of four doesn't have, so it's a write. The sector has
+// to last through the ticks between two moves too: three to shrink the backlog, and four to erase.
 test "a write in every tick is never refused, if the sector has room for an erase's worth" {
   sector_size = u32((slots_needed(5) + 7) * 32)
   layout = Layout { sector_size, first_sector: 0, sectors: 2 }
   with Flash, Rig = SimulatedFlash.new(Chip { ..chip, sector_size }) {
     var area = Area.load(Log.find(layout, u16(min_free(5))), capacity: 5, hold_ticks: 100)
     expect area.move_now()
+    var counts: [u32; 5] = [0; 5]
     for now in 0..500 {
-      report(edit area, stated, u32(now % 5), [0; 16], now)
+      code = not_waiting(area, 5)
+      report(edit area, stated, code, [0; 16], now)
+      counts[code] += 1
       tick(edit area, stated, now)
       Rig.wait(1000)
     }
 
-    expect area.table.all().all(record => record.count == 100)
+    expect area.table.all().all(record => record.count == counts[record.code])
   }
 }
 

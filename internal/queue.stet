@@ -19,6 +19,12 @@ pub fn Queue.first(self) -> u16 {
   @links[@end].next
 }
 
+pub fn Queue.last(self) -> u16 {
+  require @links[@end].previous != @end
+
+  @links[@end].previous
+}
+
 // The place can't be in the queue already.
 pub fn Queue.push(edit self, place: u16) {
   last = @links[@end].previous

@@ -21,6 +21,13 @@ pub type Table {
   buckets: List<u16>,
   // The waiting records, oldest first.
   by_age: Queue,
+  // A direct write saves a report without letting it wait. Each place notes how many there had been
+  // after its own last one and, if it's waiting, at its latest report.
+  direct_writes: Int = 0,
+  written_at: List<Int>,
+  heard_at: List<Int>,
+  // The waiting records again, in the order of `heard_at`.
+  by_quiet: Queue,
 }
   claim @size <= @capacity and @waiting <= @capacity and @records.size == @capacity
 
@@ -34,6 +41,9 @@ pub fn Table.new(capacity: Capacity) -> Table {
     since_tick: List.filled(capacity, 0),
     buckets: List.filled(2 << Int(capacity).bit_width(), vacant),
     by_age: Queue(capacity),
+    written_at: List.filled(capacity, 0),
+    heard_at: List.filled(capacity, 0),
+    by_quiet: Queue(capacity),
   }
 }
 
@@ -67,7 +77,8 @@ pub fn Table.after_report(self, place: u16, code: u32, snapshot: Snapshot) -> Re
   Record { code, count, snapshot }
 }
 
-// Counts a repeat in place. It's the usual case, and much faster than storing a new record.
+// Counts a waiting record's repeat in place. It's the usual case, and much faster than storing a
+// new record.
 pub fn Table.repeat(edit self, place: u16, snapshot: Snapshot) {
   require place < @size
   claim @all()[place] == (old self).after_report(place, old @records[place].code, snapshot)
@@ -75,6 +86,12 @@ pub fn Table.repeat(edit self, place: u16, snapshot: Snapshot) {
   edit record = @records[place]
   record.count = record.count.saturating_add(1)
   record.snapshot = snapshot
+
+  if @heard_at[place] != @direct_writes {
+    @heard_at[place] = @direct_writes
+    @by_quiet.remove(place)
+    @by_quiet.push(place)
+  }
 }
 
 // The place has to be the one that `place_for` gives for the record's code.
@@ -89,6 +106,11 @@ pub fn Table.store(edit self, place: u16, record: Record) {
   @records[place] = record
 }
 
+pub fn Table.count_direct_write(edit self, place: u16) {
+  @direct_writes += 1
+  @written_at[place] = @direct_writes
+}
+
 pub fn Table.is_queued(self, place: u16) -> Bool { @is_waiting[place] }
 
 pub fn Table.enqueue(edit self, place: u16, tick: Int) {
@@ -98,6 +120,8 @@ pub fn Table.enqueue(edit self, place: u16, tick: Int) {
   @is_waiting[place] = true
   @since_tick[place] = tick
   @by_age.push(place)
+  @heard_at[place] = @direct_writes
+  @by_quiet.push(place)
   @waiting += 1
 }
 
@@ -106,6 +130,20 @@ pub fn Table.oldest(self) -> u16 {
   require @waiting > 0
 
   @by_age.first()
+}
+
+// Returns a waiting record that hasn't been reported since this place's last direct write, if any.
+//
+// The newest is tried first. If the two faults only come in bursts, they then share one spot in the
+// backlog, whereas the quietest may be due next, and would push out the one after it in turn.
+pub fn Table.quiet_since_write_of(self, place: u16) -> u16? {
+  if @waiting == 0 { return none }
+
+  for other in [@by_age.last(), @by_quiet.first()] {
+    if @heard_at[other] < @written_at[place] { return other }
+  }
+
+  none
 }
 
 // Whether a record has been waiting since this tick, or longer.
@@ -119,6 +157,7 @@ pub fn Table.dequeue(edit self, place: u16) {
 
   @is_waiting[place] = false
   @by_age.remove(place)
+  @by_quiet.remove(place)
   @waiting -= 1
 }
 
@@ -127,6 +166,7 @@ pub fn Table.dequeue_all(edit self) {
 
   @is_waiting.fill(false)
   @by_age.clear()
+  @by_quiet.clear()
   @waiting = 0
 }
 

@@ -1,10 +1,15 @@
 type Code = u8 where it < 12
-type Step = report(Code, u8) | dequeue(Code) | dequeue_all | clear
+type Step = report(Code, u8) | write_directly(Code) | dequeue(Code) | dequeue_all | clear
 
 fn Table.report(edit self, code: u32, detail: u8) -> Bool {
   place = @place_for(code) else return false
-  @store(place, @after_report(place, code, [detail; snapshot_size]))
-  if not @is_queued(place) { @enqueue(place, 0) }
+  if @is_queued(place) {
+    @repeat(place, [detail; snapshot_size])
+  } else {
+    @store(place, @after_report(place, code, [detail; snapshot_size]))
+    @enqueue(place, 0)
+  }
+
   true
 }
 
@@ -21,6 +26,9 @@ fn Table.waiting_codes(take self) -> List<u32> {
 
 test "a table agrees with a plain map and list" (steps: List<Step>) {
   var table = Table(7), model = Map<u32, Record>(), queue = List<u32>()
+
+  // For each fault that was written directly, the ones that have been reported since.
+  var heard_since = Map<u32, Set<u32>>()
   for step in steps {
     match step {
       :report(code, detail) => {
@@ -30,7 +38,12 @@ test "a table agrees with a plain map and list" (steps: List<Step>) {
           count = (model.get(code)?.count else 0) + 1
           model[code] = Record { code, count, snapshot: [detail; snapshot_size] }
           queue.push_unique(code)
+          for written in heard_since.keys() { heard_since.get_or_insert(written, Set()).add(code) }
         }
+      }
+      :write_directly(code) => if model.keys().find(code) is some(place) and not queue.has(code) {
+        table.count_direct_write(u16(place))
+        heard_since[code] = Set()
       }
       :dequeue(ahead) => if not queue.is_empty() {
         code = queue.remove(ahead % queue.size)
@@ -43,12 +56,21 @@ test "a table agrees with a plain map and list" (steps: List<Step>) {
       :clear => {
         table.clear()
         model.clear()
+        heard_since.clear()
         queue.clear()
       }
     }
 
     expect table.all() == model.values()
     expect table.waiting_codes() == queue
+
+    for place, record in table.all() {
+      quiet =
+        queue.filter(code => heard_since.get(record.code) is some(heard) and not heard.has(code))
+      found = table.quiet_since_write_of(u16(place)).map(other => table.all()[other].code)
+      expect if found is some(code) { quiet.has(code) } else { quiet.is_empty() }
+      if queue.last() is some(newest) and quiet.has(newest) { expect found == newest }
+    }
   }
 }
 
