@@ -1,9 +1,7 @@
 # Notes
 
 ## Open questions about the spec
-- **How far does "lesser records never delay critical ones" go?** It's taken literally. A lesser record is written only while no critical one is waiting, and its sectors are erased only at startup or when the caller asks. The price is that lesser records can stay in memory for a long time: while critical faults keep repeating, or once their erased space has run down to what the plan needs. The plan still saves as many as it has time for.
-- **Should a critical record that doesn't fit the budget be refused at once?** Losing it seemed worse than waiting. So the call first writes a record to make room, even if it has to wait for an erase, and refuses only if it can't.
-- **What is a repeat?** The same code at the same priority. A repeat of a critical record is held to the same budget as a new one, so that its count is exact after a full emergency save.
+None.
 
 ## Rules that must always hold
 1. A critical record that was accepted is there at the next startup, with its full count, if the capacitor lasts as long as I said it would. That holds even if an erase was under way.
@@ -11,9 +9,15 @@
 3. Whenever the power dies, every record that I get back is whole, and its count is no more than really happened.
 4. Whenever the power dies, a record that had reached the flash isn't lost, and its count doesn't go down.
 5. The next startup tells me truly how far the plan got.
-6. Repeats don't wear out the flash: a fault that keeps recurring is written once in each holding period, and not once for each report.
+6. Repeats don't wear out the flash: a fault that keeps recurring is written once in each holding period, and not once for each report. A few recurring faults beyond the budget cost writes of their own, but don't make the others wear it out.
 
 ## Other rules
+- A repeat is the same code at the same priority. A repeat of a critical record is held to the same budget as a new one.
+- A critical report that doesn't fit the budget first writes one record, even if it has to wait for an erase, and is refused only if it can't.
+- The record that it writes is its own, unless a waiting one hasn't been reported since this fault was last written that way. Then that one gives way. Either way, no record is first saved before one that was first reported earlier.
+  - Cost: in rounds of a fixed order, one write in each round for each fault too many. If the order changes or the faults come in bursts, about two.
+  - Limit: it goes by the past, so at worst each report is a write. The faults too many wear the flash at their own rate, and are refused if they outrun the erases.
+- A lesser record is written only while no critical one is waiting, and its sectors are erased only at startup or when the caller asks. So it can stay in memory for a long time. The plan still saves as many as it has time for.
 - A record keeps the snapshot of its latest report. Its count stops at 2^32 - 1.
 - A refused report isn't counted. One that the power cut short may or may not be.
 - A full table refuses new codes of its own priority, and never evicts a record.

@@ -64,7 +64,11 @@ Make the calls from one task. Once the supply's warning has come, make `power_fa
 ## Choosing the settings
 **The budget.** The plan has time for `(capacitor_us - wait) / write_us - 4` records, where `wait` is `erase_wait_us` if an erase is under way, and otherwise 0. The four writes are two for a call that the warning interrupted, and two for the notes that the next startup reads. Above, that's 16 records, or 3 during an erase. Give worst-case times, and take the time that it takes you to notice the warning out of `capacitor_us`.
 
-That number is also the most critical records that are held. One more pushes the oldest out to flash, and an erase doesn't begin until the backlog is small enough to wait for it. So if more critical faults keep recurring than the plan has time for, nearly every report is a write, and reports are refused if they outrun the erases.
+That number is also the most critical records that are held. An erase doesn't begin until the backlog is small enough to wait for it.
+
+**More critical faults than the plan has time for.** A fault that finds the backlog full is written directly, and the others go on waiting. But if a waiting record hasn't been reported since that fault's last direct write, it's taken to have stopped, and is written to make room instead. Of several, it's the newest in the backlog if that's among them, and otherwise one that has sat through the most direct writes. So that records come back in the order of their first reports, one that has never been saved is always written before a later one.
+- *The cost.* Faults that recur in a fixed order cost one write in each round for each fault too many, on top of the holding periods' writes and the moves between sectors. With time for 12 records, 1,000 rounds of 12 faults take 122 writes, of 13 faults 1,291, and of 14 faults 2,487. Replacing a fault that has stopped usually takes one direct write more.
+- *The limit.* The rule goes by the past, and can take a fault to have stopped when it hasn't. If the order changes in each round, a fault too many costs about two writes in a round. If each fault comes in a burst of repeats, it costs two, plus two in all. At worst, when each report is of a fault that isn't waiting, each is a write. And the faults too many still wear the flash at their own rate, and are refused if they outrun the erases, so give the plan time for all that can recur for long.
 
 **The flash.** Each priority has two or more sectors of its own. A record takes 32 bytes, and a sector has to have room for `4 * codes + 9` critical records, or `2 * codes + 2` lesser ones. So sectors of 4 KiB allow 29 and 63 codes.
 
@@ -79,7 +83,7 @@ That number is also the most critical records that are held. One more pushes the
 - The log never erases the sector that it's using.
 
 ## What's only tested
-That the right records reach the right slots, and come back, is tested. Random controllers go through 40 power cycles each, with the warning at any microsecond and a full, weak or missing capacitor, some on flash that's wearing out. Each startup is compared with a history of the reports, for whole records, counts that are neither overstated nor lost, and a true account of the plan. Another test runs the same critical faults with and without lesser ones, and expects the same answers, writes and erases at the same microseconds. Indexes and arithmetic that aren't proved are checked at run time.
+That the right records reach the right slots, and come back, is tested. Random controllers go through 40 power cycles each, with the warning at any microsecond and a full, weak or missing capacitor, some on flash that's wearing out. Each startup is compared with a history of the reports, for whole records, their order, counts that are neither overstated nor lost, and a true account of the plan. Another test runs the same critical faults with and without lesser ones, and expects the same answers, writes and erases at the same microseconds. The costs of too many recurring faults are tested on random storms. Indexes and arithmetic that aren't proved are checked at run time.
 
 ## What it assumes
 - The flash is NOR-like: an interrupted write or erase can leave any bits at 1, even all of them, and what it leaves reads the same each time.
