@@ -39,7 +39,12 @@ pub fn Area.load(take log: Log, capacity: Capacity, hold_ticks: u32) -> Area {
 // Whether a record has been held for as long as it should be.
 pub fn Area.is_due(self, now: Int) -> Bool { @table.has_waited_since(now - @hold_ticks) }
 
-pub fn Area.save_oldest(edit self) -> Bool { @save_waiting(@table.oldest()) }
+pub fn Area.save_oldest(edit self) -> Bool {
+  require @table.waiting > 0, @log.free > 0
+  claim @table.waiting == old @table.waiting - Int(result) and @log.free == old @log.free - 1
+
+  @save_waiting(@table.oldest())
+}
 
 // Writes a record that's waiting. If the write fails, it goes on waiting.
 pub fn Area.save_waiting(edit self, place: u16) -> Bool {
