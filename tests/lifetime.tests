@@ -5,6 +5,7 @@ import faultmem { Allotment, Budget, ByPriority, Config, FaultMemory, Plan, Prio
 import random
 import faultmem/flash { Flash }
 import faultmem/simulated { Chip, Rig, SimulatedFlash }
+import ./witness { Watcher, Witness }
 
 const sector_size = 1024
 const write_us = 100
@@ -44,7 +45,7 @@ fn live(seed: u64, is_worn: Bool) {
 
   chip = Chip { sector_size, sectors: 3 * sectors, write_us, erase_us, suspend_us }
   var life = Life { config, rng, is_worn }
-  with Flash, Rig = SimulatedFlash.new(chip, seed) {
+  with Flash, Rig = SimulatedFlash.new(chip, seed), Flash, Witness = Watcher(config) {
     for _ in 0..40 {
       if is_worn { life.wear(chip) }
       life.power_cycle()
@@ -96,8 +97,18 @@ fn Life.step(edit self, edit memory: FaultMemory, reports_in_ten: Int, warning_u
   }
 
   for priority in Priority.all {
-    if memory.plan().waiting.get(priority) == 0 { @mark_saved(priority) }
+    waiting = memory.plan().waiting.get(priority)
+    if waiting == 0 { @mark_saved(priority) }
+
+    // Each accepted report is either on the flash or in a record that the plan knows of.
+    expect @unsaved_faults(priority) <= waiting
   }
+}
+
+fn Life.unsaved_faults(self, priority: Priority) -> Int {
+  @faults.count((key, history) => {
+    key.0 == priority and Witness.saved_count(priority, key.1) < history.accepted
+  })
 }
 
 fn Life.report(edit self, edit memory: FaultMemory) {
@@ -147,6 +158,7 @@ fn Life.check_startup(edit self, memory: FaultMemory) {
       found = records.first_where(record => record.code == code)
       count = Int(found?.count else 0)
       expect history.surely_saved <= count <= history.snapshots.size
+      expect count >= Witness.saved_count(priority, u32(code))
       if found is some(record) { expect record.snapshot == history.snapshots[count - 1] }
 
       behind.get(priority) += Int(count < history.accepted)
