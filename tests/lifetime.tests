@@ -1,15 +1,12 @@
 // Runs controllers through many power cycles, with random settings, faults and moments of failure,
 // and checks each startup against a plain history of what was reported.
 
-import faultmem { Allotment, Budget, ByPriority, Config, FaultMemory, Plan, Priority, Snapshot }
+import faultmem { ByPriority, Config, FaultMemory, Plan, Priority, Snapshot }
 import random
 import faultmem/flash { Flash }
 import faultmem/simulated { Chip, Rig, SimulatedFlash }
+import ./settings { draw_settings }
 import ./witness { Watcher, Witness }
-
-const sector_size = 1024
-const write_us = 100
-const codes = 5
 
 // What's known of one fault. Its nth report had `snapshots[n - 1]`.
 data History { snapshots: List<Snapshot> = [], accepted: Size = 0, surely_saved: Size = 0 }
@@ -20,6 +17,8 @@ type Life {
   config: Config,
   rng: random.Rng,
   is_worn: Bool,
+  // Each priority draws from the first of these, and from one more than it has room for.
+  codes: List<u32>,
   faults: Map<(Priority, u32), History> = Map(),
   // The faults in the order of their first reports, without those that a power failure lost.
   order: List<(Priority, u32)> = [],
@@ -29,22 +28,13 @@ type Life {
 
 fn live(seed: u64, is_worn: Bool) {
   var rng = random.new(seed)
-  erase_us = u32(200 + rng.below(4000))
-  suspend_us: u32? = if rng.below(2) == 0 { 30 } else { none }
-  sectors = u16(2 + rng.below(2))
-  allotment = Allotment { codes, hold_ticks: u32(rng.below(30)), sectors }
-  config = Config {
-    sector_size,
-    budget: Budget {
-      capacitor_us: u32(rng.below(2500)),
-      write_us,
-      erase_wait_us: suspend_us else erase_us,
-    },
-    priorities: ByPriority { critical: allotment, warning: allotment, info: allotment },
-  }
+  (config, chip) = draw_settings(edit rng)
 
-  chip = Chip { sector_size, sectors: 3 * sectors, write_us, erase_us, suspend_us }
-  var life = Life { config, rng, is_worn }
+  // Two of the codes look like zeroed and erased flash.
+  var codes: List<u32> = [0, u32.max_value()]
+  while codes.size < 25 { codes.push_unique(u32(rng.below(1 << 32))) }
+
+  var life = Life { config, rng, is_worn, codes }
   with Flash, Rig = SimulatedFlash.new(chip, seed), Flash, Witness = Watcher(config) {
     for _ in 0..40 {
       if is_worn { life.wear(chip) }
@@ -54,7 +44,7 @@ fn live(seed: u64, is_worn: Bool) {
 }
 
 fn Life.wear(edit self, chip: Chip) {
-  Rig.wear_out_slot(@rng.below(chip.sectors * sector_size / 32) * 32)
+  Rig.wear_out_slot(@rng.below(chip.sectors * chip.sector_size / 32) * 32)
   if @rng.below(20) == 0 { Rig.wear_out_sector(@rng.below(chip.sectors)) }
 }
 
@@ -113,9 +103,16 @@ fn Life.unsaved_faults(self, priority: Priority) -> Int {
 
 fn Life.report(edit self, edit memory: FaultMemory) {
   priority = Priority.all[@rng.below(3)]
-  code = u32(@rng.below(codes))
+  room = @config.priorities.get(priority).codes
+  code = @codes[@rng.below(room + 1)]
   var snapshot: Snapshot = [0; 16]
   for edit byte in snapshot { byte = u8(@rng.below(256)) }
+
+  fits = @order.has((priority, code)) or @order.count(key => key.0 == priority) < room
+  if not fits {
+    expect memory.report(priority, code, snapshot) fails :table_full
+    return
+  }
 
   edit history = @faults.get_or_insert((priority, code), History {})
   memory.report(priority, code, snapshot) catch refusal {
@@ -148,17 +145,17 @@ fn Life.check_startup(edit self, memory: FaultMemory) {
   for priority in Priority.all {
     records = memory.records(priority)
     expect Set.of(records.map(record => record.code)).size == records.size
-    expect records.all(record => record.code < codes and record.count > 0)
+    expect records.all(record => @codes.has(record.code) and record.count > 0)
 
     @order.retain(key => key.0 != priority or records.any(record => record.code == key.1))
     expect records.map(record => (priority, record.code)) == @order.filter(key => key.0 == priority)
 
-    for code in 0..codes {
-      edit history = @faults.get_or_insert((priority, u32(code)), History {})
+    for code in @codes[..@config.priorities.get(priority).codes + 1] {
+      edit history = @faults.get_or_insert((priority, code), History {})
       found = records.first_where(record => record.code == code)
       count = Int(found?.count else 0)
       expect history.surely_saved <= count <= history.snapshots.size
-      expect count >= Witness.saved_count(priority, u32(code))
+      expect count >= Witness.saved_count(priority, code)
       if found is some(record) { expect record.snapshot == history.snapshots[count - 1] }
 
       behind.get(priority) += Int(count < history.accepted)
