@@ -11,7 +11,8 @@ import ./witness { Watcher, Witness }
 // What's known of one fault. Its nth report had `snapshots[n - 1]`.
 data History { snapshots: List<Snapshot> = [], accepted: Size = 0, surely_saved: Size = 0 }
 
-type Ending = full_capacitor | weak_capacitor | no_warning
+// In the last two the chip keeps its power, and any erase that's under way.
+type Ending = full_capacitor | weak_capacitor | no_warning | supply_recovers | processor_resets
 
 type Life {
   config: Config,
@@ -24,6 +25,8 @@ type Life {
   order: List<(Priority, u32)> = [],
   // The last run's plan, if the supply lasted until it was begun.
   plan: Plan? = none,
+  // The priority that was being cleared when the power died.
+  half_cleared: Priority? = none,
 }
 
 fn live(seed: u64, is_worn: Bool) {
@@ -49,7 +52,8 @@ fn Life.wear(edit self, chip: Chip) {
 }
 
 fn Life.power_cycle(edit self) {
-  ending = Ending.all[@rng.below(3)]
+  ending = Ending.all[@rng.below(Ending.all.size)]
+  loses_power = ending is not (:supply_recovers | :processor_resets)
   stated_us = Int(@config.budget.capacitor_us)
   capacitor_us = if ending == :full_capacitor { stated_us } else { @rng.below(stated_us + 1) }
 
@@ -57,27 +61,37 @@ fn Life.power_cycle(edit self) {
   run_us = @rng.below(if @rng.below(4) == 0 { 8000 } else { 60_000 })
   warning_us = Rig.now_us() + run_us
   Rig.power_on()
-  Rig.lose_supply(run_us + capacitor_us)
+  if loses_power { Rig.lose_supply(run_us + capacitor_us) }
 
+  // If the power dies while the startup waits out the last run's erase, it has read nothing yet,
+  // and the simulated controller only goes on to read a dead chip.
+  work_before = (Rig.writes(), Rig.erases_by_sector())
+  was_erasing = Rig.is_erasing()
   var memory = FaultMemory.open(@config)
+  if was_erasing and Rig.is_dead() and work_before == (Rig.writes(), Rig.erases_by_sector()) {
+    return
+  }
+
   @check_startup(memory)
 
   reports_in_ten = @rng.below(10)
   while Rig.now_us() < warning_us { @step(edit memory, reports_in_ten, warning_us) }
 
   @plan = none
-  if ending != :no_warning and not Rig.is_dead() {
+  if ending is not (:no_warning | :processor_resets) and not Rig.is_dead() {
     @plan = memory.plan()
     _ = memory.power_failing()
   }
 
-  if ending == :full_capacitor and not @is_worn { @mark_saved(:critical) }
-  Rig.power_off()
+  if ending is :full_capacitor | :supply_recovers and not @is_worn { @mark_saved(:critical) }
+  if loses_power { Rig.power_off() }
 }
 
 fn Life.step(edit self, edit memory: FaultMemory, reports_in_ten: Int, warning_us: Int) {
   if @rng.below(200) == 0 {
     memory.flush() catch _ { expect @is_worn or Rig.is_dead() }
+  } else if @rng.below(400) == 0 {
+    @clear(edit memory, Priority.all[@rng.below(3)])
   } else if @rng.below(10) < reports_in_ten {
     @report(edit memory)
   } else if @rng.below(2) == 0 {
@@ -88,16 +102,18 @@ fn Life.step(edit self, edit memory: FaultMemory, reports_in_ten: Int, warning_u
 
   for priority in Priority.all {
     waiting = memory.plan().waiting.get(priority)
-    if waiting == 0 { @mark_saved(priority) }
 
     // Each accepted report is either on the flash or in a record that the plan knows of.
     expect @unsaved_faults(priority) <= waiting
+    if waiting == 0 { @mark_saved(priority) }
   }
 }
 
+// A write that the power cut short may be whole, and then it's the next startup that sees it.
 fn Life.unsaved_faults(self, priority: Priority) -> Int {
   @faults.count((key, history) => {
-    key.0 == priority and Witness.saved_count(priority, key.1) < history.accepted
+    saved = max(Witness.saved_count(key.0, key.1), history.surely_saved)
+    key.0 == priority and saved < history.accepted
   })
 }
 
@@ -133,6 +149,25 @@ fn Life.report(edit self, edit memory: FaultMemory) {
   history.accepted += 1
 }
 
+fn Life.clear(edit self, edit memory: FaultMemory, priority: Priority) {
+  before = copy memory.records(priority)
+  memory.clear(priority) catch _ {
+    expect @is_worn or Rig.is_dead()
+    expect memory.records(priority) == before
+    if Rig.is_dead() { @half_cleared = priority }
+    return
+  }
+
+  expect memory.records(priority).is_empty()
+  @forget(priority)
+}
+
+fn Life.forget(edit self, priority: Priority) {
+  @faults.retain((key, _) => key.0 != priority)
+  @order.retain(key => key.0 != priority)
+  Witness.forget(priority)
+}
+
 fn Life.mark_saved(edit self, priority: Priority) {
   for key in @faults.keys() {
     edit history = @faults.get_or_insert(key, History {})
@@ -141,6 +176,11 @@ fn Life.mark_saved(edit self, priority: Priority) {
 }
 
 fn Life.check_startup(edit self, memory: FaultMemory) {
+  // Unless that clear took all of the records, it has to have taken none.
+  if @half_cleared.take() is some(priority) and memory.records(priority).is_empty() {
+    @forget(priority)
+  }
+
   var behind = ByPriority<Int> { critical: 0, warning: 0, info: 0 }
   for priority in Priority.all {
     records = memory.records(priority)

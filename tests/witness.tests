@@ -4,6 +4,7 @@
 
 import faultmem { Config, Priority }
 import faultmem/flash { Flash, SlotBytes }
+import faultmem/simulated { Rig }
 
 pub port Witness {
   // Returns the highest count of this fault that was written whole, in a sector that was sealed
@@ -49,6 +50,8 @@ pub Watcher is Flash {
   }
 
   fn start_erase(edit self, sector: Size) {
+    if Rig.is_dead() { return }
+
     _ = @sealed.swap_remove(sector)
     _ = @copies.swap_remove(sector)
     Flash.start_erase(sector)
