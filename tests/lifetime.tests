@@ -1,7 +1,7 @@
 // Runs controllers through many power cycles, with random settings, faults and moments of failure,
 // and checks each startup against a plain history of what was reported.
 
-import faultmem { ByPriority, Config, FaultMemory, Plan, Priority, Snapshot }
+import faultmem { ByPriority, Config, FaultMemory, Plan, Priority, Progress, Shutdown, Snapshot }
 import random
 import faultmem/flash { Flash }
 import faultmem/simulated { Chip, Rig, SimulatedFlash }
@@ -14,6 +14,15 @@ data History { snapshots: List<Snapshot> = [], accepted: Size = 0, surely_saved:
 // In the last two the chip keeps its power, and any erase that's under way.
 type Ending = full_capacitor | weak_capacitor | no_warning | supply_recovers | processor_resets
 
+// How far a run really got, which the next startup has to tell.
+type Reached =
+  // The power died in a startup, which had found this.
+  | startup(Shutdown)
+  | no_note
+  | torn_first_note
+  | mid_plan
+  | end_of_plan(Progress)
+
 type Life {
   config: Config,
   rng: random.Rng,
@@ -25,6 +34,7 @@ type Life {
   order: List<(Priority, u32)> = [],
   // The last run's plan, if the supply lasted until it was begun.
   plan: Plan? = none,
+  reached: Reached = :startup(:first_start),
   // The priority that was being cleared when the power died.
   half_cleared: Priority? = none,
 }
@@ -73,24 +83,40 @@ fn Life.power_cycle(edit self) {
   }
 
   @check_startup(memory)
+  @reached = if Rig.is_dead() { :startup(memory.last_shutdown) } else { :no_note }
 
   reports_in_ten = @rng.below(10)
-  while Rig.now_us() < warning_us { @step(edit memory, reports_in_ten, warning_us) }
+  var was_call_short = false
+  while Rig.now_us() < warning_us {
+    was_call_short = @step(edit memory, reports_in_ten, warning_us)
+  }
 
   @plan = none
-  if ending is not (:no_warning | :processor_resets) and not Rig.is_dead() {
-    @plan = memory.plan()
-    _ = memory.power_failing()
-  }
+  if ending is not (:no_warning | :processor_resets) and not Rig.is_dead() { @run_plan(memory) }
+  if ending == :full_capacitor and was_call_short and @plan is not none { expect not Rig.is_dead() }
 
   if ending is :full_capacitor | :supply_recovers and not @is_worn { @mark_saved(:critical) }
   if loses_power { Rig.power_off() }
 }
 
-fn Life.step(edit self, edit memory: FaultMemory, reports_in_ten: Int, warning_us: Int) {
-  if @rng.below(200) == 0 {
+fn Life.run_plan(edit self, take memory: FaultMemory) {
+  @plan = memory.plan()
+  before = Rig.writes()
+  progress = memory.power_failing()
+  @reached = match (Rig.writes() - before, Rig.is_dead()) {
+    (0, _) => :no_note
+    (_, false) => :end_of_plan(progress)
+    (1, true) => :torn_first_note
+    (_, true) => :mid_plan
+  }
+}
+
+// Returns false after a call that may wait for several erases, which the budget doesn't allow for.
+fn Life.step(edit self, edit memory: FaultMemory, reports_in_ten: Int, warning_us: Int) -> Bool {
+  chance = @rng.below(400)
+  if chance < 2 {
     memory.flush() catch _ { expect @is_worn or Rig.is_dead() }
-  } else if @rng.below(400) == 0 {
+  } else if chance == 2 {
     @clear(edit memory, Priority.all[@rng.below(3)])
   } else if @rng.below(10) < reports_in_ten {
     @report(edit memory)
@@ -107,6 +133,8 @@ fn Life.step(edit self, edit memory: FaultMemory, reports_in_ten: Int, warning_u
     expect @unsaved_faults(priority) <= waiting
     if waiting == 0 { @mark_saved(priority) }
   }
+
+  chance > 2
 }
 
 // A write that the power cut short may be whole, and then it's the next startup that sees it.
@@ -204,7 +232,20 @@ fn Life.check_startup(edit self, memory: FaultMemory) {
     }
   }
 
-  if @plan is some(plan) and not @is_worn { check_progress(memory, plan, behind) }
+  if @is_worn { return }
+  expect is_true_account(memory.last_shutdown, @reached)
+  if @plan is some(plan) { check_progress(memory, plan, behind) }
+}
+
+// A note that was being written as the power died may be whole.
+fn is_true_account(told: Shutdown, reached: Reached) -> Bool {
+  match reached {
+    :startup(found) => told == found or told == :no_plan
+    :no_note => told == :no_plan
+    :torn_first_note => told is :no_plan | :cut_short(_)
+    :mid_plan => told is :cut_short(_) | :finished(_)
+    :end_of_plan(progress) => told == :finished(progress)
+  }
 }
 
 // `behind` counts the faults whose last reports were lost.
