@@ -42,6 +42,7 @@ pub fn Area.is_due(self, now: Int) -> Bool { @table.has_waited_since(now - @hold
 pub fn Area.save_oldest(edit self) -> Bool {
   require @table.waiting > 0, @log.free > 0
   claim @table.waiting == old @table.waiting - Int(result) and @log.free == old @log.free - 1
+  claim if old @log.spare_state is not :filling(_) { @log.spare_state == old @log.spare_state }
 
   @save_waiting(@table.oldest())
 }

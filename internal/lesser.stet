@@ -36,6 +36,8 @@ pub fn report(edit area: Area, code: u32, snapshot: Snapshot, now: Int) -> Bool 
 
 // Tries to write one record that has been held long enough, and returns whether there was one.
 pub fn tick(edit area: Area, now: Int) -> Bool {
+  claim if is_at_rest(old area) { is_at_rest(area) }
+
   if not (area.is_due(now) and has_room(area)) { return false }
   _ = area.save_oldest()
   true
@@ -43,6 +45,13 @@ pub fn tick(edit area: Area, now: Int) -> Bool {
 
 // Saves every waiting record, and makes erased space if it's low. Returns false if that fails.
 pub fn flush(edit area: Area) -> Bool {
-  while area.table.waiting > 0 and has_room(area) { _ = area.save_oldest() }
+  claim if is_at_rest(old area) { is_at_rest(area) }
+
+  while area.table.waiting > 0 and has_room(area) {
+    invariant if is_at_rest(old area) { is_at_rest(area) }
+
+    _ = area.save_oldest()
+  }
+
   not needs_move(area) or area.move_now()
 }

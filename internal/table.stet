@@ -2,7 +2,7 @@
 //
 // All its memory is allocated when it's made. A record keeps its place until the table is cleared.
 
-import ./queue { Queue }
+import ./queue { Queue, all_but }
 import ./record { Record, Snapshot, snapshot_size }
 
 pub type Capacity = u16 where it > 0
@@ -30,6 +30,17 @@ pub type Table {
   by_quiet: Queue,
 }
   claim @size <= @capacity and @waiting <= @capacity and @records.size == @capacity
+  claim @is_waiting.size == @capacity and @since_tick.size == @capacity
+  claim @written_at.size == @capacity and @heard_at.size == @capacity
+  claim @by_age.end == @capacity and @by_quiet.end == @capacity
+
+  // The flags, the count and both queues agree on which records are waiting.
+  claim every place in 0..@capacity { @is_waiting[place] == @by_age.order.has(u16(place)) }
+  claim every place in 0..@capacity { @is_waiting[place] == @by_quiet.order.has(u16(place)) }
+  claim @waiting == @by_age.order.size and @waiting == @by_quiet.order.size
+
+// The places of the waiting records, oldest first.
+pub spec fn Table.backlog(self) -> [u16] { @by_age.order }
 
 pub fn Table.new(capacity: Capacity) -> Table {
   claim result.capacity == capacity and result.size == 0 and result.waiting == 0
@@ -80,7 +91,8 @@ pub fn Table.after_report(self, place: u16, code: u32, snapshot: Snapshot) -> Re
 // Counts a waiting record's repeat in place. It's the usual case, and much faster than storing a
 // new record.
 pub fn Table.repeat(edit self, place: u16, snapshot: Snapshot) {
-  require place < @size
+  require place < @size, @is_queued(place)
+  claim @backlog() == (old self).backlog()
   claim @all()[place] == (old self).after_report(place, old @records[place].code, snapshot)
 
   edit record = @records[place]
@@ -111,11 +123,15 @@ pub fn Table.count_direct_write(edit self, place: u16) {
   @written_at[place] = @direct_writes
 }
 
-pub fn Table.is_queued(self, place: u16) -> Bool { @is_waiting[place] }
+pub fn Table.is_queued(self, place: u16) -> Bool {
+  claim result == @backlog().has(place)
+
+  @is_waiting[place]
+}
 
 pub fn Table.enqueue(edit self, place: u16, tick: Int) {
   require not @is_queued(place), @waiting < @capacity
-  claim @waiting == old @waiting + 1
+  claim @waiting == old @waiting + 1 and @backlog() == (old self).backlog() + [place]
 
   @is_waiting[place] = true
   @since_tick[place] = tick
@@ -128,6 +144,7 @@ pub fn Table.enqueue(edit self, place: u16, tick: Int) {
 // Returns the place of the record that has waited longest.
 pub fn Table.oldest(self) -> u16 {
   require @waiting > 0
+  claim result == @backlog()[0]
 
   @by_age.first()
 }
@@ -137,6 +154,8 @@ pub fn Table.oldest(self) -> u16 {
 // The newest is tried first. If the two faults only come in bursts, they then share one spot in the
 // backlog, whereas the quietest may be due next, and would push out the one after it in turn.
 pub fn Table.quiet_since_write_of(self, place: u16) -> u16? {
+  claim if result is some(other) { @backlog().has(other) }
+
   if @waiting == 0 { return none }
 
   for other in [@by_age.last(), @by_quiet.first()] {
@@ -153,7 +172,7 @@ pub fn Table.has_waited_since(self, tick: Int) -> Bool {
 
 pub fn Table.dequeue(edit self, place: u16) {
   require @is_queued(place), @waiting > 0
-  claim @waiting == old @waiting - 1
+  claim @waiting == old @waiting - 1 and @backlog() == all_but((old self).backlog(), place)
 
   @is_waiting[place] = false
   @by_age.remove(place)
