@@ -2,12 +2,12 @@
 //
 // All its memory is allocated when it's made. A record keeps its place until the table is cleared.
 
+import ./index { Index }
 import ./queue { Queue, all_but }
 import ./record { Record, Snapshot, snapshot_size }
 
 pub type Capacity = u16 where it > 0
 
-const vacant = u16.max_value()
 const max_count = u32.max_value()
 
 pub type Table {
@@ -17,8 +17,7 @@ pub type Table {
   records: List<Record>,
   is_waiting: List<Bool>,
   since_tick: List<Int>,
-  // A hash table of places, with linear probing. It's never more than half full.
-  buckets: List<u16>,
+  by_code: Index,
   // The waiting records, oldest first.
   by_age: Queue,
   // A direct write saves a report without letting it wait. Each place notes how many there had been
@@ -33,6 +32,7 @@ pub type Table {
   claim @is_waiting.size == @capacity and @since_tick.size == @capacity
   claim @written_at.size == @capacity and @heard_at.size == @capacity
   claim @by_age.end == @capacity and @by_quiet.end == @capacity
+  claim @by_code.capacity == @capacity and @by_code.codes.size == @size and @by_code.is_of(@records)
 
   // The flags, the count and both queues agree on which records are waiting.
   claim every place in 0..@capacity { @is_waiting[place] == @by_age.order.has(u16(place)) }
@@ -50,7 +50,7 @@ pub fn Table.new(capacity: Capacity) -> Table {
     records: List.filled(capacity, Record { code: 0, count: 0, snapshot: [0; snapshot_size] }),
     is_waiting: List.filled(capacity, false),
     since_tick: List.filled(capacity, 0),
-    buckets: List.filled(2 << Int(capacity).bit_width(), vacant),
+    by_code: Index(capacity),
     by_age: Queue(capacity),
     written_at: List.filled(capacity, 0),
     heard_at: List.filled(capacity, 0),
@@ -61,21 +61,29 @@ pub fn Table.new(capacity: Capacity) -> Table {
 // In the order that they were first stored.
 pub fn Table.all(self) -> [Record] { @records[..@size] }
 
-// Returns the code's place, or the one that it would get, or none if it's new and there's no room.
-pub fn Table.place_for(self, code: u32) -> u16? {
-  place = @buckets[@bucket_for(code)]
-  if place != vacant { place } else if @size < @capacity { @size } else { none }
+pub spec fn Table.has_code(self, code: u32) -> Bool {
+  any place in 0..@size { @records[place].code == code }
 }
 
-// Returns the bucket that has this code, or else the vacant one where it belongs.
-fn Table.bucket_for(self, code: u32) -> Size {
-  mask = @buckets.size - 1
-  var bucket = Int((u64(code) *% 0x9e37_79b9_7f4a_7c15) >> 40) & mask
-  while @buckets[bucket] != vacant and @records[@buckets[bucket]].code != code {
-    bucket = (bucket + 1) & mask
+// Whether this is the code's place, or the one that it would get.
+pub spec fn Table.is_place_of(self, place: u16, code: u32) -> Bool {
+  if place < @size {
+    @records[place].code == code
+  } else {
+    place == @size < @capacity and not @has_code(code)
+  }
+}
+
+// Returns the code's place, or the one that it would get, or none if it's new and there's no room.
+pub fn Table.place_for(self, code: u32) -> u16? {
+  claim if result is some(place) {
+    @is_place_of(place, code)
+  } else {
+    @size == @capacity and not @has_code(code)
   }
 
-  bucket
+  if @by_code.find(code, @records) is some(place) { return place }
+  if @size < @capacity { @size } else { none }
 }
 
 // Returns what the record at this place becomes when its fault is reported once more. A count stops
@@ -106,12 +114,11 @@ pub fn Table.repeat(edit self, place: u16, snapshot: Snapshot) {
   }
 }
 
-// The place has to be the one that `place_for` gives for the record's code.
 pub fn Table.store(edit self, place: u16, record: Record) {
-  require place <= @size, place < @capacity
+  proved require @is_place_of(place, record.code)
 
   if place == @size {
-    @buckets[@bucket_for(record.code)] = place
+    @by_code.add(record.code, place, @records)
     @size += 1
   }
 
@@ -193,6 +200,6 @@ pub fn Table.clear(edit self) {
   claim @size == 0 and @waiting == 0
 
   @dequeue_all()
-  @buckets.fill(vacant)
+  @by_code.clear()
   @size = 0
 }
