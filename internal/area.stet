@@ -5,14 +5,7 @@ import ./record { Record }
 import ./slot { decode }
 import ./table { Capacity, Table }
 
-pub data Area {
-  table: Table,
-  log: Log,
-  hold_ticks: u32,
-  // Each record before this place has been saved at least once, and all the rest are waiting. A
-  // startup finds records in the order of their first saves, so those can't skip a place.
-  first_unsaved: u16,
-}
+pub data Area { table: Table, log: Log, hold_ticks: u32 }
 
 // The flash holds more records than the table can.
 pub data TooManyRecords {}
@@ -29,11 +22,11 @@ pub fn Area.load(take log: Log, capacity: Capacity, hold_ticks: u32) -> Area {
   for slot in 1..log.end() {
     if decode(log.read(u16(slot))) is some(:record(record)) {
       place = table.place_for(record.code) else fail TooManyRecords {}
-      table.store(place, record)
+      table.store_saved(place, record)
     }
   }
 
-  Area { first_unsaved: table.size, table, log, hold_ticks }
+  Area { table, log, hold_ticks }
 }
 
 // Whether a record has been held for as long as it should be.
@@ -49,7 +42,8 @@ pub fn Area.save_oldest(edit self) -> Bool {
 
 // Writes a record that's waiting. If the write fails, it goes on waiting.
 pub fn Area.save_waiting(edit self, place: u16) -> Bool {
-  require @table.waiting > 0, @log.free > 0
+  require @log.free > 0
+  proved require @table.backlog().has(place) and place <= @table.first_unsaved
   claim @table.waiting == old @table.waiting - Int(result) and @log.free == old @log.free - 1
 
   if not @save(place, @table.all()[place]) { return false }
@@ -58,10 +52,12 @@ pub fn Area.save_waiting(edit self, place: u16) -> Bool {
 }
 
 pub fn Area.save(edit self, place: u16, record: Record) -> Bool {
-  require @log.free > 0, place <= @first_unsaved
+  require @log.free > 0
+
+  // No record's first save overtakes an earlier one's.
+  proved require @table.is_place_of(place, record.code) and place <= @table.first_unsaved
 
   if not @log.append(:record(record)) { return false }
-  if place == @first_unsaved { @first_unsaved += 1 }
   @log.mirror(place, record)
   true
 }
@@ -70,7 +66,6 @@ pub fn Area.save(edit self, place: u16, record: Record) -> Bool {
 pub fn Area.move_now(edit self) -> Bool {
   if not @log.move_now(@table.all()) { return false }
   @table.dequeue_all()
-  @first_unsaved = @table.size
   true
 }
 
@@ -78,6 +73,5 @@ pub fn Area.move_now(edit self) -> Bool {
 pub fn Area.clear(edit self) -> Bool {
   if not @log.move_now([]) { return false }
   @table.clear()
-  @first_unsaved = 0
   true
 }

@@ -59,7 +59,7 @@ pub fn backlog_limit(area: Area, budget: Budget) -> Size {
 // stopped. But no record's first save may overtake an earlier record's.
 fn place_to_write(area: Area, place: u16) -> u16 {
   wanted = area.table.quiet_since_write_of(place) else place
-  min(wanted, area.first_unsaved)
+  min(wanted, area.table.first_unsaved)
 }
 
 pub fn report(edit area: Area, budget: Budget, code: u32, snapshot: Snapshot, now: Int) {
@@ -92,14 +92,13 @@ pub fn report(edit area: Area, budget: Budget, code: u32, snapshot: Snapshot, no
     if written == place {
       if not area.save(place, record) { fail Refusal.write_failed }
       area.table.count_direct_write(place)
-      return area.table.store(place, record)
+      return area.table.store_saved(place, record)
     }
 
     if not area.save_waiting(written) { fail Refusal.write_failed }
   }
 
-  area.table.store(place, record)
-  area.table.enqueue(place, now)
+  area.table.enqueue(place, record, now)
 }
 
 // Takes the next step of the background work, and never waits for an erase.

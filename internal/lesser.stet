@@ -27,8 +27,7 @@ pub fn report(edit area: Area, code: u32, snapshot: Snapshot, now: Int) -> Bool 
   if area.table.is_queued(place) {
     area.table.repeat(place, snapshot)
   } else {
-    area.table.store(place, area.table.after_report(place, code, snapshot))
-    area.table.enqueue(place, now)
+    area.table.enqueue(place, area.table.after_report(place, code, snapshot), now)
   }
 
   true

@@ -38,7 +38,9 @@ pub data OtherLayout {}
 // Finds the active sector. Nothing can be appended until `resume_at` or a move.
 pub fn Log.find(layout: Layout, min_free: u16) -> Log {
   require layout.sectors >= 2, layout.sector_size / slot_size <= max_slots
-  claim if succeeds { result.spare_state == :needs_erase }
+  claim if succeeds {
+    result.spare_state == :needs_erase and result.min_free == min_free
+  }
 
   var generation: u64 = 0, active = layout.sectors - 1
   for sector in 0..layout.sectors {

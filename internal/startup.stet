@@ -40,6 +40,13 @@ pub fn load(config: Config) -> ByPriority<Area> fails OpenError {
 }
 
 fn load_area(config: Config, priority: Priority, min_free: Int) -> Area fails OpenError {
+  claim if succeeds {
+    result.table.waiting == 0
+      and result.table.capacity == config.priorities.get(priority).codes
+      and result.log.min_free == min_free
+      and result.log.spare_state == :needs_erase
+  }
+
   allotment = config.priorities.get(priority)
   log = Log.find(layout(config, priority), u16(min_free)) catch _ { fail :other_layout }
   Area.load(log, allotment.codes, allotment.hold_ticks) catch _ { fail :too_many_records(priority) }

@@ -14,6 +14,9 @@ pub type Table {
   pub readonly capacity: Capacity,
   pub readonly size: u16 = 0,
   pub readonly waiting: u16 = 0,
+  // Each record before this place has been saved at least once. A startup finds records in the
+  // order of their first saves, so those can't skip a place.
+  pub readonly first_unsaved: u16 = 0,
   records: List<Record>,
   is_waiting: List<Bool>,
   since_tick: List<Int>,
@@ -38,6 +41,18 @@ pub type Table {
   claim every place in 0..@capacity { @is_waiting[place] == @by_age.order.has(u16(place)) }
   claim every place in 0..@capacity { @is_waiting[place] == @by_quiet.order.has(u16(place)) }
   claim @waiting == @by_age.order.size and @waiting == @by_quiet.order.size
+  claim every place in @by_age.order { place < @size }
+
+  // The records that have never been saved are all waiting, and in the order of their places.
+  claim @first_unsaved <= @size
+  claim every place in @first_unsaved..@size { @is_waiting[place] }
+  claim are_in_order_from(@first_unsaved, @by_age.order)
+
+spec fn are_in_order_from(first: u16, places: [u16]) -> Bool {
+  every later in 0..places.size {
+    every earlier in 0..later { places[later] < first or places[earlier] < places[later] }
+  }
+}
 
 // The places of the waiting records, oldest first.
 pub spec fn Table.backlog(self) -> [u16] { @by_age.order }
@@ -114,12 +129,15 @@ pub fn Table.repeat(edit self, place: u16, snapshot: Snapshot) {
   }
 }
 
-pub fn Table.store(edit self, place: u16, record: Record) {
-  proved require @is_place_of(place, record.code)
+// Takes a record that's on the flash as it stands.
+pub fn Table.store_saved(edit self, place: u16, record: Record) {
+  proved require @is_place_of(place, record.code) and place <= @first_unsaved
+  proved require not @backlog().has(place)
 
   if place == @size {
     @by_code.add(record.code, place, @records)
     @size += 1
+    @first_unsaved += 1
   }
 
   @records[place] = record
@@ -136,10 +154,18 @@ pub fn Table.is_queued(self, place: u16) -> Bool {
   @is_waiting[place]
 }
 
-pub fn Table.enqueue(edit self, place: u16, tick: Int) {
-  require not @is_queued(place), @waiting < @capacity
+// Takes a record that has to wait to be written.
+pub fn Table.enqueue(edit self, place: u16, record: Record, tick: Int) {
+  proved require @is_place_of(place, record.code) and not @backlog().has(place)
   claim @waiting == old @waiting + 1 and @backlog() == (old self).backlog() + [place]
 
+  proof pigeonhole_in_range(@backlog() + [place], each => Int(each), 0, @capacity)
+  if place == @size {
+    @by_code.add(record.code, place, @records)
+    @size += 1
+  }
+
+  @records[place] = record
   @is_waiting[place] = true
   @since_tick[place] = tick
   @by_age.push(place)
@@ -151,7 +177,7 @@ pub fn Table.enqueue(edit self, place: u16, tick: Int) {
 // Returns the place of the record that has waited longest.
 pub fn Table.oldest(self) -> u16 {
   require @waiting > 0
-  claim result == @backlog()[0]
+  claim result == @backlog()[0] and result <= @first_unsaved
 
   @by_age.first()
 }
@@ -177,14 +203,16 @@ pub fn Table.has_waited_since(self, tick: Int) -> Bool {
   @waiting > 0 and @since_tick[@oldest()] <= tick
 }
 
+// Notes that a waiting record has been saved.
 pub fn Table.dequeue(edit self, place: u16) {
-  require @is_queued(place), @waiting > 0
+  proved require @backlog().has(place) and place <= @first_unsaved
   claim @waiting == old @waiting - 1 and @backlog() == all_but((old self).backlog(), place)
 
   @is_waiting[place] = false
   @by_age.remove(place)
   @by_quiet.remove(place)
   @waiting -= 1
+  if place == @first_unsaved { @first_unsaved += 1 }
 }
 
 pub fn Table.dequeue_all(edit self) {
@@ -194,6 +222,7 @@ pub fn Table.dequeue_all(edit self) {
   @by_age.clear()
   @by_quiet.clear()
   @waiting = 0
+  @first_unsaved = @size
 }
 
 pub fn Table.clear(edit self) {
@@ -202,4 +231,5 @@ pub fn Table.clear(edit self) {
   @dequeue_all()
   @by_code.clear()
   @size = 0
+  @first_unsaved = 0
 }

@@ -1,13 +1,12 @@
 type Code = u8 where it < 12
 type Step = report(Code, u8) | write_directly(Code) | dequeue(Code) | dequeue_all | clear
 
-fn Table.report(edit self, code: u32, detail: u8) -> Bool {
+fn Table.report(edit self, code: u32, detail: u8, tick: Int = 0) -> Bool {
   place = @place_for(code) else return false
   if @is_queued(place) {
     @repeat(place, [detail; snapshot_size])
   } else {
-    @store(place, @after_report(place, code, [detail; snapshot_size]))
-    @enqueue(place, 0)
+    @enqueue(place, @after_report(place, code, [detail; snapshot_size]), tick)
   }
 
   true
@@ -26,6 +25,7 @@ fn Table.waiting_codes(take self) -> List<u32> {
 
 test "a table agrees with a plain map and list" (steps: List<Step>) {
   var table = Table(7), model = Map<u32, Record>(), queue = List<u32>()
+  var never_saved = List<u32>()
 
   // For each fault that was written directly, the ones that have been reported since.
   var heard_since = Map<u32, Set<u32>>()
@@ -35,6 +35,7 @@ test "a table agrees with a plain map and list" (steps: List<Step>) {
         fits = model.has(code) or model.size < 7
         expect table.report(code, detail) == fits
         if fits {
+          if not model.has(code) { never_saved.push(code) }
           count = (model.get(code)?.count else 0) + 1
           model[code] = Record { code, count, snapshot: [detail; snapshot_size] }
           queue.push_unique(code)
@@ -46,23 +47,29 @@ test "a table agrees with a plain map and list" (steps: List<Step>) {
         heard_since[code] = Set()
       }
       :dequeue(ahead) => if not queue.is_empty() {
-        code = queue.remove(ahead % queue.size)
+        // Of those that have never been saved, only the first may go.
+        wanted = queue[ahead % queue.size]
+        code = if never_saved.has(wanted) { never_saved.remove(0) } else { wanted }
+        queue.retain(other => other != code)
         table.dequeue(table.place_for(code) else panic("a waiting record has a place"))
       }
       :dequeue_all => {
         table.dequeue_all()
         queue.clear()
+        never_saved.clear()
       }
       :clear => {
         table.clear()
         model.clear()
         heard_since.clear()
         queue.clear()
+        never_saved.clear()
       }
     }
 
     expect table.all() == model.values()
     expect table.waiting_codes() == queue
+    expect table.all()[table.first_unsaved..].map(record => record.code) == never_saved
 
     for place, record in table.all() {
       quiet =
@@ -86,7 +93,7 @@ test "a large table tells all its codes apart" {
 
 test "a count stops at its largest value" {
   var table = Table(1)
-  table.store(0, Record { code: 5, count: max_count - 1, snapshot: [0; snapshot_size] })
+  table.store_saved(0, Record { code: 5, count: max_count - 1, snapshot: [0; snapshot_size] })
   for _ in 0..3 { expect table.report(5, 0) }
   expect table.all()[0].count == max_count
 }
@@ -94,8 +101,8 @@ test "a count stops at its largest value" {
 test "the oldest waiting record says how long the queue has waited" {
   var table = Table(2)
   expect not table.has_waited_since(99)
-  table.enqueue(1, tick: 10)
-  table.enqueue(0, tick: 20)
+  table.store_saved(0, Record { code: 5, count: 1, snapshot: [0; snapshot_size] })
+  expect table.report(6, 0, tick: 10) and table.report(5, 0, tick: 20)
   expect table.has_waited_since(10) and not table.has_waited_since(9)
   table.dequeue(1)
   expect table.has_waited_since(20) and not table.has_waited_since(19)
