@@ -15,7 +15,7 @@ import ./internal/config
 import ./internal/critical
 import ./internal/emergency { is_erasing }
 import ./internal/lesser
-import ./internal/record
+import ./internal/record { with_report }
 import ./internal/startup
 import ./internal/table
 
@@ -60,6 +60,11 @@ pub unique type FaultMemory {
   // The capacitor can always save the critical backlog.
   claim critical.is_covered(@areas.critical, @budget)
   claim lesser.is_at_rest(@areas.warning) and lesser.is_at_rest(@areas.info)
+  claim lesser.has_enough_slots(@areas.warning) and lesser.has_enough_slots(@areas.info)
+
+spec fn has_same_records(a: FaultMemory, b: FaultMemory) -> Bool {
+  every priority: Priority { a.records(priority) == b.records(priority) }
+}
 
 // Reads the saved records, and gets erased space ready, which may mean waiting for erases. If it
 // fails, the flash hasn't been changed.
@@ -86,6 +91,14 @@ pub fn FaultMemory.report(
   code: u32,
   snapshot: Snapshot = [0; record.snapshot_size],
 ) fails Refusal uses flash.Flash {
+  // An accepted report adds one to its own count, a refused one adds nothing, and no other record
+  // changes.
+  spec before = (old self).records(priority)
+  claim @records(priority) == if succeeds { with_report(before, code, snapshot) } else { before }
+  claim every other: Priority {
+    other == priority or @records(other) == (old self).records(other)
+  }
+
   claim Flash.write.calls.size <= writes_in_a_call and Flash.start_erase never called
   claim if priority != :critical {
     identical(@areas.critical, old @areas.critical) and Flash.write never called
@@ -101,6 +114,7 @@ pub fn FaultMemory.report(
 // Does the background work: writing records that have been held long enough, and making erased
 // space for critical ones. It makes at most two writes, and never waits for an erase.
 pub fn FaultMemory.tick(edit self) uses flash.Flash {
+  claim has_same_records(self, old self)
   claim Flash.write.calls.size <= writes_in_a_call and Flash.pause_erase never called
 
   // No lesser record is written while a critical one is waiting.
@@ -117,6 +131,11 @@ pub fn FaultMemory.tick(edit self) uses flash.Flash {
 // Saves every waiting record now, most urgent first, and makes erased space for lesser ones. It
 // waits for erases, so call it when no fault needs reporting quickly, such as at a standstill.
 pub fn FaultMemory.flush(edit self) fails WornOut uses flash.Flash {
+  claim has_same_records(self, old self)
+  claim if succeeds {
+    every priority: Priority { @areas.get(priority).table.waiting == 0 }
+  }
+
   if not critical.flush(edit @areas.critical, @budget) { fail WornOut {} }
 
   are_warnings_saved = lesser.flush(edit @areas.warning)
@@ -133,6 +152,11 @@ pub fn FaultMemory.needs_flush(self) -> Bool {
 // Forgets one priority's records, as a workshop does after a repair. If it fails or the power dies,
 // either all of them are kept or none is. Like `flush`, it waits for erases.
 pub fn FaultMemory.clear(edit self, priority: Priority) fails WornOut uses flash.Flash {
+  claim @records(priority) == if succeeds { [] } else { (old self).records(priority) }
+  claim every other: Priority {
+    other == priority or @records(other) == (old self).records(other)
+  }
+
   if not critical.flush(edit @areas.critical, @budget) { fail WornOut {} }
   if not @areas.get(priority).clear() { fail WornOut {} }
 }

@@ -50,6 +50,13 @@ OpenError is Shown {
 }
 
 pub fn Config.validate(self) fails OpenError {
+  claim if succeeds {
+    slots = @sector_size / slot_size
+    critical.slots_needed(@priorities.critical.codes) <= slots <= max_slots
+      and lesser.slots_needed(@priorities.warning.codes) <= slots
+      and lesser.slots_needed(@priorities.info.codes) <= slots
+  }
+
   if @sector_size % slot_size != 0 or @sector_size > max_slots * slot_size { fail :bad_sector_size }
 
   for priority in Priority.all {

@@ -4,7 +4,7 @@ import ../flash { Flash }
 import ./area { Area }
 import ./budget { Budget, plan_notes, writes_in_a_call }
 import ./log { Log }
-import ./record { Snapshot }
+import ./record { Snapshot, with_report }
 import ./table { Capacity }
 
 pub type Refusal = table_full | no_erased_space | write_failed
@@ -66,6 +66,13 @@ pub fn report(edit area: Area, budget: Budget, code: u32, snapshot: Snapshot, no
   proved require is_covered(area, budget)
   claim is_covered(area, budget)
   claim Flash.write.calls.size <= writes_in_a_call
+
+  claim area.table.all()
+    == if succeeds {
+      with_report((old area).table.all(), code, snapshot)
+    } else {
+      (old area).table.all()
+    }
 
   // A record is accepted only if it's in the backlog, which is covered, or has just been saved.
   claim if succeeds {

@@ -2,7 +2,7 @@
 // sectors are never erased in the background, since a critical record might have to wait for that.
 
 import ./area { Area }
-import ./record { Snapshot }
+import ./record { Snapshot, with_report }
 import ./table { Capacity }
 
 // The plan has a slot kept for every record, and at least one more is left for saving early.
@@ -21,8 +21,20 @@ pub fn needs_move(area: Area) -> Bool {
 // Nothing is ever under way in a lesser record's spare sector.
 pub spec fn is_at_rest(area: Area) -> Bool { area.log.spare_state == :needs_erase }
 
+pub spec fn has_enough_slots(area: Area) -> Bool {
+  area.log.slots >= slots_needed(area.table.capacity)
+}
+
 // Returns false if the code is new and the table is full.
 pub fn report(edit area: Area, code: u32, snapshot: Snapshot, now: Int) -> Bool {
+  claim result == ((old area).table.has_code(code) or old area.table.size < area.table.capacity)
+  claim area.table.all()
+    == if result {
+      with_report((old area).table.all(), code, snapshot)
+    } else {
+      (old area).table.all()
+    }
+
   place = area.table.place_for(code) else return false
   if area.table.is_queued(place) {
     area.table.repeat(place, snapshot)
@@ -44,6 +56,8 @@ pub fn tick(edit area: Area, now: Int) -> Bool {
 
 // Saves every waiting record, and makes erased space if it's low. Returns false if that fails.
 pub fn flush(edit area: Area) -> Bool {
+  proved require has_enough_slots(area)
+  claim if result { area.table.waiting == 0 }
   claim if is_at_rest(old area) { is_at_rest(area) }
 
   while area.table.waiting > 0 and has_room(area) {

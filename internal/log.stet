@@ -39,7 +39,9 @@ pub data OtherLayout {}
 pub fn Log.find(layout: Layout, min_free: u16) -> Log {
   require layout.sectors >= 2, layout.sector_size / slot_size <= max_slots
   claim if succeeds {
-    result.spare_state == :needs_erase and result.min_free == min_free
+    result.spare_state == :needs_erase
+      and result.min_free == min_free
+      and result.slots == layout.sector_size / slot_size
   }
 
   var generation: u64 = 0, active = layout.sectors - 1

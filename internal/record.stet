@@ -11,6 +11,16 @@ pub type Snapshot = [u8; snapshot_size]
 // A fault, the number of times that it was reported, and the snapshot from the last of those.
 pub data Record { code: u32, count: u32, snapshot: Snapshot }
 
+// What the records have to be after one more report. A new code goes last.
+pub spec fn with_report(records: [Record], code: u32, snapshot: Snapshot) -> [Record] {
+  if records.find_where(record => record.code == code) is some(at) {
+    count = min(records[at].count + 1, u32.max_value())
+    records.with_item_at(at, Record { code, count: u32(count), snapshot })
+  } else {
+    records + [Record { code, count: 1, snapshot }]
+  }
+}
+
 pub data ByPriority<T: Owned> { critical: T, warning: T, info: T }
 
 pub fn ByPriority.get(self, priority: Priority) -> edit T {

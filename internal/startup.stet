@@ -1,6 +1,6 @@
 // Reads what the last run left in flash, and gets erased space ready for this one.
 
-import ../flash { Flash }
+import ../flash { Flash, slot_size }
 import ./area { Area }
 import ./config { Config, OpenError, layout }
 import ./critical
@@ -25,6 +25,10 @@ pub type Shutdown =
 pub fn load(config: Config) -> ByPriority<Area> fails OpenError {
   claim if succeeds { critical.is_covered(result.critical, config.budget) }
   claim if succeeds { result.critical.table.waiting == 0 }
+  claim if succeeds {
+    lesser.has_enough_slots(result.warning) and lesser.has_enough_slots(result.info)
+  }
+
   claim Flash.write never called and Flash.start_erase never called
 
   config.validate()
@@ -43,6 +47,7 @@ fn load_area(config: Config, priority: Priority, min_free: Int) -> Area fails Op
   claim if succeeds {
     result.table.waiting == 0
       and result.table.capacity == config.priorities.get(priority).codes
+      and result.log.slots == config.sector_size / slot_size
       and result.log.min_free == min_free
       and result.log.spare_state == :needs_erase
   }

@@ -4,7 +4,7 @@
 
 import ./index { Index }
 import ./queue { Queue, all_but }
-import ./record { Record, Snapshot, snapshot_size }
+import ./record { Record, Snapshot, snapshot_size, with_report }
 
 pub type Capacity = u16 where it > 0
 
@@ -89,6 +89,11 @@ pub spec fn Table.is_place_of(self, place: u16, code: u32) -> Bool {
   }
 }
 
+// The records, with this one in its place.
+pub spec fn Table.all_with(self, place: u16, record: Record) -> [Record] {
+  if place < @size { @all().with_item_at(place, record) } else { @all() + [record] }
+}
+
 // Returns the code's place, or the one that it would get, or none if it's new and there's no room.
 pub fn Table.place_for(self, code: u32) -> u16? {
   claim if result is some(place) {
@@ -104,6 +109,8 @@ pub fn Table.place_for(self, code: u32) -> u16? {
 // Returns what the record at this place becomes when its fault is reported once more. A count stops
 // at its largest value, where it can only be an understatement.
 pub fn Table.after_report(self, place: u16, code: u32, snapshot: Snapshot) -> Record {
+  proved require @is_place_of(place, code)
+  claim @all_with(place, result) == with_report(@all(), code, snapshot)
   claim result.code == code and result.snapshot == snapshot
   claim result.count == if place < @size { min(@all()[place].count + 1, max_count) } else { 1 }
 
@@ -114,9 +121,9 @@ pub fn Table.after_report(self, place: u16, code: u32, snapshot: Snapshot) -> Re
 // Counts a waiting record's repeat in place. It's the usual case, and much faster than storing a
 // new record.
 pub fn Table.repeat(edit self, place: u16, snapshot: Snapshot) {
-  require place < @size, @is_queued(place)
+  proved require @backlog().has(place)
   claim @backlog() == (old self).backlog()
-  claim @all()[place] == (old self).after_report(place, old @records[place].code, snapshot)
+  claim @all() == with_report((old self).all(), old @records[place].code, snapshot)
 
   edit record = @records[place]
   record.count = record.count.saturating_add(1)
@@ -133,6 +140,7 @@ pub fn Table.repeat(edit self, place: u16, snapshot: Snapshot) {
 pub fn Table.store_saved(edit self, place: u16, record: Record) {
   proved require @is_place_of(place, record.code) and place <= @first_unsaved
   proved require not @backlog().has(place)
+  claim @all() == (old self).all_with(place, record)
 
   if place == @size {
     @by_code.add(record.code, place, @records)
@@ -157,6 +165,7 @@ pub fn Table.is_queued(self, place: u16) -> Bool {
 // Takes a record that has to wait to be written.
 pub fn Table.enqueue(edit self, place: u16, record: Record, tick: Int) {
   proved require @is_place_of(place, record.code) and not @backlog().has(place)
+  claim @all() == (old self).all_with(place, record)
   claim @waiting == old @waiting + 1 and @backlog() == (old self).backlog() + [place]
 
   proof pigeonhole_in_range(@backlog() + [place], each => Int(each), 0, @capacity)
