@@ -9,7 +9,7 @@ import ./budget { Budget, plan_notes, share_out, total }
 import ./critical
 import ./log { Log }
 import ./record { ByPriority, Counts, no_counts }
-import ./slot { PlanNote }
+import ./slot { PlanNote, Slot }
 
 // How many records are waiting in memory, and how many of those the plan would write. It writes
 // the most urgent priority first, and in each one the records that have waited longest.
@@ -49,6 +49,17 @@ pub fn run(edit areas: ByPriority<Area>, budget: Budget) -> Progress {
     identical(areas.warning, old areas.warning) and identical(areas.info, old areas.info)
   }
 
+  // What it counts as saved is the front of each backlog, and it writes no other record.
+  claim has_saved_front(old areas.critical, result.saved.critical)
+  claim has_saved_front(old areas.warning, result.saved.warning)
+  claim has_saved_front(old areas.info, result.saved.info)
+  claim before Log.append(_, slot) {
+    slot is :plan_note(_)
+      or is_waiting_in(old areas.critical, slot)
+      or is_waiting_in(old areas.warning, slot)
+      or is_waiting_in(old areas.info, slot)
+  }
+
   Plan { waiting, planned } = plan(areas, budget)
   var progress = Progress { waiting, planned, saved: no_counts }
   var writes_left = budget.writes(is_erasing(areas))
@@ -72,8 +83,24 @@ pub fn run(edit areas: ByPriority<Area>, budget: Budget) -> Progress {
   progress
 }
 
+// Whether the area's `count` oldest waiting records have each been appended to its own log.
+pub spec fn has_saved_front(area: Area, count: Int) -> Bool {
+  count <= area.table.waiting and every at in 0..count {
+    any Log.append(log, slot) returned is_saved {
+      is_saved and log.layout == area.log.layout and slot == :record(area.table.waiting_at(at))
+    }
+  }
+}
+
+spec fn is_waiting_in(area: Area, slot: Slot) -> Bool {
+  any at in 0..area.table.waiting { slot == :record(area.table.waiting_at(at)) }
+}
+
 // Returns how many records were saved.
 fn save(edit area: Area, planned: u16, edit writes_left: Size) -> u16 {
+  proved require planned <= area.table.waiting
+  claim has_saved_front(old area, result)
+  claim before Log.append(_, slot) { is_waiting_in(old area, slot) }
   claim Flash.write.calls.size == old writes_left - writes_left
   claim if every Log.append returned is_saved { is_saved } {
     result == min(Int(planned), min(old writes_left, Int(old area.log.free)))
@@ -81,6 +108,8 @@ fn save(edit area: Area, planned: u16, edit writes_left: Size) -> u16 {
 
   var saved: u16 = 0
   while saved < planned and writes_left > 0 and area.log.free > 0 {
+    invariant area.table.backlog() == (old area).table.backlog()[saved..]
+    invariant has_saved_front(old area, saved)
     invariant if every Log.append returned is_saved { is_saved } {
       saved == old writes_left - writes_left and saved == old area.log.free - area.log.free
     }

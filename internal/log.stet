@@ -17,7 +17,7 @@ pub type Spare = needs_erase | erasing | erased | filling(Filling)
 pub data Filling { copied: Size, next_slot: Size }
 
 pub type Log {
-  layout: Layout,
+  pub readonly layout: Layout,
   pub readonly slots: u16,
   // A move has to leave this many slots erased.
   pub readonly min_free: u16,
@@ -87,6 +87,11 @@ pub fn Log.append(edit self, slot: Slot) -> Bool {
   require @free > 0
   claim @free == old @free - 1
   claim Flash.write.calls.size == 1
+
+  // It's saved only if its own bytes were written to the next slot, and then read back from there.
+  spec at = address(old @layout, old @active, (old self).next_slot())
+  claim Flash.write(address: at, bytes: encode(slot)) called
+  claim any Flash.read(from) returned bytes { from == at and result == (bytes == encode(slot)) }
 
   is_saved = write_and_verify(address(@layout, @active, @next_slot()), slot)
   @free -= 1

@@ -57,6 +57,12 @@ spec fn are_in_order_from(first: u16, places: [u16]) -> Bool {
 // The places of the waiting records, oldest first.
 pub spec fn Table.backlog(self) -> [u16] { @by_age.order }
 
+pub spec fn Table.waiting_at(self, at: Int) -> Record {
+  require 0 <= at < @waiting
+
+  @records[@backlog()[at]]
+}
+
 pub fn Table.new(capacity: Capacity) -> Table {
   claim result.capacity == capacity and result.size == 0 and result.waiting == 0
 
