@@ -1,3 +1,4 @@
+import ./internal/slot
 import ./simulated { Chip, Rig, SimulatedFlash }
 
 const chip = Chip { sector_size: 1024, sectors: 6, write_us: 100, erase_us: 500 }
@@ -329,4 +330,15 @@ test "each failure says what's wrong" {
   expect "{OpenError.sector_too_small(needed)}" == "that many info codes need a sector_size of 640"
   expect "{Refusal.table_full}" == "there's no room for another fault code at this priority"
   expect "{WornOut {}}" == "the flash has failed too many writes or erases"
+}
+
+// No run could count this far, but a tool that prepares the flash could write it.
+test "a sector with the last generation keeps its records, as one with no spare left does" {
+  layout = slot.Layout { sector_size: 1024, first_sector: 0, sectors: 2 }
+  Flash.write(0, slot.encode(:seal(slot.Seal { generation: u64.max_value(), layout })))
+  Flash.write(32, slot.encode(:record(Record { code: 7, count: 3, snapshot: [0; 16] })))
+
+  var memory = start()
+  expect memory.report(:critical, 7) fails :no_erased_space
+  expect restart().counts(:critical) == [(7, 3)]
 }

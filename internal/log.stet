@@ -152,6 +152,8 @@ pub fn Log.step_move(edit self, records: [Record]) {
 
   if filling.next_slot + (records.size - filling.copied) + @min_free > @slots {
     @try_another_spare()  // Too many of its slots have failed.
+  } else if @generation == u64.max_value() {
+    @try_another_spare()  // No seal could outrank the active one.
   } else if filling.copied < records.size {
     is_saved = @write_spare(filling.next_slot, :record(records[filling.copied]))
     copied = filling.copied + Int(is_saved)
