@@ -8,6 +8,9 @@
 
 pub module
 
+// A panic would stop the controller with its backlog unsaved.
+must only panic explicitly
+
 import ./flash { Flash }
 import ./internal/area { Area }
 import ./internal/budget { writes_in_a_call }
@@ -55,7 +58,7 @@ pub unique type FaultMemory {
   pub readonly last_shutdown: Shutdown,
   budget: Budget,
   areas: ByPriority<Area>,
-  ticks: Int = 0,
+  ticks: Size = 0,
 }
   // The capacitor can always save the critical backlog.
   claim critical.is_covered(@areas.critical, @budget)

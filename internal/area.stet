@@ -30,7 +30,7 @@ pub fn Area.load(take log: Log, capacity: Capacity, hold_ticks: u32) -> Area {
 }
 
 // Whether a record has been held for as long as it should be.
-pub fn Area.is_due(self, now: Int) -> Bool { @table.has_waited_since(now - @hold_ticks) }
+pub fn Area.is_due(self, now: Size) -> Bool { @table.has_waited_since(now - @hold_ticks) }
 
 pub fn Area.save_oldest(edit self) -> Bool {
   require @table.waiting > 0, @log.free > 0

@@ -58,11 +58,13 @@ pub fn backlog_limit(area: Area, budget: Budget) -> Size {
 // own, so that the others stay where their repeats are free, unless one of them seems to have
 // stopped. But no record's first save may overtake an earlier record's.
 fn place_to_write(area: Area, place: u16) -> u16 {
+  proved require place < area.table.capacity
+
   wanted = area.table.quiet_since_write_of(place) else place
   min(wanted, area.table.first_unsaved)
 }
 
-pub fn report(edit area: Area, budget: Budget, code: u32, snapshot: Snapshot, now: Int) {
+pub fn report(edit area: Area, budget: Budget, code: u32, snapshot: Snapshot, now: Size) {
   proved require is_covered(area, budget)
   claim is_covered(area, budget)
   claim Flash.write.calls.size <= writes_in_a_call
@@ -109,7 +111,7 @@ pub fn report(edit area: Area, budget: Budget, code: u32, snapshot: Snapshot, no
 }
 
 // Takes the next step of the background work, and never waits for an erase.
-pub fn tick(edit area: Area, budget: Budget, now: Int) {
+pub fn tick(edit area: Area, budget: Budget, now: Size) {
   proved require is_covered(area, budget)
   claim is_covered(area, budget)
   claim Flash.write.calls.size <= 1
@@ -152,5 +154,8 @@ pub fn flush(edit area: Area, budget: Budget) -> Bool {
 
 // The record has a slot kept for it, but needs an unclaimed one too in case the write fails.
 fn save_oldest_if_room(edit area: Area) {
+  proved require area.table.waiting > 0 and area.log.spare_state is not :filling(_)
+  claim area.log.spare_state == old area.log.spare_state
+
   if unclaimed_slots(area) > 0 { _ = area.save_oldest() }
 }

@@ -15,7 +15,7 @@ pub fn has_room(area: Area) -> Bool { area.log.free > area.table.capacity }
 // Whether half of the slots for saving early have gone, of those that any move would leave.
 pub fn needs_move(area: Area) -> Bool {
   capacity = Int(area.table.capacity)
-  area.log.free <= capacity + (area.log.slots - 1 - 2 * capacity) / 2
+  area.log.free <= capacity + (Int(area.log.slots) - 1 - 2 * capacity) / 2
 }
 
 // Nothing is ever under way in a lesser record's spare sector.
@@ -26,7 +26,7 @@ pub spec fn has_enough_slots(area: Area) -> Bool {
 }
 
 // Returns false if the code is new and the table is full.
-pub fn report(edit area: Area, code: u32, snapshot: Snapshot, now: Int) -> Bool {
+pub fn report(edit area: Area, code: u32, snapshot: Snapshot, now: Size) -> Bool {
   claim result == ((old area).table.has_code(code) or old area.table.size < area.table.capacity)
   claim area.table.all()
     == if result {
@@ -46,7 +46,7 @@ pub fn report(edit area: Area, code: u32, snapshot: Snapshot, now: Int) -> Bool 
 }
 
 // Tries to write one record that has been held long enough, and returns whether there was one.
-pub fn tick(edit area: Area, now: Int) -> Bool {
+pub fn tick(edit area: Area, now: Size) -> Bool {
   claim if is_at_rest(old area) { is_at_rest(area) }
 
   if not (area.is_due(now) and has_room(area)) { return false }

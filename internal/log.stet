@@ -30,7 +30,10 @@ pub type Log {
   pub readonly spare_state: Spare = :needs_erase,
 }
   claim @layout.sectors >= 2 and @free <= @slots
+  claim @slots == @layout.sector_size / slot_size and @slots <= max_slots
+  claim @active < @layout.sectors and @spare < @layout.sectors
   claim @generation == 0 or @spare != @active
+  claim if @spare_state is :filling(filling) { filling.next_slot > 0 }
 
 // The flash holds records that were saved with other sizes or numbers of sectors.
 pub data OtherLayout {}
@@ -66,6 +69,8 @@ pub fn Log.read(self, slot: u16) -> SlotBytes {
 
 // Returns the slot after the last one that doesn't read as erased, or 0 if no sector is active.
 pub fn Log.end(self) -> u16 {
+  claim result <= @slots and (result == 0 or @is_sealed())
+
   if not @is_sealed() { return 0 }
 
   var end = @slots
@@ -215,6 +220,8 @@ fn Log.try_another_spare(edit self) {
 }
 
 fn Log.write_spare(self, at: Size, slot: Slot) -> Bool {
+  proved require at < @slots
+
   write_and_verify(address(@layout, @spare, at), slot)
 }
 
@@ -227,9 +234,13 @@ fn write_and_verify(at: Size, slot: Slot) -> Bool {
 }
 
 fn sector_after(layout: Layout, sector: u32) -> u32 {
+  proved require sector < layout.sectors
+
   if sector + 1 < layout.sectors { sector + 1 } else { 0 }
 }
 
 fn address(layout: Layout, sector: u32, slot: Size) -> Size {
+  proved require layout.sector_size / slot_size <= max_slots and slot <= max_slots
+
   (Int(layout.first_sector) + sector) * layout.sector_size + slot * slot_size
 }

@@ -6,7 +6,7 @@ import ./config { Config, OpenError, layout }
 import ./critical
 import ./emergency { Progress }
 import ./lesser
-import ./log { Log }
+import ./log { Log, max_slots }
 import ./record { ByPriority, Priority }
 import ./slot { PlanNote, decode }
 
@@ -44,6 +44,7 @@ pub fn load(config: Config) -> ByPriority<Area> fails OpenError {
 }
 
 fn load_area(config: Config, priority: Priority, min_free: Int) -> Area fails OpenError {
+  proved require 0 <= min_free <= config.sector_size / slot_size <= max_slots
   claim if succeeds {
     result.table.waiting == 0
       and result.table.capacity == config.priorities.get(priority).codes
@@ -59,6 +60,8 @@ fn load_area(config: Config, priority: Priority, min_free: Int) -> Area fails Op
 
 // Returns the last note of the last run's plan, if one reached the flash.
 pub fn last_note(log: Log) -> PlanNote? {
+  claim result is none or log.is_sealed()
+
   for slot in reverse 1..log.end() {
     match decode(log.read(u16(slot))) {
       some(:plan_note(note)) => return note
@@ -98,6 +101,8 @@ fn records_from(log: Log, first: u16) -> u16 {
 // written. So the logs carry on where they were only if the last plan ended, and otherwise they all
 // move. One that can't has no erased space, but its records are still there.
 pub fn prepare(edit areas: ByPriority<Area>, note: PlanNote?) {
+  proved require note is none or areas.critical.log.is_sealed()
+
   if note is some(last) and last.has_ended and resume_critical(edit areas.critical.log, last) {
     resume_lesser(edit areas.warning.log, last.next_slots.warning)
     resume_lesser(edit areas.info.log, last.next_slots.info)
@@ -112,6 +117,8 @@ pub fn prepare(edit areas: ByPriority<Area>, note: PlanNote?) {
 // Records that a new run has started, so that nothing will take this note to be its last word.
 // Returns false, and leaves the log without erased space, if that can't be done.
 fn resume_critical(edit log: Log, note: PlanNote) -> Bool {
+  proved require log.is_sealed()
+
   end = log.end()
   if end != note.next_slots.critical or end == log.slots { return false }
 

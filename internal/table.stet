@@ -158,11 +158,14 @@ pub fn Table.store_saved(edit self, place: u16, record: Record) {
 }
 
 pub fn Table.count_direct_write(edit self, place: u16) {
+  proved require place < @capacity
+
   @direct_writes += 1
   @written_at[place] = @direct_writes
 }
 
 pub fn Table.is_queued(self, place: u16) -> Bool {
+  proved require place < @capacity
   claim result == @backlog().has(place)
 
   @is_waiting[place]
@@ -202,6 +205,7 @@ pub fn Table.oldest(self) -> u16 {
 // The newest is tried first. If the two faults only come in bursts, they then share one spot in the
 // backlog, whereas the quietest may be due next, and would push out the one after it in turn.
 pub fn Table.quiet_since_write_of(self, place: u16) -> u16? {
+  proved require place < @capacity
   claim if result is some(other) { @backlog().has(other) }
 
   if @waiting == 0 { return none }
