@@ -62,6 +62,7 @@ pub unique type FaultMemory {
 }
   // The capacitor can always save the critical backlog.
   claim critical.is_covered(@areas.critical, @budget)
+  claim @areas.critical.is_sound()
   claim lesser.is_at_rest(@areas.warning) and lesser.is_at_rest(@areas.info)
   claim lesser.has_enough_slots(@areas.warning) and lesser.has_enough_slots(@areas.info)
 
@@ -125,11 +126,14 @@ pub fn FaultMemory.tick(edit self) uses flash.Flash {
     identical(@areas.warning, old @areas.warning) and identical(@areas.info, old @areas.info)
   }
 
-  @ticks += 1
+  @count_tick()
   critical.tick(edit @areas.critical, @budget, @ticks)
   if @areas.critical.table.waiting > 0 or is_erasing(@areas) { return }
   _ = lesser.tick(edit @areas.warning, @ticks) or lesser.tick(edit @areas.info, @ticks)
 }
+
+// At a tick in each microsecond, this would overflow after 2,000 years without a startup.
+fn FaultMemory.count_tick(edit self) { @ticks += 1 }
 
 // Saves every waiting record now, most urgent first, and makes erased space for lesser ones. It
 // waits for erases, so call it when no fault needs reporting quickly, such as at a standstill.

@@ -10,6 +10,11 @@ pub data Area { table: Table, log: Log, hold_ticks: u32 }
 // The flash holds more records than the table can.
 pub data TooManyRecords {}
 
+// A move hasn't copied more records than there are.
+pub spec fn Area.is_sound(self) -> Bool {
+  if @log.spare_state is :filling(filling) { filling.copied <= @table.size } else { true }
+}
+
 // Reads the log's records into a new table.
 pub fn Area.load(take log: Log, capacity: Capacity, hold_ticks: u32) -> Area {
   claim if succeeds {

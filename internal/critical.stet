@@ -65,8 +65,9 @@ fn place_to_write(area: Area, place: u16) -> u16 {
 }
 
 pub fn report(edit area: Area, budget: Budget, code: u32, snapshot: Snapshot, now: Size) {
-  proved require is_covered(area, budget)
+  proved require is_covered(area, budget) and area.is_sound()
   claim is_covered(area, budget)
+  claim area.is_sound()
   claim Flash.write.calls.size <= writes_in_a_call
 
   claim area.table.all()
@@ -112,8 +113,9 @@ pub fn report(edit area: Area, budget: Budget, code: u32, snapshot: Snapshot, no
 
 // Takes the next step of the background work, and never waits for an erase.
 pub fn tick(edit area: Area, budget: Budget, now: Size) {
-  proved require is_covered(area, budget)
+  proved require is_covered(area, budget) and area.is_sound()
   claim is_covered(area, budget)
+  claim area.is_sound()
   claim Flash.write.calls.size <= 1
 
   match area.log.spare_state {
@@ -135,8 +137,9 @@ pub fn tick(edit area: Area, budget: Budget, now: Size) {
 // goes first, with one write for each record, so it's within the budget if the supply fails now.
 // Returns false if failed writes have used up the erased space.
 pub fn flush(edit area: Area, budget: Budget) -> Bool {
-  proved require is_covered(area, budget)
+  proved require is_covered(area, budget) and area.is_sound()
   claim is_covered(area, budget)
+  claim area.is_sound()
   claim if result { area.table.waiting == 0 and area.log.spare_state != :erasing }
 
   area.log.abandon_move()
@@ -156,6 +159,8 @@ pub fn flush(edit area: Area, budget: Budget) -> Bool {
 fn save_oldest_if_room(edit area: Area) {
   proved require area.table.waiting > 0 and area.log.spare_state is not :filling(_)
   claim area.log.spare_state == old area.log.spare_state
+  claim area.table.waiting <= old area.table.waiting
+  claim unclaimed_slots(area) >= min(unclaimed_slots(old area), 0)
 
   if unclaimed_slots(area) > 0 { _ = area.save_oldest() }
 }

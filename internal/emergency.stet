@@ -108,6 +108,7 @@ fn save(edit area: Area, planned: u16, edit writes_left: Size) -> u16 {
 
   var saved: u16 = 0
   while saved < planned and writes_left > 0 and area.log.free > 0 {
+    invariant area.table.waiting == old area.table.waiting - saved
     invariant area.table.backlog() == (old area).table.backlog()[saved..]
     invariant has_saved_front(old area, saved)
     invariant if every Log.append returned is_saved { is_saved } {

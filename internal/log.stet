@@ -148,13 +148,13 @@ pub fn Log.begin_move(edit self) {
 // Copies one more record to the spare, or seals it if it has them all. Between the steps of a move,
 // records may be added at the end, and any that's appended has to be passed to `mirror` too.
 pub fn Log.step_move(edit self, records: [Record]) {
+  proved require @spare_state is :filling(filling) and filling.copied <= records.size
+  claim if @spare_state is :filling(filling) { filling.copied <= records.size }
   claim @free == old @free or @free >= @min_free
   claim @spare_state is :needs_erase | :filling(_)
   claim Flash.write.calls.size <= 1
 
-  :filling(filling) = @spare_state else panic("no move is under way")
-  if filling.copied > records.size { panic("records were removed during a move") }
-
+  :filling(filling) = @spare_state else never
   if filling.next_slot + (records.size - filling.copied) + @min_free > @slots {
     @try_another_spare()  // Too many of its slots have failed.
   } else if @generation == u64.max_value() {
@@ -175,6 +175,10 @@ pub fn Log.step_move(edit self, records: [Record]) {
 
 // Updates the spare's copy of a record, if it has one, so that sealing it can't undo an append.
 pub fn Log.mirror(edit self, place: u16, record: Record) {
+  claim if @spare_state is :filling(now) {
+    old @spare_state is :filling(before) and now.copied == before.copied
+  }
+
   claim (@spare_state == :erasing) == (old @spare_state == :erasing)
   claim Flash.write.calls.size <= Int(old @spare_state is :filling(_))
 

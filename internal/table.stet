@@ -160,7 +160,8 @@ pub fn Table.store_saved(edit self, place: u16, record: Record) {
 pub fn Table.count_direct_write(edit self, place: u16) {
   proved require place < @capacity
 
-  @direct_writes += 1
+  // If this ever wrapped, it would only mislead the choice of a record to write.
+  @direct_writes = @direct_writes +% 1
   @written_at[place] = @direct_writes
 }
 
