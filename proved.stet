@@ -47,3 +47,23 @@ pub fn the_plan_returns(take memory: FaultMemory, edit chip: AnyFlash) {
 
   with Flash = edit chip { _ = memory.power_failing() }
 }
+
+// Makes every call but `open`.
+pub fn only_open_allocates(
+  take memory: FaultMemory,
+  edit chip: AnyFlash,
+  priority: Priority,
+  code: u32,
+  snapshot: Snapshot,
+) {
+  claim never allocates
+
+  with Flash = edit chip {
+    memory.report(priority, code, snapshot) catch _ {}
+    memory.tick()
+    memory.flush() catch _ {}
+    memory.clear(priority) catch _ {}
+    _ = (memory.records(priority).size, memory.needs_flush(), memory.plan())
+    _ = memory.power_failing()
+  }
+}
