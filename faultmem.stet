@@ -12,7 +12,7 @@ pub module
 must only panic explicitly
 
 import ./flash { Flash }
-import ./internal/area { Area }
+import ./internal/area { Area, are_sound }
 import ./internal/budget { writes_in_a_call }
 import ./internal/config
 import ./internal/critical
@@ -62,7 +62,8 @@ pub unique type FaultMemory {
 }
   // The capacitor can always save the critical backlog.
   claim critical.is_covered(@areas.critical, @budget)
-  claim @areas.critical.is_sound()
+  // Each record is either waiting or on the flash as it stands.
+  claim are_sound(@areas)
   claim lesser.is_at_rest(@areas.warning) and lesser.is_at_rest(@areas.info)
   claim lesser.has_enough_slots(@areas.warning) and lesser.has_enough_slots(@areas.info)
 

@@ -1,8 +1,8 @@
 // One priority's share of the fault memory: its records, and the sectors that they're saved in.
 
+import ./contents { count_in, holds, holds_just, is_within }
 import ./log { Log }
-import ./record { Record }
-import ./slot { decode }
+import ./record { ByPriority, Record }
 import ./table { Capacity, Table }
 
 pub data Area { table: Table, log: Log, hold_ticks: u32 }
@@ -10,22 +10,47 @@ pub data Area { table: Table, log: Log, hold_ticks: u32 }
 // The flash holds more records than the table can.
 pub data TooManyRecords {}
 
-// A move hasn't copied more records than there are.
-pub spec fn Area.is_sound(self) -> Bool {
-  if @log.spare_state is :filling(filling) { filling.copied <= @table.size } else { true }
+pub spec fn Area.is_sound(self) -> Bool { @is_accounted_for() and @is_move_sound() }
+
+pub spec fn are_sound(areas: ByPriority<Area>) -> Bool {
+  areas.critical.is_sound() and areas.warning.is_sound() and areas.info.is_sound()
+}
+
+// Each record is either waiting or on the flash as it stands, and the flash overstates nothing.
+pub spec fn Area.is_accounted_for(self) -> Bool {
+  is_within(@log.saved, @table.all()) and every place, record in @table.all() {
+    @table.backlog().has(u16(place)) or holds(@log.saved, record)
+  }
+}
+
+// The same is true of the copies in a move, and none of them is behind the active sector.
+pub spec fn Area.is_move_sound(self) -> Bool {
+  :filling(filling) = @log.spare_state else return true
+  filling.copied <= @table.size
+    and is_within(@log.copies, @table.all()[..filling.copied])
+    and every place, record in @table.all()[..filling.copied] {
+      count_in(@log.copies, record.code) >= count_in(@log.saved, record.code)
+        and (@table.backlog().has(u16(place)) or holds(@log.copies, record))
+    }
 }
 
 // Reads the log's records into a new table.
 pub fn Area.load(take log: Log, capacity: Capacity, hold_ticks: u32) -> Area {
+  proved require log.saved.size() == 0 and log.spare_state == :needs_erase
+  claim if succeeds { result.is_sound() }
   claim if succeeds {
     result.table.waiting == 0
       and result.table.capacity == capacity
-      and identical(result.log, old log)
+      and result.log.slots == old log.slots
+      and result.log.min_free == old log.min_free
+      and result.log.spare_state == :needs_erase
   }
 
   var table = Table(capacity)
   for slot in 1..log.end() {
-    if decode(log.read(u16(slot))) is some(:record(record)) {
+    invariant table.waiting == 0 and holds_just(log.saved, table.all())
+
+    if log.load_record(u16(slot)) is some(record) {
       place = table.place_for(record.code) else fail TooManyRecords {}
       table.store_saved(place, record)
     }
@@ -39,6 +64,8 @@ pub fn Area.is_due(self, now: Size) -> Bool { @table.has_waited_since(now - @hol
 
 pub fn Area.save_oldest(edit self) -> Bool {
   require @table.waiting > 0, @log.free > 0
+  proved require @is_sound()
+  claim @is_sound()
   claim @table.waiting == old @table.waiting - Int(result) and @log.free == old @log.free - 1
   claim if old @log.spare_state is not :filling(_) { @log.spare_state == old @log.spare_state }
 
@@ -49,6 +76,8 @@ pub fn Area.save_oldest(edit self) -> Bool {
 pub fn Area.save_waiting(edit self, place: u16) -> Bool {
   require @log.free > 0
   proved require @table.backlog().has(place) and place <= @table.first_unsaved
+  proved require @is_sound()
+  claim @is_sound()
   claim @table.waiting == old @table.waiting - Int(result) and @log.free == old @log.free - 1
 
   if not @save(place, @table.all()[place]) { return false }
@@ -61,6 +90,7 @@ pub fn Area.save(edit self, place: u16, record: Record) -> Bool {
 
   // No record's first save overtakes an earlier one's.
   proved require @table.is_place_of(place, record.code) and place <= @table.first_unsaved
+  proved require record.count >= count_in(@log.saved, record.code)
 
   if not @log.append(:record(record)) { return false }
   @log.mirror(place, record)
@@ -69,6 +99,9 @@ pub fn Area.save(edit self, place: u16, record: Record) -> Bool {
 
 // Saves every record in a freshly erased sector, and waits until that's done.
 pub fn Area.move_now(edit self) -> Bool {
+  proved require @is_sound()
+  claim @is_sound()
+
   if not @log.move_now(@table.all()) { return false }
   @table.dequeue_all()
   true
@@ -76,6 +109,9 @@ pub fn Area.move_now(edit self) -> Bool {
 
 // Forgets every record, in flash and then in memory. If the flash fails, they're all kept.
 pub fn Area.clear(edit self) -> Bool {
+  proved require @is_sound()
+  claim @is_sound()
+
   if not @log.move_now([]) { return false }
   @table.clear()
   true

@@ -158,6 +158,8 @@ pub fn flush(edit area: Area, budget: Budget) -> Bool {
 // The record has a slot kept for it, but needs an unclaimed one too in case the write fails.
 fn save_oldest_if_room(edit area: Area) {
   proved require area.table.waiting > 0 and area.log.spare_state is not :filling(_)
+  proved require area.is_sound()
+  claim area.is_sound()
   claim area.log.spare_state == old area.log.spare_state
   claim area.table.waiting <= old area.table.waiting
   claim unclaimed_slots(area) >= min(unclaimed_slots(old area), 0)

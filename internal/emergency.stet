@@ -4,8 +4,9 @@
 // queue, which is kept up to date as records are reported and saved.
 
 import ../flash { Flash }
-import ./area { Area }
+import ./area { Area, are_sound }
 import ./budget { Budget, plan_notes, share_out, total }
+import ./contents { holds }
 import ./critical
 import ./log { Log }
 import ./record { ByPriority, Counts, no_counts }
@@ -31,7 +32,7 @@ pub fn plan(areas: ByPriority<Area>, budget: Budget) -> Plan {
 pub fn is_erasing(areas: ByPriority<Area>) -> Bool { areas.critical.log.spare_state == :erasing }
 
 pub fn run(edit areas: ByPriority<Area>, budget: Budget) -> Progress {
-  proved require critical.is_covered(areas.critical, budget)
+  proved require critical.is_covered(areas.critical, budget) and are_sound(areas)
 
   // With the erase and the call that may be under way, it never takes longer than the budget.
   claim Flash.start_erase never called
@@ -43,6 +44,11 @@ pub fn run(edit areas: ByPriority<Area>, budget: Budget) -> Progress {
   // Unless a write fails, every critical record is saved. No lesser one is until they all are.
   claim if every Log.append returned is_saved { is_saved } {
     result.saved.critical == old areas.critical.table.waiting
+  }
+
+  // Then the flash has every critical record with its full count, whenever it was reported.
+  claim if result.saved.critical == old areas.critical.table.waiting {
+    every record in (old areas).critical.table.all() { holds(areas.critical.log.saved, record) }
   }
 
   claim if result.saved.critical != old areas.critical.table.waiting {
@@ -98,7 +104,9 @@ spec fn is_waiting_in(area: Area, slot: Slot) -> Bool {
 
 // Returns how many records were saved.
 fn save(edit area: Area, planned: u16, edit writes_left: Size) -> u16 {
-  proved require planned <= area.table.waiting
+  proved require planned <= area.table.waiting and area.is_accounted_for()
+  claim area.is_accounted_for() and area.table.waiting == old area.table.waiting - result
+  claim area.table.all() == (old area).table.all()
   claim has_saved_front(old area, result)
   claim before Log.append(_, slot) { is_waiting_in(old area, slot) }
   claim Flash.write.calls.size == old writes_left - writes_left
@@ -108,6 +116,7 @@ fn save(edit area: Area, planned: u16, edit writes_left: Size) -> u16 {
 
   var saved: u16 = 0
   while saved < planned and writes_left > 0 and area.log.free > 0 {
+    invariant area.is_accounted_for()
     invariant area.table.waiting == old area.table.waiting - saved
     invariant area.table.backlog() == (old area).table.backlog()[saved..]
     invariant has_saved_front(old area, saved)

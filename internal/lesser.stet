@@ -27,6 +27,8 @@ pub spec fn has_enough_slots(area: Area) -> Bool {
 
 // Returns false if the code is new and the table is full.
 pub fn report(edit area: Area, code: u32, snapshot: Snapshot, now: Size) -> Bool {
+  proved require area.is_sound()
+  claim area.is_sound()
   claim result == ((old area).table.has_code(code) or old area.table.size < area.table.capacity)
   claim area.table.all()
     == if result {
@@ -47,6 +49,8 @@ pub fn report(edit area: Area, code: u32, snapshot: Snapshot, now: Size) -> Bool
 
 // Tries to write one record that has been held long enough, and returns whether there was one.
 pub fn tick(edit area: Area, now: Size) -> Bool {
+  proved require area.is_sound()
+  claim area.is_sound()
   claim if is_at_rest(old area) { is_at_rest(area) }
 
   if not (area.is_due(now) and has_room(area)) { return false }
@@ -57,6 +61,8 @@ pub fn tick(edit area: Area, now: Size) -> Bool {
 // Saves every waiting record, and makes erased space if it's low. Returns false if that fails.
 pub fn flush(edit area: Area) -> Bool {
   proved require has_enough_slots(area)
+  proved require area.is_sound()
+  claim area.is_sound()
   claim if result { area.table.waiting == 0 }
   claim if is_at_rest(old area) { is_at_rest(area) }
 

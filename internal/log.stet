@@ -6,6 +6,7 @@
 // everything, and a move can be cut short any number of times without using anything up.
 
 import ../flash { Flash, SlotBytes, erased_slot, slot_size }
+import ./contents { Contents, count_in, holds_just, is_within, loses_nothing }
 import ./record { Record }
 import ./slot { Layout, Seal, Slot, decode, encode }
 
@@ -28,6 +29,9 @@ pub type Log {
   pub readonly free: u16 = 0,
   spare: u32,
   pub readonly spare_state: Spare = :needs_erase,
+  // What the active sector holds and, while it's :filling, the spare.
+  pub readonly saved: ProofOnly<Contents> = proof_only(Contents()),
+  pub readonly copies: ProofOnly<Contents> = proof_only(Contents()),
 }
   claim @layout.sectors >= 2 and @free <= @slots
   claim @slots == @layout.sector_size / slot_size and @slots <= max_slots
@@ -67,6 +71,15 @@ pub fn Log.read(self, slot: u16) -> SlotBytes {
   Flash.read(address(@layout, @active, slot))
 }
 
+// Returns the record in this slot, if it has a whole one. A startup reads each slot in turn.
+pub fn Log.load_record(edit self, slot: u16) -> Record? {
+  require @is_sealed(), slot < @slots
+
+  some(:record(record)) = decode(@read(slot)) else return none
+  @saved = proof_only(@saved.with_entry(record.code, record))
+  record
+}
+
 // Returns the slot after the last one that doesn't read as erased, or 0 if no sector is active.
 pub fn Log.end(self) -> u16 {
   claim result <= @slots and (result == 0 or @is_sealed())
@@ -90,6 +103,9 @@ pub fn Log.resume_at(edit self, slot: u16) {
 // Returns whether the slot was saved. One that wasn't is still used up.
 pub fn Log.append(edit self, slot: Slot) -> Bool {
   require @free > 0
+
+  // A count that has reached the flash doesn't go down.
+  proved require if slot is :record(record) { record.count >= count_in(@saved, record.code) }
   claim @free == old @free - 1
   claim Flash.write.calls.size == 1
 
@@ -100,6 +116,10 @@ pub fn Log.append(edit self, slot: Slot) -> Bool {
 
   is_saved = write_and_verify(address(@layout, @active, @next_slot()), slot)
   @free -= 1
+  if is_saved and slot is :record(record) {
+    @saved = proof_only(@saved.with_entry(record.code, record))
+  }
+
   is_saved
 }
 
@@ -143,12 +163,22 @@ pub fn Log.begin_move(edit self) {
   require @spare_state == :erased
 
   @spare_state = :filling(Filling { copied: 0, next_slot: 1 })
+  @copies = proof_only(Contents())
+}
+
+pub spec fn Log.has_copied(self, count: Int) -> Bool {
+  @spare_state is :filling(filling) and filling.copied == count
 }
 
 // Copies one more record to the spare, or seals it if it has them all. Between the steps of a move,
 // records may be added at the end, and any that's appended has to be passed to `mirror` too.
 pub fn Log.step_move(edit self, records: [Record]) {
   proved require @spare_state is :filling(filling) and filling.copied <= records.size
+
+  // The seal takes no count down either, unless the log is being cleared.
+  proved require records.is_empty()
+    or not @has_copied(records.size)
+    or loses_nothing(@copies, @saved)
   claim if @spare_state is :filling(filling) { filling.copied <= records.size }
   claim @free == old @free or @free >= @min_free
   claim @spare_state is :needs_erase | :filling(_)
@@ -160,11 +190,12 @@ pub fn Log.step_move(edit self, records: [Record]) {
   } else if @generation == u64.max_value() {
     @try_another_spare()  // No seal could outrank the active one.
   } else if filling.copied < records.size {
-    is_saved = @write_spare(filling.next_slot, :record(records[filling.copied]))
+    is_saved = @copy_record(filling.next_slot, records[filling.copied])
     copied = filling.copied + Int(is_saved)
     @spare_state = :filling(Filling { copied, next_slot: filling.next_slot + 1 })
   } else if @write_spare(0, :seal(Seal { generation: @generation + 1, layout: @layout })) {
     @generation += 1
+    @saved = proof_only(@copies)
     @free = u16(@slots - filling.next_slot)
     (@active, @spare) = (@spare, sector_after(@layout, @spare))
     @spare_state = :needs_erase
@@ -185,7 +216,7 @@ pub fn Log.mirror(edit self, place: u16, record: Record) {
   :filling(filling) = @spare_state else return
   if place >= filling.copied { return }
 
-  if filling.next_slot < @slots and @write_spare(filling.next_slot, :record(record)) {
+  if filling.next_slot < @slots and @copy_record(filling.next_slot, record) {
     @spare_state = :filling(Filling { ..filling, next_slot: filling.next_slot + 1 })
   } else {
     @try_another_spare()
@@ -199,17 +230,36 @@ pub fn Log.abandon_move(edit self) {
 // Makes a whole move, waiting for its erase. Returns false if every spare sector failed, in which
 // case the log is as it was.
 pub fn Log.move_now(edit self, records: [Record]) -> Bool {
+  proved require records.all_distinct(record => record.code)
+  proved require records.is_empty() or is_within(@saved, records)
+  claim if result { holds_just(@saved, records) } else { identical(@saved, old @saved) }
   claim @spare_state == :needs_erase
 
   generation = @generation
   @abandon_move()
   for attempt in 0..@layout.sectors {
     invariant attempt == 0 or @spare_state == :needs_erase
+    invariant @spare_state is not :filling(_)
+      and @generation == generation
+      and identical(@saved, old @saved)
 
     if @spare_state == :needs_erase { @start_erase() }
     @wait_for_erase()
     if @spare_state == :erased { @begin_move() }
-    while @spare_state is :filling(_) { @step_move(records) }
+    while @spare_state is :filling(_) {
+      invariant if @generation == generation {
+        identical(@saved, old @saved)
+      } else {
+        holds_just(@saved, records) and @spare_state == :needs_erase
+      }
+
+      invariant if @spare_state is :filling(filling) {
+        filling.copied <= records.size and holds_just(@copies, records[..filling.copied])
+      }
+
+      @step_move(records)
+    }
+
     if @generation != generation { return true }
   }
 
@@ -221,6 +271,14 @@ fn Log.try_another_spare(edit self) {
   next = sector_after(@layout, @spare)
   @spare = if @is_sealed() and next == @active { sector_after(@layout, next) } else { next }
   @spare_state = :needs_erase
+}
+
+fn Log.copy_record(edit self, at: Size, record: Record) -> Bool {
+  proved require at < @slots
+
+  if not @write_spare(at, :record(record)) { return false }
+  @copies = proof_only(@copies.with_entry(record.code, record))
+  true
 }
 
 fn Log.write_spare(self, at: Size, slot: Slot) -> Bool {

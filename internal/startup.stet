@@ -1,7 +1,7 @@
 // Reads what the last run left in flash, and gets erased space ready for this one.
 
 import ../flash { Flash, slot_size }
-import ./area { Area }
+import ./area { Area, are_sound }
 import ./config { Config, OpenError, layout }
 import ./critical
 import ./emergency { Progress }
@@ -25,8 +25,13 @@ pub type Shutdown =
 pub fn load(config: Config) -> ByPriority<Area> fails OpenError {
   claim if succeeds { critical.is_covered(result.critical, config.budget) }
   claim if succeeds { result.critical.table.waiting == 0 }
+  claim if succeeds { are_sound(result) }
   claim if succeeds {
     lesser.has_enough_slots(result.warning) and lesser.has_enough_slots(result.info)
+  }
+
+  claim if succeeds {
+    lesser.is_at_rest(result.warning) and lesser.is_at_rest(result.info)
   }
 
   claim Flash.write never called and Flash.start_erase never called
@@ -46,7 +51,8 @@ pub fn load(config: Config) -> ByPriority<Area> fails OpenError {
 fn load_area(config: Config, priority: Priority, min_free: Int) -> Area fails OpenError {
   proved require 0 <= min_free <= config.sector_size / slot_size <= max_slots
   claim if succeeds {
-    result.table.waiting == 0
+    result.is_sound()
+      and result.table.waiting == 0
       and result.table.capacity == config.priorities.get(priority).codes
       and result.log.slots == config.sector_size / slot_size
       and result.log.min_free == min_free
@@ -102,6 +108,11 @@ fn records_from(log: Log, first: u16) -> u16 {
 // move. One that can't has no erased space, but its records are still there.
 pub fn prepare(edit areas: ByPriority<Area>, note: PlanNote?) {
   proved require note is none or areas.critical.log.is_sealed()
+  proved require are_sound(areas)
+  claim are_sound(areas)
+  claim if old areas.critical.table.waiting == 0 { areas.critical.table.waiting == 0 }
+  claim if lesser.is_at_rest(old areas.warning) { lesser.is_at_rest(areas.warning) }
+  claim if lesser.is_at_rest(old areas.info) { lesser.is_at_rest(areas.info) }
 
   if note is some(last) and last.has_ended and resume_critical(edit areas.critical.log, last) {
     resume_lesser(edit areas.warning.log, last.next_slots.warning)
