@@ -145,6 +145,8 @@ spec fn is_torn_from(found: [u8], written: [u8]) -> Bool {
   found.size == written.size and every i in 0..found.size { (found[i] & written[i]) == written[i] }
 }
 
+pub proof fn a_whole_slot_reads_back(slot: Slot) { claim decode(encode(slot)) == slot }
+
 // However a slot is torn, it's either refused or exactly what was written.
 pub proof fn a_torn_slot_is_refused(slot: Slot, found: SlotBytes) {
   claim if is_torn_from(found, encode(slot)) and decode(found) is not none { found == encode(slot) }

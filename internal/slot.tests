@@ -28,3 +28,24 @@ test "the format of a saved record doesn't change" {
   expect codec.hex(encode(sample))
     == "35000c0007000000abababababababababababababababab000052966e38118e"
 }
+
+// A change here would lose every record at the first startup after an update, or its account.
+test "the formats of the other slots don't change" {
+  layout = Layout { sector_size: 4096, first_sector: 3, sectors: 5 }
+  expect codec.hex(encode(:seal(Seal { generation: 0x1_0000_0002, layout })))
+    == "020000000100000000100000030000000500000000000000000047cc92d625de"
+
+  note = PlanNote {
+    waiting: Counts { critical: 1, warning: 2, info: 3 },
+    planned: Counts { critical: 4, warning: 5, info: 6 },
+    saved: Counts { critical: 7, warning: 8, info: 9 },
+    next_slots: Counts { critical: 10, warning: 11, info: 12 },
+    has_ended: true,
+    is_spare_erased: false,
+  }
+
+  expect codec.hex(encode(:plan_note(note)))
+    == "0100020003000400050006000700080009000a000b000c00010050e8eeec24ce"
+  expect codec.hex(encode(:started))
+    == "00000000000000000000000000000000000000000000000000005350f7d1a4e4"
+}
