@@ -342,3 +342,35 @@ test "a sector with the last generation keeps its records, as one with no spare 
   expect memory.report(:critical, 7) fails :no_erased_space
   expect restart().counts(:critical) == [(7, 3)]
 }
+
+test "the largest sectors and tables are saved and found again" {
+  allotment = Allotment { codes: 8189, hold_ticks: 10 }
+  lesser_allotment = Allotment { ..allotment, codes: 16_383 }
+  largest = Config {
+    sector_size: 1 << 20,
+    budget: Budget { capacitor_us: 4_200_000, write_us: 100, erase_wait_us: 500 },
+    priorities: ByPriority {
+      critical: allotment,
+      warning: lesser_allotment,
+      info: lesser_allotment,
+    },
+  }
+
+  with Flash, Rig = SimulatedFlash.new(Chip { ..chip, sector_size: 1 << 20 }) {
+    var memory = start(largest)
+    for priority in Priority.all {
+      memory.report_codes(priority, largest.priorities.get(priority).codes)
+    }
+
+    Rig.lose_supply(largest.budget.capacitor_us)
+    progress = memory.power_failing()
+    expect progress.saved == counts(8189, 16_383, 16_383)
+
+    next = restart(largest)
+    expect next.last_shutdown == :finished(progress)
+    for priority in Priority.all {
+      codes = largest.priorities.get(priority).codes
+      expect next.counts(priority) == List.filled_by(codes, code => (u32(code), u32(1)))
+    }
+  }
+}
