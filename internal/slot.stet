@@ -145,7 +145,10 @@ spec fn is_torn_from(found: [u8], written: [u8]) -> Bool {
   found.size == written.size and every i in 0..found.size { (found[i] & written[i]) == written[i] }
 }
 
-pub proof fn a_whole_slot_reads_back(slot: Slot) { claim decode(encode(slot)) == slot }
+pub proof fn a_whole_slot_reads_back(slot: Slot) {
+  // Taking the kinds one at a time makes it much quicker.
+  claim decode(encode(slot)) == slot by { cases slot }
+}
 
 // However a slot is torn, it's either refused or exactly what was written.
 pub proof fn a_torn_slot_is_refused(slot: Slot, found: SlotBytes) {
