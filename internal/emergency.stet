@@ -117,9 +117,10 @@ fn save(edit area: Area, planned: u16, edit writes_left: Size) -> u16 {
   var saved: u16 = 0
   while saved < planned and writes_left > 0 and area.log.free > 0 {
     invariant area.is_accounted_for()
-    invariant area.table.waiting == old area.table.waiting - saved
-    invariant area.table.backlog() == (old area).table.backlog()[saved..]
+
+    // The front of the backlog has been saved, and the rest is still waiting.
     invariant has_saved_front(old area, saved)
+    invariant area.table.backlog() == (old area).table.backlog()[saved..]
     invariant if every Log.append returned is_saved { is_saved } {
       saved == old writes_left - writes_left and saved == old area.log.free - area.log.free
     }

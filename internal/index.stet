@@ -98,12 +98,10 @@ fn Index.bucket_for(self, code: u32, records: [Record]) -> Size {
 
   // The search ends here at the latest.
   spec gap = @buckets.find(vacant) else 0
-  prove @buckets[gap] == vacant
 
   mask = @buckets.size - 1
   var bucket = home(code, mask)
   while @buckets[bucket] != vacant and records[@buckets[bucket]].code != code {
-    invariant bucket <= mask
     invariant every passed in 0..@buckets.size {
       if is_on_the_way(passed, home(code, mask), bucket) {
         @buckets[passed] != vacant and @codes[@buckets[passed]] != code

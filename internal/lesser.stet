@@ -66,11 +66,7 @@ pub fn flush(edit area: Area) -> Bool {
   claim if result { area.table.waiting == 0 }
   claim if is_at_rest(old area) { is_at_rest(area) }
 
-  while area.table.waiting > 0 and has_room(area) {
-    invariant if is_at_rest(old area) { is_at_rest(area) }
-
-    _ = area.save_oldest()
-  }
+  while area.table.waiting > 0 and has_room(area) { _ = area.save_oldest() }
 
   not needs_move(area) or area.move_now()
 }

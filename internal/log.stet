@@ -239,9 +239,6 @@ pub fn Log.move_now(edit self, records: [Record]) -> Bool {
   @abandon_move()
   for attempt in 0..@layout.sectors {
     invariant attempt == 0 or @spare_state == :needs_erase
-    invariant @spare_state is not :filling(_)
-      and @generation == generation
-      and identical(@saved, old @saved)
 
     if @spare_state == :needs_erase { @start_erase() }
     @wait_for_erase()
