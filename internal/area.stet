@@ -79,9 +79,30 @@ pub fn Area.save_waiting(edit self, place: u16) -> Bool {
   proved require @is_sound()
   claim @is_sound()
   claim @table.waiting == old @table.waiting - Int(result) and @log.free == old @log.free - 1
+  claim (@log.spare_state == :erasing) == (old @log.spare_state == :erasing)
+  claim @table.all() == (old self).table.all()
+  claim every other: u16 {
+    not @table.backlog().has(other) or (old self).table.backlog().has(other)
+  }
 
   if not @save(place, @table.all()[place]) { return false }
   @table.dequeue(place)
+  true
+}
+
+// Writes a report without letting it wait. If the write fails, it isn't counted.
+pub fn Area.save_directly(edit self, place: u16, record: Record) -> Bool {
+  require @log.free > 0
+  proved require @table.is_place_of(place, record.code) and place <= @table.first_unsaved
+  proved require @is_sound() and not @table.backlog().has(place)
+  proved require place == @table.size or record.count >= @table.all()[place].count
+  claim @is_sound()
+  claim @table.waiting == old @table.waiting and @log.free == old @log.free - 1
+  claim (@log.spare_state == :erasing) == (old @log.spare_state == :erasing)
+
+  if not @save(place, record) { return false }
+  @table.count_direct_write(place)
+  @table.store_saved(place, record)
   true
 }
 

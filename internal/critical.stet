@@ -100,9 +100,8 @@ pub fn report(edit area: Area, budget: Budget, code: u32, snapshot: Snapshot, no
 
     written = place_to_write(area, place)
     if written == place {
-      if not area.save(place, record) { fail Refusal.write_failed }
-      area.table.count_direct_write(place)
-      return area.table.store_saved(place, record)
+      if not area.save_directly(place, record) { fail Refusal.write_failed }
+      return
     }
 
     if not area.save_waiting(written) { fail Refusal.write_failed }
