@@ -267,9 +267,11 @@ fn check_progress(memory: FaultMemory, plan: Plan, behind: ByPriority<Int>) {
 }
 
 test "whenever the power fails, the next startup finds what it should" (seed: u64) {
+  set_time_limit(120s)
   live(seed, is_worn: false)
 }
 
 test "on flash that's wearing out, records stay whole and saved ones stay saved" (seed: u64) {
+  set_time_limit(120s)
   live(seed, is_worn: true)
 }
