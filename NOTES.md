@@ -1,7 +1,7 @@
 # Notes
 
 ## Open questions about the spec
-None.
+- Does "lesser records never delay critical ones" reach into a startup? I've taken it not to. `open` may erase their sectors before it returns, as `flush` and `clear` do, and nothing can be reported meanwhile. And if a weak capacitor dies among the plan's lesser records, the plan is left unfinished, so the next startup moves the critical records too. If they have no sector left to move to, new ones are then refused.
 
 ## Rules that must always hold
 1. A critical record that was accepted is there at the next startup, with its full count, if the capacitor lasts as long as I said it would. That holds even if an erase was under way.
@@ -26,5 +26,5 @@ None.
 - `:no_plan` covers both a loss of power with no warning and a capacitor that died before the plan's first write.
 - A startup after anything but a finished plan erases a sector for each priority, and copies all the records, before it returns.
 - A startup changes nothing and fails if it finds sectors that were laid out differently, or more codes than are allotted. Changing the layout takes erasing the flash first.
-- Worn-out slots and sectors are skipped. If a priority has no sector left to move to, the startup still returns its records, but once it has no erased space nothing more is saved there, and critical reports are refused. If that's the critical priority, `last_shutdown` may be out of date.
+- Worn-out slots and sectors are skipped. If a priority has no sector left to move to, the startup still returns its records, but once it has no erased space nothing more is saved there, and critical reports are refused. If that's the critical priority, `last_shutdown` may be out of date. A priority whose seal has the largest generation, which no real run reaches, can't move either.
 - If failed writes use up the critical records' last unclaimed slot while the backlog is too large to wait for an erase, new ones are refused until the next startup. The backlog keeps its slots.

@@ -75,15 +75,37 @@ That number is also the most critical records that are held. An erase doesn't be
 **Lesser records** (`:warning` and `:info`) are written only while no critical one is waiting, and their sectors are erased only by `open`, `flush` and `clear`. In a long run, call `flush` at a quiet moment when `needs_flush()` is true.
 
 ## What's proved
-- After every call, the critical backlog fits the budget, allowing for an erase if one is under way, and the log has counted a free slot for each record in it.
-- A critical report is accepted only if its record is in that backlog, or has just been saved. It's refused only for a full table, a lack of erased space or a failed write.
-- The plan makes no more writes than the budget has time for, and starts no erase. Unless a write fails, it saves as many critical records as were waiting. If it doesn't, it leaves the lesser ones alone.
-- `report` and `tick` make at most two writes. A lesser report writes nothing and changes nothing about critical records, and a tick that leaves a critical record waiting saves no lesser one.
-- However a write or an erase is torn, a slot is either refused or exactly what was written. That doesn't rest on a checksum's luck.
+**Counting**
+- An accepted report adds exactly one to its own record's count, up to 2^32 - 1, and keeps its snapshot. A new code goes last, and no code has two records. A refused report changes no record.
+- `tick` and `flush` change no record, and a `flush` that succeeds leaves none waiting. `clear` forgets all of one priority's records, or none if it fails.
+- A critical report is refused only for a full table, a lack of erased space or a failed write.
+
+**Saving.** Here a record is *saved* if it was read back whole from the sector that's in use.
+- After every call, each record is either waiting or saved with its present count and snapshot. No saved count is more than the one in memory.
+- No write and no move to another sector lowers a saved count, except to clear it.
+- No record is first appended to its log before one that was first reported earlier, even in the plan.
+- A whole slot reads back as it was written. However a write or an erase is torn, a slot is either refused or exactly what was written. That doesn't rest on a checksum's luck.
 - The log never erases the sector that it's using.
 
+**The plan**
+- After every call, the critical backlog fits the budget, allowing for an erase if one is under way, and the log has counted a free slot for each record in it.
+- The plan makes no more writes than the budget has time for, and starts no erase.
+- It writes no record that isn't waiting, and those that it counts as saved are the ones that had waited longest at each priority.
+- Unless a write fails, it leaves every critical record saved with its full count. If it can't save them all, it leaves the lesser ones alone.
+
+**Time and memory**
+- `report` and `tick` make at most two writes. A lesser report writes nothing and changes nothing about critical records, and a tick that leaves a critical record waiting saves no lesser one.
+- `report`, `tick` and `power_failing` don't panic or loop forever, whatever the chip answers. The one exception is that the count of ticks overflows after 2^56.
+- No other index, sum or contract can fail in any call, whatever is in the flash. That leaves out the simulated chip, which panics if it's misused.
+- No call but `open` allocates memory. The compiler checks that.
+
+Those last three assume that your driver's operations return, and don't panic or allocate. `open`, `flush` and `clear` aren't proved to end, since they poll until the driver says that an erase is over.
+
 ## What's only tested
-That the right records reach the right slots, and come back, is tested. Random controllers go through 40 power cycles each, with the warning at any microsecond and a full, weak or missing capacitor, some on flash that's wearing out. Each startup is compared with a history of the reports, for whole records, their order, counts that are neither overstated nor lost, and a true account of the plan. Another test runs the same critical faults with and without lesser ones, and expects the same answers, writes and erases at the same microseconds. The costs of too many recurring faults are tested on random storms. Indexes and arithmetic that aren't proved are checked at run time.
+The proofs stop where the power does. That the next startup finds what was saved, in order, and tells truly how far the plan got, is only tested. So is that a slot is erased before it's written, and that a move's copies go to the right slots.
+- **Lifetimes.** Random controllers, each with its own sector size and allotments, go through 40 runs of reports, flushes and clears, some on flash that's wearing out. A run ends at any microsecond, with a full, weak or missing capacitor, or with a reset or a recovered supply that leaves the chip powered. Each startup is compared with a history of the reports, and with the writes that were seen to reach the flash, for whole records, their order, and counts that are neither overstated nor lost. Its account of the last run is checked only on flash that isn't worn.
+- **Lesser records delay nothing.** The same critical faults are run with and without lesser ones, through flushes, clears and six startups, and have to give the same answers, writes and erases at the same microseconds. That allows `open`, `flush` and `clear` to return later, and leaves out worn flash and a capacitor that dies among the lesser records (see NOTES.md).
+- **Wear.** The holding periods are tested by examples, and the costs of too many recurring faults on random storms.
 
 ## What it assumes
 - The flash is NOR-like: an interrupted write or erase can leave any bits at 1, even all of them, and what it leaves reads the same each time.
