@@ -78,7 +78,7 @@ That number is also the most critical records that are held. An erase doesn't be
 **Counting**
 - An accepted report adds exactly one to its own record's count, up to 2^32 - 1, and keeps its snapshot. A new code goes last, and no code has two records. A refused report changes no record.
 - `tick` and `flush` change no record, and a `flush` that succeeds leaves none waiting. `clear` forgets all of one priority's records, or none if it fails.
-- A critical report is refused only for a full table, a lack of erased space or a failed write.
+- A lesser report is refused only for a full table, and a critical one only for that, a lack of erased space or a failed write.
 
 **Saving.** Here a record is *saved* if it was read back whole from the sector that's in use.
 - After every call, each record is either waiting or saved with its present count and snapshot. No saved count is more than the one in memory.
@@ -102,7 +102,7 @@ That number is also the most critical records that are held. An erase doesn't be
 Those last three assume that your driver's operations return, and don't panic or allocate. `open`, `flush` and `clear` aren't proved to end, since they poll until the driver says that an erase is over.
 
 ## What's only tested
-The proofs stop where the power does. That the next startup finds what was saved, in order, and tells truly how far the plan got, is only tested. So is that a slot is erased before it's written, and that a move's copies go to the right slots.
+The proofs stop where the power does. That the next startup finds what was saved, in order, and tells truly how far the plan got, is only tested. So is that a slot is erased before it's written, and that a move's copies go to the right slots. Nor is it proved that the background work gets done: that `tick` writes what's due and makes erased space, and that `flush` and `clear` succeed on sound flash.
 - **Lifetimes.** Random controllers, each with its own sector size and allotments, go through 40 runs of reports, flushes and clears, some on flash that's wearing out. A run ends at any microsecond, with a full, weak or missing capacitor, or with a reset or a recovered supply that leaves the chip powered. Each startup is compared with a history of the reports, and with the writes that were seen to reach the flash, for whole records, their order, and counts that are neither overstated nor lost. Its account of the last run is checked only on flash that isn't worn.
 - **Lesser records delay nothing.** The same critical faults are run with and without lesser ones, through flushes, clears and six startups, and have to give the same answers, writes and erases at the same microseconds. That allows `open`, `flush` and `clear` to return later, and leaves out worn flash and a capacitor that dies among the lesser records (see NOTES.md).
 - **Wear.** The holding periods are tested by examples, and the costs of too many recurring faults on random storms.

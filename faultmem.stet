@@ -104,6 +104,14 @@ pub fn FaultMemory.report(
     other == priority or @records(other) == (old self).records(other)
   }
 
+  // A lesser report is refused only for a full table. `critical.report` says when the others are.
+  spec has_room = before.size < old @areas.get(priority).table.capacity
+  claim if priority != :critical {
+    succeeds == (has_room or before.any(known => known.code == code))
+  }
+
+  claim if priority == :critical and fails { critical.report failed _ }
+
   claim Flash.write.calls.size <= writes_in_a_call and Flash.start_erase never called
   claim if priority != :critical {
     identical(@areas.critical, old @areas.critical) and Flash.write never called
