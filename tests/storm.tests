@@ -100,6 +100,23 @@ test "one fault too many is still cheap on a chip that can't suspend an erase" {
   }
 }
 
+// These are README.md's settings. The plan has time for 16 records, or 3 during an erase.
+test "faults that fit the plan stay cheap when they recur in every tick" {
+  faults = each(15, 16)
+  var config = usual
+  config.budget = Budget { capacitor_us: 4000, write_us: 200, erase_wait_us: 2500 }
+  with Flash, Rig = SimulatedFlash.new(Chip { ..chip, erase_us: 2500, suspend_us: none }) {
+    var memory = FaultMemory.open(config)
+    for cycle in 0..10_000 {
+      report_round(edit memory, codes_to(faults), cycle)
+      memory.tick()
+      Rig.wait(1000)
+    }
+
+    expect Rig.writes() <= 300
+  }
+}
+
 fn restart_in_mid_storm(capacitor_us: Size) -> FaultMemory {
   var memory = FaultMemory.open(usual)
   run(edit memory, 5000, _ => codes_to(13))
