@@ -4,6 +4,7 @@ import faultmem { Allotment, Budget, ByPriority, Config, FaultMemory }
 import random
 import faultmem/flash { Flash }
 import faultmem/simulated { Chip, Rig, SimulatedFlash }
+import ./settings { draw_settings }
 
 // No storm fills a sector of this size, so every write is a report's or a holding period's.
 const sector_size = 1 << 18
@@ -92,4 +93,40 @@ test "in bursts, a fault too many costs two writes, plus two in all" (seed: u64)
   var rng = random.new(seed)
   storm = Storm { ..overload(edit rng), burst: 2 + rng.below(6) }
   expect_wear(storm, writes_per_round: 2 * storm.excess + 2, edit rng)
+}
+
+// The plan has time for all of these faults, but for fewer or none while the chip erases. However
+// often they recur, each one costs a write when it's due, two to clear the way for an erase, and a
+// copy in the move. An erase and a seal cost no more than another fault would.
+test "faults that fit the plan cost no more for recurring faster, and aren't refused" (seed: u64) {
+  set_time_limit(120s)
+  var rng = random.new(seed)
+  (drawn, chip) = draw_settings(edit rng)
+  codes = drawn.priorities.critical.codes
+  faults = if rng.below(2) == 0 { Int(codes) } else { 1 + rng.below(codes) }
+  (periods, hold_ticks) = (5, 100)
+
+  var config = copy drawn
+  config.priorities.critical.hold_ticks = u32(hold_ticks)
+  config.budget.capacitor_us = u32((faults + 4 + rng.below(8)) * write_us)
+  config.budget.erase_wait_us = chip.erase_us
+
+  (rounds_per_tick, burst) = [(1, 1), (4, 1), (1, 12), (2, 3)][rng.below(4)]
+  is_reshuffled = rng.below(2) == 0
+  with Flash, Rig = SimulatedFlash.new(Chip { ..chip, suspend_us: none }) {
+    var memory = FaultMemory.open(config)
+    var order = List.filled_by(faults, code => u32(code))
+    before = Rig.writes()
+    for round in 1..=periods * hold_ticks * rounds_per_tick {
+      if is_reshuffled { rng.shuffle(edit order) }
+      for code in order {
+        for _ in 0..burst { memory.report(:critical, code) }
+      }
+
+      if round % rounds_per_tick == 0 { memory.tick() }
+      Rig.wait(rng.below(1000))
+    }
+
+    expect Rig.writes() - before <= periods * 4 * (faults + 1)
+  }
 }
