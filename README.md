@@ -64,7 +64,7 @@ Make the calls from one task. Once the supply's warning has come, make `power_fa
 ## Choosing the settings
 **The budget.** The plan has time for `(capacitor_us - wait) / write_us - 4` records, where `wait` is `erase_wait_us` if an erase is under way, and otherwise 0. The four writes are two for a call that the warning interrupted, and two for the notes that the next startup reads. Above, that's 16 records, or 3 during an erase. Give worst-case times, and take the time that it takes you to notice the warning out of `capacitor_us`.
 
-That number is also the most critical records that are held. An erase doesn't begin until the backlog is small enough to wait for it.
+That number is also the most critical records that are held. An erase doesn't begin until the backlog is small enough to wait for it, which costs about two writes for each record that has to leave. On a chip that can't suspend an erase, one report then waits it out. On one that can, faults beyond the smaller number are too many for as long as the erase lasts, so go by that number.
 
 **More critical faults than the plan has time for.** A fault that finds the backlog full is written directly, and the others go on waiting. But if a waiting record hasn't been reported since that fault's last direct write, it's taken to have stopped, and is written to make room instead. Of several, it's the newest in the backlog if that's among them, and otherwise one that has sat through the most direct writes. So that records come back in the order of their first reports, one that has never been saved is always written before a later one.
 - *The cost.* Faults that recur in a fixed order cost one write in each round for each fault too many, on top of the holding periods' writes and the moves between sectors. With time for 12 records, 1,000 rounds of 12 faults take 122 writes, of 13 faults 1,291, and of 14 faults 2,487. Replacing a fault that has stopped usually takes one direct write more.

@@ -112,7 +112,8 @@ pub fn FaultMemory.report(
 
   claim if priority == :critical and fails { critical.report failed _ }
 
-  claim Flash.write.calls.size <= writes_in_a_call and Flash.start_erase never called
+  claim Flash.write.calls.size <= writes_in_a_call
+  claim if priority != :critical { Flash.start_erase never called }
   claim if priority != :critical {
     identical(@areas.critical, old @areas.critical) and Flash.write never called
   }

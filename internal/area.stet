@@ -80,6 +80,7 @@ pub fn Area.save_waiting(edit self, place: u16) -> Bool {
   claim @is_sound()
   claim @table.waiting == old @table.waiting - Int(result) and @log.free == old @log.free - 1
   claim (@log.spare_state == :erasing) == (old @log.spare_state == :erasing)
+  claim if old @log.spare_state is not :filling(_) { @log.spare_state == old @log.spare_state }
   claim @table.all() == (old self).table.all()
   claim every other: u16 {
     not @table.backlog().has(other) or (old self).table.backlog().has(other)
@@ -99,6 +100,9 @@ pub fn Area.save_directly(edit self, place: u16, record: Record) -> Bool {
   claim @is_sound()
   claim @table.waiting == old @table.waiting and @log.free == old @log.free - 1
   claim (@log.spare_state == :erasing) == (old @log.spare_state == :erasing)
+  claim if old @log.spare_state is not :filling(_) { @log.spare_state == old @log.spare_state }
+  claim @table.all()
+    == if result { (old self).table.all_with(place, record) } else { (old self).table.all() }
 
   if not @save(place, record) { return false }
   @table.count_direct_write(place)

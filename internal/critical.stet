@@ -4,7 +4,7 @@ import ../flash { Flash }
 import ./area { Area }
 import ./budget { Budget, plan_notes, writes_in_a_call }
 import ./log { Log }
-import ./record { Snapshot, with_report }
+import ./record { Record, Snapshot, with_report }
 import ./table { Capacity }
 
 pub type Refusal = table_full | no_erased_space | write_failed
@@ -54,6 +54,9 @@ pub fn backlog_limit(area: Area, budget: Budget) -> Size {
   budget.records(is_erasing: area.log.spare_state is :needs_erase | :erasing)
 }
 
+// How many more records may wait. It's negative while the backlog is too large for the erase.
+fn room(area: Area, budget: Budget) -> Int { backlog_limit(area, budget) - area.table.waiting }
+
 // Returns the record to write when the fault at `place` finds the backlog full. It's that fault's
 // own, so that the others stay where their repeats are free, unless one of them seems to have
 // stopped. But no record's first save may overtake an earlier record's.
@@ -68,7 +71,12 @@ pub fn report(edit area: Area, budget: Budget, code: u32, snapshot: Snapshot, no
   proved require is_covered(area, budget) and area.is_sound()
   claim is_covered(area, budget)
   claim area.is_sound()
-  claim Flash.write.calls.size <= writes_in_a_call
+
+  // The budget allows for one wait. So a report that has waited leaves no erase running, which the
+  // plan would have to wait for too.
+  claim Flash.write.calls.size <= writes_in_a_call and Flash.pause_erase.calls.size <= 1
+  claim before Flash.start_erase(_) { Flash.pause_erase never called }
+  claim before Flash.poll_erase() { Flash.pause_erase never called }
 
   claim area.table.all()
     == if succeeds {
@@ -94,20 +102,48 @@ pub fn report(edit area: Area, budget: Budget, code: u32, snapshot: Snapshot, no
   if area.table.is_queued(place) { return area.table.repeat(place, snapshot) }
   if unclaimed_slots(area) < slots_to_accept { fail Refusal.no_erased_space }
 
+  // The erase may have ended since the last tick, as it has if another report waited it out.
+  if room(area, budget) <= 0 and area.log.spare_state == :erasing { area.log.poll_erase() }
+
   record = area.table.after_report(place, code, snapshot)
-  if area.table.waiting >= backlog_limit(area, budget) {
-    if area.log.spare_state == :erasing { Flash.pause_erase() }
+  if room(area, budget) > 0 { return area.table.enqueue(place, record, now) }
 
-    written = place_to_write(area, place)
-    if written == place {
-      if not area.save_directly(place, record) { fail Refusal.write_failed }
-      return
-    }
+  spare_state = area.log.spare_state
+  if spare_state == :erasing { Flash.pause_erase() }
+  if not admit_by_writing(edit area, place, record, now) { fail Refusal.write_failed }
 
-    if not area.save_waiting(written) { fail Refusal.write_failed }
+  // Reports like this one are writes until the erase is over. Left to the ticks, that could take so
+  // long that they'd fill the sector, and call for another erase.
+  if spare_state == :needs_erase {
+    approach_erase(edit area, budget, should_save: room(area, budget) < 0)
+  }
+}
+
+// Takes a record without letting the backlog grow. Returns false if the write fails.
+fn admit_by_writing(edit area: Area, place: u16, record: Record, now: Size) -> Bool {
+  proved require area.is_sound() and area.log.free > 0
+  proved require area.table.is_place_of(place, record.code) and not area.table.backlog().has(place)
+  proved require place == area.table.size or record.count >= area.table.all()[place].count
+  claim area.is_sound()
+  claim area.table.waiting == old area.table.waiting and area.log.free == old area.log.free - 1
+  claim (area.log.spare_state == :erasing) == (old area.log.spare_state == :erasing)
+  claim if old area.log.spare_state == :needs_erase { area.log.spare_state == :needs_erase }
+  claim Flash.write.calls.size <= 1 + Int(old area.log.spare_state is :filling(_))
+  claim area.table.all()
+    == if result { (old area).table.all_with(place, record) } else { (old area).table.all() }
+
+  claim if result {
+    area.table.is_queued(place) or last Area.save(place: place) returned true
+  } else {
+    Log.append returned false
   }
 
+  written = place_to_write(area, place)
+  if written == place { return area.save_directly(place, record) }
+
+  if not area.save_waiting(written) { return false }
   area.table.enqueue(place, record, now)
+  true
 }
 
 // Takes the next step of the background work, and never waits for an erase.
@@ -119,9 +155,9 @@ pub fn tick(edit area: Area, budget: Budget, now: Size) {
 
   match area.log.spare_state {
     :needs_erase => {
-      limit = backlog_limit(area, budget)
-      if area.is_due(now) or area.table.waiting > limit { save_oldest_if_room(edit area) }
-      if area.table.waiting <= limit { area.log.start_erase() }
+      // A backlog that only gathers repeats uses no slots, so the erase can wait until it's due.
+      is_pressing = room(area, budget) < 0 and needs_move(area)
+      approach_erase(edit area, budget, should_save: area.is_due(now) or is_pressing)
     }
     :erasing => area.log.poll_erase()
     :erased => {
@@ -152,6 +188,20 @@ pub fn flush(edit area: Area, budget: Budget) -> Bool {
   if area.log.spare_state == :needs_erase { area.log.start_erase() }
   area.log.wait_for_erase()
   true
+}
+
+// Saves the oldest record if asked to, and starts the erase once the backlog can wait for it.
+fn approach_erase(edit area: Area, budget: Budget, should_save: Bool) {
+  proved require is_covered(area, budget) and area.is_sound()
+  proved require area.log.spare_state == :needs_erase
+  proved require not should_save or area.table.waiting > 0
+  claim is_covered(area, budget)
+  claim area.is_sound()
+  claim area.table.all() == (old area).table.all()
+  claim Flash.write.calls.size <= 1
+
+  if should_save { save_oldest_if_room(edit area) }
+  if room(area, budget) >= 0 { area.log.start_erase() }
 }
 
 // The record has a slot kept for it, but needs an unclaimed one too in case the write fails.

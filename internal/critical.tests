@@ -108,9 +108,9 @@ test "an erase doesn't begin until the backlog is small enough to wait for it" {
   report_all(edit area, [1, 2, 3, 4])
   area.log.begin_move()
   area.log.abandon_move()
-  for now in 0..2 { tick(edit area, stated, now) }
+  for now in 0..102 { tick(edit area, stated, now) }
   expect area.table.waiting == 2 and not Rig.is_erasing()
-  tick(edit area, stated, now: 2)
+  tick(edit area, stated, now: 102)
   expect area.table.waiting == 1 and Rig.is_erasing()
 
   report_all(edit area, [5])
@@ -125,13 +125,14 @@ test "a record is refused if the write that would make room for it fails" {
   expect area.table.size == 1 and area.table.waiting == 1
 
   report_all(edit area, [2])
+  area.log.wait_for_erase()
   expect saved() == [(1, 1)]
 }
 
 test "without ticks, erased space runs out, and ticks bring it back" {
   var area = fresh()
-  for _ in 0..27 { report_all(edit area, [not_waiting(area, 2)]) }
-  refused = not_waiting(area, 2)
+  for _ in 0..27 { report_all(edit area, [not_waiting(area, 5)]) }
+  refused = not_waiting(area, 5)
   expect report_all(edit area, [refused]) fails :no_erased_space
 
   for now in 0..9 {
