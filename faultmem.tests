@@ -374,3 +374,26 @@ test "the largest sectors and tables are saved and found again" {
     }
   }
 }
+
+// Without ticks, nothing makes more.
+fn FaultMemory.use_up_erased_space(edit self) {
+  for n in 0..1000 {
+    @report(:critical, u32(n % 4)) catch :no_erased_space { return }
+  }
+
+  panic("it never ran out")
+}
+
+test "one worn slot, just as erased space runs out, doesn't stop the critical records" {
+  // The plan has time for two records, and none during an erase.
+  var memory = start(Config { ..small, budget: Budget { ..small.budget, capacitor_us: 600 } })
+  memory.use_up_erased_space()
+  memory.tick()  // This begins a move, which the flush gives up.
+  Rig.wear_out_slot(Int(memory.areas.critical.log.next_slot()) * 32)
+  memory.flush() catch _ {}
+
+  memory.run(100)
+  expect memory.plan().waiting.critical == 0
+  expect memory.report_codes(:critical, 4) succeeds
+  expect memory.flush() succeeds
+}
