@@ -153,6 +153,11 @@ pub fn tick(edit area: Area, budget: Budget, now: Size) {
   claim area.is_sound()
   claim Flash.write.calls.size <= 1
 
+  // Outside an erase or a move, a record that's due is written while there's any slot to spare.
+  claim if old area.log.spare_state is :needs_erase | :erased and (old area).is_due(now) {
+    old area.log.free == old area.table.waiting or Area.save_oldest called
+  }
+
   match area.log.spare_state {
     :needs_erase => {
       // A backlog that only gathers repeats uses no slots, so the erase can wait until it's due.
@@ -176,6 +181,7 @@ pub fn flush(edit area: Area, budget: Budget) -> Bool {
   claim is_covered(area, budget)
   claim area.is_sound()
   claim if result { area.table.waiting == 0 and area.log.spare_state != :erasing }
+  claim if not result { area.log.free == area.table.waiting }
 
   area.log.abandon_move()
   if area.log.spare_state == :erasing { Flash.pause_erase() }
