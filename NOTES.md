@@ -28,4 +28,4 @@
 - A startup after anything but a finished plan erases a sector for each priority, and copies all the records, before it returns.
 - A startup changes nothing and fails if it finds sectors that were laid out differently, or more codes than are allotted. Changing the layout takes erasing the flash first.
 - Worn-out slots and sectors are skipped. If a priority has no sector left to move to, the startup still returns its records, but once it has no erased space nothing more is saved there, and critical reports are refused. If that's the critical priority, `last_shutdown` may be out of date. A priority whose seal has the largest generation, which no real run reaches, can't move either.
-- If failed writes use up the critical records' last unclaimed slot while the backlog is too large to wait for an erase, new ones are refused until the next startup. The backlog keeps its slots.
+- Failed writes may use up the slots that were kept for the plan's notes, but never the backlog's. If only the backlog's are left, which takes four failed writes, and it's too large to wait for an erase that's needed, then until the next startup only its own repeats are accepted at that priority, and nothing is written but the plan.

@@ -28,8 +28,14 @@ const slots_to_accept = 2
 // The backlog can be saved on the capacitor: there's time for it, and erased space.
 pub spec fn is_covered(area: Area, budget: Budget) -> Bool {
   budget.covers(area.table.waiting, area.log.spare_state == :erasing)
-    and (area.table.waiting == 0 or area.log.free >= area.table.waiting + note_slots)
+    and has_its_slots(area)
     and area.log.min_free >= area.table.capacity + note_slots
+}
+
+// The backlog has its slots, and so do the notes, unless failed writes have used theirs.
+spec fn has_its_slots(area: Area) -> Bool {
+  for_notes = if area.log.has_wasted_a_slot { 0 } else { note_slots }
+  area.table.waiting == 0 or area.log.free >= area.table.waiting + for_notes
 }
 
 // A move takes a tick for each record and one for the seal. It begins while there are still enough
@@ -46,6 +52,10 @@ pub fn slots_needed(capacity: Capacity) -> Int {
 
 // The erased slots that aren't being kept for the emergency plan.
 fn unclaimed_slots(area: Area) -> Int { Int(area.log.free) - area.table.waiting - note_slots }
+
+// A waiting record has a slot kept for it, but writing it takes another in case the write fails.
+// That may be a note's, since a backlog that's never written would hold up the erase for good.
+fn has_slot_to_spare(area: Area) -> Bool { area.log.free > area.table.waiting }
 
 pub fn needs_move(area: Area) -> Bool { unclaimed_slots(area) <= move_margin(area.table.capacity) }
 
@@ -186,7 +196,7 @@ pub fn flush(edit area: Area, budget: Budget) -> Bool {
   area.log.abandon_move()
   if area.log.spare_state == :erasing { Flash.pause_erase() }
   while area.table.waiting > 0 {
-    if unclaimed_slots(area) <= 0 { return false }
+    if not has_slot_to_spare(area) { return false }
     _ = area.save_oldest()
   }
 
@@ -210,14 +220,13 @@ fn approach_erase(edit area: Area, budget: Budget, should_save: Bool) {
   if room(area, budget) >= 0 { area.log.start_erase() }
 }
 
-// The record has a slot kept for it, but needs an unclaimed one too in case the write fails.
 fn save_oldest_if_room(edit area: Area) {
   proved require area.table.waiting > 0 and area.log.spare_state is not :filling(_)
   proved require area.is_sound()
   claim area.is_sound()
   claim area.log.spare_state == old area.log.spare_state
   claim area.table.waiting <= old area.table.waiting
-  claim unclaimed_slots(area) >= min(unclaimed_slots(old area), 0)
+  claim if has_its_slots(old area) { has_its_slots(area) }
 
-  if unclaimed_slots(area) > 0 { _ = area.save_oldest() }
+  if has_slot_to_spare(area) { _ = area.save_oldest() }
 }

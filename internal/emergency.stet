@@ -138,7 +138,7 @@ fn save(edit area: Area, planned: u16, edit writes_left: Size) -> u16 {
 
 // If a note isn't saved, the next startup knows less and takes more care, but no record is lost.
 fn write_note(edit areas: ByPriority<Area>, progress: Progress, has_ended: Bool) {
-  if areas.critical.log.free == 0 { return }
+  if areas.critical.log.free <= areas.critical.table.waiting { return }
 
   var next_slots = counts(areas, area => area.log.next_slot())
   next_slots.critical += 1

@@ -32,6 +32,8 @@ pub type Log {
   // What the active sector holds and, while it's :filling, the spare.
   pub readonly saved: ProofOnly<Contents> = proof_only(Contents()),
   pub readonly copies: ProofOnly<Contents> = proof_only(Contents()),
+  // Whether an append has failed since the last move.
+  pub readonly has_wasted_a_slot: ProofOnly<Bool> = proof_only(false),
 }
   claim @layout.sectors >= 2 and @free <= @slots
   claim @slots == @layout.sector_size / slot_size and @slots <= max_slots
@@ -116,6 +118,7 @@ pub fn Log.append(edit self, slot: Slot) -> Bool {
 
   is_saved = write_and_verify(address(@layout, @active, @next_slot()), slot)
   @free -= 1
+  @has_wasted_a_slot = proof_only(@has_wasted_a_slot or not is_saved)
   if is_saved and slot is :record(record) {
     @saved = proof_only(@saved.with_entry(record.code, record))
   }
@@ -196,6 +199,7 @@ pub fn Log.step_move(edit self, records: [Record]) {
   } else if @write_spare(0, :seal(Seal { generation: @generation + 1, layout: @layout })) {
     @generation += 1
     @saved = proof_only(@copies)
+    @has_wasted_a_slot = proof_only(false)
     @free = u16(@slots - filling.next_slot)
     (@active, @spare) = (@spare, sector_after(@layout, @spare))
     @spare_state = :needs_erase
