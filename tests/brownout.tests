@@ -2,8 +2,10 @@
 // it fails altogether. The run after that has to be as safe as any other.
 
 import faultmem { Allotment, Budget, ByPriority, Config, FaultMemory }
+import random
 import faultmem/flash { Flash, SlotBytes }
 import faultmem/simulated { Chip, Rig, SimulatedFlash }
+import ./settings { draw_settings }
 
 // After the lost writes, it gets through `steps` writes and erases. The power then dies before the
 // next write, or in the middle of the next erase.
@@ -74,5 +76,22 @@ test "a spare sector that a failed startup began to use isn't taken to be erased
     first_run(small)
     with Flash = Brownout { lost_writes, steps } { _ = restart(small) }
     expect_a_safe_run(small)
+  }
+}
+
+// A startup that loses every write and then dies in an erase may leave nothing for any program to
+// find, so that isn't drawn. The first run leaves at least five slots.
+test "whatever a startup loses and wherever it dies, the next run is safe" (seed: u64) {
+  var rng = random.new(seed)
+  (drawn, chip) = draw_settings(edit rng)
+  config = Config { ..drawn, budget: Budget { ..drawn.budget, capacitor_us: 10_000 } }
+  with Flash, Rig = SimulatedFlash.new(chip, seed) {
+    first_run(config)
+    for _ in 0..=rng.below(3) {
+      brownout = Brownout { lost_writes: rng.below(5), steps: rng.below(8) }
+      with Flash = take brownout { _ = restart(config) }
+    }
+
+    expect_a_safe_run(config)
   }
 }
