@@ -109,6 +109,7 @@ The proofs stop where the power does. That the next startup finds what was saved
 
 ## What it assumes
 - The flash is NOR-like: an interrupted write or erase can leave any bits at 1, even all of them, and what it leaves reads the same each time.
+- A write that failed or was cut short without changing a bit can't be seen, so a startup's own writes may be made again in the same slots. If all of a startup's writes fail that way, and then an erase is cut short but reads as blank, that sector can be taken to be erased. Every write is still read back.
 - Saved data doesn't decay. A CRC keeps a decayed record from being returned, but there's no second copy, and if the first slot of a sector decays, that priority's records are lost.
 - It has only run on the simulated chip.
 

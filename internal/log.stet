@@ -159,8 +159,15 @@ pub fn Log.is_next_sector_erased(self) -> Bool {
   @spare_state == :erased and @spare == sector_after(@layout, @active)
 }
 
-// The caller has to know that `is_next_sector_erased` was true when the flash was last used.
-pub fn Log.trust_spare(edit self) { @spare_state = :erased }
+// A half-erased sector can read as blank too, so the caller has to know that
+// `is_next_sector_erased` was true when the last run ended.
+pub fn Log.trust_spare_if_blank(edit self) {
+  for slot in 0..@slots {
+    if Flash.read(address(@layout, @spare, slot)) != erased_slot { return }
+  }
+
+  @spare_state = :erased
+}
 
 pub fn Log.begin_move(edit self) {
   require @spare_state == :erased

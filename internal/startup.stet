@@ -119,6 +119,8 @@ pub fn prepare(edit areas: ByPriority<Area>, note: PlanNote?) {
     resume_lesser(edit areas.info.log, last.next_slots.info)
   }
 
+  prove are_sound(areas)
+
   // The critical log goes first. That retires its notes, which refer to slots in the other logs.
   if critical.needs_move(areas.critical) { _ = areas.critical.move_now() }
   if lesser.needs_move(areas.warning) { _ = areas.warning.move_now() }
@@ -129,18 +131,22 @@ pub fn prepare(edit areas: ByPriority<Area>, note: PlanNote?) {
 // Returns false, and leaves the log without erased space, if that can't be done.
 fn resume_critical(edit log: Log, note: PlanNote) -> Bool {
   proved require log.is_sealed()
+  claim log.spare_state == old log.spare_state or log.spare_state == :erased
 
   end = log.end()
   if end != note.next_slots.critical or end == log.slots { return false }
 
+  // A failed write may leave no trace, so giving up would leave the note standing while a move made
+  // it untrue. An earlier startup may have had to, which is why the spare is looked at too.
   log.resume_at(end)
-  if not log.append(:started) {
-    log.resume_at(log.slots)
-    return false
+  while log.free > 0 {
+    if log.append(:started) {
+      if note.is_spare_erased { log.trust_spare_if_blank() }
+      return true
+    }
   }
 
-  if note.is_spare_erased { log.trust_spare() }
-  true
+  false
 }
 
 // The note's slot is the later one if the last writes failed and left no trace.
