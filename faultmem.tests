@@ -215,6 +215,16 @@ test "the next startup says how far the plan got" {
   }
 }
 
+test "a worn slot under the plan's last note isn't blamed on the capacitor" {
+  var memory = start()
+  memory.report(:critical, 1)
+  Rig.wear_out_slot(3 * 32)
+
+  Rig.lose_supply(800)
+  progress = memory.power_failing()
+  expect restart().last_shutdown == :finished(progress)
+}
+
 test "an earlier run's plan isn't reported again" {
   _ = start().power_failing()
   expect restart().last_shutdown is :finished(_)
