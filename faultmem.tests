@@ -225,6 +225,31 @@ test "a worn slot under the plan's last note isn't blamed on the capacitor" {
   expect restart().last_shutdown == :finished(progress)
 }
 
+// The plan has time for eight writes: four records, two notes and two that fail.
+test "with any two of the plan's slots worn, the next startup says how far it got" {
+  (first_worn, second_worn, writes) = (each(1..7), each(1..7), each(1..9))
+  var memory = start()
+  memory.report_codes(:critical, 2)
+  memory.report_codes(:warning, 2)
+  for worn in [first_worn, second_worn] { Rig.wear_out_slot(worn * 32) }
+
+  Rig.lose_supply(writes * 100)
+  _ = memory.power_failing()
+  has_ended = not Rig.is_dead()
+
+  next = restart()
+  saved = counts(u16(next.records(:critical).size), u16(next.records(:warning).size), 0)
+  progress = Progress { waiting: counts(2, 2, 0), planned: counts(2, 2, 0), saved }
+  expect has_ended or writes < 8
+  match next.last_shutdown {
+    :first_start => expect false
+    // The first note isn't tried again, since that would hold up the critical records.
+    :no_plan => expect not has_ended and min(first_worn, second_worn) == 1
+    :cut_short(found) => expect found == progress and not has_ended
+    :finished(found) => expect found == progress and saved == progress.planned
+  }
+}
+
 test "an earlier run's plan isn't reported again" {
   _ = start().power_failing()
   expect restart().last_shutdown is :finished(_)
