@@ -72,7 +72,9 @@ pub fn run(edit areas: ByPriority<Area>, budget: Budget) -> Progress {
   if writes_left < plan_notes { return progress }
 
   if is_erasing(areas) { Flash.pause_erase() }
-  write_note(edit areas, progress, has_ended: false)
+
+  // Another try at this note would hold up the critical records.
+  write_note(edit areas, progress, has_ended: false, tries: 1)
   writes_left -= 1
 
   // If a write fails, a critical record gets another try, at the cost of all that comes after it.
@@ -83,9 +85,10 @@ pub fn run(edit areas: ByPriority<Area>, budget: Budget) -> Progress {
     writes_left -= 1  // This one is kept for the last note.
     progress.saved.warning = save(edit areas.warning, planned.warning, edit writes_left)
     progress.saved.info = save(edit areas.info, planned.info, edit writes_left)
+    writes_left += 1
   }
 
-  write_note(edit areas, progress, has_ended: true)
+  write_note(edit areas, progress, has_ended: true, tries: writes_left)
   progress
 }
 
@@ -137,19 +140,26 @@ fn save(edit area: Area, planned: u16, edit writes_left: Size) -> u16 {
 }
 
 // If a note isn't saved, the next startup knows less and takes more care, but no record is lost.
-fn write_note(edit areas: ByPriority<Area>, progress: Progress, has_ended: Bool) {
-  if areas.critical.log.free <= areas.critical.table.waiting { return }
+fn write_note(edit areas: ByPriority<Area>, progress: Progress, has_ended: Bool, tries: Size) {
+  claim Flash.write.calls.size <= tries
 
-  var next_slots = counts(areas, area => area.log.next_slot())
-  next_slots.critical += 1
-  _ = areas.critical.log.append(:plan_note(PlanNote {
-    waiting: progress.waiting,
-    planned: progress.planned,
-    saved: progress.saved,
-    next_slots,
-    has_ended,
-    is_spare_erased: areas.critical.log.is_next_sector_erased(),
-  }))
+  for _ in 0..tries {
+    // The rest are kept for the records.
+    if areas.critical.log.free <= areas.critical.table.waiting { return }
+
+    var next_slots = counts(areas, area => area.log.next_slot())
+    next_slots.critical += 1
+    note = PlanNote {
+      waiting: progress.waiting,
+      planned: progress.planned,
+      saved: progress.saved,
+      next_slots,
+      has_ended,
+      is_spare_erased: areas.critical.log.is_next_sector_erased(),
+    }
+
+    if areas.critical.log.append(:plan_note(note)) { return }
+  }
 }
 
 fn counts(areas: ByPriority<Area>, count: fn(Area) -> u16) -> Counts {

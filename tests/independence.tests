@@ -33,6 +33,9 @@ Spy is Flash {
   forward read, pause_erase, poll_erase
 
   fn write(edit self, address: Size, bytes: SlotBytes) {
+    // A real controller would have stopped.
+    if Rig.is_dead() { return }
+
     if address / @config.sector_size < @config.priorities.critical.sectors {
       @events.push((Rig.now_us(), :wrote(address)))
     }
