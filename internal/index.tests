@@ -11,3 +11,9 @@ fn buckets_searched(codes: [u32]) -> Int {
 test "codes that differ only in their upper half don't share a bucket" {
   expect buckets_searched(List.filled_by(63, unit => u32(unit << 16))) <= 2 * 63
 }
+
+test "a search is short, whichever bits the codes are numbered in" {
+  (bits, shift) = (each(4..=10), each(0..=28))
+  codes = List.filled_by((1 << bits) - 1, unit => u32(unit).rotate_left(shift))
+  expect buckets_searched(codes) <= 4 * codes.size
+}
