@@ -120,7 +120,8 @@ fn Index.bucket_for(self, code: u32, records: [Record]) -> Size {
 fn home(code: u32, mask: Size) -> Size {
   claim result <= mask
 
-  Int((u64(code) *% 0x9e37_79b9_7f4a_7c15) >> 40) & mask
+  // Only the product's top bits are well mixed.
+  Int((u64(code) *% 0x9e37_79b9_7f4a_7c15) >> 1 >> (63 - mask.bit_width())) & mask
 }
 
 fn after(bucket: Size, mask: Size) -> Size {
