@@ -18,6 +18,7 @@ import ./internal/config
 import ./internal/critical
 import ./internal/emergency { is_erasing }
 import ./internal/lesser
+import ./internal/log { Log }
 import ./internal/record { with_report }
 import ./internal/startup
 import ./internal/table
@@ -74,6 +75,8 @@ spec fn has_same_records(a: FaultMemory, b: FaultMemory) -> Bool {
 // Reads the saved records, and gets erased space ready, which may mean waiting for erases. If it
 // fails, the flash hasn't been changed.
 pub fn FaultMemory.open(settings: Config) -> FaultMemory fails OpenError uses flash.Flash {
+  claim if succeeds { result.budget == settings.budget }
+
   var areas = startup.load(settings)
   note = startup.last_note(areas.critical.log)
   last_shutdown = startup.last_shutdown(areas, note)
@@ -112,10 +115,14 @@ pub fn FaultMemory.report(
 
   claim if priority == :critical and fails { critical.report failed _ }
 
-  claim Flash.write.calls.size <= writes_in_a_call
-  claim if priority != :critical { Flash.start_erase never called }
+  claim Flash.write.calls.size <= writes_in_a_call and Flash.pause_erase.calls.size <= 1
+  claim Flash.start_erase never called or Flash.pause_erase never called
   claim if priority != :critical {
-    identical(@areas.critical, old @areas.critical) and Flash.write never called
+    identical(@areas.critical, old @areas.critical)
+      and Flash.write never called
+      and Flash.start_erase never called
+      and Flash.pause_erase never called
+      and Flash.poll_erase never called
   }
 
   if priority == :critical {
@@ -153,6 +160,9 @@ pub fn FaultMemory.flush(edit self) fails WornOut uses flash.Flash {
     every priority: Priority { @areas.get(priority).table.waiting == 0 }
   }
 
+  // The budget has no time for what follows, so the critical backlog has to be saved first.
+  claim before lesser.flush(_) { critical.flush returned true }
+
   if not critical.flush(edit @areas.critical, @budget) { fail WornOut {} }
 
   are_warnings_saved = lesser.flush(edit @areas.warning)
@@ -174,6 +184,8 @@ pub fn FaultMemory.clear(edit self, priority: Priority) fails WornOut uses flash
     other == priority or @records(other) == (old self).records(other)
   }
 
+  claim before Area.clear(_) { critical.flush returned true }
+
   if not critical.flush(edit @areas.critical, @budget) { fail WornOut {} }
   if not @areas.get(priority).clear() { fail WornOut {} }
 }
@@ -188,5 +200,8 @@ pub fn FaultMemory.plan(self) -> Plan {
 // Carries out the plan. Call it when the supply's warning comes, as soon as any call that's under
 // way has returned. If the controller is still running afterward, `open` the memory again.
 pub fn FaultMemory.power_failing(take self) -> Progress uses flash.Flash {
+  claim result.planned.critical == old @areas.critical.table.waiting
+  claim if every Log.append returned is_saved { is_saved } { result.saved == result.planned }
+
   emergency.run(edit @areas, @budget)
 }

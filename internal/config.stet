@@ -82,3 +82,12 @@ pub fn layout(config: Config, priority: Priority) -> Layout {
   sectors = config.priorities.get(priority).sectors
   Layout { sector_size: config.sector_size, first_sector, sectors }
 }
+
+// So making room for one priority can't erase another's records.
+pub proof fn no_sector_is_shared(config: Config, one: Priority, other: Priority) {
+  spec a = layout(config, one)
+  spec b = layout(config, other)
+  claim one == other
+    or a.first_sector + a.sectors <= b.first_sector
+    or b.first_sector + b.sectors <= a.first_sector
+}

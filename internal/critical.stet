@@ -85,7 +85,7 @@ pub fn report(edit area: Area, budget: Budget, code: u32, snapshot: Snapshot, no
   // The budget allows for one wait. So a report that has waited leaves no erase running, which the
   // plan would have to wait for too.
   claim Flash.write.calls.size <= writes_in_a_call and Flash.pause_erase.calls.size <= 1
-  claim before Flash.start_erase(_) { Flash.pause_erase never called }
+  claim Flash.start_erase never called or Flash.pause_erase never called
   claim before Flash.poll_erase() { Flash.pause_erase never called }
 
   claim area.table.all()
@@ -192,6 +192,13 @@ pub fn flush(edit area: Area, budget: Budget) -> Bool {
   claim area.is_sound()
   claim if result { area.table.waiting == 0 and area.log.spare_state != :erasing }
   claim if not result { area.log.free == area.table.waiting }
+
+  // No waiting record is left until after an erase.
+  claim before Area.save_oldest(_) {
+    Flash.start_erase never called and Flash.poll_erase never called
+  }
+
+  claim before Area.move_now(moving) { moving.table.waiting == 0 }
 
   area.log.abandon_move()
   if area.log.spare_state == :erasing { Flash.pause_erase() }

@@ -35,16 +35,15 @@ pub fn run(edit areas: ByPriority<Area>, budget: Budget) -> Progress {
   proved require critical.is_covered(areas.critical, budget) and are_sound(areas)
 
   // With the erase and the call that may be under way, it never takes longer than the budget.
-  claim Flash.start_erase never called
-  claim if not is_erasing(old areas) { Flash.pause_erase never called }
+  claim Flash.start_erase never called and Flash.poll_erase never called
+  claim Flash.pause_erase.calls.size <= Int(is_erasing(old areas))
   claim Flash.write.calls.size == 0
     or budget.time_to_save(Flash.write.calls.size - plan_notes, is_erasing(old areas))
       <= budget.capacitor_us
 
-  // Unless a write fails, every critical record is saved. No lesser one is until they all are.
-  claim if every Log.append returned is_saved { is_saved } {
-    result.saved.critical == old areas.critical.table.waiting
-  }
+  // Unless a write fails, every critical record is saved, and each lesser one that was planned.
+  claim result.planned.critical == old areas.critical.table.waiting
+  claim if every Log.append returned is_saved { is_saved } { result.saved == result.planned }
 
   // Then the flash has every critical record with its full count, whenever it was reported.
   claim if result.saved.critical == old areas.critical.table.waiting {
@@ -115,6 +114,7 @@ fn save(edit area: Area, planned: u16, edit writes_left: Size) -> u16 {
   claim Flash.write.calls.size == old writes_left - writes_left
   claim if every Log.append returned is_saved { is_saved } {
     result == min(Int(planned), min(old writes_left, Int(old area.log.free)))
+      and writes_left == old writes_left - result
   }
 
   var saved: u16 = 0
