@@ -1,14 +1,19 @@
 # Notes
 
 ## Open questions about the spec
-- Does "lesser records never delay critical ones" reach into a startup? I've taken it not to. `open` may erase their sectors before it returns, as `flush` and `clear` do, and nothing can be reported meanwhile. And if a weak capacitor dies among the plan's lesser records, the plan is left unfinished, so the next startup moves the critical records too. If they have no sector left to move to, new ones are then refused.
+- Does "lesser records never delay critical ones" reach into a startup? I've taken it not to. `open` may erase their sectors before it returns, as `flush` and `clear` do, and nothing can be reported meanwhile. And if a weak capacitor dies among the plan's lesser records, the plan is left unfinished, so the next startup moves the critical records too. If they have no sector left to move to, new ones are then refused. With README.md's settings and a capacitor of 1 ms, 64 lesser records make that startup take 21 ms in place of 0.2. The alternative is to leave their sectors to the first `flush`, and till then the plan couldn't save them.
+- What should happen when the critical records have no sector left to move to? With two sectors, one that's worn out and one unfinished plan are enough. Every critical report is then refused as `:no_erased_space`, though `open` and `flush` succeed, and `last_shutdown` is stale. The alternatives are to have `flush` fail, so that the caller knows before a fault comes, or to go on in the old sector, at the risk of writing a slot that was disturbed. More `sectors` put it off.
+- Should the budget allow for failed writes? It doesn't. A full backlog survives one in the plan, at the cost of the last note, and each further one can lose a record. Each write kept in reserve would take one record from the backlog.
+- Should the plan's first note be tried again if it fails? It isn't, since that would hold up the critical records. So if the last note isn't saved either, the next startup says `:no_plan`, though records may have been saved.
+- May a report resume the erase that it suspended? It doesn't, since the budget would have to allow for a second `erase_wait_us`. So if `tick` comes just before the reports in each cycle, one fault too many starves the erase until reports are refused.
+- Should the memory survive a warning after which the supply recovers? It doesn't, so lesser reports that the plan had no time for are lost.
 
 ## Rules that must always hold
-1. A critical record that was accepted is there at the next startup, with its full count, if the capacitor lasts as long as I said it would. That holds even if an erase was under way.
+1. A critical record that was accepted is there at the next startup, with its full count, if the capacitor lasts as long as I said it would and the plan's writes succeed. That holds even if an erase was under way.
 2. Lesser records never delay a critical one, and never get one refused.
 3. Whenever the power dies, every record that I get back is whole, and its count is no more than really happened.
 4. Whenever the power dies, a record that had reached the flash isn't lost, and its count doesn't go down.
-5. The next startup tells me truly how far the plan got.
+5. The next startup tells me truly how far the plan got, with the exceptions for worn flash in the questions above.
 6. Repeats don't wear out the flash: a fault that keeps recurring is written once in each holding period, and not once for each report. A few recurring faults beyond the budget cost writes of their own, but don't make the others wear it out.
 
 ## Other rules
@@ -27,5 +32,5 @@
 - `:no_plan` covers both a loss of power with no warning and a capacitor that died before the plan's first write.
 - A startup after anything but a finished plan erases a sector for each priority, and copies all the records, before it returns.
 - A startup changes nothing and fails if it finds sectors that were laid out differently, or more codes than are allotted. Changing the layout takes erasing the flash first.
-- Worn-out slots and sectors are skipped. If a priority has no sector left to move to, the startup still returns its records, but once it has no erased space nothing more is saved there, and critical reports are refused. If that's the critical priority, `last_shutdown` may be out of date. A priority whose seal has the largest generation, which no real run reaches, can't move either.
+- Worn-out slots and sectors are skipped. If a priority has no sector left to move to, the startup still returns its records, but once it has no erased space nothing more is saved there, and critical reports are refused. If that's the critical priority, `last_shutdown` may be out of date, and its counts of lesser records wrong. A priority whose seal has the largest generation, which no real run reaches, can't move either.
 - Failed writes may use up the slots that were kept for the plan's notes, but never the backlog's. If only the backlog's are left, which takes four failed writes, and it's too large to wait for an erase that's needed, then until the next startup only its own repeats are accepted at that priority, and nothing is written but the plan.

@@ -59,7 +59,7 @@ demo/main.stet goes on to a weak capacitor, and a failure during an erase. To us
 | `flush()` | Saves everything, and makes erased space for lesser records. `needs_flush()` says when they've run out | Several erases |
 | `clear(priority)` | Forgets those records | Several erases |
 
-Make the calls from one task. Once the supply's warning has come, make `power_failing` the next one.
+Make the calls from one task. In each cycle, call `tick` after the reports, since an erase that a report has suspended stands still until the next tick. Once the supply's warning has come, make `power_failing` the next one.
 
 ## Choosing the settings
 **The budget.** The plan has time for `(capacitor_us - wait) / write_us - 4` records, where `wait` is `erase_wait_us` if an erase is under way, and otherwise 0. The four writes are two for a call that the warning interrupted, and two for the notes that the next startup reads. Above, that's 16 records, or 3 during an erase. Give worst-case times, and take the time that it takes you to notice the warning out of `capacitor_us`.
@@ -85,16 +85,18 @@ That number is also the most critical records that are held. An erase doesn't be
 - No write and no move to another sector lowers a saved count, except to clear it.
 - No record is first appended to its log before one that was first reported earlier, even in the plan.
 - A whole slot reads back as it was written. However a write or an erase is torn, a slot is either refused or exactly what was written. That doesn't rest on a checksum's luck.
-- The log never erases the sector that it's using.
+- The log never erases the sector that it's using, and no two priorities are allotted the same one.
+- Outside an erase or a move, a tick tries to write a critical record that's due, if there's a slot to spare.
 
 **The plan**
 - After every call, the critical backlog fits the budget, allowing for an erase if one is under way, and the log has counted a free slot for each record in it.
-- The plan makes no more writes than the budget has time for, and starts no erase.
+- The plan makes no more writes than the budget has time for, waits for an erase at most once, and starts or resumes none.
 - It writes no record that isn't waiting, and those that it counts as saved are the ones that had waited longest at each priority.
-- Unless a write fails, it leaves every critical record saved with its full count. If it can't save them all, it leaves the lesser ones alone.
+- Unless a write fails, it leaves every critical record saved with its full count, and saves as many lesser ones as it planned. If it can't save all the critical ones, it leaves the lesser ones alone.
+- `flush` and `clear` save the critical backlog before they move or clear anything, or write a lesser record.
 
 **Time and memory**
-- `report` and `tick` make at most two writes. A lesser report writes nothing and changes nothing about critical records, and a tick that leaves a critical record waiting saves no lesser one.
+- `report` and `tick` make at most two writes. A report waits for an erase at most once, and starts or resumes none after that. A lesser report writes nothing, leaves any erase alone and changes nothing about critical records, and a tick that leaves a critical record waiting saves no lesser one.
 - `report`, `tick` and `power_failing` don't panic or loop forever, whatever the chip answers. The one exception is that the count of ticks overflows after 2^56.
 - No other index, sum or contract can fail in any call, whatever is in the flash. That leaves out the simulated chip, which panics if it's misused.
 - No call but `open` allocates memory. The compiler checks that.
@@ -102,15 +104,17 @@ That number is also the most critical records that are held. An erase doesn't be
 Those last three assume that your driver's operations return, and don't panic or allocate. `open`, `flush` and `clear` aren't proved to end, since they poll until the driver says that an erase is over.
 
 ## What's only tested
-The proofs stop where the power does. That the next startup finds what was saved, in order, and tells truly how far the plan got, is only tested. So is that a slot is erased before it's written, and that a move's copies go to the right slots. Nor is it proved that the background work gets done: that `tick` writes what's due and makes erased space, and that `flush` and `clear` succeed on sound flash.
-- **Lifetimes.** Random controllers, each with its own sector size and allotments, go through 40 runs of reports, flushes and clears, some on flash that's wearing out. A run ends at any microsecond, with a full, weak or missing capacitor, or with a reset or a recovered supply that leaves the chip powered. Each startup is compared with a history of the reports, and with the writes that were seen to reach the flash, for whole records, their order, and counts that are neither overstated nor lost. Its account of the last run is checked only on flash that isn't worn.
+The proofs stop where the power does. That the next startup finds what was saved, in order, and tells truly how far the plan got, is only tested. So is that a slot is erased before it's written, and that a move's copies go to the right slots. Nor is it proved that the background work gets done: that ticks write everything that's due and make erased space, and that `flush` and `clear` succeed on sound flash.
+- **Lifetimes.** Random controllers, each with its own sector size and allotments, go through 40 runs of reports, flushes and clears, some on flash that's wearing out. A run ends at any microsecond, with a full, weak or missing capacitor, or with a reset or a recovered supply that leaves the chip powered. Each startup is compared with a history of the reports, and with the writes that were seen to reach the flash, for whole records, their order, and counts that are neither overstated nor lost. Its account of the last run is checked there only on flash that isn't worn.
+- **Failed writes.** The account is also checked with any two of a small plan's slots worn. Random storms have to recover from three worn slots in each critical sector, and a run has to be safe after startups that lose their first writes and then die.
 - **Lesser records delay nothing.** The same critical faults are run with and without lesser ones, through flushes, clears and six startups, and have to give the same answers, writes and erases at the same microseconds. That allows `open`, `flush` and `clear` to return later, and leaves out worn flash and a capacitor that dies among the lesser records (see NOTES.md).
-- **Wear.** The holding periods are tested by examples, and the costs of too many recurring faults on random storms.
+- **Wear.** The holding periods are tested by examples, and the costs of too many recurring faults on random storms. So is that faults which fit the plan cost no more for recurring faster, and aren't refused, on a chip that can't suspend an erase.
 
 ## What it assumes
 - The flash is NOR-like: an interrupted write or erase can leave any bits at 1, even all of them, and what it leaves reads the same each time.
 - A write that failed or was cut short without changing a bit can't be seen, so a startup's own writes may be made again in the same slots. If all of a startup's writes fail that way, and then an erase is cut short but reads as blank, that sector can be taken to be erased. Every write is still read back.
-- Saved data doesn't decay. A CRC keeps a decayed record from being returned, but there's no second copy, and if the first slot of a sector decays, that priority's records are lost.
+- Saved data doesn't decay. A CRC keeps a decayed record from being returned, but there's no second copy, so an older count may be returned in its place. If the first slot of a sector decays, that priority's records are lost or go back to an earlier sector's, even ones that have been cleared.
+- `start_erase` and `poll_erase` each take no longer than a write, and `write_us` allows for the code that runs between writes.
 - It has only run on the simulated chip.
 
 ## Speed

@@ -1,8 +1,8 @@
 // A fault memory that delays flash writes to save wear, while always keeping its backlog of
 // critical records small enough to save on a dying capacitor.
 //
-// Open it at startup, `report` each fault, and call `tick` once in each cycle of the controller.
-// When the supply fails, call `power_failing`.
+// Open it at startup, `report` each fault, and call `tick` at the end of each of the controller's
+// cycles. When the supply fails, call `power_failing`.
 //
 // Every call uses the nearest provider of `flash.Flash`, which has to be the same chip each time.
 
@@ -92,7 +92,7 @@ pub fn FaultMemory.records(self, priority: Priority) -> [Record] {
 // Counts one occurrence of a fault, unless it's refused.
 //
 // It usually only changes memory. But if a critical record doesn't fit the budget, it first saves
-// one, which takes at most `erase_wait_us` and two writes.
+// one or two, which takes at most `erase_wait_us` and two writes.
 pub fn FaultMemory.report(
   edit self,
   priority: Priority,

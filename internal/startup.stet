@@ -14,9 +14,10 @@ import ./slot { PlanNote, decode }
 pub type Shutdown =
   // The flash had no fault memory in it.
   | first_start
-  // Nothing of a plan reached the flash. Either no warning came, or the capacitor died at once.
+  // No note of a plan reached the flash. No warning came, the capacitor died at once, the budget
+  // had no time for a plan, or the flash failed to write its notes.
   | no_plan
-  // The capacitor died during the plan.
+  // The capacitor died during the plan, or failed writes left no time or slot for its last note.
   | cut_short(Progress)
   // The plan ran to its end. It saved all that it planned to, unless the flash failed to write.
   | finished(Progress)
