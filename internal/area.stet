@@ -128,6 +128,7 @@ pub fn Area.save(edit self, place: u16, record: Record) -> Bool {
 pub fn Area.move_now(edit self) -> Bool {
   proved require @is_sound()
   claim @is_sound()
+  claim @table.waiting == if result { 0 } else { old @table.waiting }
 
   if not @log.move_now(@table.all()) { return false }
   @table.dequeue_all()

@@ -124,6 +124,8 @@ fn save(edit area: Area, planned: u16, edit writes_left: Size) -> u16 {
     // The front of the backlog has been saved, and the rest is still waiting.
     invariant has_saved_front(old area, saved)
     invariant area.table.backlog() == (old area).table.backlog()[saved..]
+
+    // Until a write fails, each record takes one write and one slot.
     invariant if every Log.append returned is_saved { is_saved } {
       saved == old writes_left - writes_left and saved == old area.log.free - area.log.free
     }
