@@ -1,0 +1,65 @@
+// A brake controller on a chip of a usual size, for tests that follow it through its startups.
+
+import faultmem { Allotment, Budget, ByPriority, Config, Counts, FaultMemory, Priority }
+import faultmem/simulated { Chip, Rig }
+
+pub const chip = Chip {
+  sector_size: 4096,
+  sectors: 6,
+  write_us: 200,
+  erase_us: 45_000,
+  suspend_us: 30,
+}
+
+pub const full_capacitor_us = 4000
+
+// The plan has time for 16 records.
+pub const config = Config {
+  sector_size: 4096,
+  budget: Budget { capacitor_us: full_capacitor_us, write_us: 200, erase_wait_us: 30 },
+  priorities: ByPriority {
+    critical: Allotment { codes: 16, hold_ticks: 1000 },
+    warning: Allotment { codes: 32, hold_ticks: 5000 },
+    info: Allotment { codes: 32, hold_ticks: 30_000 },
+  },
+}
+
+// Reports critical code 1, and this many codes at each lesser priority.
+pub fn round(edit memory: FaultMemory, lesser_codes: Int = 32) {
+  memory.report(:critical, 1)
+  for code in 1..=lesser_codes { memory.report(:warning, u32(code)) }
+  for code in 1..=lesser_codes { memory.report(:info, u32(code)) }
+}
+
+pub fn after_a_saved_round(lesser_codes: Int = 32) -> FaultMemory {
+  var memory = FaultMemory.open(config)
+  memory.flush()
+  round(edit memory, lesser_codes)
+  memory.flush()
+  memory
+}
+
+pub fn run_plan(take memory: FaultMemory, capacitor_us: Size = full_capacitor_us) {
+  Rig.lose_supply(capacitor_us)
+  _ = memory.power_failing()
+}
+
+pub fn restart() -> FaultMemory {
+  Rig.power_off()
+  Rig.power_on()
+  FaultMemory.open(config)
+}
+
+pub fn repeats(memory: FaultMemory, priority: Priority) -> List<Int> {
+  memory.records(priority).map(record => Int(record.count))
+}
+
+pub fn has_whole_rounds(memory: FaultMemory, critical: Int, lesser: Int) -> Bool {
+  repeats(memory, :critical) == [critical]
+    and repeats(memory, :warning) == List.filled(32, lesser)
+    and repeats(memory, :info) == List.filled(32, lesser)
+}
+
+pub fn counts(critical: u16, warning: u16, info: u16) -> Counts {
+  Counts { critical, warning, info }
+}

@@ -1,0 +1,76 @@
+// How long a startup takes, and what it leaves to the next flush.
+
+import faultmem { FaultMemory, Progress }
+import faultmem/flash { Flash }
+import faultmem/simulated { Rig, SimulatedFlash }
+import ./controller {
+  after_a_saved_round, chip, counts, has_whole_rounds, repeats, restart, round, run_plan,
+}
+
+with Flash, Rig = SimulatedFlash.new(chip)
+
+fn timed_restart() -> (FaultMemory, Int) {
+  start_us = Rig.now_us()
+  memory = restart()
+  (memory, Rig.now_us() - start_us)
+}
+
+test "a startup after a reset spends no time on lesser records" {
+  twin_us = with Flash, Rig = SimulatedFlash.new(chip) {
+    _ = after_a_saved_round(lesser_codes: 0)
+    timed_restart().1
+  }
+
+  _ = after_a_saved_round()
+  (writes, erases) = (Flash.write.calls.size, Rig.erases_by_sector())
+  (memory, took_us) = timed_restart()
+  expect memory.last_shutdown == :no_plan and has_whole_rounds(memory, critical: 1, lesser: 1)
+  expect took_us <= 46_000 and took_us == twin_us
+  expect Flash.write.calls[writes..].all(call => call.args.address < 2 * chip.sector_size)
+  expect Rig.erases_by_sector()[2..] == erases[2..]
+  expect memory.needs_flush()
+}
+
+test "after a reset, lesser reports are held, but the plan has no room for them" {
+  _ = after_a_saved_round()
+  var memory = restart()
+  round(edit memory)
+  run_plan(memory)
+
+  next = restart()
+  only_critical = counts(1, 0, 0)
+  expect next.last_shutdown == :finished(Progress {
+    waiting: counts(1, 32, 32),
+    planned: only_critical,
+    saved: only_critical,
+  })
+
+  expect has_whole_rounds(next, critical: 2, lesser: 1) and next.needs_flush()
+}
+
+test "after a reset, a flush saves the lesser reports that were held" {
+  _ = after_a_saved_round()
+  var memory = restart()
+  round(edit memory)
+  memory.flush()
+  expect not memory.needs_flush()
+  run_plan(memory)
+  expect has_whole_rounds(restart(), critical: 2, lesser: 2)
+}
+
+test "startups stay short as plans fill the lesser sectors, and say when a flush is needed" {
+  var memory = after_a_saved_round()
+  var was_flush_needed = false
+  for _ in 0..8 {
+    round(edit memory)
+    run_plan(memory)
+    (next, took_us) = timed_restart()
+    expect took_us == 200
+    expect next.last_shutdown is :finished(progress)
+      and (progress.saved.warning == 15 or was_flush_needed)
+    was_flush_needed = next.needs_flush()
+    memory = next
+  }
+
+  expect repeats(memory, :critical) == [9]
+}
