@@ -77,6 +77,15 @@ spec fn has_same_records(a: FaultMemory, b: FaultMemory) -> Bool {
 pub fn FaultMemory.open(settings: Config) -> FaultMemory fails OpenError uses flash.Flash {
   claim if succeeds { result.budget == settings.budget }
 
+  // Only a first start writes or erases anything but the critical records' sectors.
+  spec critical_sectors = settings.priorities.critical.sectors
+  claim if succeeds and result.last_shutdown != :first_start {
+    (every Flash.start_erase(sector) returned _ { sector < critical_sectors })
+      and every Flash.write(address, _) returned _ {
+        address < critical_sectors * settings.sector_size
+      }
+  }
+
   var areas = startup.load(settings)
   note = startup.last_note(areas.critical.log)
   last_shutdown = startup.last_shutdown(areas, note)

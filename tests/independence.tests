@@ -6,7 +6,7 @@ import faultmem/flash { Flash, SlotBytes }
 import faultmem/simulated { Rig, SimulatedFlash }
 import ./settings { draw_settings, write_us }
 
-// `open`, `flush` and `clear` take longer if there are lesser records. They're given this long.
+// `flush` and `clear` take longer if there are lesser records. They're given this long.
 const standstill_us = 100_000
 
 type Event = wrote(Size) | erased(Size) | accepted | refused(Refusal) | found(List<Record>)
@@ -69,9 +69,7 @@ fn critical_timeline(seed: u64, lesser_per_cycle: Int) -> List<(Int, Event)> {
 
 fn Driver.run(edit self) {
   Rig.power_on()
-  end_us = begin_standstill()
   var memory = FaultMemory.open(@config)
-  end_standstill(end_us)
   Timeline.note(:found(copy memory.records(:critical)))
 
   for _ in 0..@rng.below(400) {
