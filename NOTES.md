@@ -1,7 +1,7 @@
 # Notes
 
 ## Open questions about the spec
-- Does "lesser records never delay critical ones" reach into a startup? I've taken it not to. `open` may erase their sectors before it returns, as `flush` and `clear` do, and nothing can be reported meanwhile. And if a weak capacitor dies among the plan's lesser records, the plan is left unfinished, so the next startup moves the critical records too. If they have no sector left to move to, new ones are then refused. With README.md's settings and a capacitor of 1 ms, 64 lesser records make that startup take 21 ms in place of 0.2. The alternative is to leave their sectors to the first `flush`, and till then the plan couldn't save them.
+- If a weak capacitor dies among the plan's lesser records, the plan is left unfinished, so the next startup moves the critical records too. If they have no sector left to move to, new ones are then refused.
 - What should happen when the critical records have no sector left to move to? With two sectors, one that's worn out and one unfinished plan are enough. Every critical report is then refused as `:no_erased_space`, though `open` and `flush` succeed, and `last_shutdown` is stale. The alternatives are to have `flush` fail, so that the caller knows before a fault comes, or to go on in the old sector, at the risk of writing a slot that was disturbed. More `sectors` put it off.
 - Should the budget allow for failed writes? It doesn't. A full backlog survives one in the plan, at the cost of the last note, and each further one can lose a record. Each write kept in reserve would take one record from the backlog.
 - Should the plan's first note be tried again if it fails? It isn't, since that would hold up the critical records. So if the last note isn't saved either, the next startup says `:no_plan`, though records may have been saved.
@@ -10,7 +10,7 @@
 
 ## Rules that must always hold
 1. A critical record that was accepted is there at the next startup, with its full count, if the capacitor lasts as long as I said it would and the plan's writes succeed. That holds even if an erase was under way.
-2. Lesser records never delay a critical one, and never get one refused.
+2. Lesser records never delay a critical one or get one refused, at a startup either. `flush` and `clear` may take longer for them, since I choose when to call those.
 3. Whenever the power dies, every record that I get back is whole, and its count is no more than really happened.
 4. Whenever the power dies, a record that had reached the flash isn't lost, and its count doesn't go down.
 5. The next startup tells me truly how far the plan got, with the exceptions for worn flash in the questions above.
@@ -23,14 +23,14 @@
   - Cost: in rounds of a fixed order, one write in each round for each fault too many. If the order changes or the faults come in bursts, about two.
   - Limit: it goes by the past, so at worst each report is a write. The faults too many wear the flash at their own rate, and are refused if they outrun the erases.
 - From a move until the next erase has ended, a critical record is added to the backlog only if that would fit during an erase. A larger backlog is left alone until a record is due, a report has to write, or erased space is short. A report that has to write saves the oldest record too, and starts the erase as soon as the backlog allows.
-- A lesser record is written only while no critical one is waiting, and its sectors are erased only at startup or when the caller asks. So it can stay in memory for a long time. The plan still saves as many as it has time for.
+- A lesser record is written only while no critical one is waiting, and its sectors are erased only at a first start or when the caller asks. So it can stay in memory for a long time. The plan still saves as many as it has time and erased space for.
 - A record keeps the snapshot of its latest report. Its count stops at 2^32 - 1.
 - A refused report isn't counted. One that the power cut short may or may not be.
 - A full table refuses new codes of its own priority, and never evicts a record.
 - A record's holding period runs from its first unsaved report. A critical one that comes due during an erase or a move to another sector waits until that's over, and stays in the plan meanwhile.
 - If the budget has time for no record, each critical report is saved before it's accepted. If it hasn't time for the plan's two notes, no plan is begun.
 - `:no_plan` covers both a loss of power with no warning and a capacitor that died before the plan's first write.
-- A startup after anything but a finished plan erases a sector for each priority, and copies all the records, before it returns.
+- A startup after anything but a finished plan erases a critical sector, and copies the critical records, before it returns. It neither writes nor erases a lesser sector, unless no priority has a sector in use yet.
 - A startup changes nothing and fails if it finds sectors that were laid out differently, or more codes than are allotted. Changing the layout takes erasing the flash first.
 - Worn-out slots and sectors are skipped. If a priority has no sector left to move to, the startup still returns its records, but once it has no erased space nothing more is saved there, and critical reports are refused. If that's the critical priority, `last_shutdown` may be out of date, and its counts of lesser records wrong. A priority whose seal has the largest generation, which no real run reaches, can't move either.
 - Failed writes may use up the slots that were kept for the plan's notes, but never the backlog's. If only the backlog's are left, which takes four failed writes, and it's too large to wait for an erase that's needed, then until the next startup only its own repeats are accepted at that priority, and nothing is written but the plan.

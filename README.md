@@ -24,6 +24,10 @@ fn main() {
   chip = Chip { sector_size: 4096, sectors: 6, write_us: 200, erase_us: 2500 }
   with Flash, Rig = SimulatedFlash.new(chip) {
     var memory = FaultMemory.open(config)
+    if memory.needs_flush() {
+      memory.flush() catch worn_out { Log.line("light the warning lamp: {worn_out}") }
+    }
+
     for _ in 0..500 {
       memory.report(:critical, 0xc0110) catch refusal { Log.line("not recorded: {refusal}") }
       memory.tick()
@@ -51,7 +55,7 @@ demo/main.stet goes on to a weak capacitor, and a failure during an erase. To us
 
 | Call | What it does | Longest time on the flash |
 |-|-|-|
-| `open(config)` | Reads the records, and sets `last_shutdown` | Several erases |
+| `open(config)` | Reads the records, sets `last_shutdown`, and makes erased space for critical records | One write after a finished plan, unless the critical sector is filling. Otherwise an erase, and a copy of the critical records. Several erases at a first start or on worn flash |
 | `report(priority, code, snapshot)` | Counts a fault and keeps its 16 bytes, or fails with a `Refusal` | None, unless a critical record doesn't fit the budget: then `erase_wait_us` and two writes |
 | `tick()` | Writes what's been held long enough, and makes erased space for critical records | Two writes |
 | `power_failing()` | Carries out the plan, and uses up the memory | `capacitor_us` |
@@ -72,7 +76,7 @@ That number is also the most critical records that are held. An erase doesn't be
 
 **The flash.** Each priority has two or more sectors of its own. A record takes 32 bytes, and a sector has to have room for `4 * codes + 9` critical records, or `2 * codes + 2` lesser ones. So sectors of 4 KiB allow 29 and 63 codes.
 
-**Lesser records** (`:warning` and `:info`) are written only while no critical one is waiting, and their sectors are erased only by `open`, `flush` and `clear`. In a long run, call `flush` at a quiet moment when `needs_flush()` is true.
+**Lesser records** (`:warning` and `:info`) are written only while no critical one is waiting, and their sectors are erased only by `flush`, `clear` and a first start. **Check `needs_flush()` after `open`,** and from time to time, and call `flush` at a quiet moment when it's true. After anything but a finished plan, lesser records have no erased space until you do. Their reports are accepted and held meanwhile, but the plan counts and saves only those that it has room for.
 
 ## What's proved
 **Counting**
@@ -97,6 +101,7 @@ That number is also the most critical records that are held. An erase doesn't be
 
 **Time and memory**
 - `report` and `tick` make at most two writes. A report waits for an erase at most once, and starts or resumes none after that. A lesser report writes nothing, leaves any erase alone and changes nothing about critical records, and a tick that leaves a critical record waiting saves no lesser one.
+- Unless it's a first start, `open` writes and erases only in the critical records' sectors.
 - `report`, `tick` and `power_failing` don't panic or loop forever, whatever the chip answers. The one exception is that the count of ticks overflows after 2^56.
 - No other index, sum or contract can fail in any call, whatever is in the flash. That leaves out the simulated chip, which panics if it's misused.
 - No call but `open` allocates memory. The compiler checks that.
@@ -107,7 +112,7 @@ Those last three assume that your driver's operations return, and don't panic or
 The proofs stop where the power does. That the next startup finds what was saved, in order, and tells truly how far the plan got, is only tested. So is that a slot is erased before it's written, and that a move's copies go to the right slots. Nor is it proved that the background work gets done: that ticks write everything that's due and make erased space, and that `flush` and `clear` succeed on sound flash.
 - **Lifetimes.** Random controllers, each with its own sector size and allotments, go through 40 runs of reports, flushes and clears, some on flash that's wearing out. A run ends at any microsecond, with a full, weak or missing capacitor, or with a reset or a recovered supply that leaves the chip powered. Each startup is compared with a history of the reports, and with the writes that were seen to reach the flash, for whole records, their order, and counts that are neither overstated nor lost. Its account of the last run is checked there only on flash that isn't worn.
 - **Failed writes.** The account is also checked with any two of a small plan's slots worn. Random storms have to recover from three worn slots in each critical sector, and a run has to be safe after startups that lose their first writes and then die.
-- **Lesser records delay nothing.** The same critical faults are run with and without lesser ones, through flushes, clears and six startups, and have to give the same answers, writes and erases at the same microseconds. That allows `open`, `flush` and `clear` to return later, and leaves out worn flash and a capacitor that dies among the lesser records (see NOTES.md).
+- **Lesser records delay nothing.** The same critical faults are run with and without lesser ones, through flushes, clears and six startups, and have to give the same answers, writes and erases at the same microseconds. That allows only `flush` and `clear` to return later, and leaves out worn flash and a capacitor that dies among the lesser records (see NOTES.md).
 - **Wear.** The holding periods are tested by examples, and the costs of too many recurring faults on random storms. So is that faults which fit the plan cost no more for recurring faster, and aren't refused, on a chip that can't suspend an erase.
 
 ## What it assumes

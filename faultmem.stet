@@ -72,8 +72,8 @@ spec fn has_same_records(a: FaultMemory, b: FaultMemory) -> Bool {
   every priority: Priority { a.records(priority) == b.records(priority) }
 }
 
-// Reads the saved records, and gets erased space ready, which may mean waiting for erases. If it
-// fails, the flash hasn't been changed.
+// Reads the saved records, and gets erased space ready for critical ones, which may mean waiting
+// for erases. Check `needs_flush` afterward. If it fails, the flash hasn't been changed.
 pub fn FaultMemory.open(settings: Config) -> FaultMemory fails OpenError uses flash.Flash {
   claim if succeeds { result.budget == settings.budget }
 
@@ -179,8 +179,8 @@ pub fn FaultMemory.flush(edit self) fails WornOut uses flash.Flash {
   if not (are_warnings_saved and is_info_saved) { fail WornOut {} }
 }
 
-// Whether some lesser records can now only be saved by `flush` or by the emergency plan, since
-// their erased space is down to what the plan needs.
+// Whether the lesser records' erased space is down to what the plan needs, or less. Ticks then
+// don't save them, and the plan only saves those that it has room for.
 pub fn FaultMemory.needs_flush(self) -> Bool {
   not (lesser.has_room(@areas.warning) and lesser.has_room(@areas.info))
 }

@@ -120,6 +120,7 @@ test "worn-out lesser sectors keep their records, and don't stop critical ones" 
   for sector in 2..6 { Rig.wear_out_sector(sector) }
 
   memory = restart()
+  expect memory.flush() fails WornOut {}
   memory.report(:warning, 1)
   memory.report(:critical, 2)
   memory.run(30)

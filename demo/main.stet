@@ -86,6 +86,8 @@ fn start() -> FaultMemory {
     }
   }
 
+  // A flush waits for erases, so this controller leaves it for a standstill, which never comes.
+  if memory.needs_flush() { Console.print("  Lesser records need a flush.") }
   memory
 }
 

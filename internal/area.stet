@@ -41,6 +41,7 @@ pub fn Area.load(take log: Log, capacity: Capacity, hold_ticks: u32) -> Area {
   claim if succeeds {
     result.table.waiting == 0
       and result.table.capacity == capacity
+      and result.log.layout == old log.layout
       and result.log.slots == old log.slots
       and result.log.min_free == old log.min_free
       and result.log.spare_state == :needs_erase

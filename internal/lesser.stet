@@ -13,7 +13,7 @@ pub fn slots_needed(capacity: Capacity) -> Int { 1 + Int(capacity) + min_free(ca
 pub fn has_room(area: Area) -> Bool { area.log.free > area.table.capacity }
 
 // Whether half of the slots for saving early have gone, of those that any move would leave.
-pub fn needs_move(area: Area) -> Bool {
+fn needs_move(area: Area) -> Bool {
   capacity = Int(area.table.capacity)
   area.log.free <= capacity + (Int(area.log.slots) - 1 - 2 * capacity) / 2
 }

@@ -41,6 +41,16 @@ pub type Log {
   claim @generation == 0 or @spare != @active
   claim if @spare_state is :filling(filling) { filling.next_slot > 0 }
 
+// Every write and erase so far has been in this layout's sectors.
+pub spec fn stays_in(layout: Layout) -> Bool {
+  first = layout.first_sector
+  end = first + layout.sectors
+  (every Flash.start_erase(sector) returned _ { first <= sector < end })
+    and every Flash.write(at, _) returned _ {
+      first * layout.sector_size <= at < end * layout.sector_size
+    }
+}
+
 // The flash holds records that were saved with other sizes or numbers of sectors.
 pub data OtherLayout {}
 
@@ -49,6 +59,7 @@ pub fn Log.find(layout: Layout, min_free: u16) -> Log {
   require layout.sectors >= 2, layout.sector_size / slot_size <= max_slots
   claim if succeeds {
     result.spare_state == :needs_erase
+      and result.layout == layout
       and result.min_free == min_free
       and result.slots == layout.sector_size / slot_size
   }
@@ -245,6 +256,7 @@ pub fn Log.move_now(edit self, records: [Record]) -> Bool {
   proved require records.is_empty() or is_within(@saved, records)
   claim if result { holds_just(@saved, records) } else { identical(@saved, old @saved) }
   claim @spare_state == :needs_erase
+  claim stays_in(old @layout)
 
   generation = @generation
   @abandon_move()

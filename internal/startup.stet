@@ -6,7 +6,7 @@ import ./config { Config, OpenError, layout }
 import ./critical
 import ./emergency { Progress }
 import ./lesser
-import ./log { Log, max_slots }
+import ./log { Log, max_slots, stays_in }
 import ./record { ByPriority, Priority }
 import ./slot { PlanNote, decode }
 
@@ -26,6 +26,7 @@ pub type Shutdown =
 pub fn load(config: Config) -> ByPriority<Area> fails OpenError {
   claim if succeeds { critical.is_covered(result.critical, config.budget) }
   claim if succeeds { result.critical.table.waiting == 0 }
+  claim if succeeds { result.critical.log.layout == layout(config, :critical) }
   claim if succeeds { are_sound(result) }
   claim if succeeds {
     lesser.has_enough_slots(result.warning) and lesser.has_enough_slots(result.info)
@@ -55,6 +56,7 @@ fn load_area(config: Config, priority: Priority, min_free: Int) -> Area fails Op
     result.is_sound()
       and result.table.waiting == 0
       and result.table.capacity == config.priorities.get(priority).codes
+      and result.log.layout == layout(config, priority)
       and result.log.slots == config.sector_size / slot_size
       and result.log.min_free == min_free
       and result.log.spare_state == :needs_erase
@@ -81,6 +83,8 @@ pub fn last_note(log: Log) -> PlanNote? {
 }
 
 pub fn last_shutdown(areas: ByPriority<Area>, note: PlanNote?) -> Shutdown {
+  claim (result == :first_start) == not areas.critical.log.is_sealed()
+
   if not areas.critical.log.is_sealed() { return :first_start }
   some(last) = note else return :no_plan
 
@@ -105,8 +109,8 @@ fn records_from(log: Log, first: u16) -> u16 {
 }
 
 // A write or an erase that was cut short can leave cells that read as erased but aren't fit to be
-// written. So the logs carry on where they were only if the last plan ended, and otherwise they all
-// move. One that can't has no erased space, but its records are still there.
+// written. So the logs carry on where they were only if the last plan ended, and otherwise have no
+// erased space until they move. Nothing can be reported yet, so lesser ones wait for a flush.
 pub fn prepare(edit areas: ByPriority<Area>, note: PlanNote?) {
   proved require note is none or areas.critical.log.is_sealed()
   proved require are_sound(areas)
@@ -114,7 +118,9 @@ pub fn prepare(edit areas: ByPriority<Area>, note: PlanNote?) {
   claim if old areas.critical.table.waiting == 0 { areas.critical.table.waiting == 0 }
   claim if lesser.is_at_rest(old areas.warning) { lesser.is_at_rest(areas.warning) }
   claim if lesser.is_at_rest(old areas.info) { lesser.is_at_rest(areas.info) }
+  claim is_new(old areas) or stays_in(old areas.critical.log.layout)
 
+  is_first_start = is_new(areas)
   if note is some(last) and last.has_ended and resume_critical(edit areas.critical.log, last) {
     resume_lesser(edit areas.warning.log, last.next_slots.warning)
     resume_lesser(edit areas.info.log, last.next_slots.info)
@@ -122,10 +128,19 @@ pub fn prepare(edit areas: ByPriority<Area>, note: PlanNote?) {
 
   prove are_sound(areas)
 
-  // The critical log goes first. That retires its notes, which refer to slots in the other logs.
+  // A move retires the notes too, which refer to slots in the other logs.
   if critical.needs_move(areas.critical) { _ = areas.critical.move_now() }
-  if lesser.needs_move(areas.warning) { _ = areas.warning.move_now() }
-  if lesser.needs_move(areas.info) { _ = areas.info.move_now() }
+  if is_first_start {
+    _ = areas.warning.move_now()
+    _ = areas.info.move_now()
+  }
+}
+
+// Whether the flash has no fault memory in it.
+fn is_new(areas: ByPriority<Area>) -> Bool {
+  not (areas.critical.log.is_sealed()
+    or areas.warning.log.is_sealed()
+    or areas.info.log.is_sealed())
 }
 
 // Records that a new run has started, so that nothing will take this note to be its last word.
@@ -133,6 +148,7 @@ pub fn prepare(edit areas: ByPriority<Area>, note: PlanNote?) {
 fn resume_critical(edit log: Log, note: PlanNote) -> Bool {
   proved require log.is_sealed()
   claim log.spare_state == old log.spare_state or log.spare_state == :erased
+  claim stays_in(old log.layout)
 
   end = log.end()
   if end != note.next_slots.critical or end == log.slots { return false }

@@ -72,6 +72,7 @@ fn Driver.run(edit self) {
   var memory = FaultMemory.open(@config)
   Timeline.note(:found(copy memory.records(:critical)))
 
+  if @rng.below(2) == 0 { @stand_still(edit memory) }
   for _ in 0..@rng.below(400) {
     if @rng.below(80) == 0 { @stand_still(edit memory) } else { @cycle(edit memory) }
   }

@@ -85,6 +85,9 @@ fn Life.power_cycle(edit self) {
   @check_startup(memory)
   @reached = if Rig.is_dead() { :startup(memory.last_shutdown) } else { :no_note }
 
+  // Half of the startups take README.md's advice.
+  if memory.needs_flush() and @rng.below(2) == 0 { @flush(edit memory) }
+
   reports_in_ten = @rng.below(10)
   var was_call_short = false
   while Rig.now_us() < warning_us {
@@ -115,7 +118,7 @@ fn Life.run_plan(edit self, take memory: FaultMemory) {
 fn Life.step(edit self, edit memory: FaultMemory, reports_in_ten: Int, warning_us: Int) -> Bool {
   chance = @rng.below(400)
   if chance < 2 {
-    memory.flush() catch _ { expect @is_worn or Rig.is_dead() }
+    @flush(edit memory)
   } else if chance == 2 {
     @clear(edit memory, Priority.all[@rng.below(3)])
   } else if @rng.below(10) < reports_in_ten {
@@ -175,6 +178,10 @@ fn Life.report(edit self, edit memory: FaultMemory) {
   @order.push_unique((priority, code))
   history.snapshots.push(snapshot)
   history.accepted += 1
+}
+
+fn Life.flush(self, edit memory: FaultMemory) {
+  memory.flush() catch _ { expect @is_worn or Rig.is_dead() }
 }
 
 fn Life.clear(edit self, edit memory: FaultMemory, priority: Priority) {
