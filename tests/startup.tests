@@ -74,3 +74,38 @@ test "startups stay short as plans fill the lesser sectors, and say when a flush
 
   expect repeats(memory, :critical) == [9]
 }
+
+// With lesser records, the capacitor dies among the warnings. Without them, the plan finishes.
+fn run_until_a_weak_capacitor_dies(lesser_codes: Int) {
+  var memory = after_a_saved_round(lesser_codes)
+  round(edit memory, lesser_codes)
+  run_plan(memory, capacitor_us: 1100)
+}
+
+test "a capacitor that dies among the lesser records doesn't slow the next startup" {
+  lesser_codes = each(0, 32)
+  run_until_a_weak_capacitor_dies(lesser_codes)
+  erases = Rig.erases_by_sector()
+  (memory, took_us) = timed_restart()
+  expect took_us == 200 and Rig.erases_by_sector() == erases
+  expect repeats(memory, :critical) == [2]
+}
+
+test "a capacitor that dies among the lesser records is told as that" {
+  run_until_a_weak_capacitor_dies(lesser_codes: 32)
+  memory = restart()
+  warnings = u16(repeats(memory, :warning).count(count => count == 2))
+  expect warnings > 0
+  expect memory.last_shutdown == :cut_short(Progress {
+    waiting: counts(1, 32, 32),
+    planned: counts(1, 15, 0),
+    saved: counts(1, warnings, 0),
+  })
+}
+
+test "a capacitor that dies among the lesser records gets no critical report refused" {
+  Rig.wear_out_sector(1)
+  run_until_a_weak_capacitor_dies(lesser_codes: each(0, 32))
+  var memory = restart()
+  expect memory.report(:critical, 2) succeeds
+}
