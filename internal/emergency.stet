@@ -54,6 +54,13 @@ pub fn run(edit areas: ByPriority<Area>, budget: Budget) -> Progress {
     identical(areas.warning, old areas.warning) and identical(areas.info, old areas.info)
   }
 
+  // The critical log is finished with before a lesser one is written, so a capacitor that dies among
+  // the lesser records leaves it just as a full one does.
+  claim before Log.append(next, _) {
+    next.layout != old areas.critical.log.layout
+      or every Log.append(earlier, _) returned _ { earlier.layout == next.layout }
+  }
+
   // What it counts as saved is the front of each backlog, and it writes no other record.
   claim has_saved_front(old areas.critical, result.saved.critical)
   claim has_saved_front(old areas.warning, result.saved.warning)

@@ -2,31 +2,54 @@
 
 import faultmem { Config, FaultMemory, Priority, Record, Refusal }
 import random
-import faultmem/flash { Flash, SlotBytes }
+import faultmem/flash { Flash, SlotBytes, slot_size }
 import faultmem/simulated { Rig, SimulatedFlash }
 import ./settings { draw_settings, write_us }
 
 // `flush` and `clear` take longer if there are lesser records. They're given this long.
 const standstill_us = 100_000
 
-type Event = wrote(Size) | erased(Size) | accepted | refused(Refusal) | found(List<Record>)
+type Event =
+  | wrote(Size)
+  | erased(Size)
+  | accepted
+  | refused(Refusal)
+  | worn_out
+  | found(List<Record>)
+
+// What's left of a write that failed or was cut short.
+type Remains = nothing | garbage | whole
+
+// It dies in the write after this many.
+data Capacitor { writes: Int, last: Remains }
 
 port Timeline {
   note(event: Event)
-  forget_time_of_last()
 
   // Lesser records' sectors may be erased only at a standstill.
   set_standstill(is_standing: Bool)
+  set_capacitor(capacitor: Capacitor?)
+  wear_out_slot(address: Size, remains: Remains)
 }
 
 // Notes the time of each write to the critical records' sectors, and of each erase but the ones
 // that a standstill makes for lesser records.
-type Spy { config: Config, is_standing: Bool = false, events: List<(Int, Event)> = [] }
+//
+// It spoils writes by itself. The chip would draw what's left of them, and draw differently once it
+// had torn a lesser record.
+type Spy {
+  config: Config,
+  is_standing: Bool = false,
+  capacitor: Capacitor? = none,
+  worn_slots: Map<Size, Remains> = Map(),
+  events: List<(Int, Event)> = [],
+}
 
 Spy is Timeline {
   fn note(edit self, event: Event) { @events.push((Rig.now_us(), event)) }
-  fn forget_time_of_last(edit self) { @events[@events.size - 1].0 = 0 }
   fn set_standstill(edit self, is_standing: Bool) { @is_standing = is_standing }
+  fn set_capacitor(edit self, capacitor: Capacitor?) { @capacitor = capacitor }
+  fn wear_out_slot(edit self, address: Size, remains: Remains) { @worn_slots[address] = remains }
 }
 
 Spy is Flash {
@@ -40,7 +63,15 @@ Spy is Flash {
       @events.push((Rig.now_us(), :wrote(address)))
     }
 
-    Flash.write(address, bytes)
+    dying = if @capacitor is some(left) and left.writes == 0 { left.last } else { none }
+    match @worn_slots.get(address) else dying else Remains.whole {
+      :nothing => Rig.wait(write_us)
+      :garbage => Flash.write(address, [0; slot_size])
+      :whole => Flash.write(address, bytes)
+    }
+
+    if dying is not none { Rig.power_off() }
+    if edit @capacitor is some(left) { left.writes -= 1 }
   }
 
   fn start_erase(edit self, sector: Size) {
@@ -53,15 +84,24 @@ Spy is Flash {
 }
 
 // Only `lesser_rng` is drawn from more often if there are lesser faults.
-type Driver { config: Config, rng: random.Rng, lesser_rng: random.Rng, lesser_per_cycle: Int }
+type Driver {
+  config: Config,
+  is_worn: Bool,
+  rng: random.Rng,
+  lesser_rng: random.Rng,
+  lesser_per_cycle: Int,
+}
 
-fn critical_timeline(seed: u64, lesser_per_cycle: Int) -> List<(Int, Event)> {
+fn critical_timeline(seed: u64, is_worn: Bool, lesser_per_cycle: Int) -> List<(Int, Event)> {
   var rng = random.new(seed)
   (config, chip) = draw_settings(edit rng)
-  var driver = Driver { config, rng, lesser_rng: random.new(seed +% 1), lesser_per_cycle }
+  var driver = Driver { config, is_worn, rng, lesser_rng: random.new(seed +% 1), lesser_per_cycle }
   var spy = Spy { config }
   with Flash, Rig = SimulatedFlash.new(chip), Flash, Timeline = edit spy {
-    for _ in 0..6 { driver.run() }
+    for _ in 0..6 {
+      if is_worn { driver.wear() }
+      driver.run()
+    }
   }
 
   spy.events
@@ -82,8 +122,16 @@ fn Driver.run(edit self) {
 
 fn Driver.stand_still(edit self, edit memory: FaultMemory) {
   end_us = begin_standstill()
-  if @rng.below(2) == 0 { memory.flush() } else { memory.clear(Priority.all[@rng.below(3)]) }
+  is_done = {
+    if @rng.below(2) == 0 { memory.flush() } else { memory.clear(Priority.all[@rng.below(3)]) }
+    true
+  } catch _ {
+    false
+  }
+
   end_standstill(end_us)
+  expect is_done or @is_worn
+  if not is_done { Timeline.note(:worn_out) }
 }
 
 fn Driver.cycle(edit self, edit memory: FaultMemory) {
@@ -109,28 +157,29 @@ fn Driver.cycle(edit self, edit memory: FaultMemory) {
   wait_until(end_us)
 }
 
-// A capacitor that dies among the lesser records isn't drawn. It takes the plan's last note with
-// it, and so the next startup moves the critical records too.
+// The supply fails with no warning, or on a capacitor that may die in any of the plan's writes.
 fn Driver.shut_down(edit self, take memory: FaultMemory) {
   end_us = Rig.now_us() + standstill_us
-  match @rng.below(4) {
-    0 => {}
-    1 => {
-      Rig.lose_supply(@rng.below((1 + memory.plan().waiting.critical) * write_us))
-      _ = memory.power_failing()
-    }
-    else => {
-      before = Rig.writes()
-      _ = memory.power_failing()
-
-      // The plan's last note comes after the lesser records.
-      if Rig.writes() > before { Timeline.forget_time_of_last() }
-    }
+  if @rng.below(4) > 0 {
+    writes = @rng.below(@config.budget.capacitor_us / write_us + 1)
+    Timeline.set_capacitor(Capacitor { writes, last: Remains.all[@rng.below(3)] })
+    _ = memory.power_failing()
+    Timeline.set_capacitor(none)
   }
 
   Rig.power_off()
   Rig.power_on()
   wait_until(end_us)
+}
+
+// Only the critical records' flash wears, so a flush or a clear has the same answer in both runs.
+fn Driver.wear(edit self) {
+  sectors = @config.priorities.critical.sectors
+  if @rng.below(6) == 0 { Rig.wear_out_sector(@rng.below(sectors)) }
+  for _ in 0..@rng.below(6) {
+    address = @rng.below(sectors * @config.sector_size / slot_size) * slot_size
+    Timeline.wear_out_slot(address, if @rng.below(2) == 0 { :nothing } else { :garbage })
+  }
 }
 
 // Returns when it's to end.
@@ -150,6 +199,9 @@ fn wait_until(end_us: Int) {
 }
 
 test "lesser records don't move a critical answer, write or erase by a microsecond" (seed: u64) {
-  expect critical_timeline(seed, lesser_per_cycle: 3)
-    == critical_timeline(seed, lesser_per_cycle: 0)
+  set_time_limit(120s)
+  for is_worn in [false, true] {
+    expect critical_timeline(seed, is_worn, lesser_per_cycle: 3)
+      == critical_timeline(seed, is_worn, lesser_per_cycle: 0)
+  }
 }
