@@ -1,7 +1,6 @@
 # Notes
 
 ## Open questions about the spec
-- If a weak capacitor dies among the plan's lesser records, the plan is left unfinished, so the next startup moves the critical records too. If they have no sector left to move to, new ones are then refused.
 - What should happen when the critical records have no sector left to move to? With two sectors, one that's worn out and one unfinished plan are enough. Every critical report is then refused as `:no_erased_space`, though `open` and `flush` succeed, and `last_shutdown` is stale. The alternatives are to have `flush` fail, so that the caller knows before a fault comes, or to go on in the old sector, at the risk of writing a slot that was disturbed. More `sectors` put it off.
 - Should the budget allow for failed writes? It doesn't. A full backlog survives one in the plan, at the cost of the last note, and each further one can lose a record. Each write kept in reserve would take one record from the backlog.
 - Should the plan's first note be tried again if it fails? It isn't, since that would hold up the critical records. So if the last note isn't saved either, the next startup says `:no_plan`, though records may have been saved.
@@ -30,7 +29,8 @@
 - A record's holding period runs from its first unsaved report. A critical one that comes due during an erase or a move to another sector waits until that's over, and stays in the plan meanwhile.
 - If the budget has time for no record, each critical report is saved before it's accepted. If it hasn't time for the plan's two notes, no plan is begun.
 - `:no_plan` covers both a loss of power with no warning and a capacitor that died before the plan's first write.
-- A startup after anything but a finished plan erases a critical sector, and copies the critical records, before it returns. It neither writes nor erases a lesser sector, unless no priority has a sector in use yet.
+- The plan writes a note, the critical records, a second note and then the lesser records. The second note is tried again if it fails, in the lesser records' time. So what becomes of those changes nothing for critical records in the next run.
+- A startup that doesn't find the second note erases a critical sector, and copies the critical records, before it returns. A startup neither writes nor erases a lesser sector, unless no priority has a sector in use yet.
 - A startup changes nothing and fails if it finds sectors that were laid out differently, or more codes than are allotted. Changing the layout takes erasing the flash first.
 - Worn-out slots and sectors are skipped. If a priority has no sector left to move to, the startup still returns its records, but once it has no erased space nothing more is saved there, and critical reports are refused. If that's the critical priority, `last_shutdown` may be out of date, and its counts of lesser records wrong. A priority whose seal has the largest generation, which no real run reaches, can't move either.
 - Failed writes may use up the slots that were kept for the plan's notes, but never the backlog's. If only the backlog's are left, which takes four failed writes, and it's too large to wait for an erase that's needed, then until the next startup only its own repeats are accepted at that priority, and nothing is written but the plan.

@@ -55,7 +55,7 @@ demo/main.stet goes on to a weak capacitor, and a failure during an erase. To us
 
 | Call | What it does | Longest time on the flash |
 |-|-|-|
-| `open(config)` | Reads the records, sets `last_shutdown`, and makes erased space for critical records | One write after a finished plan, unless the critical sector is filling. Otherwise an erase, and a copy of the critical records. Several erases at a first start or on worn flash |
+| `open(config)` | Reads the records, sets `last_shutdown`, and makes erased space for critical records | One write if the last plan wrote its second note, unless the critical sector is filling. Otherwise an erase, and a copy of the critical records. Several erases at a first start or on worn flash |
 | `report(priority, code, snapshot)` | Counts a fault and keeps its 16 bytes, or fails with a `Refusal` | None, unless a critical record doesn't fit the budget: then `erase_wait_us` and two writes |
 | `tick()` | Writes what's been held long enough, and makes erased space for critical records | Two writes |
 | `power_failing()` | Carries out the plan, and uses up the memory | `capacitor_us` |
@@ -66,7 +66,7 @@ demo/main.stet goes on to a weak capacitor, and a failure during an erase. To us
 Make the calls from one task. In each cycle, call `tick` after the reports, since an erase that a report has suspended stands still until the next tick. Once the supply's warning has come, make `power_failing` the next one.
 
 ## Choosing the settings
-**The budget.** The plan has time for `(capacitor_us - wait) / write_us - 4` records, where `wait` is `erase_wait_us` if an erase is under way, and otherwise 0. The four writes are two for a call that the warning interrupted, and two for the notes that the next startup reads. Above, that's 16 records, or 3 during an erase. Give worst-case times, and take the time that it takes you to notice the warning out of `capacitor_us`.
+**The budget.** The plan has time for `(capacitor_us - wait) / write_us - 4` records, where `wait` is `erase_wait_us` if an erase is under way, and otherwise 0. The four writes are two for a call that the warning interrupted, and two for the notes that the next startup reads, which go before and after the critical records. Above, that's 16 records, or 3 during an erase. Give worst-case times, and take the time that it takes you to notice the warning out of `capacitor_us`.
 
 That number is also the most critical records that are held. An erase doesn't begin until the backlog is small enough to wait for it, which costs about two writes for each record that has to leave. On a chip that can't suspend an erase, one report then waits it out. On one that can, faults beyond the smaller number are too many for as long as the erase lasts, so go by that number.
 
@@ -97,6 +97,7 @@ That number is also the most critical records that are held. An erase doesn't be
 - The plan makes no more writes than the budget has time for, waits for an erase at most once, and starts or resumes none.
 - It writes no record that isn't waiting, and those that it counts as saved are the ones that had waited longest at each priority.
 - Unless a write fails, it leaves every critical record saved with its full count, and saves as many lesser ones as it planned. If it can't save all the critical ones, it leaves the lesser ones alone.
+- It has made all its writes to the critical records' sector before it writes a lesser record.
 - `flush` and `clear` save the critical backlog before they move or clear anything, or write a lesser record.
 
 **Time and memory**
@@ -111,8 +112,8 @@ Those last three assume that your driver's operations return, and don't panic or
 ## What's only tested
 The proofs stop where the power does. That the next startup finds what was saved, in order, and tells truly how far the plan got, is only tested. So is that a slot is erased before it's written, and that a move's copies go to the right slots. Nor is it proved that the background work gets done: that ticks write everything that's due and make erased space, and that `flush` and `clear` succeed on sound flash.
 - **Lifetimes.** Random controllers, each with its own sector size and allotments, go through 40 runs of reports, flushes and clears, some on flash that's wearing out. A run ends at any microsecond, with a full, weak or missing capacitor, or with a reset or a recovered supply that leaves the chip powered. Each startup is compared with a history of the reports, and with the writes that were seen to reach the flash, for whole records, their order, and counts that are neither overstated nor lost. Its account of the last run is checked there only on flash that isn't worn.
-- **Failed writes.** The account is also checked with any two of a small plan's slots worn. Random storms have to recover from three worn slots in each critical sector, and a run has to be safe after startups that lose their first writes and then die.
-- **Lesser records delay nothing.** The same critical faults are run with and without lesser ones, through flushes, clears and six startups, and have to give the same answers, writes and erases at the same microseconds. That allows only `flush` and `clear` to return later, and leaves out worn flash and a capacitor that dies among the lesser records (see NOTES.md).
+- **Failed writes.** The account is also checked with any two of a small plan's critical slots worn, and any two of its lesser ones. Random storms have to recover from three worn slots in each critical sector, and a run has to be safe after startups that lose their first writes and then die.
+- **Lesser records delay nothing.** The same critical faults are run with and without lesser ones, through flushes, clears and six startups, and have to give the same answers, writes and erases at the same microseconds. That covers the time that `open` takes, capacitors that die in any of the plan's writes, and critical flash that's wearing out. Only `flush` and `clear` may return later.
 - **Wear.** The holding periods are tested by examples, and the costs of too many recurring faults on random storms. So is that faults which fit the plan cost no more for recurring faster, and aren't refused, on a chip that can't suspend an erase.
 
 ## What it assumes

@@ -12,7 +12,7 @@ pub module
 must only panic explicitly
 
 import ./flash { Flash }
-import ./internal/area { Area, are_sound }
+import ./internal/area { Area, are_apart, are_sound }
 import ./internal/budget { writes_in_a_call }
 import ./internal/config
 import ./internal/critical
@@ -65,6 +65,7 @@ pub unique type FaultMemory {
   claim critical.is_covered(@areas.critical, @budget)
   // Each record is either waiting or on the flash as it stands.
   claim are_sound(@areas)
+  claim are_apart(@areas)
   claim lesser.is_at_rest(@areas.warning) and lesser.is_at_rest(@areas.info)
   claim lesser.has_enough_slots(@areas.warning) and lesser.has_enough_slots(@areas.info)
 
@@ -89,7 +90,7 @@ pub fn FaultMemory.open(settings: Config) -> FaultMemory fails OpenError uses fl
   var areas = startup.load(settings)
   note = startup.last_note(areas.critical.log)
   last_shutdown = startup.last_shutdown(areas, note)
-  startup.prepare(edit areas, note)
+  startup.prepare(edit areas, note, is_finished: last_shutdown is :finished(_))
   FaultMemory { last_shutdown, budget: settings.budget, areas }
 }
 

@@ -211,8 +211,10 @@ test "the next startup says how far the plan got" {
     :finished(found) => expect found == progress and saved == progress.planned and writes >= 7
   }
 
+  // The first write and the fifth are notes.
   if writes < 8 {
-    expect writes - 1 <= saved.critical + saved.warning + saved.info <= writes
+    records = writes - 1 - Int(writes >= 5)
+    expect records <= saved.critical + saved.warning + saved.info <= records + 1
   }
 }
 
@@ -249,6 +251,49 @@ test "with any two of the plan's slots worn, the next startup says how far it go
     :cut_short(found) => expect found == progress and not has_ended
     :finished(found) => expect found == progress and saved == progress.planned
   }
+}
+
+// The plan has time for six lesser writes. After seven plans, warnings have only three slots left.
+test "with any two lesser slots worn, the next startup says how far the plan got" {
+  (earlier_plans, infos, writes) = (each(0, 7), each(0, 1, 3), each(2..9))
+  var memory = start()
+  for _ in 0..earlier_plans {
+    memory.report_codes(:warning, 4)
+    _ = memory.power_failing()
+    memory = restart()
+  }
+
+  memory.report_codes(:warning, 3)
+  memory.report_codes(:info, infos)
+  warning_slot = 2 * 32 + Int(memory.areas.warning.log.next_slot())
+  slots = [warning_slot, warning_slot + 1, warning_slot + 2, 4 * 32 + 1, 4 * 32 + 2, 4 * 32 + 3]
+  first_worn = each(0..6)
+  worn = [slots[first_worn] * 32, slots[each(first_worn..6)] * 32]
+  for address in worn { Rig.wear_out_slot(address) }
+
+  Rig.lose_supply(writes * 100)
+  told = memory.power_failing()
+  has_ended = not Rig.is_dead()
+  written = Flash.write.calls.map(call => call.args.address)
+  has_given_up = [2, 4].any(sector => {
+    written.last_where(address => address / 1024 == sector) is some(last) and worn.has(last)
+  })
+
+  var next = restart()
+  warnings = next.records(:warning).count(record => record.count == earlier_plans + 1)
+  progress = Progress { ..told, saved: counts(0, u16(warnings), u16(next.records(:info).size)) }
+  if has_ended {
+    expect progress == told
+    expect next.last_shutdown == if has_given_up { :cut_short(told) } else { :finished(told) }
+  } else {
+    // The write that was cut short may be whole, and may have been the last.
+    expect next.last_shutdown == :cut_short(progress)
+      or (next.last_shutdown == :finished(progress) and progress.saved != told.saved)
+  }
+
+  // The chip panics if this writes a slot that was disturbed.
+  for priority in Priority.all { next.report_codes(priority, 2) }
+  _ = next.power_failing()
 }
 
 test "an earlier run's plan isn't reported again" {

@@ -16,6 +16,12 @@ pub spec fn are_sound(areas: ByPriority<Area>) -> Bool {
   areas.critical.is_sound() and areas.warning.is_sound() and areas.info.is_sound()
 }
 
+// A claim can then tell the critical log from the others by its layout.
+pub spec fn are_apart(areas: ByPriority<Area>) -> Bool {
+  critical = areas.critical.log.layout
+  areas.warning.log.layout != critical and areas.info.log.layout != critical
+}
+
 // Each record is either waiting or on the flash as it stands, and the flash overstates nothing.
 pub spec fn Area.is_accounted_for(self) -> Bool {
   is_within(@log.saved, @table.all()) and every place, record in @table.all() {

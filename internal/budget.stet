@@ -20,7 +20,7 @@ pub type WriteTime = u32 where it > 0
 // many writes before the plan can start.
 pub const writes_in_a_call = 2
 
-// The plan writes one note as it begins and one as it ends, to tell the next startup how it went.
+// The plan writes a note before its critical records and one after them, for the next startup.
 pub const plan_notes = 2
 
 // How long it can take from the warning to the end of a plan with this many records.
@@ -34,19 +34,19 @@ pub spec fn Budget.covers(self, records: Int, is_erasing: Bool) -> Bool {
 }
 
 // Returns how many writes the plan has time for, including its notes.
-pub fn Budget.writes(self, is_erasing: Bool) -> Size {
+pub fn Budget.writes(self, is_erasing: Bool) -> u32 {
   claim result == 0 or @time_to_save(result - plan_notes, is_erasing) <= @capacitor_us
   claim @time_to_save(result + 1 - plan_notes, is_erasing) > @capacitor_us
 
   wait_us = if is_erasing { Int(@erase_wait_us) } else { 0 }
-  max((Int(@capacitor_us) - wait_us) / Int(@write_us) - writes_in_a_call, 0)
+  u32(max((Int(@capacitor_us) - wait_us) / Int(@write_us) - writes_in_a_call, 0))
 }
 
 // Returns the most records that the plan has time for.
 pub fn Budget.records(self, is_erasing: Bool) -> Size {
   claim @covers(result, is_erasing) and not @covers(result + 1, is_erasing)
 
-  max(@writes(is_erasing) - plan_notes, 0)
+  max(Int(@writes(is_erasing)) - plan_notes, 0)
 }
 
 // Returns how many of the waiting records to write at each priority, with time for `limit` in all.

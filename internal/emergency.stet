@@ -4,13 +4,13 @@
 // queue, which is kept up to date as records are reported and saved.
 
 import ../flash { Flash }
-import ./area { Area, are_sound }
+import ./area { Area, are_apart, are_sound }
 import ./budget { Budget, plan_notes, share_out, total }
 import ./contents { holds }
 import ./critical
 import ./log { Log }
 import ./record { ByPriority, Counts, no_counts }
-import ./slot { PlanNote, Slot }
+import ./slot { PlanNote, Slot, Stage }
 
 // How many records are waiting in memory, and how many of those the plan would write. It writes
 // the most urgent priority first, and in each one the records that have waited longest.
@@ -32,7 +32,9 @@ pub fn plan(areas: ByPriority<Area>, budget: Budget) -> Plan {
 pub fn is_erasing(areas: ByPriority<Area>) -> Bool { areas.critical.log.spare_state == :erasing }
 
 pub fn run(edit areas: ByPriority<Area>, budget: Budget) -> Progress {
-  proved require critical.is_covered(areas.critical, budget) and are_sound(areas)
+  proved require critical.is_covered(areas.critical, budget)
+    and are_sound(areas)
+    and are_apart(areas)
 
   // With the erase and the call that may be under way, it never takes longer than the budget.
   claim Flash.start_erase never called and Flash.poll_erase never called
@@ -54,8 +56,8 @@ pub fn run(edit areas: ByPriority<Area>, budget: Budget) -> Progress {
     identical(areas.warning, old areas.warning) and identical(areas.info, old areas.info)
   }
 
-  // The critical log is finished with before a lesser one is written, so a capacitor that dies among
-  // the lesser records leaves it just as a full one does.
+  // The critical log is finished with before a lesser one is written, so a capacitor that dies
+  // among the lesser records leaves it just as a full one does.
   claim before Log.append(next, _) {
     next.layout != old areas.critical.log.layout
       or every Log.append(earlier, _) returned _ { earlier.layout == next.layout }
@@ -80,21 +82,18 @@ pub fn run(edit areas: ByPriority<Area>, budget: Budget) -> Progress {
   if is_erasing(areas) { Flash.pause_erase() }
 
   // Another try at this note would hold up the critical records.
-  write_note(edit areas, progress, has_ended: false, tries: 1)
+  if has_slot_for_note(areas.critical) { _ = write_note(edit areas, progress, :begun) }
   writes_left -= 1
 
   // If a write fails, a critical record gets another try, at the cost of all that comes after it.
   progress.saved.critical = save(edit areas.critical, planned.critical, edit writes_left)
-  if writes_left == 0 { return progress }
+  if progress.saved.critical != planned.critical { return progress }
 
-  if progress.saved.critical == planned.critical {
-    writes_left -= 1  // This one is kept for the last note.
-    progress.saved.warning = save(edit areas.warning, planned.warning, edit writes_left)
-    progress.saved.info = save(edit areas.info, planned.info, edit writes_left)
-    writes_left += 1
-  }
+  close_critical_log(edit areas, progress, edit writes_left)
 
-  write_note(edit areas, progress, has_ended: true, tries: writes_left)
+  // No note follows these. `startup.has_finished` goes by when `save` stops.
+  progress.saved.warning = save(edit areas.warning, planned.warning, edit writes_left)
+  progress.saved.info = save(edit areas.info, planned.info, edit writes_left)
   progress
 }
 
@@ -112,7 +111,7 @@ spec fn is_waiting_in(area: Area, slot: Slot) -> Bool {
 }
 
 // Returns how many records were saved.
-fn save(edit area: Area, planned: u16, edit writes_left: Size) -> u16 {
+fn save(edit area: Area, planned: u16, edit writes_left: u32) -> u16 {
   proved require planned <= area.table.waiting and area.is_accounted_for()
   claim area.is_accounted_for() and area.table.waiting == old area.table.waiting - result
   claim area.table.all() == (old area).table.all()
@@ -120,7 +119,7 @@ fn save(edit area: Area, planned: u16, edit writes_left: Size) -> u16 {
   claim before Log.append(_, slot) { is_waiting_in(old area, slot) }
   claim Flash.write.calls.size == old writes_left - writes_left
   claim if every Log.append returned is_saved { is_saved } {
-    result == min(Int(planned), min(old writes_left, Int(old area.log.free)))
+    result == min(Int(planned), min(Int(old writes_left), Int(old area.log.free)))
       and writes_left == old writes_left - result
   }
 
@@ -148,27 +147,35 @@ fn save(edit area: Area, planned: u16, edit writes_left: Size) -> u16 {
   saved
 }
 
-// If a note isn't saved, the next startup knows less and takes more care, but no record is lost.
-fn write_note(edit areas: ByPriority<Area>, progress: Progress, has_ended: Bool, tries: Size) {
-  claim Flash.write.calls.size <= tries
+// Tells the next startup that it can carry on in the critical log. Without this note it knows less
+// and takes more care, but no record is lost.
+fn close_critical_log(edit areas: ByPriority<Area>, progress: Progress, edit writes_left: u32) {
+  claim Flash.write.calls.size == old writes_left - writes_left
+  claim if every Log.append returned is_saved { is_saved } { writes_left >= old writes_left - 1 }
 
-  for _ in 0..tries {
-    // The rest are kept for the records.
-    if areas.critical.log.free <= areas.critical.table.waiting { return }
-
-    var next_slots = counts(areas, area => area.log.next_slot())
-    next_slots.critical += 1
-    note = PlanNote {
-      waiting: progress.waiting,
-      planned: progress.planned,
-      saved: progress.saved,
-      next_slots,
-      has_ended,
-      is_spare_erased: areas.critical.log.is_next_sector_erased(),
-    }
-
-    if areas.critical.log.append(:plan_note(note)) { return }
+  while writes_left > 0 and has_slot_for_note(areas.critical) {
+    writes_left -= 1
+    if write_note(edit areas, progress, :critical_saved(writes_left)) { return }
   }
+}
+
+// The rest are kept for the records.
+fn has_slot_for_note(area: Area) -> Bool { area.log.free > area.table.waiting }
+
+fn write_note(edit areas: ByPriority<Area>, progress: Progress, stage: Stage) -> Bool {
+  proved require has_slot_for_note(areas.critical)
+
+  var next_slots = counts(areas, area => area.log.next_slot())
+  next_slots.critical += 1
+  note = PlanNote {
+    waiting: progress.waiting,
+    planned: progress.planned,
+    stage,
+    next_slots,
+    is_spare_erased: areas.critical.log.is_next_sector_erased(),
+  }
+
+  areas.critical.log.append(:plan_note(note))
 }
 
 fn counts(areas: ByPriority<Area>, count: fn(Area) -> u16) -> Counts {

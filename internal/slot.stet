@@ -27,17 +27,23 @@ pub data Layout { sector_size: u32, first_sector: u32, sectors: u32 }
 // The first slot of a sector, which is written once the sector has a copy of every record.
 pub data Seal { generation: u64, layout: Layout }
 
-// How an emergency plan stood when it began or ended.
+// How an emergency plan stood before or after its critical records.
 pub data PlanNote {
   waiting: Counts,
   planned: Counts,
-  saved: Counts,
+  stage: Stage,
   // The plan's later records are in these slots and the ones after them.
   next_slots: Counts,
-  has_ended: Bool,
   // Whether the next of the critical records' sectors was fully erased, and hasn't been used.
   is_spare_erased: Bool,
 }
+
+pub type Stage =
+  | begun
+  // Nothing more is written to the critical log. There's time for this many lesser writes.
+  | critical_saved(u32)
+  // Earlier versions wrote their last note after the lesser records, with all that they'd saved.
+  | ended(Counts)
 
 pub fn encode(slot: Slot) -> SlotBytes {
   claim has_its_zeros(result)
@@ -61,9 +67,8 @@ pub fn encode(slot: Slot) -> SlotBytes {
       bytes[kind_at] = 'P'
       store_counts(edit bytes, 0, note.waiting)
       store_counts(edit bytes, 6, note.planned)
-      store_counts(edit bytes, 12, note.saved)
+      store_stage(edit bytes, note.stage)
       store_counts(edit bytes, 18, note.next_slots)
-      bytes[24] = u8(note.has_ended)
       bytes[25] = u8(note.is_spare_erased)
     }
     :started => bytes[kind_at] = 'S'
@@ -98,14 +103,32 @@ pub fn decode(bytes: SlotBytes) -> Slot? {
     'P' => :plan_note(PlanNote {
       waiting: load_counts(bytes, 0),
       planned: load_counts(bytes, 6),
-      saved: load_counts(bytes, 12),
+      stage: load_stage(bytes),
       next_slots: load_counts(bytes, 18),
-      has_ended: bytes[24] != 0,
       is_spare_erased: bytes[25] != 0,
     })
     'S' => :started
     else => none
   }
+}
+
+fn store_stage(edit bytes: SlotBytes, stage: Stage) {
+  match stage {
+    :begun => {}
+    :critical_saved(writes) => {
+      bytes[12] = 1
+      bytes.store_le32(14, writes)
+    }
+    :ended(saved) => {
+      store_counts(edit bytes, 12, saved)
+      bytes[24] = 1
+    }
+  }
+}
+
+fn load_stage(bytes: SlotBytes) -> Stage {
+  if bytes[24] != 0 { return :ended(load_counts(bytes, 12)) }
+  if bytes[12] != 0 { :critical_saved(bytes.load_le32(14)) } else { :begun }
 }
 
 fn store_counts(edit bytes: SlotBytes, at: Size, counts: Counts) {

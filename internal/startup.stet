@@ -1,13 +1,13 @@
 // Reads what the last run left in flash, and gets erased space ready for this one.
 
 import ../flash { Flash, slot_size }
-import ./area { Area, are_sound }
+import ./area { Area, are_apart, are_sound }
 import ./config { Config, OpenError, layout }
 import ./critical
 import ./emergency { Progress }
 import ./lesser
 import ./log { Log, max_slots, stays_in }
-import ./record { ByPriority, Priority }
+import ./record { ByPriority, Priority, no_counts }
 import ./slot { PlanNote, decode }
 
 // How the last run ended.
@@ -17,7 +17,8 @@ pub type Shutdown =
   // No note of a plan reached the flash. No warning came, the capacitor died at once, the budget
   // had no time for a plan, or the flash failed to write its notes.
   | no_plan
-  // The capacitor died during the plan, or failed writes left no time or slot for its last note.
+  // The capacitor died during the plan. Or failed writes left no time or slot for its second note,
+  // or to try its last write at a lesser priority again.
   | cut_short(Progress)
   // The plan ran to its end. It saved all that it planned to, unless the flash failed to write.
   | finished(Progress)
@@ -27,7 +28,7 @@ pub fn load(config: Config) -> ByPriority<Area> fails OpenError {
   claim if succeeds { critical.is_covered(result.critical, config.budget) }
   claim if succeeds { result.critical.table.waiting == 0 }
   claim if succeeds { result.critical.log.layout == layout(config, :critical) }
-  claim if succeeds { are_sound(result) }
+  claim if succeeds { are_sound(result) and are_apart(result) }
   claim if succeeds {
     lesser.has_enough_slots(result.warning) and lesser.has_enough_slots(result.info)
   }
@@ -88,30 +89,56 @@ pub fn last_shutdown(areas: ByPriority<Area>, note: PlanNote?) -> Shutdown {
   if not areas.critical.log.is_sealed() { return :first_start }
   some(last) = note else return :no_plan
 
-  var progress = Progress { waiting: last.waiting, planned: last.planned, saved: last.saved }
-  if last.has_ended { return :finished(progress) }
-
+  var progress = Progress { waiting: last.waiting, planned: last.planned, saved: no_counts }
   for priority in Priority.all {
     log = areas.get(priority).log
-    progress.saved.get(priority) = records_from(log, last.next_slots.get(priority))
+    progress.saved.get(priority) = records_from(log, last.next_slots.get(priority)).count
   }
 
-  :cut_short(progress)
+  match last.stage {
+    :begun => :cut_short(progress)
+    :critical_saved(writes) => {
+      progress.saved.critical = last.planned.critical
+      if has_finished(areas, last, writes) { :finished(progress) } else { :cut_short(progress) }
+    }
+    :ended(saved) => :finished(Progress { ..progress, saved })
+  }
 }
 
-fn records_from(log: Log, first: u16) -> u16 {
-  var count: u16 = 0
-  for slot in first..log.end() {
-    if decode(log.read(u16(slot))) is some(:record(_)) { count += 1 }
+// Whether the plan's last write at each lesser priority is whole, and left it no more to try there.
+// If so, no later slot has been disturbed.
+fn has_finished(areas: ByPriority<Area>, note: PlanNote, writes: u32) -> Bool {
+  var writes_left = Int(writes)
+  for priority in [Priority.warning, :info] {
+    log = areas.get(priority).log
+    first = note.next_slots.get(priority)
+    found = records_from(log, first)
+
+    // Each slot took a write, whether or not it was saved.
+    writes_left -= Int(found.end) - first
+    is_unsaved = found.count < note.planned.get(priority)
+    if is_unsaved and writes_left > 0 and found.end < log.slots { return false }
   }
 
-  count
+  true
+}
+
+// A number of whole records, and the slot after the last of them.
+data Found { count: u16, end: u16 }
+
+fn records_from(log: Log, first: u16) -> Found {
+  var count: u16 = 0, end = first
+  for slot in first..log.end() {
+    if decode(log.read(u16(slot))) is some(:record(_)) { (count, end) = (count + 1, u16(slot + 1)) }
+  }
+
+  Found { count, end }
 }
 
 // A write or an erase that was cut short can leave cells that read as erased but aren't fit to be
-// written. So the logs carry on where they were only if the last plan ended, and otherwise have no
-// erased space until they move. Nothing can be reported yet, so lesser ones wait for a flush.
-pub fn prepare(edit areas: ByPriority<Area>, note: PlanNote?) {
+// written. So a log carries on where it was only if the last plan was done with it, and otherwise
+// has no erased space until it moves. Nothing can be reported yet, so lesser ones wait for a flush.
+pub fn prepare(edit areas: ByPriority<Area>, note: PlanNote?, is_finished: Bool) {
   proved require note is none or areas.critical.log.is_sealed()
   proved require are_sound(areas)
   claim are_sound(areas)
@@ -121,9 +148,12 @@ pub fn prepare(edit areas: ByPriority<Area>, note: PlanNote?) {
   claim is_new(old areas) or stays_in(old areas.critical.log.layout)
 
   is_first_start = is_new(areas)
-  if note is some(last) and last.has_ended and resume_critical(edit areas.critical.log, last) {
-    resume_lesser(edit areas.warning.log, last.next_slots.warning)
-    resume_lesser(edit areas.info.log, last.next_slots.info)
+  if note is some(last) and last.stage != :begun {
+    is_note_retired = resume_critical(edit areas.critical.log, last)
+    if is_note_retired and is_finished {
+      resume_lesser(edit areas.warning.log, last.next_slots.warning)
+      resume_lesser(edit areas.info.log, last.next_slots.info)
+    }
   }
 
   prove are_sound(areas)
@@ -166,7 +196,7 @@ fn resume_critical(edit log: Log, note: PlanNote) -> Bool {
   false
 }
 
-// The note's slot is the later one if the last writes failed and left no trace.
+// The note's slot is the later one if the log had no erased space, or writes left no trace.
 fn resume_lesser(edit log: Log, noted_slot: u16) {
   if log.is_sealed() and noted_slot <= log.slots { log.resume_at(max(noted_slot, log.end())) }
 }
