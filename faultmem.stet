@@ -73,6 +73,11 @@ spec fn has_same_records(a: FaultMemory, b: FaultMemory) -> Bool {
   every priority: Priority { a.records(priority) == b.records(priority) }
 }
 
+spec fn is_saved_or_stuck(area: Area) -> Bool {
+  area.table.waiting == 0
+    or any Area.move_now(moved) returned false { moved.log.layout == area.log.layout }
+}
+
 // Reads the saved records, and gets erased space ready for critical ones, which may mean waiting
 // for erases. Check `needs_flush` afterward. If it fails, the flash hasn't been changed.
 pub fn FaultMemory.open(settings: Config) -> FaultMemory fails OpenError uses flash.Flash {
@@ -125,6 +130,9 @@ pub fn FaultMemory.report(
 
   claim if priority == :critical and fails { critical.report failed _ }
 
+  // The caller could have known before a fault was lost this way.
+  claim if fails :no_erased_space { (old self).needs_flush() }
+
   claim Flash.write.calls.size <= writes_in_a_call and Flash.pause_erase.calls.size <= 1
   claim Flash.start_erase never called or Flash.pause_erase never called
   claim if priority != :critical {
@@ -167,8 +175,11 @@ fn FaultMemory.count_tick(edit self) { @ticks += 1 }
 pub fn FaultMemory.flush(edit self) fails WornOut uses flash.Flash {
   claim has_same_records(self, old self)
   claim if succeeds {
-    every priority: Priority { @areas.get(priority).table.waiting == 0 }
+    not @needs_flush() and every priority: Priority { @areas.get(priority).table.waiting == 0 }
   }
+
+  // Even if it fails, a lesser record is left waiting only if its own sectors are worn out.
+  claim is_saved_or_stuck(@areas.warning) and is_saved_or_stuck(@areas.info)
 
   // The budget has no time for what follows, so the critical backlog has to be saved first.
   claim before lesser.flush(_) { critical.flush returned true }
@@ -194,6 +205,8 @@ pub fn FaultMemory.clear(edit self, priority: Priority) fails WornOut uses flash
     other == priority or @records(other) == (old self).records(other)
   }
 
+  // Another priority's worn flash doesn't stop it.
+  claim succeeds or Area.clear returned false
   claim before Area.clear(_) { critical.flush returned true }
 
   if not critical.flush(edit @areas.critical, @budget) { fail WornOut {} }

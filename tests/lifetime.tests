@@ -162,7 +162,9 @@ fn Life.report(edit self, edit memory: FaultMemory) {
   }
 
   edit history = @faults.get_or_insert((priority, code), History {})
+  was_flush_needed = memory.needs_flush()
   memory.report(priority, code, snapshot) catch refusal {
+    expect refusal != :no_erased_space or was_flush_needed
     expect priority == :critical and refusal != :table_full
     expect refusal == :no_erased_space or @is_worn or Rig.is_dead()
 
@@ -181,7 +183,12 @@ fn Life.report(edit self, edit memory: FaultMemory) {
 }
 
 fn Life.flush(self, edit memory: FaultMemory) {
-  memory.flush() catch _ { expect @is_worn or Rig.is_dead() }
+  memory.flush() catch _ {
+    expect @is_worn or Rig.is_dead()
+    return
+  }
+
+  expect not memory.needs_flush()
 }
 
 fn Life.clear(edit self, edit memory: FaultMemory, priority: Priority) {
