@@ -60,7 +60,8 @@ demo/main.stet goes on to a weak capacitor, and a failure during an erase. To us
 | `tick()` | Writes what's been held long enough, and makes erased space for critical records | Two writes |
 | `power_failing()` | Carries out the plan, and uses up the memory | `capacitor_us` |
 | `records(priority)`, `plan()` | Return the records, and how many of those that are waiting the plan would write | None |
-| `flush()` | Saves everything, and makes erased space for lesser records. `needs_flush()` says when they've run out | Several erases |
+| `flush()` | Saves everything, and makes erased space. If worn flash prevents that, it saves all it can and fails with `WornOut` | Several erases |
+| `needs_flush()` | Says whether a new critical code would be refused for lack of erased space, or lesser records are short of it | None |
 | `clear(priority)` | Forgets those records | Several erases |
 
 Make the calls from one task. In each cycle, call `tick` after the reports, since an erase that a report has suspended stands still until the next tick. Once the supply's warning has come, make `power_failing` the next one.
@@ -78,11 +79,15 @@ That number is also the most critical records that are held. An erase doesn't be
 
 **Lesser records** (`:warning` and `:info`) are written only while no critical one is waiting, and their sectors are erased only by `flush`, `clear` and a first start. **Check `needs_flush()` after `open`,** and from time to time, and call `flush` at a quiet moment when it's true. After anything but a finished plan, lesser records have no erased space until you do. Their reports are accepted and held meanwhile, but the plan counts and saves only those that it has room for.
 
+**Worn-out flash.** If the critical records have no erased space and no sector left to move to, their reports are refused. With two sectors, one that's worn out and one reset are enough, and more `sectors` put it off. `needs_flush()` is then true and `flush` fails with `WornOut`, so light the warning lamp. `open` still returns the records, and lesser ones can still be flushed and cleared. But no note can be saved, so **`last_shutdown` may be stale** in this state, and its counts of lesser records wrong.
+
 ## What's proved
 **Counting**
 - An accepted report adds exactly one to its own record's count, up to 2^32 - 1, and keeps its snapshot. A new code goes last, and no code has two records. A refused report changes no record.
 - `tick` and `flush` change no record, and a `flush` that succeeds leaves none waiting. `clear` forgets all of one priority's records, or none if it fails.
 - A lesser report is refused only for a full table, and a critical one only for that, a lack of erased space or a failed write.
+- If a report is refused for lack of erased space, `needs_flush()` was true before it. After a `flush` that succeeds, it's false.
+- Even a `flush` that fails leaves a lesser record waiting only if a move of its own sectors failed. A `clear` fails only if its own priority's move did.
 
 **Saving.** Here a record is *saved* if it was read back whole from the sector that's in use.
 - After every call, each record is either waiting or saved with its present count and snapshot. No saved count is more than the one in memory.
@@ -98,7 +103,7 @@ That number is also the most critical records that are held. An erase doesn't be
 - It writes no record that isn't waiting, and those that it counts as saved are the ones that had waited longest at each priority.
 - Unless a write fails, it leaves every critical record saved with its full count, and saves as many lesser ones as it planned. If it can't save all the critical ones, it leaves the lesser ones alone.
 - It has made all its writes to the critical records' sector before it writes a lesser record.
-- `flush` and `clear` save the critical backlog before they move or clear anything, or write a lesser record.
+- `flush` and `clear` save the critical backlog before they move or clear anything, or write a lesser record, unless failed writes have taken every slot but the backlog's own.
 
 **Time and memory**
 - `report` and `tick` make at most two writes. A report waits for an erase at most once, and starts or resumes none after that. A lesser report writes nothing, leaves any erase alone and changes nothing about critical records, and a tick that leaves a critical record waiting saves no lesser one.

@@ -170,8 +170,9 @@ pub fn FaultMemory.tick(edit self) uses flash.Flash {
 // At a tick in each microsecond, this would overflow after 2,000 years without a startup.
 fn FaultMemory.count_tick(edit self) { @ticks += 1 }
 
-// Saves every waiting record now, most urgent first, and makes erased space for lesser ones. It
-// waits for erases, so call it when no fault needs reporting quickly, such as at a standstill.
+// Saves every waiting record now, most urgent first, and makes erased space. If worn flash prevents
+// that, it saves all that it can, and fails. It waits for erases, so call it when no fault needs
+// reporting quickly, such as at a standstill.
 pub fn FaultMemory.flush(edit self) fails WornOut uses flash.Flash {
   claim has_same_records(self, old self)
   claim if succeeds {
@@ -182,19 +183,21 @@ pub fn FaultMemory.flush(edit self) fails WornOut uses flash.Flash {
   claim is_saved_or_stuck(@areas.warning) and is_saved_or_stuck(@areas.info)
 
   // The budget has no time for what follows, so the critical backlog has to be saved first.
-  claim before lesser.flush(_) { critical.flush returned true }
+  claim before lesser.flush(_) { critical.flush returned _ }
 
-  if not critical.flush(edit @areas.critical, @budget) { fail WornOut {} }
-
+  critical.flush(edit @areas.critical, @budget)
   are_warnings_saved = lesser.flush(edit @areas.warning)
   is_info_saved = lesser.flush(edit @areas.info)
-  if not (are_warnings_saved and is_info_saved) { fail WornOut {} }
+  if @needs_flush() or not (are_warnings_saved and is_info_saved) { fail WornOut {} }
 }
 
-// Whether the lesser records' erased space is down to what the plan needs, or less. Ticks then
-// don't save them, and the plan only saves those that it has room for.
+// Whether a new critical code would be refused for lack of erased space, or the lesser records' is
+// down to what the plan needs, or less. Ticks then don't save those, and the plan only saves the
+// ones that it has room for.
 pub fn FaultMemory.needs_flush(self) -> Bool {
-  not (lesser.has_room(@areas.warning) and lesser.has_room(@areas.info))
+  not critical.has_erased_space(@areas.critical)
+    or not lesser.has_room(@areas.warning)
+    or not lesser.has_room(@areas.info)
 }
 
 // Forgets one priority's records, as a workshop does after a repair. If it fails or the power dies,
@@ -207,9 +210,9 @@ pub fn FaultMemory.clear(edit self, priority: Priority) fails WornOut uses flash
 
   // Another priority's worn flash doesn't stop it.
   claim succeeds or Area.clear returned false
-  claim before Area.clear(_) { critical.flush returned true }
+  claim before Area.clear(_) { critical.flush returned _ }
 
-  if not critical.flush(edit @areas.critical, @budget) { fail WornOut {} }
+  critical.flush(edit @areas.critical, @budget)
   if not @areas.get(priority).clear() { fail WornOut {} }
 }
 

@@ -136,6 +136,8 @@ pub fn Area.move_now(edit self) -> Bool {
   proved require @is_sound()
   claim @is_sound()
   claim @table.waiting == if result { 0 } else { old @table.waiting }
+  claim if result { @log.free >= @log.min_free } else { @log.has_space_of(old @log) }
+  claim @log.spare_state == :needs_erase
 
   if not @log.move_now(@table.all()) { return false }
   @table.dequeue_all()

@@ -29,7 +29,7 @@ const slots_to_accept = 2
 pub spec fn is_covered(area: Area, budget: Budget) -> Bool {
   budget.covers(area.table.waiting, area.log.spare_state == :erasing)
     and has_its_slots(area)
-    and area.log.min_free >= area.table.capacity + note_slots
+    and area.log.min_free >= area.table.capacity + note_slots + slots_to_accept
 }
 
 // The backlog has its slots, and so do the notes, unless failed writes have used theirs.
@@ -52,6 +52,9 @@ pub fn slots_needed(capacity: Capacity) -> Int {
 
 // The erased slots that aren't being kept for the emergency plan.
 fn unclaimed_slots(area: Area) -> Int { Int(area.log.free) - area.table.waiting - note_slots }
+
+// Whether there's erased space for a record that isn't already waiting.
+pub fn has_erased_space(area: Area) -> Bool { unclaimed_slots(area) >= slots_to_accept }
 
 // A waiting record has a slot kept for it, but writing it takes another in case the write fails.
 // That may be a note's, since a backlog that's never written would hold up the erase for good.
@@ -108,9 +111,11 @@ pub fn report(edit area: Area, budget: Budget, code: u32, snapshot: Snapshot, no
       or Log.append returned false
   }
 
+  claim if fails :no_erased_space { not has_erased_space(old area) }
+
   place = area.table.place_for(code) else fail Refusal.table_full
   if area.table.is_queued(place) { return area.table.repeat(place, snapshot) }
-  if unclaimed_slots(area) < slots_to_accept { fail Refusal.no_erased_space }
+  if not has_erased_space(area) { fail Refusal.no_erased_space }
 
   // The erase may have ended since the last tick, as it has if another report waited it out.
   if room(area, budget) <= 0 and area.log.spare_state == :erasing { area.log.poll_erase() }
@@ -185,32 +190,37 @@ pub fn tick(edit area: Area, budget: Budget, now: Size) {
 
 // Saves the backlog, and then waits for the spare's erase, which leaves the chip idle. The backlog
 // goes first, with one write for each record, so it's within the budget if the supply fails now.
-// Returns false if failed writes have used up the erased space.
-pub fn flush(edit area: Area, budget: Budget) -> Bool {
+// If failed writes leave it no slot to spare, only a move can save it.
+pub fn flush(edit area: Area, budget: Budget) {
   proved require is_covered(area, budget) and area.is_sound()
   claim is_covered(area, budget)
   claim area.is_sound()
-  claim if result { area.table.waiting == 0 and area.log.spare_state != :erasing }
-  claim if not result { area.log.free == area.table.waiting }
+  claim area.log.spare_state != :erasing and is_drained(area)
+  claim has_erased_space(area) or Area.move_now returned false
 
   // No waiting record is left until after an erase.
   claim before Area.save_oldest(_) {
     Flash.start_erase never called and Flash.poll_erase never called
   }
 
-  claim before Area.move_now(moving) { moving.table.waiting == 0 }
+  claim before Area.move_now(moving) { is_drained(moving) }
 
   area.log.abandon_move()
   if area.log.spare_state == :erasing { Flash.pause_erase() }
-  while area.table.waiting > 0 {
-    if not has_slot_to_spare(area) { return false }
+  while area.table.waiting > 0 and has_slot_to_spare(area) {
+    invariant has_its_slots(area) and area.log.spare_state is not :filling(_)
+
     _ = area.save_oldest()
   }
 
   if needs_move(area) { _ = area.move_now() }
   if area.log.spare_state == :needs_erase { area.log.start_erase() }
   area.log.wait_for_erase()
-  true
+}
+
+// The backlog has been saved, unless failed writes have taken every slot but its own.
+pub spec fn is_drained(area: Area) -> Bool {
+  area.table.waiting == 0 or area.log.free == area.table.waiting
 }
 
 // Saves the oldest record if asked to, and starts the erase once the backlog can wait for it.

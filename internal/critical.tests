@@ -71,7 +71,8 @@ test "a record that wasn't reported between two of a fault's reports gives way t
   stopped = u32(each(2..6))
   var area = ready()
   report_all(edit area, [1, 2, 3, 4, 5])
-  expect flush(edit area, stated)
+  flush(edit area, stated)
+  expect area.table.waiting == 0
 
   report_all(edit area, [2, 3, 4, 5, 1])
   report_all(edit area, [u32(2), 3, 4, 5].filter(code => code != stopped))
@@ -171,7 +172,7 @@ test "a flush in the middle of a move saves the backlog within the budget" {
   for now in 0..4 { tick(edit area, stated, now) }
 
   Rig.lose_supply(400)
-  _ = flush(edit area, stated)
+  flush(edit area, stated)
   Rig.power_off()
   Rig.power_on()
   expect saved().size == 4

@@ -23,6 +23,7 @@ pub spec fn is_at_rest(area: Area) -> Bool { area.log.spare_state == :needs_eras
 
 pub spec fn has_enough_slots(area: Area) -> Bool {
   area.log.slots >= slots_needed(area.table.capacity)
+    and area.log.min_free >= min_free(area.table.capacity)
 }
 
 // Returns false if the code is new and the table is full.
@@ -63,7 +64,7 @@ pub fn flush(edit area: Area) -> Bool {
   proved require has_enough_slots(area)
   proved require area.is_sound()
   claim area.is_sound()
-  claim if result { area.table.waiting == 0 }
+  claim if result { area.table.waiting == 0 and has_room(area) }
   claim if is_at_rest(old area) { is_at_rest(area) }
 
   while area.table.waiting > 0 and has_room(area) { _ = area.save_oldest() }

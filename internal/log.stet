@@ -161,6 +161,7 @@ pub fn Log.poll_erase(edit self) {
 
 pub fn Log.wait_for_erase(edit self) {
   claim @spare_state != :erasing
+  claim if old @spare_state is not :filling(_) { @spare_state is not :filling(_) }
 
   while @spare_state == :erasing { @poll_erase() }
 }
@@ -255,6 +256,7 @@ pub fn Log.move_now(edit self, records: [Record]) -> Bool {
   proved require records.all_distinct(record => record.code)
   proved require records.is_empty() or is_within(@saved, records)
   claim if result { holds_just(@saved, records) } else { identical(@saved, old @saved) }
+  claim if result { @free >= @min_free } else { @has_space_of(old self) }
   claim @spare_state == :needs_erase
   claim stays_in(old @layout)
 
@@ -262,15 +264,16 @@ pub fn Log.move_now(edit self, records: [Record]) -> Bool {
   @abandon_move()
   for attempt in 0..@layout.sectors {
     invariant attempt == 0 or @spare_state == :needs_erase
+    invariant @has_space_of(old self)
 
     if @spare_state == :needs_erase { @start_erase() }
     @wait_for_erase()
     if @spare_state == :erased { @begin_move() }
     while @spare_state is :filling(_) {
       invariant if @generation == generation {
-        identical(@saved, old @saved)
+        identical(@saved, old @saved) and @has_space_of(old self)
       } else {
-        holds_just(@saved, records) and @spare_state == :needs_erase
+        holds_just(@saved, records) and @spare_state == :needs_erase and @free >= @min_free
       }
 
       invariant if @spare_state is :filling(filling) {
@@ -284,6 +287,10 @@ pub fn Log.move_now(edit self, records: [Record]) -> Bool {
   }
 
   false
+}
+
+pub spec fn Log.has_space_of(self, other: Log) -> Bool {
+  @free == other.free and @has_wasted_a_slot == other.has_wasted_a_slot
 }
 
 // The sectors take turns, which spreads the wear and gets past any that are worn out.

@@ -10,7 +10,8 @@ import ./log { Log, max_slots, stays_in }
 import ./record { ByPriority, Priority, no_counts }
 import ./slot { PlanNote, decode }
 
-// How the last run ended.
+// How the last run ended. It may be stale once the critical records have no erased space left and
+// no sector to move to, since no note can then be saved.
 pub type Shutdown =
   // The flash had no fault memory in it.
   | first_start
