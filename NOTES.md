@@ -8,7 +8,7 @@
 - Should the memory survive a warning after which the supply recovers? It doesn't, so lesser reports that the plan had no time for are lost.
 
 ## Rules that must always hold
-1. A critical record that was accepted is there at the next startup, with its full count, if the capacitor lasts as long as I said it would and the plan's writes succeed. That holds even if an erase was under way.
+1. A critical record that was accepted is there at the next startup, with its full count, if the capacitor lasts as long as I said it would and at most one write failed in that run. That holds even in a full plan, and if an erase was under way.
 2. Lesser records never delay a critical one or get one refused, at a startup either. `flush` and `clear` may take longer for them, since I choose when to call those.
 3. Whenever the power dies, every record that I get back is whole, and its count is no more than really happened.
 4. Whenever the power dies, a record that had reached the flash isn't lost, and its count doesn't go down.

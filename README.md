@@ -101,7 +101,7 @@ That number is also the most critical records that are held. An erase doesn't be
 - After every call, the critical backlog fits the budget, allowing for an erase if one is under way, and the log has counted a free slot for each record in it.
 - The plan makes no more writes than the budget has time for, waits for an erase at most once, and starts or resumes none.
 - It writes no record that isn't waiting, and those that it counts as saved are the ones that had waited longest at each priority.
-- Unless a write fails, it leaves every critical record saved with its full count, and saves as many lesser ones as it planned. If it can't save all the critical ones, it leaves the lesser ones alone.
+- If at most one write has failed in the run, the plan's own included, it leaves every critical record saved with its full count. If none of its own fails, it also saves as many lesser ones as it planned. If it can't save all the critical ones, it leaves the lesser ones alone.
 - It has made all its writes to the critical records' sector before it writes a lesser record.
 - `flush` and `clear` save the critical backlog before they move or clear anything, or write a lesser record, unless failed writes have taken every slot but the backlog's own.
 
@@ -117,7 +117,7 @@ Those last three assume that your driver's operations return, and don't panic or
 ## What's only tested
 The proofs stop where the power does. That the next startup finds what was saved, in order, and tells truly how far the plan got, is only tested. So is that a slot is erased before it's written, and that a move's copies go to the right slots. Nor is it proved that the background work gets done: that ticks write everything that's due and make erased space, and that `flush` and `clear` succeed on sound flash.
 - **Lifetimes.** Random controllers, each with its own sector size and allotments, go through 40 runs of reports, flushes and clears, some on flash that's wearing out. A run ends at any microsecond, with a full, weak or missing capacitor, or with a reset or a recovered supply that leaves the chip powered. Each startup is compared with a history of the reports, and with the writes that were seen to reach the flash, for whole records, their order, and counts that are neither overstated nor lost. Its account of the last run is checked there only on flash that isn't worn.
-- **Failed writes.** The account is also checked with any two of a small plan's critical slots worn, and any two of its lesser ones. Random storms have to recover from three worn slots in each critical sector, and a run has to be safe after startups that lose their first writes and then die.
+- **Failed writes.** Each write of a random run is made to fail in turn, and the next startup has to find every accepted critical count. The account is also checked with any two of a small plan's critical slots worn, and any two of its lesser ones. Random storms have to recover from three worn slots in each critical sector, and a run has to be safe after startups that lose their first writes and then die.
 - **Lesser records delay nothing.** The same critical faults are run with and without lesser ones, through flushes, clears and six startups, and have to give the same answers, writes and erases at the same microseconds. That covers the time that `open` takes, capacitors that die in any of the plan's writes, and critical flash that's wearing out. Only `flush` and `clear` may return later.
 - **Wear.** The holding periods are tested by examples, and the costs of too many recurring faults on random storms. So is that faults which fit the plan cost no more for recurring faster, and aren't refused, on a chip that can't suspend an erase.
 

@@ -74,7 +74,7 @@ pub fn Area.save_oldest(edit self) -> Bool {
   proved require @is_sound()
   claim @is_sound()
   claim @table.waiting == old @table.waiting - Int(result) and @log.free == old @log.free - 1
-  claim @log.has_wasted_a_slot == (old @log.has_wasted_a_slot or not result)
+  claim @log.wasted.slots == old @log.wasted.slots + Int(not result)
   claim if old @log.spare_state is not :filling(_) { @log.spare_state == old @log.spare_state }
 
   @save_waiting(@table.oldest())
@@ -87,7 +87,7 @@ pub fn Area.save_waiting(edit self, place: u16) -> Bool {
   proved require @is_sound()
   claim @is_sound()
   claim @table.waiting == old @table.waiting - Int(result) and @log.free == old @log.free - 1
-  claim @log.has_wasted_a_slot == (old @log.has_wasted_a_slot or not result)
+  claim @log.wasted.slots == old @log.wasted.slots + Int(not result)
   claim (@log.spare_state == :erasing) == (old @log.spare_state == :erasing)
   claim if old @log.spare_state is not :filling(_) { @log.spare_state == old @log.spare_state }
   claim @table.all() == (old self).table.all()

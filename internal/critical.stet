@@ -32,9 +32,9 @@ pub spec fn is_covered(area: Area, budget: Budget) -> Bool {
     and area.log.min_free >= area.table.capacity + note_slots + slots_to_accept
 }
 
-// The backlog has its slots, and so do the notes, unless failed writes have used theirs.
+// The backlog has its slots, and so do the notes, less one for each write that has failed.
 spec fn has_its_slots(area: Area) -> Bool {
-  for_notes = if area.log.has_wasted_a_slot { 0 } else { note_slots }
+  for_notes = max(note_slots - area.log.wasted.slots, 0)
   area.table.waiting == 0 or area.log.free >= area.table.waiting + for_notes
 }
 

@@ -47,6 +47,9 @@ pub fn run(edit areas: ByPriority<Area>, budget: Budget) -> Progress {
   claim result.planned.critical == old areas.critical.table.waiting
   claim if every Log.append returned is_saved { is_saved } { result.saved == result.planned }
 
+  // One failed write, in the plan or before it, costs no critical record either.
+  claim if areas.critical.log.wasted.slots <= 1 { result.saved.critical == result.planned.critical }
+
   // Then the flash has every critical record with its full count, whenever it was reported.
   claim if result.saved.critical == old areas.critical.table.waiting {
     every record in (old areas).critical.table.all() { holds(areas.critical.log.saved, record) }
@@ -118,6 +121,11 @@ fn save(edit area: Area, planned: u16, edit writes_left: u32) -> u16 {
   claim has_saved_front(old area, result)
   claim before Log.append(_, slot) { is_waiting_in(old area, slot) }
   claim Flash.write.calls.size == old writes_left - writes_left
+
+  // Each write takes a slot, and saves a record or is wasted. It stops only when it has to.
+  claim old area.log.free - area.log.free == old writes_left - writes_left
+  claim area.log.wasted.slots - old area.log.wasted.slots == old writes_left - writes_left - result
+  claim result == planned or writes_left == 0 or area.log.free == 0
   claim if every Log.append returned is_saved { is_saved } {
     result == min(Int(planned), min(Int(old writes_left), Int(old area.log.free)))
       and writes_left == old writes_left - result
@@ -131,9 +139,12 @@ fn save(edit area: Area, planned: u16, edit writes_left: u32) -> u16 {
     invariant has_saved_front(old area, saved)
     invariant area.table.backlog() == (old area).table.backlog()[saved..]
 
-    // Until a write fails, each record takes one write and one slot.
+    // Each write takes a slot, and none is wasted until one fails.
+    invariant old area.log.free - area.log.free == old writes_left - writes_left
+    invariant area.log.wasted.slots - old area.log.wasted.slots
+      == old writes_left - writes_left - saved
     invariant if every Log.append returned is_saved { is_saved } {
-      saved == old writes_left - writes_left and saved == old area.log.free - area.log.free
+      saved == old writes_left - writes_left
     }
 
     writes_left -= 1

@@ -17,6 +17,8 @@ pub type Spare = needs_erase | erasing | erased | filling(Filling)
 
 pub data Filling { copied: Size, next_slot: Size }
 
+pub spec data Tally { slots: Int }
+
 pub type Log {
   pub readonly layout: Layout,
   pub readonly slots: u16,
@@ -32,9 +34,10 @@ pub type Log {
   // What the active sector holds and, while it's :filling, the spare.
   pub readonly saved: ProofOnly<Contents> = proof_only(Contents()),
   pub readonly copies: ProofOnly<Contents> = proof_only(Contents()),
-  // Whether an append has failed since the last move.
-  pub readonly has_wasted_a_slot: ProofOnly<Bool> = proof_only(false),
+  // The appends that have failed since the startup or the last move.
+  pub readonly wasted: ProofOnly<Tally> = proof_only(Tally { slots: 0 }),
 }
+  claim @wasted.slots >= 0
   claim @layout.sectors >= 2 and @free <= @slots
   claim @slots == @layout.sector_size / slot_size and @slots <= max_slots
   claim @active < @layout.sectors and @spare < @layout.sectors
@@ -119,7 +122,7 @@ pub fn Log.append(edit self, slot: Slot) -> Bool {
 
   // A count that has reached the flash doesn't go down.
   proved require if slot is :record(record) { record.count >= count_in(@saved, record.code) }
-  claim @free == old @free - 1
+  claim @free == old @free - 1 and @wasted.slots == old @wasted.slots + Int(not result)
   claim Flash.write.calls.size == 1
 
   // It's saved only if its own bytes were written to the next slot, and then read back from there.
@@ -129,7 +132,7 @@ pub fn Log.append(edit self, slot: Slot) -> Bool {
 
   is_saved = write_and_verify(address(@layout, @active, @next_slot()), slot)
   @free -= 1
-  @has_wasted_a_slot = proof_only(@has_wasted_a_slot or not is_saved)
+  @wasted = proof_only(Tally { slots: @wasted.slots + Int(not is_saved) })
   if is_saved and slot is :record(record) {
     @saved = proof_only(@saved.with_entry(record.code, record))
   }
@@ -218,7 +221,7 @@ pub fn Log.step_move(edit self, records: [Record]) {
   } else if @write_spare(0, :seal(Seal { generation: @generation + 1, layout: @layout })) {
     @generation += 1
     @saved = proof_only(@copies)
-    @has_wasted_a_slot = proof_only(false)
+    @wasted = proof_only(Tally { slots: 0 })
     @free = u16(@slots - filling.next_slot)
     (@active, @spare) = (@spare, sector_after(@layout, @spare))
     @spare_state = :needs_erase
@@ -290,7 +293,7 @@ pub fn Log.move_now(edit self, records: [Record]) -> Bool {
 }
 
 pub spec fn Log.has_space_of(self, other: Log) -> Bool {
-  @free == other.free and @has_wasted_a_slot == other.has_wasted_a_slot
+  @free == other.free and @wasted.slots == other.wasted.slots
 }
 
 // The sectors take turns, which spreads the wear and gets past any that are worn out.
