@@ -2,17 +2,16 @@
 
 ## Open questions about the spec
 - Does a `flush` that "saves all it can" use the slots that are kept for the critical backlog? It doesn't, since a failure there would leave an accepted record with no slot. So after four failed writes in a sector, `flush` and `clear` may try a move, and go on to the lesser records, with that backlog still waiting for the plan. If the supply fails during one of their erases, it's lost. The alternative is to write it first, and to refuse the repeats of any record that's left without a slot.
-- Should the budget allow for failed writes? It doesn't. A full backlog survives one in the plan, at the cost of the last note, and each further one can lose a record. Each write kept in reserve would take one record from the backlog.
-- Should the plan's first note be tried again if it fails? It isn't, since that would hold up the critical records. So if the last note isn't saved either, the next startup says `:no_plan`, though records may have been saved.
-- May a report resume the erase that it suspended? It doesn't, since the budget would have to allow for a second `erase_wait_us`. So if `tick` comes just before the reports in each cycle, one fault too many starves the erase until reports are refused.
-- Should the memory survive a warning after which the supply recovers? It doesn't, so lesser reports that the plan had no time for are lost.
 
 ## Rules that must always hold
 1. A critical record that was accepted is there at the next startup, with its full count, if the capacitor lasts as long as I said it would and at most one write failed in that run. That holds even in a full plan, and if an erase was under way.
 2. Lesser records never delay a critical one or get one refused, at a startup either. `flush` and `clear` may take longer for them, since I choose when to call those.
 3. Whenever the power dies, every record that I get back is whole, and its count is no more than really happened.
 4. Whenever the power dies, a record that had reached the flash isn't lost, and its count doesn't go down.
-5. The next startup tells me truly how far the plan got, with the exceptions for worn flash in the questions above.
+5. The next startup tells me truly how far the plan got, with three exceptions for worn flash.
+   - If the first note fails and the second isn't saved either, it says `:no_plan`, though records may have been saved.
+   - If failed writes leave no time or slot for the second note, or to try the last write at a lesser priority again, it says `:cut_short` though the capacitor lasted. The counts are still right.
+   - Once the critical records have no erased space and no sector to move to, `last_shutdown` may be stale, and its counts of lesser records wrong.
 6. Repeats don't wear out the flash: a fault that keeps recurring is written once in each holding period, and not once for each report. A few recurring faults beyond the budget cost writes of their own, but don't make the others wear it out.
 7. `needs_flush()` is true whenever a new critical code would be refused for lack of erased space. After a `flush` that succeeds, there's erased space for a critical report.
 
@@ -31,7 +30,11 @@
 - If the budget has time for no record, each critical report is saved before it's accepted. If it hasn't time for the plan's two notes, no plan is begun.
 - `:no_plan` covers both a loss of power with no warning and a capacitor that died before the plan's first write.
 - The plan writes a note, the critical records, a second note and then the lesser records. The second note is tried again if it fails, in the lesser records' time. So what becomes of those changes nothing for critical records in the next run.
-- A startup that doesn't find the second note erases a critical sector, and copies the critical records, before it returns. A startup neither writes nor erases a lesser sector, unless no priority has a sector in use yet.
+- The plan's first note isn't tried again if it fails, since that would hold up the critical records.
+- The budget keeps nothing in reserve for failed writes. A full backlog survives one in the plan, at the cost of the second note, and each further one can lose a record.
+- A report doesn't resume the erase that it suspended. So if `tick` comes just before the reports in each cycle, one fault too many starves the erase until reports are refused.
+- `power_failing` uses up the memory, even if the supply recovers, so lesser reports that the plan didn't save are lost.
+- A startup that doesn't find the second note erases a critical sector, and copies the critical records, before it returns. A startup neither writes nor erases a lesser sector, unless no priority has a sector in use yet. If the chip kept its power through a reset, the startup first waits out any erase that's under way, even one that a `flush` or a `clear` began for lesser records.
 - A startup changes nothing and fails if it finds sectors that were laid out differently, or more codes than are allotted. Changing the layout takes erasing the flash first.
 - Worn-out slots and sectors are skipped. If a priority has no sector left to move to, the startup still returns its records, but once it has no erased space nothing more is saved there, and critical reports are refused. A slot that may have been disturbed is never written to make up for it. `flush` then saves all it can, at every priority, and fails with `WornOut`, and the other priorities can still be cleared. A priority whose seal has the largest generation, which no real run reaches, can't move either.
 - Failed writes may use up the slots that were kept for the plan's notes, but never the backlog's. If only the backlog's are left, which takes four failed writes, and it's too large to wait for an erase that's needed, then only its own repeats are accepted at that priority, and nothing is written there but the plan, until a `flush`, a `clear` or a startup moves it.
