@@ -148,14 +148,21 @@ fn save(edit area: Area, planned: u16, edit writes_left: u32) -> u16 {
     }
 
     writes_left -= 1
-    place = area.table.oldest()
-    if area.log.append(:record(area.table.all()[place])) {
-      area.table.dequeue(place)
-      saved += 1
-    }
+    if append_oldest(edit area) { saved += 1 }
   }
 
   saved
+}
+
+// Unlike `Area.save_oldest`, it spends no write on a move that will never be finished.
+fn append_oldest(edit area: Area) -> Bool {
+  proved require area.table.waiting > 0 and area.log.free > 0 and area.is_accounted_for()
+  claim area.is_accounted_for()
+
+  place = area.table.oldest()
+  if not area.log.append(:record(area.table.all()[place])) { return false }
+  area.table.dequeue(place)
+  true
 }
 
 // Tells the next startup that it can carry on in the critical log. Without this note it knows less
