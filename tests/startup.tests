@@ -109,3 +109,16 @@ test "a capacitor that dies among the lesser records gets no critical report ref
   var memory = restart()
   expect memory.report(:critical, 2) succeeds
 }
+
+// With these seeds, the chip tears that write by leaving a single bit at 1.
+test "lesser records don't decide whether a second note that's cut short is whole" {
+  seed = u64(each(65, 67, 81))
+  times_us = [0, 32].map(lesser_codes => with Flash, Rig = SimulatedFlash.new(chip, seed) {
+    var memory = after_a_saved_round(lesser_codes)
+    round(edit memory, lesser_codes)
+    run_plan(memory, capacitor_us: 500)
+    timed_restart().1
+  })
+
+  expect times_us[0] == times_us[1]
+}
