@@ -18,7 +18,7 @@ type Event =
   | found(List<Record>)
 
 // What's left of a write that failed or was cut short.
-type Remains = nothing | garbage | whole
+type Remains = nothing | garbage | whole | one_bit_at_1
 
 // It dies in the write after this many.
 data Capacitor { writes: Int, last: Remains }
@@ -68,6 +68,12 @@ Spy is Flash {
       :nothing => Rig.wait(write_us)
       :garbage => Flash.write(address, [0; slot_size])
       :whole => Flash.write(address, bytes)
+      :one_bit_at_1 => {
+        // It's a bit of the CRC, so any byte of the slot can decide whether that changes it.
+        var torn = bytes
+        torn[27] |= 1
+        Flash.write(address, torn)
+      }
     }
 
     if dying is not none { Rig.power_off() }
@@ -162,7 +168,10 @@ fn Driver.shut_down(edit self, take memory: FaultMemory) {
   end_us = Rig.now_us() + standstill_us
   if @rng.below(4) > 0 {
     writes = @rng.below(@config.budget.capacitor_us / write_us + 1)
-    Timeline.set_capacitor(Capacitor { writes, last: Remains.all[@rng.below(3)] })
+
+    // If the first note's slot is worn, the second has to carry its counts of lesser records.
+    last = Remains.all[@rng.below(if @is_worn { 3 } else { 4 })]
+    Timeline.set_capacitor(Capacitor { writes, last })
     _ = memory.power_failing()
     Timeline.set_capacitor(none)
   }
