@@ -29,7 +29,7 @@
 - A record's holding period runs from its first unsaved report. A critical one that comes due during an erase or a move to another sector waits until that's over, and stays in the plan meanwhile.
 - If the budget has time for no record, each critical report is saved before it's accepted. If it hasn't time for the plan's two notes, no plan is begun.
 - `:no_plan` covers both a loss of power with no warning and a capacitor that died before the plan's first write.
-- The plan writes a note, the critical records, a second note and then the lesser records. The second note is tried again if it fails, in the lesser records' time. So what becomes of those changes nothing for critical records in the next run.
+- The plan writes a note, the critical records, a second note and then the lesser records. The second note is tried again if it fails, in the lesser records' time. So what becomes of those changes nothing for critical records in the next run. The second note has nothing about lesser records in it unless the first failed, and then their counts can decide whether a torn one is whole.
 - The plan's first note isn't tried again if it fails, since that would hold up the critical records.
 - The budget keeps nothing in reserve for failed writes. A full backlog survives one in the plan, at the cost of the second note, and each further one can lose a record.
 - A report doesn't resume the erase that it suspended. So if `tick` comes just before the reports in each cycle, one fault too many starves the erase until reports are refused.

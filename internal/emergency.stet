@@ -71,7 +71,7 @@ pub fn run(edit areas: ByPriority<Area>, budget: Budget) -> Progress {
   claim has_saved_front(old areas.warning, result.saved.warning)
   claim has_saved_front(old areas.info, result.saved.info)
   claim before Log.append(_, slot) {
-    slot is :plan_note(_)
+    slot is :plan_note(_) | :short_note(_)
       or is_waiting_in(old areas.critical, slot)
       or is_waiting_in(old areas.warning, slot)
       or is_waiting_in(old areas.info, slot)
@@ -85,16 +85,17 @@ pub fn run(edit areas: ByPriority<Area>, budget: Budget) -> Progress {
   if is_erasing(areas) { Flash.pause_erase() }
 
   // Another try at this note would hold up the critical records.
-  if has_slot_for_note(areas.critical) { _ = write_note(edit areas, progress, :begun) }
+  has_first_note = has_slot_for_note(areas.critical)
+    and areas.critical.log.append(full_note(areas, progress, :begun))
   writes_left -= 1
 
   // If a write fails, a critical record gets another try, at the cost of all that comes after it.
   progress.saved.critical = save(edit areas.critical, planned.critical, edit writes_left)
   if progress.saved.critical != planned.critical { return progress }
 
-  close_critical_log(edit areas, progress, edit writes_left)
+  write_second_note(edit areas, progress, has_first_note, edit writes_left)
 
-  // No note follows these. `startup.has_finished` goes by when `save` stops.
+  // No note follows these. `startup.follow_lesser` goes by when `save` stops.
   progress.saved.warning = save(edit areas.warning, planned.warning, edit writes_left)
   progress.saved.info = save(edit areas.info, planned.info, edit writes_left)
   progress
@@ -167,33 +168,43 @@ fn append_oldest(edit area: Area) -> Bool {
 
 // Tells the next startup that it can carry on in the critical log. Without this note it knows less
 // and takes more care, but no record is lost.
-fn close_critical_log(edit areas: ByPriority<Area>, progress: Progress, edit writes_left: u32) {
+fn write_second_note(
+  edit areas: ByPriority<Area>,
+  progress: Progress,
+  has_first_note: Bool,
+  edit writes_left: u32,
+) {
   claim Flash.write.calls.size == old writes_left - writes_left
   claim if every Log.append returned is_saved { is_saved } { writes_left >= old writes_left - 1 }
+  claim identical(areas.critical.log.saved, old areas.critical.log.saved)
 
   while writes_left > 0 and has_slot_for_note(areas.critical) {
     writes_left -= 1
-    if write_note(edit areas, progress, :critical_saved(writes_left)) { return }
+
+    // Whether a torn write is whole depends on its bits, so those leave out the lesser records.
+    note = if has_first_note {
+      Slot.short_note(writes_left)
+    } else {
+      full_note(areas, progress, :critical_saved(writes_left))
+    }
+
+    if areas.critical.log.append(note) { return }
   }
 }
 
 // The rest are kept for the records.
 fn has_slot_for_note(area: Area) -> Bool { area.log.free > area.table.waiting }
 
-fn write_note(edit areas: ByPriority<Area>, progress: Progress, stage: Stage) -> Bool {
-  proved require has_slot_for_note(areas.critical)
-
+fn full_note(areas: ByPriority<Area>, progress: Progress, stage: Stage) -> Slot {
   var next_slots = counts(areas, area => area.log.next_slot())
   next_slots.critical += 1
-  note = PlanNote {
+  :plan_note(PlanNote {
     waiting: progress.waiting,
     planned: progress.planned,
     stage,
     next_slots,
     is_spare_erased: areas.critical.log.is_next_sector_erased(),
-  }
-
-  areas.critical.log.append(:plan_note(note))
+  })
 }
 
 fn counts(areas: ByPriority<Area>, count: fn(Area) -> u16) -> Counts {

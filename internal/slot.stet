@@ -19,7 +19,13 @@ const kind_at = 26
 const crc_at = 27
 const zeros_at = 31
 
-pub type Slot = record(Record) | seal(Seal) | plan_note(PlanNote) | started
+pub type Slot =
+  | record(Record)
+  | seal(Seal)
+  | plan_note(PlanNote)
+  // It stands for the note before it, at the stage :critical_saved with this many writes.
+  | short_note(u32)
+  | started
 
 // Where one priority's sectors are.
 pub data Layout { sector_size: u32, first_sector: u32, sectors: u32 }
@@ -71,6 +77,10 @@ pub fn encode(slot: Slot) -> SlotBytes {
       store_counts(edit bytes, 18, note.next_slots)
       bytes[25] = u8(note.is_spare_erased)
     }
+    :short_note(writes) => {
+      bytes[kind_at] = 'C'
+      bytes.store_le32(0, writes)
+    }
     :started => bytes[kind_at] = 'S'
   }
 
@@ -107,6 +117,7 @@ pub fn decode(bytes: SlotBytes) -> Slot? {
       next_slots: load_counts(bytes, 18),
       is_spare_erased: bytes[25] != 0,
     })
+    'C' => :short_note(bytes.load_le32(0))
     'S' => :started
     else => none
   }

@@ -49,6 +49,8 @@ test "the formats of the other slots don't change" {
     == "0100020003000400050006000000000000000a000b000c00000050b4dedb0ad4"
   expect codec.hex(encode(:plan_note(PlanNote { ..note, stage: :critical_saved(0x1_0007) })))
     == "0100020003000400050006000100070001000a000b000c000000504f7d1a68d0"
+  expect codec.hex(encode(:short_note(0x1_0007)))
+    == "0700010000000000000000000000000000000000000000000000433370ee05e2"
   expect codec.hex(encode(:started))
     == "00000000000000000000000000000000000000000000000000005350f7d1a4e4"
 }

@@ -7,7 +7,7 @@ import ./critical
 import ./emergency { Progress }
 import ./lesser
 import ./log { Log, max_slots, stays_in }
-import ./record { ByPriority, Priority, no_counts }
+import ./record { ByPriority, Counts, Priority, no_counts }
 import ./slot { PlanNote, decode }
 
 // How the last run ended. It may be stale once the critical records have no erased space left and
@@ -27,7 +27,10 @@ pub type Shutdown =
 // This only reads, so a config that doesn't match the flash destroys nothing.
 pub fn load(config: Config) -> ByPriority<Area> fails OpenError {
   claim if succeeds { critical.is_covered(result.critical, config.budget) }
-  claim if succeeds { result.critical.table.waiting == 0 }
+  claim if succeeds {
+    result.critical.table.waiting == 0 and result.critical.log.spare_state == :needs_erase
+  }
+
   claim if succeeds { result.critical.log.layout == layout(config, :critical) }
   claim if succeeds { are_sound(result) and are_apart(result) }
   claim if succeeds {
@@ -73,9 +76,16 @@ fn load_area(config: Config, priority: Priority, min_free: Int) -> Area fails Op
 pub fn last_note(log: Log) -> PlanNote? {
   claim result is none or log.is_sealed()
 
+  // A short note's writes, and the slot after it.
+  var short: (u32, u16)? = none
   for slot in reverse 1..log.end() {
     match decode(log.read(u16(slot))) {
-      some(:plan_note(note)) => return note
+      some(:short_note(writes)) => short = (writes, u16(slot + 1))
+      some(:plan_note(note)) => {
+        some((writes, next)) = short else return note
+        next_slots = Counts { ..note.next_slots, critical: next }
+        return PlanNote { ..note, stage: :critical_saved(writes), next_slots }
+      }
       some(:started) => return none
       else => {}
     }
@@ -91,37 +101,40 @@ pub fn last_shutdown(areas: ByPriority<Area>, note: PlanNote?) -> Shutdown {
   some(last) = note else return :no_plan
 
   var progress = Progress { waiting: last.waiting, planned: last.planned, saved: no_counts }
-  for priority in Priority.all {
-    log = areas.get(priority).log
-    progress.saved.get(priority) = records_from(log, last.next_slots.get(priority)).count
-  }
-
   match last.stage {
-    :begun => :cut_short(progress)
-    :critical_saved(writes) => {
-      progress.saved.critical = last.planned.critical
-      if has_finished(areas, last, writes) { :finished(progress) } else { :cut_short(progress) }
+    :begun => {
+      for priority in Priority.all {
+        log = areas.get(priority).log
+        progress.saved.get(priority) = records_from(log, last.next_slots.get(priority)).count
+      }
+
+      :cut_short(progress)
     }
+    :critical_saved(writes) => follow_lesser(areas, last, writes)
     :ended(saved) => :finished(Progress { ..progress, saved })
   }
 }
 
-// Whether the plan's last write at each lesser priority is whole, and left it no more to try there.
-// If so, no later slot has been disturbed.
-fn has_finished(areas: ByPriority<Area>, note: PlanNote, writes: u32) -> Bool {
-  var writes_left = Int(writes)
+// The plan finished if its last write at each lesser priority is whole, and left it no more to try
+// there. In that case no later slot has been disturbed.
+fn follow_lesser(areas: ByPriority<Area>, note: PlanNote, writes: u32) -> Shutdown {
+  claim result != :first_start
+
+  var progress = Progress { waiting: note.waiting, planned: note.planned, saved: note.planned }
+  var writes_left = Int(writes), is_finished = true
   for priority in [Priority.warning, :info] {
     log = areas.get(priority).log
     first = note.next_slots.get(priority)
     found = records_from(log, first)
+    progress.saved.get(priority) = found.count
 
     // Each slot took a write, whether or not it was saved.
     writes_left -= Int(found.end) - first
-    is_unsaved = found.count < note.planned.get(priority)
-    if is_unsaved and writes_left > 0 and found.end < log.slots { return false }
+    has_records_left = found.count < note.planned.get(priority)
+    if has_records_left and writes_left > 0 and found.end < log.slots { is_finished = false }
   }
 
-  true
+  if is_finished { :finished(progress) } else { :cut_short(progress) }
 }
 
 // A number of whole records, and the slot after the last of them.
@@ -141,7 +154,7 @@ fn records_from(log: Log, first: u16) -> Found {
 // has no erased space until it moves. Nothing can be reported yet, so lesser ones wait for a flush.
 pub fn prepare(edit areas: ByPriority<Area>, note: PlanNote?, is_finished: Bool) {
   proved require note is none or areas.critical.log.is_sealed()
-  proved require are_sound(areas)
+  proved require are_sound(areas) and areas.critical.log.spare_state == :needs_erase
   claim are_sound(areas)
   claim if old areas.critical.table.waiting == 0 { areas.critical.table.waiting == 0 }
   claim if lesser.is_at_rest(old areas.warning) { lesser.is_at_rest(areas.warning) }
@@ -150,14 +163,12 @@ pub fn prepare(edit areas: ByPriority<Area>, note: PlanNote?, is_finished: Bool)
 
   is_first_start = is_new(areas)
   if note is some(last) and last.stage != :begun {
-    is_note_retired = resume_critical(edit areas.critical.log, last)
+    is_note_retired = resume_critical(edit areas.critical, last)
     if is_note_retired and is_finished {
-      resume_lesser(edit areas.warning.log, last.next_slots.warning)
-      resume_lesser(edit areas.info.log, last.next_slots.info)
+      resume_lesser(edit areas.warning, last.next_slots.warning)
+      resume_lesser(edit areas.info, last.next_slots.info)
     }
   }
-
-  prove are_sound(areas)
 
   // A move retires the notes too, which refer to slots in the other logs.
   if critical.needs_move(areas.critical) { _ = areas.critical.move_now() }
@@ -176,11 +187,12 @@ fn is_new(areas: ByPriority<Area>) -> Bool {
 
 // Records that a new run has started, so that nothing will take this note to be its last word.
 // Returns false, and leaves the log without erased space, if that can't be done.
-fn resume_critical(edit log: Log, note: PlanNote) -> Bool {
-  proved require log.is_sealed()
-  claim log.spare_state == old log.spare_state or log.spare_state == :erased
-  claim stays_in(old log.layout)
+fn resume_critical(edit area: Area, note: PlanNote) -> Bool {
+  proved require area.log.is_sealed() and area.is_sound() and area.log.spare_state == :needs_erase
+  claim area.is_sound()
+  claim stays_in(old area.log.layout)
 
+  edit log = area.log
   end = log.end()
   if end != note.next_slots.critical or end == log.slots { return false }
 
@@ -198,6 +210,10 @@ fn resume_critical(edit log: Log, note: PlanNote) -> Bool {
 }
 
 // The note's slot is the later one if the log had no erased space, or writes left no trace.
-fn resume_lesser(edit log: Log, noted_slot: u16) {
+fn resume_lesser(edit area: Area, noted_slot: u16) {
+  proved require area.is_sound()
+  claim area.is_sound()
+
+  edit log = area.log
   if log.is_sealed() and noted_slot <= log.slots { log.resume_at(max(noted_slot, log.end())) }
 }
