@@ -180,8 +180,14 @@ spec fn is_torn_from(found: [u8], written: [u8]) -> Bool {
 }
 
 pub proof fn a_whole_slot_reads_back(slot: Slot) {
-  // Taking the kinds one at a time makes it much quicker.
-  claim decode(encode(slot)) == slot by { cases slot }
+  claim decode(encode(slot)) == slot
+
+  // Taking this kind by itself makes it much quicker.
+  if slot is :plan_note(note) { a_note_reads_back(note) }
+}
+
+proof fn a_note_reads_back(note: PlanNote) {
+  claim decode(encode(:plan_note(note))) == :plan_note(note)
 }
 
 // However a slot is torn, it's either refused or exactly what was written.
