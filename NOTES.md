@@ -22,7 +22,7 @@
   - Cost: in rounds of a fixed order, one write in each round for each fault too many. If the order changes or the faults come in bursts, about two.
   - Limit: it goes by the past, so at worst each report is a write. The faults too many wear the flash at their own rate, and are refused if they outrun the erases.
 - From a move until the next erase has ended, a critical record is added to the backlog only if that would fit during an erase. A larger backlog is left alone until a record is due, a report has to write, or erased space is short. A report that has to write saves the oldest record too, and starts the erase as soon as the backlog allows.
-- A lesser record is written only while no critical one is waiting, and its sectors are erased only at a first start or when the caller asks. So it can stay in memory for a long time. The plan still saves as many as it has time and erased space for.
+- A lesser record is written only while no critical one is waiting, except as in the question above, and its sectors are erased only at a first start or when the caller asks. So it can stay in memory for a long time. The plan still saves as many as it has time and erased space for.
 - A record keeps the snapshot of its latest report. Its count stops at 2^32 - 1.
 - A refused report isn't counted. One that the power cut short may or may not be.
 - A full table refuses new codes of its own priority, and never evicts a record.

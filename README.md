@@ -77,7 +77,7 @@ That number is also the most critical records that are held. An erase doesn't be
 
 **The flash.** Each priority has two or more sectors of its own. A record takes 32 bytes, and a sector has to have room for `4 * codes + 9` critical records, or `2 * codes + 2` lesser ones. So sectors of 4 KiB allow 29 and 63 codes.
 
-**Lesser records** (`:warning` and `:info`) are written only while no critical one is waiting, and their sectors are erased only by `flush`, `clear` and a first start. **Check `needs_flush()` after `open`,** and from time to time, and call `flush` at a quiet moment when it's true. After anything but a finished plan, lesser records have no erased space until you do. Their reports are accepted and held meanwhile, but the plan counts and saves only those that it has room for.
+**Lesser records** (`:warning` and `:info`) are written only while no critical one is waiting (NOTES.md has one exception, for worn flash), and their sectors are erased only by `flush`, `clear` and a first start. **Check `needs_flush()` after `open`,** and from time to time, and call `flush` at a quiet moment when it's true. After a run that didn't end with a finished plan, lesser records have no erased space until you do. Their reports are accepted and held meanwhile, but the plan counts and saves only those that it has room for.
 
 **Worn-out flash.** If the critical records have no erased space and no sector left to move to, their reports are refused. With two sectors, one that's worn out and one reset are enough, and more `sectors` put it off. `needs_flush()` is then true and `flush` fails with `WornOut`, so light the warning lamp. `open` still returns the records, and lesser ones can still be flushed and cleared. But no note can be saved, so **`last_shutdown` may be stale** in this state, and its counts of lesser records wrong.
 
@@ -119,6 +119,7 @@ The proofs stop where the power does. That the next startup finds what was saved
 - **Lifetimes.** Random controllers, each with its own sector size and allotments, go through 40 runs of reports, flushes and clears, some on flash that's wearing out. A run ends at any microsecond, with a full, weak or missing capacitor, or with a reset or a recovered supply that leaves the chip powered. Each startup is compared with a history of the reports, and with the writes that were seen to reach the flash, for whole records, their order, and counts that are neither overstated nor lost. Its account of the last run is checked there only on flash that isn't worn.
 - **Failed writes.** Each write of a random run is made to fail in turn, and the next startup has to find every accepted critical count. The account is also checked with any two of a small plan's critical slots worn, and any two of its lesser ones. Random storms have to recover from three worn slots in each critical sector, and a run has to be safe after startups that lose their first writes and then die.
 - **Lesser records delay nothing.** The same critical faults are run with and without lesser ones, through flushes, clears and six startups, and have to give the same answers, writes and erases at the same microseconds. That covers the time that `open` takes, capacitors that die in any of the plan's writes, and critical flash that's wearing out. Only `flush` and `clear` may return later.
+- **Updates.** Flash from the version whose last note came after the lesser records has to give the same records and account, wherever its plan stopped.
 - **Wear.** The holding periods are tested by examples, and the costs of too many recurring faults on random storms. So is that faults which fit the plan cost no more for recurring faster, and aren't refused, on a chip that can't suspend an erase.
 
 ## What it assumes

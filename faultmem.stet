@@ -209,7 +209,8 @@ pub fn FaultMemory.clear(edit self, priority: Priority) fails WornOut uses flash
   }
 
   // Another priority's worn flash doesn't stop it.
-  claim succeeds or Area.clear returned false
+  claim succeeds
+    or any Log.move_now(log, _) returned false { log.layout == @areas.get(priority).log.layout }
   claim before Area.clear(_) { critical.flush returned _ }
 
   critical.flush(edit @areas.critical, @budget)

@@ -218,7 +218,7 @@ test "the next startup says how far the plan got" {
   }
 }
 
-test "a worn slot under the plan's last note isn't blamed on the capacitor" {
+test "a worn slot under the plan's second note isn't blamed on the capacitor" {
   var memory = start()
   memory.report(:critical, 1)
   Rig.wear_out_slot(3 * 32)
