@@ -1,19 +1,22 @@
 # Notes
 
 ## Open questions about the spec
-- Does a `flush` that "saves all it can" use the slots that are kept for the critical backlog? It doesn't, since a failure there would leave an accepted record with no slot. So after four failed writes in a sector, `flush` and `clear` may try a move, and go on to the lesser records, with that backlog still waiting for the plan. If the supply fails during one of their erases, it's lost. The alternative is to write it first, and to refuse the repeats of any record that's left without a slot.
+None.
 
 ## Rules that must always hold
-1. A critical record that was accepted is there at the next startup, with its full count, if the capacitor lasts as long as I said it would and at most one write failed in that run. That holds even in a full plan, and if an erase was under way.
-2. Lesser records never delay a critical one or get one refused, at a startup either. `flush` and `clear` may take longer for them, since I choose when to call those.
+1. A critical record that was accepted is there at the next startup, with its full count, if the capacitor lasts as long as I said it would and at most one write failed in that run. That holds even in a full plan, and if an erase was under way. The exception is a record that's been cleared or forgotten, as in rule 9.
+2. Lesser records never delay a critical one or get one refused, at a startup either. `flush`, `clear`, `clear_code` and `end_drive` may take longer for them, since I choose when to call those.
 3. Whenever the power dies, every record that I get back is whole, and its count is no more than really happened.
-4. Whenever the power dies, a record that had reached the flash isn't lost, and its count doesn't go down.
+4. Whenever the power dies, a record that had reached the flash isn't lost, and its count doesn't go down, unless it's been cleared or forgotten.
 5. The next startup tells me truly how far the plan got, with three exceptions for worn flash.
    - If the first note fails and the second isn't saved either, it says `:no_plan`, though records may have been saved.
    - If failed writes leave no time or slot for the second note, or to try the last write at a lesser priority again, it says `:cut_short` though the capacitor lasted. The counts are still right.
    - Once the critical records have no erased space and no sector to move to, `last_shutdown` may be stale, and its counts of lesser records wrong.
 6. Repeats don't wear out the flash: a fault that keeps recurring is written once in each holding period, and not once for each report. A few recurring faults beyond the budget cost writes of their own, but don't make the others wear it out.
-7. `needs_flush()` is true whenever a new critical code would be refused for lack of erased space. After a `flush` that succeeds, there's erased space for a critical report.
+7. `needs_flush()` is true whenever a new critical code would be refused for lack of erased space. After a `flush` or an `end_drive` that succeeds, there's erased space for a critical report.
+8. Whenever the power dies, no age is more than the drives that I've ended, or begun to end, since that record's last saved report.
+9. A record goes only when I clear it, or when its limit or the reserve says so. Once the call has succeeded, no startup brings it back.
+10. Lesser records change nothing about the ages of critical ones, or which are forgotten.
 
 ## Other rules
 - A repeat is the same code at the same priority. A repeat of a critical record is held to the same budget as a new one.
@@ -22,10 +25,20 @@
   - Cost: in rounds of a fixed order, one write in each round for each fault too many. If the order changes or the faults come in bursts, about two.
   - Limit: it goes by the past, so at worst each report is a write. The faults too many wear the flash at their own rate, and are refused if they outrun the erases.
 - From a move until the next erase has ended, a critical record is added to the backlog only if that would fit during an erase. A larger backlog is left alone until a record is due, a report has to write, or erased space is short. A report that has to write saves the oldest record too, and starts the erase as soon as the backlog allows.
-- A lesser record is written only while no critical one is waiting, except as in the question above, and its sectors are erased only at a first start or when the caller asks. So it can stay in memory for a long time. The plan still saves as many as it has time and erased space for.
+- A lesser record is written only while no critical one is waiting, except as in the last rule below, and its sectors are erased only at a first start or when the caller asks. So it can stay in memory for a long time. The plan still saves as many as it has time and erased space for.
 - A record keeps the snapshot of its latest report. Its count stops at 2^32 - 1.
 - A refused report isn't counted. One that the power cut short may or may not be.
-- A full table refuses new codes of its own priority, and never evicts a record.
+- A full table refuses new codes of its own priority, and a report never evicts a record.
+- A record's age is the number of drives that have ended since its latest report, and stops at 255. Only `end_drive` ends one. An accepted report makes it 0, and it's saved with the count and the snapshot. Flash from before there were ages opens with every age 0.
+- `end_drive` does all that a `flush` does. At each priority, most urgent first, it also takes three steps.
+  1. It forgets each record whose age is already at or above the limit.
+  2. While fewer places are free than the reserve, it forgets the record of greatest age, or on a tie the one first reported earliest, but never one of age 0.
+  3. It adds one to the age of each that's left.
+- If the power dies, each priority has had all three steps or none. If worn flash prevents them at a priority, it has none, the others go on, and the call fails. It also fails whenever a `flush` would, or if it can't make up for the erased space that it used.
+- An end that forgets nothing costs one write at each priority beyond a flush's, plus the moves that those bring on. A startup takes about as long however many drives have ended.
+- The limit and the reserve may change between startups, and act only when a drive ends. A forgotten code that's reported again is a new record.
+- `clear_code` forgets one code at one priority, waiting or saved. If it wasn't there, the flash isn't touched. If the call fails, the record is kept, and if the power dies, it's either whole or gone.
+- Forgetting any record, even one that was never saved, takes a move to another sector. So a priority that has no sector left to move to forgets nothing, and stops ageing once a record is due to go.
 - A record's holding period runs from its first unsaved report. A critical one that comes due during an erase or a move to another sector waits until that's over, and stays in the plan meanwhile.
 - If the budget has time for no record, each critical report is saved before it's accepted. If it hasn't time for the plan's two notes, no plan is begun.
 - `:no_plan` covers both a loss of power with no warning and a capacitor that died before the plan's first write.
@@ -34,7 +47,8 @@
 - The budget keeps nothing in reserve for failed writes. A full backlog survives one in the plan, at the cost of the second note, and each further one can lose a record.
 - A report doesn't resume the erase that it suspended. So if `tick` comes just before the reports in each cycle, one fault too many starves the erase until reports are refused.
 - `power_failing` uses up the memory, even if the supply recovers, so lesser reports that the plan didn't save are lost.
-- A startup that doesn't find the second note erases a critical sector, and copies the critical records, before it returns. A startup neither writes nor erases a lesser sector, unless no priority has a sector in use yet. If the chip kept its power through a reset, the startup first waits out any erase that's under way, even one that a `flush` or a `clear` began for lesser records.
-- A startup changes nothing and fails if it finds sectors that were laid out differently, or more codes than are allotted. Changing the layout takes erasing the flash first.
+- A startup that doesn't find the second note erases a critical sector, and copies the critical records, before it returns. A startup neither writes nor erases a lesser sector, unless no priority has a sector in use yet. If the chip kept its power through a reset, the startup first waits out any erase that's under way, even one that the caller began for lesser records.
+- A startup changes nothing and fails if it finds sectors that were laid out differently, or more codes than are allotted, or if a reserve is larger than its priority's codes. Changing the layout takes erasing the flash first.
 - Worn-out slots and sectors are skipped. If a priority has no sector left to move to, the startup still returns its records, but once it has no erased space nothing more is saved there, and critical reports are refused. A slot that may have been disturbed is never written to make up for it. `flush` then saves all it can, at every priority, and fails with `WornOut`, and the other priorities can still be cleared. A priority whose seal has the largest generation, which no real run reaches, can't move either.
-- Failed writes may use up the slots that were kept for the plan's notes, but never the backlog's. If only the backlog's are left, which takes four failed writes, and it's too large to wait for an erase that's needed, then only its own repeats are accepted at that priority, and nothing is written there but the plan, until a `flush`, a `clear` or a startup moves it.
+- Failed writes may use up the slots that were kept for the plan's notes, but never the backlog's. If only the backlog's are left, which takes four failed writes, and it's too large to wait for an erase that's needed, then only its own repeats are accepted at that priority, and nothing is written there but the plan, until a startup or a call that waits for erases moves it.
+- The backlog's slots stay kept for it in `flush`, `clear`, `clear_code` and `end_drive` too. So after four failed writes in a sector, those may try a move, and go on to the lesser records, with that backlog still waiting for the plan. If the supply fails during one of their erases, it's lost.
