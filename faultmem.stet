@@ -12,14 +12,16 @@ pub module
 must only panic explicitly
 
 import ./flash { Flash }
-import ./internal/area { Area, are_apart, are_sound }
+import ./internal/area { Area, are_apart, are_sound, largest_capacity }
 import ./internal/budget { writes_in_a_call }
 import ./internal/config
+import ./internal/contents { holds_just }
 import ./internal/critical
+import ./internal/draft { Draft }
 import ./internal/emergency { is_erasing }
 import ./internal/lesser
 import ./internal/log { Log }
-import ./internal/record { with_report }
+import ./internal/record { with_report, without_code }
 import ./internal/startup
 import ./internal/table
 
@@ -59,6 +61,8 @@ pub unique type FaultMemory {
   pub readonly last_shutdown: Shutdown,
   budget: Budget,
   areas: ByPriority<Area>,
+  // The priorities take turns with it.
+  draft: Draft,
   ticks: Size = 0,
 }
   // The capacitor can always save the critical backlog.
@@ -68,6 +72,7 @@ pub unique type FaultMemory {
   claim are_apart(@areas)
   claim lesser.is_at_rest(@areas.warning) and lesser.is_at_rest(@areas.info)
   claim lesser.has_enough_slots(@areas.warning) and lesser.has_enough_slots(@areas.info)
+  claim @draft.capacity == largest_capacity(@areas)
 
 spec fn has_same_records(a: FaultMemory, b: FaultMemory) -> Bool {
   every priority: Priority { a.records(priority) == b.records(priority) }
@@ -76,6 +81,18 @@ spec fn has_same_records(a: FaultMemory, b: FaultMemory) -> Bool {
 spec fn is_saved_or_stuck(area: Area) -> Bool {
   area.table.waiting == 0
     or any Area.move_now(moved) returned false { moved.log.layout == area.log.layout }
+}
+
+// The sector that's in use has this priority's records as they stand, and no others.
+spec fn FaultMemory.is_all_saved(self, priority: Priority) -> Bool {
+  holds_just(@areas.get(priority).log.saved, @records(priority))
+}
+
+spec fn has_left_the_chip_alone() -> Bool {
+  Flash.write never called
+    and Flash.start_erase never called
+    and Flash.pause_erase never called
+    and Flash.poll_erase never called
 }
 
 // Reads the saved records, and gets erased space ready for critical ones, which may mean waiting
@@ -96,7 +113,12 @@ pub fn FaultMemory.open(settings: Config) -> FaultMemory fails OpenError uses fl
   note = startup.last_note(areas.critical.log)
   last_shutdown = startup.last_shutdown(areas, note)
   startup.prepare(edit areas, note, is_finished: last_shutdown is :finished(_))
-  FaultMemory { last_shutdown, budget: settings.budget, areas }
+  FaultMemory {
+    last_shutdown,
+    budget: settings.budget,
+    areas,
+    draft: Draft(largest_capacity(areas)),
+  }
 }
 
 // Returns the records of one priority, saved or not, in the order that they were first reported.
@@ -136,11 +158,7 @@ pub fn FaultMemory.report(
   claim Flash.write.calls.size <= writes_in_a_call and Flash.pause_erase.calls.size <= 1
   claim Flash.start_erase never called or Flash.pause_erase never called
   claim if priority != :critical {
-    identical(@areas.critical, old @areas.critical)
-      and Flash.write never called
-      and Flash.start_erase never called
-      and Flash.pause_erase never called
-      and Flash.poll_erase never called
+    identical(@areas.critical, old @areas.critical) and has_left_the_chip_alone()
   }
 
   if priority == :critical {
@@ -210,11 +228,43 @@ pub fn FaultMemory.clear(edit self, priority: Priority) fails WornOut uses flash
 
   // Another priority's worn flash doesn't stop it.
   claim succeeds
-    or any Log.move_now(log, _) returned false { log.layout == @areas.get(priority).log.layout }
-  claim before Area.clear(_) { critical.flush returned _ }
+    or any Log.move_now(log, _, _) returned false { log.layout == @areas.get(priority).log.layout }
+  claim before Area.keep_only(_, _) { critical.flush returned _ }
 
   critical.flush(edit @areas.critical, @budget)
-  if not @areas.get(priority).clear() { fail WornOut {} }
+  if not @areas.get(priority).keep_only([]) { fail WornOut {} }
+}
+
+// Forgets one code, and returns whether it was there. If it fails the record is kept, and if the
+// power dies it's either whole or gone. Like `flush`, it waits for erases.
+pub fn FaultMemory.clear_code(edit self, priority: Priority, code: u32) -> Bool fails WornOut
+    uses flash.Flash {
+  spec before = (old self).records(priority)
+  spec was_there = before.any(known => known.code == code)
+  claim @records(priority) == if succeeds { without_code(before, code) } else { before }
+  claim every other: Priority {
+    other == priority or @records(other) == (old self).records(other)
+  }
+
+  // What's left is on the flash, so this code isn't.
+  claim if succeeds {
+    result == was_there and (not result or @is_all_saved(priority))
+  }
+
+  claim was_there or (succeeds and identical(self, old self) and has_left_the_chip_alone())
+
+  // Another priority's worn flash doesn't stop it.
+  claim succeeds
+    or any Log.move_now(log, _, _) returned false { log.layout == @areas.get(priority).log.layout }
+  claim before Area.keep_only(_, _) { critical.flush returned _ }
+
+  place = @areas.get(priority).table.find(code) else return false
+  critical.flush(edit @areas.critical, @budget)
+
+  edit area = @areas.get(priority)
+  @draft.copy_all_but(area.table.all(), place)
+  if not area.keep_only(@draft.all()) { fail WornOut {} }
+  true
 }
 
 // Returns what `power_failing` would write if it were called now.

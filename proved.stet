@@ -63,6 +63,7 @@ pub fn only_open_allocates(
     memory.tick()
     memory.flush() catch _ {}
     memory.clear(priority) catch _ {}
+    _ = memory.clear_code(priority, code) catch _ {}
     _ = (memory.records(priority).size, memory.needs_flush(), memory.plan())
     _ = memory.power_failing()
   }

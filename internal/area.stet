@@ -1,6 +1,6 @@
 // One priority's share of the fault memory: its records, and the sectors that they're saved in.
 
-import ./contents { count_in, holds, holds_just, is_within }
+import ./contents { count_in, holds, holds_just, is_within, overstates_none }
 import ./log { Log }
 import ./record { ByPriority, Record }
 import ./table { Capacity, Table }
@@ -20,6 +20,10 @@ pub spec fn are_sound(areas: ByPriority<Area>) -> Bool {
 pub spec fn are_apart(areas: ByPriority<Area>) -> Bool {
   critical = areas.critical.log.layout
   areas.warning.log.layout != critical and areas.info.log.layout != critical
+}
+
+pub fn largest_capacity(areas: ByPriority<Area>) -> u16 {
+  max(areas.critical.table.capacity, max(areas.warning.table.capacity, areas.info.table.capacity))
 }
 
 // Each record is either waiting or on the flash as it stands, and the flash overstates nothing.
@@ -144,12 +148,18 @@ pub fn Area.move_now(edit self) -> Bool {
   true
 }
 
-// Forgets every record, in flash and then in memory. If the flash fails, they're all kept.
-pub fn Area.clear(edit self) -> Bool {
-  proved require @is_sound()
+// Forgets all but these records, in flash and then in memory. If the flash fails, they're all kept.
+pub fn Area.keep_only(edit self, records: [Record]) -> Bool {
+  proved require @is_sound() and records.size <= @table.capacity
+  proved require records.all_distinct(record => record.code)
+    and overstates_none(@log.saved, records)
   claim @is_sound()
+  claim @table.all() == if result { records } else { (old self).table.all() }
+  claim @table.waiting == if result { 0 } else { old @table.waiting }
+  claim if result { @log.free >= @log.min_free } else { @log.has_space_of(old @log) }
+  claim @log.spare_state == :needs_erase
 
-  if not @log.move_now([]) { return false }
-  @table.clear()
+  if not @log.move_now(records, is_forgetting: true) { return false }
+  @table.replace_all(records)
   true
 }

@@ -13,11 +13,15 @@ pub spec fn holds(contents: Contents, record: Record) -> Bool {
   contents.get(record.code) == record
 }
 
+pub spec fn overstates_none(contents: Contents, records: [Record]) -> Bool {
+  every record in records { count_in(contents, record.code) <= record.count }
+}
+
 // The sector has no code that isn't among these records, and overstates none of their counts.
 pub spec fn is_within(contents: Contents, records: [Record]) -> Bool {
   (every code: u32 {
     not contents.has(code) or any record in records { record.code == code }
-  }) and every record in records { count_in(contents, record.code) <= record.count }
+  }) and overstates_none(contents, records)
 }
 
 pub spec fn holds_just(contents: Contents, records: [Record]) -> Bool {

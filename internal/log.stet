@@ -6,7 +6,7 @@
 // everything, and a move can be cut short any number of times without using anything up.
 
 import ../flash { Flash, SlotBytes, erased_slot, slot_size }
-import ./contents { Contents, count_in, holds_just, is_within, loses_nothing }
+import ./contents { Contents, count_in, holds_just, is_within, loses_nothing, overstates_none }
 import ./record { Record }
 import ./slot { Layout, Seal, Slot, decode, encode }
 
@@ -197,13 +197,16 @@ pub spec fn Log.has_copied(self, count: Int) -> Bool {
 
 // Copies one more record to the spare, or seals it if it has them all. Between the steps of a move,
 // records may be added at the end, and any that's appended has to be passed to `mirror` too.
-pub fn Log.step_move(edit self, records: [Record]) {
+pub fn Log.step_move(edit self, records: [Record], is_forgetting: Bool = false) {
   proved require @spare_state is :filling(filling) and filling.copied <= records.size
 
-  // The seal takes no count down either, unless the log is being cleared.
-  proved require records.is_empty()
-    or not @has_copied(records.size)
+  // The seal takes no count down either, except those of the records that are being forgotten.
+  proved require not @has_copied(records.size)
     or loses_nothing(@copies, @saved)
+    or (is_forgetting and every record in records {
+      count_in(@copies, record.code) >= count_in(@saved, record.code)
+    })
+
   claim if @spare_state is :filling(filling) { filling.copied <= records.size }
   claim @free == old @free or @free >= @min_free
   claim @spare_state is :needs_erase | :filling(_)
@@ -254,10 +257,10 @@ pub fn Log.abandon_move(edit self) {
 }
 
 // Makes a whole move, waiting for its erase. Returns false if every spare sector failed, in which
-// case the log is as it was.
-pub fn Log.move_now(edit self, records: [Record]) -> Bool {
+// case the log is as it was. It may leave out a saved record only if it `is_forgetting`.
+pub fn Log.move_now(edit self, records: [Record], is_forgetting: Bool = false) -> Bool {
   proved require records.all_distinct(record => record.code)
-  proved require records.is_empty() or is_within(@saved, records)
+  proved require overstates_none(@saved, records) and (is_forgetting or is_within(@saved, records))
   claim if result { holds_just(@saved, records) } else { identical(@saved, old @saved) }
   claim if result { @free >= @min_free } else { @has_space_of(old self) }
   claim @spare_state == :needs_erase
@@ -283,7 +286,7 @@ pub fn Log.move_now(edit self, records: [Record]) -> Bool {
         filling.copied <= records.size and holds_just(@copies, records[..filling.copied])
       }
 
-      @step_move(records)
+      @step_move(records, is_forgetting)
     }
 
     if @generation != generation { return true }

@@ -11,6 +11,9 @@ pub type Snapshot = [u8; snapshot_size]
 // A fault, the number of times that it was reported, and the snapshot from the last of those.
 pub data Record { code: u32, count: u32, snapshot: Snapshot }
 
+// It fills the places that have no record yet.
+pub const blank_record = Record { code: 0, count: 0, snapshot: [0; snapshot_size] }
+
 // What the records have to be after one more report. A new code goes last.
 pub spec fn with_report(records: [Record], code: u32, snapshot: Snapshot) -> [Record] {
   if records.find_where(record => record.code == code) is some(at) {
@@ -18,6 +21,15 @@ pub spec fn with_report(records: [Record], code: u32, snapshot: Snapshot) -> [Re
     records.with_item_at(at, Record { code, count: u32(count), snapshot })
   } else {
     records + [Record { code, count: 1, snapshot }]
+  }
+}
+
+// What the records have to be once this code has been cleared.
+pub spec fn without_code(records: [Record], code: u32) -> [Record] {
+  if records.find_where(record => record.code == code) is some(at) {
+    records.without(at)
+  } else {
+    records
   }
 }
 

@@ -1,10 +1,10 @@
 // One priority's records in memory, and the queue of those that are waiting to be written.
 //
-// All its memory is allocated when it's made. A record keeps its place until the table is cleared.
+// All its memory is allocated when it's made. A record keeps its place until any is forgotten.
 
 import ./index { Index }
 import ./queue { Queue, all_but }
-import ./record { Record, Snapshot, snapshot_size, with_report }
+import ./record { Record, Snapshot, blank_record, with_report }
 
 pub type Capacity = u16 where it > 0
 
@@ -68,7 +68,7 @@ pub fn Table.new(capacity: Capacity) -> Table {
 
   Table {
     capacity,
-    records: List.filled(capacity, Record { code: 0, count: 0, snapshot: [0; snapshot_size] }),
+    records: List.filled(capacity, blank_record),
     is_waiting: List.filled(capacity, false),
     since_tick: List.filled(capacity, 0),
     by_code: Index(capacity),
@@ -100,6 +100,16 @@ pub spec fn Table.all_with(self, place: u16, record: Record) -> [Record] {
   if place < @size { @all().with_item_at(place, record) } else { @all() + [record] }
 }
 
+pub fn Table.find(self, code: u32) -> u16? {
+  claim if result is some(place) {
+    place < @size and @is_place_of(place, code)
+  } else {
+    not @has_code(code)
+  }
+
+  @by_code.find(code, @records)
+}
+
 // Returns the code's place, or the one that it would get, or none if it's new and there's no room.
 pub fn Table.place_for(self, code: u32) -> u16? {
   claim if result is some(place) {
@@ -108,7 +118,7 @@ pub fn Table.place_for(self, code: u32) -> u16? {
     @size == @capacity and not @has_code(code)
   }
 
-  if @by_code.find(code, @records) is some(place) { return place }
+  if @find(code) is some(place) { return place }
   if @size < @capacity { @size } else { none }
 }
 
@@ -252,4 +262,17 @@ pub fn Table.clear(edit self) {
   @by_code.clear()
   @size = 0
   @first_unsaved = 0
+}
+
+// Takes records that are on the flash as they stand, in place of all that it has.
+pub fn Table.replace_all(edit self, records: [Record]) {
+  proved require records.size <= @capacity and records.all_distinct(record => record.code)
+  claim @all() == records and @waiting == 0
+
+  @clear()
+  for place, record in records {
+    invariant @all() == records[..place] and @waiting == 0
+
+    @store_saved(u16(place), record)
+  }
 }

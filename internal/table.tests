@@ -1,3 +1,5 @@
+import ./record { snapshot_size }
+
 type Code = u8 where it < 12
 type Step = report(Code, u8) | write_directly(Code) | dequeue(Code) | dequeue_all | clear
 
