@@ -1,6 +1,6 @@
 // One priority's share of the fault memory: its records, and the sectors that they're saved in.
 
-import ./contents { count_in, holds, holds_just, is_within, overstates_none }
+import ./contents { Contents, count_in, holds, holds_just, is_within, overstates_none }
 import ./log { Log }
 import ./record { ByPriority, Record }
 import ./table { Capacity, Table }
@@ -44,6 +44,20 @@ pub spec fn Area.is_move_sound(self) -> Bool {
     }
 }
 
+// The sector holds just these records, each older by the ends that were read after its own slot.
+spec fn holds_once_aged(
+  contents: Contents,
+  records: [Record],
+  ends_before: [u16],
+  ends: u16,
+) -> Bool {
+  records.size <= ends_before.size
+    and is_within(contents, records)
+    and every place, record in records {
+      ends_before[place] <= ends and holds(contents, record.older_by(ends - ends_before[place]))
+    }
+}
+
 // Reads the log's records into a new table.
 pub fn Area.load(take log: Log, capacity: Capacity, hold_ticks: u32) -> Area {
   proved require log.saved.size() == 0 and log.spare_state == :needs_erase
@@ -57,14 +71,31 @@ pub fn Area.load(take log: Log, capacity: Capacity, hold_ticks: u32) -> Area {
       and result.log.spare_state == :needs_erase
   }
 
-  var table = Table(capacity)
+  // Each record is aged once, by all the ends that come after it, so many of those take no longer
+  // than as many records.
+  var table = Table(capacity), ends: u16 = 0, ends_before = List.filled(capacity, u16(0))
   for slot in 1..log.end() {
-    invariant table.waiting == 0 and holds_just(log.saved, table.all())
+    invariant table.waiting == 0 and ends < slot
+    invariant holds_once_aged(log.saved, table.all(), ends_before, ends)
 
-    if log.load_record(u16(slot)) is some(record) {
-      place = table.place_for(record.code) else fail TooManyRecords {}
-      table.store_saved(place, record)
+    match log.load(u16(slot)) {
+      some(:record(record)) => {
+        place = table.place_for(record.code) else fail TooManyRecords {}
+        table.store_saved(place, record)
+        ends_before[place] = ends
+      }
+      some(:drive_ended) => ends += 1
+      else => {}
     }
+  }
+
+  for place in 0..table.size {
+    invariant table.waiting == 0
+    invariant holds_once_aged(log.saved, table.all(), ends_before, ends)
+    invariant every done in 0..place { ends_before[done] == ends }
+
+    table.store_saved(u16(place), table.all()[place].older_by(ends - ends_before[place]))
+    ends_before[place] = ends
   }
 
   Area { table, log, hold_ticks }

@@ -1,9 +1,36 @@
 // What a sector holds, for claims. None of this is in the built program.
 
 import ./record { Record }
+import ./slot { Slot }
 
-// The last record of each code that was read from the sector, at startup or to verify a write.
+// The last record of each code that was read from the sector, at startup or to verify a write. Each
+// is older by the ends of drives that were read after it.
 pub type Contents = SpecMap<u32, Record>
+
+// What the sector holds once this slot has been added to it.
+pub spec fn with_slot(contents: Contents, slot: Slot) -> Contents {
+  match slot {
+    :record(record) => contents.with_entry(record.code, record)
+    :drive_ended => one_drive_older(contents, contents.keys())
+    else => contents
+  }
+}
+
+spec fn one_drive_older(contents: Contents, codes: [u32]) -> Contents {
+  claim every code: u32 {
+    result.get(code)
+      == if codes.has(code) and contents.get(code) is some(record) {
+        record.older_by(1)
+      } else {
+        contents.get(code)
+      }
+  }
+
+  code = codes.last() else return contents
+  others = one_drive_older(contents, codes[..codes.size - 1])
+  record = contents.get(code) else return others
+  others.with_entry(code, record.older_by(1))
+}
 
 pub spec fn count_in(contents: Contents, code: u32) -> Int {
   if contents.get(code) is some(record) { record.count } else { 0 }

@@ -1,12 +1,15 @@
 // One priority's sectors in flash.
 //
 // The active sector holds a seal and then a log, in which a record's later slots replace its
-// earlier ones. Before it fills up, the log moves: a spare sector is erased, given a copy of every
-// record, and only then sealed with the next generation. So the newest sealed sector always has
-// everything, and a move can be cut short any number of times without using anything up.
+// earlier ones, and the end of a drive ages every record before it. Before it fills up, the log
+// moves: a spare sector is erased, given a copy of every record, and only then sealed with the next
+// generation. So the newest sealed sector always has everything, and a move can be cut short any
+// number of times without using anything up.
 
 import ../flash { Flash, SlotBytes, erased_slot, slot_size }
-import ./contents { Contents, count_in, holds_just, is_within, loses_nothing, overstates_none }
+import ./contents {
+  Contents, count_in, holds_just, is_within, loses_nothing, overstates_none, with_slot,
+}
 import ./record { Record }
 import ./slot { Layout, Seal, Slot, decode, encode }
 
@@ -87,13 +90,13 @@ pub fn Log.read(self, slot: u16) -> SlotBytes {
   Flash.read(address(@layout, @active, slot))
 }
 
-// Returns the record in this slot, if it has a whole one. A startup reads each slot in turn.
-pub fn Log.load_record(edit self, slot: u16) -> Record? {
+// Returns what's in this slot, if it's whole. A startup reads each slot in turn.
+pub fn Log.load(edit self, slot: u16) -> Slot? {
   require @is_sealed(), slot < @slots
 
-  some(:record(record)) = decode(@read(slot)) else return none
-  @saved = proof_only(@saved.with_entry(record.code, record))
-  record
+  found = try decode(@read(slot))
+  @saved = proof_only(with_slot(@saved, found))
+  found
 }
 
 // Returns the slot after the last one that doesn't read as erased, or 0 if no sector is active.
@@ -133,10 +136,7 @@ pub fn Log.append(edit self, slot: Slot) -> Bool {
   is_saved = write_and_verify(address(@layout, @active, @next_slot()), slot)
   @free -= 1
   @wasted = proof_only(Tally { slots: @wasted.slots + Int(not is_saved) })
-  if is_saved and slot is :record(record) {
-    @saved = proof_only(@saved.with_entry(record.code, record))
-  }
-
+  if is_saved { @saved = proof_only(with_slot(@saved, slot)) }
   is_saved
 }
 

@@ -9,7 +9,15 @@ pub const snapshot_size = 16
 pub type Snapshot = [u8; snapshot_size]
 
 // A fault, the number of times that it was reported, and the snapshot from the last of those.
-pub data Record { code: u32, count: u32, snapshot: Snapshot }
+// Its age is the number of drives that have ended since then.
+pub data Record { code: u32, count: u32, snapshot: Snapshot, age: u8 = 0 }
+
+pub const max_age = 255
+
+// Returns the record once this many more drives have ended.
+pub fn Record.older_by(self, drives: Size) -> Record {
+  Record { ..self, age: u8(min(Int(@age) + drives, max_age)) }
+}
 
 // It fills the places that have no record yet.
 pub const blank_record = Record { code: 0, count: 0, snapshot: [0; snapshot_size] }
@@ -18,9 +26,9 @@ pub const blank_record = Record { code: 0, count: 0, snapshot: [0; snapshot_size
 pub spec fn with_report(records: [Record], code: u32, snapshot: Snapshot) -> [Record] {
   if records.find_where(record => record.code == code) is some(at) {
     count = min(records[at].count + 1, u32.max_value())
-    records.with_item_at(at, Record { code, count: u32(count), snapshot })
+    records.with_item_at(at, Record { code, count: u32(count), snapshot, age: 0 })
   } else {
-    records + [Record { code, count: 1, snapshot }]
+    records + [Record { code, count: 1, snapshot, age: 0 }]
   }
 }
 

@@ -15,6 +15,9 @@ import crc
 import ../flash { SlotBytes, slot_size }
 import ./record { Counts, Record, Snapshot, snapshot_size }
 
+// Earlier versions left a zero here.
+const age_at = 24
+
 const kind_at = 26
 const crc_at = 27
 const zeros_at = 31
@@ -26,6 +29,8 @@ pub type Slot =
   // It stands for the note before it, at the stage :critical_saved with this many writes.
   | short_note(u32)
   | started
+  // Each record before it in the sector is one drive older than it was.
+  | drive_ended
 
 // Where one priority's sectors are.
 pub data Layout { sector_size: u32, first_sector: u32, sectors: u32 }
@@ -61,6 +66,7 @@ pub fn encode(slot: Slot) -> SlotBytes {
       bytes.store_le32(0, record.code)
       bytes.store_le32(4, record.count)
       bytes[8..8 + snapshot_size].copy_from(record.snapshot)
+      bytes[age_at] = record.age
     }
     :seal(seal) => {
       bytes[kind_at] = 'G'
@@ -82,6 +88,7 @@ pub fn encode(slot: Slot) -> SlotBytes {
       bytes.store_le32(0, writes)
     }
     :started => bytes[kind_at] = 'S'
+    :drive_ended => bytes[kind_at] = 'E'
   }
 
   bytes.store_le32(crc_at, crc.crc32c(0, bytes[..crc_at]))
@@ -100,7 +107,12 @@ pub fn decode(bytes: SlotBytes) -> Slot? {
     'R' => {
       var snapshot: Snapshot = [0; snapshot_size]
       snapshot.copy_from(bytes[8..8 + snapshot_size])
-      :record(Record { code: bytes.load_le32(0), count: bytes.load_le32(4), snapshot })
+      :record(Record {
+        code: bytes.load_le32(0),
+        count: bytes.load_le32(4),
+        snapshot,
+        age: bytes[age_at],
+      })
     }
     'G' => :seal(Seal {
       generation: bytes.load_le64(0),
@@ -119,6 +131,7 @@ pub fn decode(bytes: SlotBytes) -> Slot? {
     })
     'C' => :short_note(bytes.load_le32(0))
     'S' => :started
+    'E' => :drive_ended
     else => none
   }
 }

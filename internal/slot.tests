@@ -29,6 +29,14 @@ test "the format of a saved record doesn't change" {
     == "35000c0007000000abababababababababababababababab000052966e38118e"
 }
 
+test "the formats of an age and of a drive's end don't change" {
+  aged = Record { code: 0xc0035, count: 7, snapshot: [0xab; snapshot_size], age: 200 }
+  expect codec.hex(encode(:record(aged)))
+    == "35000c0007000000ababababababababababababababababc80052c9a72b6588"
+  expect codec.hex(encode(:drive_ended))
+    == "000000000000000000000000000000000000000000000000000045d7d72e92e2"
+}
+
 // A change here would lose every record at the first startup after an update, or its account.
 test "the formats of the other slots don't change" {
   layout = Layout { sector_size: 4096, first_sector: 3, sectors: 5 }

@@ -131,7 +131,7 @@ pub fn Table.after_report(self, place: u16, code: u32, snapshot: Snapshot) -> Re
   claim result.count == if place < @size { min(@all()[place].count + 1, max_count) } else { 1 }
 
   count = if place < @size { @records[place].count.saturating_add(1) } else { 1 }
-  Record { code, count, snapshot }
+  Record { code, count, snapshot, age: 0 }
 }
 
 // Counts a waiting record's repeat in place. It's the usual case, and much faster than storing a
@@ -144,6 +144,7 @@ pub fn Table.repeat(edit self, place: u16, snapshot: Snapshot) {
   edit record = @records[place]
   record.count = record.count.saturating_add(1)
   record.snapshot = snapshot
+  record.age = 0
 
   if @heard_at[place] != @direct_writes {
     @heard_at[place] = @direct_writes

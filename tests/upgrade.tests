@@ -45,7 +45,8 @@ test "an earlier version's plan has the same records and account, wherever it st
     == if writes == 8 { :finished(progress) } else { :cut_short(progress) }
   expect memory.needs_flush() == (writes < 8)
   for at, priority in Priority.all {
-    expect memory.records(priority).map(record => (Int(record.code), Int(record.count)))
-      == List.filled(saved.get(priority), (at + 1, 1))
+    expect memory.records(priority)
+        .map(record => (Int(record.code), Int(record.count), Int(record.age)))
+      == List.filled(saved.get(priority), (at + 1, 1, 0))
   }
 }
