@@ -209,6 +209,17 @@ pub fn FaultMemory.flush(edit self) fails WornOut uses flash.Flash {
   if @needs_flush() or not (are_warnings_saved and is_info_saved) { fail WornOut {} }
 }
 
+// Does all that `flush` does, and adds one to each record's age. If the power dies, a priority's
+// records have all aged or none has. If worn flash prevents it at one priority, the others go on,
+// and it fails. Like `flush`, it waits for erases.
+pub fn FaultMemory.end_drive(edit self) fails WornOut uses flash.Flash {
+  // The critical records are finished with first, so that lesser ones can't hold them up.
+  has_critical_ended = critical.end_drive(edit @areas.critical, @budget, edit @draft)
+  have_warnings_ended = lesser.end_drive(edit @areas.warning, edit @draft)
+  has_info_ended = lesser.end_drive(edit @areas.info, edit @draft)
+  if not (has_critical_ended and have_warnings_ended and has_info_ended) { fail WornOut {} }
+}
+
 // Whether a new critical code would be refused for lack of erased space, or the lesser records' is
 // down to what the plan needs, or less. Ticks then don't save those, and the plan only saves the
 // ones that it has room for.

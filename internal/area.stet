@@ -1,6 +1,7 @@
 // One priority's share of the fault memory: its records, and the sectors that they're saved in.
 
 import ./contents { Contents, count_in, holds, holds_just, is_within, overstates_none }
+import ./draft { Draft }
 import ./log { Log }
 import ./record { ByPriority, Record }
 import ./table { Capacity, Table }
@@ -193,4 +194,26 @@ pub fn Area.keep_only(edit self, records: [Record]) -> Bool {
   if not @log.move_now(records, is_forgetting: true) { return false }
   @table.replace_all(records)
   true
+}
+
+// Ages every record, in flash and then in memory. Returns false, and changes none, if that fails.
+// It takes no slot of the last `kept_slots`.
+pub fn Area.end_drive(edit self, kept_slots: Size, edit draft: Draft) -> Bool {
+  proved require @is_sound() and @log.spare_state is :needs_erase | :erased
+  proved require draft.capacity >= @table.capacity
+  claim @is_sound()
+
+  if @table.size == 0 { return true }
+  draft.clear()
+  for record in @table.all() { draft.push(record.older_by(1)) }
+
+  // One slot can stand for the whole draft, if the flash has the records as they stand.
+  while @table.waiting == 0 and @log.free > kept_slots {
+    if @log.append(:drive_ended) {
+      @table.replace_all(draft.all())
+      return true
+    }
+  }
+
+  @keep_only(draft.all())
 }

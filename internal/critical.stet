@@ -3,6 +3,7 @@
 import ../flash { Flash }
 import ./area { Area }
 import ./budget { Budget, plan_notes, writes_in_a_call }
+import ./draft { Draft }
 import ./log { Log }
 import ./record { Record, Snapshot, with_report }
 import ./table { Capacity }
@@ -216,6 +217,26 @@ pub fn flush(edit area: Area, budget: Budget) {
   if needs_move(area) { _ = area.move_now() }
   if area.log.spare_state == :needs_erase { area.log.start_erase() }
   area.log.wait_for_erase()
+}
+
+// Flushes, and then ends the drive. Returns false if either fails.
+pub fn end_drive(edit area: Area, budget: Budget, edit draft: Draft) -> Bool {
+  proved require is_covered(area, budget) and area.is_sound()
+  proved require draft.capacity >= area.table.capacity
+  claim is_covered(area, budget)
+  claim area.is_sound()
+  claim area.log.spare_state != :erasing and is_drained(area)
+  claim if result { area.table.waiting == 0 and has_erased_space(area) }
+  claim before Area.end_drive(ending, _, _) { is_drained(ending) }
+
+  flush(edit area, budget)
+  is_flushed = has_erased_space(area)
+  has_ended = area.end_drive(kept_slots: note_slots + slots_to_accept, edit draft)
+  if not is_flushed { return false }
+
+  // The end may have used the spare, or brought on a move. If this fails, there's still space.
+  flush(edit area, budget)
+  has_ended
 }
 
 // The backlog has been saved, unless failed writes have taken every slot but its own.

@@ -2,6 +2,7 @@
 // sectors are never erased in the background, since a critical record might have to wait for that.
 
 import ./area { Area }
+import ./draft { Draft }
 import ./record { Snapshot, with_report }
 import ./table { Capacity }
 
@@ -70,4 +71,20 @@ pub fn flush(edit area: Area) -> Bool {
   while area.table.waiting > 0 and has_room(area) { _ = area.save_oldest() }
 
   not needs_move(area) or area.move_now()
+}
+
+// Flushes, and then ends the drive. Returns false if either fails.
+pub fn end_drive(edit area: Area, edit draft: Draft) -> Bool {
+  proved require has_enough_slots(area) and is_at_rest(area)
+  proved require area.is_sound() and draft.capacity >= area.table.capacity
+  claim area.is_sound() and is_at_rest(area)
+  claim if result { area.table.waiting == 0 and has_room(area) }
+
+  is_flushed = flush(edit area)
+  has_ended = area.end_drive(kept_slots: min_free(area.table.capacity), edit draft)
+  if not is_flushed { return false }
+
+  // The end may have brought on a move. If that fails, there's still room.
+  _ = flush(edit area)
+  has_ended
 }

@@ -3,7 +3,9 @@
 import faultmem { FaultMemory, Priority, WornOut }
 import faultmem/flash { Flash }
 import faultmem/simulated { Chip, Rig, SimulatedFlash }
-import ./controller { chip, config, counts, full_capacitor_us, restart, run_plan }
+import ./controller {
+  chip, config, counts, full_capacitor_us, listed, report_all, restart, run_plan, start,
+}
 
 with Flash, Rig = SimulatedFlash.new(chip)
 
@@ -34,6 +36,22 @@ test "clearing a code, waiting or saved, leaves every other record as it was" {
   next = restart()
   for priority in Priority.all {
     expect next.records(priority) == if priority == cleared { left } else { before }
+  }
+}
+
+test "clearing a code keeps the others' ages, also after a reset" {
+  var memory = start()
+  report_all(edit memory, :critical, [1, 2, 3])
+  memory.report(:warning, 2)
+  memory.end_drive()
+  report_all(edit memory, :critical, [2, 3])
+  expect memory.clear_code(:critical, 2)
+  for _ in 0..2 {
+    expect listed(memory, :critical) == "1:1/1 3:2/0" and listed(memory, :warning) == "2:1/1"
+    before = (Rig.writes(), Rig.erases_by_sector())
+    expect not memory.clear_code(:critical, 9)
+    expect (Rig.writes(), Rig.erases_by_sector()) == before
+    memory = restart()
   }
 }
 

@@ -44,10 +44,29 @@ pub fn run_plan(take memory: FaultMemory, capacitor_us: Size = full_capacitor_us
   _ = memory.power_failing()
 }
 
-pub fn restart() -> FaultMemory {
+pub fn restart(settings: Config = config) -> FaultMemory {
   Rig.power_off()
   Rig.power_on()
-  FaultMemory.open(config)
+  FaultMemory.open(settings)
+}
+
+pub fn start(settings: Config = config) -> FaultMemory {
+  var memory = FaultMemory.open(settings)
+  memory.flush()
+  memory
+}
+
+pub fn report_all(edit memory: FaultMemory, priority: Priority, codes: [Int]) {
+  for code in codes { memory.report(priority, u32(code)) }
+}
+
+pub fn codes_from(first: Int, last: Int) -> List<Int> {
+  List.filled_by(last - first + 1, n => first + n)
+}
+
+// "7:2/1" is code 7, with a count of 2 and an age of 1.
+pub fn listed(memory: FaultMemory, priority: Priority) -> Text {
+  memory.records(priority).map(record => "{record.code}:{record.count}/{record.age}").join(" ")
 }
 
 pub fn repeats(memory: FaultMemory, priority: Priority) -> List<Int> {

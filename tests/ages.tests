@@ -1,0 +1,145 @@
+// Ending a drive ages the records, and what that costs.
+
+import faultmem { Config, FaultMemory, Priority, WornOut }
+import faultmem/flash { Flash, slot_size }
+import faultmem/simulated { Chip, Rig, SimulatedFlash }
+import ./controller {
+  after_a_saved_round, chip, codes_from, config, counts, listed, report_all, restart, round,
+  run_plan, start,
+}
+
+with Flash, Rig = SimulatedFlash.new(chip)
+
+fn have_age(memory: FaultMemory, age: Int) -> Bool {
+  Priority.all.all(priority => memory.records(priority).all(record => record.age == age))
+}
+
+test "an end saves what's waiting and ages it, and a report renews only its own record" {
+  priority = each(Priority.all)
+  var memory = start()
+  report_all(edit memory, priority, [1, 2])
+  memory.end_drive()
+  expect memory.plan().waiting == counts(0, 0, 0)
+  expect listed(memory, priority) == "1:1/1 2:1/1"
+
+  report_all(edit memory, priority, [2, 2])
+  expect listed(memory, priority) == "1:1/1 2:3/0"
+  memory.end_drive()
+  expect listed(restart(), priority) == "1:1/2 2:3/1"
+}
+
+test "a refused report doesn't renew an age" {
+  var memory =
+    start(Config { ..config, budget: faultmem.Budget { ..config.budget, capacitor_us: 0 } })
+  memory.report(:critical, 1)
+  memory.end_drive()
+  Rig.wear_out_slot(3 * slot_size)
+  expect memory.report(:critical, 1) fails :write_failed
+  expect listed(memory, :critical) == "1:1/1" and listed(restart(), :critical) == "1:1/1"
+}
+
+test "an end costs one write at each priority that has records, beyond a flush's" {
+  lesser_codes = each(0, 8)
+  var memory = after_a_saved_round(lesser_codes)
+  round(edit memory, lesser_codes)
+  (writes, erases) = (Rig.writes(), Rig.erases_by_sector())
+  memory.end_drive()
+  expect Rig.writes() - writes == 1 + 2 * lesser_codes + if lesser_codes > 0 { 3 } else { 1 }
+  expect Rig.erases_by_sector() == erases
+}
+
+test "a thousand drives with full tables wear the flash little, and don't slow a startup" {
+  set_time_limit(120s)
+  var memory = start()
+  report_all(edit memory, :critical, codes_from(1, 16))
+  report_all(edit memory, :warning, codes_from(1, 32))
+  report_all(edit memory, :info, codes_from(1, 32))
+  for drive in 1..=1000 {
+    memory.end_drive()
+    run_plan(memory)
+    start_us = Rig.now_us()
+    memory = restart()
+    expect have_age(memory, min(drive, 255))
+
+    // At most, it moves the critical records to a sector that's already erased.
+    expect Rig.now_us() - start_us <= 18 * chip.write_us
+  }
+
+  for priority in Priority.all {
+    expect memory.records(priority).map(record => Int(record.count))
+      == List.filled(config.priorities.get(priority).codes, 1)
+  }
+
+  expect Rig.writes() <= 10_000 and Rig.erases_by_sector().sum() <= 150
+}
+
+test "in the smallest sectors, with full tables, each end leaves erased space" {
+  var settings = Config { ..config, sector_size: 74 * slot_size }
+  settings.priorities.warning.codes = 36
+  with Flash, Rig =
+      SimulatedFlash.new(Chip { ..chip, sector_size: 74 * slot_size, erase_us: 500 }) {
+    var memory = start(settings)
+    report_all(edit memory, :critical, codes_from(1, 16))
+    report_all(edit memory, :warning, codes_from(1, 36))
+    for _ in 0..100 {
+      memory.end_drive()
+      expect not memory.needs_flush()
+    }
+
+    expect have_age(restart(settings), 100)
+  }
+}
+
+test "an end gets past worn slots, even all that its sector has left" {
+  var memory = after_a_saved_round(lesser_codes: 1)
+  for slot in 2..each(3, 128) {
+    for sector in [0, 2, 4] {
+      Rig.wear_out_slot(sector * chip.sector_size + slot * slot_size)
+    }
+  }
+
+  memory.end_drive()
+  expect not memory.needs_flush() and have_age(memory, 1) and have_age(restart(), 1)
+}
+
+test "with no critical sector to move to, only the lesser records age, and no code is cleared" {
+  Rig.wear_out_sector(1)
+  var memory = start()
+  memory.report(:critical, 1)
+  memory.report(:warning, 1)
+  memory.flush()
+  memory = restart()
+
+  expect memory.end_drive() fails WornOut {}
+  expect memory.clear_code(:critical, 1) fails WornOut {}
+  for _ in 0..2 {
+    expect listed(memory, :critical) == "1:1/0" and listed(memory, :warning) == "1:1/1"
+    memory = restart()
+  }
+}
+
+test "with no sector to move to, ends go on until only the plan's slots are left" {
+  with Flash, Rig = SimulatedFlash.new(Chip { ..chip, erase_us: 500 }) {
+    for sector in [1, 3] { Rig.wear_out_sector(sector) }
+    var memory = after_a_saved_round(lesser_codes: 1)
+
+    // A flush fails once a lesser sector is down to 63 slots, of the 126 that are left here.
+    for drive in 1..=130 {
+      is_done = {
+        memory.end_drive()
+        true
+      } catch _ {
+        false
+      }
+
+      expect is_done == (drive <= 63) and not memory.needs_flush()
+    }
+
+    expect Priority.all.map(priority => listed(memory, priority))
+      == ["1:1/121", "1:1/93", "1:1/130"]
+    memory.report(:critical, 2)
+    report_all(edit memory, :warning, codes_from(1, 15))
+    expect memory.power_failing().saved == counts(1, 15, 0)
+    expect listed(restart(), :critical) == "1:1/121 2:1/0"
+  }
+}
