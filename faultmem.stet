@@ -14,7 +14,7 @@ must only panic explicitly
 import ./flash { Flash }
 import ./internal/area { Area, are_apart, are_sound, largest_capacity }
 import ./internal/budget { writes_in_a_call }
-import ./internal/config
+import ./internal/config { retention_for }
 import ./internal/contents { holds_just }
 import ./internal/critical
 import ./internal/draft { Draft }
@@ -22,6 +22,7 @@ import ./internal/emergency { is_erasing }
 import ./internal/lesser
 import ./internal/log { Log }
 import ./internal/record { with_report, without_code }
+import ./internal/retention { Retention }
 import ./internal/startup
 import ./internal/table
 
@@ -30,6 +31,7 @@ pub type Config = config.Config
 pub type Allotment = config.Allotment
 pub type Capacity = table.Capacity
 pub type SectorCount = config.SectorCount
+pub type AgeLimit = retention.AgeLimit
 pub type Budget = budget.Budget
 pub type WriteTime = budget.WriteTime
 
@@ -60,6 +62,7 @@ WornOut is Shown {
 pub unique type FaultMemory {
   pub readonly last_shutdown: Shutdown,
   budget: Budget,
+  retention: ByPriority<Retention>,
   areas: ByPriority<Area>,
   // The priorities take turns with it.
   draft: Draft,
@@ -116,6 +119,11 @@ pub fn FaultMemory.open(settings: Config) -> FaultMemory fails OpenError uses fl
   FaultMemory {
     last_shutdown,
     budget: settings.budget,
+    retention: ByPriority {
+      critical: retention_for(settings.priorities.critical),
+      warning: retention_for(settings.priorities.warning),
+      info: retention_for(settings.priorities.info),
+    },
     areas,
     draft: Draft(largest_capacity(areas)),
   }
@@ -209,15 +217,21 @@ pub fn FaultMemory.flush(edit self) fails WornOut uses flash.Flash {
   if @needs_flush() or not (are_warnings_saved and is_info_saved) { fail WornOut {} }
 }
 
-// Does all that `flush` does, and adds one to each record's age. If the power dies, a priority's
-// records have all aged or none has. If worn flash prevents it at one priority, the others go on,
-// and it fails. Like `flush`, it waits for erases.
-pub fn FaultMemory.end_drive(edit self) fails WornOut uses flash.Flash {
+// Does all that `flush` does. At each priority it also forgets the records that the age limit or
+// the reserve says to, and adds one to the others' ages. Returns how many it forgot.
+//
+// If the power dies, a priority has had all of that or none. If worn flash prevents it at one, the
+// others go on, and it fails, so calling it again ends another drive. It waits for erases.
+pub fn FaultMemory.end_drive(edit self) -> Counts fails WornOut uses flash.Flash {
   // The critical records are finished with first, so that lesser ones can't hold them up.
-  has_critical_ended = critical.end_drive(edit @areas.critical, @budget, edit @draft)
-  have_warnings_ended = lesser.end_drive(edit @areas.warning, edit @draft)
-  has_info_ended = lesser.end_drive(edit @areas.info, edit @draft)
-  if not (has_critical_ended and have_warnings_ended and has_info_ended) { fail WornOut {} }
+  at_critical = critical.end_drive(edit @areas.critical, @budget, @retention.critical, edit @draft)
+  at_warning = lesser.end_drive(edit @areas.warning, @retention.warning, edit @draft)
+  at_info = lesser.end_drive(edit @areas.info, @retention.info, edit @draft)
+  Counts {
+    critical: at_critical else fail WornOut {},
+    warning: at_warning else fail WornOut {},
+    info: at_info else fail WornOut {},
+  }
 }
 
 // Whether a new critical code would be refused for lack of erased space, or the lesser records' is

@@ -62,7 +62,7 @@ pub fn only_open_allocates(
     memory.report(priority, code, snapshot) catch _ {}
     memory.tick()
     memory.flush() catch _ {}
-    memory.end_drive() catch _ {}
+    _ = memory.end_drive() catch _ {}
     memory.clear(priority) catch _ {}
     _ = memory.clear_code(priority, code) catch _ {}
     _ = (memory.records(priority).size, memory.needs_flush(), memory.plan())

@@ -4,6 +4,7 @@ import ./contents { Contents, count_in, holds, holds_just, is_within, overstates
 import ./draft { Draft }
 import ./log { Log }
 import ./record { ByPriority, Record }
+import ./retention { Retention }
 import ./table { Capacity, Table }
 
 pub data Area { table: Table, log: Log, hold_ticks: u32 }
@@ -196,24 +197,29 @@ pub fn Area.keep_only(edit self, records: [Record]) -> Bool {
   true
 }
 
-// Ages every record, in flash and then in memory. Returns false, and changes none, if that fails.
-// It takes no slot of the last `kept_slots`.
-pub fn Area.end_drive(edit self, kept_slots: Size, edit draft: Draft) -> Bool {
+// Forgets and ages records, in flash and then in memory, and returns how many it forgot. If the
+// flash fails, it changes none and returns none. It takes no slot of the last `kept_slots`.
+pub fn Area.end_drive(
+  edit self,
+  retention: Retention,
+  kept_slots: Size,
+  edit draft: Draft,
+) -> u16? {
   proved require @is_sound() and @log.spare_state is :needs_erase | :erased
   proved require draft.capacity >= @table.capacity
   claim @is_sound()
 
-  if @table.size == 0 { return true }
-  draft.clear()
-  for record in @table.all() { draft.push(record.older_by(1)) }
+  if @table.size == 0 { return 0 }
+  retention.apply(@table.all(), edit draft)
+  forgotten = @table.size - draft.size
 
-  // One slot can stand for the whole draft, if the flash has the records as they stand.
-  while @table.waiting == 0 and @log.free > kept_slots {
+  // One slot can stand for the whole draft, if that only ages what the flash already has.
+  while forgotten == 0 and @table.waiting == 0 and @log.free > kept_slots {
     if @log.append(:drive_ended) {
       @table.replace_all(draft.all())
-      return true
+      return 0
     }
   }
 
-  @keep_only(draft.all())
+  if @keep_only(draft.all()) { forgotten } else { none }
 }

@@ -6,6 +6,7 @@ import ./critical
 import ./lesser
 import ./log { max_slots }
 import ./record { ByPriority, Priority }
+import ./retention { AgeLimit, Retention }
 import ./slot { Layout }
 import ./table { Capacity }
 
@@ -24,6 +25,10 @@ pub data Allotment {
   hold_ticks: u32,
   // With more sectors, each one wears more slowly.
   sectors: SectorCount = 2,
+  // The end of a drive forgets the records that are already this old.
+  age_limit: AgeLimit? = none,
+  // It also forgets the oldest, but none of age 0, until this many places are free for new codes.
+  reserve: u16 = 0,
 }
 
 pub type SectorCount = u16 where it >= 2
@@ -33,6 +38,7 @@ pub type OpenError =
   | sector_too_small(SizeNeeded)
   | other_layout
   | too_many_records(Priority)
+  | reserve_too_large(Priority)
 
 pub data SizeNeeded { priority: Priority, bytes: Int }
 
@@ -45,6 +51,7 @@ OpenError is Shown {
       }
       :other_layout => "the flash was written with another sector_size or number of sectors"
       :too_many_records(priority) => "the flash has more {priority.name} codes than are allotted"
+      :reserve_too_large(priority) => "the {priority.name} reserve is larger than its codes"
     }
   }
 }
@@ -69,7 +76,12 @@ pub fn Config.validate(self) fails OpenError {
 
     bytes = slots * slot_size
     if @sector_size < bytes { fail :sector_too_small(SizeNeeded { priority, bytes }) }
+    if @priorities.get(priority).reserve > codes { fail :reserve_too_large(priority) }
   }
+}
+
+pub fn retention_for(allotment: Allotment) -> Retention {
+  Retention { places: allotment.codes, age_limit: allotment.age_limit, reserve: allotment.reserve }
 }
 
 pub fn layout(config: Config, priority: Priority) -> Layout {

@@ -6,6 +6,7 @@ import ./budget { Budget, plan_notes, writes_in_a_call }
 import ./draft { Draft }
 import ./log { Log }
 import ./record { Record, Snapshot, with_report }
+import ./retention { Retention }
 import ./table { Capacity }
 
 pub type Refusal = table_full | no_erased_space | write_failed
@@ -219,24 +220,24 @@ pub fn flush(edit area: Area, budget: Budget) {
   area.log.wait_for_erase()
 }
 
-// Flushes, and then ends the drive. Returns false if either fails.
-pub fn end_drive(edit area: Area, budget: Budget, edit draft: Draft) -> Bool {
+// Flushes, and then ends the drive. Returns how many records it forgot, or none if either fails.
+pub fn end_drive(edit area: Area, budget: Budget, retention: Retention, edit draft: Draft) -> u16? {
   proved require is_covered(area, budget) and area.is_sound()
   proved require draft.capacity >= area.table.capacity
   claim is_covered(area, budget)
   claim area.is_sound()
   claim area.log.spare_state != :erasing and is_drained(area)
-  claim if result { area.table.waiting == 0 and has_erased_space(area) }
-  claim before Area.end_drive(ending, _, _) { is_drained(ending) }
+  claim if result is not none { area.table.waiting == 0 and has_erased_space(area) }
+  claim before Area.end_drive(ending, _, _, _) { is_drained(ending) }
 
   flush(edit area, budget)
   is_flushed = has_erased_space(area)
-  has_ended = area.end_drive(kept_slots: note_slots + slots_to_accept, edit draft)
-  if not is_flushed { return false }
+  forgotten = area.end_drive(retention, kept_slots: note_slots + slots_to_accept, edit draft)
+  if not is_flushed { return none }
 
   // The end may have used the spare, or brought on a move. If this fails, there's still space.
   flush(edit area, budget)
-  has_ended
+  forgotten
 }
 
 // The backlog has been saved, unless failed writes have taken every slot but its own.

@@ -4,6 +4,7 @@
 import ./area { Area }
 import ./draft { Draft }
 import ./record { Snapshot, with_report }
+import ./retention { Retention }
 import ./table { Capacity }
 
 // The plan has a slot kept for every record, and at least one more is left for saving early.
@@ -73,18 +74,18 @@ pub fn flush(edit area: Area) -> Bool {
   not needs_move(area) or area.move_now()
 }
 
-// Flushes, and then ends the drive. Returns false if either fails.
-pub fn end_drive(edit area: Area, edit draft: Draft) -> Bool {
+// Flushes, and then ends the drive. Returns how many records it forgot, or none if either fails.
+pub fn end_drive(edit area: Area, retention: Retention, edit draft: Draft) -> u16? {
   proved require has_enough_slots(area) and is_at_rest(area)
   proved require area.is_sound() and draft.capacity >= area.table.capacity
   claim area.is_sound() and is_at_rest(area)
-  claim if result { area.table.waiting == 0 and has_room(area) }
+  claim if result is not none { area.table.waiting == 0 and has_room(area) }
 
   is_flushed = flush(edit area)
-  has_ended = area.end_drive(kept_slots: min_free(area.table.capacity), edit draft)
-  if not is_flushed { return false }
+  forgotten = area.end_drive(retention, kept_slots: min_free(area.table.capacity), edit draft)
+  if not is_flushed { return none }
 
   // The end may have brought on a move. If that fails, there's still room.
   _ = flush(edit area)
-  has_ended
+  forgotten
 }

@@ -18,13 +18,13 @@ test "an end saves what's waiting and ages it, and a report renews only its own 
   priority = each(Priority.all)
   var memory = start()
   report_all(edit memory, priority, [1, 2])
-  memory.end_drive()
+  _ = memory.end_drive()
   expect memory.plan().waiting == counts(0, 0, 0)
   expect listed(memory, priority) == "1:1/1 2:1/1"
 
   report_all(edit memory, priority, [2, 2])
   expect listed(memory, priority) == "1:1/1 2:3/0"
-  memory.end_drive()
+  _ = memory.end_drive()
   expect listed(restart(), priority) == "1:1/2 2:3/1"
 }
 
@@ -32,7 +32,7 @@ test "a refused report doesn't renew an age" {
   var memory =
     start(Config { ..config, budget: faultmem.Budget { ..config.budget, capacitor_us: 0 } })
   memory.report(:critical, 1)
-  memory.end_drive()
+  _ = memory.end_drive()
   Rig.wear_out_slot(3 * slot_size)
   expect memory.report(:critical, 1) fails :write_failed
   expect listed(memory, :critical) == "1:1/1" and listed(restart(), :critical) == "1:1/1"
@@ -43,7 +43,7 @@ test "an end costs one write at each priority that has records, beyond a flush's
   var memory = after_a_saved_round(lesser_codes)
   round(edit memory, lesser_codes)
   (writes, erases) = (Rig.writes(), Rig.erases_by_sector())
-  memory.end_drive()
+  _ = memory.end_drive()
   expect Rig.writes() - writes == 1 + 2 * lesser_codes + if lesser_codes > 0 { 3 } else { 1 }
   expect Rig.erases_by_sector() == erases
 }
@@ -55,7 +55,7 @@ test "a thousand drives with full tables wear the flash little, and don't slow a
   report_all(edit memory, :warning, codes_from(1, 32))
   report_all(edit memory, :info, codes_from(1, 32))
   for drive in 1..=1000 {
-    memory.end_drive()
+    _ = memory.end_drive()
     run_plan(memory)
     start_us = Rig.now_us()
     memory = restart()
@@ -82,7 +82,7 @@ test "in the smallest sectors, with full tables, each end leaves erased space" {
     report_all(edit memory, :critical, codes_from(1, 16))
     report_all(edit memory, :warning, codes_from(1, 36))
     for _ in 0..100 {
-      memory.end_drive()
+      _ = memory.end_drive()
       expect not memory.needs_flush()
     }
 
@@ -98,7 +98,7 @@ test "an end gets past worn slots, even all that its sector has left" {
     }
   }
 
-  memory.end_drive()
+  _ = memory.end_drive()
   expect not memory.needs_flush() and have_age(memory, 1) and have_age(restart(), 1)
 }
 
@@ -126,7 +126,7 @@ test "with no sector to move to, ends go on until only the plan's slots are left
     // A flush fails once a lesser sector is down to 63 slots, of the 126 that are left here.
     for drive in 1..=130 {
       is_done = {
-        memory.end_drive()
+        _ = memory.end_drive()
         true
       } catch _ {
         false

@@ -43,7 +43,7 @@ test "clearing a code keeps the others' ages, also after a reset" {
   var memory = start()
   report_all(edit memory, :critical, [1, 2, 3])
   memory.report(:warning, 2)
-  memory.end_drive()
+  _ = memory.end_drive()
   report_all(edit memory, :critical, [2, 3])
   expect memory.clear_code(:critical, 2)
   for _ in 0..2 {

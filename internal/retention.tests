@@ -1,0 +1,27 @@
+import faultmem { Allotment }
+import random
+import ../tests/model { after_a_drive }
+
+// Few ages are drawn, so that there are ties, and they include both ends of the range.
+test "it forgets what the three steps do, one record at a time" (seed: u64) {
+  var rng = random.new(seed)
+  ages: [u8; 6] = [0, 1, 2, 3, 254, 255]
+  for _ in 0..20 {
+    codes = u16(1 + rng.below(12))
+    records = List.filled_by(rng.below(codes + 1), code => {
+      Record {
+        code: u32(code),
+        count: u32(1 + code),
+        snapshot: [u8(code); 16],
+        age: ages[rng.below(6)],
+      }
+    })
+
+    age_limit = AgeLimit.of(ages[rng.below(6)])
+    reserve = u16(rng.below(codes + 1))
+    var draft = Draft(codes)
+    Retention { places: codes, age_limit, reserve }.apply(records, edit draft)
+    expect draft.all()
+      == after_a_drive(records, Allotment { codes, hold_ticks: 0, age_limit, reserve })
+  }
+}
