@@ -1,12 +1,15 @@
 // Ending a drive ages the records, and what that costs.
 
 import faultmem { Config, FaultMemory, Priority, WornOut }
+import random
 import faultmem/flash { Flash, slot_size }
 import faultmem/simulated { Chip, Rig, SimulatedFlash }
 import ./controller {
   after_a_saved_round, chip, codes_from, config, counts, listed, report_all, restart, round,
   run_plan, start,
 }
+import ./model { after_a_drive }
+import ./settings { draw_settings, redraw_retention }
 
 with Flash, Rig = SimulatedFlash.new(chip)
 
@@ -141,5 +144,51 @@ test "with no sector to move to, ends go on until only the plan's slots are left
     report_all(edit memory, :warning, codes_from(1, 15))
     expect memory.power_failing().saved == counts(1, 15, 0)
     expect listed(restart(), :critical) == "1:1/121 2:1/0"
+  }
+}
+
+// Returns a memory with old records and new ones, whose flash has just lost many slots.
+fn worn_after_some_drives(settings: Config, sectors: Int, edit rng: random.Rng) -> FaultMemory {
+  var memory = FaultMemory.open(settings)
+  for _ in 0..rng.below(100) {
+    priority = Priority.all[rng.below(3)]
+    memory.report(priority, u32(rng.below(settings.priorities.get(priority).codes))) catch _ {}
+    if rng.below(10) == 0 { _ = memory.end_drive() }
+  }
+
+  if rng.below(2) == 0 { memory = restart(settings) }
+  slots = sectors * settings.sector_size / slot_size
+  for _ in 0..rng.below(slots) { Rig.wear_out_slot(rng.below(slots) * slot_size) }
+  memory
+}
+
+test "an end fails if a flush would or a priority is left as it was, and not otherwise" (
+  seed: u64,
+) {
+  set_time_limit(120s)
+  var rng = random.new(seed)
+  var (settings, drawn_chip) = draw_settings(edit rng)
+  redraw_retention(edit settings, edit rng)
+
+  var twin_rng = copy rng
+  would_flush = with Flash, Rig = SimulatedFlash.new(drawn_chip, seed) {
+    var twin = worn_after_some_drives(settings, drawn_chip.sectors, edit twin_rng)
+    {
+      twin.flush()
+      true
+    } catch _ {
+      false
+    }
+  }
+
+  with Flash, Rig = SimulatedFlash.new(drawn_chip, seed) {
+    var memory = worn_after_some_drives(settings, drawn_chip.sectors, edit rng)
+    expected = Priority.all.map(priority => {
+      after_a_drive(memory.records(priority), settings.priorities.get(priority))
+    })
+
+    forgotten: faultmem.Counts? = memory.end_drive() catch _ { none }
+    has_ended = Priority.all.map(priority => copy memory.records(priority)) == expected
+    expect (forgotten is not none) == (would_flush and has_ended)
   }
 }

@@ -4,9 +4,9 @@ import faultmem { Config, FaultMemory, Priority, Record, Refusal }
 import random
 import faultmem/flash { Flash, SlotBytes, slot_size }
 import faultmem/simulated { Rig, SimulatedFlash }
-import ./settings { draw_settings, write_us }
+import ./settings { draw_settings, redraw_retention, write_us }
 
-// `flush` and `clear` take longer if there are lesser records. They're given this long.
+// The calls that wait for erases take longer if there are lesser records. They're given this long.
 const standstill_us = 100_000
 
 type Event =
@@ -16,6 +16,7 @@ type Event =
   | refused(Refusal)
   | worn_out
   | found(List<Record>)
+  | forgot(Int)
 
 // What's left of a write that failed or was cut short.
 type Remains = nothing | garbage | whole | one_bit_at_1
@@ -93,19 +94,34 @@ Spy is Flash {
 type Driver {
   config: Config,
   is_worn: Bool,
+  has_drives: Bool,
   rng: random.Rng,
   lesser_rng: random.Rng,
   lesser_per_cycle: Int,
 }
 
-fn critical_timeline(seed: u64, is_worn: Bool, lesser_per_cycle: Int) -> List<(Int, Event)> {
+fn critical_timeline(
+  seed: u64,
+  is_worn: Bool,
+  lesser_per_cycle: Int,
+  has_drives: Bool = false,
+) -> List<(Int, Event)> {
   var rng = random.new(seed)
   (config, chip) = draw_settings(edit rng)
-  var driver = Driver { config, is_worn, rng, lesser_rng: random.new(seed +% 1), lesser_per_cycle }
+  var driver = Driver {
+    config,
+    is_worn,
+    has_drives,
+    rng,
+    lesser_rng: random.new(seed +% 1),
+    lesser_per_cycle,
+  }
+
   var spy = Spy { config }
   with Flash, Rig = SimulatedFlash.new(chip), Flash, Timeline = edit spy {
     for _ in 0..6 {
       if is_worn { driver.wear() }
+      if has_drives { redraw_retention(edit driver.config, edit driver.rng) }
       driver.run()
     }
   }
@@ -121,6 +137,7 @@ fn Driver.run(edit self) {
   if @rng.below(2) == 0 { @stand_still(edit memory) }
   for _ in 0..@rng.below(400) {
     if @rng.below(80) == 0 { @stand_still(edit memory) } else { @cycle(edit memory) }
+    if @has_drives and @rng.below(20) == 0 { @park(edit memory) }
   }
 
   @shut_down(memory)
@@ -138,6 +155,26 @@ fn Driver.stand_still(edit self, edit memory: FaultMemory) {
   end_standstill(end_us)
   expect is_done or @is_worn
   if not is_done { Timeline.note(:worn_out) }
+}
+
+// Ends a drive, or clears a critical code.
+fn Driver.park(edit self, edit memory: FaultMemory) {
+  end_us = begin_standstill()
+  code = u32(@rng.below(@config.priorities.critical.codes))
+  event = {
+    if @rng.below(4) == 0 {
+      Event.forgot(Int(memory.clear_code(:critical, code)))
+    } else {
+      Event.forgot(memory.end_drive().critical)
+    }
+  } catch _ {
+    Event.worn_out
+  }
+
+  end_standstill(end_us)
+  expect event != :worn_out or @is_worn
+  Timeline.note(event)
+  Timeline.note(:found(copy memory.records(:critical)))
 }
 
 fn Driver.cycle(edit self, edit memory: FaultMemory) {
@@ -212,5 +249,15 @@ test "lesser records don't move a critical answer, write or erase by a microseco
   for is_worn in [false, true] {
     expect critical_timeline(seed, is_worn, lesser_per_cycle: 3)
       == critical_timeline(seed, is_worn, lesser_per_cycle: 0)
+  }
+}
+
+test "lesser records don't change critical ages, what's forgotten, or when that's written" (
+  seed: u64,
+) {
+  set_time_limit(120s)
+  for is_worn in [false, true] {
+    expect critical_timeline(seed, is_worn, lesser_per_cycle: 3, has_drives: true)
+      == critical_timeline(seed, is_worn, lesser_per_cycle: 0, has_drives: true)
   }
 }

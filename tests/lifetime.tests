@@ -1,15 +1,24 @@
 // Runs controllers through many power cycles, with random settings, faults and moments of failure,
 // and checks each startup against a plain history of what was reported.
 
-import faultmem { ByPriority, Config, FaultMemory, Plan, Priority, Progress, Shutdown, Snapshot }
+import faultmem {
+  ByPriority, Config, FaultMemory, Plan, Priority, Progress, Record, Shutdown, Snapshot,
+}
 import random
 import faultmem/flash { Flash }
 import faultmem/simulated { Chip, Rig, SimulatedFlash }
-import ./settings { draw_settings }
+import ./model { after_a_drive }
+import ./settings { draw_settings, redraw_retention }
 import ./witness { Watcher, Witness }
 
-// What's known of one fault. Its nth report had `snapshots[n - 1]`.
-data History { snapshots: List<Snapshot> = [], accepted: Size = 0, surely_saved: Size = 0 }
+// What's known of one fault. Its nth report was `reports[n - 1]`.
+data History { reports: List<Report> = [], accepted: Size = 0, surely_saved: Size = 0 }
+
+// `ends` is how many drives had ended at its priority.
+data Report { snapshot: Snapshot, ends: Int }
+
+// What a call leaves at one priority, when it forgets or ages records.
+data Change { priority: Priority, records: List<Record>, is_end: Bool = false }
 
 // In the last two the chip keeps its power, and any erase that's under way.
 type Ending = full_capacitor | weak_capacitor | no_warning | supply_recovers | processor_resets
@@ -27,6 +36,9 @@ type Life {
   config: Config,
   rng: random.Rng,
   is_worn: Bool,
+  // Whether it also ends drives and clears single codes, which leaves less for the ticks to do.
+  has_drives: Bool,
+  ends: ByPriority<Int> = ByPriority { critical: 0, warning: 0, info: 0 },
   // Each priority draws from the first of these, and from one more than it has room for.
   codes: List<u32>,
   faults: Map<(Priority, u32), History> = Map(),
@@ -35,11 +47,11 @@ type Life {
   // The last run's plan, if the supply lasted until it was begun.
   plan: Plan? = none,
   reached: Reached = :startup(:first_start),
-  // The priority that was being cleared when the power died.
-  half_cleared: Priority? = none,
+  // The changes that a call had yet to make when the power died.
+  half_made: List<Change> = [],
 }
 
-fn live(seed: u64, is_worn: Bool) {
+fn live(seed: u64, is_worn: Bool, has_drives: Bool = false) {
   var rng = random.new(seed)
   (config, chip) = draw_settings(edit rng)
 
@@ -47,10 +59,11 @@ fn live(seed: u64, is_worn: Bool) {
   var codes: List<u32> = [0, u32.max_value()]
   while codes.size < 25 { codes.push_unique(u32(rng.below(1 << 32))) }
 
-  var life = Life { config, rng, is_worn, codes }
+  var life = Life { config, rng, is_worn, has_drives, codes }
   with Flash, Rig = SimulatedFlash.new(chip, seed), Flash, Witness = Watcher(config) {
     for _ in 0..40 {
       if is_worn { life.wear(chip) }
+      if has_drives and life.rng.below(4) == 0 { redraw_retention(edit life.config, edit life.rng) }
       life.power_cycle()
     }
   }
@@ -117,10 +130,15 @@ fn Life.run_plan(edit self, take memory: FaultMemory) {
 // Returns false after a call that may wait for several erases, which the budget doesn't allow for.
 fn Life.step(edit self, edit memory: FaultMemory, reports_in_ten: Int, warning_us: Int) -> Bool {
   chance = @rng.below(400)
+  is_long = chance <= 2 or (@has_drives and chance < 20)
   if chance < 2 {
     @flush(edit memory)
   } else if chance == 2 {
     @clear(edit memory, Priority.all[@rng.below(3)])
+  } else if is_long and chance < 6 {
+    @clear_code(edit memory, Priority.all[@rng.below(3)])
+  } else if is_long {
+    @end_drive(edit memory)
   } else if @rng.below(10) < reports_in_ten {
     @report(edit memory)
   } else if @rng.below(2) == 0 {
@@ -137,7 +155,7 @@ fn Life.step(edit self, edit memory: FaultMemory, reports_in_ten: Int, warning_u
     if waiting == 0 { @mark_saved(priority) }
   }
 
-  chance > 2
+  not is_long
 }
 
 // A write that the power cut short may be whole, and then it's the next startup that sees it.
@@ -162,6 +180,7 @@ fn Life.report(edit self, edit memory: FaultMemory) {
   }
 
   edit history = @faults.get_or_insert((priority, code), History {})
+  report = Report { snapshot, ends: @ends.get(priority) }
   was_flush_needed = memory.needs_flush()
   memory.report(priority, code, snapshot) catch refusal {
     expect refusal != :no_erased_space or was_flush_needed
@@ -171,14 +190,14 @@ fn Life.report(edit self, edit memory: FaultMemory) {
     // A call that the power cut short gave no answer, so its record may have been saved.
     if Rig.is_dead() {
       @order.push_unique((priority, code))
-      history.snapshots.push(snapshot)
+      history.reports.push(report)
     }
 
     return
   }
 
   @order.push_unique((priority, code))
-  history.snapshots.push(snapshot)
+  history.reports.push(report)
   history.accepted += 1
 }
 
@@ -193,21 +212,63 @@ fn Life.flush(self, edit memory: FaultMemory) {
 
 fn Life.clear(edit self, edit memory: FaultMemory, priority: Priority) {
   before = copy memory.records(priority)
-  memory.clear(priority) catch _ {
-    expect @is_worn or Rig.is_dead()
-    expect memory.records(priority) == before
-    if Rig.is_dead() { @half_cleared = priority }
-    return
-  }
-
-  expect memory.records(priority).is_empty()
-  @forget(priority)
+  change = Change { priority, records: [] }
+  memory.clear(priority) catch _ { return @expect_unmade(change, memory, before) }
+  @expect_made(change, memory)
 }
 
-fn Life.forget(edit self, priority: Priority) {
-  @faults.retain((key, _) => key.0 != priority)
-  @order.retain(key => key.0 != priority)
-  Witness.forget(priority)
+fn Life.clear_code(edit self, edit memory: FaultMemory, priority: Priority) {
+  code = @codes[@rng.below(@config.priorities.get(priority).codes + 1)]
+  before = copy memory.records(priority)
+  change = Change { priority, records: before.filter(record => record.code != code) }
+  was_there = memory.clear_code(priority, code) catch _ {
+    return @expect_unmade(change, memory, before)
+  }
+
+  expect was_there == (change.records != before)
+  if was_there { @expect_made(change, memory) } else { expect memory.records(priority) == before }
+}
+
+fn Life.end_drive(edit self, edit memory: FaultMemory) {
+  befores = Priority.all.map(priority => copy memory.records(priority))
+  forgotten: faultmem.Counts? = memory.end_drive() catch _ { none }
+  expect if forgotten is none { @is_worn or Rig.is_dead() } else { not memory.needs_flush() }
+
+  for at, priority in Priority.all {
+    records = after_a_drive(befores[at], @config.priorities.get(priority))
+    if forgotten is some(counts) {
+      expect counts.get(priority) == befores[at].size - records.size
+    }
+
+    change = Change { priority, records, is_end: true }
+    if forgotten is none and memory.records(priority) != records {
+      @expect_unmade(change, memory, befores[at])
+    } else {
+      @expect_made(change, memory)
+    }
+  }
+}
+
+fn Life.expect_unmade(edit self, change: Change, memory: FaultMemory, before: [Record]) {
+  expect @is_worn or Rig.is_dead()
+  expect memory.records(change.priority) == before
+  if Rig.is_dead() { @half_made.push(change) }
+}
+
+// The records that are left were all saved by it.
+fn Life.expect_made(edit self, change: Change, memory: FaultMemory) {
+  priority = change.priority
+  expect memory.records(priority) == change.records
+  for code in @codes {
+    if change.records.all(record => record.code != code) {
+      @faults.retain((key, _) => key != (priority, code))
+      @order.retain(key => key != (priority, code))
+      Witness.forget(priority, code)
+    }
+  }
+
+  @ends.get(priority) += Int(change.is_end)
+  @mark_saved(priority)
 }
 
 fn Life.mark_saved(edit self, priority: Priority) {
@@ -218,9 +279,9 @@ fn Life.mark_saved(edit self, priority: Priority) {
 }
 
 fn Life.check_startup(edit self, memory: FaultMemory) {
-  // Unless that clear took all of the records, it has to have taken none.
-  if @half_cleared.take() is some(priority) and memory.records(priority).is_empty() {
-    @forget(priority)
+  // Unless all of such a change was made, none of it may have been.
+  for change in replace(edit @half_made, []) {
+    if memory.records(change.priority) == change.records { @expect_made(change, memory) }
   }
 
   var behind = ByPriority<Int> { critical: 0, warning: 0, info: 0 }
@@ -236,12 +297,16 @@ fn Life.check_startup(edit self, memory: FaultMemory) {
       edit history = @faults.get_or_insert((priority, code), History {})
       found = records.first_where(record => record.code == code)
       count = Int(found?.count else 0)
-      expect history.surely_saved <= count <= history.snapshots.size
+      expect history.surely_saved <= count <= history.reports.size
       expect count >= Witness.saved_count(priority, code)
-      if found is some(record) { expect record.snapshot == history.snapshots[count - 1] }
+      if found is some(record) {
+        latest = history.reports[count - 1]
+        expect record.snapshot == latest.snapshot
+        expect record.age == min(@ends.get(priority) - latest.ends, 255)
+      }
 
       behind.get(priority) += Int(count < history.accepted)
-      history.snapshots.truncate(count)
+      history.reports.truncate(count)
       (history.accepted, history.surely_saved) = (count, count)
     }
   }
@@ -288,4 +353,14 @@ test "whenever the power fails, the next startup finds what it should" (seed: u6
 test "on flash that's wearing out, records stay whole and saved ones stay saved" (seed: u64) {
   set_time_limit(120s)
   live(seed, is_worn: true)
+}
+
+test "whenever the power fails, ages are exact, and only what should go has gone" (seed: u64) {
+  set_time_limit(120s)
+  live(seed, is_worn: false, has_drives: true)
+}
+
+test "on flash that's wearing out, each priority has all of an end or none" (seed: u64) {
+  set_time_limit(120s)
+  live(seed, is_worn: true, has_drives: true)
 }

@@ -1,6 +1,6 @@
 // Draws the settings of a controller, and a chip to go with them.
 
-import faultmem { Allotment, Budget, ByPriority, Config, Priority }
+import faultmem { AgeLimit, Allotment, Budget, ByPriority, Config, Priority }
 import random
 import faultmem/flash { slot_size }
 import faultmem/simulated { Chip }
@@ -30,6 +30,15 @@ pub fn draw_settings(edit rng: random.Rng) -> (Config, Chip) {
   sectors = Priority.all.sum(priority => Int(priorities.get(priority).sectors))
   chip = Chip { sector_size, sectors, write_us, erase_us, suspend_us }
   (Config { sector_size, budget, priorities }, chip)
+}
+
+// Gives each priority a new age limit and reserve, or none.
+pub fn redraw_retention(edit config: Config, edit rng: random.Rng) {
+  for priority in Priority.all {
+    edit allotment = config.priorities.get(priority)
+    allotment.age_limit = if rng.below(2) == 0 { AgeLimit.of(1 + rng.below(6)) } else { none }
+    allotment.reserve = if rng.below(2) == 0 { u16(rng.below(allotment.codes + 1)) } else { 0 }
+  }
 }
 
 fn draw_allotment(edit rng: random.Rng) -> Allotment {

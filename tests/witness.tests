@@ -11,8 +11,8 @@ pub port Witness {
   // then or later. It's 0 if there was none.
   saved_count(priority: Priority, code: u32) readonly -> Int
 
-  // For when a priority has been cleared.
-  forget(priority: Priority)
+  // For when a record has been cleared or forgotten.
+  forget(priority: Priority, code: u32)
 }
 
 pub type Watcher {
@@ -27,7 +27,7 @@ pub fn Watcher.new(config: Config) -> Watcher { Watcher { config } }
 
 pub Watcher is Witness {
   fn saved_count(self, priority: Priority, code: u32) -> Int { @saved.get((priority, code)) else 0 }
-  fn forget(edit self, priority: Priority) { @saved.retain((key, _) => key.0 != priority) }
+  fn forget(edit self, priority: Priority, code: u32) { _ = @saved.swap_remove((priority, code)) }
 }
 
 pub Watcher is Flash {
