@@ -14,7 +14,7 @@ must only panic explicitly
 import ./flash { Flash }
 import ./internal/area { Area, are_apart, are_sound, largest_capacity }
 import ./internal/budget { writes_in_a_call }
-import ./internal/config { retention_for }
+import ./internal/config { reserves_fit, retention_for }
 import ./internal/contents { holds_just }
 import ./internal/critical
 import ./internal/draft { Draft }
@@ -91,17 +91,17 @@ spec fn FaultMemory.is_all_saved(self, priority: Priority) -> Bool {
   holds_just(@areas.get(priority).log.saved, @records(priority))
 }
 
-spec fn has_left_the_chip_alone() -> Bool {
-  Flash.write never called
-    and Flash.start_erase never called
-    and Flash.pause_erase never called
-    and Flash.poll_erase never called
-}
-
 // Reads the saved records, and gets erased space ready for critical ones, which may mean waiting
 // for erases. Check `needs_flush` afterward. If it fails, the flash hasn't been changed.
 pub fn FaultMemory.open(settings: Config) -> FaultMemory fails OpenError uses flash.Flash {
   claim if succeeds { result.budget == settings.budget }
+  claim if succeeds {
+    reserves_fit(settings) and every priority: Priority {
+      result.retention.get(priority) == retention_for(settings.priorities.get(priority))
+    }
+  }
+
+  claim if fails { Flash.write never called and Flash.start_erase never called }
 
   // Only a first start writes or erases anything but the critical records' sectors.
   spec critical_sectors = settings.priorities.critical.sectors
@@ -166,7 +166,11 @@ pub fn FaultMemory.report(
   claim Flash.write.calls.size <= writes_in_a_call and Flash.pause_erase.calls.size <= 1
   claim Flash.start_erase never called or Flash.pause_erase never called
   claim if priority != :critical {
-    identical(@areas.critical, old @areas.critical) and has_left_the_chip_alone()
+    identical(@areas.critical, old @areas.critical)
+      and Flash.write never called
+      and Flash.start_erase never called
+      and Flash.pause_erase never called
+      and Flash.poll_erase never called
   }
 
   if priority == :critical {
@@ -223,7 +227,24 @@ pub fn FaultMemory.flush(edit self) fails WornOut uses flash.Flash {
 // If the power dies, a priority has had all of that or none. If worn flash prevents it at one, the
 // others go on, and it fails, so calling it again ends another drive. It waits for erases.
 pub fn FaultMemory.end_drive(edit self) -> Counts fails WornOut uses flash.Flash {
+  // Each priority has had all three steps, in memory and on the flash. Or else it has had none,
+  // because a move of its own sectors failed, and the call fails.
+  claim every priority: Priority {
+    (@records(priority) == @retention.get(priority).after_drive((old self).records(priority))
+        and @is_all_saved(priority))
+      or (fails and @areas.get(priority).is_stuck_as((old self).areas.get(priority)))
+  }
+
+  claim if succeeds {
+    not @needs_flush() and every priority: Priority {
+      @areas.get(priority).table.waiting == 0
+        and result.get(priority) == (old self).records(priority).size - @records(priority).size
+    }
+  }
+
   // The critical records are finished with first, so that lesser ones can't hold them up.
+  claim before lesser.end_drive(_, _, _) { critical.end_drive returned _ }
+
   at_critical = critical.end_drive(edit @areas.critical, @budget, @retention.critical, edit @draft)
   at_warning = lesser.end_drive(edit @areas.warning, @retention.warning, edit @draft)
   at_info = lesser.end_drive(edit @areas.info, @retention.info, edit @draft)
@@ -276,19 +297,19 @@ pub fn FaultMemory.clear_code(edit self, priority: Priority, code: u32) -> Bool 
     result == was_there and (not result or @is_all_saved(priority))
   }
 
-  claim was_there or (succeeds and identical(self, old self) and has_left_the_chip_alone())
+  // If it wasn't there, the flash isn't touched.
+  claim if not was_there { succeeds and identical(@areas, old @areas) }
+  claim never uses Flash except [critical.flush, Area.forget]
+  claim before critical.flush(_, _) { was_there }
 
   // Another priority's worn flash doesn't stop it.
   claim succeeds
     or any Log.move_now(log, _, _) returned false { log.layout == @areas.get(priority).log.layout }
-  claim before Area.keep_only(_, _) { critical.flush returned _ }
+  claim before Area.forget(_, _, _) { critical.flush returned _ }
 
   place = @areas.get(priority).table.find(code) else return false
   critical.flush(edit @areas.critical, @budget)
-
-  edit area = @areas.get(priority)
-  @draft.copy_all_but(area.table.all(), place)
-  if not area.keep_only(@draft.all()) { fail WornOut {} }
+  if not @areas.get(priority).forget(place, edit @draft) { fail WornOut {} }
   true
 }
 

@@ -1,10 +1,11 @@
 // One priority's share of the fault memory: its records, and the sectors that they're saved in.
 
+import ../flash { Flash }
 import ./contents { Contents, count_in, holds, holds_just, is_within, overstates_none }
 import ./draft { Draft }
 import ./log { Log }
-import ./record { ByPriority, Record }
-import ./retention { Retention }
+import ./record { ByPriority, Record, older }
+import ./retention { Retention, are_all_aged }
 import ./table { Capacity, Table }
 
 pub data Area { table: Table, log: Log, hold_ticks: u32 }
@@ -56,7 +57,7 @@ spec fn holds_once_aged(
   records.size <= ends_before.size
     and is_within(contents, records)
     and every place, record in records {
-      ends_before[place] <= ends and holds(contents, record.older_by(ends - ends_before[place]))
+      ends_before[place] <= ends and holds(contents, older(record, ends - ends_before[place]))
     }
 }
 
@@ -96,7 +97,7 @@ pub fn Area.load(take log: Log, capacity: Capacity, hold_ticks: u32) -> Area {
     invariant holds_once_aged(log.saved, table.all(), ends_before, ends)
     invariant every done in 0..place { ends_before[done] == ends }
 
-    table.store_saved(u16(place), table.all()[place].older_by(ends - ends_before[place]))
+    table.store_saved(u16(place), older(table.all()[place], ends - ends_before[place]))
     ends_before[place] = ends
   }
 
@@ -187,7 +188,7 @@ pub fn Area.keep_only(edit self, records: [Record]) -> Bool {
   proved require records.all_distinct(record => record.code)
     and overstates_none(@log.saved, records)
   claim @is_sound()
-  claim @table.all() == if result { records } else { (old self).table.all() }
+  claim if result { @table.all() == records } else { @is_stuck_as(old self) }
   claim @table.waiting == if result { 0 } else { old @table.waiting }
   claim if result { @log.free >= @log.min_free } else { @log.has_space_of(old @log) }
   claim @log.spare_state == :needs_erase
@@ -195,6 +196,34 @@ pub fn Area.keep_only(edit self, records: [Record]) -> Bool {
   if not @log.move_now(records, is_forgetting: true) { return false }
   @table.replace_all(records)
   true
+}
+
+// Forgets one record, in the same way.
+pub fn Area.forget(edit self, place: u16, edit draft: Draft) -> Bool {
+  proved require @is_sound() and place < @table.size and draft.capacity >= @table.capacity
+  claim @is_sound() and @log.spare_state == :needs_erase
+  claim if result {
+    @table.all() == (old self).table.all().without(place) and @table.waiting == 0
+  } else {
+    @is_stuck_as(old self) and @table.waiting == old @table.waiting and @log.has_space_of(old @log)
+  }
+
+  draft.copy_all_but(@table.all(), place)
+  proof distinct_without(@table.all(), place, record => record.code)
+  @keep_only(draft.all())
+}
+
+// The drive has ended here, in memory and on the flash, and this many records were forgotten.
+pub spec fn Area.has_ended(self, before: Area, retention: Retention, forgotten: u16?) -> Bool {
+  @table.all() == retention.after_drive(before.table.all())
+    and @table.waiting == 0
+    and (forgotten is none or (forgotten else 0) == before.table.size - @table.size)
+}
+
+// A move of its own sectors has failed, and the records are as they were.
+pub spec fn Area.is_stuck_as(self, before: Area) -> Bool {
+  @table.all() == before.table.all()
+    and any Log.move_now(log, _, _) returned false { log.layout == before.log.layout }
 }
 
 // Forgets and ages records, in flash and then in memory, and returns how many it forgot. If the
@@ -207,7 +236,18 @@ pub fn Area.end_drive(
 ) -> u16? {
   proved require @is_sound() and @log.spare_state is :needs_erase | :erased
   proved require draft.capacity >= @table.capacity
-  claim @is_sound()
+  claim @is_sound() and @log.spare_state is :needs_erase | :erased
+  claim @has_ended(old self, retention, result) or (result is none and @is_stuck_as(old self))
+  claim @table.waiting == if result is none { old @table.waiting } else { 0 }
+
+  // It takes none of the kept slots, nor any while a record is waiting.
+  claim @log.free >= min(min(Int(old @log.free), kept_slots), Int(@log.min_free))
+  claim @table.waiting == 0 or @log.has_space_of(old @log)
+
+  // Unless it forgets a record, runs out of slots or a write fails, it's a single write.
+  claim if result == 0 and old @table.waiting == 0 and old @log.free > kept_slots {
+    Log.append returned false or (Flash.write.calls.size <= 1 and Flash.start_erase never called)
+  }
 
   if @table.size == 0 { return 0 }
   retention.apply(@table.all(), edit draft)
@@ -215,11 +255,28 @@ pub fn Area.end_drive(
 
   // One slot can stand for the whole draft, if that only ages what the flash already has.
   while forgotten == 0 and @table.waiting == 0 and @log.free > kept_slots {
-    if @log.append(:drive_ended) {
-      @table.replace_all(draft.all())
-      return 0
-    }
+    invariant @is_sound() and @log.free >= min(Int(old @log.free), kept_slots)
+    invariant @table.all() == (old self).table.all() and old @table.waiting == @table.waiting
+    invariant @table.waiting == 0 or @log.has_space_of(old @log)
+    invariant Log.append returned false
+      or (Flash.write.calls.size == 0 and @log.free == old @log.free)
+
+    if @age_by_one_write(draft.all()) { return 0 }
   }
 
   if @keep_only(draft.all()) { forgotten } else { none }
+}
+
+// If the write fails, no record has aged.
+fn Area.age_by_one_write(edit self, aged: [Record]) -> Bool {
+  proved require @is_sound() and @log.spare_state is :needs_erase | :erased
+  proved require @log.free > 0 and @table.waiting == 0 and are_all_aged(aged, @table.all())
+  claim @is_sound() and @table.waiting == 0 and @log.free == old @log.free - 1
+  claim @table.all() == if result { aged } else { (old self).table.all() }
+  claim Flash.write.calls.size == 1 and (result or Log.append returned false)
+
+  if not @log.append(:drive_ended) { return false }
+  prove holds_just(@log.saved, aged)
+  @table.replace_all(aged)
+  true
 }

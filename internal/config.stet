@@ -56,6 +56,12 @@ OpenError is Shown {
   }
 }
 
+pub spec fn reserves_fit(config: Config) -> Bool {
+  every priority: Priority {
+    config.priorities.get(priority).reserve <= config.priorities.get(priority).codes
+  }
+}
+
 pub fn Config.validate(self) fails OpenError {
   claim if succeeds {
     slots = @sector_size / slot_size
@@ -63,6 +69,8 @@ pub fn Config.validate(self) fails OpenError {
       and lesser.slots_needed(@priorities.warning.codes) <= slots
       and lesser.slots_needed(@priorities.info.codes) <= slots
   }
+
+  claim if succeeds { reserves_fit(self) }
 
   if @sector_size % slot_size != 0 or @sector_size > max_slots * slot_size { fail :bad_sector_size }
 

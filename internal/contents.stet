@@ -1,6 +1,6 @@
 // What a sector holds, for claims. None of this is in the built program.
 
-import ./record { Record }
+import ./record { Record, older }
 import ./slot { Slot }
 
 // The last record of each code that was read from the sector, at startup or to verify a write. Each
@@ -20,7 +20,7 @@ spec fn one_drive_older(contents: Contents, codes: [u32]) -> Contents {
   claim every code: u32 {
     result.get(code)
       == if codes.has(code) and contents.get(code) is some(record) {
-        record.older_by(1)
+        older(record, 1)
       } else {
         contents.get(code)
       }
@@ -29,7 +29,7 @@ spec fn one_drive_older(contents: Contents, codes: [u32]) -> Contents {
   code = codes.last() else return contents
   others = one_drive_older(contents, codes[..codes.size - 1])
   record = contents.get(code) else return others
-  others.with_entry(code, record.older_by(1))
+  others.with_entry(code, older(record, 1))
 }
 
 pub spec fn count_in(contents: Contents, code: u32) -> Int {

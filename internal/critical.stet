@@ -199,6 +199,10 @@ pub fn flush(edit area: Area, budget: Budget) {
   claim area.is_sound()
   claim area.log.spare_state != :erasing and is_drained(area)
   claim has_erased_space(area) or Area.move_now returned false
+  claim area.table.all() == (old area).table.all() and area.log.spare_state is not :filling(_)
+  claim if old area.table.waiting == 0 {
+    area.table.waiting == 0 and (has_erased_space(area) or not has_erased_space(old area))
+  }
 
   // No waiting record is left until after an erase.
   claim before Area.save_oldest(_) {
@@ -227,6 +231,8 @@ pub fn end_drive(edit area: Area, budget: Budget, retention: Retention, edit dra
   claim is_covered(area, budget)
   claim area.is_sound()
   claim area.log.spare_state != :erasing and is_drained(area)
+  claim area.has_ended(old area, retention, result)
+    or (result is none and area.is_stuck_as(old area))
   claim if result is not none { area.table.waiting == 0 and has_erased_space(area) }
   claim before Area.end_drive(ending, _, _, _) { is_drained(ending) }
 

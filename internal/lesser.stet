@@ -67,6 +67,11 @@ pub fn flush(edit area: Area) -> Bool {
   proved require area.is_sound()
   claim area.is_sound()
   claim if result { area.table.waiting == 0 and has_room(area) }
+  claim area.table.all() == (old area).table.all()
+  claim if old area.table.waiting == 0 {
+    area.table.waiting == 0 and (has_room(area) or not has_room(old area))
+  }
+
   claim if is_at_rest(old area) { is_at_rest(area) }
 
   while area.table.waiting > 0 and has_room(area) { _ = area.save_oldest() }
@@ -79,6 +84,8 @@ pub fn end_drive(edit area: Area, retention: Retention, edit draft: Draft) -> u1
   proved require has_enough_slots(area) and is_at_rest(area)
   proved require area.is_sound() and draft.capacity >= area.table.capacity
   claim area.is_sound() and is_at_rest(area)
+  claim area.has_ended(old area, retention, result)
+    or (result is none and area.is_stuck_as(old area))
   claim if result is not none { area.table.waiting == 0 and has_room(area) }
 
   is_flushed = flush(edit area)

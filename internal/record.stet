@@ -15,8 +15,13 @@ pub data Record { code: u32, count: u32, snapshot: Snapshot, age: u8 = 0 }
 pub const max_age = 255
 
 // Returns the record once this many more drives have ended.
-pub fn Record.older_by(self, drives: Size) -> Record {
-  Record { ..self, age: u8(min(Int(@age) + drives, max_age)) }
+pub fn older(record: Record, drives: Size) -> Record {
+  claim result.code == record.code
+    and result.count == record.count
+    and result.snapshot == record.snapshot
+  claim result.age == min(record.age + drives, 255)
+
+  Record { ..record, age: u8(min(Int(record.age) + drives, max_age)) }
 }
 
 // It fills the places that have no record yet.

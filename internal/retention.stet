@@ -1,12 +1,18 @@
 // Which records the end of a drive forgets.
 
 import ./draft { Draft }
-import ./record { Record, max_age }
+import ./record { Record, max_age, older }
 
 pub type AgeLimit = u8 where it > 0
 
 // One priority's settings, as `Allotment` describes them.
 pub data Retention { places: u16, age_limit: AgeLimit?, reserve: u16 }
+
+spec fn with_age(records: [Record], age: Int) -> Int { records.count(record => record.age == age) }
+
+spec fn younger_than(records: [Record], age: Int) -> Int {
+  records.count(record => record.age < age)
+}
 
 // The records go oldest first, and on a tie the one first reported earliest. So these many are left
 // when it's this one's turn, itself included.
@@ -14,7 +20,7 @@ spec fn left_at_turn_of(records: [Record], place: Int) -> Int {
   require 0 <= place < records.size
 
   age = records[place].age
-  records.count(other => other.age < age) + records[place..].count(other => other.age == age)
+  younger_than(records, age) + with_age(records[place..], age)
 }
 
 spec fn Retention.forgets(self, records: [Record], place: Int) -> Bool {
@@ -30,28 +36,97 @@ spec fn Retention.kept_of_first(self, count: Int, records: [Record]) -> [Record]
   if count <= 0 or count > records.size { return [] }
 
   earlier = @kept_of_first(count - 1, records)
-  if @forgets(records, count - 1) { earlier } else { earlier + [records[count - 1].older_by(1)] }
+  if @forgets(records, count - 1) { earlier } else { earlier + [older(records[count - 1], 1)] }
 }
 
 pub spec fn Retention.after_drive(self, records: [Record]) -> [Record] {
+  opaque
   @kept_of_first(records.size, records)
+}
+
+spec fn Retention.must_keep(self, record: Record, of: Int) -> Bool {
+  is_young = @age_limit is none or record.age < (@age_limit else 0)
+  record.age == 0 or (is_young and @places - of >= @reserve)
+}
+
+pub spec fn are_all_aged(after: [Record], before: [Record]) -> Bool {
+  after.size == before.size and every place, record in before { after[place] == older(record, 1) }
+}
+
+spec fn are_drawn_from(after: [Record], before: [Record]) -> Bool {
+  every kept in after {
+    any record in before { kept == older(record, 1) }
+  }
 }
 
 // Drafts the records that the end of a drive leaves. It takes two passes, however many go.
 pub fn Retention.apply(self, records: [Record], edit draft: Draft) {
   proved require records.size <= draft.capacity
+  claim draft.size <= records.size
   claim draft.all() == @after_drive(records)
+  claim draft.size < records.size or are_all_aged(draft.all(), records)
+  claim are_drawn_from(draft.all(), records)
+  claim if records.all_distinct(record => record.code) {
+    draft.all().all_distinct(record => record.code)
+  }
+
+  // A fault that was seen in this drive is never forgotten, nor one below the limit while there's
+  // room.
+  claim every record in records {
+    not @must_keep(record, records.size) or draft.all().has(older(record, 1))
+  }
 
   // For each age, how many records would be left when the turn of its next one came.
   var left = [0; max_age + 1]
-  for record in records { left[record.age] += 1 }
-  for age in 1..left.size { left[age] += left[age - 1] }
+  for place, record in records {
+    invariant every age in 0..=max_age { left[age] == with_age(records[..place], age) }
+
+    left[record.age] += 1
+  }
+
+  for next in 1..left.size {
+    invariant every age in 0..next {
+      left[age] == younger_than(records, age) + with_age(records, age)
+    }
+
+    invariant every age in next..=max_age { left[age] == with_age(records, age) }
+
+    proof the_younger_add_up(records, next)
+    left[next] += left[next - 1]
+  }
 
   draft.clear()
-  for record in records {
+  for place, record in records {
+    invariant every age in 0..=max_age {
+      left[age] == younger_than(records, age) + with_age(records[place..], age)
+    }
+
+    invariant draft.all() == @kept_of_first(place, records) and draft.size <= place
+    invariant draft.size < place or are_all_aged(draft.all(), records[..place])
+    invariant are_drawn_from(draft.all(), records[..place])
+    invariant if records.all_distinct(each => each.code) {
+      draft.all().all_distinct(each => each.code)
+    }
+
+    invariant every done in records[..place] {
+      not @must_keep(done, records.size) or draft.all().has(older(done, 1))
+    }
+
+    proof no_more_are_left_than_there_are(records, place)
     is_expired = @age_limit is some(limit) and record.age >= limit
     is_in_the_way = record.age > 0 and left[record.age] > Int(@places) - @reserve
-    if not (is_expired or is_in_the_way) { draft.push(record.older_by(1)) }
+    if not (is_expired or is_in_the_way) { draft.push(older(record, 1)) }
     left[record.age] -= 1
   }
+}
+
+proof fn the_younger_add_up(records: [Record], age: Int) {
+  claim younger_than(records, age) == younger_than(records, age - 1) + with_age(records, age - 1)
+}
+
+proof fn no_more_are_left_than_there_are(records: [Record], place: Int) {
+  require 0 <= place < records.size
+  claim left_at_turn_of(records, place) <= records.size
+
+  the_younger_add_up(records, records[place].age + 1)
 }

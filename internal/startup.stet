@@ -2,7 +2,7 @@
 
 import ../flash { Flash, slot_size }
 import ./area { Area, are_apart, are_sound }
-import ./config { Config, OpenError, layout }
+import ./config { Config, OpenError, layout, reserves_fit }
 import ./critical
 import ./emergency { Progress }
 import ./lesser
@@ -32,7 +32,10 @@ pub fn load(config: Config) -> ByPriority<Area> fails OpenError {
   }
 
   claim if succeeds { result.critical.log.layout == layout(config, :critical) }
-  claim if succeeds { are_sound(result) and are_apart(result) }
+  claim if succeeds {
+    are_sound(result) and are_apart(result) and reserves_fit(config)
+  }
+
   claim if succeeds {
     lesser.has_enough_slots(result.warning) and lesser.has_enough_slots(result.info)
   }
