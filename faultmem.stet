@@ -230,7 +230,8 @@ pub fn FaultMemory.end_drive(edit self) -> Counts fails WornOut uses flash.Flash
   // Each priority has had all three steps, in memory and on the flash. Or else it has had none,
   // because a move of its own sectors failed, and the call fails.
   claim every priority: Priority {
-    (@records(priority) == @retention.get(priority).after_drive((old self).records(priority))
+    (@records(priority)
+          == (old self).retention.get(priority).after_drive((old self).records(priority))
         and @is_all_saved(priority))
       or (fails and @areas.get(priority).is_stuck_as((old self).areas.get(priority)))
   }

@@ -92,16 +92,29 @@ pub fn Area.load(take log: Log, capacity: Capacity, hold_ticks: u32) -> Area {
     }
   }
 
-  for place in 0..table.size {
-    invariant table.waiting == 0
-    invariant holds_once_aged(log.saved, table.all(), ends_before, ends)
-    invariant every done in 0..place { ends_before[done] == ends }
+  catch_up(edit table, ends_before, ends)
+  Area { table, log, hold_ticks }
+}
 
-    table.store_saved(u16(place), older(table.all()[place], ends - ends_before[place]))
-    ends_before[place] = ends
+// Ages each record by the ends that were read after its own slot.
+fn catch_up(edit table: Table, ends_before: [u16], ends: u16) {
+  proved require table.waiting == 0 and table.size <= ends_before.size
+  proved require every place in 0..table.size { ends_before[place] <= ends }
+  spec before = (old table).all()
+  claim table.waiting == 0 and table.size == before.size
+  claim every place, record in before {
+    table.all()[place] == older(record, ends - ends_before[place])
   }
 
-  Area { table, log, hold_ticks }
+  for next in 0..table.size {
+    invariant table.waiting == 0 and table.size == before.size
+    invariant every place, record in before {
+      table.all()[place]
+        == if place < next { older(record, ends - ends_before[place]) } else { record }
+    }
+
+    table.store_saved(u16(next), older(table.all()[next], ends - ends_before[next]))
+  }
 }
 
 // Whether a record has been held for as long as it should be.

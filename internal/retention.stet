@@ -59,7 +59,7 @@ spec fn are_drawn_from(after: [Record], before: [Record]) -> Bool {
   }
 }
 
-// Drafts the records that the end of a drive leaves. It takes two passes, however many go.
+// Drafts the records that the end of a drive leaves. It reads them twice, however many go.
 pub fn Retention.apply(self, records: [Record], edit draft: Draft) {
   proved require records.size <= draft.capacity
   claim draft.size <= records.size
@@ -85,13 +85,13 @@ pub fn Retention.apply(self, records: [Record], edit draft: Draft) {
   }
 
   for next in 1..left.size {
+    // The ages that are done count the younger records too.
     invariant every age in 0..next {
       left[age] == younger_than(records, age) + with_age(records, age)
     }
 
     invariant every age in next..=max_age { left[age] == with_age(records, age) }
 
-    proof the_younger_add_up(records, next)
     left[next] += left[next - 1]
   }
 
@@ -104,29 +104,14 @@ pub fn Retention.apply(self, records: [Record], edit draft: Draft) {
     invariant draft.all() == @kept_of_first(place, records) and draft.size <= place
     invariant draft.size < place or are_all_aged(draft.all(), records[..place])
     invariant are_drawn_from(draft.all(), records[..place])
-    invariant if records.all_distinct(each => each.code) {
-      draft.all().all_distinct(each => each.code)
-    }
 
     invariant every done in records[..place] {
       not @must_keep(done, records.size) or draft.all().has(older(done, 1))
     }
 
-    proof no_more_are_left_than_there_are(records, place)
     is_expired = @age_limit is some(limit) and record.age >= limit
     is_in_the_way = record.age > 0 and left[record.age] > Int(@places) - @reserve
     if not (is_expired or is_in_the_way) { draft.push(older(record, 1)) }
     left[record.age] -= 1
   }
-}
-
-proof fn the_younger_add_up(records: [Record], age: Int) {
-  claim younger_than(records, age) == younger_than(records, age - 1) + with_age(records, age - 1)
-}
-
-proof fn no_more_are_left_than_there_are(records: [Record], place: Int) {
-  require 0 <= place < records.size
-  claim left_at_turn_of(records, place) <= records.size
-
-  the_younger_add_up(records, records[place].age + 1)
 }
