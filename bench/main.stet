@@ -4,6 +4,7 @@ import faultmem { Allotment, Budget, ByPriority, Config, FaultMemory, Priority }
 import faultmem/flash { Flash, SlotBytes, erased_slot, slot_size }
 
 const reports = 20_000_000
+const drives = 4000
 
 type InstantFlash { slots_per_sector: Size, slots: List<SlotBytes> }
 
@@ -59,11 +60,31 @@ fn measure(sector_size: u32, codes: u16) {
     print_time("a record of the plan", start, Int(saved.critical) + saved.warning + saved.info)
 
     start = Clock.monotonic()
-    next = FaultMemory.open(config)
+    var next = FaultMemory.open(config)
     print_time("a startup", start, 1)
     if next.records(:critical).sum(record => Int(record.count)) != 2 * reports + Int(codes) {
       panic("reports were lost")
     }
+
+    start = Clock.monotonic()
+    for _ in 0..drives { _ = next.end_drive() }
+    print_time("the end of a drive", start, drives)
+
+    _ = next.power_failing()
+    var reserving = copy config
+    for priority in Priority.all { reserving.priorities.get(priority).reserve = codes / 2 }
+    start = Clock.monotonic()
+    next = FaultMemory.open(reserving)
+    print_time("a startup after those", start, 1)
+
+    start = Clock.monotonic()
+    forgotten = next.end_drive()
+    print_time("an end that forgets", start, 1)
+
+    start = Clock.monotonic()
+    was_there = next.clear_code(:critical, u32(codes) - 1)
+    print_time("clearing a code", start, 1)
+    if forgotten.critical != codes / 2 or not was_there { panic("the wrong records went") }
   }
 }
 
