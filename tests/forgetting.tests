@@ -194,3 +194,17 @@ test "the largest tables forget and age their records, and clear a code" {
     }
   }
 }
+
+test "an end leaves a flush nothing to do, whether it forgot records or brought on a move" {
+  with Flash, Rig = SimulatedFlash.new(Chip { ..chip, erase_us: 500 }) {
+    var memory = start(with_limit(150, Priority.all))
+    for priority in Priority.all { memory.report(priority, 1) }
+    for drive in 1..=151 {
+      forgotten = u16(drive == 151)
+      expect memory.end_drive() == counts(forgotten, forgotten, forgotten)
+      before = (Rig.writes(), Rig.erases_by_sector())
+      memory.flush()
+      expect (Rig.writes(), Rig.erases_by_sector()) == before
+    }
+  }
+}
