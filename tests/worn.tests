@@ -4,7 +4,7 @@ import faultmem { FaultMemory, WornOut }
 import faultmem/flash { Flash, slot_size }
 import faultmem/simulated { Rig, SimulatedFlash }
 import ./controller {
-  after_a_saved_round, chip, counts, has_whole_rounds, repeats, restart, round, run_plan,
+  after_a_saved_round, chip, counts, has_whole_rounds, listed, repeats, restart, round, run_plan,
 }
 
 with Flash, Rig = SimulatedFlash.new(chip)
@@ -52,4 +52,21 @@ test "if that fails too, it saves the lesser records, and leaves the backlog its
   next = restart()
   expect repeats(next, :critical) == [2] and repeats(next, :warning) == List.filled(32, 2)
   expect repeats(next, :info) == []
+}
+
+test "an end and the clearing of a code leave a backlog its slots too" {
+  var memory = after_a_saved_round(lesser_codes: 2)
+  for slot in 2..chip.sector_size / slot_size - 8 { Rig.wear_out_slot(slot * slot_size) }
+  Rig.wear_out_slot(chip.sector_size)  // The other sector's seal
+  for code in 1..=8 { memory.report(:critical, u32(code)) }
+
+  expect memory.end_drive() fails WornOut {}
+  expect memory.clear_code(:critical, 8) fails WornOut {}
+  expect memory.clear_code(:warning, 1)
+  expect memory.plan().waiting == counts(8, 0, 0)
+
+  run_plan(memory)
+  next = restart()
+  expect listed(next, :critical) == "1:2/0 2:1/0 3:1/0 4:1/0 5:1/0 6:1/0 7:1/0 8:1/0"
+  expect listed(next, :warning) == "2:1/1"
 }
