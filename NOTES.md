@@ -1,7 +1,8 @@
 # Notes
 
 ## Open questions about the spec
-None.
+- Does rule 10 cover my own call to clear a lesser code? I took it not to. That call saves the critical backlog if the code is there, and may not touch the flash if it isn't. So it can decide whether a critical report outlives a reset, and renews its age, just as choosing to `flush` would.
+- Should an `end_drive` that fails say how many it forgot, and which priorities were left as they were? It fails with a plain `WornOut`, as a `flush` does, so only `records` shows that.
 
 ## Rules that must always hold
 1. A critical record that was accepted is there at the next startup, with its full count, if the capacitor lasts as long as I said it would and at most one write failed in that run. That holds even in a full plan, and if an erase was under way. The exception is a record that's been cleared or forgotten, as in rule 9.
@@ -34,10 +35,10 @@ None.
   1. It forgets each record whose age is already at or above the limit.
   2. While fewer places are free than the reserve, it forgets the record of greatest age, or on a tie the one first reported earliest, but never one of age 0.
   3. It adds one to the age of each that's left.
-- If the power dies, each priority has had all three steps or none. If worn flash prevents them at a priority, it has none, the others go on, and the call fails. It also fails whenever a `flush` would, or if it can't make up for the erased space that it used.
-- An end that forgets nothing costs one write at each priority beyond a flush's, plus the moves that those bring on. A startup takes about as long however many drives have ended.
+- If the power dies, each priority has had all three steps or none. If worn flash prevents them at a priority, it has none, the others go on, and the call fails. It also fails whenever a `flush` would, and then too the drive has ended wherever it could.
+- An end that forgets nothing costs one write beyond a flush's at each priority that has records, plus the moves that those bring on. That write never makes `needs_flush()` true: with no slot to spare and no sector to move to, the priority doesn't age. A startup takes about as long however many drives have ended.
 - The limit and the reserve may change between startups, and act only when a drive ends. A forgotten code that's reported again is a new record.
-- `clear_code` forgets one code at one priority, waiting or saved. If it wasn't there, the flash isn't touched. If the call fails, the record is kept, and if the power dies, it's either whole or gone.
+- `clear_code` forgets one code at one priority, waiting or saved. If it wasn't there, the flash isn't touched. If the call fails, the record is kept, and if the power dies, it's either whole or gone. If it was there, the critical backlog is saved first, as in a `flush`, even for a lesser code.
 - Forgetting any record, even one that was never saved, takes a move to another sector. So a priority that has no sector left to move to forgets nothing, and stops ageing once a record is due to go.
 - A record's holding period runs from its first unsaved report. A critical one that comes due during an erase or a move to another sector waits until that's over, and stays in the plan meanwhile.
 - If the budget has time for no record, each critical report is saved before it's accepted. If it hasn't time for the plan's two notes, no plan is begun.

@@ -1,7 +1,7 @@
 # faultmem
 A fault memory that delays flash writes to save wear, while always keeping its backlog of critical records small enough to save on a dying capacitor.
 
-It holds fault records in memory and combines their repeats. It keeps erased flash ready, and a plan of what to write when the supply fails. The next startup returns the saved records and says how far the plan got.
+It holds fault records in memory and combines their repeats. It keeps erased flash ready, and a plan of what to write when the supply fails. The next startup returns the saved records and says how far the plan got. Old records can age out, so that new faults have room.
 
 Add it to a project with `stet add DIR brakes/faultmem`. This program runs on the simulated chip that comes with it:
 
@@ -63,8 +63,23 @@ demo/main.stet goes on to a weak capacitor, and a failure during an erase. To us
 | `flush()` | Saves everything, and makes erased space. If worn flash prevents that, it saves all it can and fails with `WornOut` | Several erases |
 | `needs_flush()` | Says whether a new critical code would be refused for lack of erased space, or lesser records are short of it | None |
 | `clear(priority)` | Forgets those records | Several erases |
+| `clear_code(priority, code)` | Forgets one record, and says whether it was there | Several erases, or none if it wasn't there |
+| `end_drive()` | Flushes, forgets old records and ages the rest, and returns how many it forgot at each priority. On worn flash it does all it can and fails with `WornOut` | Several erases |
 
 Make the calls from one task. In each cycle, call `tick` after the reports, since an erase that a report has suspended stands still until the next tick. Once the supply's warning has come, make `power_failing` the next one.
+
+## Ages
+A record's `age` is the number of drives that have ended since its latest report, up to 255. Only `end_drive` ends one, so call it at a standstill. Each priority's `Allotment` has two settings, which may change between startups and act only when a drive ends:
+- `age_limit`, from 1 to 255. By default there's none.
+- `reserve`, the places to keep free for new codes. It's 0 by default, and `open` fails with `:reserve_too_large` if it's more than `codes`.
+
+At each priority, most urgent first, `end_drive` forgets each record whose age is already at or above the limit. While fewer places are free than the reserve, it then forgets the oldest, or on a tie the one first reported earliest, but never one of age 0. Last, it adds one to the others' ages. If the power dies, each priority has had all three steps or none.
+
+**A report that the power lost doesn't renew an age,** since the age is saved with the count and the snapshot. So a fault that recurred just before a reset can still be forgotten when the next drive ends. The same goes for a lesser report that the plan had no time or room for.
+
+**An `end_drive` that fails has still ended the drive** wherever the flash allowed, so don't call it again for the same drive. It doesn't say how many it forgot, but `records` shows what's left.
+
+An end that forgets nothing costs one write more than a `flush` at each priority that has records, and the moves that those bring on. Forgetting any number of a priority's records, or clearing one code, costs a move: an erase, and a copy of the others. With the settings above and full tables, 1,000 drives that each have an end and a plan take 8,860 writes and 109 erases.
 
 ## Choosing the settings
 **The budget.** The plan has time for `(capacitor_us - wait) / write_us - 4` records, where `wait` is `erase_wait_us` if an erase is under way, and otherwise 0. The four writes are two for a call that the warning interrupted, and two for the notes that the next startup reads, which go before and after the critical records. Above, that's 16 records, or 3 during an erase. Give worst-case times, and take the time that it takes you to notice the warning out of `capacitor_us`.
@@ -77,21 +92,30 @@ That number is also the most critical records that are held. An erase doesn't be
 
 **The flash.** Each priority has two or more sectors of its own. A record takes 32 bytes, and a sector has to have room for `4 * codes + 9` critical records, or `2 * codes + 2` lesser ones. So sectors of 4 KiB allow 29 and 63 codes.
 
-**Lesser records** (`:warning` and `:info`) are written only while no critical one is waiting (NOTES.md has one exception, for worn flash), and their sectors are erased only by `flush`, `clear` and a first start. **Check `needs_flush()` after `open`,** and from time to time, and call `flush` at a quiet moment when it's true. After a run that didn't end with a finished plan, lesser records have no erased space until you do. Their reports are accepted and held meanwhile, but the plan counts and saves only those that it has room for.
+**Lesser records** (`:warning` and `:info`) are written only while no critical one is waiting (NOTES.md has one exception, for worn flash), and their sectors are erased only by `flush`, `end_drive`, `clear`, `clear_code` and a first start. **Check `needs_flush()` after `open`,** and from time to time, and call `flush` at a quiet moment when it's true. After a run that didn't end with a finished plan, lesser records have no erased space until you do. Their reports are accepted and held meanwhile, but the plan counts and saves only those that it has room for.
 
-**Worn-out flash.** If the critical records have no erased space and no sector left to move to, their reports are refused. With two sectors, one that's worn out and one reset are enough, and more `sectors` put it off. `needs_flush()` is then true and `flush` fails with `WornOut`, so light the warning lamp. `open` still returns the records, and lesser ones can still be flushed and cleared. But no note can be saved, so **`last_shutdown` may be stale** in this state, and its counts of lesser records wrong.
+**Worn-out flash.** If the critical records have no erased space and no sector left to move to, their reports are refused. With two sectors, one that's worn out and one reset are enough, and more `sectors` put it off. `needs_flush()` is then true and `flush` fails with `WornOut`, so light the warning lamp. `open` still returns the records, and lesser ones can still be flushed, aged and cleared. But no note can be saved, so **`last_shutdown` may be stale** in this state, and its counts of lesser records wrong.
 
 ## What's proved
 **Counting**
-- An accepted report adds exactly one to its own record's count, up to 2^32 - 1, and keeps its snapshot. A new code goes last, and no code has two records. A refused report changes no record.
+- An accepted report adds exactly one to its own record's count, up to 2^32 - 1, keeps its snapshot and makes its age 0. A new code goes last, and no code has two records. A refused report changes no record.
 - `tick` and `flush` change no record, and a `flush` that succeeds leaves none waiting. `clear` forgets all of one priority's records, or none if it fails.
 - A lesser report is refused only for a full table, and a critical one only for that, a lack of erased space or a failed write.
 - If a report is refused for lack of erased space, `needs_flush()` was true before it. After a `flush` that succeeds, it's false.
 - Even a `flush` that fails leaves a lesser record waiting only if a move of its own sectors failed. A `clear` fails only if its own priority's move did.
 
-**Saving.** Here a record is *saved* if it was read back whole from the sector that's in use.
-- After every call, each record is either waiting or saved with its present count and snapshot. No saved count is more than the one in memory.
-- No write and no move to another sector lowers a saved count, except to clear it.
+**Ages and forgetting**
+- After `end_drive`, each priority has just the records that its limit and reserve leave, in order, each one drive older and otherwise the same, and its sector holds those and no others. Or else that priority's records are as they were, a move of its own sectors failed, and so did the call. The claim picks the records by their rank in age. That this is the same as taking them one at a time is only tested.
+- It never forgets a record of age 0, nor one below the limit if the reserve's places are already free.
+- If it succeeds, its counts are right, no record is waiting and `needs_flush()` is false.
+- It's done with the critical records before it begins on the lesser ones.
+- At a priority with nothing to forget and a slot to spare, ageing takes at most one write and no erase, unless that write fails.
+- `clear_code` takes out just that record, says whether it was there, and leaves it out of the sector. If it wasn't there, the flash isn't used. It fails only if its own priority's move did, and then changes no record.
+- `open` succeeds only if each reserve fits its codes, and writes and erases nothing if it fails.
+
+**Saving.** Here a record is *saved* if it was read back whole from the sector that's in use, with an age that counts the ends of drives that were read back after it.
+- After every call, each record is either waiting or saved with its present count, snapshot and age. No saved count is more than the one in memory.
+- No write and no move to another sector lowers a saved count, except to clear or forget that record.
 - No record is first appended to its log before one that was first reported earlier, even in the plan.
 - A whole slot reads back as it was written. However a write or an erase is torn, a slot is either refused or exactly what was written. That doesn't rest on a checksum's luck.
 - The log never erases the sector that it's using, and no two priorities are allotted the same one.
@@ -103,7 +127,7 @@ That number is also the most critical records that are held. An erase doesn't be
 - It writes no record that isn't waiting, and those that it counts as saved are the ones that had waited longest at each priority.
 - If at most one write has failed in the run, the plan's own included, it leaves every critical record saved with its full count. If none of its own fails, it also saves as many lesser ones as it planned. If it can't save all the critical ones, it leaves the lesser ones alone.
 - It has made all its writes to the critical records' sector before it writes a lesser record.
-- `flush` and `clear` save the critical backlog before they move or clear anything, or write a lesser record, unless failed writes have taken every slot but the backlog's own.
+- `flush`, `end_drive`, `clear` and `clear_code` save the critical backlog before they move, age or forget anything, or write a lesser record, unless failed writes have taken every slot but the backlog's own.
 
 **Time and memory**
 - `report` and `tick` make at most two writes. A report waits for an erase at most once, and starts or resumes none after that. A lesser report writes nothing, leaves any erase alone and changes nothing about critical records, and a tick that leaves a critical record waiting saves no lesser one.
@@ -112,22 +136,23 @@ That number is also the most critical records that are held. An erase doesn't be
 - No other index, sum or contract can fail in any call, whatever is in the flash. That leaves out the simulated chip, which panics if it's misused.
 - No call but `open` allocates memory. The compiler checks that.
 
-Those last three assume that your driver's operations return, and don't panic or allocate. `open`, `flush` and `clear` aren't proved to end, since they poll until the driver says that an erase is over.
+Those last three assume that your driver's operations return, and don't panic or allocate. `open`, `flush`, `end_drive`, `clear` and `clear_code` aren't proved to end, since they poll until the driver says that an erase is over.
 
 ## What's only tested
-The proofs stop where the power does. That the next startup finds what was saved, in order, and tells truly how far the plan got, is only tested. So is that a slot is erased before it's written, and that a move's copies go to the right slots. Nor is it proved that the background work gets done: that ticks write everything that's due and make erased space, and that `flush` and `clear` succeed on sound flash.
+The proofs stop where the power does. That the next startup finds what was saved, in order, and tells truly how far the plan got, is only tested. So is that a slot is erased before it's written, and that a move's copies go to the right slots. Nor is it proved that the background work gets done: that ticks write everything that's due and make erased space, and that the calls that wait for erases succeed on sound flash.
 - **Lifetimes.** Random controllers, each with its own sector size and allotments, go through 40 runs of reports, flushes and clears, some on flash that's wearing out. A run ends at any microsecond, with a full, weak or missing capacitor, or with a reset or a recovered supply that leaves the chip powered. Each startup is compared with a history of the reports, and with the writes that were seen to reach the flash, for whole records, their order, and counts that are neither overstated nor lost. Its account of the last run is checked there only on flash that isn't worn.
+- **Ages.** More lifetimes also end drives and clear codes, with limits and reserves that change between startups. Each end is compared with a model that takes the three steps one record at a time. Each startup has to find all of an end or none at each priority, the exact ages, and no record that was forgotten. On flash with many worn slots, an end has to fail just when a twin's `flush` does or a priority is left as it was. The wear of 1,000 drives, and the time of their startups, are tested by an example.
 - **Failed writes.** Each write of a random run is made to fail in turn, and the next startup has to find every accepted critical count. The account is also checked with any two of a small plan's critical slots worn, and any two of its lesser ones. Random storms have to recover from three worn slots in each critical sector, and a run has to be safe after startups that lose their first writes and then die.
-- **Lesser records delay nothing.** The same critical faults are run with and without lesser ones, through flushes, clears and six startups, and have to give the same answers, writes and erases at the same microseconds. That covers the time that `open` takes, capacitors that die in any of the plan's writes, and critical flash that's wearing out. Only `flush` and `clear` may return later.
-- **Updates.** Flash from the version whose last note came after the lesser records has to give the same records and account, wherever its plan stopped.
+- **Lesser records delay nothing.** The same critical faults are run with and without lesser ones, through flushes, clears and six startups, and have to give the same answers, writes and erases at the same microseconds. That covers the time that `open` takes, capacitors that die in any of the plan's writes, and critical flash that's wearing out. More such runs also end drives and clear critical codes, and have to forget the same records and give the same ages. Only the calls that wait for erases may return later.
+- **Updates.** Flash from the version whose last note came after the lesser records has to give the same records and account, with every age 0, wherever its plan stopped.
 - **Wear.** The holding periods are tested by examples, and the costs of too many recurring faults on random storms. So is that faults which fit the plan cost no more for recurring faster, and aren't refused, on a chip that can't suspend an erase.
 
 ## What it assumes
 - The flash is NOR-like: an interrupted write or erase can leave any bits at 1, even all of them, and what it leaves reads the same each time.
 - A write that failed or was cut short without changing a bit can't be seen, so a startup's own writes may be made again in the same slots. If all of a startup's writes fail that way, and then an erase is cut short but reads as blank, that sector can be taken to be erased. Every write is still read back.
-- Saved data doesn't decay. A CRC keeps a decayed record from being returned, but there's no second copy, so an older count may be returned in its place. If the first slot of a sector decays, that priority's records are lost or go back to an earlier sector's, even ones that have been cleared.
+- Saved data doesn't decay. A CRC keeps a decayed record from being returned, but there's no second copy, so an older count and its greater age may be returned in its place, and a decayed end of a drive leaves ages too low. If the first slot of a sector decays, that priority's records are lost or go back to an earlier sector's, even ones that have been cleared or forgotten.
 - `start_erase` and `poll_erase` each take no longer than a write, and `write_us` allows for the code that runs between writes.
 - It has only run on the simulated chip.
 
 ## Speed
-bench/main.stet times the package on a flash that's only memory. On a server's core, a repeat takes about 10 ns, and a record of the plan about 100 ns. With the largest sectors (1 MiB) and 8,189 codes at each priority those stay the same, and a startup takes 5 ms. All of its memory is allocated in `open`.
+bench/main.stet times the package on a flash that's only memory. On a server's core, a repeat takes about 10 ns, and a record of the plan about 100 ns. With the largest sectors (1 MiB) and 8,189 codes at each priority those stay the same, a startup takes 3 to 5 ms however many drives have ended, and an end takes 0.3 ms, or 2 ms if it forgets records. All of its memory is allocated in `open`.

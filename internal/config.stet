@@ -89,6 +89,9 @@ pub fn Config.validate(self) fails OpenError {
 }
 
 pub fn retention_for(allotment: Allotment) -> Retention {
+  claim result.places == allotment.codes
+  claim result.age_limit == allotment.age_limit and result.reserve == allotment.reserve
+
   Retention { places: allotment.codes, age_limit: allotment.age_limit, reserve: allotment.reserve }
 }
 
