@@ -2,7 +2,7 @@
 // critical records small enough to save on a dying capacitor.
 //
 // Open it at startup, `report` each fault, and call `tick` at the end of each of the controller's
-// cycles. When the supply fails, call `power_failing`.
+// cycles. When the supply fails, call `power_failing`, and if it comes back, `carry_on`.
 //
 // Every call uses the nearest provider of `flash.Flash`, which has to be the same chip each time.
 
@@ -17,6 +17,7 @@ import ./internal/budget { writes_in_a_call }
 import ./internal/config { reserves_fit, retention_for }
 import ./internal/contents { holds_just }
 import ./internal/critical
+import ./internal/dip
 import ./internal/draft { Draft }
 import ./internal/emergency { is_erasing }
 import ./internal/lesser
@@ -322,10 +323,29 @@ pub fn FaultMemory.plan(self) -> Plan {
 }
 
 // Carries out the plan. Call it when the supply's warning comes, as soon as any call that's under
-// way has returned. If the controller is still running afterward, `open` the memory again.
-pub fn FaultMemory.power_failing(take self) -> Progress uses flash.Flash {
-  claim result.planned.critical == old @areas.critical.table.waiting
-  claim if every Log.append returned is_saved { is_saved } { result.saved == result.planned }
+// way has returned. If the controller is still running afterward, `carry_on` from the result.
+pub fn FaultMemory.power_failing(take self) -> Halted uses flash.Flash {
+  claim result.progress.planned.critical == old @areas.critical.table.waiting
+  claim if every Log.append returned is_saved { is_saved } {
+    result.progress.saved == result.progress.planned
+  }
 
-  emergency.run(edit @areas, @budget)
+  // The plan leaves a move's copies behind, so that move can't be finished.
+  @areas.critical.log.abandon_move()
+  free = @areas.critical.log.free
+  progress = emergency.run(edit @areas, @budget)
+  has_notes = @areas.critical.log.free != free
+  Halted { progress, has_notes, memory: self }
+}
+
+// A memory whose plan has been carried out. Nothing may be written after the plan's notes until
+// they've been retired, so it has no other call. Drop it to `open` the memory again instead.
+pub unique type Halted { pub readonly progress: Progress, has_notes: Bool, memory: FaultMemory }
+
+// Returns the memory with every record as it was, and those that the plan didn't save still
+// waiting. Call it once the warning has gone and the capacitor is full, if the chip kept its power.
+pub fn Halted.carry_on(take self) -> FaultMemory uses flash.Flash {
+  var memory = take @memory
+  dip.carry_on(edit memory.areas, @has_notes)
+  memory
 }

@@ -142,7 +142,7 @@ test "the plan saves every critical record, and then as many lesser ones as ther
   expect memory.plan() == Plan { waiting: counts(3, 2, 2), planned: counts(3, 2, 1) }
 
   Rig.lose_supply(800)  // Two writes' time has gone on the call that was under way.
-  expect memory.power_failing().saved == counts(3, 2, 1) and not Rig.is_dead()
+  expect memory.power_failing().progress.saved == counts(3, 2, 1) and not Rig.is_dead()
 
   next = restart()
   expect next.records(:critical).size == 3 and next.records(:warning).size == 2
@@ -158,7 +158,7 @@ test "the plan allows for an erase that's under way" {
   memory.tick()
   expect Rig.is_erasing() and memory.plan().planned == counts(1, 0, 0)
   Rig.lose_supply(800)
-  expect memory.power_failing().saved == counts(1, 0, 0) and not Rig.is_dead()
+  expect memory.power_failing().progress.saved == counts(1, 0, 0) and not Rig.is_dead()
   expect restart().counts(:critical) == [(2, 1)]
 }
 
@@ -169,7 +169,7 @@ test "a critical record whose write fails takes a lesser one's time" {
   Rig.wear_out_slot(2 * 32)
 
   Rig.lose_supply(800)
-  expect memory.power_failing().saved == counts(2, 3, 0) and not Rig.is_dead()
+  expect memory.power_failing().progress.saved == counts(2, 3, 0) and not Rig.is_dead()
   expect restart().counts(:critical) == [(0, 1), (1, 1)]
 }
 
@@ -180,7 +180,7 @@ test "lesser records stop being saved early before they use the plan's erased sp
     memory.run(25)
   }
 
-  expect memory.power_failing().saved == counts(0, 4, 0)
+  expect memory.power_failing().progress.saved == counts(0, 4, 0)
   expect restart().records(:warning).map(each => each.count) == [20, 20, 20, 20]
 }
 
@@ -224,7 +224,7 @@ test "a worn slot under the plan's second note isn't blamed on the capacitor" {
   Rig.wear_out_slot(3 * 32)
 
   Rig.lose_supply(800)
-  progress = memory.power_failing()
+  progress = memory.power_failing().progress
   expect restart().last_shutdown == :finished(progress)
 }
 
@@ -272,7 +272,7 @@ test "with any two lesser slots worn, the next startup says how far the plan got
   for address in worn { Rig.wear_out_slot(address) }
 
   Rig.lose_supply(writes * 100)
-  told = memory.power_failing()
+  told = memory.power_failing().progress
   has_ended = not Rig.is_dead()
   written = Flash.write.calls.map(call => call.args.address)
   has_given_up = [2, 4].any(sector => {
@@ -445,7 +445,7 @@ test "the largest sectors and tables are saved and found again" {
     }
 
     Rig.lose_supply(largest.budget.capacitor_us)
-    progress = memory.power_failing()
+    progress = memory.power_failing().progress
     expect progress.saved == counts(8189, 16_383, 16_383)
 
     next = restart(largest)

@@ -56,7 +56,7 @@ fn measure(sector_size: u32, codes: u16) {
     }
 
     start = Clock.monotonic()
-    saved = memory.power_failing().saved
+    saved = memory.power_failing().progress.saved
     print_time("a record of the plan", start, Int(saved.critical) + saved.warning + saved.info)
 
     start = Clock.monotonic()

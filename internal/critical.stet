@@ -60,7 +60,7 @@ pub fn has_erased_space(area: Area) -> Bool { unclaimed_slots(area) >= slots_to_
 
 // A waiting record has a slot kept for it, but writing it takes another in case the write fails.
 // That may be a note's, since a backlog that's never written would hold up the erase for good.
-fn has_slot_to_spare(area: Area) -> Bool { area.log.free > area.table.waiting }
+pub fn has_slot_to_spare(area: Area) -> Bool { area.log.free > area.table.waiting }
 
 pub fn needs_move(area: Area) -> Bool { unclaimed_slots(area) <= move_margin(area.table.capacity) }
 

@@ -142,7 +142,7 @@ test "with no sector to move to, ends go on until only the plan's slots are left
       == ["1:1/121", "1:1/93", "1:1/130"]
     memory.report(:critical, 2)
     report_all(edit memory, :warning, codes_from(1, 15))
-    expect memory.power_failing().saved == counts(1, 15, 0)
+    expect memory.power_failing().progress.saved == counts(1, 15, 0)
     expect listed(restart(), :critical) == "1:1/121 2:1/0"
   }
 }

@@ -53,7 +53,7 @@ fn expect_a_safe_run(config: Config) {
   expect memory.records(:critical).size == config.priorities.critical.codes
   memory.clear(:critical)
   memory.report(:critical, 99)
-  progress = memory.power_failing()
+  progress = memory.power_failing().progress
 
   next = restart(config)
   expect next.last_shutdown == :finished(progress)

@@ -44,6 +44,9 @@ pub fn run_plan(take memory: FaultMemory, capacitor_us: Size = full_capacitor_us
   _ = memory.power_failing()
 }
 
+// The chip keeps its power.
+pub fn dip(take memory: FaultMemory) -> FaultMemory { memory.power_failing().carry_on() }
+
 pub fn restart(settings: Config = config) -> FaultMemory {
   Rig.power_off()
   Rig.power_on()

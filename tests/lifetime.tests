@@ -118,7 +118,7 @@ fn Life.power_cycle(edit self) {
 fn Life.run_plan(edit self, take memory: FaultMemory) {
   @plan = memory.plan()
   before = Rig.writes()
-  progress = memory.power_failing()
+  progress = memory.power_failing().progress
   @reached = match (Rig.writes() - before, Rig.is_dead()) {
     (0, _) => :no_note
     (_, false) => :end_of_plan(progress)
