@@ -344,6 +344,9 @@ pub unique type Halted { pub readonly progress: Progress, has_notes: Bool, memor
 
 // Returns the memory with every record as it was, and those that the plan didn't save still
 // waiting. Call it once the warning has gone and the capacitor is full, if the chip kept its power.
+//
+// It usually makes one write. But if the critical records' sector is filling, it moves them as a
+// startup would, which may mean waiting for an erase. Check `needs_flush` afterward.
 pub fn Halted.carry_on(take self) -> FaultMemory uses flash.Flash {
   var memory = take @memory
   dip.carry_on(edit memory.areas, @has_notes)

@@ -9,6 +9,9 @@ import ./record { ByPriority }
 // `has_notes` is whether the plan wrote to the critical log, in which case it paused any erase.
 pub fn carry_on(edit areas: ByPriority<Area>, has_notes: Bool) {
   if has_notes { retire_notes(edit areas.critical) }
+
+  // The notes took slots, and a move may have been given up, so ticks might not make space in time.
+  if critical.needs_move(areas.critical) { _ = areas.critical.move_now() }
 }
 
 // A later startup would take the plan's notes to be this run's last word, and trust the slots after
