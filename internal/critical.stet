@@ -62,6 +62,9 @@ pub fn has_erased_space(area: Area) -> Bool { unclaimed_slots(area) >= slots_to_
 // That may be a note's, since a backlog that's never written would hold up the erase for good.
 pub fn has_slot_to_spare(area: Area) -> Bool { area.log.free > area.table.waiting }
 
+// A plan's failed writes took the backlog's own slots, and the run carried on with no move.
+fn is_stranded(area: Area) -> Bool { area.log.free < area.table.waiting }
+
 pub fn needs_move(area: Area) -> Bool { unclaimed_slots(area) <= move_margin(area.table.capacity) }
 
 // The limit tightens as soon as an erase is wanted, so that the backlog shrinks until it can begin.
@@ -116,7 +119,10 @@ pub fn report(edit area: Area, budget: Budget, code: u32, snapshot: Snapshot, no
   claim if fails :no_erased_space { not has_erased_space(old area) }
 
   place = area.table.place_for(code) else fail Refusal.table_full
-  if area.table.is_queued(place) { return area.table.repeat(place, snapshot) }
+  if area.table.is_queued(place) and not is_stranded(area) {
+    return area.table.repeat(place, snapshot)
+  }
+
   if not has_erased_space(area) { fail Refusal.no_erased_space }
 
   // The erase may have ended since the last tick, as it has if another report waited it out.
@@ -213,15 +219,20 @@ pub fn flush(edit area: Area, budget: Budget) {
 
   area.log.abandon_move()
   if area.log.spare_state == :erasing { Flash.pause_erase() }
+  drain(edit area)
+
+  if needs_move(area) { _ = area.move_now() }
+  if area.log.spare_state == :needs_erase { area.log.start_erase() }
+  area.log.wait_for_erase()
+}
+
+// Saves the backlog, for as long as there's a slot to spare. No erase may be running.
+pub fn drain(edit area: Area) {
   while area.table.waiting > 0 and has_slot_to_spare(area) {
     invariant has_its_slots(area) and area.log.spare_state is not :filling(_)
 
     _ = area.save_oldest()
   }
-
-  if needs_move(area) { _ = area.move_now() }
-  if area.log.spare_state == :needs_erase { area.log.start_erase() }
-  area.log.wait_for_erase()
 }
 
 // Flushes, and then ends the drive. Returns how many records it forgot, or none if either fails.

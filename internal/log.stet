@@ -119,6 +119,9 @@ pub fn Log.resume_at(edit self, slot: u16) {
   @free = @slots - slot
 }
 
+// Nothing more can be appended until a move.
+pub fn Log.give_up_space(edit self) { @free = 0 }
+
 // Returns whether the slot was saved. One that wasn't is still used up.
 pub fn Log.append(edit self, slot: Slot) -> Bool {
   require @free > 0
