@@ -4,7 +4,7 @@ import faultmem { FaultMemory }
 import random
 import faultmem/flash { Flash, SlotBytes, slot_size }
 import faultmem/simulated { Rig, SimulatedFlash }
-import ./controller { chip, config, repeats, restart, run_plan }
+import ./controller { chip, config, dip, repeats, restart, run_plan }
 import ./settings { draw_settings, write_us }
 
 // The plan's writes are two notes and 16 records, in the slots after the seal.
@@ -41,7 +41,7 @@ Glitch is Flash {
 }
 
 // Returns how many writes the run made. Reports outnumber ticks, so the plan is usually full.
-fn expect_nothing_lost(seed: u64, take glitch: Glitch) -> Int {
+fn expect_nothing_lost(seed: u64, take glitch: Glitch, has_dips: Bool) -> Int {
   var rng = random.new(seed)
   (settings, drawn_chip) = draw_settings(edit rng)
   codes = settings.priorities.critical.codes
@@ -52,6 +52,7 @@ fn expect_nothing_lost(seed: u64, take glitch: Glitch) -> Int {
         0..=3 => memory.tick()
         4 => Rig.wait(rng.below(3000))
         5 => memory.report(:warning, 0)
+        6 if has_dips => memory = dip(memory)
         else => memory.report(:critical, u32(rng.below(codes))) catch _ {}
       }
     }
@@ -69,10 +70,19 @@ fn expect_nothing_lost(seed: u64, take glitch: Glitch) -> Int {
   }
 }
 
+fn fail_each_write(seed: u64, has_dips: Bool) {
+  writes = expect_nothing_lost(seed, Glitch { writes_before: -1, leaves_a_trace: false }, has_dips)
+  for writes_before in 0..writes {
+    _ = expect_nothing_lost(seed, Glitch { writes_before, leaves_a_trace: seed % 2 == 0 }, has_dips)
+  }
+}
+
 test "whichever write of a run fails, the next startup has every accepted count" (seed: u64) {
   set_time_limit(120s)
-  writes = expect_nothing_lost(seed, Glitch { writes_before: -1, leaves_a_trace: false })
-  for writes_before in 0..writes {
-    _ = expect_nothing_lost(seed, Glitch { writes_before, leaves_a_trace: seed % 2 == 0 })
-  }
+  fail_each_write(seed, has_dips: false)
+}
+
+test "whichever write of a run with dips fails, no accepted count is lost either" (seed: u64) {
+  set_time_limit(120s)
+  fail_each_write(seed, has_dips: true)
 }

@@ -95,6 +95,7 @@ type Driver {
   config: Config,
   is_worn: Bool,
   has_drives: Bool,
+  has_dips: Bool,
   rng: random.Rng,
   lesser_rng: random.Rng,
   lesser_per_cycle: Int,
@@ -105,6 +106,7 @@ fn critical_timeline(
   is_worn: Bool,
   lesser_per_cycle: Int,
   has_drives: Bool = false,
+  has_dips: Bool = false,
 ) -> List<(Int, Event)> {
   var rng = random.new(seed)
   (config, chip) = draw_settings(edit rng)
@@ -112,6 +114,7 @@ fn critical_timeline(
     config,
     is_worn,
     has_drives,
+    has_dips,
     rng,
     lesser_rng: random.new(seed +% 1),
     lesser_per_cycle,
@@ -138,6 +141,7 @@ fn Driver.run(edit self) {
   for _ in 0..@rng.below(400) {
     if @rng.below(80) == 0 { @stand_still(edit memory) } else { @cycle(edit memory) }
     if @has_drives and @rng.below(20) == 0 { @park(edit memory) }
+    if @has_dips and @rng.below(15) == 0 { memory = @dip(memory) }
   }
 
   @shut_down(memory)
@@ -200,6 +204,16 @@ fn Driver.cycle(edit self, edit memory: FaultMemory) {
   wait_until(end_us)
 }
 
+// The warning lasts as long in both runs, however many lesser records the plan writes.
+fn Driver.dip(self, take memory: FaultMemory) -> FaultMemory {
+  end_us = Rig.now_us() + @config.budget.capacitor_us
+  halted = memory.power_failing()
+  wait_until(end_us)
+  next = halted.carry_on()
+  Timeline.note(:found(copy next.records(:critical)))
+  next
+}
+
 // The supply fails with no warning, or on a capacitor that may die in any of the plan's writes.
 fn Driver.shut_down(edit self, take memory: FaultMemory) {
   end_us = Rig.now_us() + standstill_us
@@ -260,4 +274,11 @@ test "lesser records don't change critical ages, what's forgotten, or when that'
     expect critical_timeline(seed, is_worn, lesser_per_cycle: 3, has_drives: true)
       == critical_timeline(seed, is_worn, lesser_per_cycle: 0, has_drives: true)
   }
+}
+
+test "lesser records don't make it take longer to carry on, or change what follows" (seed: u64) {
+  set_time_limit(120s)
+  (is_worn, has_drives) = (seed % 2 == 0, seed % 4 < 2)
+  expect critical_timeline(seed, is_worn, lesser_per_cycle: 3, has_drives, has_dips: true)
+    == critical_timeline(seed, is_worn, lesser_per_cycle: 0, has_drives, has_dips: true)
 }

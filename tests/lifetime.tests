@@ -2,7 +2,7 @@
 // and checks each startup against a plain history of what was reported.
 
 import faultmem {
-  ByPriority, Config, FaultMemory, Plan, Priority, Progress, Record, Shutdown, Snapshot,
+  ByPriority, Config, FaultMemory, Halted, Plan, Priority, Progress, Record, Shutdown, Snapshot,
 }
 import random
 import faultmem/flash { Flash }
@@ -25,7 +25,7 @@ type Ending = full_capacitor | weak_capacitor | no_warning | supply_recovers | p
 
 // How far a run really got, which the next startup has to tell.
 type Reached =
-  // The power died in a startup, which had found this.
+  // The power died in a startup, which had found this, or in carrying on from such a plan.
   | startup(Shutdown)
   | no_note
   | torn_first_note
@@ -38,6 +38,7 @@ type Life {
   is_worn: Bool,
   // Whether it also ends drives and clears single codes, which leaves less for the ticks to do.
   has_drives: Bool,
+  has_dips: Bool,
   ends: ByPriority<Int> = ByPriority { critical: 0, warning: 0, info: 0 },
   // Each priority draws from the first of these, and from one more than it has room for.
   codes: List<u32>,
@@ -51,7 +52,7 @@ type Life {
   half_made: List<Change> = [],
 }
 
-fn live(seed: u64, is_worn: Bool, has_drives: Bool = false) {
+fn live(seed: u64, is_worn: Bool, has_drives: Bool = false, has_dips: Bool = false) {
   var rng = random.new(seed)
   (config, chip) = draw_settings(edit rng)
 
@@ -59,7 +60,7 @@ fn live(seed: u64, is_worn: Bool, has_drives: Bool = false) {
   var codes: List<u32> = [0, u32.max_value()]
   while codes.size < 25 { codes.push_unique(u32(rng.below(1 << 32))) }
 
-  var life = Life { config, rng, is_worn, has_drives, codes }
+  var life = Life { config, rng, is_worn, has_drives, has_dips, codes }
   with Flash, Rig = SimulatedFlash.new(chip, seed), Flash, Witness = Watcher(config) {
     for _ in 0..40 {
       if is_worn { life.wear(chip) }
@@ -103,28 +104,62 @@ fn Life.power_cycle(edit self) {
 
   reports_in_ten = @rng.below(10)
   var was_call_short = false
+  @plan = none
   while Rig.now_us() < warning_us {
-    was_call_short = @step(edit memory, reports_in_ten, warning_us)
+    if @has_dips and @rng.below(20) == 0 {
+      memory = @dip(memory)
+      was_call_short = false
+    } else {
+      was_call_short = @step(edit memory, reports_in_ten, warning_us)
+    }
   }
 
-  @plan = none
-  if ending is not (:no_warning | :processor_resets) and not Rig.is_dead() { @run_plan(memory) }
+  if ending is not (:no_warning | :processor_resets) and not Rig.is_dead() { _ = @run_plan(memory) }
   if ending == :full_capacitor and was_call_short and @plan is not none { expect not Rig.is_dead() }
 
   if ending is :full_capacitor | :supply_recovers and not @is_worn { @mark_saved(:critical) }
   if loses_power { Rig.power_off() }
 }
 
-fn Life.run_plan(edit self, take memory: FaultMemory) {
+fn Life.run_plan(edit self, take memory: FaultMemory) -> Halted {
   @plan = memory.plan()
   before = Rig.writes()
-  progress = memory.power_failing().progress
+  halted = memory.power_failing()
   @reached = match (Rig.writes() - before, Rig.is_dead()) {
     (0, _) => :no_note
-    (_, false) => :end_of_plan(progress)
+    (_, false) => :end_of_plan(halted.progress)
     (1, true) => :torn_first_note
     (_, true) => :mid_plan
   }
+
+  halted
+}
+
+// The power may die in either call after all.
+fn Life.dip(edit self, take memory: FaultMemory) -> FaultMemory {
+  records = Priority.all.map(priority => copy memory.records(priority))
+  account = copy memory.last_shutdown
+  halted = @run_plan(memory)
+  if Rig.is_dead() { return halted.carry_on() }
+
+  progress = copy halted.progress
+  next = halted.carry_on()
+  has_notes = @reached != :no_note
+  @reached = if has_notes and Rig.is_dead() { :startup(:finished(progress)) } else { :no_note }
+  @plan = none
+
+  expect next.last_shutdown == account
+  for at, priority in Priority.all {
+    expect next.records(priority) == records[at]
+
+    // A move may save the critical records that the plan failed to.
+    waiting = next.plan().waiting.get(priority)
+    unsaved = progress.waiting.get(priority) - progress.saved.get(priority)
+    expect waiting == unsaved or (priority == :critical and waiting < unsaved)
+  }
+
+  @check_backlog(next)
+  next
 }
 
 // Returns false after a call that may wait for several erases, which the budget doesn't allow for.
@@ -147,6 +182,11 @@ fn Life.step(edit self, edit memory: FaultMemory, reports_in_ten: Int, warning_u
     Rig.wait(min(@rng.below(500), max(warning_us - Rig.now_us(), 0)))
   }
 
+  @check_backlog(memory)
+  not is_long
+}
+
+fn Life.check_backlog(edit self, memory: FaultMemory) {
   for priority in Priority.all {
     waiting = memory.plan().waiting.get(priority)
 
@@ -154,8 +194,6 @@ fn Life.step(edit self, edit memory: FaultMemory, reports_in_ten: Int, warning_u
     expect @unsaved_faults(priority) <= waiting
     if waiting == 0 { @mark_saved(priority) }
   }
-
-  not is_long
 }
 
 // A write that the power cut short may be whole, and then it's the next startup that sees it.
@@ -363,4 +401,14 @@ test "whenever the power fails, ages are exact, and only what should go has gone
 test "on flash that's wearing out, each priority has all of an end or none" (seed: u64) {
   set_time_limit(120s)
   live(seed, is_worn: true, has_drives: true)
+}
+
+test "dips lose no report and count none twice, whenever the power fails later" (seed: u64) {
+  set_time_limit(120s)
+  live(seed, is_worn: false, has_drives: seed % 2 == 0, has_dips: true)
+}
+
+test "on flash that's wearing out, dips keep every record, and saved ones stay saved" (seed: u64) {
+  set_time_limit(120s)
+  live(seed, is_worn: true, has_drives: seed % 2 == 0, has_dips: true)
 }
