@@ -19,9 +19,9 @@ import ./internal/contents { holds_just }
 import ./internal/critical
 import ./internal/dip
 import ./internal/draft { Draft }
-import ./internal/emergency { is_erasing }
+import ./internal/emergency { are_rest_of, is_erasing }
 import ./internal/lesser
-import ./internal/log { Log }
+import ./internal/log { Log, stays_in }
 import ./internal/record { with_report, without_code }
 import ./internal/retention { Retention }
 import ./internal/startup
@@ -69,8 +69,11 @@ pub unique type FaultMemory {
   draft: Draft,
   ticks: Size = 0,
 }
-  // The capacitor can always save the critical backlog.
+  // The capacitor can save the critical backlog. Only a plan's failed writes can take its slots.
   claim critical.is_covered(@areas.critical, @budget)
+  claim every pub method except [power_failing] {
+    critical.keeps_its_slots(old @areas.critical, @areas.critical)
+  }
   // Each record is either waiting or on the flash as it stands.
   claim are_sound(@areas)
   claim are_apart(@areas)
@@ -80,6 +83,17 @@ pub unique type FaultMemory {
 
 spec fn has_same_records(a: FaultMemory, b: FaultMemory) -> Bool {
   every priority: Priority { a.records(priority) == b.records(priority) }
+}
+
+spec fn is_same_run(a: FaultMemory, b: FaultMemory) -> Bool {
+  a.last_shutdown == b.last_shutdown
+    and a.budget == b.budget
+    and a.retention == b.retention
+    and a.ticks == b.ticks
+    and every priority: Priority {
+      a.areas.get(priority).hold_ticks == b.areas.get(priority).hold_ticks
+        and a.areas.get(priority).table.capacity == b.areas.get(priority).table.capacity
+    }
 }
 
 spec fn is_saved_or_stuck(area: Area) -> Bool {
@@ -95,7 +109,10 @@ spec fn FaultMemory.is_all_saved(self, priority: Priority) -> Bool {
 // Reads the saved records, and gets erased space ready for critical ones, which may mean waiting
 // for erases. Check `needs_flush` afterward. If it fails, the flash hasn't been changed.
 pub fn FaultMemory.open(settings: Config) -> FaultMemory fails OpenError uses flash.Flash {
-  claim if succeeds { result.budget == settings.budget }
+  claim if succeeds {
+    result.budget == settings.budget and result.areas.critical.table.waiting == 0
+  }
+
   claim if succeeds {
     reserves_fit(settings) and every priority: Priority {
       result.retention.get(priority) == retention_for(settings.priorities.get(priority))
@@ -317,7 +334,7 @@ pub fn FaultMemory.clear_code(edit self, priority: Priority, code: u32) -> Bool 
 
 // Returns what `power_failing` would write if it were called now.
 pub fn FaultMemory.plan(self) -> Plan {
-  claim result.planned.critical == result.waiting.critical
+  claim result.planned.critical == result.waiting.critical or critical.is_stranded(@areas.critical)
 
   emergency.plan(@areas, @budget)
 }
@@ -325,10 +342,15 @@ pub fn FaultMemory.plan(self) -> Plan {
 // Carries out the plan. Call it when the supply's warning comes, as soon as any call that's under
 // way has returned. If the controller is still running afterward, `carry_on` from the result.
 pub fn FaultMemory.power_failing(take self) -> Halted uses flash.Flash {
-  claim result.progress.planned.critical == old @areas.critical.table.waiting
+  claim result.progress.planned.critical
+    == min(old @areas.critical.table.waiting, old @areas.critical.log.free)
   claim if every Log.append returned is_saved { is_saved } {
     result.progress.saved == result.progress.planned
   }
+
+  // All that changes is that the records which it saved have stopped waiting.
+  claim are_rest_of(result.memory.areas, old @areas, result.progress.saved)
+  claim is_same_run(result.memory, old self)
 
   // The plan leaves a move's copies behind, so that move can't be finished.
   @areas.critical.log.abandon_move()
@@ -341,6 +363,8 @@ pub fn FaultMemory.power_failing(take self) -> Halted uses flash.Flash {
 // A memory whose plan has been carried out. Nothing may be written after the plan's notes until
 // they've been retired, so it has no other call. Drop it to `open` the memory again instead.
 pub unique type Halted { pub readonly progress: Progress, has_notes: Bool, memory: FaultMemory }
+  claim @memory.areas.critical.log.spare_state is not :filling(_)
+  claim @memory.areas.critical.table.waiting == 0 or @memory.areas.critical.log.wasted.slots >= 2
 
 // Returns the memory with every record as it was, and those that the plan didn't save still
 // waiting. Call it once the warning has gone and the capacitor is full, if the chip kept its power.
@@ -348,7 +372,18 @@ pub unique type Halted { pub readonly progress: Progress, has_notes: Bool, memor
 // It usually makes one write. But if the critical records' sector is filling, it moves them as a
 // startup would, which may mean waiting for an erase. Check `needs_flush` afterward.
 pub fn Halted.carry_on(take self) -> FaultMemory uses flash.Flash {
+  claim has_same_records(result, old @memory) and is_same_run(result, old @memory)
+
+  // What was waiting still is, and since the same tick, unless it's critical and has to be moved.
+  spec before = old @memory.areas
+  claim identical(result.areas.critical.table, before.critical.table) or Area.move_now called
+  claim identical(result.areas.warning.table, before.warning.table)
+    and identical(result.areas.info.table, before.info.table)
+
+  claim critical.has_erased_space(result.areas.critical) or Area.move_now returned false
+  claim stays_in(before.critical.log.layout)
+
   var memory = take @memory
-  dip.carry_on(edit memory.areas, @has_notes)
+  dip.carry_on(edit memory.areas, proof_only(memory.budget), @has_notes)
   memory
 }

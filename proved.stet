@@ -66,6 +66,13 @@ pub fn only_open_allocates(
     memory.clear(priority) catch _ {}
     _ = memory.clear_code(priority, code) catch _ {}
     _ = (memory.records(priority).size, memory.needs_flush(), memory.plan())
-    _ = memory.power_failing()
+    _ = memory.power_failing().carry_on()
   }
+}
+
+// A dip loses no report and counts none twice, whatever the chip does.
+pub fn a_dip_changes_no_record(take memory: FaultMemory, edit chip: AnyFlash) -> FaultMemory {
+  claim every priority: Priority { result.records(priority) == (old memory).records(priority) }
+
+  with Flash = edit chip { memory.power_failing().carry_on() }
 }

@@ -4,7 +4,7 @@ import ../flash { Flash }
 import ./area { Area }
 import ./budget { Budget, plan_notes, writes_in_a_call }
 import ./draft { Draft }
-import ./log { Log }
+import ./log { Log, stays_in }
 import ./record { Record, Snapshot, with_report }
 import ./retention { Retention }
 import ./table { Capacity }
@@ -27,10 +27,11 @@ const note_slots = plan_notes + 1
 // A report takes one unclaimed slot, and has to leave one for the writes that drain the backlog.
 const slots_to_accept = 2
 
-// The backlog can be saved on the capacitor: there's time for it, and erased space.
+// The backlog can be saved on the capacitor: there's time for it, and erased space. Only a plan can
+// leave it short of space, and only after two failed writes.
 pub spec fn is_covered(area: Area, budget: Budget) -> Bool {
   budget.covers(area.table.waiting, area.log.spare_state == :erasing)
-    and has_its_slots(area)
+    and (has_its_slots(area) or area.log.wasted.slots >= 2)
     and area.log.min_free >= area.table.capacity + note_slots + slots_to_accept
 }
 
@@ -38,6 +39,12 @@ pub spec fn is_covered(area: Area, budget: Budget) -> Bool {
 spec fn has_its_slots(area: Area) -> Bool {
   for_notes = max(note_slots - area.log.wasted.slots, 0)
   area.table.waiting == 0 or area.log.free >= area.table.waiting + for_notes
+}
+
+// Whatever slots it had for the backlog and the notes, it still has.
+pub spec fn keeps_its_slots(before: Area, after: Area) -> Bool {
+  (has_its_slots(after) or not has_its_slots(before))
+    and (is_stranded(before) or not is_stranded(after))
 }
 
 // A move takes a tick for each record and one for the seal. It begins while there are still enough
@@ -63,7 +70,7 @@ pub fn has_erased_space(area: Area) -> Bool { unclaimed_slots(area) >= slots_to_
 pub fn has_slot_to_spare(area: Area) -> Bool { area.log.free > area.table.waiting }
 
 // A plan's failed writes took the backlog's own slots, and the run carried on with no move.
-fn is_stranded(area: Area) -> Bool { area.log.free < area.table.waiting }
+pub fn is_stranded(area: Area) -> Bool { area.log.free < area.table.waiting }
 
 pub fn needs_move(area: Area) -> Bool { unclaimed_slots(area) <= move_margin(area.table.capacity) }
 
@@ -87,7 +94,7 @@ fn place_to_write(area: Area, place: u16) -> u16 {
 
 pub fn report(edit area: Area, budget: Budget, code: u32, snapshot: Snapshot, now: Size) {
   proved require is_covered(area, budget) and area.is_sound()
-  claim is_covered(area, budget)
+  claim is_covered(area, budget) and keeps_its_slots(old area, area)
   claim area.is_sound()
 
   // The budget allows for one wait. So a report that has waited leaves no erase running, which the
@@ -105,7 +112,8 @@ pub fn report(edit area: Area, budget: Budget, code: u32, snapshot: Snapshot, no
 
   // A record is accepted only if it's in the backlog, which is covered, or has just been saved.
   claim if succeeds {
-    (old area).table.place_for(code) is some(at)
+    not is_stranded(area)
+      and (old area).table.place_for(code) is some(at)
       and (area.table.is_queued(at) or last Area.save(place: at) returned true)
   }
 
@@ -172,13 +180,13 @@ fn admit_by_writing(edit area: Area, place: u16, record: Record, now: Size) -> B
 // Takes the next step of the background work, and never waits for an erase.
 pub fn tick(edit area: Area, budget: Budget, now: Size) {
   proved require is_covered(area, budget) and area.is_sound()
-  claim is_covered(area, budget)
+  claim is_covered(area, budget) and keeps_its_slots(old area, area)
   claim area.is_sound()
   claim Flash.write.calls.size <= 1
 
   // Outside an erase or a move, a record that's due is written while there's any slot to spare.
   claim if old area.log.spare_state is :needs_erase | :erased and (old area).is_due(now) {
-    old area.log.free == old area.table.waiting or Area.save_oldest called
+    old area.log.free <= old area.table.waiting or Area.save_oldest called
   }
 
   match area.log.spare_state {
@@ -201,7 +209,7 @@ pub fn tick(edit area: Area, budget: Budget, now: Size) {
 // If failed writes leave it no slot to spare, only a move can save it.
 pub fn flush(edit area: Area, budget: Budget) {
   proved require is_covered(area, budget) and area.is_sound()
-  claim is_covered(area, budget)
+  claim is_covered(area, budget) and keeps_its_slots(old area, area)
   claim area.is_sound()
   claim area.log.spare_state != :erasing and is_drained(area)
   claim has_erased_space(area) or Area.move_now returned false
@@ -228,8 +236,13 @@ pub fn flush(edit area: Area, budget: Budget) {
 
 // Saves the backlog, for as long as there's a slot to spare. No erase may be running.
 pub fn drain(edit area: Area) {
+  proved require area.is_sound() and area.log.spare_state is not :filling(_)
+  claim area.is_sound() and is_drained(area) and keeps_its_slots(old area, area)
+  claim stays_in(old area.log.layout)
+
   while area.table.waiting > 0 and has_slot_to_spare(area) {
-    invariant has_its_slots(area) and area.log.spare_state is not :filling(_)
+    invariant keeps_its_slots(old area, area) and area.log.spare_state is not :filling(_)
+    invariant stays_in(old area.log.layout)
 
     _ = area.save_oldest()
   }
@@ -239,7 +252,7 @@ pub fn drain(edit area: Area) {
 pub fn end_drive(edit area: Area, budget: Budget, retention: Retention, edit draft: Draft) -> u16? {
   proved require is_covered(area, budget) and area.is_sound()
   proved require draft.capacity >= area.table.capacity
-  claim is_covered(area, budget)
+  claim is_covered(area, budget) and keeps_its_slots(old area, area)
   claim area.is_sound()
   claim area.log.spare_state != :erasing and is_drained(area)
   claim area.has_ended(old area, retention, result)
@@ -259,7 +272,7 @@ pub fn end_drive(edit area: Area, budget: Budget, retention: Retention, edit dra
 
 // The backlog has been saved, unless failed writes have taken every slot but its own.
 pub spec fn is_drained(area: Area) -> Bool {
-  area.table.waiting == 0 or area.log.free == area.table.waiting
+  area.table.waiting == 0 or area.log.free <= area.table.waiting
 }
 
 // Saves the oldest record if asked to, and starts the erase once the backlog can wait for it.
@@ -267,7 +280,7 @@ fn approach_erase(edit area: Area, budget: Budget, should_save: Bool) {
   proved require is_covered(area, budget) and area.is_sound()
   proved require area.log.spare_state == :needs_erase
   proved require not should_save or area.table.waiting > 0
-  claim is_covered(area, budget)
+  claim is_covered(area, budget) and keeps_its_slots(old area, area)
   claim area.is_sound()
   claim area.table.all() == (old area).table.all()
   claim Flash.write.calls.size <= 1
@@ -282,7 +295,7 @@ fn save_oldest_if_room(edit area: Area) {
   claim area.is_sound()
   claim area.log.spare_state == old area.log.spare_state
   claim area.table.waiting <= old area.table.waiting
-  claim if has_its_slots(old area) { has_its_slots(area) }
+  claim keeps_its_slots(old area, area) and area.log.wasted.slots >= old area.log.wasted.slots
 
   if has_slot_to_spare(area) { _ = area.save_oldest() }
 }

@@ -21,7 +21,7 @@ pub data Progress { waiting: Counts, planned: Counts, saved: Counts }
 
 pub fn plan(areas: ByPriority<Area>, budget: Budget) -> Plan {
   proved require critical.is_covered(areas.critical, budget)
-  claim result.planned.critical == areas.critical.table.waiting
+  claim result.planned.critical == min(areas.critical.table.waiting, areas.critical.log.free)
   claim budget.covers(total(result.planned), is_erasing(areas))
 
   waiting = counts(areas, area => area.table.waiting)
@@ -35,27 +35,31 @@ pub fn run(edit areas: ByPriority<Area>, budget: Budget) -> Progress {
   proved require critical.is_covered(areas.critical, budget)
     and are_sound(areas)
     and are_apart(areas)
+  proved require are_none_moving(areas)
 
   // With the erase and the call that may be under way, it never takes longer than the budget.
   claim Flash.start_erase never called and Flash.poll_erase never called
-  claim Flash.pause_erase.calls.size <= Int(is_erasing(old areas))
+  claim before Flash.pause_erase() { is_erasing(old areas) and Flash.pause_erase never called }
   claim Flash.write.calls.size == 0
     or budget.time_to_save(Flash.write.calls.size - plan_notes, is_erasing(old areas))
       <= budget.capacitor_us
 
   // Unless a write fails, every critical record is saved, and each lesser one that was planned.
-  claim result.planned.critical == old areas.critical.table.waiting
+  claim result.planned.critical
+    == min(old areas.critical.table.waiting, old areas.critical.log.free)
   claim if every Log.append returned is_saved { is_saved } { result.saved == result.planned }
 
   // One failed write, in the plan or before it, costs no critical record either.
-  claim if areas.critical.log.wasted.slots <= 1 { result.saved.critical == result.planned.critical }
+  claim if areas.critical.log.wasted.slots <= 1 {
+    result.saved.critical == old areas.critical.table.waiting
+  }
 
   // Then the flash has every critical record with its full count, whenever it was reported.
   claim if result.saved.critical == old areas.critical.table.waiting {
     every record in (old areas).critical.table.all() { holds(areas.critical.log.saved, record) }
   }
 
-  claim if result.saved.critical != old areas.critical.table.waiting {
+  claim if result.saved.critical != result.planned.critical {
     identical(areas.warning, old areas.warning) and identical(areas.info, old areas.info)
   }
 
@@ -76,6 +80,10 @@ pub fn run(edit areas: ByPriority<Area>, budget: Budget) -> Progress {
       or is_waiting_in(old areas.warning, slot)
       or is_waiting_in(old areas.info, slot)
   }
+
+  // The run can carry on from here.
+  claim are_sound(areas) and critical.is_covered(areas.critical, budget)
+  claim are_rest_of(areas, old areas, result.saved)
 
   Plan { waiting, planned } = plan(areas, budget)
   var progress = Progress { waiting, planned, saved: no_counts }
@@ -101,6 +109,18 @@ pub fn run(edit areas: ByPriority<Area>, budget: Budget) -> Progress {
   progress
 }
 
+spec fn are_none_moving(areas: ByPriority<Area>) -> Bool {
+  areas.critical.log.spare_state is not :filling(_)
+    and areas.warning.log.spare_state is not :filling(_)
+    and areas.info.log.spare_state is not :filling(_)
+}
+
+pub spec fn are_rest_of(areas: ByPriority<Area>, before: ByPriority<Area>, saved: Counts) -> Bool {
+  areas.critical.table.is_rest_of(before.critical.table, saved.critical)
+    and areas.warning.table.is_rest_of(before.warning.table, saved.warning)
+    and areas.info.table.is_rest_of(before.info.table, saved.info)
+}
+
 // Whether the area's `count` oldest waiting records have each been appended to its own log.
 pub spec fn has_saved_front(area: Area, count: Int) -> Bool {
   count <= area.table.waiting and every at in 0..count {
@@ -118,7 +138,7 @@ spec fn is_waiting_in(area: Area, slot: Slot) -> Bool {
 fn save(edit area: Area, planned: u16, edit writes_left: u32) -> u16 {
   proved require planned <= area.table.waiting and area.is_accounted_for()
   claim area.is_accounted_for() and area.table.waiting == old area.table.waiting - result
-  claim area.table.all() == (old area).table.all()
+  claim area.table.is_rest_of(old area.table, result)
   claim has_saved_front(old area, result)
   claim before Log.append(_, slot) { is_waiting_in(old area, slot) }
   claim Flash.write.calls.size == old writes_left - writes_left
@@ -126,6 +146,7 @@ fn save(edit area: Area, planned: u16, edit writes_left: u32) -> u16 {
   // Each write takes a slot, and saves a record or is wasted. It stops only when it has to.
   claim old area.log.free - area.log.free == old writes_left - writes_left
   claim area.log.wasted.slots - old area.log.wasted.slots == old writes_left - writes_left - result
+  claim area.log.wasted.slots >= old area.log.wasted.slots
   claim result == planned or writes_left == 0 or area.log.free == 0
   claim if every Log.append returned is_saved { is_saved } {
     result == min(Int(planned), min(Int(old writes_left), Int(old area.log.free)))
@@ -138,7 +159,7 @@ fn save(edit area: Area, planned: u16, edit writes_left: u32) -> u16 {
 
     // The front of the backlog has been saved, and the rest is still waiting.
     invariant has_saved_front(old area, saved)
-    invariant area.table.backlog() == (old area).table.backlog()[saved..]
+    invariant area.table.is_rest_of(old area.table, saved)
 
     // Each write takes a slot, and none is wasted until one fails.
     invariant old area.log.free - area.log.free == old writes_left - writes_left
@@ -177,6 +198,7 @@ fn write_second_note(
   claim Flash.write.calls.size == old writes_left - writes_left
   claim if every Log.append returned is_saved { is_saved } { writes_left >= old writes_left - 1 }
   claim identical(areas.critical.log.saved, old areas.critical.log.saved)
+  claim areas.critical.log.wasted.slots >= old areas.critical.log.wasted.slots
 
   while writes_left > 0 and has_slot_for_note(areas.critical) {
     writes_left -= 1

@@ -63,6 +63,15 @@ pub spec fn Table.waiting_at(self, at: Int) -> Record {
   @records[@backlog()[at]]
 }
 
+// The oldest `saved` records have stopped waiting. Nothing else has changed, not even since when
+// the others have waited.
+pub spec fn Table.is_rest_of(self, before: Table, saved: Int) -> Bool {
+  0 <= saved <= before.waiting
+    and @all() == before.all()
+    and @backlog() == before.backlog()[saved..]
+    and @since_tick == before.since_tick
+}
+
 pub fn Table.new(capacity: Capacity) -> Table {
   claim result.capacity == capacity and result.size == 0 and result.waiting == 0
 
