@@ -425,10 +425,10 @@ test "a sector with the last generation keeps its records, as one with no spare 
   expect restart().counts(:critical) == [(7, 3)]
 }
 
-test "the largest sectors and tables are saved and found again" {
+fn largest_config() -> Config {
   allotment = Allotment { codes: 8189, hold_ticks: 10 }
   lesser_allotment = Allotment { ..allotment, codes: 16_383 }
-  largest = Config {
+  Config {
     sector_size: 1 << 20,
     budget: Budget { capacitor_us: 4_200_000, write_us: 100, erase_wait_us: 500 },
     priorities: ByPriority {
@@ -437,7 +437,10 @@ test "the largest sectors and tables are saved and found again" {
       info: lesser_allotment,
     },
   }
+}
 
+test "the largest sectors and tables are saved and found again" {
+  largest = largest_config()
   with Flash, Rig = SimulatedFlash.new(Chip { ..chip, sector_size: 1 << 20 }) {
     var memory = start(largest)
     for priority in Priority.all {
@@ -453,6 +456,34 @@ test "the largest sectors and tables are saved and found again" {
     for priority in Priority.all {
       codes = largest.priorities.get(priority).codes
       expect next.counts(priority) == List.filled_by(codes, code => (u32(code), u32(1)))
+    }
+  }
+}
+
+// Each plan has time for 9,996 records, and the third dip has to move the critical ones.
+test "the largest tables go through dips, which save the lesser records a part at a time" {
+  var largest = largest_config()
+  largest.budget.capacitor_us = 1_000_000
+  with Flash, Rig = SimulatedFlash.new(Chip { ..chip, sector_size: 1 << 20 }) {
+    var memory = start(largest)
+    for priority in [Priority.warning, :info] { memory.report_codes(priority, 16_383) }
+    for dips in 1..=3 {
+      memory.report_codes(:critical, 8189)
+      halted = memory.power_failing()
+      writes = Rig.writes()
+      memory = halted.carry_on()
+      expect Rig.writes() - writes == if dips == 3 { 8189 + 2 } else { 1 }
+      expect memory.plan().waiting == counts(0, u16(16_383 - dips * (9996 - 8189)), 16_383)
+    }
+
+    for _ in 0..3 { memory = memory.power_failing().carry_on() }
+    next = restart(largest)
+    for (priority, codes, count) in [
+      (Priority.critical, 8189, 3),
+      (:warning, 16_383, 1),
+      (:info, 16_383, 1),
+    ] {
+      expect next.counts(priority) == List.filled_by(codes, code => (u32(code), u32(count)))
     }
   }
 }

@@ -5,6 +5,7 @@ import faultmem/flash { Flash, SlotBytes, erased_slot, slot_size }
 
 const reports = 20_000_000
 const drives = 4000
+const dips = 100_000
 
 type InstantFlash { slots_per_sector: Size, slots: List<SlotBytes> }
 
@@ -69,6 +70,10 @@ fn measure(sector_size: u32, codes: u16) {
     start = Clock.monotonic()
     for _ in 0..drives { _ = next.end_drive() }
     print_time("the end of a drive", start, drives)
+
+    start = Clock.monotonic()
+    for _ in 0..dips { next = next.power_failing().carry_on() }
+    print_time("a dip", start, dips)
 
     _ = next.power_failing()
     var reserving = copy config
