@@ -54,7 +54,7 @@
   - It takes back the plan's notes with one write, so a later loss of power with no warning is `:no_plan`. If the plan wrote nothing, there's no such write.
   - If the critical sector is filling, it moves those records as a startup would, and waits for the erase. That saves any that the plan failed to. On sound flash it takes no longer than a startup in its place.
   - Otherwise an erase that the plan suspended stands still until the next tick.
-  - It neither writes nor erases a lesser sector. If it fails to write in every slot that's left, and can't move, the lesser records have no erased space until a flush, as after a startup.
+  - It neither writes nor erases a lesser sector. If its write fails in every slot that the backlog can spare, and it can't move, the lesser records have no erased space until a flush, as after a startup.
 - A startup that doesn't find the second note erases a critical sector, and copies the critical records, before it returns. A startup neither writes nor erases a lesser sector, unless no priority has a sector in use yet. If the chip kept its power through a reset, the startup first waits out any erase that's under way, even one that the caller began for lesser records.
 - A startup changes nothing and fails if it finds sectors that were laid out differently, or more codes than are allotted, or if a reserve is larger than its priority's codes. Changing the layout takes erasing the flash first.
 - Worn-out slots and sectors are skipped. If a priority has no sector left to move to, the startup still returns its records, but once it has no erased space nothing more is saved there, and critical reports are refused. A slot that may have been disturbed is never written to make up for it. `flush` then saves all it can, at every priority, and fails with `WornOut`, and the other priorities can still be cleared. A priority whose seal has the largest generation, which no real run reaches, can't move either.

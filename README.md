@@ -1,7 +1,7 @@
 # faultmem
 A fault memory that delays flash writes to save wear, while always keeping its backlog of critical records small enough to save on a dying capacitor.
 
-It holds fault records in memory and combines their repeats. It keeps erased flash ready, and a plan of what to write when the supply fails. The next startup returns the saved records and says how far the plan got. Old records can age out, so that new faults have room.
+It holds fault records in memory and combines their repeats. It keeps erased flash ready, and a plan of what to write when the supply fails. The next startup returns the saved records and says how far the plan got. If the supply comes back instead, it carries on with nothing lost. Old records can age out, so that new faults have room.
 
 Add it to a project with `stet add DIR brakes/faultmem`. This program runs on the simulated chip that comes with it:
 
@@ -34,6 +34,11 @@ fn main() {
       Rig.wait(1000)
     }
 
+    // The supply dips as the engine cranks, and recovers.
+    halted = memory.power_failing()
+    memory = halted.carry_on()
+    memory.report(:critical, 0xc0110) catch refusal { Log.line("not recorded: {refusal}") }
+
     Rig.lose_supply(capacitor_us: 4000)
     _ = memory.power_failing()
     Rig.power_off()
@@ -45,7 +50,7 @@ fn main() {
     }
 
     for record in next.records(:critical) {
-      Console.print("{record.code.hex(5)} x {record.count}")  // c0110 x 500
+      Console.print("{record.code.hex(5)} x {record.count}")  // c0110 x 501
     }
   }
 }
@@ -58,7 +63,8 @@ demo/main.stet goes on to a weak capacitor, and a failure during an erase. To us
 | `open(config)` | Reads the records, sets `last_shutdown`, and makes erased space for critical records | One write if the last plan wrote its second note, unless the critical sector is filling. Otherwise an erase, and a copy of the critical records. Several erases at a first start or on worn flash |
 | `report(priority, code, snapshot)` | Counts a fault and keeps its 16 bytes, or fails with a `Refusal` | None, unless a critical record doesn't fit the budget: then `erase_wait_us` and two writes |
 | `tick()` | Writes what's been held long enough, and makes erased space for critical records | Two writes |
-| `power_failing()` | Carries out the plan, and uses up the memory | `capacitor_us` |
+| `power_failing()` | Carries out the plan. It uses up the memory, and returns a `Halted`, whose `progress` says what it saved | `capacitor_us` |
+| `Halted.carry_on()` | Gives the memory back after a dip, and makes erased space for critical records | One write, unless the critical sector is filling. Then an erase and `n + 2` writes, for `n` critical records. Several erases on worn flash |
 | `records(priority)`, `plan()` | Return the records, and how many of those that are waiting the plan would write | None |
 | `flush()` | Saves everything, and makes erased space. If worn flash prevents that, it saves all it can and fails with `WornOut` | Several erases |
 | `needs_flush()` | Says whether a new critical code would be refused for lack of erased space, or lesser records are short of it | None |
@@ -67,6 +73,15 @@ demo/main.stet goes on to a weak capacitor, and a failure during an erase. To us
 | `end_drive()` | Flushes, forgets old records and ages the rest, and returns how many it forgot at each priority. On worn flash it does all it can and fails with `WornOut` | Several erases |
 
 Make the calls from one task. In each cycle, call `tick` after the reports, since an erase that a report has suspended stands still until the next tick. Once the supply's warning has come, make `power_failing` the next one.
+
+## Dips
+If the supply recovers after the plan, call `carry_on` once the warning has gone and the capacitor is full again. It can't fail, and allocates nothing. Every record is as it was, and so are the settings and `last_shutdown`. What the plan had no time for goes on waiting, in the same order and without its holding period starting again. **The chip has to have kept its power.** If it may not have, drop the `Halted` and `open` the memory again, which returns only what was saved.
+
+Both calls take the value that they're called on, so nothing else can come between them. If you keep the memory in a field, make that optional and `take()` it.
+
+**Its longest time on sound flash is an erase and `codes + 2` writes,** for the critical `codes`, and it never takes longer than a startup would in its place. With 16 codes, writes of 200 µs and erases of 45 ms, that's 48.6 ms. It's usually one write. But each dip uses three slots of the critical sector besides its records', and when that's filling, `carry_on` moves to the next one, and waits for its erase unless ticks have already done that. If the supply fails for good in that time, the critical records are safe, but lesser ones that are still waiting are lost.
+
+**Check `needs_flush()` afterward,** as after `open`. Plans use up the lesser records' erased space, and on worn flash the critical ones may have none.
 
 ## Ages
 A record's `age` is the number of drives that have ended since its latest report, up to 255. Only `end_drive` ends one, so call it at a standstill. Each priority's `Allotment` has two settings, which may change between startups and act only when a drive ends:
@@ -92,7 +107,7 @@ That number is also the most critical records that are held. An erase doesn't be
 
 **The flash.** Each priority has two or more sectors of its own. A record takes 32 bytes, and a sector has to have room for `4 * codes + 9` critical records, or `2 * codes + 2` lesser ones. So sectors of 4 KiB allow 29 and 63 codes.
 
-**Lesser records** (`:warning` and `:info`) are written only while no critical one is waiting (NOTES.md has one exception, for worn flash), and their sectors are erased only by `flush`, `end_drive`, `clear`, `clear_code` and a first start. **Check `needs_flush()` after `open`,** and from time to time, and call `flush` at a quiet moment when it's true. After a run that didn't end with a finished plan, lesser records have no erased space until you do. Their reports are accepted and held meanwhile, but the plan counts and saves only those that it has room for.
+**Lesser records** (`:warning` and `:info`) are written only while no critical one is waiting (NOTES.md has the exceptions, for worn flash), and their sectors are erased only by `flush`, `end_drive`, `clear`, `clear_code` and a first start. **Check `needs_flush()` after `open` and `carry_on`,** and from time to time, and call `flush` at a quiet moment when it's true. After a run that didn't end with a finished plan, lesser records have no erased space until you do. Their reports are accepted and held meanwhile, but the plan counts and saves only those that it has room for.
 
 **Worn-out flash.** If the critical records have no erased space and no sector left to move to, their reports are refused. With two sectors, one that's worn out and one reset are enough, and more `sectors` put it off. `needs_flush()` is then true and `flush` fails with `WornOut`, so light the warning lamp. `open` still returns the records, and lesser ones can still be flushed, aged and cleared. But no note can be saved, so **`last_shutdown` may be stale** in this state, and its counts of lesser records wrong.
 
@@ -122,12 +137,18 @@ That number is also the most critical records that are held. An erase doesn't be
 - Outside an erase or a move, a tick tries to write a critical record that's due, if there's a slot to spare.
 
 **The plan**
-- After every call, the critical backlog fits the budget, allowing for an erase if one is under way, and the log has counted a free slot for each record in it.
+- After every call, the critical backlog fits the budget, allowing for an erase if one is under way, and the log has counted a free slot for each record in it. The exception is after a `carry_on` whose move failed, when at least two writes had failed too. No other call leaves the backlog short of slots, and it's never short after a critical report that was accepted.
 - The plan makes no more writes than the budget has time for, waits for an erase at most once, and starts or resumes none.
 - It writes no record that isn't waiting, and those that it counts as saved are the ones that had waited longest at each priority.
-- If at most one write has failed in the run, the plan's own included, it leaves every critical record saved with its full count. If none of its own fails, it also saves as many lesser ones as it planned. If it can't save all the critical ones, it leaves the lesser ones alone.
+- If at most one write has failed in the run, the plan's own included, it leaves every critical record saved with its full count. If none of its own fails, it also saves as many lesser ones as it planned. If it can't save all the critical ones that it planned to, it leaves the lesser ones alone.
 - It has made all its writes to the critical records' sector before it writes a lesser record.
 - `flush`, `end_drive`, `clear` and `clear_code` save the critical backlog before they move, age or forget anything, or write a lesser record, unless failed writes have taken every slot but the backlog's own.
+
+**Dips**
+- Whatever the chip answers, the plan and then `carry_on` change no record, nor their order, the settings, the count of ticks or `last_shutdown`.
+- The records that the plan saved stop waiting. The others wait on in the same order, and since the same tick, unless they're critical and `carry_on` tries a move.
+- After `carry_on` there's erased space for a critical report, and the lesser records have what the plan left them, unless a move failed. All that's proved of the other calls holds after it too.
+- It writes and erases only in the critical records' sectors. Unless it moves or a write fails, it makes at most one write and no erase. Its time when it does move is only tested.
 
 **Time and memory**
 - `report` and `tick` make at most two writes. A report waits for an erase at most once, and starts or resumes none after that. A lesser report writes nothing, leaves any erase alone and changes nothing about critical records, and a tick that leaves a critical record waiting saves no lesser one.
@@ -136,23 +157,24 @@ That number is also the most critical records that are held. An erase doesn't be
 - No other index, sum or contract can fail in any call, whatever is in the flash. That leaves out the simulated chip, which panics if it's misused.
 - No call but `open` allocates memory. The compiler checks that.
 
-Those last three assume that your driver's operations return, and don't panic or allocate. `open`, `flush`, `end_drive`, `clear` and `clear_code` aren't proved to end, since they poll until the driver says that an erase is over.
+Those last three assume that your driver's operations return, and don't panic or allocate. `open`, `carry_on`, `flush`, `end_drive`, `clear` and `clear_code` aren't proved to end, since they poll until the driver says that an erase is over.
 
 ## What's only tested
 The proofs stop where the power does. That the next startup finds what was saved, in order, and tells truly how far the plan got, is only tested. So is that a slot is erased before it's written, and that a move's copies go to the right slots. Nor is it proved that the background work gets done: that ticks write everything that's due and make erased space, and that the calls that wait for erases succeed on sound flash.
 - **Lifetimes.** Random controllers, each with its own sector size and allotments, go through 40 runs of reports, flushes and clears, some on flash that's wearing out. A run ends at any microsecond, with a full, weak or missing capacitor, or with a reset or a recovered supply that leaves the chip powered. Each startup is compared with a history of the reports, and with the writes that were seen to reach the flash, for whole records, their order, and counts that are neither overstated nor lost. Its account of the last run is checked there only on flash that isn't worn.
 - **Ages.** More lifetimes also end drives and clear codes, with limits and reserves that change between startups. Each end is compared with a model that takes the three steps one record at a time. Each startup has to find all of an end or none at each priority, the exact ages, and no record that was forgotten. On flash with many worn slots, an end has to fail just when a twin's `flush` does or a priority is left as it was. The wear of 1,000 drives, and the time of their startups, are tested by an example.
-- **Failed writes.** Each write of a random run is made to fail in turn, and the next startup has to find every accepted critical count. The account is also checked with any two of a small plan's critical slots worn, and any two of its lesser ones. Random storms have to recover from three worn slots in each critical sector, and a run has to be safe after startups that lose their first writes and then die.
-- **Lesser records delay nothing.** The same critical faults are run with and without lesser ones, through flushes, clears and six startups, and have to give the same answers, writes and erases at the same microseconds. That covers the time that `open` takes, capacitors that die in any of the plan's writes, and critical flash that's wearing out. More such runs also end drives and clear critical codes, and have to forget the same records and give the same ages. Only the calls that wait for erases may return later.
+- **Dips.** More lifetimes also dip, and the power may die in either call. Their startups are checked in the same way, so a dip's plan mustn't be told as the last one. On sound flash, `carry_on` is timed against a startup in its place after random runs, and against its longest time. Examples cover a dip in an erase or a move, any two worn slots, a backlog that's left with no slots, and a supply that sags again.
+- **Failed writes.** Each write of a random run, with or without dips, is made to fail in turn, and the next startup has to find every accepted critical count. The account is also checked with any two of a small plan's critical slots worn, and any two of its lesser ones. Random storms have to recover from three worn slots in each critical sector, and a run has to be safe after startups that lose their first writes and then die.
+- **Lesser records delay nothing.** The same critical faults are run with and without lesser ones, through flushes, clears and six startups, and have to give the same answers, writes and erases at the same microseconds. That covers the time that `open` takes, capacitors that die in any of the plan's writes, and critical flash that's wearing out. More such runs also end drives and clear critical codes, and have to forget the same records and give the same ages. Others dip, and have to carry on in the same time. Only the plan and the calls that flush or clear may return later.
 - **Updates.** Flash from the version whose last note came after the lesser records has to give the same records and account, with every age 0, wherever its plan stopped.
 - **Wear.** The holding periods are tested by examples, and the costs of too many recurring faults on random storms. So is that faults which fit the plan cost no more for recurring faster, and aren't refused, on a chip that can't suspend an erase.
 
 ## What it assumes
 - The flash is NOR-like: an interrupted write or erase can leave any bits at 1, even all of them, and what it leaves reads the same each time.
-- A write that failed or was cut short without changing a bit can't be seen, so a startup's own writes may be made again in the same slots. If all of a startup's writes fail that way, and then an erase is cut short but reads as blank, that sector can be taken to be erased. Every write is still read back.
+- A write that failed or was cut short without changing a bit can't be seen, so a startup's own writes may be made again in the same slots. If all the writes of a startup or a `carry_on` fail that way, and then an erase is cut short but reads as blank, that sector can be taken to be erased. Every write is still read back.
 - Saved data doesn't decay. A CRC keeps a decayed record from being returned, but there's no second copy, so an older count and its greater age may be returned in its place, and a decayed end of a drive leaves ages too low. If the first slot of a sector decays, that priority's records are lost or go back to an earlier sector's, even ones that have been cleared or forgotten.
 - `start_erase` and `poll_erase` each take no longer than a write, and `write_us` allows for the code that runs between writes.
 - It has only run on the simulated chip.
 
 ## Speed
-bench/main.stet times the package on a flash that's only memory. On a server's core, a repeat takes about 10 ns, and a record of the plan about 100 ns. With the largest sectors (1 MiB) and 8,189 codes at each priority those stay the same, a startup takes 3 to 5 ms however many drives have ended, and an end takes 0.3 ms, or 2 ms if it forgets records. All of its memory is allocated in `open`.
+bench/main.stet times the package on a flash that's only memory. On a server's core, a repeat takes about 10 ns, a record of the plan about 100 ns, and a dip with nothing waiting about 200 ns. With the largest sectors (1 MiB) and 8,189 codes at each priority those stay the same, a startup takes 3 to 5 ms however many drives have ended, and an end takes 0.3 ms, or 2 ms if it forgets records. All of its memory is allocated in `open`.

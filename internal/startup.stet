@@ -16,7 +16,8 @@ pub type Shutdown =
   // The flash had no fault memory in it.
   | first_start
   // No note of a plan reached the flash. No warning came, the capacitor died at once, the budget
-  // had no time for a plan, or the flash failed to write its notes.
+  // had no time for a plan, or the flash failed to write its notes. A plan that the run carried on
+  // from doesn't count.
   | no_plan
   // The capacitor died during the plan. Or failed writes left no time or slot for its second note,
   // or to try its last write at a lesser priority again.
