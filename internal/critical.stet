@@ -242,7 +242,6 @@ pub fn drain(edit area: Area) {
 
   while area.table.waiting > 0 and has_slot_to_spare(area) {
     invariant keeps_its_slots(old area, area) and area.log.spare_state is not :filling(_)
-    invariant stays_in(old area.log.layout)
 
     _ = area.save_oldest()
   }

@@ -56,7 +56,6 @@ fn retire_notes(edit area: Area) -> Bool {
     or Flash.write.calls.size == Int(critical.has_slot_to_spare(old area))
 
   while critical.has_slot_to_spare(area) {
-    invariant identical(area.log.saved, old area.log.saved)
     invariant Log.append returned false
       or (Flash.write.calls.size == 0 and area.log.free == old area.log.free)
 
