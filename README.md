@@ -112,6 +112,8 @@ That number is also the most critical records that are held. An erase doesn't be
 **Worn-out flash.** If the critical records have no erased space and no sector left to move to, their reports are refused. With two sectors, one that's worn out and one reset are enough, and more `sectors` put it off. `needs_flush()` is then true and `flush` fails with `WornOut`, so light the warning lamp. `open` still returns the records, and lesser ones can still be flushed, aged and cleared. But no note can be saved, so **`last_shutdown` may be stale** in this state, and its counts of lesser records wrong.
 
 ## What's proved
+These rules go by what the library keeps track of, such as each table's size, the free slots and whether an erase is under way. That those match your settings and the chip is only tested.
+
 **Counting**
 - An accepted report adds exactly one to its own record's count, up to 2^32 - 1, keeps its snapshot and makes its age 0. A new code goes last, and no code has two records. A refused report changes no record.
 - `tick` and `flush` change no record, and a `flush` that succeeds leaves none waiting. `clear` forgets all of one priority's records, or none if it fails.
@@ -120,35 +122,35 @@ That number is also the most critical records that are held. An erase doesn't be
 - Even a `flush` that fails leaves a lesser record waiting only if a move of its own sectors failed. A `clear` fails only if its own priority's move did.
 
 **Ages and forgetting**
-- After `end_drive`, each priority has just the records that its limit and reserve leave, in order, each one drive older and otherwise the same, and its sector holds those and no others. Or else that priority's records are as they were, a move of its own sectors failed, and so did the call. The claim picks the records by their rank in age. That this is the same as taking them one at a time is only tested.
+- After `end_drive`, each priority has just the records that its limit and reserve leave, in order, each one drive older and otherwise the same, and its sector holds those and no others. If a move of its own sectors fails, it may instead be left as it was, and then the call fails. The proof ranks the records by age all at once. That this matches forgetting them one at a time is only tested.
 - It never forgets a record of age 0, nor one below the limit if the reserve's places are already free.
 - If it succeeds, its counts are right, no record is waiting and `needs_flush()` is false.
 - It's done with the critical records before it begins on the lesser ones.
-- At a priority with nothing to forget and a slot to spare, ageing takes at most one write and no erase, unless that write fails.
+- At a priority with nothing to forget and a slot to spare, ageing takes at most one write and no erase, unless that write fails. The flushes that `end_drive` makes before and after it may take more.
 - `clear_code` takes out just that record, says whether it was there, and leaves it out of the sector. If it wasn't there, the flash isn't used. It fails only if its own priority's move did, and then changes no record.
 - `open` succeeds only if each reserve fits its codes, and writes and erases nothing if it fails.
 
-**Saving.** Here a record is *saved* if it was read back whole from the sector that's in use, with an age that counts the ends of drives that were read back after it.
+**Saving.** Here a record is *saved* if it was read back whole from the sector that's in use, and each end of a drive that was read back after it adds one to its age. That a move to another sector really writes and checks its copies is only tested.
 - After every call, each record is either waiting or saved with its present count, snapshot and age. No saved count is more than the one in memory.
 - No write and no move to another sector lowers a saved count, except to clear or forget that record.
-- No record is first appended to its log before one that was first reported earlier, even in the plan.
 - A whole slot reads back as it was written. However a write or an erase is torn, a slot is either refused or exactly what was written. That doesn't rest on a checksum's luck.
 - The log never erases the sector that it's using, and no two priorities are allotted the same one.
-- Outside an erase or a move, a tick tries to write a critical record that's due, if there's a slot to spare.
 
 **The plan**
-- After every call, the critical backlog fits the budget, allowing for an erase if one is under way, and the log has counted a free slot for each record in it. The exception is after a `carry_on` whose move failed, when at least two writes had failed too. No other call leaves the backlog short of slots, and it's never short after a critical report that was accepted.
+- After every call, the critical backlog fits the budget, allowing for an erase if one is under way. That counts writes and one wait for an erase, but **no time for `start_erase` or `poll_erase`.** A slow `start_erase` can make the plan overrun the capacitor (see REVIEWS.md).
+- Each record in that backlog has a free slot kept for it. Only a dip can leave it short, and only if at least two writes and then `carry_on`'s move have failed. It's never short after a critical report that was accepted.
 - The plan makes no more writes than the budget has time for, waits for an erase at most once, and starts or resumes none.
 - It writes no record that isn't waiting, and those that it counts as saved are the ones that had waited longest at each priority.
-- If at most one write has failed in the run, the plan's own included, it leaves every critical record saved with its full count. If none of its own fails, it also saves as many lesser ones as it planned. If it can't save all the critical ones that it planned to, it leaves the lesser ones alone.
+- If at most one write has failed in the run, the plan's own included, it leaves every critical record saved with its full count. If it can't save all the critical ones that it planned to, it leaves the lesser ones alone.
+- If none of its writes fails, it saves as many lesser records as it planned. That it plans as many as it has time and room for is only tested.
 - It has made all its writes to the critical records' sector before it writes a lesser record.
 - `flush`, `end_drive`, `clear` and `clear_code` save the critical backlog before they move, age or forget anything, or write a lesser record, unless failed writes have taken every slot but the backlog's own.
 
 **Dips**
 - Whatever the chip answers, the plan and then `carry_on` change no record, nor their order, the settings, the count of ticks or `last_shutdown`.
 - The records that the plan saved stop waiting. The others wait on in the same order, and since the same tick, unless they're critical and `carry_on` tries a move.
-- After `carry_on` there's erased space for a critical report, and the lesser records have what the plan left them, unless a move failed. All that's proved of the other calls holds after it too.
-- It writes and erases only in the critical records' sectors. Unless it moves or a write fails, it makes at most one write and no erase. Its time when it does move is only tested.
+- Unless its move fails, `carry_on` leaves erased space for a critical report, and takes none from the lesser records. All that's proved of the other calls holds after it too.
+- It writes and erases only in the critical records' sectors. Unless it moves or a write fails, it makes at most one write and no erase. That it moves only when the sector is filling, and how long that takes, are only tested.
 
 **Time and memory**
 - `report` and `tick` make at most two writes. A report waits for an erase at most once, and starts or resumes none after that. A lesser report writes nothing, leaves any erase alone and changes nothing about critical records, and a tick that leaves a critical record waiting saves no lesser one.
@@ -160,7 +162,7 @@ That number is also the most critical records that are held. An erase doesn't be
 Those last three assume that your driver's operations return, and don't panic or allocate. `open`, `carry_on`, `flush`, `end_drive`, `clear` and `clear_code` aren't proved to end, since they poll until the driver says that an erase is over.
 
 ## What's only tested
-The proofs stop where the power does. That the next startup finds what was saved, in order, and tells truly how far the plan got, is only tested. So is that a slot is erased before it's written, and that a move's copies go to the right slots. Nor is it proved that the background work gets done: that ticks write everything that's due and make erased space, and that the calls that wait for erases succeed on sound flash.
+The proofs stop where the power does. That the next startup finds what was saved, and tells truly how far the plan got, is only tested. So is that records are first saved, and come back, in the order of their first reports, and that a slot is erased before it's written. Nor is it proved that the background work gets done: that ticks write a record when its holding period is over and make erased space, and that the calls that wait for erases succeed on sound flash.
 - **Lifetimes.** Random controllers, each with its own sector size and allotments, go through 40 runs of reports, flushes and clears, some on flash that's wearing out. A run ends at any microsecond, with a full, weak or missing capacitor, or with a reset or a recovered supply that leaves the chip powered. Each startup is compared with a history of the reports, and with the writes that were seen to reach the flash, for whole records, their order, and counts that are neither overstated nor lost. Its account of the last run is checked there only on flash that isn't worn.
 - **Ages.** More lifetimes also end drives and clear codes, with limits and reserves that change between startups. Each end is compared with a model that takes the three steps one record at a time. Each startup has to find all of an end or none at each priority, the exact ages, and no record that was forgotten. On flash with many worn slots, an end has to fail just when a twin's `flush` does or a priority is left as it was. The wear of 1,000 drives, and the time of their startups, are tested by an example.
 - **Dips.** More lifetimes also dip, and the power may die in either call. Their startups are checked in the same way, so a dip's plan mustn't be told as the last one. On sound flash, `carry_on` is timed against a startup in its place after random runs, and against its longest time. Examples cover a dip in an erase or a move, any two worn slots, a backlog that's left with no slots, and a supply that sags again.
