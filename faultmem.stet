@@ -13,7 +13,7 @@ must only panic explicitly
 
 import ./flash { Flash }
 import ./internal/area { Area, are_apart, are_sound, largest_capacity }
-import ./internal/budget { writes_in_a_call }
+import ./internal/budget { write_times, writes_in_a_call }
 import ./internal/config { reserves_fit, retention_for }
 import ./internal/contents { holds_just }
 import ./internal/critical
@@ -181,7 +181,7 @@ pub fn FaultMemory.report(
   // The caller could have known before a fault was lost this way.
   claim if fails :no_erased_space { (old self).needs_flush() }
 
-  claim Flash.write.calls.size <= writes_in_a_call and Flash.pause_erase.calls.size <= 1
+  claim write_times() <= writes_in_a_call and Flash.pause_erase.calls.size <= 1
   claim Flash.start_erase never called or Flash.pause_erase never called
   claim if priority != :critical {
     identical(@areas.critical, old @areas.critical)
@@ -202,7 +202,7 @@ pub fn FaultMemory.report(
 // space for critical ones. It makes at most two writes, and never waits for an erase.
 pub fn FaultMemory.tick(edit self) uses flash.Flash {
   claim has_same_records(self, old self)
-  claim Flash.write.calls.size <= writes_in_a_call and Flash.pause_erase never called
+  claim write_times() <= writes_in_a_call and Flash.pause_erase never called
 
   // No lesser record is written while a critical one is waiting.
   claim if @areas.critical.table.waiting > 0 {

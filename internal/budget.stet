@@ -2,6 +2,7 @@
 
 must not panic
 
+import ../flash { Flash }
 import ./record { Counts }
 
 // Worst-case times, in microseconds.
@@ -16,9 +17,14 @@ pub data Budget {
 
 pub type WriteTime = u32 where it > 0
 
-// The warning may come just after a call of `report` or `tick` has begun, which makes at most this
-// many writes before the plan can start.
+// The warning may come just after a call of `report` or `tick` has begun, which takes the time of
+// at most this many writes before the plan can start.
 pub const writes_in_a_call = 2
+
+// The operations so far that may each have taken `write_us`.
+pub spec fn write_times() -> Int {
+  Flash.write.calls.size + Flash.start_erase.calls.size + Flash.poll_erase.calls.size
+}
 
 // The plan writes a note before its critical records and one after them, for the next startup.
 pub const plan_notes = 2

@@ -2,7 +2,7 @@
 
 import ../flash { Flash }
 import ./area { Area }
-import ./budget { Budget, plan_notes, writes_in_a_call }
+import ./budget { Budget, plan_notes, write_times, writes_in_a_call }
 import ./draft { Draft }
 import ./log { Log, stays_in }
 import ./record { Record, Snapshot, with_report }
@@ -99,7 +99,7 @@ pub fn report(edit area: Area, budget: Budget, code: u32, snapshot: Snapshot, no
 
   // The budget allows for one wait. So a report that has waited leaves no erase running, which the
   // plan would have to wait for too.
-  claim Flash.write.calls.size <= writes_in_a_call and Flash.pause_erase.calls.size <= 1
+  claim write_times() <= writes_in_a_call and Flash.pause_erase.calls.size <= 1
   claim Flash.start_erase never called or Flash.pause_erase never called
   claim before Flash.poll_erase() { Flash.pause_erase never called }
 
