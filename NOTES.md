@@ -5,7 +5,7 @@
 - What should become of critical records that the plan failed to save, if that left them no slots and there's no sector to move to? `carry_on` can't fail or drop them, so I keep them waiting with no slots, and refuse their repeats. Until a move succeeds, a loss of power loses them. It takes at least two failed writes, so rule 1 stands.
 
 ## Rules that must always hold
-1. A critical record that was accepted is there at the next startup, with its full count, if the capacitor lasts as long as I said it would and at most one write failed in that run. That holds even in a full plan, and if an erase was under way. The exception is a record that's been cleared or forgotten, as in rule 9.
+1. A critical record that was accepted is there at the next startup, with its full count, if the capacitor lasts as long as I said it would and at most one write failed in that run. That holds even in a full plan, if an erase was under way, and with any driver that README.md allows. The exception is a record that's been cleared or forgotten, as in rule 9.
 2. Lesser records never delay a critical one or get one refused, at a startup or in `carry_on` either. `flush`, `clear`, `clear_code` and `end_drive` may take longer for them, since I choose when to call those.
 3. Whenever the power dies, every record that I get back is whole, and its count is no more than really happened.
 4. Whenever the power dies, a record that had reached the flash isn't lost, and its count doesn't go down, unless it's been cleared or forgotten.
@@ -27,7 +27,7 @@
 - The record that it writes is its own, unless a waiting one hasn't been reported since this fault was last written that way. Then that one gives way. Either way, no record is first saved before one that was first reported earlier.
   - Cost: in rounds of a fixed order, one write in each round for each fault too many. If the order changes or the faults come in bursts, about two.
   - Limit: it goes by the past, so at worst each report is a write. The faults too many wear the flash at their own rate, and are refused if they outrun the erases.
-- From a move until the next erase has ended, a critical record is added to the backlog only if that would fit during an erase. A larger backlog is left alone until a record is due, a report has to write, or erased space is short. A report that has to write saves the oldest record too, and starts the erase as soon as the backlog allows.
+- From a move until the next erase has ended, a critical record is added to the backlog only if that would fit during an erase. A larger backlog is left alone until a record is due, a report has to write, or erased space is short. A report that has to write saves the oldest record too, or starts the erase if the backlog already allows that. It has no time for both, nor for either after it has polled an erase.
 - A lesser record is written only while no critical one is waiting, except as in the last two rules below, and its sectors are erased only at a first start or when the caller asks. So it can stay in memory for a long time. The plan still saves as many as it has time and erased space for.
 - A record keeps the snapshot of its latest report. Its count stops at 2^32 - 1.
 - A refused report isn't counted. One that the power cut short may or may not be.

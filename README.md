@@ -72,6 +72,8 @@ demo/main.stet goes on to a weak capacitor, and a failure during an erase. To us
 | `clear_code(priority, code)` | Forgets one record, and says whether it was there | Several erases, or none if it wasn't there |
 | `end_drive()` | Flushes, forgets old records and ages the rest, and returns how many it forgot at each priority. On worn flash it does all it can and fails with `WornOut` | Several erases |
 
+The times of `report`, `tick` and `power_failing` include starting and polling an erase, each of which counts as one of their writes. In the other calls, an erase lasts from when the driver is asked to start it until a poll has said that it's over.
+
 Make the calls from one task. In each cycle, call `tick` after the reports, since an erase that a report has suspended stands still until the next tick. Once the supply's warning has come, make `power_failing` the next one.
 
 ## Dips
@@ -137,7 +139,8 @@ These rules go by what the library keeps track of, such as each table's size, th
 - The log never erases the sector that it's using, and no two priorities are allotted the same one.
 
 **The plan**
-- After every call, the critical backlog fits the budget, allowing for an erase if one is under way. That counts writes and one wait for an erase, but **no time for `start_erase` or `poll_erase`.** A slow `start_erase` can make the plan overrun the capacitor (see REVIEWS.md).
+- After every call, the critical backlog fits the budget, allowing for an erase if one is under way.
+- If the warning comes just as a `report` or a `tick` begins, and the plan then has a record to write, both are over within `capacitor_us`. That allows `write_us` for each write, `start_erase` and `poll_erase`, and `erase_wait_us` for each `pause_erase`.
 - Each record in that backlog has a free slot kept for it. Only a dip can leave it short, and only if at least two writes and then `carry_on`'s move have failed. It's never short after a critical report that was accepted.
 - The plan makes no more writes than the budget has time for, waits for an erase at most once, and starts or resumes none.
 - It writes no record that isn't waiting, and those that it counts as saved are the ones that had waited longest at each priority.
@@ -153,7 +156,7 @@ These rules go by what the library keeps track of, such as each table's size, th
 - It writes and erases only in the critical records' sectors. Unless it moves or a write fails, it makes at most one write and no erase. That it moves only when the sector is filling, and how long that takes, are only tested.
 
 **Time and memory**
-- `report` and `tick` make at most two writes. A report waits for an erase at most once, and starts or resumes none after that. A lesser report writes nothing, leaves any erase alone and changes nothing about critical records, and a tick that leaves a critical record waiting saves no lesser one.
+- `report` and `tick` each make at most two writes, starts of an erase and polls in all, and a tick never waits for an erase. A report waits for an erase at most once, and starts or resumes none after that. A lesser report writes nothing, leaves any erase alone and changes nothing about critical records, and a tick that leaves a critical record waiting saves no lesser one.
 - Unless it's a first start, `open` writes and erases only in the critical records' sectors.
 - `report`, `tick` and `power_failing` don't panic or loop forever, whatever the chip answers. The one exception is that the count of ticks overflows after 2^56.
 - No other index, sum or contract can fail in any call, whatever is in the flash. That leaves out the simulated chip, which panics if it's misused.
@@ -166,6 +169,7 @@ The proofs stop where the power does. That the next startup finds what was saved
 - **Lifetimes.** Random controllers, each with its own sector size and allotments, go through 40 runs of reports, flushes and clears, some on flash that's wearing out. A run ends at any microsecond, with a full, weak or missing capacitor, or with a reset or a recovered supply that leaves the chip powered. Each startup is compared with a history of the reports, and with the writes that were seen to reach the flash, for whole records, their order, and counts that are neither overstated nor lost. Its account of the last run is checked there only on flash that isn't worn.
 - **Ages.** More lifetimes also end drives and clear codes, with limits and reserves that change between startups. Each end is compared with a model that takes the three steps one record at a time. Each startup has to find all of an end or none at each priority, the exact ages, and no record that was forgotten. On flash with many worn slots, an end has to fail just when a twin's `flush` does or a priority is left as it was. The wear of 1,000 drives, and the time of their startups, are tested by an example.
 - **Dips.** More lifetimes also dip, and the power may die in either call. Their startups are checked in the same way, so a dip's plan mustn't be told as the last one. On sound flash, `carry_on` is timed against a startup in its place after random runs, and against its longest time. Examples cover a dip in an erase or a move, any two worn slots, a backlog that's left with no slots, and a supply that sags again.
+- **Slow drivers.** Random runs time each report and tick, and then a call and the plan together, with drivers as slow as is allowed, writes from 1 µs, and erases that fail.
 - **Failed writes.** Each write of a random run, with or without dips, is made to fail in turn, and the next startup has to find every accepted critical count. The account is also checked with any two of a small plan's critical slots worn, and any two of its lesser ones. Random storms have to recover from three worn slots in each critical sector, and a run has to be safe after startups that lose their first writes and then die.
 - **Lesser records delay nothing.** The same critical faults are run with and without lesser ones, through flushes, clears and six startups, and have to give the same answers, writes and erases at the same microseconds. That covers the time that `open` takes, capacitors that die in any of the plan's writes, and critical flash that's wearing out. More such runs also end drives and clear critical codes, and have to forget the same records and give the same ages. Others dip, and have to carry on in the same time. Only the plan and the calls that flush or clear may return later.
 - **Updates.** Flash from the version whose last note came after the lesser records has to give the same records and account, with every age 0, wherever its plan stopped.
@@ -175,7 +179,7 @@ The proofs stop where the power does. That the next startup finds what was saved
 - The flash is NOR-like: an interrupted write or erase can leave any bits at 1, even all of them, and what it leaves reads the same each time.
 - A write that failed or was cut short without changing a bit can't be seen, so a startup's own writes may be made again in the same slots. If all the writes of a startup or a `carry_on` fail that way, and then an erase is cut short but reads as blank, that sector can be taken to be erased. Every write is still read back.
 - Saved data doesn't decay. A CRC keeps a decayed record from being returned, but there's no second copy, so an older count and its greater age may be returned in its place, and a decayed end of a drive leaves ages too low. If the first slot of a sector decays, that priority's records are lost or go back to an earlier sector's, even ones that have been cleared or forgotten.
-- `start_erase` and `poll_erase` each take no longer than a write, and `write_us` allows for the code that runs between writes.
+- `start_erase` and `poll_erase` each take no longer than `write_us`, which also allows for the code that runs between writes, and `pause_erase` no longer than `erase_wait_us`. The simulated chip keeps to that if the budget has its times.
 - It has only run on the simulated chip.
 
 ## Speed

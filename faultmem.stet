@@ -19,7 +19,7 @@ import ./internal/contents { holds_just }
 import ./internal/critical
 import ./internal/dip
 import ./internal/draft { Draft }
-import ./internal/emergency { are_rest_of, is_erasing }
+import ./internal/emergency { are_rest_of, is_erasing, keeps_to_time }
 import ./internal/lesser
 import ./internal/log { Log, stays_in }
 import ./internal/record { with_report, without_code }
@@ -101,6 +101,9 @@ spec fn is_saved_or_stuck(area: Area) -> Bool {
     or any Area.move_now(moved) returned false { moved.log.layout == area.log.layout }
 }
 
+internal spec fn FaultMemory.stated_budget(self) -> Budget { @budget }
+internal spec fn FaultMemory.is_in_erase(self) -> Bool { is_erasing(@areas) }
+
 // The sector that's in use has this priority's records as they stand, and no others.
 spec fn FaultMemory.is_all_saved(self, priority: Priority) -> Bool {
   holds_just(@areas.get(priority).log.saved, @records(priority))
@@ -155,7 +158,7 @@ pub fn FaultMemory.records(self, priority: Priority) -> [Record] {
 // Counts one occurrence of a fault, unless it's refused.
 //
 // It usually only changes memory. But if a critical record doesn't fit the budget, it first saves
-// one or two, which takes at most `erase_wait_us` and two writes.
+// one or two, which takes at most `erase_wait_us` and the time of two writes.
 pub fn FaultMemory.report(
   edit self,
   priority: Priority,
@@ -182,6 +185,7 @@ pub fn FaultMemory.report(
   claim if fails :no_erased_space { (old self).needs_flush() }
 
   claim write_times() <= writes_in_a_call and Flash.pause_erase.calls.size <= 1
+  claim if Flash.pause_erase called { is_erasing(@areas) and @areas.critical.log.is_paused }
   claim Flash.start_erase never called or Flash.pause_erase never called
   claim if priority != :critical {
     identical(@areas.critical, old @areas.critical)
@@ -199,7 +203,7 @@ pub fn FaultMemory.report(
 }
 
 // Does the background work: writing records that have been held long enough, and making erased
-// space for critical ones. It makes at most two writes, and never waits for an erase.
+// space for critical ones. It takes at most two writes' time, and never waits for an erase.
 pub fn FaultMemory.tick(edit self) uses flash.Flash {
   claim has_same_records(self, old self)
   claim write_times() <= writes_in_a_call and Flash.pause_erase never called
@@ -347,6 +351,9 @@ pub fn FaultMemory.power_failing(take self) -> Halted uses flash.Flash {
   claim if every Log.append returned is_saved { is_saved } {
     result.progress.saved == result.progress.planned
   }
+
+  // It keeps to the budget, and waits only for an erase that no report has paused.
+  claim keeps_to_time(old @areas, old @budget, result.progress.planned)
 
   // All that changes is that the records which it saved have stopped waiting.
   claim are_rest_of(result.memory.areas, old @areas, result.progress.saved)

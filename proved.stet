@@ -1,8 +1,10 @@
-// Claims that reach into the chip's driver, and so are made here with one that only gives answers.
-// On the fault memory's own methods they'd bind every user's driver too.
+// Claims about several calls, and claims that reach into the chip's driver. Those are made here
+// with one that only gives answers, since on the fault memory's own methods they'd bind every
+// user's too.
 
-import ./faultmem { FaultMemory, Priority, Snapshot }
+import ./faultmem { FaultMemory, Priority, Progress, Snapshot }
 import ./flash { Flash, SlotBytes, erased_slot }
+import ./internal/budget { Budget, plan_notes, total, write_times, writes_in_a_call }
 
 // It can give any run of answers, right or wrong.
 pub data AnyFlash { reads: List<SlotBytes>, polls: List<Flash.poll_erase>, calls: u32 }
@@ -75,4 +77,48 @@ pub fn a_dip_changes_no_record(take memory: FaultMemory, edit chip: AnyFlash) ->
   claim every priority: Priority { result.records(priority) == (old memory).records(priority) }
 
   with Flash = edit chip { memory.power_failing().carry_on() }
+}
+
+// The warning comes just as a report or a tick begins. If the plan has any record to write, both
+// are over before the capacitor is, even with each of the driver's operations at its slowest.
+pub fn a_call_and_the_plan_fit_the_capacitor(
+  take memory: FaultMemory,
+  fault: (Priority, u32, Snapshot)?,
+) -> Progress {
+  spec stated = (old memory).stated_budget()
+  claim total(result.planned) == 0
+    or write_times() * stated.write_us + Flash.pause_erase.calls.size * stated.erase_wait_us
+      <= stated.capacitor_us
+
+  match fault {
+    some((priority, code, snapshot)) => memory.report(priority, code, snapshot) catch _ {}
+    none => memory.tick()
+  }
+
+  spec in_call = write_times()
+  spec is_erasing = memory.is_in_erase()
+  prove in_call <= writes_in_a_call
+  progress = memory.power_failing().progress
+  spec pauses = Flash.pause_erase.calls.size
+  spec in_plan = write_times() - in_call
+  prove pauses <= Int(is_erasing)
+  prove stated.covers(total(progress.planned), is_erasing)
+  prove in_plan == 0 or stated.time_to_save(in_plan - plan_notes, is_erasing) <= stated.capacitor_us
+  proof the_times_add_up(stated, is_erasing, total(progress.planned), in_call, in_plan, pauses)
+  progress
+}
+
+proof fn the_times_add_up(
+  budget: Budget,
+  is_erasing: Bool,
+  records: Int,
+  in_call: Int,
+  in_plan: Int,
+  pauses: Int,
+) {
+  require in_call <= writes_in_a_call, pauses <= Int(is_erasing), budget.covers(records, is_erasing)
+  require in_plan == 0
+    or budget.time_to_save(in_plan - plan_notes, is_erasing) <= budget.capacitor_us
+  claim records <= 0
+    or (in_call + in_plan) * budget.write_us + pauses * budget.erase_wait_us <= budget.capacitor_us
 }

@@ -63,8 +63,9 @@ pub type SimulatedFlash {
   rng: random.Rng,
 }
 
-// A busy chip takes this long to answer a poll, so that a loop of polls comes to an end.
-const poll_us = 10
+// A busy chip takes this long to answer a poll. That's never 0, so that a loop of polls comes to an
+// end, and never more than a budget's time for a write.
+fn poll_us(chip: Chip) -> Size { Int(chip.write_us).clamp(1, 10) }
 
 // Returns an erased chip. The seed decides what a torn write or erase leaves behind.
 pub fn SimulatedFlash.new(chip: Chip, seed: u64 = 0) -> SimulatedFlash {
@@ -145,7 +146,7 @@ pub SimulatedFlash is Flash {
   fn poll_erase(edit self) -> Flash.poll_erase {
     if edit @erase is some(erase) {
       erase.is_paused = false
-      @spend(poll_us)
+      @spend(poll_us(@chip))
       return :busy
     }
 

@@ -61,3 +61,11 @@ test "worn parts fail" with Flash, Rig = SimulatedFlash.new(plain) {
   Flash.pause_erase()
   expect Flash.poll_erase() == :failed
 }
+
+test "a poll takes some time, but no more than a budget allows for a write" {
+  (write_us, poll_us) = each((u32(0), 1), (u32(2), 2), (u32(100), 10))
+  with Flash, Rig = SimulatedFlash.new(Chip { ..plain, write_us }) {
+    Flash.start_erase(0)
+    expect Flash.poll_erase() == :busy and Rig.now_us() == poll_us
+  }
+}

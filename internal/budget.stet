@@ -9,7 +9,7 @@ import ./record { Counts }
 pub data Budget {
   // From the supply's warning until the flash can no longer be written.
   capacitor_us: u32,
-  // To encode a slot, write it and read it back.
+  // To encode a slot, write it and read it back. Starting or polling an erase may take as long.
   write_us: WriteTime,
   // For `Flash.pause_erase`. That's a whole erase, on a chip that can't suspend one.
   erase_wait_us: u32,

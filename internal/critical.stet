@@ -102,6 +102,7 @@ pub fn report(edit area: Area, budget: Budget, code: u32, snapshot: Snapshot, no
   claim write_times() <= writes_in_a_call and Flash.pause_erase.calls.size <= 1
   claim Flash.start_erase never called or Flash.pause_erase never called
   claim before Flash.poll_erase() { Flash.pause_erase never called }
+  claim if Flash.pause_erase called { area.log.spare_state == :erasing and area.log.is_paused }
 
   claim area.table.all()
     == if succeeds {
@@ -133,20 +134,22 @@ pub fn report(edit area: Area, budget: Budget, code: u32, snapshot: Snapshot, no
 
   if not has_erased_space(area) { fail Refusal.no_erased_space }
 
+  is_erase_wanted = area.log.spare_state == :needs_erase
+
   // The erase may have ended since the last tick, as it has if another report waited it out.
   if room(area, budget) <= 0 and area.log.spare_state == :erasing { area.log.poll_erase() }
 
   record = area.table.after_report(place, code, snapshot)
   if room(area, budget) > 0 { return area.table.enqueue(place, record, now) }
 
-  spare_state = area.log.spare_state
-  if spare_state == :erasing { Flash.pause_erase() }
+  area.log.pause_erase()
   if not admit_by_writing(edit area, place, record, now) { fail Refusal.write_failed }
 
   // Reports like this one are writes until the erase is over. Left to the ticks, that could take so
-  // long that they'd fill the sector, and call for another erase.
-  if spare_state == :needs_erase {
-    approach_erase(edit area, budget, should_save: room(area, budget) < 0)
+  // long that they'd fill the sector, and call for another erase. There's time for one step toward
+  // it, unless that went on the poll.
+  if is_erase_wanted {
+    if room(area, budget) < 0 { save_oldest_if_room(edit area) } else { area.log.start_erase() }
   }
 }
 
@@ -193,7 +196,8 @@ pub fn tick(edit area: Area, budget: Budget, now: Size) {
     :needs_erase => {
       // A backlog that only gathers repeats uses no slots, so the erase can wait until it's due.
       is_pressing = room(area, budget) < 0 and needs_move(area)
-      approach_erase(edit area, budget, should_save: area.is_due(now) or is_pressing)
+      if area.is_due(now) or is_pressing { save_oldest_if_room(edit area) }
+      if room(area, budget) >= 0 { area.log.start_erase() }
     }
     :erasing => area.log.poll_erase()
     :erased => {
@@ -226,7 +230,7 @@ pub fn flush(edit area: Area, budget: Budget) {
   claim before Area.move_now(moving) { is_drained(moving) }
 
   area.log.abandon_move()
-  if area.log.spare_state == :erasing { Flash.pause_erase() }
+  area.log.pause_erase()
   drain(edit area)
 
   if needs_move(area) { _ = area.move_now() }
@@ -272,20 +276,6 @@ pub fn end_drive(edit area: Area, budget: Budget, retention: Retention, edit dra
 // The backlog has been saved, unless failed writes have taken every slot but its own.
 pub spec fn is_drained(area: Area) -> Bool {
   area.table.waiting == 0 or area.log.free <= area.table.waiting
-}
-
-// Saves the oldest record if asked to, and starts the erase once the backlog can wait for it.
-fn approach_erase(edit area: Area, budget: Budget, should_save: Bool) {
-  proved require is_covered(area, budget) and area.is_sound()
-  proved require area.log.spare_state == :needs_erase
-  proved require not should_save or area.table.waiting > 0
-  claim is_covered(area, budget) and keeps_its_slots(old area, area)
-  claim area.is_sound()
-  claim area.table.all() == (old area).table.all()
-  claim Flash.write.calls.size <= 1
-
-  if should_save { save_oldest_if_room(edit area) }
-  if room(area, budget) >= 0 { area.log.start_erase() }
 }
 
 fn save_oldest_if_room(edit area: Area) {

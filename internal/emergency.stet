@@ -31,6 +31,17 @@ pub fn plan(areas: ByPriority<Area>, budget: Budget) -> Plan {
 
 pub fn is_erasing(areas: ByPriority<Area>) -> Bool { areas.critical.log.spare_state == :erasing }
 
+// The budget has time for these records, and for all that has been asked of the flash.
+pub spec fn keeps_to_time(areas: ByPriority<Area>, budget: Budget, planned: Counts) -> Bool {
+  writes = Flash.write.calls.size
+  budget.covers(total(planned), is_erasing(areas))
+    and (writes == 0
+      or budget.time_to_save(writes - plan_notes, is_erasing(areas)) <= budget.capacitor_us)
+    and Flash.start_erase never called
+    and Flash.poll_erase never called
+    and Flash.pause_erase.calls.size <= Int(is_erasing(areas) and not areas.critical.log.is_paused)
+}
+
 pub fn run(edit areas: ByPriority<Area>, budget: Budget) -> Progress {
   proved require critical.is_covered(areas.critical, budget)
     and are_sound(areas)
@@ -38,11 +49,7 @@ pub fn run(edit areas: ByPriority<Area>, budget: Budget) -> Progress {
   proved require are_none_moving(areas)
 
   // With the erase and the call that may be under way, it never takes longer than the budget.
-  claim Flash.start_erase never called and Flash.poll_erase never called
-  claim before Flash.pause_erase() { is_erasing(old areas) and Flash.pause_erase never called }
-  claim Flash.write.calls.size == 0
-    or budget.time_to_save(Flash.write.calls.size - plan_notes, is_erasing(old areas))
-      <= budget.capacitor_us
+  claim keeps_to_time(old areas, budget, result.planned)
 
   // Unless a write fails, every critical record is saved, and each lesser one that was planned.
   claim result.planned.critical
@@ -90,7 +97,7 @@ pub fn run(edit areas: ByPriority<Area>, budget: Budget) -> Progress {
   var writes_left = budget.writes(is_erasing(areas))
   if writes_left < plan_notes { return progress }
 
-  if is_erasing(areas) { Flash.pause_erase() }
+  areas.critical.log.pause_erase()
 
   // Another try at this note would hold up the critical records.
   has_first_note = has_slot_for_note(areas.critical)

@@ -34,6 +34,8 @@ pub type Log {
   pub readonly free: u16 = 0,
   spare: u32,
   pub readonly spare_state: Spare = :needs_erase,
+  // Whether the spare's erase has been paused since it was last started or polled.
+  pub readonly is_paused: Bool = false,
   // What the active sector holds and, while it's :filling, the spare.
   pub readonly saved: ProofOnly<Contents> = proof_only(Contents()),
   pub readonly copies: ProofOnly<Contents> = proof_only(Contents()),
@@ -153,11 +155,21 @@ pub fn Log.start_erase(edit self) {
 
   Flash.start_erase(Int(@layout.first_sector) + @spare)
   @spare_state = :erasing
+  @is_paused = false
+}
+
+// Lets the active sector be written. It doesn't wait again for an erase that's already paused.
+pub fn Log.pause_erase(edit self) {
+  if @spare_state != :erasing or @is_paused { return }
+
+  Flash.pause_erase()
+  @is_paused = true
 }
 
 pub fn Log.poll_erase(edit self) {
   require @spare_state == :erasing
 
+  @is_paused = false
   match Flash.poll_erase() {
     :busy => {}
     :done => @spare_state = :erased
