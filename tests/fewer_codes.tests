@@ -1,0 +1,63 @@
+// An update allots a priority fewer codes than it has records.
+
+import faultmem { Config, FaultMemory, Priority }
+import faultmem/flash { Flash }
+import faultmem/simulated { Rig, SimulatedFlash }
+import ./controller {
+  chip, codes_from, config, counts, listed, repeats, report_all, restart, run_plan, start,
+}
+
+with Flash, Rig = SimulatedFlash.new(chip)
+
+fn with_codes(priority: Priority, codes: u16, reserve: u16 = 0) -> Config {
+  var settings = config
+  settings.priorities.get(priority).codes = codes
+  settings.priorities.get(priority).reserve = reserve
+  settings
+}
+
+fn update(take memory: FaultMemory, settings: Config) -> FaultMemory {
+  run_plan(memory)
+  restart(settings)
+}
+
+test "every record is kept, and new codes are refused until there's a free place" {
+  var memory = start()
+  memory.report(:critical, 1)
+  report_all(edit memory, :info, codes_from(1, 17))
+  memory.flush()
+
+  memory = update(memory, with_codes(:info, 16))
+  expect memory.last_shutdown is :finished(_)
+  expect repeats(memory, :critical) == [1] and repeats(memory, :info) == List.filled(17, 1)
+  expect memory.report(:critical, 2) succeeds
+  expect memory.report(:info, 17) succeeds
+  expect memory.report(:info, 18) fails :table_full
+
+  memory = update(memory, with_codes(:info, 16))
+  expect listed(memory, :critical) == "1:1/0 2:1/0"
+  expect memory.records(:info).map(record => Int(record.code)) == codes_from(1, 17)
+  expect repeats(memory, :info) == List.filled(16, 1) + [2]
+
+  expect memory.clear_code(:info, 1)
+  expect memory.report(:info, 18) fails :table_full
+  expect memory.clear_code(:info, 2)
+  expect memory.report(:info, 18) succeeds
+}
+
+test "a reserve of 0 forgets none of them, and a larger one forgets until its places are free" {
+  var memory = start()
+  report_all(edit memory, :critical, codes_from(1, 10))
+  _ = memory.end_drive()
+
+  memory = update(memory, with_codes(:critical, 4))
+  expect memory.end_drive() == counts(0, 0, 0)
+  expect memory.records(:critical).map(record => Int(record.age)) == List.filled(10, 2)
+
+  reserving = with_codes(:critical, 4, reserve: 1)
+  memory = update(memory, reserving)
+  report_all(edit memory, :critical, [1, 2])
+  expect memory.end_drive() == counts(7, 0, 0)
+  expect listed(memory, :critical) == "1:2/1 2:2/1 10:1/3"
+  expect listed(update(memory, reserving), :critical) == "1:2/1 2:2/1 10:1/3"
+}
