@@ -4,7 +4,7 @@ import faultmem { Config, FaultMemory, Priority, Record, Refusal }
 import random
 import faultmem/flash { Flash, SlotBytes, slot_size }
 import faultmem/simulated { Rig, SimulatedFlash }
-import ./settings { draw_settings, redraw_retention, write_us }
+import ./settings { draw_settings, redraw_codes, redraw_retention, write_us }
 
 // The calls that wait for erases take longer if there are lesser records. They're given this long.
 const standstill_us = 100_000
@@ -107,6 +107,7 @@ fn critical_timeline(
   lesser_per_cycle: Int,
   has_drives: Bool = false,
   has_dips: Bool = false,
+  has_updates: Bool = false,
 ) -> List<(Int, Event)> {
   var rng = random.new(seed)
   (config, chip) = draw_settings(edit rng)
@@ -125,6 +126,7 @@ fn critical_timeline(
     for _ in 0..6 {
       if is_worn { driver.wear() }
       if has_drives { redraw_retention(edit driver.config, edit driver.rng) }
+      if has_updates { redraw_codes(edit driver.config, edit driver.rng) }
       driver.run()
     }
   }
@@ -281,4 +283,11 @@ test "lesser records don't make it take longer to carry on, or change what follo
   (is_worn, has_drives) = (seed % 2 == 0, seed % 4 < 2)
   expect critical_timeline(seed, is_worn, lesser_per_cycle: 3, has_drives, has_dips: true)
     == critical_timeline(seed, is_worn, lesser_per_cycle: 0, has_drives, has_dips: true)
+}
+
+test "lesser records beyond their codes change nothing for critical ones either" (seed: u64) {
+  set_time_limit(120s)
+  (is_worn, has_drives) = (seed % 2 == 0, seed % 4 < 2)
+  expect critical_timeline(seed, is_worn, lesser_per_cycle: 3, has_drives, has_updates: true)
+    == critical_timeline(seed, is_worn, lesser_per_cycle: 0, has_drives, has_updates: true)
 }

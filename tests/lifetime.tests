@@ -8,7 +8,7 @@ import random
 import faultmem/flash { Flash }
 import faultmem/simulated { Chip, Rig, SimulatedFlash }
 import ./model { after_a_drive }
-import ./settings { draw_settings, redraw_retention }
+import ./settings { draw_settings, redraw_codes, redraw_retention }
 import ./witness { Watcher, Witness }
 
 // What's known of one fault. Its nth report was `reports[n - 1]`.
@@ -40,8 +40,9 @@ type Life {
   has_drives: Bool,
   has_dips: Bool,
   ends: ByPriority<Int> = ByPriority { critical: 0, warning: 0, info: 0 },
-  // Each priority draws from the first of these, and from one more than it has room for.
+  // Each priority draws from the first of these, and from one more than it has ever had room for.
   codes: List<u32>,
+  most_room: ByPriority<Int> = ByPriority { critical: 0, warning: 0, info: 0 },
   faults: Map<(Priority, u32), History> = Map(),
   // The faults in the order of their first reports, without those that a power failure lost.
   order: List<(Priority, u32)> = [],
@@ -52,7 +53,13 @@ type Life {
   half_made: List<Change> = [],
 }
 
-fn live(seed: u64, is_worn: Bool, has_drives: Bool = false, has_dips: Bool = false) {
+fn live(
+  seed: u64,
+  is_worn: Bool,
+  has_drives: Bool = false,
+  has_dips: Bool = false,
+  has_updates: Bool = false,
+) {
   var rng = random.new(seed)
   (config, chip) = draw_settings(edit rng)
 
@@ -65,6 +72,7 @@ fn live(seed: u64, is_worn: Bool, has_drives: Bool = false, has_dips: Bool = fal
     for _ in 0..40 {
       if is_worn { life.wear(chip) }
       if has_drives and life.rng.below(4) == 0 { redraw_retention(edit life.config, edit life.rng) }
+      if has_updates and life.rng.below(3) == 0 { redraw_codes(edit life.config, edit life.rng) }
       life.power_cycle()
     }
   }
@@ -76,6 +84,11 @@ fn Life.wear(edit self, chip: Chip) {
 }
 
 fn Life.power_cycle(edit self) {
+  for priority in Priority.all {
+    edit most = @most_room.get(priority)
+    most = max(most, Int(@config.priorities.get(priority).codes))
+  }
+
   ending = Ending.all[@rng.below(Ending.all.size)]
   loses_power = ending is not (:supply_recovers | :processor_resets)
   stated_us = Int(@config.budget.capacitor_us)
@@ -207,7 +220,7 @@ fn Life.unsaved_faults(self, priority: Priority) -> Int {
 fn Life.report(edit self, edit memory: FaultMemory) {
   priority = Priority.all[@rng.below(3)]
   room = @config.priorities.get(priority).codes
-  code = @codes[@rng.below(room + 1)]
+  code = @codes[@rng.below(@most_room.get(priority) + 1)]
   var snapshot: Snapshot = [0; 16]
   for edit byte in snapshot { byte = u8(@rng.below(256)) }
 
@@ -256,7 +269,7 @@ fn Life.clear(edit self, edit memory: FaultMemory, priority: Priority) {
 }
 
 fn Life.clear_code(edit self, edit memory: FaultMemory, priority: Priority) {
-  code = @codes[@rng.below(@config.priorities.get(priority).codes + 1)]
+  code = @codes[@rng.below(@most_room.get(priority) + 1)]
   before = copy memory.records(priority)
   change = Change { priority, records: before.filter(record => record.code != code) }
   was_there = memory.clear_code(priority, code) catch _ {
@@ -331,7 +344,7 @@ fn Life.check_startup(edit self, memory: FaultMemory) {
     @order.retain(key => key.0 != priority or records.any(record => record.code == key.1))
     expect records.map(record => (priority, record.code)) == @order.filter(key => key.0 == priority)
 
-    for code in @codes[..@config.priorities.get(priority).codes + 1] {
+    for code in @codes[..@most_room.get(priority) + 1] {
       edit history = @faults.get_or_insert((priority, code), History {})
       found = records.first_where(record => record.code == code)
       count = Int(found?.count else 0)
@@ -411,4 +424,9 @@ test "dips lose no report and count none twice, whenever the power fails later" 
 test "on flash that's wearing out, dips keep every record, and saved ones stay saved" (seed: u64) {
   set_time_limit(120s)
   live(seed, is_worn: true, has_drives: seed % 2 == 0, has_dips: true)
+}
+
+test "changing the numbers of codes loses no saved record, and stops no startup" (seed: u64) {
+  set_time_limit(120s)
+  live(seed, is_worn: seed % 3 == 2, has_drives: seed % 2 == 0, has_dips: true, has_updates: true)
 }

@@ -6,7 +6,7 @@ pub fn after_a_drive(before: [Record], allotment: Allotment) -> List<Record> {
   var records = copy before
   if allotment.age_limit is some(limit) { records.retain(record => record.age < limit) }
 
-  while Int(allotment.codes) - records.size < allotment.reserve {
+  while max(Int(allotment.codes) - records.size, 0) < allotment.reserve {
     greatest = records.map(record => record.age).max() else break
     if greatest == 0 { break }
     _ = records.remove(

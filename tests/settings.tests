@@ -41,6 +41,17 @@ pub fn redraw_retention(edit config: Config, edit rng: random.Rng) {
   }
 }
 
+// Gives each priority any number of codes that its sectors allow, up to 24.
+pub fn redraw_codes(edit config: Config, edit rng: random.Rng) {
+  slots = Int(config.sector_size) / slot_size
+  for priority in Priority.all {
+    most = if priority == :critical { (slots - 9) / 4 } else { (slots - 2) / 2 }
+    edit allotment = config.priorities.get(priority)
+    allotment.codes = u16(1 + rng.below(min(most, 24)))
+    allotment.reserve = min(allotment.reserve, allotment.codes)
+  }
+}
+
 fn draw_allotment(edit rng: random.Rng) -> Allotment {
   Allotment {
     codes: u16(1 + rng.below(if rng.below(4) == 0 { 24 } else { 6 })),
