@@ -20,6 +20,7 @@
 10. Lesser records change nothing about the ages of critical ones, or which are forgotten. Clearing a lesser code is my own choice, like a flush, so it may save a critical report that a reset would have lost.
 11. A dip that I carry on from loses no accepted report, and counts none twice.
 12. Only a startup allocates memory.
+13. Changing the number of codes loses no saved record, and never stops critical recording for lesser records' sake.
 
 ## Other rules
 - A repeat is the same code at the same priority. A repeat of a critical record is held to the same budget as a new one.
@@ -31,7 +32,8 @@
 - A lesser record is written only while no critical one is waiting, except as in the last two rules below, and its sectors are erased only at a first start or when the caller asks. So it can stay in memory for a long time. The plan still saves as many as it has time and erased space for.
 - A record keeps the snapshot of its latest report. Its count stops at 2^32 - 1.
 - A refused report isn't counted. One that the power cut short may or may not be.
-- A full table refuses new codes of its own priority, and a report never evicts a record.
+- A full table refuses new codes of its own priority, and a report never evicts a record. A table is full while it has as many records as its codes, or more.
+- If a startup finds more records than codes, that run keeps memory and erased space for all of them, even once some have gone.
 - A record's age is the number of drives that have ended since its latest report, and stops at 255. Only `end_drive` ends one. An accepted report makes it 0, and it's saved with the count and the snapshot. Flash from before there were ages opens with every age 0.
 - `end_drive` does all that a `flush` does. At each priority, most urgent first, it also takes three steps.
   1. It forgets each record whose age is already at or above the limit.
@@ -56,7 +58,7 @@
   - Otherwise an erase that the plan suspended stands still until the next tick.
   - It neither writes nor erases a lesser sector. If its write fails in every slot that the backlog can spare, and it can't move, the lesser records have no erased space until a flush, as after a startup.
 - A startup that doesn't find the second note erases a critical sector, and copies the critical records, before it returns. A startup neither writes nor erases a lesser sector, unless no priority has a sector in use yet. If the chip kept its power through a reset, the startup first waits out any erase that's under way, even one that the caller began for lesser records.
-- A startup changes nothing and fails if it finds sectors that were laid out differently, or more codes than are allotted, or if a reserve is larger than its priority's codes. Changing the layout takes erasing the flash first.
+- A startup changes nothing and fails if it finds sectors that were laid out differently, or more records than the sector size allows codes, or if a reserve is larger than its priority's codes. Changing the layout takes erasing the flash first.
 - Worn-out slots and sectors are skipped. If a priority has no sector left to move to, the startup still returns its records, but once it has no erased space nothing more is saved there, and critical reports are refused. A slot that may have been disturbed is never written to make up for it. `flush` then saves all it can, at every priority, and fails with `WornOut`, and the other priorities can still be cleared. A priority whose seal has the largest generation, which no real run reaches, can't move either.
 - Failed writes may use up the slots that were kept for the plan's notes, but outside the plan never the backlog's. If only the backlog's are left, which takes four failed writes, and it's too large to wait for an erase that's needed, then only its own repeats are accepted at that priority, and nothing is written there but the plan, until a startup, `carry_on` or a call that waits for erases moves it.
 - The backlog's slots stay kept for it in `flush`, `clear`, `clear_code` and `end_drive` too. So after four failed writes in a sector, those may try a move, and go on to the lesser records, with that backlog still waiting for the plan. If the supply fails during one of their erases, it's lost.

@@ -109,6 +109,8 @@ That number is also the most critical records that are held. An erase doesn't be
 
 **The flash.** Each priority has two or more sectors of its own. A record takes 32 bytes, and a sector has to have room for `4 * codes + 9` critical records, or `2 * codes + 2` lesser ones. So sectors of 4 KiB allow 29 and 63 codes.
 
+**Changing `codes`** between startups loses no saved record. While a priority has as many records as its `codes`, or more, it has no free place, and new codes are refused with `:table_full`. Everything else works as usual, and a reserve of 0 still forgets nothing. `open` fails with `:too_many_records` only if a priority has more records than its sector size allows codes.
+
 **Lesser records** (`:warning` and `:info`) are written only while no critical one is waiting (NOTES.md has the exceptions, for worn flash), and their sectors are erased only by `flush`, `end_drive`, `clear`, `clear_code` and a first start. **Check `needs_flush()` after `open` and `carry_on`,** and from time to time, and call `flush` at a quiet moment when it's true. After a run that didn't end with a finished plan, lesser records have no erased space until you do. Their reports are accepted and held meanwhile, but the plan counts and saves only those that it has room for.
 
 **Worn-out flash.** If the critical records have no erased space and no sector left to move to, their reports are refused. With two sectors, one that's worn out and one reset are enough, and more `sectors` put it off. `needs_flush()` is then true and `flush` fails with `WornOut`, so light the warning lamp. `open` still returns the records, and lesser ones can still be flushed, aged and cleared. But no note can be saved, so **`last_shutdown` may be stale** in this state, and its counts of lesser records wrong.
@@ -119,13 +121,14 @@ These rules go by what the library keeps track of, such as each table's size, th
 **Counting**
 - An accepted report adds exactly one to its own record's count, up to 2^32 - 1, keeps its snapshot and makes its age 0. A new code goes last, and no code has two records. A refused report changes no record.
 - `tick` and `flush` change no record, and a `flush` that succeeds leaves none waiting. `clear` forgets all of one priority's records, or none if it fails.
+- A new code is accepted only while its priority has fewer records than the `codes` that `open` was given.
 - A lesser report is refused only for a full table, and a critical one only for that, a lack of erased space or a failed write.
 - If a report is refused for lack of erased space, `needs_flush()` was true before it. After a `flush` that succeeds, it's false.
 - Even a `flush` that fails leaves a lesser record waiting only if a move of its own sectors failed. A `clear` fails only if its own priority's move did.
 
 **Ages and forgetting**
 - After `end_drive`, each priority has just the records that its limit and reserve leave, in order, each one drive older and otherwise the same, and its sector holds those and no others. If a move of its own sectors fails, it may instead be left as it was, and then the call fails. The proof ranks the records by age all at once. That this matches forgetting them one at a time is only tested.
-- It never forgets a record of age 0, nor one below the limit if the reserve's places are already free.
+- It never forgets a record of age 0, nor one below the limit if the reserve is 0 or its places are already free.
 - If it succeeds, its counts are right, no record is waiting and `needs_flush()` is false.
 - It's done with the critical records before it begins on the lesser ones.
 - At a priority with nothing to forget and a slot to spare, ageing takes at most one write and no erase, unless that write fails. The flushes that `end_drive` makes before and after it may take more.
@@ -172,7 +175,7 @@ The proofs stop where the power does. That the next startup finds what was saved
 - **Slow drivers.** Random runs time each report and tick, and then a call and the plan together, with drivers as slow as is allowed, writes from 1 µs, and erases that fail.
 - **Failed writes.** Each write of a random run, with or without dips, is made to fail in turn, and the next startup has to find every accepted critical count. The account is also checked with any two of a small plan's critical slots worn, and any two of its lesser ones. Random storms have to recover from three worn slots in each critical sector, and a run has to be safe after startups that lose their first writes and then die.
 - **Lesser records delay nothing.** The same critical faults are run with and without lesser ones, through flushes, clears and six startups, and have to give the same answers, writes and erases at the same microseconds. That covers the time that `open` takes, capacitors that die in any of the plan's writes, and critical flash that's wearing out. More such runs also end drives and clear critical codes, and have to forget the same records and give the same ages. Others dip, and have to carry on in the same time. Only the plan and the calls that flush or clear may return later.
-- **Updates.** Flash from the version whose last note came after the lesser records has to give the same records and account, with every age 0, wherever its plan stopped.
+- **Updates.** Flash from the version whose last note came after the lesser records has to give the same records and account, with every age 0, wherever its plan stopped. More lifetimes and twin runs change the numbers of codes between startups, each of which has to succeed and find every saved record.
 - **Wear.** The holding periods are tested by examples, and the costs of too many recurring faults on random storms. So is that faults which fit the plan cost no more for recurring faster, and aren't refused, on a chip that can't suspend an erase.
 
 ## What it assumes

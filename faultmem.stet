@@ -92,6 +92,7 @@ spec fn is_same_run(a: FaultMemory, b: FaultMemory) -> Bool {
     and a.ticks == b.ticks
     and every priority: Priority {
       a.areas.get(priority).hold_ticks == b.areas.get(priority).hold_ticks
+        and a.areas.get(priority).table.codes == b.areas.get(priority).table.codes
         and a.areas.get(priority).table.capacity == b.areas.get(priority).table.capacity
     }
 }
@@ -119,6 +120,7 @@ pub fn FaultMemory.open(settings: Config) -> FaultMemory fails OpenError uses fl
   claim if succeeds {
     reserves_fit(settings) and every priority: Priority {
       result.retention.get(priority) == retention_for(settings.priorities.get(priority))
+        and result.areas.get(priority).table.codes == settings.priorities.get(priority).codes
     }
   }
 
@@ -174,12 +176,15 @@ pub fn FaultMemory.report(
   }
 
   // A lesser report is refused only for a full table. `critical.report` says when the others are.
-  spec has_room = before.size < old @areas.get(priority).table.capacity
+  spec has_room = before.size < old @areas.get(priority).table.codes
   claim if priority != :critical {
     succeeds == (has_room or before.any(known => known.code == code))
   }
 
   claim if priority == :critical and fails { critical.report failed _ }
+
+  // At any priority, a new code needs a free place.
+  claim if succeeds { has_room or before.any(known => known.code == code) }
 
   // The caller could have known before a fault was lost this way.
   claim if fails :no_erased_space { (old self).needs_flush() }

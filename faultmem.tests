@@ -106,11 +106,29 @@ test "a config that doesn't match the flash is refused, and nothing is lost" {
   memory.run(21)
 
   var changed = small
-  changed.priorities.info.codes = 1
-  expect restart(changed) fails :too_many_records(:info)
   changed.priorities.critical.sectors = 3
   expect restart(changed) fails :other_layout
   expect restart().counts(:info) == [(0, 1), (1, 1)]
+}
+
+// No run could save them, but a tool that prepares the flash could.
+test "a startup fails only for more records than the sector size allows codes" {
+  (priority, most) = each((Priority.critical, 5), (Priority.warning, 15), (Priority.info, 15))
+  saved = most + each(0, 1)
+  first_sector = 2 * Int(priority)
+  layout = slot.Layout { sector_size: 1024, first_sector: u32(first_sector), sectors: 2 }
+  Flash.write(first_sector * 1024, slot.encode(:seal(slot.Seal { generation: 1, layout })))
+  for code in 1..=saved {
+    record = Record { code: u32(code), count: 1, snapshot: [0; 16] }
+    Flash.write(first_sector * 1024 + code * 32, slot.encode(:record(record)))
+  }
+
+  if saved == most {
+    expect restart().records(priority).size == most
+  } else {
+    expect restart() fails :too_many_records(priority)
+    expect Rig.writes() == saved + 1 and Rig.erases_by_sector().sum() == 0
+  }
 }
 
 test "worn-out lesser sectors keep their records, and don't stop critical ones" {
@@ -456,6 +474,29 @@ test "the largest sectors and tables are saved and found again" {
     for priority in Priority.all {
       codes = largest.priorities.get(priority).codes
       expect next.counts(priority) == List.filled_by(codes, code => (u32(code), u32(1)))
+    }
+  }
+}
+
+test "the largest tables are kept when their codes are lowered to one" {
+  var largest = largest_config()
+  with Flash, Rig = SimulatedFlash.new(Chip { ..chip, sector_size: 1 << 20 }) {
+    var memory = start(largest)
+    sizes = Priority.all.map(priority => Int(largest.priorities.get(priority).codes))
+    for at, priority in Priority.all {
+      memory.report_codes(priority, sizes[at])
+      largest.priorities.get(priority).codes = 1
+    }
+
+    memory.flush()
+    memory = restart(largest)
+    memory.flush()
+    for at, priority in Priority.all { memory.report_codes(priority, sizes[at]) }
+    _ = memory.power_failing()
+
+    next = restart(largest)
+    for at, priority in Priority.all {
+      expect next.counts(priority) == List.filled_by(sizes[at], code => (u32(code), u32(2)))
     }
   }
 }

@@ -62,11 +62,13 @@ spec fn holds_once_aged(
 }
 
 // Reads the log's records into a new table.
-pub fn Area.load(take log: Log, capacity: Capacity, hold_ticks: u32) -> Area {
+pub fn Area.load(take log: Log, codes: Capacity, capacity: Capacity, hold_ticks: u32) -> Area {
+  proved require codes <= capacity
   proved require log.saved.size() == 0 and log.spare_state == :needs_erase
   claim if succeeds { result.is_sound() }
   claim if succeeds {
     result.table.waiting == 0
+      and result.table.codes == codes
       and result.table.capacity == capacity
       and result.log.layout == old log.layout
       and result.log.slots == old log.slots
@@ -76,14 +78,15 @@ pub fn Area.load(take log: Log, capacity: Capacity, hold_ticks: u32) -> Area {
 
   // Each record is aged once, by all the ends that come after it, so many of those take no longer
   // than as many records.
-  var table = Table(capacity), ends: u16 = 0, ends_before = List.filled(capacity, u16(0))
+  var table = Table(codes, capacity), ends: u16 = 0, ends_before = List.filled(capacity, u16(0))
   for slot in 1..log.end() {
     invariant table.waiting == 0 and ends < slot
     invariant holds_once_aged(log.saved, table.all(), ends_before, ends)
 
     match log.load(u16(slot)) {
       some(:record(record)) => {
-        place = table.place_for(record.code) else fail TooManyRecords {}
+        place = table.find(record.code) else table.size
+        if place == capacity { fail TooManyRecords {} }
         table.store_saved(place, record)
         ends_before[place] = ends
       }
@@ -250,6 +253,7 @@ pub fn Area.end_drive(
   proved require @is_sound() and @log.spare_state is :needs_erase | :erased
   proved require draft.capacity >= @table.capacity
   claim @is_sound() and @log.spare_state is :needs_erase | :erased
+  claim if old @log.spare_state == :needs_erase { @log.spare_state == :needs_erase }
   claim @has_ended(old self, retention, result) or (result is none and @is_stuck_as(old self))
   claim @table.waiting == if result is none { old @table.waiting } else { 0 }
 

@@ -30,12 +30,14 @@ test "a startup ages each record by the ends that come after its last slot" (ent
     }
   }
 
-  expect Area.load(Log.find(layout, 2), capacity: 4, hold_ticks: 0).table.all() == model.values()
+  expect Area.load(Log.find(layout, 2), codes: 4, capacity: 4, hold_ticks: 0).table.all()
+    == model.values()
 }
 
 test "an age stops at 255, however many ends the sector has" {
   var log = Log.find(layout, 2)
   expect log.move_now([Record { code: 1, count: 1, snapshot: [0; 16] }])
   while log.free > 0 { expect log.append(:drive_ended) }
-  expect Area.load(Log.find(layout, 2), capacity: 4, hold_ticks: 0).table.all()[0].age == 255
+  expect Area.load(Log.find(layout, 2), codes: 4, capacity: 4, hold_ticks: 0).table.all()[0].age
+    == 255
 }

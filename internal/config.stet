@@ -19,7 +19,7 @@ pub data Config {
 }
 
 pub data Allotment {
-  // The most fault codes that can be remembered.
+  // New fault codes are refused while there are this many records. Lowering it loses none.
   codes: Capacity,
   // How long a record waits for repeats before it's written.
   hold_ticks: u32,
@@ -50,7 +50,9 @@ OpenError is Shown {
         "that many {needed.priority.name} codes need a sector_size of {needed.bytes}"
       }
       :other_layout => "the flash was written with another sector_size or number of sectors"
-      :too_many_records(priority) => "the flash has more {priority.name} codes than are allotted"
+      :too_many_records(priority) => {
+        "the flash has more {priority.name} codes than its sector_size allows"
+      }
       :reserve_too_large(priority) => "the {priority.name} reserve is larger than its codes"
     }
   }
@@ -76,16 +78,18 @@ pub fn Config.validate(self) fails OpenError {
 
   for priority in Priority.all {
     codes = @priorities.get(priority).codes
-    slots = if priority == :critical {
-      critical.slots_needed(codes)
-    } else {
-      lesser.slots_needed(codes)
-    }
-
-    bytes = slots * slot_size
+    bytes = slots_needed(priority, codes) * slot_size
     if @sector_size < bytes { fail :sector_too_small(SizeNeeded { priority, bytes }) }
     if @priorities.get(priority).reserve > codes { fail :reserve_too_large(priority) }
   }
+}
+
+pub fn slots_needed(priority: Priority, codes: Capacity) -> Int {
+  if priority == :critical { critical.slots_needed(codes) } else { lesser.slots_needed(codes) }
+}
+
+pub fn min_free(priority: Priority, codes: Capacity) -> Int {
+  if priority == :critical { critical.min_free(codes) } else { lesser.min_free(codes) }
 }
 
 pub fn retention_for(allotment: Allotment) -> Retention {

@@ -11,7 +11,7 @@ with Flash, Rig = SimulatedFlash.new(chip)
 
 fn load() -> Area {
   layout = Layout { sector_size: 1024, first_sector: 0, sectors: 2 }
-  Area.load(Log.find(layout, u16(min_free(5))), capacity: 5, hold_ticks: 100)
+  Area.load(Log.find(layout, u16(min_free(5))), codes: 5, capacity: 5, hold_ticks: 100)
 }
 
 // Returns an area whose spare has yet to be erased.
@@ -150,7 +150,7 @@ test "a write in every tick is never refused, if the sector has room for an eras
   sector_size = u32((slots_needed(5) + 7) * 32)
   layout = Layout { sector_size, first_sector: 0, sectors: 2 }
   with Flash, Rig = SimulatedFlash.new(Chip { ..chip, sector_size }) {
-    var area = Area.load(Log.find(layout, u16(min_free(5))), capacity: 5, hold_ticks: 100)
+    var area = Area.load(Log.find(layout, u16(min_free(5))), codes: 5, capacity: 5, hold_ticks: 100)
     expect area.move_now()
     var counts: [u32; 5] = [0; 5]
     for now in 0..500 {

@@ -32,7 +32,7 @@ pub spec fn has_enough_slots(area: Area) -> Bool {
 pub fn report(edit area: Area, code: u32, snapshot: Snapshot, now: Size) -> Bool {
   proved require area.is_sound()
   claim area.is_sound()
-  claim result == ((old area).table.has_code(code) or old area.table.size < area.table.capacity)
+  claim result == ((old area).table.has_code(code) or old area.table.size < area.table.codes)
   claim area.table.all()
     == if result {
       with_report((old area).table.all(), code, snapshot)

@@ -112,6 +112,16 @@ pub fn Log.end(self) -> u16 {
   end
 }
 
+// Returns how many different codes the active sector has.
+pub fn Log.count_codes(self) -> Size {
+  var codes = Set<u32>()
+  for slot in 1..@end() {
+    if decode(@read(u16(slot))) is some(:record(record)) { codes.add(record.code) }
+  }
+
+  codes.size
+}
+
 pub fn Log.next_slot(self) -> u16 { @slots - @free }
 
 // The caller has to know that no write to this slot or a later one was ever begun.

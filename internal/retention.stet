@@ -27,7 +27,7 @@ spec fn Retention.forgets(self, records: [Record], place: Int) -> Bool {
   require 0 <= place < records.size
 
   age = records[place].age
-  free = @places - left_at_turn_of(records, place)
+  free = max(@places - left_at_turn_of(records, place), 0)
   (@age_limit is some(limit) and age >= limit) or (free < @reserve and age != 0)
 }
 
@@ -46,7 +46,7 @@ pub spec fn Retention.after_drive(self, records: [Record]) -> [Record] {
 
 spec fn Retention.must_keep(self, record: Record, of: Int) -> Bool {
   is_young = @age_limit is none or record.age < (@age_limit else 0)
-  record.age == 0 or (is_young and @places - of >= @reserve)
+  record.age == 0 or (is_young and (@reserve == 0 or @places - of >= @reserve))
 }
 
 pub spec fn are_all_aged(after: [Record], before: [Record]) -> Bool {
@@ -71,7 +71,7 @@ pub fn Retention.apply(self, records: [Record], edit draft: Draft) {
   }
 
   // A fault that was seen in this drive is never forgotten, nor one below the limit while there's
-  // room.
+  // room or no reserve.
   claim every record in records {
     not @must_keep(record, records.size) or draft.all().has(older(record, 1))
   }
@@ -110,7 +110,7 @@ pub fn Retention.apply(self, records: [Record], edit draft: Draft) {
     }
 
     is_expired = @age_limit is some(limit) and record.age >= limit
-    is_in_the_way = record.age > 0 and left[record.age] > Int(@places) - @reserve
+    is_in_the_way = record.age > 0 and @reserve > 0 and left[record.age] > Int(@places) - @reserve
     if not (is_expired or is_in_the_way) { draft.push(older(record, 1)) }
     left[record.age] -= 1
   }

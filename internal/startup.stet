@@ -2,13 +2,14 @@
 
 import ../flash { Flash, slot_size }
 import ./area { Area, are_apart, are_sound }
-import ./config { Config, OpenError, layout, reserves_fit }
+import ./config { Config, OpenError, layout, min_free, reserves_fit, slots_needed }
 import ./critical
 import ./emergency { Progress }
 import ./lesser
 import ./log { Log, max_slots, stays_in }
 import ./record { ByPriority, Counts, Priority, no_counts }
 import ./slot { PlanNote, decode }
+import ./table { Capacity }
 
 // How the last run ended. It may be stale once the critical records have no erased space left and
 // no sector to move to, since no note can then be saved.
@@ -34,6 +35,12 @@ pub fn load(config: Config) -> ByPriority<Area> fails OpenError {
 
   claim if succeeds { result.critical.log.layout == layout(config, :critical) }
   claim if succeeds {
+    every priority: Priority {
+      result.get(priority).table.codes == config.priorities.get(priority).codes
+    }
+  }
+
+  claim if succeeds {
     are_sound(result) and are_apart(result) and reserves_fit(config)
   }
 
@@ -53,27 +60,61 @@ pub fn load(config: Config) -> ByPriority<Area> fails OpenError {
   while Flash.poll_erase() == :busy {}
 
   ByPriority {
-    critical: load_area(config, :critical, critical.min_free(config.priorities.critical.codes)),
-    warning: load_area(config, :warning, lesser.min_free(config.priorities.warning.codes)),
-    info: load_area(config, :info, lesser.min_free(config.priorities.info.codes)),
+    critical: load_area(config, :critical),
+    warning: load_area(config, :warning),
+    info: load_area(config, :info),
   }
 }
 
-fn load_area(config: Config, priority: Priority, min_free: Int) -> Area fails OpenError {
-  proved require 0 <= min_free <= config.sector_size / slot_size <= max_slots
-  claim if succeeds {
-    result.is_sound()
-      and result.table.waiting == 0
-      and result.table.capacity == config.priorities.get(priority).codes
-      and result.log.layout == layout(config, priority)
-      and result.log.slots == config.sector_size / slot_size
-      and result.log.min_free == min_free
-      and result.log.spare_state == :needs_erase
+// Earlier settings may have allowed more codes. Then the table, and the erased space that's kept
+// for it, are made large enough for all that were saved.
+fn load_area(config: Config, priority: Priority) -> Area fails OpenError {
+  proved require fits(config, priority, config.priorities.get(priority).codes)
+  claim if succeeds { is_loaded(result, config, priority) }
+
+  codes = config.priorities.get(priority).codes
+  if load_up_to(codes, config, priority) is some(area) { return area }
+
+  saved = Capacity.of(find_log(config, priority, codes).count_codes())
+  if saved is some(capacity) and capacity > codes and fits(config, priority, capacity) {
+    if load_up_to(capacity, config, priority) is some(area) { return area }
   }
 
+  fail :too_many_records(priority)
+}
+
+// Returns none if there are more records than that.
+fn load_up_to(capacity: Capacity, config: Config, priority: Priority) -> Area? fails OpenError {
+  proved require fits(config, priority, capacity)
+    and config.priorities.get(priority).codes <= capacity
+  claim if succeeds and result is some(area) { is_loaded(area, config, priority) }
+
   allotment = config.priorities.get(priority)
-  log = Log.find(layout(config, priority), u16(min_free)) catch _ { fail :other_layout }
-  Area.load(log, allotment.codes, allotment.hold_ticks) catch _ { fail :too_many_records(priority) }
+  log = find_log(config, priority, capacity)
+  Area.load(log, allotment.codes, capacity, allotment.hold_ticks) catch _ { none }
+}
+
+fn find_log(config: Config, priority: Priority, capacity: Capacity) -> Log fails OpenError {
+  proved require fits(config, priority, capacity)
+
+  Log.find(layout(config, priority), u16(min_free(priority, capacity))) catch _ {
+    fail :other_layout
+  }
+}
+
+fn fits(config: Config, priority: Priority, capacity: Capacity) -> Bool {
+  slots_needed(priority, capacity) <= config.sector_size / slot_size <= max_slots
+}
+
+spec fn is_loaded(area: Area, config: Config, priority: Priority) -> Bool {
+  area.is_sound()
+    and area.table.waiting == 0
+    and area.table.codes == config.priorities.get(priority).codes
+    and fits(config, priority, area.table.capacity)
+    and area.log.layout == layout(config, priority)
+    and area.log.slots == config.sector_size / slot_size
+    and area.log.min_free == min_free(priority, area.table.capacity)
+    and area.log.spare_state == :needs_erase
 }
 
 // Returns the last note of the last run's plan, if one reached the flash.

@@ -11,6 +11,9 @@ pub type Capacity = u16 where it > 0
 const max_count = u32.max_value()
 
 pub type Table {
+  // A new code is taken only while there are fewer records than this.
+  pub readonly codes: Capacity,
+  // It's larger than `codes` if the startup found more records than that.
   pub readonly capacity: Capacity,
   pub readonly size: u16 = 0,
   pub readonly waiting: u16 = 0,
@@ -31,6 +34,7 @@ pub type Table {
   // The waiting records again, in the order of `heard_at`.
   by_quiet: Queue,
 }
+  claim @codes <= @capacity
   claim @size <= @capacity and @waiting <= @capacity and @records.size == @capacity
   claim @is_waiting.size == @capacity and @since_tick.size == @capacity
   claim @written_at.size == @capacity and @heard_at.size == @capacity
@@ -72,10 +76,13 @@ pub spec fn Table.is_rest_of(self, before: Table, saved: Int) -> Bool {
     and @since_tick == before.since_tick
 }
 
-pub fn Table.new(capacity: Capacity) -> Table {
-  claim result.capacity == capacity and result.size == 0 and result.waiting == 0
+pub fn Table.new(codes: Capacity, capacity: Capacity) -> Table {
+  proved require codes <= capacity
+  claim result.codes == codes and result.capacity == capacity
+  claim result.size == 0 and result.waiting == 0
 
   Table {
+    codes,
     capacity,
     records: List.filled(capacity, blank_record),
     is_waiting: List.filled(capacity, false),
@@ -122,13 +129,13 @@ pub fn Table.find(self, code: u32) -> u16? {
 // Returns the code's place, or the one that it would get, or none if it's new and there's no room.
 pub fn Table.place_for(self, code: u32) -> u16? {
   claim if result is some(place) {
-    @is_place_of(place, code)
+    @is_place_of(place, code) and (place < @size or @size < @codes)
   } else {
-    @size == @capacity and not @has_code(code)
+    @size >= @codes and not @has_code(code)
   }
 
   if @find(code) is some(place) { return place }
-  if @size < @capacity { @size } else { none }
+  if @size < @codes { @size } else { none }
 }
 
 // Returns what the record at this place becomes when its fault is reported once more. A count stops

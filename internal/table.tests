@@ -26,7 +26,7 @@ fn Table.waiting_codes(take self) -> List<u32> {
 }
 
 test "a table agrees with a plain map and list" (steps: List<Step>) {
-  var table = Table(7), model = Map<u32, Record>(), queue = List<u32>()
+  var table = Table(codes: 7, capacity: 7), model = Map<u32, Record>(), queue = List<u32>()
   var never_saved = List<u32>()
 
   // For each fault that was written directly, the ones that have been reported since.
@@ -84,7 +84,7 @@ test "a table agrees with a plain map and list" (steps: List<Step>) {
 }
 
 test "a large table tells all its codes apart" {
-  var table = Table(5000)
+  var table = Table(codes: 5000, capacity: 5000)
   for _ in 0..2 {
     for n in 0..5000 { expect table.report(u32(n * n), 0) }
   }
@@ -94,14 +94,14 @@ test "a large table tells all its codes apart" {
 }
 
 test "a count stops at its largest value" {
-  var table = Table(1)
+  var table = Table(codes: 1, capacity: 1)
   table.store_saved(0, Record { code: 5, count: max_count - 1, snapshot: [0; snapshot_size] })
   for _ in 0..3 { expect table.report(5, 0) }
   expect table.all()[0].count == max_count
 }
 
 test "the oldest waiting record says how long the queue has waited" {
-  var table = Table(2)
+  var table = Table(codes: 2, capacity: 2)
   expect not table.has_waited_since(99)
   table.store_saved(0, Record { code: 5, count: 1, snapshot: [0; snapshot_size] })
   expect table.report(6, 0, tick: 10) and table.report(5, 0, tick: 20)
