@@ -236,6 +236,9 @@ pub fn FaultMemory.flush(edit self) fails WornOut uses flash.Flash {
     not @needs_flush() and every priority: Priority { @areas.get(priority).table.waiting == 0 }
   }
 
+  // The lamp stays off only if the critical records have an erased sector to move to.
+  claim if succeeds { @areas.critical.log.spare_state == :erased }
+
   // Even if it fails, a lesser record is left waiting only if its own sectors are worn out.
   claim is_saved_or_stuck(@areas.warning) and is_saved_or_stuck(@areas.info)
 
@@ -269,6 +272,8 @@ pub fn FaultMemory.end_drive(edit self) -> Counts fails WornOut uses flash.Flash
         and result.get(priority) == (old self).records(priority).size - @records(priority).size
     }
   }
+
+  claim if succeeds { @areas.critical.log.spare_state == :erased }
 
   // The critical records are finished with first, so that lesser ones can't hold them up.
   claim before lesser.end_drive(_, _, _) { critical.end_drive returned _ }

@@ -1,11 +1,13 @@
 // A spare critical sector that won't erase.
 
 import faultmem { Budget, Config, FaultMemory, WornOut }
+import random
 import faultmem/flash { Flash }
 import faultmem/simulated { Chip, Rig, SimulatedFlash }
 import ./controller {
   chip, codes_from, config, counts, listed, repeats, report_all, restart, run_plan,
 }
+import ./settings { draw_settings }
 
 with Flash, Rig = SimulatedFlash.new(chip)
 
@@ -62,5 +64,100 @@ test "on a chip that can't suspend an erase, it doesn't take the plan's time" {
     run_plan(memory)
     next = restart(settings)
     expect repeats(next, :critical) == [500] and repeats(next, :warning) == [1, 1, 1, 1, 1]
+  }
+}
+
+port Spares {
+  set_failing(sectors: List<Size>)
+
+  // The critical sectors that have been erased since one last erased well, once for each time.
+  failed_in_a_row() readonly -> List<Size>
+}
+
+// Says that the erases of some sectors have failed, for as long as the test likes.
+type Eraser {
+  critical_sectors: Size,
+  failing: List<Size> = [],
+  is_doomed: Bool = false,
+  failed: List<Size> = [],
+}
+
+Eraser is Spares {
+  fn set_failing(edit self, sectors: List<Size>) { @failing = sectors }
+  fn failed_in_a_row(self) -> List<Size> { @failed }
+}
+
+Eraser is Flash {
+  forward read, write, pause_erase
+
+  fn start_erase(edit self, sector: Size) {
+    Flash.start_erase(sector)
+    @is_doomed = @failing.has(sector)
+    if sector >= @critical_sectors { return }
+    if @is_doomed { @failed.push(sector) } else { @failed.clear() }
+  }
+
+  fn poll_erase(self) -> Flash.poll_erase {
+    answer = Flash.poll_erase()
+    if answer == :done and @is_doomed { :failed } else { answer }
+  }
+}
+
+// Reports faults, and then leaves the ticks time to try every spare three times.
+fn drive(edit memory: FaultMemory, codes: u16, edit rng: random.Rng) {
+  for _ in 0..rng.below(60) {
+    if rng.below(4) == 0 {
+      run_cycles(edit memory, 1)
+    } else {
+      memory.report(:critical, u32(rng.below(codes))) catch refusal {
+        expect refusal == :no_erased_space and memory.needs_flush()
+      }
+    }
+  }
+
+  run_cycles(edit memory, 200)
+}
+
+// Flushes or ends a drive, and returns whether that succeeded.
+fn stand_still(edit memory: FaultMemory, edit rng: random.Rng) -> Bool {
+  {
+    if rng.below(2) == 0 { memory.flush() } else { _ = memory.end_drive() }
+    true
+  } catch _ {
+    false
+  }
+}
+
+test "whichever sectors stop erasing, and whenever, the lamp is lit just while no spare erases" (
+  seed: u64,
+) {
+  set_time_limit(120s)
+  var rng = random.new(seed)
+  (settings, drawn_chip) = draw_settings(edit rng)
+  critical = settings.priorities.critical
+  sectors = List.filled_by(critical.sectors, sector => Size(sector))
+  eraser = Eraser { critical_sectors: critical.sectors }
+  with Flash, Rig = SimulatedFlash.new(drawn_chip, seed), Flash, Spares = take eraser {
+    var memory = FaultMemory.open(settings)
+    var is_lit = false
+    for _ in 0..12 {
+      failing = sectors.filter(_ => rng.below(3) > 0)
+      Spares.set_failing(failing)
+
+      // Ticks and reports try each spare three times at most, and none after a flush has failed.
+      var (earlier, erases) = (Spares.failed_in_a_row().size, Rig.erases_by_sector())
+      drive(edit memory, critical.codes, edit rng)
+      failed = Spares.failed_in_a_row()
+      expect if is_lit { Rig.erases_by_sector() == erases } else { earlier == 0 }
+      expect is_lit or sectors.all(sector => failed.count(each => each == sector) <= 3)
+      expect memory.needs_flush() == not failed.is_empty() and not Rig.is_erasing()
+
+      // A flush fails only once it has tried each spare again.
+      erases = Rig.erases_by_sector()
+      is_lit = not stand_still(edit memory, edit rng)
+      tried = sectors.filter(sector => Rig.erases_by_sector()[sector] > erases[sector])
+      expect is_lit == not Spares.failed_in_a_row().is_empty() and memory.needs_flush() == is_lit
+      expect not is_lit or tried.count(sector => failing.has(sector)) >= sectors.size - 1
+    }
   }
 }
