@@ -14,7 +14,7 @@
    - If failed writes leave no time or slot for the second note, or to try the last write at a lesser priority again, it says `:cut_short` though the capacitor lasted. The counts are still right.
    - Once the critical records have no erased space and no sector to move to, `last_shutdown` may be stale, and its counts of lesser records wrong.
 6. Repeats don't wear out the flash: a fault that keeps recurring is written once in each holding period, and not once for each report. A few recurring faults beyond the budget cost writes of their own, but don't make the others wear it out.
-7. `needs_flush()` is true whenever a new critical code would be refused for lack of erased space. After a `flush` or an `end_drive` that succeeds, there's erased space for a critical report.
+7. `needs_flush()` is true whenever a new critical code would be refused for lack of erased space. After a `flush` or an `end_drive` that succeeds, there's erased space for a critical report, and an erased sector to move to.
 8. Whenever the power dies, no age is more than the drives that I've ended, or begun to end, since that record's last saved report.
 9. A record goes only when I clear it, or when its limit or the reserve says so. Once the call has succeeded, no startup brings it back.
 10. Lesser records change nothing about the ages of critical ones, or which are forgotten. Clearing a lesser code is my own choice, like a flush, so it may save a critical report that a reset would have lost.
@@ -28,7 +28,7 @@
 - The record that it writes is its own, unless a waiting one hasn't been reported since this fault was last written that way. Then that one gives way. Either way, no record is first saved before one that was first reported earlier.
   - Cost: in rounds of a fixed order, one write in each round for each fault too many. If the order changes or the faults come in bursts, about two.
   - Limit: it goes by the past, so at worst each report is a write. The faults too many wear the flash at their own rate, and are refused if they outrun the erases.
-- From a move until the next erase has ended, a critical record is added to the backlog only if that would fit during an erase. A larger backlog is left alone until a record is due, a report has to write, or erased space is short. A report that has to write saves the oldest record too, or starts the erase if the backlog already allows that. It has no time for both, nor for either after it has polled an erase.
+- From a move until the next erase has ended or been given up on, a critical record is added to the backlog only if that would fit during an erase. A larger backlog is left alone until a record is due, a report has to write, or erased space is short. A report that has to write saves the oldest record too, or starts the erase if the backlog already allows that. It has no time for both, nor for either after it has polled an erase.
 - A lesser record is written only while no critical one is waiting, except as in the last two rules below, and its sectors are erased only at a first start or when the caller asks. So it can stay in memory for a long time. The plan still saves as many as it has time and erased space for.
 - A record keeps the snapshot of its latest report. Its count stops at 2^32 - 1.
 - A refused report isn't counted. One that the power cut short may or may not be.
@@ -60,6 +60,8 @@
 - A startup that doesn't find the second note erases a critical sector, and copies the critical records, before it returns. A startup neither writes nor erases a lesser sector, unless no priority has a sector in use yet. If the chip kept its power through a reset, the startup first waits out any erase that's under way, even one that the caller began for lesser records.
 - A startup changes nothing and fails if it finds sectors that were laid out differently, or more records than the sector size allows codes, or if a reserve is larger than its priority's codes. Changing the layout takes erasing the flash first.
 - Worn-out slots and sectors are skipped. If a priority has no sector left to move to, the startup still returns its records, but once it has no erased space nothing more is saved there, and critical reports are refused. A slot that may have been disturbed is never written to make up for it. `flush` then saves all it can, at every priority, and fails with `WornOut`, and the other priorities can still be cleared. A priority whose seal has the largest generation, which no real run reaches, can't move either.
+- Ticks and reports give up on the critical spares when three erases for each have failed in a row, or a flush has tried them all. The failures in a startup or a `carry_on` count toward that. They stay given up through a dip, until an erase succeeds in a call that waits for erases: `flush`, `end_drive`, `clear`, `clear_code`, or a `carry_on` that has to move. Meanwhile the backlog may be as large as when no erase is wanted.
+- An end also fails if its own move leaves only spares that won't erase. `clear` and `clear_code` try the spares too, but fail only if their own move does.
 - Failed writes may use up the slots that were kept for the plan's notes, but outside the plan never the backlog's. If only the backlog's are left, which takes four failed writes, and it's too large to wait for an erase that's needed, then only its own repeats are accepted at that priority, and nothing is written there but the plan, until a startup, `carry_on` or a call that waits for erases moves it.
 - The backlog's slots stay kept for it in `flush`, `clear`, `clear_code` and `end_drive` too. So after four failed writes in a sector, those may try a move, and go on to the lesser records, with that backlog still waiting for the plan. If the supply fails during one of their erases, it's lost.
 - If `carry_on` leaves the backlog with fewer slots than records, every critical report is refused until a move succeeds. The next plan saves the oldest that have slots, and goes on to the lesser records.

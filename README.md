@@ -66,8 +66,8 @@ demo/main.stet goes on to a weak capacitor, and a failure during an erase. To us
 | `power_failing()` | Carries out the plan. It uses up the memory, and returns a `Halted`, whose `progress` says what it saved | `capacitor_us` |
 | `Halted.carry_on()` | Gives the memory back after a dip, and makes erased space for critical records | One write, unless the critical sector is filling. Then an erase and `n + 2` writes, for `n` critical records. Several erases on worn flash |
 | `records(priority)`, `plan()` | Return the records, and how many of those that are waiting the plan would write | None |
-| `flush()` | Saves everything, and makes erased space. If worn flash prevents that, it saves all it can and fails with `WornOut` | Several erases |
-| `needs_flush()` | Says whether a new critical code would be refused for lack of erased space, or lesser records are short of it | None |
+| `flush()` | Saves everything, makes erased space, and erases a spare critical sector. If worn flash prevents that, it saves all it can and fails with `WornOut` | Several erases |
+| `needs_flush()` | Says whether a new critical code would be refused for lack of erased space, no spare critical sector would erase, or lesser records are short of space | None |
 | `clear(priority)` | Forgets those records | Several erases |
 | `clear_code(priority, code)` | Forgets one record, and says whether it was there | Several erases, or none if it wasn't there |
 | `end_drive()` | Flushes, forgets old records and ages the rest, and returns how many it forgot at each priority. On worn flash it does all it can and fails with `WornOut` | Several erases |
@@ -113,6 +113,13 @@ That number is also the most critical records that are held. An erase doesn't be
 
 **Lesser records** (`:warning` and `:info`) are written only while no critical one is waiting (NOTES.md has the exceptions, for worn flash), and their sectors are erased only by `flush`, `end_drive`, `clear`, `clear_code` and a first start. **Check `needs_flush()` after `open` and `carry_on`,** and from time to time, and call `flush` at a quiet moment when it's true. After a run that didn't end with a finished plan, lesser records have no erased space until you do. Their reports are accepted and held meanwhile, but the plan counts and saves only those that it has room for.
 
+**A worn-out spare.** Ticks and reports give up once three erases for each spare critical sector have failed in a row, and `needs_flush()` is then true. `flush` tries each spare again. If one erases, all is as usual. Otherwise it saves all it can and fails with `WornOut`, as `end_drive` does, and a flush is still needed, so light the warning lamp. Critical reports are accepted, held and planned as usual while their erased space lasts. The next run tries the spares afresh, so `needs_flush()` can be false until its ticks or a flush have.
+
+**Some wear goes unseen until a move,** since a spare is only tried by erasing it.
+- *Worn slots in a spare that erases.* A worn first slot rules that sector out, and so do too many others. A move that fails for this doesn't light the lamp either: ticks erase the sector and try again, and `needs_flush()` and `flush` only tell of it once the critical records have no erased space.
+- *The sector that's in use,* which isn't erased until the records have moved out of it, and a spare that wears out after its erase.
+- *The lesser records' spares,* which are only erased for a move.
+
 **Worn-out flash.** If the critical records have no erased space and no sector left to move to, their reports are refused. With two sectors, one that's worn out and one reset are enough, and more `sectors` put it off. `needs_flush()` is then true and `flush` fails with `WornOut`, so light the warning lamp. `open` still returns the records, and lesser ones can still be flushed, aged and cleared. But no note can be saved, so **`last_shutdown` may be stale** in this state, and its counts of lesser records wrong.
 
 ## What's proved
@@ -124,6 +131,7 @@ These rules go by what the library keeps track of, such as each table's size, th
 - A new code is accepted only while its priority has fewer records than the `codes` that `open` was given.
 - A lesser report is refused only for a full table, and a critical one only for that, a lack of erased space or a failed write.
 - If a report is refused for lack of erased space, `needs_flush()` was true before it. After a `flush` that succeeds, it's false.
+- A `flush` or an `end_drive` that succeeds leaves a spare critical sector erased. Once the spares have been given up on, no report or tick starts an erase or makes `needs_flush()` false. When they're given up on is only tested.
 - Even a `flush` that fails leaves a lesser record waiting only if a move of its own sectors failed. A `clear` fails only if its own priority's move did.
 
 **Ages and forgetting**
@@ -174,6 +182,7 @@ The proofs stop where the power does. That the next startup finds what was saved
 - **Dips.** More lifetimes also dip, and the power may die in either call. Their startups are checked in the same way, so a dip's plan mustn't be told as the last one. On sound flash, `carry_on` is timed against a startup in its place after random runs, and against its longest time. Examples cover a dip in an erase or a move, any two worn slots, a backlog that's left with no slots, and a supply that sags again.
 - **Slow drivers.** Random runs time each report and tick, and then a call and the plan together, with drivers as slow as is allowed, writes from 1 µs, and erases that fail.
 - **Failed writes.** Each write of a random run, with or without dips, is made to fail in turn, and the next startup has to find every accepted critical count. The account is also checked with any two of a small plan's critical slots worn, and any two of its lesser ones. Random storms have to recover from three worn slots in each critical sector, and a run has to be safe after startups that lose their first writes and then die.
+- **Worn-out spares.** Any of the critical sectors stop erasing, and start again, in random runs of reports, ticks, flushes and ends. A flush has to be needed just while no spare erases, after at most three tries of each, and to fail only after trying each again.
 - **Lesser records delay nothing.** The same critical faults are run with and without lesser ones, through flushes, clears and six startups, and have to give the same answers, writes and erases at the same microseconds. That covers the time that `open` takes, capacitors that die in any of the plan's writes, and critical flash that's wearing out. More such runs also end drives and clear critical codes, and have to forget the same records and give the same ages. Others dip, and have to carry on in the same time. Only the plan and the calls that flush or clear may return later.
 - **Updates.** Flash from the version whose last note came after the lesser records has to give the same records and account, with every age 0, wherever its plan stopped. More lifetimes and twin runs change the numbers of codes between startups, each of which has to succeed and find every saved record.
 - **Wear.** The holding periods are tested by examples, and the costs of too many recurring faults on random storms. So is that faults which fit the plan cost no more for recurring faster, and aren't refused, on a chip that can't suspend an erase.

@@ -192,6 +192,7 @@ pub fn FaultMemory.report(
   claim write_times() <= writes_in_a_call and Flash.pause_erase.calls.size <= 1
   claim if Flash.pause_erase called { is_erasing(@areas) and @areas.critical.log.is_paused }
   claim Flash.start_erase never called or Flash.pause_erase never called
+  claim critical.stays_given_up(old @areas.critical, @areas.critical)
   claim if priority != :critical {
     identical(@areas.critical, old @areas.critical)
       and Flash.write never called
@@ -212,6 +213,7 @@ pub fn FaultMemory.report(
 pub fn FaultMemory.tick(edit self) uses flash.Flash {
   claim has_same_records(self, old self)
   claim write_times() <= writes_in_a_call and Flash.pause_erase never called
+  claim critical.stays_given_up(old @areas.critical, @areas.critical)
 
   // No lesser record is written while a critical one is waiting.
   claim if @areas.critical.table.waiting > 0 {
@@ -227,9 +229,9 @@ pub fn FaultMemory.tick(edit self) uses flash.Flash {
 // At a tick in each microsecond, this would overflow after 2,000 years without a startup.
 fn FaultMemory.count_tick(edit self) { @ticks += 1 }
 
-// Saves every waiting record now, most urgent first, and makes erased space. If worn flash prevents
-// that, it saves all that it can, and fails. It waits for erases, so call it when no fault needs
-// reporting quickly, such as at a standstill.
+// Saves every waiting record now, most urgent first, makes erased space, and erases a spare
+// critical sector. If worn flash prevents that, it saves all that it can, and fails. It waits for
+// erases, so call it when no fault needs reporting quickly, such as at a standstill.
 pub fn FaultMemory.flush(edit self) fails WornOut uses flash.Flash {
   claim has_same_records(self, old self)
   claim if succeeds {
@@ -288,11 +290,11 @@ pub fn FaultMemory.end_drive(edit self) -> Counts fails WornOut uses flash.Flash
   }
 }
 
-// Whether a new critical code would be refused for lack of erased space, or the lesser records' is
-// down to what the plan needs, or less. Ticks then don't save those, and the plan only saves the
-// ones that it has room for.
+// Whether a new critical code would be refused for lack of erased space, or no spare critical
+// sector would erase. It's also true if the lesser records' space is down to what the plan needs,
+// or less. Ticks then don't save those, and the plan only saves the ones that it has room for.
 pub fn FaultMemory.needs_flush(self) -> Bool {
-  not critical.has_erased_space(@areas.critical)
+  critical.needs_flush(@areas.critical)
     or not lesser.has_room(@areas.warning)
     or not lesser.has_room(@areas.info)
 }

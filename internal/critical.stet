@@ -47,6 +47,11 @@ pub spec fn keeps_its_slots(before: Area, after: Area) -> Bool {
     and (is_stranded(before) or not is_stranded(after))
 }
 
+// Once no spare would erase, none is tried, and the plan keeps all its time.
+pub spec fn stays_given_up(before: Area, after: Area) -> Bool {
+  not before.log.has_given_up() or (after.log.has_given_up() and Flash.start_erase never called)
+}
+
 // A move takes a tick for each record and one for the seal. It begins while there are still enough
 // unclaimed slots to accept a report in each of those ticks.
 fn move_margin(capacity: Capacity) -> Int { Int(capacity) + slots_to_accept }
@@ -65,6 +70,9 @@ fn unclaimed_slots(area: Area) -> Int { Int(area.log.free) - area.table.waiting 
 // Whether there's erased space for a record that isn't already waiting.
 pub fn has_erased_space(area: Area) -> Bool { unclaimed_slots(area) >= slots_to_accept }
 
+// Whether erased space has run out, or will with no sector to move to.
+pub fn needs_flush(area: Area) -> Bool { not has_erased_space(area) or area.log.has_given_up() }
+
 // A waiting record has a slot kept for it, but writing it takes another in case the write fails.
 // That may be a note's, since a backlog that's never written would hold up the erase for good.
 pub fn has_slot_to_spare(area: Area) -> Bool { area.log.free > area.table.waiting }
@@ -76,7 +84,7 @@ pub fn needs_move(area: Area) -> Bool { unclaimed_slots(area) <= move_margin(are
 
 // The limit tightens as soon as an erase is wanted, so that the backlog shrinks until it can begin.
 pub fn backlog_limit(area: Area, budget: Budget) -> Size {
-  budget.records(is_erasing: area.log.spare_state is :needs_erase | :erasing)
+  budget.records(is_erasing: area.log.wants_erase() or area.log.spare_state == :erasing)
 }
 
 // How many more records may wait. It's negative while the backlog is too large for the erase.
@@ -125,6 +133,7 @@ pub fn report(edit area: Area, budget: Budget, code: u32, snapshot: Snapshot, no
       or Log.append returned false
   }
 
+  claim stays_given_up(old area, area)
   claim if fails :no_erased_space { not has_erased_space(old area) }
 
   place = area.table.place_for(code) else fail Refusal.table_full
@@ -134,7 +143,7 @@ pub fn report(edit area: Area, budget: Budget, code: u32, snapshot: Snapshot, no
 
   if not has_erased_space(area) { fail Refusal.no_erased_space }
 
-  is_erase_wanted = area.log.spare_state == :needs_erase
+  is_erase_wanted = area.log.wants_erase()
 
   // The erase may have ended since the last tick, as it has if another report waited it out.
   if room(area, budget) <= 0 and area.log.spare_state == :erasing { area.log.poll_erase() }
@@ -186,6 +195,7 @@ pub fn tick(edit area: Area, budget: Budget, now: Size) {
   claim is_covered(area, budget) and keeps_its_slots(old area, area)
   claim area.is_sound()
   claim Flash.write.calls.size <= 1
+  claim stays_given_up(old area, area)
 
   // Outside an erase or a move, a record that's due is written while there's any slot to spare.
   claim if old area.log.spare_state is :needs_erase | :erased and (old area).is_due(now) {
@@ -197,7 +207,7 @@ pub fn tick(edit area: Area, budget: Budget, now: Size) {
       // A backlog that only gathers repeats uses no slots, so the erase can wait until it's due.
       is_pressing = room(area, budget) < 0 and needs_move(area)
       if area.is_due(now) or is_pressing { save_oldest_if_room(edit area) }
-      if room(area, budget) >= 0 { area.log.start_erase() }
+      if area.log.wants_erase() and room(area, budget) >= 0 { area.log.start_erase() }
     }
     :erasing => area.log.poll_erase()
     :erased => {
@@ -208,14 +218,14 @@ pub fn tick(edit area: Area, budget: Budget, now: Size) {
   }
 }
 
-// Saves the backlog, and then waits for the spare's erase, which leaves the chip idle. The backlog
+// Saves the backlog, and then waits for a spare's erase, which leaves the chip idle. The backlog
 // goes first, with one write for each record, so it's within the budget if the supply fails now.
 // If failed writes leave it no slot to spare, only a move can save it.
 pub fn flush(edit area: Area, budget: Budget) {
   proved require is_covered(area, budget) and area.is_sound()
   claim is_covered(area, budget) and keeps_its_slots(old area, area)
   claim area.is_sound()
-  claim area.log.spare_state != :erasing and is_drained(area)
+  claim (area.log.spare_state == :erased or area.log.has_given_up()) and is_drained(area)
   claim has_erased_space(area) or Area.move_now returned false
   claim area.table.all() == (old area).table.all() and area.log.spare_state is not :filling(_)
   claim if old area.table.waiting == 0 {
@@ -234,8 +244,7 @@ pub fn flush(edit area: Area, budget: Budget) {
   drain(edit area)
 
   if needs_move(area) { _ = area.move_now() }
-  if area.log.spare_state == :needs_erase { area.log.start_erase() }
-  area.log.wait_for_erase()
+  area.log.erase_a_spare()
 }
 
 // Saves the backlog, for as long as there's a slot to spare. No erase may be running.
@@ -260,17 +269,20 @@ pub fn end_drive(edit area: Area, budget: Budget, retention: Retention, edit dra
   claim area.log.spare_state != :erasing and is_drained(area)
   claim area.has_ended(old area, retention, result)
     or (result is none and area.is_stuck_as(old area))
-  claim if result is not none { area.table.waiting == 0 and has_erased_space(area) }
+  claim if result is not none {
+    area.table.waiting == 0 and has_erased_space(area) and area.log.spare_state == :erased
+  }
+
   claim before Area.end_drive(ending, _, _, _) { is_drained(ending) }
 
   flush(edit area, budget)
-  is_flushed = has_erased_space(area)
+  is_flushed = not needs_flush(area)
   forgotten = area.end_drive(retention, kept_slots: note_slots + slots_to_accept, edit draft)
   if not is_flushed { return none }
 
-  // The end may have used the spare, or brought on a move. If this fails, there's still space.
+  // The end may have used the spare, or brought on a move. If that move fails, there's still space.
   flush(edit area, budget)
-  forgotten
+  if area.log.has_given_up() { none } else { forgotten }
 }
 
 // The backlog has been saved, unless failed writes have taken every slot but its own.

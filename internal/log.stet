@@ -15,6 +15,9 @@ import ./slot { Layout, Seal, Slot, decode, encode }
 
 pub const max_slots = 32_768
 
+// An erase may fail once by chance, so the background work tries each spare this many times.
+const tries_for_a_spare = 3
+
 // While it's :filling, the spare has the first `copied` records.
 pub type Spare = needs_erase | erasing | erased | filling(Filling)
 
@@ -36,6 +39,9 @@ pub type Log {
   pub readonly spare_state: Spare = :needs_erase,
   // Whether the spare's erase has been paused since it was last started or polled.
   pub readonly is_paused: Bool = false,
+  // The erases that have failed since the last one that didn't, and whether that's too many.
+  failed_erases: u32 = 0,
+  is_worn_out: Bool = false,
   // What the active sector holds and, while it's :filling, the spare.
   pub readonly saved: ProofOnly<Contents> = proof_only(Contents()),
   pub readonly copies: ProofOnly<Contents> = proof_only(Contents()),
@@ -182,9 +188,36 @@ pub fn Log.poll_erase(edit self) {
   @is_paused = false
   match Flash.poll_erase() {
     :busy => {}
-    :done => @spare_state = :erased
-    :failed => @try_another_spare()
+    :done => (@spare_state, @failed_erases, @is_worn_out) = (:erased, 0, false)
+    :failed => {
+      @try_another_spare()
+      @failed_erases = @failed_erases.saturating_add(1)
+      if @failed_erases >= tries_for_a_spare * @spares() { @is_worn_out = true }
+    }
   }
+}
+
+fn Log.spares(self) -> Int { Int(@layout.sectors) - Int(@is_sealed()) }
+
+// Whether the background work should start an erase.
+pub fn Log.wants_erase(self) -> Bool { @spare_state == :needs_erase and not @is_worn_out }
+
+// No spare would erase, so only the calls that wait for erases try again.
+pub fn Log.has_given_up(self) -> Bool { @spare_state == :needs_erase and @is_worn_out }
+
+// Waits until a spare is erased, or else gives up after a new try of each one.
+pub fn Log.erase_a_spare(edit self) {
+  proved require @spare_state is not :filling(_)
+  claim @spare_state == :erased or @has_given_up()
+
+  @wait_for_erase()
+  for _ in 0..@spares() {
+    if @spare_state == :erased { return }
+    @start_erase()
+    @wait_for_erase()
+  }
+
+  if @spare_state != :erased { @is_worn_out = true }
 }
 
 pub fn Log.wait_for_erase(edit self) {

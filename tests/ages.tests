@@ -107,10 +107,10 @@ test "an end gets past worn slots, even all that its sector has left" {
 
 test "with no critical sector to move to, only the lesser records age, and no code is cleared" {
   Rig.wear_out_sector(1)
-  var memory = start()
+  var memory = start(is_spare_worn: true)
   memory.report(:critical, 1)
   memory.report(:warning, 1)
-  memory.flush()
+  expect memory.flush() fails WornOut {}
   memory = restart()
 
   expect memory.end_drive() fails WornOut {}
@@ -123,8 +123,11 @@ test "with no critical sector to move to, only the lesser records age, and no co
 
 test "with no sector to move to, ends go on until only the plan's slots are left" {
   with Flash, Rig = SimulatedFlash.new(Chip { ..chip, erase_us: 500 }) {
-    for sector in [1, 3] { Rig.wear_out_sector(sector) }
-    var memory = after_a_saved_round(lesser_codes: 1)
+    // The critical spare either won't erase, which fails every end, or won't take its seal.
+    is_spare_worn = each(false, true)
+    if is_spare_worn { Rig.wear_out_sector(1) } else { Rig.wear_out_slot(chip.sector_size) }
+    Rig.wear_out_sector(3)
+    var memory = after_a_saved_round(lesser_codes: 1, is_spare_worn)
 
     // A flush fails once a lesser sector is down to 63 slots, of the 126 that are left here.
     for drive in 1..=130 {
@@ -135,7 +138,8 @@ test "with no sector to move to, ends go on until only the plan's slots are left
         false
       }
 
-      expect is_done == (drive <= 63) and not memory.needs_flush()
+      expect is_done == (drive <= 63 and not is_spare_worn)
+        and memory.needs_flush() == is_spare_worn
     }
 
     expect Priority.all.map(priority => listed(memory, priority))

@@ -1,6 +1,6 @@
 // A brake controller on a chip of a usual size, for tests that follow it through its startups.
 
-import faultmem { Allotment, Budget, ByPriority, Config, Counts, FaultMemory, Priority }
+import faultmem { Allotment, Budget, ByPriority, Config, Counts, FaultMemory, Priority, WornOut }
 import faultmem/simulated { Chip, Rig }
 
 pub const chip = Chip {
@@ -31,11 +31,14 @@ pub fn round(edit memory: FaultMemory, lesser_codes: Int = 32) {
   for code in 1..=lesser_codes { memory.report(:info, u32(code)) }
 }
 
-pub fn after_a_saved_round(lesser_codes: Int = 32) -> FaultMemory {
-  var memory = FaultMemory.open(config)
-  memory.flush()
+fn flush(edit memory: FaultMemory, is_spare_worn: Bool) {
+  if is_spare_worn { expect memory.flush() fails WornOut {} } else { memory.flush() }
+}
+
+pub fn after_a_saved_round(lesser_codes: Int = 32, is_spare_worn: Bool = false) -> FaultMemory {
+  var memory = start(config, is_spare_worn)
   round(edit memory, lesser_codes)
-  memory.flush()
+  flush(edit memory, is_spare_worn)
   memory
 }
 
@@ -53,9 +56,9 @@ pub fn restart(settings: Config = config) -> FaultMemory {
   FaultMemory.open(settings)
 }
 
-pub fn start(settings: Config = config) -> FaultMemory {
+pub fn start(settings: Config = config, is_spare_worn: Bool = false) -> FaultMemory {
   var memory = FaultMemory.open(settings)
-  memory.flush()
+  flush(edit memory, is_spare_worn)
   memory
 }
 

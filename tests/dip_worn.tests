@@ -31,7 +31,7 @@ test "whichever two slots are worn, a dip loses no critical record, and its plan
 
 test "with no sector to move to, dips use up the critical space, and lesser records go on" {
   Rig.wear_out_sector(1)
-  var memory = start()
+  var memory = start(is_spare_worn: true)
   memory.report(:critical, 1)
   for _ in 0..50 { memory = dip(memory) }
   expect memory.needs_flush() and listed(memory, :critical) == "1:1/0"

@@ -76,8 +76,8 @@ test "startups stay short as plans fill the lesser sectors, and say when a flush
 }
 
 // With lesser records, the capacitor dies among the warnings. Without them, the plan finishes.
-fn run_until_a_weak_capacitor_dies(lesser_codes: Int) {
-  var memory = after_a_saved_round(lesser_codes)
+fn run_until_a_weak_capacitor_dies(lesser_codes: Int, is_spare_worn: Bool = false) {
+  var memory = after_a_saved_round(lesser_codes, is_spare_worn)
   round(edit memory, lesser_codes)
   run_plan(memory, capacitor_us: 1100)
 }
@@ -105,7 +105,7 @@ test "a capacitor that dies among the lesser records is told as that" {
 
 test "a capacitor that dies among the lesser records gets no critical report refused" {
   Rig.wear_out_sector(1)
-  run_until_a_weak_capacitor_dies(lesser_codes: each(0, 32))
+  run_until_a_weak_capacitor_dies(lesser_codes: each(0, 32), is_spare_worn: true)
   var memory = restart()
   expect memory.report(:critical, 2) succeeds
 }

@@ -11,7 +11,7 @@ with Flash, Rig = SimulatedFlash.new(chip)
 
 test "with no critical sector to move to, a flush says so, and lesser records go on working" {
   Rig.wear_out_sector(1)
-  _ = after_a_saved_round()
+  _ = after_a_saved_round(is_spare_worn: true)
   var memory = restart()
   expect has_whole_rounds(memory, critical: 1, lesser: 1) and memory.needs_flush()
 

@@ -5,7 +5,7 @@ import random
 import faultmem/flash { Flash }
 import faultmem/simulated { Chip, Rig, SimulatedFlash }
 import ./controller {
-  chip, codes_from, config, counts, listed, repeats, report_all, restart, run_plan,
+  chip, codes_from, config, counts, listed, repeats, report_all, restart, run_plan, start,
 }
 import ./settings { draw_settings }
 
@@ -65,6 +65,40 @@ test "on a chip that can't suspend an erase, it doesn't take the plan's time" {
     next = restart(settings)
     expect repeats(next, :critical) == [500] and repeats(next, :warning) == [1, 1, 1, 1, 1]
   }
+}
+
+test "a flush is still needed after a dip or a clear, and ticks stay away until the next run" {
+  Rig.wear_out_sector(1)
+  var memory = start(is_spare_worn: true)
+  memory.report(:critical, 1)
+  expect memory.clear(:critical) fails WornOut {}
+  memory.clear(:info)
+  memory = memory.power_failing().carry_on()
+
+  erases = Rig.erases_by_sector()[1]
+  run_cycles(edit memory, 1000)
+  expect memory.needs_flush() and Rig.erases_by_sector()[1] == erases
+
+  run_plan(memory)
+  memory = restart()
+  run_cycles(edit memory, 1000)
+  expect memory.needs_flush() and Rig.erases_by_sector()[1] == erases + 3
+}
+
+test "an end that moves out of a worn-out sector has ended the drive, and fails" {
+  var settings = config
+  settings.priorities.critical.age_limit = 1
+  var memory = start(settings)
+  report_all(edit memory, :critical, [1, 2])
+  _ = memory.end_drive()
+  memory.report(:critical, 2)
+  memory.report(:warning, 1)
+
+  Rig.wear_out_sector(0)
+  expect memory.end_drive() fails WornOut {}
+  expect memory.needs_flush()
+  next = restart(settings)
+  expect listed(next, :critical) == "2:2/1" and listed(next, :warning) == "1:1/1"
 }
 
 port Spares {
