@@ -1,7 +1,8 @@
 // An update lays the flash out differently.
 
-import faultmem { Config, FaultMemory }
-import faultmem/flash { Flash }
+import faultmem { Allotment, ByPriority, Config, FaultMemory, Priority }
+import random
+import faultmem/flash { Flash, SlotBytes, slot_size }
 import faultmem/simulated { Chip, Rig, SimulatedFlash }
 import ./controller { chip, config, listed, restart, run_plan, start }
 
@@ -39,5 +40,61 @@ test "a much larger sector size is refused, and changes nothing" {
     next = restart()
     expect next.last_shutdown is :finished(_)
     expect listed(next, :critical) == "1:1/0" and listed(next, :warning) == "1:1/0"
+  }
+}
+
+// It notes a write or an erase, and doesn't pass it on.
+type ReadOnly { is_touched: Bool = false }
+
+ReadOnly is Flash {
+  forward read, pause_erase, poll_erase
+
+  fn write(edit self, _address: Size, _bytes: SlotBytes) { @is_touched = true }
+  fn start_erase(edit self, _sector: Size) { @is_touched = true }
+}
+
+fn draw_layout(edit rng: random.Rng) -> Config {
+  allotment = Allotment { codes: 1, hold_ticks: 0 }
+  var priorities = ByPriority { critical: allotment, warning: allotment, info: allotment }
+  for priority in Priority.all { priorities.get(priority).sectors = u16(2 + rng.below(3)) }
+  slots = if rng.below(2) == 0 { 16 << rng.below(5) } else { 13 + rng.below(244) }
+  Config { ..config, sector_size: u32(slots * slot_size), priorities }
+}
+
+fn bytes_covered(settings: Config) -> Int {
+  Priority.all.sum(priority => Int(settings.priorities.get(priority).sectors))
+    * settings.sector_size
+}
+
+test "no startup takes flash to be new if another layout's sector begins in it" (seed: u64) {
+  var rng = random.new(seed)
+  (earlier, later) = (draw_layout(edit rng), draw_layout(edit rng))
+  sectors = max(bytes_covered(earlier), bytes_covered(later)).ceil_div(earlier.sector_size)
+  drawn_chip = Chip { ..chip, sector_size: earlier.sector_size, sectors, erase_us: 100 }
+  with Flash, Rig = SimulatedFlash.new(drawn_chip) {
+    // Each restart moves the critical records, and each flush erases their next sector.
+    for _ in 0..=rng.below(6) {
+      var memory = restart(earlier)
+      memory.report(Priority.all[rng.below(3)], 1)
+      memory.flush()
+    }
+
+    // A sector that's been put to use has a 'G' in its first slot.
+    is_in_sight = List
+      .filled_by(sectors, sector => sector * earlier.sector_size)
+      .any(address => address < bytes_covered(later) and Flash.read(address)[26] == 'G')
+
+    var watcher = ReadOnly {}
+    with Flash = edit watcher {
+      if earlier == later {
+        expect restart(later).last_shutdown != :first_start
+      } else if is_in_sight {
+        expect restart(later) fails :other_layout
+      } else {
+        expect restart(later).last_shutdown == :first_start
+      }
+    }
+
+    expect watcher.is_touched == (earlier == later or not is_in_sight)
   }
 }
