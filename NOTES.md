@@ -58,7 +58,7 @@
   - Otherwise an erase that the plan suspended stands still until the next tick.
   - It neither writes nor erases a lesser sector. If its write fails in every slot that the backlog can spare, and it can't move, the lesser records have no erased space until a flush, as after a startup.
 - A startup that doesn't find the second note erases a critical sector, and copies the critical records, before it returns. A startup neither writes nor erases a lesser sector, unless no priority has a sector in use yet. If the chip kept its power through a reset, the startup first waits out any erase that's under way, even one that the caller began for lesser records.
-- A startup changes nothing and fails if it finds sectors that were laid out differently, or more records than the sector size allows codes, or if a reserve is larger than its priority's codes. Changing the layout takes erasing the flash first.
+- A startup changes nothing and fails if it finds sectors that were laid out differently, or more records than the sector size allows codes, or if a reserve is larger than its priority's codes. Only a startup that finds no critical sector in use looks inside every sector for another layout's.
 - Worn-out slots and sectors are skipped. If a priority has no sector left to move to, the startup still returns its records, but once it has no erased space nothing more is saved there, and critical reports are refused. A slot that may have been disturbed is never written to make up for it. `flush` then saves all it can, at every priority, and fails with `WornOut`, and the other priorities can still be cleared. A priority whose seal has the largest generation, which no real run reaches, can't move either.
 - Ticks and reports give up on the critical spares when three erases for each have failed in a row, or a flush has tried them all. The failures in a startup or a `carry_on` count toward that. They stay given up through a dip, until an erase succeeds in a call that waits for erases: `flush`, `end_drive`, `clear`, `clear_code`, or a `carry_on` that has to move. Meanwhile the backlog may be as large as when no erase is wanted.
 - An end also fails if its own move leaves only spares that won't erase. `clear` and `clear_code` try the spares too, but fail only if their own move does.

@@ -109,6 +109,8 @@ That number is also the most critical records that are held. An erase doesn't be
 
 **The flash.** Each priority has two or more sectors of its own. A record takes 32 bytes, and a sector has to have room for `4 * codes + 9` critical records, or `2 * codes + 2` lesser ones. So sectors of 4 KiB allow 29 and 63 codes.
 
+**Changing `sector_size` or `sectors`** takes erasing the flash first. Otherwise `open` fails with `:other_layout` and changes nothing. Before a first start, it reads all the flash that the settings cover, and fails if a sector that another layout put to use begins anywhere in it. **It can't see beyond that.** If all such sectors begin further on, it's a first start, and their records aren't returned.
+
 **Changing `codes`** between startups loses no saved record. While a priority has as many records as its `codes`, or more, it has no free place, and new codes are refused with `:table_full`. Everything else works as usual, and a reserve of 0 still forgets nothing. `open` fails with `:too_many_records` only if a priority has more records than its sector size allows codes.
 
 **Lesser records** (`:warning` and `:info`) are written only while no critical one is waiting (NOTES.md has the exceptions, for worn flash), and their sectors are erased only by `flush`, `end_drive`, `clear`, `clear_code` and a first start. **Check `needs_flush()` after `open` and `carry_on`,** and from time to time, and call `flush` at a quiet moment when it's true. After a run that didn't end with a finished plan, lesser records have no erased space until you do. Their reports are accepted and held meanwhile, but the plan counts and saves only those that it has room for.
@@ -184,7 +186,7 @@ The proofs stop where the power does. That the next startup finds what was saved
 - **Failed writes.** Each write of a random run, with or without dips, is made to fail in turn, and the next startup has to find every accepted critical count. The account is also checked with any two of a small plan's critical slots worn, and any two of its lesser ones. Random storms have to recover from three worn slots in each critical sector, and a run has to be safe after startups that lose their first writes and then die.
 - **Worn-out spares.** Any of the critical sectors stop erasing, and start again, in random runs of reports, ticks, flushes and ends. A flush has to be needed just while no spare erases, after at most three tries of each, and to fail only after trying each again.
 - **Lesser records delay nothing.** The same critical faults are run with and without lesser ones, through flushes, clears and six startups, and have to give the same answers, writes and erases at the same microseconds. That covers the time that `open` takes, capacitors that die in any of the plan's writes, and critical flash that's wearing out. More such runs also end drives and clear critical codes, and have to forget the same records and give the same ages. Others dip, and have to carry on in the same time. Only the plan and the calls that flush or clear may return later.
-- **Updates.** Flash from the version whose last note came after the lesser records has to give the same records and account, with every age 0, wherever its plan stopped. More lifetimes and twin runs change the numbers of codes between startups, each of which has to succeed and find every saved record.
+- **Updates.** Flash from the version whose last note came after the lesser records has to give the same records and account, with every age 0, wherever its plan stopped. More lifetimes and twin runs change the numbers of codes between startups, each of which has to succeed and find every saved record. Flash of one random layout is opened under another, which has to fail whenever one of its sectors is in sight.
 - **Wear.** The holding periods are tested by examples, and the costs of too many recurring faults on random storms. So is that faults which fit the plan cost no more for recurring faster, and aren't refused, on a chip that can't suspend an erase.
 
 ## What it assumes

@@ -38,9 +38,11 @@ fn measure(sector_size: u32, codes: u16) {
   slots_per_sector = Int(sector_size) / slot_size
   slots = List.filled(6 * slots_per_sector, erased_slot)
   with Flash = InstantFlash { slots_per_sector, slots } {
-    var memory = FaultMemory.open(config)
-
     var start = Clock.monotonic()
+    var memory = FaultMemory.open(config)
+    print_time("a first start", start, 1)
+
+    start = Clock.monotonic()
     for n in 0..reports { memory.report(:critical, u32(n % codes)) }
     print_time("a repeat", start, reports)
 

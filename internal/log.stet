@@ -90,6 +90,17 @@ pub fn Log.find(layout: Layout, min_free: u16) -> Log {
   Log { layout, slots, min_free, generation, active, spare: sector_after(layout, active) }
 }
 
+// Whether a seal lies inside one of these sectors, where only another layout can have put it.
+pub fn Log.has_stray_seal(self) -> Bool {
+  for sector in 0..@layout.sectors {
+    for slot in 1..@slots {
+      if decode(Flash.read(address(@layout, u32(sector), slot))) is some(:seal(_)) { return true }
+    }
+  }
+
+  false
+}
+
 pub fn Log.is_sealed(self) -> Bool { @generation > 0 }
 
 pub fn Log.read(self, slot: u16) -> SlotBytes {

@@ -59,11 +59,21 @@ pub fn load(config: Config) -> ByPriority<Area> fails OpenError {
   // The supply may have come back before the last run's erase had ended.
   while Flash.poll_erase() == :busy {}
 
-  ByPriority {
+  areas = ByPriority {
     critical: load_area(config, :critical),
     warning: load_area(config, :warning),
     info: load_area(config, :info),
   }
+
+  // Another layout's sectors needn't begin where any of these do, and a first start would erase
+  // them.
+  if not areas.critical.log.is_sealed() {
+    for priority in Priority.all {
+      if areas.get(priority).log.has_stray_seal() { fail :other_layout }
+    }
+  }
+
+  areas
 }
 
 // Earlier settings may have allowed more codes. Then the table, and the erased space that's kept
