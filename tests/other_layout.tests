@@ -68,7 +68,8 @@ fn bytes_covered(settings: Config) -> Int {
 
 test "no startup takes flash to be new if another layout's sector begins in it" (seed: u64) {
   var rng = random.new(seed)
-  (earlier, later) = (draw_layout(edit rng), draw_layout(edit rng))
+  earlier = draw_layout(edit rng)
+  later = if rng.below(10) == 0 { earlier } else { draw_layout(edit rng) }
   sectors = max(bytes_covered(earlier), bytes_covered(later)).ceil_div(earlier.sector_size)
   drawn_chip = Chip { ..chip, sector_size: earlier.sector_size, sectors, erase_us: 100 }
   with Flash, Rig = SimulatedFlash.new(drawn_chip) {
