@@ -21,6 +21,7 @@
 11. A dip that I carry on from loses no accepted report, and counts none twice.
 12. Only a startup allocates memory.
 13. Changing the number of codes loses no saved record, and never stops critical recording for lesser records' sake.
+14. On sound flash that can't suspend an erase, faults that fit the plan aren't refused, whatever the holding period. A record is held past its period rather than that.
 
 ## Other rules
 - A repeat is the same code at the same priority. A repeat of a critical record is held to the same budget as a new one.
@@ -44,7 +45,7 @@
 - The limit and the reserve may change between startups, and act only when a drive ends. A forgotten code that's reported again is a new record.
 - `clear_code` forgets one code at one priority, waiting or saved. If it wasn't there, the flash isn't touched. If the call fails, the record is kept, and if the power dies, it's either whole or gone. If it was there, the critical backlog is saved first, as in a `flush`, even for a lesser code.
 - Forgetting any record, even one that was never saved, takes a move to another sector. So a priority that has no sector left to move to forgets nothing, and stops ageing once a record is due to go.
-- A record's holding period runs from its first unsaved report. A critical one that comes due during an erase or a move to another sector waits until that's over, and stays in the plan meanwhile.
+- A record's holding period runs from its first unsaved report. A critical one that comes due during an erase or a move to another sector waits until that's over, and stays in the plan meanwhile. It also waits for a move that's about to begin, if writing it would leave too few slots for every code to join the backlog.
 - If the budget has time for no record, each critical report is saved before it's accepted. If it hasn't time for the plan's two notes, no plan is begun.
 - `:no_plan` covers both a loss of power with no warning and a capacitor that died before the plan's first write.
 - The plan writes a note, the critical records, a second note and then the lesser records. The second note is tried again if it fails, in the lesser records' time. So what becomes of those changes nothing for critical records in the next run. The second note has nothing about lesser records in it unless the first failed, and then their counts can decide whether a torn one is whole.

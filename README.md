@@ -101,7 +101,7 @@ An end that forgets nothing costs one write more than a `flush` at each priority
 ## Choosing the settings
 **The budget.** The plan has time for `(capacitor_us - wait) / write_us - 4` records, where `wait` is `erase_wait_us` if an erase is under way, and otherwise 0. The four writes are two for a call that the warning interrupted, and two for the notes that the next startup reads, which go before and after the critical records. Above, that's 16 records, or 3 during an erase. Give worst-case times, and take the time that it takes you to notice the warning out of `capacitor_us`.
 
-That number is also the most critical records that are held. An erase doesn't begin until the backlog is small enough to wait for it, which costs about two writes for each record that has to leave. On a chip that can't suspend an erase, one report then waits it out. On one that can, faults beyond the smaller number are too many for as long as the erase lasts, so go by that number.
+That number is also the most critical records that are held. An erase doesn't begin until the backlog is small enough to wait for it, which costs about two writes for each record that has to leave. On a chip that can't suspend an erase, one report then waits it out. On one that can, faults beyond the smaller number are too many for as long as the erase lasts, so go by that number. A record that comes due waits until an erase or a move is over, and also for a move that's about to begin if its write could get a report refused.
 
 **More critical faults than the plan has time for.** A fault that finds the backlog full is written directly, and the others go on waiting. But if a waiting record hasn't been reported since that fault's last direct write, it's taken to have stopped, and is written to make room instead. Of several, it's the newest in the backlog if that's among them, and otherwise one that has sat through the most direct writes. So that records come back in the order of their first reports, one that has never been saved is always written before a later one.
 - *The cost.* Faults that recur in a fixed order cost one write in each round for each fault too many, on top of the holding periods' writes and the moves between sectors. With time for 12 records, 1,000 rounds of 12 faults take 122 writes, of 13 faults 1,291, and of 14 faults 2,487. Replacing a fault that has stopped usually takes one direct write more.
@@ -187,7 +187,7 @@ The proofs stop where the power does. That the next startup finds what was saved
 - **Worn-out spares.** Any of the critical sectors stop erasing, and start again, in random runs of reports, ticks, flushes and ends. A flush has to be needed just while no spare erases, after at most three tries of each, and to fail only after trying each again.
 - **Lesser records delay nothing.** The same critical faults are run with and without lesser ones, through flushes, clears and six startups, and have to give the same answers, writes and erases at the same microseconds. That covers the time that `open` takes, capacitors that die in any of the plan's writes, and critical flash that's wearing out. More such runs also end drives and clear critical codes, and have to forget the same records and give the same ages. Others dip, and have to carry on in the same time. Only the plan and the calls that flush or clear may return later.
 - **Updates.** Flash from the version whose last note came after the lesser records has to give the same records and account, with every age 0, wherever its plan stopped. More lifetimes and twin runs change the numbers of codes between startups, each of which has to succeed and find every saved record. Flash of one random layout is opened under another, which has to fail whenever one of its sectors is in sight.
-- **Wear.** The holding periods are tested by examples, and the costs of too many recurring faults on random storms. So is that faults which fit the plan cost no more for recurring faster, and aren't refused, on a chip that can't suspend an erase.
+- **Wear.** The holding periods are tested by examples, and the costs of too many recurring faults on random storms. So is that faults which fit the plan cost no more for recurring faster, and aren't refused, on a sound chip that can't suspend an erase. The storms that mustn't be refused have holding periods from 0 ticks, and find the sector at any fill.
 
 ## What it assumes
 - The flash is NOR-like: an interrupted write or erase can leave any bits at 1, even all of them, and what it leaves reads the same each time.

@@ -70,6 +70,11 @@ fn unclaimed_slots(area: Area) -> Int { Int(area.log.free) - area.table.waiting 
 // Whether there's erased space for a record that isn't already waiting.
 pub fn has_erased_space(area: Area) -> Bool { unclaimed_slots(area) >= slots_to_accept }
 
+// With this many erased slots, every code can join the backlog.
+fn slots_for_every_code(area: Area) -> Int {
+  Int(area.table.capacity) - 1 + note_slots + slots_to_accept
+}
+
 // Whether erased space has run out, or will with no sector to move to.
 pub fn needs_flush(area: Area) -> Bool { not has_erased_space(area) or area.log.has_given_up() }
 
@@ -197,9 +202,18 @@ pub fn tick(edit area: Area, budget: Budget, now: Size) {
   claim Flash.write.calls.size <= 1
   claim stays_given_up(old area, area)
 
-  // Outside an erase or a move, a record that's due is written while there's any slot to spare.
+  // Outside an erase or a move, a record that's due is written while there's any slot to spare,
+  // unless the slots are short and a move begins.
+  spec is_short = old area.log.free <= slots_for_every_code(old area)
   claim if old area.log.spare_state is :needs_erase | :erased and (old area).is_due(now) {
-    old area.log.free <= old area.table.waiting or Area.save_oldest called
+    old area.log.free <= old area.table.waiting
+      or Area.save_oldest called
+      or (is_short and area.log.spare_state is :filling(_))
+  }
+
+  // Once the spare is erased, no tick takes a slot that a report could be refused for.
+  claim if is_short and old area.log.spare_state is :erased | :filling(_) {
+    area.log.free >= old area.log.free or area.log.free >= slots_for_every_code(area)
   }
 
   match area.log.spare_state {
@@ -211,7 +225,12 @@ pub fn tick(edit area: Area, budget: Budget, now: Size) {
     }
     :erasing => area.log.poll_erase()
     :erased => {
-      if area.is_due(now) { save_oldest_if_room(edit area) }
+      // A record waits for the move that's about to begin, rather than take a slot that a report
+      // needs.
+      if area.is_due(now) and area.log.free > slots_for_every_code(area) {
+        save_oldest_if_room(edit area)
+      }
+
       if needs_move(area) { area.log.begin_move() }
     }
     :filling(_) => area.log.step_move(area.table.all())
