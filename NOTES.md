@@ -1,11 +1,10 @@
 # Notes
 
 ## Open questions about the spec
-- Is a dip part of the run, for rule 1's one failed write? I took it to be, since the startup's account stays. So two failed writes on either side of a dip count as two.
-- What should become of critical records that the plan failed to save, if that left them no slots and there's no sector to move to? `carry_on` can't fail or drop them, so I keep them waiting with no slots, and refuse their repeats. Until a move succeeds, a loss of power loses them. It takes at least two failed writes, so rule 1 stands.
+None.
 
 ## Rules that must always hold
-1. A critical record that was accepted is there at the next startup, with its full count, if the capacitor lasts as long as I said it would and at most one write failed in that run. That holds even in a full plan, if an erase was under way, and with any driver that README.md allows. The exception is a record that's been cleared or forgotten, as in rule 9.
+1. A critical record that was accepted is there at the next startup, with its full count, if the capacitor lasts as long as I said it would and at most one write failed in that run, dips included. That holds even in a full plan, if an erase was under way, and with any driver that README.md allows. The exception is a record that's been cleared or forgotten, as in rule 9.
 2. Lesser records never delay a critical one or get one refused, at a startup or in `carry_on` either. `flush`, `clear`, `clear_code` and `end_drive` may take longer for them, since I choose when to call those.
 3. Whenever the power dies, every record that I get back is whole, and its count is no more than really happened.
 4. Whenever the power dies, a record that had reached the flash isn't lost, and its count doesn't go down, unless it's been cleared or forgotten.
@@ -65,4 +64,4 @@
 - An end also fails if its own move leaves only spares that won't erase. `clear` and `clear_code` try the spares too, but fail only if their own move does.
 - Failed writes may use up the slots that were kept for the plan's notes, but outside the plan never the backlog's. If only the backlog's are left, which takes four failed writes, and it's too large to wait for an erase that's needed, then only its own repeats are accepted at that priority, and nothing is written there but the plan, until a startup, `carry_on` or a call that waits for erases moves it.
 - The backlog's slots stay kept for it in `flush`, `clear`, `clear_code` and `end_drive` too. So after four failed writes in a sector, those may try a move, and go on to the lesser records, with that backlog still waiting for the plan. If the supply fails during one of their erases, it's lost.
-- If `carry_on` leaves the backlog with fewer slots than records, every critical report is refused until a move succeeds. The next plan saves the oldest that have slots, and goes on to the lesser records.
+- If `carry_on` leaves the backlog with fewer slots than records, which takes at least two failed writes, they all go on waiting, and every critical report is refused until a move succeeds. A loss of power meanwhile loses those with no slot. The next plan saves the oldest that have slots, and goes on to the lesser records.
