@@ -102,6 +102,7 @@ spec fn is_saved_or_stuck(area: Area) -> Bool {
     or any Area.move_now(moved) returned false { moved.log.layout == area.log.layout }
 }
 
+// These are for proved.stet, which can't see the fields.
 internal spec fn FaultMemory.stated_budget(self) -> Budget { @budget }
 internal spec fn FaultMemory.is_in_erase(self) -> Bool { is_erasing(@areas) }
 

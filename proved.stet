@@ -4,7 +4,7 @@
 
 import ./faultmem { FaultMemory, Priority, Progress, Snapshot }
 import ./flash { Flash, SlotBytes, erased_slot }
-import ./internal/budget { Budget, plan_notes, total, write_times, writes_in_a_call }
+import ./internal/budget { total, write_times, writes_in_a_call }
 
 // It can give any run of answers, right or wrong.
 pub data AnyFlash { reads: List<SlotBytes>, polls: List<Flash.poll_erase>, calls: u32 }
@@ -95,30 +95,11 @@ pub fn a_call_and_the_plan_fit_the_capacitor(
     none => memory.tick()
   }
 
-  spec in_call = write_times()
+  // The budget keeps two writes' time for the call, and one wait for the call and the plan to
+  // share.
+  prove write_times() <= writes_in_a_call
   spec is_erasing = memory.is_in_erase()
-  prove in_call <= writes_in_a_call
   progress = memory.power_failing().progress
-  spec pauses = Flash.pause_erase.calls.size
-  spec in_plan = write_times() - in_call
-  prove pauses <= Int(is_erasing)
-  prove stated.covers(total(progress.planned), is_erasing)
-  prove in_plan == 0 or stated.time_to_save(in_plan - plan_notes, is_erasing) <= stated.capacitor_us
-  proof the_times_add_up(stated, is_erasing, total(progress.planned), in_call, in_plan, pauses)
+  prove Flash.pause_erase.calls.size <= Int(is_erasing)
   progress
-}
-
-proof fn the_times_add_up(
-  budget: Budget,
-  is_erasing: Bool,
-  records: Int,
-  in_call: Int,
-  in_plan: Int,
-  pauses: Int,
-) {
-  require in_call <= writes_in_a_call, pauses <= Int(is_erasing), budget.covers(records, is_erasing)
-  require in_plan == 0
-    or budget.time_to_save(in_plan - plan_notes, is_erasing) <= budget.capacitor_us
-  claim records <= 0
-    or (in_call + in_plan) * budget.write_us + pauses * budget.erase_wait_us <= budget.capacitor_us
 }

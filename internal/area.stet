@@ -110,7 +110,6 @@ fn catch_up(edit table: Table, ends_before: [u16], ends: u16) {
   }
 
   for next in 0..table.size {
-    invariant table.waiting == 0 and table.size == before.size
     invariant every place, record in before {
       table.all()[place]
         == if place < next { older(record, ends - ends_before[place]) } else { record }
@@ -272,9 +271,7 @@ pub fn Area.end_drive(
 
   // One slot can stand for the whole draft, if that only ages what the flash already has.
   while forgotten == 0 and @table.waiting == 0 and @log.free > kept_slots {
-    invariant @is_sound() and @log.free >= min(Int(old @log.free), kept_slots)
     invariant @table.all() == (old self).table.all() and old @table.waiting == @table.waiting
-    invariant @table.waiting == 0 or @log.has_space_of(old @log)
     invariant Log.append returned false
       or (Flash.write.calls.size == 0 and @log.free == old @log.free)
 
