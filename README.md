@@ -60,7 +60,7 @@ demo/main.stet goes on to a weak capacitor, and a failure during an erase. To us
 
 | Call | What it does | Longest time on the flash |
 |-|-|-|
-| `open(config)` | Reads the records, sets `last_shutdown`, and makes erased space for critical records | One write if the last plan wrote its second note, unless the critical sector is filling. Otherwise an erase, and a copy of the critical records. Several erases at a first start or on worn flash |
+| `open(config)` | Reads the records, sets `last_shutdown`, and makes erased space for critical records | One write if the last plan wrote its second note, unless the critical sector is filling. Otherwise an erase, and a copy of the critical records. Several erases on worn flash or at a first start, which also reads every slot |
 | `report(priority, code, snapshot)` | Counts a fault and keeps its 16 bytes, or fails with a `Refusal` | None, unless a critical record doesn't fit the budget: then `erase_wait_us` and two writes |
 | `tick()` | Writes what's been held long enough, and makes erased space for critical records | Two writes |
 | `power_failing()` | Carries out the plan. It uses up the memory, and returns a `Halted`, whose `progress` says what it saved | `capacitor_us` |
@@ -81,7 +81,7 @@ If the supply recovers after the plan, call `carry_on` once the warning has gone
 
 Both calls take the value that they're called on, so nothing else can come between them. If you keep the memory in a field, make that optional and `take()` it.
 
-**Its longest time on sound flash is an erase and `codes + 2` writes,** for the critical `codes`, and it never takes longer than a startup would in its place. With 16 codes, writes of 200 µs and erases of 45 ms, that's 48.6 ms. It's usually one write. But each dip uses three slots of the critical sector besides its records', and when that's filling, `carry_on` moves to the next one, and waits for its erase unless ticks have already done that. If the supply fails for good in that time, the critical records are safe, but lesser ones that are still waiting are lost.
+**Its longest time on sound flash is an erase and `codes + 2` writes,** for the critical `codes`, or the records if there are more of those, and it never takes longer than a startup would in its place. With 16 codes, writes of 200 µs and erases of 45 ms, that's 48.6 ms. It's usually one write. But each dip uses three slots of the critical sector besides its records', and when that's filling, `carry_on` moves to the next one, and waits for its erase unless ticks have already done that. If the supply fails for good in that time, the critical records are safe, but lesser ones that are still waiting are lost.
 
 **Check `needs_flush()` afterward,** as after `open`. Plans use up the lesser records' erased space, and on worn flash the critical ones may have none.
 
@@ -111,7 +111,7 @@ That number is also the most critical records that are held. An erase doesn't be
 
 **Changing `sector_size` or `sectors`** takes erasing the flash first. Otherwise `open` fails with `:other_layout` and changes nothing. Before a first start, it reads all the flash that the settings cover, and fails if a sector that another layout put to use begins anywhere in it. **It can't see beyond that.** If all such sectors begin further on, it's a first start, and their records aren't returned.
 
-**Changing `codes`** between startups loses no saved record. While a priority has as many records as its `codes`, or more, it has no free place, and new codes are refused with `:table_full`. Everything else works as usual, and a reserve of 0 still forgets nothing. `open` fails with `:too_many_records` only if a priority has more records than its sector size allows codes.
+**Changing `codes`** between startups loses no saved record. While a priority has as many records as its `codes`, or more, it has no free place, and new codes are refused with `:table_full`. Everything else works as usual. A reserve of 0 still forgets nothing, and a larger one forgets until its places are free, but it can't be more than the new `codes`. `open` fails with `:too_many_records` only if a priority has more records than its sector size allows codes.
 
 **Lesser records** (`:warning` and `:info`) are written only while no critical one is waiting (NOTES.md has the exceptions, for worn flash), and their sectors are erased only by `flush`, `end_drive`, `clear`, `clear_code` and a first start. **Check `needs_flush()` after `open` and `carry_on`,** and from time to time, and call `flush` at a quiet moment when it's true. After a run that didn't end with a finished plan, lesser records have no erased space until you do. Their reports are accepted and held meanwhile, but the plan counts and saves only those that it has room for.
 
@@ -133,7 +133,7 @@ These rules go by what the library keeps track of, such as each table's size, th
 - A new code is accepted only while its priority has fewer records than the `codes` that `open` was given.
 - A lesser report is refused only for a full table, and a critical one only for that, a lack of erased space or a failed write.
 - If a report is refused for lack of erased space, `needs_flush()` was true before it. After a `flush` that succeeds, it's false.
-- A `flush` or an `end_drive` that succeeds leaves a spare critical sector erased. Once the spares have been given up on, no report or tick starts an erase or makes `needs_flush()` false. When they're given up on is only tested.
+- A `flush` or an `end_drive` that succeeds leaves a spare critical sector erased. Once the spares have been given up on, `needs_flush()` is true, and no report or tick changes that or starts an erase. When they're given up on is only tested.
 - Even a `flush` that fails leaves a lesser record waiting only if a move of its own sectors failed. A `clear` fails only if its own priority's move did.
 
 **Ages and forgetting**
@@ -197,4 +197,4 @@ The proofs stop where the power does. That the next startup finds what was saved
 - It has only run on the simulated chip.
 
 ## Speed
-bench/main.stet times the package on a flash that's only memory. On a server's core, a repeat takes about 10 ns, a record of the plan about 100 ns, and a dip with nothing waiting about 200 ns. With the largest sectors (1 MiB) and 8,189 codes at each priority those stay the same, a startup takes 3 to 5 ms however many drives have ended, and an end takes 0.3 ms, or 2 ms if it forgets records. All of its memory is allocated in `open`.
+bench/main.stet times the package on a flash that's only memory. On a server's core, a repeat takes about 10 ns, a record of the plan about 100 ns, and a dip with nothing waiting about 200 ns. With the largest sectors (1 MiB) and 8,189 codes at each priority those stay the same, a startup takes 3 to 5 ms however many drives have ended, a first start about as long to read all the flash, and an end takes 0.3 ms, or 2 ms if it forgets records. All of its memory is allocated in `open`.

@@ -295,6 +295,8 @@ pub fn FaultMemory.end_drive(edit self) -> Counts fails WornOut uses flash.Flash
 // sector would erase. It's also true if the lesser records' space is down to what the plan needs,
 // or less. Ticks then don't save those, and the plan only saves the ones that it has room for.
 pub fn FaultMemory.needs_flush(self) -> Bool {
+  claim if @areas.critical.log.has_given_up() { result }
+
   critical.needs_flush(@areas.critical)
     or not lesser.has_room(@areas.warning)
     or not lesser.has_room(@areas.info)
