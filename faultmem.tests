@@ -1,89 +1,56 @@
 import ./internal/slot
 import ./simulated { Chip, Rig, SimulatedFlash }
-
-const chip = Chip { sector_size: 1024, sectors: 6, write_us: 100, erase_us: 500 }
-
-// The plan has time for six records, or for one if an erase is under way.
-const small = Config {
-  sector_size: 1024,
-  budget: Budget { capacitor_us: 1000, write_us: 100, erase_wait_us: 500 },
-  priorities: ByPriority {
-    critical: Allotment { codes: 4, hold_ticks: 10 },
-    warning: Allotment { codes: 4, hold_ticks: 20 },
-    info: Allotment { codes: 4, hold_ticks: 20 },
-  },
+import ./tests/controller {
+  codes_from, codes_in, counts, does_succeed, listed, repeats, report_all, restart, run_cycles,
 }
+import ./tests/small
 
-with Flash, Rig = SimulatedFlash.new(chip)
-
-fn FaultMemory.run(edit self, ticks: Int) {
-  for _ in 0..ticks {
-    @tick()
-    Rig.wait(1000)
-  }
-}
-
-fn FaultMemory.counts(self, priority: Priority) -> List<(u32, u32)> {
-  @records(priority).map(each => (each.code, each.count))
-}
-
-// Opens the memory, and gives it time to erase its spare sector.
-fn start(settings: Config = small) -> FaultMemory {
-  var memory = FaultMemory.open(settings)
-  memory.run(3)
-  memory
-}
-
-fn restart(settings: Config = small) -> FaultMemory {
-  Rig.power_off()
-  Rig.power_on()
-  FaultMemory.open(settings)
-}
+with Flash, Rig = SimulatedFlash.new(small.chip)
 
 test "records that were held long enough are there after a restart, with their last snapshot" {
-  var memory = start()
+  var memory = small.start()
   for priority in Priority.all {
     memory.report(priority, 7, [1; 16])
     memory.report(priority, 7, [2; 16])
   }
 
-  memory.run(21)
-  next = restart()
+  run_cycles(edit memory, 21)
+  next = restart(small.config)
   for priority in Priority.all {
     expect next.records(priority) == [Record { code: 7, count: 2, snapshot: [2; 16] }]
   }
 }
 
 test "a fault that keeps recurring is written once in each holding period" {
-  var memory = start()
+  var memory = small.start()
   before = Rig.writes()
   for _ in 0..100 {
     for _ in 0..50 { memory.report(:critical, 7) }
-    memory.run(1)
+    run_cycles(edit memory, 1)
   }
 
-  expect Rig.writes() - before == 10 and restart().counts(:critical) == [(7, 5000)]
+  expect Rig.writes() - before == 10 and listed(restart(small.config), :critical) == "7:5000/0"
 }
 
 test "a lesser record that's due waits until no critical one does" {
-  var memory = start()
+  var memory = small.start()
   memory.report(:info, 1)
   memory.report(:warning, 2)
-  memory.run(19)
+  run_cycles(edit memory, 19)
   memory.report(:critical, 3)
 
   before = Rig.writes()
-  memory.run(9)
+  run_cycles(edit memory, 9)
   expect Rig.writes() == before
-  memory.run(1)
+  run_cycles(edit memory, 1)
 
-  next = restart()
-  expect next.counts(:critical) == [(3, 1)] and next.counts(:warning) == [(2, 1)]
-  expect next.counts(:info) == []
+  next = restart(small.config)
+  expect listed(next, :critical) == "3:1/0" and listed(next, :warning) == "2:1/0"
+  expect listed(next, :info) == ""
 }
 
 test "a full table refuses only new codes of its own priority" {
-  var memory = start()
+  var memory = small.start()
   for code in 0..4 { memory.report(:warning, u32(code)) }
   expect memory.report(:warning, 9) fails :table_full
   expect memory.report(:warning, 3) succeeds
@@ -92,23 +59,25 @@ test "a full table refuses only new codes of its own priority" {
 
 test "a sector size that can't work is refused" {
   expect FaultMemory.open(Config {
-    ..small,
+    ..small.config,
     sector_size: each(u32(1000), 1 << 21),
   }) fails :bad_sector_size
 
   needed = SizeNeeded { priority: :critical, bytes: 800 }
-  expect FaultMemory.open(Config { ..small, sector_size: 768 }) fails :sector_too_small(needed)
+  expect FaultMemory.open(Config { ..small.config, sector_size: 768 }) fails :sector_too_small(
+    needed
+  )
 }
 
 test "a config that doesn't match the flash is refused, and nothing is lost" {
-  var memory = start()
+  var memory = small.start()
   for code in 0..2 { memory.report(:info, u32(code)) }
-  memory.run(21)
+  run_cycles(edit memory, 21)
 
-  var changed = small
+  var changed = small.config
   changed.priorities.critical.sectors = 3
   expect restart(changed) fails :other_layout
-  expect restart().counts(:info) == [(0, 1), (1, 1)]
+  expect listed(restart(small.config), :info) == "0:1/0 1:1/0"
 }
 
 // No run could save them, but a tool that prepares the flash could.
@@ -124,51 +93,45 @@ test "a startup fails only for more records than the sector size allows codes" {
   }
 
   if saved == most {
-    expect restart().records(priority).size == most
+    expect restart(small.config).records(priority).size == most
   } else {
-    expect restart() fails :too_many_records(priority)
+    expect restart(small.config) fails :too_many_records(priority)
     expect Rig.writes() == saved + 1 and Rig.erases_by_sector().sum() == 0
   }
 }
 
 test "worn-out lesser sectors keep their records, and don't stop critical ones" {
-  var memory = start()
+  var memory = small.start()
   memory.report(:warning, 1)
-  memory.run(20)
+  run_cycles(edit memory, 20)
   for sector in 2..6 { Rig.wear_out_sector(sector) }
 
-  memory = restart()
+  memory = restart(small.config)
   expect memory.flush() fails WornOut {}
   memory.report(:warning, 1)
   memory.report(:critical, 2)
-  memory.run(30)
-  memory = restart()
-  expect memory.counts(:warning) == [(1, 1)] and memory.counts(:critical) == [(2, 1)]
+  run_cycles(edit memory, 30)
+  memory = restart(small.config)
+  expect listed(memory, :warning) == "1:1/0" and listed(memory, :critical) == "2:1/0"
 }
-
-fn FaultMemory.report_codes(edit self, priority: Priority, count: Int) {
-  for code in 0..count { @report(priority, u32(code)) }
-}
-
-fn counts(critical: u16, warning: u16, info: u16) -> Counts { Counts { critical, warning, info } }
 
 test "the plan saves every critical record, and then as many lesser ones as there's time for" {
-  var memory = start()
-  memory.report_codes(:info, 2)
-  memory.report_codes(:warning, 2)
-  memory.report_codes(:critical, 3)
+  var memory = small.start()
+  report_all(edit memory, :info, [0, 1])
+  report_all(edit memory, :warning, [0, 1])
+  report_all(edit memory, :critical, [0, 1, 2])
   expect memory.plan() == Plan { waiting: counts(3, 2, 2), planned: counts(3, 2, 1) }
 
   Rig.lose_supply(800)  // Two writes' time has gone on the call that was under way.
   expect memory.power_failing().progress.saved == counts(3, 2, 1) and not Rig.is_dead()
 
-  next = restart()
+  next = restart(small.config)
   expect next.records(:critical).size == 3 and next.records(:warning).size == 2
-  expect next.counts(:info) == [(0, 1)]
+  expect listed(next, :info) == "0:1/0"
 }
 
 test "the plan allows for an erase that's under way" {
-  var memory = FaultMemory.open(small)
+  var memory = FaultMemory.open(small.config)
   memory.report(:warning, 1)
   memory.report(:critical, 2)
   expect memory.plan().planned == counts(1, 1, 0)
@@ -177,44 +140,44 @@ test "the plan allows for an erase that's under way" {
   expect Rig.is_erasing() and memory.plan().planned == counts(1, 0, 0)
   Rig.lose_supply(800)
   expect memory.power_failing().progress.saved == counts(1, 0, 0) and not Rig.is_dead()
-  expect restart().counts(:critical) == [(2, 1)]
+  expect listed(restart(small.config), :critical) == "2:1/0"
 }
 
 test "a critical record whose write fails takes a lesser one's time" {
-  var memory = start()
-  memory.report_codes(:critical, 2)
-  memory.report_codes(:warning, 4)
+  var memory = small.start()
+  report_all(edit memory, :critical, [0, 1])
+  report_all(edit memory, :warning, [0, 1, 2, 3])
   Rig.wear_out_slot(2 * 32)
 
   Rig.lose_supply(800)
   expect memory.power_failing().progress.saved == counts(2, 3, 0) and not Rig.is_dead()
-  expect restart().counts(:critical) == [(0, 1), (1, 1)]
+  expect listed(restart(small.config), :critical) == "0:1/0 1:1/0"
 }
 
 test "lesser records stop being saved early before they use the plan's erased space" {
-  var memory = start()
+  var memory = small.start()
   for _ in 0..20 {
-    memory.report_codes(:warning, 4)
-    memory.run(25)
+    report_all(edit memory, :warning, [0, 1, 2, 3])
+    run_cycles(edit memory, 25)
   }
 
   expect memory.power_failing().progress.saved == counts(0, 4, 0)
-  expect restart().records(:warning).map(each => each.count) == [20, 20, 20, 20]
+  expect restart(small.config).records(:warning).map(each => each.count) == [20, 20, 20, 20]
 }
 
 test "the next startup says how far the plan got" {
   writes = each(0..9)
-  var memory = start()
+  var memory = small.start()
   expect memory.last_shutdown == :first_start
-  memory.report_codes(:critical, 3)
-  memory.report_codes(:warning, 2)
-  memory.report_codes(:info, 2)
+  report_all(edit memory, :critical, [0, 1, 2])
+  report_all(edit memory, :warning, [0, 1])
+  report_all(edit memory, :info, [0, 1])
 
   // The capacitor lasts for this many writes, and the next one may or may not get through.
   Rig.lose_supply(writes * 100 + 50)
   _ = memory.power_failing()
 
-  next = restart()
+  next = restart(small.config)
   saved = counts(
     u16(next.records(:critical).size),
     u16(next.records(:warning).size),
@@ -237,28 +200,28 @@ test "the next startup says how far the plan got" {
 }
 
 test "a worn slot under the plan's second note isn't blamed on the capacitor" {
-  var memory = start()
+  var memory = small.start()
   memory.report(:critical, 1)
   Rig.wear_out_slot(3 * 32)
 
   Rig.lose_supply(800)
   progress = memory.power_failing().progress
-  expect restart().last_shutdown == :finished(progress)
+  expect restart(small.config).last_shutdown == :finished(progress)
 }
 
 // The plan has time for eight writes: four records, two notes and two that fail.
 test "with any two of the plan's slots worn, the next startup says how far it got" {
   (first_worn, second_worn, writes) = (each(1..7), each(1..7), each(1..9))
-  var memory = start()
-  memory.report_codes(:critical, 2)
-  memory.report_codes(:warning, 2)
+  var memory = small.start()
+  report_all(edit memory, :critical, [0, 1])
+  report_all(edit memory, :warning, [0, 1])
   for worn in [first_worn, second_worn] { Rig.wear_out_slot(worn * 32) }
 
   Rig.lose_supply(writes * 100)
   _ = memory.power_failing()
   has_ended = not Rig.is_dead()
 
-  next = restart()
+  next = restart(small.config)
   saved = counts(u16(next.records(:critical).size), u16(next.records(:warning).size), 0)
   progress = Progress { waiting: counts(2, 2, 0), planned: counts(2, 2, 0), saved }
   expect has_ended or writes < 8
@@ -274,15 +237,15 @@ test "with any two of the plan's slots worn, the next startup says how far it go
 // The plan has time for six lesser writes. After seven plans, warnings have only three slots left.
 test "with any two lesser slots worn, the next startup says how far the plan got" {
   (earlier_plans, infos, writes) = (each(0, 7), each(0, 1, 3), each(2..9))
-  var memory = start()
+  var memory = small.start()
   for _ in 0..earlier_plans {
-    memory.report_codes(:warning, 4)
+    report_all(edit memory, :warning, [0, 1, 2, 3])
     _ = memory.power_failing()
-    memory = restart()
+    memory = restart(small.config)
   }
 
-  memory.report_codes(:warning, 3)
-  memory.report_codes(:info, infos)
+  report_all(edit memory, :warning, [0, 1, 2])
+  report_all(edit memory, :info, codes_from(0, infos - 1))
   warning_slot = 2 * 32 + Int(memory.areas.warning.log.next_slot())
   slots = [warning_slot, warning_slot + 1, warning_slot + 2, 4 * 32 + 1, 4 * 32 + 2, 4 * 32 + 3]
   first_worn = each(0..6)
@@ -297,7 +260,7 @@ test "with any two lesser slots worn, the next startup says how far the plan got
     written.last_where(address => address / 1024 == sector) is some(last) and worn.has(last)
   })
 
-  var next = restart()
+  var next = restart(small.config)
   warnings = next.records(:warning).count(record => record.count == earlier_plans + 1)
   progress = Progress { ..told, saved: counts(0, u16(warnings), u16(next.records(:info).size)) }
   if has_ended {
@@ -310,57 +273,57 @@ test "with any two lesser slots worn, the next startup says how far the plan got
   }
 
   // The chip panics if this writes a slot that was disturbed.
-  for priority in Priority.all { next.report_codes(priority, 2) }
+  for priority in Priority.all { report_all(edit next, priority, [0, 1]) }
   _ = next.power_failing()
 }
 
 test "an earlier run's plan isn't reported again" {
-  _ = start().power_failing()
-  expect restart().last_shutdown is :finished(_)
-  expect restart().last_shutdown == :no_plan
+  _ = small.start().power_failing()
+  expect restart(small.config).last_shutdown is :finished(_)
+  expect restart(small.config).last_shutdown == :no_plan
 }
 
 test "a startup after a finished plan erases nothing" {
-  _ = start().power_failing()
+  _ = small.start().power_failing()
   before = Rig.erases_by_sector()
   for _ in 0..4 {
-    var memory = restart()
+    var memory = restart(small.config)
     memory.report(:critical, 1)
-    memory.run(3)
+    run_cycles(edit memory, 3)
     _ = memory.power_failing()
   }
 
-  expect Rig.erases_by_sector() == before and restart().counts(:critical) == [(1, 4)]
+  expect Rig.erases_by_sector() == before and listed(restart(small.config), :critical) == "1:4/0"
 }
 
 test "the memory can be opened again if the supply recovers during a suspended erase" {
-  with Flash, Rig = SimulatedFlash.new(Chip { ..chip, erase_us: 9000, suspend_us: 50 }) {
-    var memory = start()
+  with Flash, Rig = SimulatedFlash.new(Chip { ..small.chip, erase_us: 9000, suspend_us: 50 }) {
+    var memory = small.start()
     memory.report(:critical, 1)
     _ = memory.power_failing()
     expect Rig.is_erasing()
-    expect FaultMemory.open(small).counts(:critical) == [(1, 1)]
+    expect listed(FaultMemory.open(small.config), :critical) == "1:1/0"
   }
 }
 
 test "a flush saves everything, even during an erase" {
-  var memory = FaultMemory.open(small)
-  for priority in Priority.all { memory.report_codes(priority, 1) }
+  var memory = FaultMemory.open(small.config)
+  for priority in Priority.all { report_all(edit memory, priority, [0]) }
   memory.tick()
   expect Rig.is_erasing()
 
   memory.flush()
   expect memory.plan().waiting == counts(0, 0, 0) and not Rig.is_erasing()
-  next = restart()
-  expect Priority.all.all(priority => next.counts(priority) == [(0, 1)])
+  next = restart(small.config)
+  expect Priority.all.all(priority => listed(next, priority) == "0:1/0")
 }
 
 test "a flush gives lesser records erased space again, unless their sectors are worn out" {
-  var memory = start()
+  var memory = small.start()
   for is_worn in [false, true] {
     while not memory.needs_flush() {
       memory.report(:info, 1)
-      memory.run(20)
+      run_cycles(edit memory, 20)
     }
 
     memory.report(:info, 1)
@@ -377,50 +340,45 @@ test "a flush gives lesser records erased space again, unless their sectors are 
 
 test "clearing a priority makes room in it, and leaves the others alone" {
   cleared = each(Priority.all)
-  var memory = start()
-  for priority in Priority.all { memory.report_codes(priority, 4) }
+  var memory = small.start()
+  for priority in Priority.all { report_all(edit memory, priority, [0, 1, 2, 3]) }
   memory.flush()
 
   memory.clear(cleared)
   memory.report(cleared, 9)
   _ = memory.power_failing()
 
-  next = restart()
+  next = restart(small.config)
   for priority in Priority.all {
-    expect next.counts(priority)
-      == if priority == cleared { [(9, 1)] } else { [(0, 1), (1, 1), (2, 1), (3, 1)] }
+    expect listed(next, priority)
+      == if priority == cleared { "9:1/0" } else { "0:1/0 1:1/0 2:1/0 3:1/0" }
   }
 }
 
 test "a clear that's cut short keeps all of the records or none" {
-  var memory = start()
-  memory.report_codes(:warning, 4)
+  var memory = small.start()
+  report_all(edit memory, :warning, [0, 1, 2, 3])
   memory.flush()
 
   Rig.lose_supply(each(0..14) * 50)
-  is_cleared = {
-    memory.clear(:warning)
-    true
-  } catch _ {
-    false
-  }
+  is_cleared = does_succeed(() => memory.clear(:warning))
 
-  left = restart().records(:warning).size
+  left = restart(small.config).records(:warning).size
   expect left == 0 or (left == 4 and not is_cleared)
 }
 
 test "a startup whose first write is torn doesn't spoil the next one" {
-  with Flash, Rig = SimulatedFlash.new(chip, u64(each(0..12))) {
-    var memory = start()
+  with Flash, Rig = SimulatedFlash.new(small.chip, u64(each(0..12))) {
+    var memory = small.start()
     memory.report(:critical, 1)
     _ = memory.power_failing()
 
     Rig.lose_supply(50)
-    _ = FaultMemory.open(small)
-    memory = restart()
+    _ = FaultMemory.open(small.config)
+    memory = restart(small.config)
     memory.report(:critical, 1)
     _ = memory.power_failing()
-    expect restart().counts(:critical) == [(1, 2)]
+    expect listed(restart(small.config), :critical) == "1:2/0"
   }
 }
 
@@ -438,9 +396,9 @@ test "a sector with the last generation keeps its records, as one with no spare 
   Flash.write(0, slot.encode(:seal(slot.Seal { generation: u64.max_value(), layout })))
   Flash.write(32, slot.encode(:record(Record { code: 7, count: 3, snapshot: [0; 16] })))
 
-  var memory = start()
+  var memory = small.start()
   expect memory.report(:critical, 7) fails :no_erased_space
-  expect restart().counts(:critical) == [(7, 3)]
+  expect listed(restart(small.config), :critical) == "7:3/0"
 }
 
 fn largest_config() -> Config {
@@ -457,12 +415,17 @@ fn largest_config() -> Config {
   }
 }
 
+fn expect_each_code(memory: FaultMemory, priority: Priority, codes: Int, count: Int) {
+  expect codes_in(memory, priority) == codes_from(0, codes - 1)
+  expect repeats(memory, priority) == List.filled(codes, count)
+}
+
 test "the largest sectors and tables are saved and found again" {
   largest = largest_config()
-  with Flash, Rig = SimulatedFlash.new(Chip { ..chip, sector_size: 1 << 20 }) {
-    var memory = start(largest)
+  with Flash, Rig = SimulatedFlash.new(Chip { ..small.chip, sector_size: 1 << 20 }) {
+    var memory = small.start(largest)
     for priority in Priority.all {
-      memory.report_codes(priority, largest.priorities.get(priority).codes)
+      report_all(edit memory, priority, codes_from(0, largest.priorities.get(priority).codes - 1))
     }
 
     Rig.lose_supply(largest.budget.capacitor_us)
@@ -473,31 +436,32 @@ test "the largest sectors and tables are saved and found again" {
     expect next.last_shutdown == :finished(progress)
     for priority in Priority.all {
       codes = largest.priorities.get(priority).codes
-      expect next.counts(priority) == List.filled_by(codes, code => (u32(code), u32(1)))
+      expect_each_code(next, priority, codes, count: 1)
     }
   }
 }
 
 test "the largest tables are kept when their codes are lowered to one" {
   var largest = largest_config()
-  with Flash, Rig = SimulatedFlash.new(Chip { ..chip, sector_size: 1 << 20 }) {
-    var memory = start(largest)
+  with Flash, Rig = SimulatedFlash.new(Chip { ..small.chip, sector_size: 1 << 20 }) {
+    var memory = small.start(largest)
     sizes = Priority.all.map(priority => Int(largest.priorities.get(priority).codes))
     for at, priority in Priority.all {
-      memory.report_codes(priority, sizes[at])
+      report_all(edit memory, priority, codes_from(0, sizes[at] - 1))
       largest.priorities.get(priority).codes = 1
     }
 
     memory.flush()
     memory = restart(largest)
     memory.flush()
-    for at, priority in Priority.all { memory.report_codes(priority, sizes[at]) }
+    for at, priority in Priority.all {
+      report_all(edit memory, priority, codes_from(0, sizes[at] - 1))
+    }
+
     _ = memory.power_failing()
 
     next = restart(largest)
-    for at, priority in Priority.all {
-      expect next.counts(priority) == List.filled_by(sizes[at], code => (u32(code), u32(2)))
-    }
+    for at, priority in Priority.all { expect_each_code(next, priority, sizes[at], count: 2) }
   }
 }
 
@@ -505,11 +469,14 @@ test "the largest tables are kept when their codes are lowered to one" {
 test "the largest tables go through dips, which save the lesser records a part at a time" {
   var largest = largest_config()
   largest.budget.capacitor_us = 1_000_000
-  with Flash, Rig = SimulatedFlash.new(Chip { ..chip, sector_size: 1 << 20 }) {
-    var memory = start(largest)
-    for priority in [Priority.warning, :info] { memory.report_codes(priority, 16_383) }
+  with Flash, Rig = SimulatedFlash.new(Chip { ..small.chip, sector_size: 1 << 20 }) {
+    var memory = small.start(largest)
+    for priority in [Priority.warning, :info] {
+      report_all(edit memory, priority, codes_from(0, 16_382))
+    }
+
     for dips in 1..=3 {
-      memory.report_codes(:critical, 8189)
+      report_all(edit memory, :critical, codes_from(0, 8188))
       halted = memory.power_failing()
       writes = Rig.writes()
       memory = halted.carry_on()
@@ -524,7 +491,7 @@ test "the largest tables go through dips, which save the lesser records a part a
       (:warning, 16_383, 1),
       (:info, 16_383, 1),
     ] {
-      expect next.counts(priority) == List.filled_by(codes, code => (u32(code), u32(count)))
+      expect_each_code(next, priority, codes, count)
     }
   }
 }
@@ -540,14 +507,18 @@ fn FaultMemory.use_up_erased_space(edit self) {
 
 test "one worn slot, just as erased space runs out, doesn't stop the critical records" {
   // The plan has time for two records, and none during an erase.
-  var memory = start(Config { ..small, budget: Budget { ..small.budget, capacitor_us: 600 } })
+  var memory = small.start(Config {
+    ..small.config,
+    budget: Budget { ..small.config.budget, capacitor_us: 600 },
+  })
+
   memory.use_up_erased_space()
   memory.tick()  // This begins a move, which the flush gives up.
   Rig.wear_out_slot(Int(memory.areas.critical.log.next_slot()) * 32)
   memory.flush() catch _ {}
 
-  memory.run(100)
+  run_cycles(edit memory, 100)
   expect memory.plan().waiting.critical == 0
-  expect memory.report_codes(:critical, 4) succeeds
+  expect report_all(edit memory, :critical, [0, 1, 2, 3]) succeeds
   expect memory.flush() succeeds
 }

@@ -5,8 +5,8 @@ import random
 import faultmem/flash { Flash, slot_size }
 import faultmem/simulated { Chip, Rig, SimulatedFlash }
 import ./controller {
-  after_a_saved_round, chip, codes_from, config, counts, listed, report_all, restart, round,
-  run_plan, start,
+  after_a_saved_round, chip, codes_from, config, counts, does_succeed, listed, report_all, restart,
+  round, run_plan, start,
 }
 import ./model { after_a_drive }
 import ./settings { draw_settings, redraw_retention }
@@ -131,13 +131,7 @@ test "with no sector to move to, ends go on until only the plan's slots are left
 
     // A flush fails once a lesser sector is down to 63 slots, of the 126 that are left here.
     for drive in 1..=130 {
-      is_done = {
-        _ = memory.end_drive()
-        true
-      } catch _ {
-        false
-      }
-
+      is_done = does_succeed(() => { _ = memory.end_drive() })
       expect is_done == (drive <= 63 and not is_spare_worn)
         and memory.needs_flush() == is_spare_worn
     }
@@ -177,12 +171,7 @@ test "an end fails if a flush would or a priority is left as it was, and not oth
   var twin_rng = copy rng
   would_flush = with Flash, Rig = SimulatedFlash.new(drawn_chip, seed) {
     var twin = worn_after_some_drives(settings, drawn_chip.sectors, edit twin_rng)
-    {
-      twin.flush()
-      true
-    } catch _ {
-      false
-    }
+    does_succeed(() => twin.flush())
   }
 
   with Flash, Rig = SimulatedFlash.new(drawn_chip, seed) {

@@ -1,11 +1,13 @@
 // The supply sags as the engine cranks, so that a startup's first writes leave no trace, and then
 // it fails altogether. The run after that has to be as safe as any other.
 
-import faultmem { Allotment, Budget, ByPriority, Config, FaultMemory }
+import faultmem { Budget, Config, FaultMemory }
 import random
 import faultmem/flash { Flash, SlotBytes }
-import faultmem/simulated { Chip, Rig, SimulatedFlash }
+import faultmem/simulated { Rig, SimulatedFlash }
+import ./controller { restart }
 import ./settings { draw_settings }
+import ./small
 
 // After the lost writes, it gets through `steps` writes and erases. The power then dies before the
 // next write, or in the middle of the next erase.
@@ -33,12 +35,6 @@ fn Brownout.step(edit self) {
   @steps -= 1
 }
 
-fn restart(config: Config) -> FaultMemory {
-  Rig.power_off()
-  Rig.power_on()
-  FaultMemory.open(config)
-}
-
 // It ends with a finished plan, which notes that the spare sector is erased.
 fn first_run(config: Config) {
   var memory = FaultMemory.open(config)
@@ -60,22 +56,13 @@ fn expect_a_safe_run(config: Config) {
   expect next.records(:critical).map(record => (record.code, record.count)) == [(99, 1)]
 }
 
-const small_chip = Chip { sector_size: 1024, sectors: 6, write_us: 100, erase_us: 500 }
-const allotment = Allotment { codes: 4, hold_ticks: 10 }
-
-const small = Config {
-  sector_size: 1024,
-  budget: Budget { capacitor_us: 1000, write_us: 100, erase_wait_us: 500 },
-  priorities: ByPriority { critical: allotment, warning: allotment, info: allotment },
-}
-
 // The first run leaves 25 slots erased.
 test "a spare sector that a failed startup began to use isn't taken to be erased" {
   (lost_writes, steps) = each((1, 0), (1, 4), (25, 4))
-  with Flash, Rig = SimulatedFlash.new(small_chip) {
-    first_run(small)
-    with Flash = Brownout { lost_writes, steps } { _ = restart(small) }
-    expect_a_safe_run(small)
+  with Flash, Rig = SimulatedFlash.new(small.chip) {
+    first_run(small.config)
+    with Flash = Brownout { lost_writes, steps } { _ = restart(small.config) }
+    expect_a_safe_run(small.config)
   }
 }
 

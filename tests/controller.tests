@@ -50,6 +50,7 @@ pub fn run_plan(take memory: FaultMemory, capacitor_us: Size = full_capacitor_us
 // The chip keeps its power.
 pub fn dip(take memory: FaultMemory) -> FaultMemory { memory.power_failing().carry_on() }
 
+// The power goes with no warning, unless the test has called `run_plan`.
 pub fn restart(settings: Config = config) -> FaultMemory {
   Rig.power_off()
   Rig.power_on()
@@ -66,6 +67,20 @@ pub fn report_all(edit memory: FaultMemory, priority: Priority, codes: [Int]) {
   for code in codes { memory.report(priority, u32(code)) }
 }
 
+// Each cycle has a report of each of these critical codes, a tick and a wait of 1,000 us.
+pub fn run_cycles(edit memory: FaultMemory, cycles: Int, critical: [Int] = []) {
+  for _ in 0..cycles {
+    report_all(edit memory, :critical, critical)
+    memory.tick()
+    Rig.wait(1000)
+  }
+}
+
+pub fn does_succeed(call: fn() fails WornOut) -> Bool {
+  call() catch _ { return false }
+  true
+}
+
 pub fn codes_from(first: Int, last: Int) -> List<Int> {
   List.filled_by(last - first + 1, n => first + n)
 }
@@ -73,6 +88,10 @@ pub fn codes_from(first: Int, last: Int) -> List<Int> {
 // "7:2/1" is code 7, with a count of 2 and an age of 1.
 pub fn listed(memory: FaultMemory, priority: Priority) -> Text {
   memory.records(priority).map(record => "{record.code}:{record.count}/{record.age}").join(" ")
+}
+
+pub fn codes_in(memory: FaultMemory, priority: Priority) -> List<Int> {
+  memory.records(priority).map(record => Int(record.code))
 }
 
 pub fn repeats(memory: FaultMemory, priority: Priority) -> List<Int> {

@@ -4,14 +4,11 @@ import faultmem { Budget, Config, FaultMemory, Plan, Priority, Progress }
 import faultmem/flash { Flash }
 import faultmem/simulated { Rig, SimulatedFlash }
 import ./controller {
-  chip, codes_from, config, counts, dip, listed, repeats, report_all, restart, run_plan, start,
+  chip, codes_from, codes_in, config, counts, dip, listed, repeats, report_all, restart, run_plan,
+  start,
 }
 
 with Flash, Rig = SimulatedFlash.new(chip)
-
-fn codes(memory: FaultMemory, priority: Priority) -> List<Int> {
-  memory.records(priority).map(record => Int(record.code))
-}
 
 // The plan has time for 16 of them.
 fn with_31_waiting() -> FaultMemory {
@@ -24,7 +21,7 @@ fn with_31_waiting() -> FaultMemory {
 
 fn expect_all_31(memory: FaultMemory) {
   for (priority, last) in [(Priority.critical, 1), (:warning, 20), (:info, 10)] {
-    expect codes(memory, priority) == codes_from(1, last)
+    expect codes_in(memory, priority) == codes_from(1, last)
     expect repeats(memory, priority) == List.filled(last, 1)
   }
 }
@@ -60,7 +57,7 @@ test "reports after a dip add to the counts, whether or not the plan saved them"
   run_plan(memory)
   next = restart()
   expect listed(next, :critical) == "1:2/0"
-  expect codes(next, :warning) == codes_from(1, 21) and codes(next, :info) == codes_from(1, 8)
+  expect codes_in(next, :warning) == codes_from(1, 21) and codes_in(next, :info) == codes_from(1, 8)
   expect repeats(next, :warning) == [2] + List.filled(18, 1) + [2, 1]
   expect repeats(next, :info) == List.filled(8, 1)
 }

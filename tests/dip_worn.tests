@@ -5,7 +5,7 @@ import faultmem/flash { Flash, SlotBytes, slot_size }
 import faultmem/simulated { Rig, SimulatedFlash }
 import ./controller {
   after_a_saved_round, chip, codes_from, counts, dip, listed, repeats, report_all, restart, round,
-  run_plan, start,
+  run_cycles, run_plan, start,
 }
 
 with Flash, Rig = SimulatedFlash.new(chip)
@@ -61,11 +61,7 @@ test "a critical record that's left with no slot is kept, but its repeats are re
   expect memory.plan() == Plan { waiting: counts(1, 1, 0), planned: counts(0, 1, 0) }
   expect memory.report(:critical, 2) fails :no_erased_space
 
-  for _ in 0..2000 {
-    memory.tick()
-    Rig.wait(1000)
-  }
-
+  run_cycles(edit memory, 2000)
   expect memory.flush() fails WornOut {}
   expect memory.end_drive() fails WornOut {}
   memory.report(:warning, 2)

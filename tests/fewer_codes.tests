@@ -4,7 +4,7 @@ import faultmem { Config, FaultMemory, Priority }
 import faultmem/flash { Flash }
 import faultmem/simulated { Rig, SimulatedFlash }
 import ./controller {
-  chip, codes_from, config, counts, listed, repeats, report_all, restart, run_plan, start,
+  chip, codes_from, codes_in, config, counts, listed, repeats, report_all, restart, run_plan, start,
 }
 
 with Flash, Rig = SimulatedFlash.new(chip)
@@ -36,7 +36,7 @@ test "every record is kept, and new codes are refused until there's a free place
 
   memory = update(memory, with_codes(:info, 16))
   expect listed(memory, :critical) == "1:1/0 2:1/0"
-  expect memory.records(:info).map(record => Int(record.code)) == codes_from(1, 17)
+  expect codes_in(memory, :info) == codes_from(1, 17)
   expect repeats(memory, :info) == List.filled(16, 1) + [2]
 
   expect memory.clear_code(:info, 1)

@@ -4,7 +4,7 @@ import faultmem { Config, FaultMemory }
 import random
 import faultmem/flash { Flash }
 import faultmem/simulated { Chip, Rig, SimulatedFlash }
-import ./controller { chip, codes_from, config, dip, repeats, report_all, restart, run_plan }
+import ./controller { chip, codes_from, config, dip, repeats, restart, run_cycles, run_plan }
 import ./settings { draw_settings, write_us }
 
 // Either 35 or 71 of these leave the sector one slot short of a move, and its spare not yet erased.
@@ -27,12 +27,7 @@ test "however short the holding period, 16 faults are accepted in a sector that'
       }
     }
 
-    for _ in 0..100 {
-      report_all(edit memory, :critical, codes_from(1, 16))
-      memory.tick()
-      Rig.wait(1000)
-    }
-
+    run_cycles(edit memory, 100, critical: codes_from(1, 16))
     run_plan(memory)
     expect repeats(restart(settings), :critical) == List.filled(16, 100)
   }

@@ -63,9 +63,7 @@ fn expect_nothing_lost(seed: u64, take glitch: Glitch, has_dips: Bool) -> Int {
     _ = memory.power_failing()
     writes = Rig.writes()
 
-    Rig.power_off()
-    Rig.power_on()
-    expect FaultMemory.open(settings).records(:critical) == accepted
+    expect restart(settings).records(:critical) == accepted
     writes
   }
 }

@@ -4,6 +4,7 @@ import faultmem { Config, FaultMemory, Priority, Record, Refusal }
 import random
 import faultmem/flash { Flash, SlotBytes, slot_size }
 import faultmem/simulated { Rig, SimulatedFlash }
+import ./controller { does_succeed }
 import ./settings { draw_settings, redraw_codes, redraw_retention, write_us }
 
 // The calls that wait for erases take longer if there are lesser records. They're given this long.
@@ -151,12 +152,9 @@ fn Driver.run(edit self) {
 
 fn Driver.stand_still(edit self, edit memory: FaultMemory) {
   end_us = begin_standstill()
-  is_done = {
+  is_done = does_succeed(() => {
     if @rng.below(2) == 0 { memory.flush() } else { memory.clear(Priority.all[@rng.below(3)]) }
-    true
-  } catch _ {
-    false
-  }
+  })
 
   end_standstill(end_us)
   expect is_done or @is_worn

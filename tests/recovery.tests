@@ -4,6 +4,7 @@ import faultmem { FaultMemory }
 import random
 import faultmem/flash { Flash, slot_size }
 import faultmem/simulated { Rig, SimulatedFlash }
+import ./controller { run_cycles }
 import ./settings { draw_settings }
 
 // Reports come much faster than ticks, and any call may fail.
@@ -14,14 +15,6 @@ fn storm(edit memory: FaultMemory, codes: u16, edit rng: random.Rng) {
       1..=4 => memory.tick()
       else => memory.report(:critical, u32(rng.below(codes))) catch _ {}
     }
-  }
-}
-
-// This is time enough for a holding period, two moves and their erases.
-fn calm(edit memory: FaultMemory) {
-  for _ in 0..200 {
-    memory.tick()
-    Rig.wait(1000)
   }
 }
 
@@ -42,7 +35,9 @@ test "after any storm, ticks get past three worn slots in each sector" (seed: u6
     var memory = FaultMemory.open(config)
     for _ in 0..8 {
       storm(edit memory, critical.codes, edit rng)
-      calm(edit memory)
+
+      // This is time enough for a holding period, two moves and their erases.
+      run_cycles(edit memory, 200)
       expect memory.plan().waiting.critical == 0
       expect memory.report(:critical, 0) succeeds
     }

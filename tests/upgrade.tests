@@ -1,20 +1,12 @@
 // Opens flash that was written by the version whose last note came after the lesser records.
 
 import codec
-import faultmem { Allotment, Budget, ByPriority, Config, Counts, FaultMemory, Priority, Progress }
+import faultmem { Counts, FaultMemory, Priority, Progress }
 import faultmem/flash { Flash, erased_slot }
-import faultmem/simulated { Chip, Rig, SimulatedFlash }
+import faultmem/simulated { Rig, SimulatedFlash }
+import ./small
 
-const allotment = Allotment { codes: 4, hold_ticks: 10 }
-
-const config = Config {
-  sector_size: 1024,
-  budget: Budget { capacitor_us: 1000, write_us: 100, erase_wait_us: 500 },
-  priorities: ByPriority { critical: allotment, warning: allotment, info: allotment },
-}
-
-with Flash, Rig =
-  SimulatedFlash.new(Chip { sector_size: 1024, sectors: 6, write_us: 100, erase_us: 500 })
+with Flash, Rig = SimulatedFlash.new(small.chip)
 
 // That version's writes, in order: three seals, a note, a record at each priority, and a note.
 const old_writes: List<(Int, Text)> = [
@@ -40,7 +32,7 @@ test "an earlier version's plan has the same records and account, wherever it st
   saved = Counts { critical: u16(writes > 4), warning: u16(writes > 5), info: u16(writes > 6) }
   progress = Progress { waiting: one_each, planned: one_each, saved }
 
-  memory = FaultMemory.open(config)
+  memory = FaultMemory.open(small.config)
   expect memory.last_shutdown
     == if writes == 8 { :finished(progress) } else { :cut_short(progress) }
   expect memory.needs_flush() == (writes < 8)

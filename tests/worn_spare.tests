@@ -5,18 +5,12 @@ import random
 import faultmem/flash { Flash }
 import faultmem/simulated { Chip, Rig, SimulatedFlash }
 import ./controller {
-  chip, codes_from, config, counts, listed, repeats, report_all, restart, run_plan, start,
+  chip, codes_from, config, counts, does_succeed, listed, repeats, report_all, restart, run_cycles,
+  run_plan, start,
 }
 import ./settings { draw_settings }
 
 with Flash, Rig = SimulatedFlash.new(chip)
-
-fn run_cycles(edit memory: FaultMemory, cycles: Int) {
-  for _ in 0..cycles {
-    memory.tick()
-    Rig.wait(1000)
-  }
-}
 
 test "ticks give up on it, a flush says so, and records are still saved" {
   Rig.wear_out_sector(1)
@@ -154,12 +148,9 @@ fn drive(edit memory: FaultMemory, codes: u16, edit rng: random.Rng) {
 
 // Flushes or ends a drive, and returns whether that succeeded.
 fn stand_still(edit memory: FaultMemory, edit rng: random.Rng) -> Bool {
-  {
+  does_succeed(() => {
     if rng.below(2) == 0 { memory.flush() } else { _ = memory.end_drive() }
-    true
-  } catch _ {
-    false
-  }
+  })
 }
 
 test "whichever sectors stop erasing, and whenever, the lamp is lit just while no spare erases" (
