@@ -5,7 +5,7 @@ import random
 import faultmem/flash { Flash, SlotBytes, slot_size }
 import faultmem/simulated { Rig, SimulatedFlash }
 import ./controller { does_succeed }
-import ./settings { draw_settings, redraw_codes, redraw_retention, write_us }
+import ./settings { Scenario, draw_settings, redraw_codes, redraw_retention, write_us }
 
 // The calls that wait for erases take longer if there are lesser records. They're given this long.
 const standstill_us = 100_000
@@ -94,40 +94,28 @@ Spy is Flash {
 // Only `lesser_rng` is drawn from more often if there are lesser faults.
 type Driver {
   config: Config,
-  is_worn: Bool,
-  has_drives: Bool,
-  has_dips: Bool,
+  scenario: Scenario,
   rng: random.Rng,
   lesser_rng: random.Rng,
   lesser_per_cycle: Int,
 }
 
-fn critical_timeline(
-  seed: u64,
-  is_worn: Bool,
-  lesser_per_cycle: Int,
-  has_drives: Bool = false,
-  has_dips: Bool = false,
-  has_updates: Bool = false,
-) -> List<(Int, Event)> {
+fn expect_same_timeline(seed: u64, scenario: Scenario) {
+  expect critical_timeline(seed, scenario, lesser_per_cycle: 3)
+    == critical_timeline(seed, scenario, lesser_per_cycle: 0)
+}
+
+fn critical_timeline(seed: u64, scenario: Scenario, lesser_per_cycle: Int) -> List<(Int, Event)> {
   var rng = random.new(seed)
   (config, chip) = draw_settings(edit rng)
-  var driver = Driver {
-    config,
-    is_worn,
-    has_drives,
-    has_dips,
-    rng,
-    lesser_rng: random.new(seed +% 1),
-    lesser_per_cycle,
-  }
+  var driver = Driver { config, scenario, rng, lesser_rng: random.new(seed +% 1), lesser_per_cycle }
 
   var spy = Spy { config }
   with Flash, Rig = SimulatedFlash.new(chip), Flash, Timeline = edit spy {
     for _ in 0..6 {
-      if is_worn { driver.wear() }
-      if has_drives { redraw_retention(edit driver.config, edit driver.rng) }
-      if has_updates { redraw_codes(edit driver.config, edit driver.rng) }
+      if scenario.is_worn { driver.wear() }
+      if scenario.has_drives { redraw_retention(edit driver.config, edit driver.rng) }
+      if scenario.has_updates { redraw_codes(edit driver.config, edit driver.rng) }
       driver.run()
     }
   }
@@ -143,8 +131,8 @@ fn Driver.run(edit self) {
   if @rng.below(2) == 0 { @stand_still(edit memory) }
   for _ in 0..@rng.below(400) {
     if @rng.below(80) == 0 { @stand_still(edit memory) } else { @cycle(edit memory) }
-    if @has_drives and @rng.below(20) == 0 { @park(edit memory) }
-    if @has_dips and @rng.below(15) == 0 { memory = @dip(memory) }
+    if @scenario.has_drives and @rng.below(20) == 0 { @park(edit memory) }
+    if @scenario.has_dips and @rng.below(15) == 0 { memory = @dip(memory) }
   }
 
   @shut_down(memory)
@@ -157,7 +145,7 @@ fn Driver.stand_still(edit self, edit memory: FaultMemory) {
   })
 
   end_standstill(end_us)
-  expect is_done or @is_worn
+  expect is_done or @scenario.is_worn
   if not is_done { Timeline.note(:worn_out) }
 }
 
@@ -176,7 +164,7 @@ fn Driver.park(edit self, edit memory: FaultMemory) {
   }
 
   end_standstill(end_us)
-  expect event != :worn_out or @is_worn
+  expect event != :worn_out or @scenario.is_worn
   Timeline.note(event)
   Timeline.note(:found(copy memory.records(:critical)))
 }
@@ -221,7 +209,7 @@ fn Driver.shut_down(edit self, take memory: FaultMemory) {
     writes = @rng.below(@config.budget.capacitor_us / write_us + 1)
 
     // If the first note's slot is worn, the second has to carry its counts of lesser records.
-    last = Remains.all[@rng.below(if @is_worn { 3 } else { 4 })]
+    last = Remains.all[@rng.below(if @scenario.is_worn { 3 } else { 4 })]
     Timeline.set_capacitor(Capacitor { writes, last })
     _ = memory.power_failing()
     Timeline.set_capacitor(none)
@@ -260,10 +248,7 @@ fn wait_until(end_us: Int) {
 
 test "lesser records don't move a critical answer, write or erase by a microsecond" (seed: u64) {
   set_time_limit(120s)
-  for is_worn in [false, true] {
-    expect critical_timeline(seed, is_worn, lesser_per_cycle: 3)
-      == critical_timeline(seed, is_worn, lesser_per_cycle: 0)
-  }
+  for is_worn in [false, true] { expect_same_timeline(seed, Scenario { is_worn }) }
 }
 
 test "lesser records don't change critical ages, what's forgotten, or when that's written" (
@@ -271,21 +256,18 @@ test "lesser records don't change critical ages, what's forgotten, or when that'
 ) {
   set_time_limit(120s)
   for is_worn in [false, true] {
-    expect critical_timeline(seed, is_worn, lesser_per_cycle: 3, has_drives: true)
-      == critical_timeline(seed, is_worn, lesser_per_cycle: 0, has_drives: true)
+    expect_same_timeline(seed, Scenario { is_worn, has_drives: true })
   }
 }
 
 test "lesser records don't make it take longer to carry on, or change what follows" (seed: u64) {
   set_time_limit(120s)
   (is_worn, has_drives) = (seed % 2 == 0, seed % 4 < 2)
-  expect critical_timeline(seed, is_worn, lesser_per_cycle: 3, has_drives, has_dips: true)
-    == critical_timeline(seed, is_worn, lesser_per_cycle: 0, has_drives, has_dips: true)
+  expect_same_timeline(seed, Scenario { is_worn, has_drives, has_dips: true })
 }
 
 test "lesser records beyond their codes change nothing for critical ones either" (seed: u64) {
   set_time_limit(120s)
   (is_worn, has_drives) = (seed % 2 == 0, seed % 4 < 2)
-  expect critical_timeline(seed, is_worn, lesser_per_cycle: 3, has_drives, has_updates: true)
-    == critical_timeline(seed, is_worn, lesser_per_cycle: 0, has_drives, has_updates: true)
+  expect_same_timeline(seed, Scenario { is_worn, has_drives, has_updates: true })
 }

@@ -8,7 +8,7 @@ import random
 import faultmem/flash { Flash }
 import faultmem/simulated { Chip, Rig, SimulatedFlash }
 import ./model { after_a_drive }
-import ./settings { draw_settings, redraw_codes, redraw_retention }
+import ./settings { Scenario, draw_settings, redraw_codes, redraw_retention }
 import ./witness { Watcher, Witness }
 
 // What's known of one fault. Its nth report was `reports[n - 1]`.
@@ -35,10 +35,7 @@ type Reached =
 type Life {
   config: Config,
   rng: random.Rng,
-  is_worn: Bool,
-  // Whether it also ends drives and clears single codes, which leaves less for the ticks to do.
-  has_drives: Bool,
-  has_dips: Bool,
+  scenario: Scenario,
   ends: ByPriority<Int> = ByPriority { critical: 0, warning: 0, info: 0 },
   // Each priority draws from the first of these, and from one more than it has ever had room for.
   codes: List<u32>,
@@ -53,13 +50,7 @@ type Life {
   half_made: List<Change> = [],
 }
 
-fn live(
-  seed: u64,
-  is_worn: Bool,
-  has_drives: Bool = false,
-  has_dips: Bool = false,
-  has_updates: Bool = false,
-) {
+fn live(seed: u64, scenario: Scenario) {
   var rng = random.new(seed)
   (config, chip) = draw_settings(edit rng)
 
@@ -67,15 +58,19 @@ fn live(
   var codes: List<u32> = [0, u32.max_value()]
   while codes.size < 25 { codes.push_unique(u32(rng.below(1 << 32))) }
 
-  var life = Life { config, rng, is_worn, has_drives, has_dips, codes }
+  var life = Life { config, rng, scenario, codes }
   with Flash, Rig = SimulatedFlash.new(chip, seed), Flash, Witness = Watcher(config) {
     for _ in 0..40 {
-      if is_worn { life.wear(chip) }
-      if has_drives and life.rng.below(4) == 0 { redraw_retention(edit life.config, edit life.rng) }
-      if has_updates and life.rng.below(3) == 0 { redraw_codes(edit life.config, edit life.rng) }
+      life.between_runs(chip)
       life.power_cycle()
     }
   }
+}
+
+fn Life.between_runs(edit self, chip: Chip) {
+  if @scenario.is_worn { @wear(chip) }
+  if @scenario.has_drives and @rng.below(4) == 0 { redraw_retention(edit @config, edit @rng) }
+  if @scenario.has_updates and @rng.below(3) == 0 { redraw_codes(edit @config, edit @rng) }
 }
 
 fn Life.wear(edit self, chip: Chip) {
@@ -119,7 +114,7 @@ fn Life.power_cycle(edit self) {
   var was_call_short = false
   @plan = none
   while Rig.now_us() < warning_us {
-    if @has_dips and @rng.below(20) == 0 {
+    if @scenario.has_dips and @rng.below(20) == 0 {
       memory = @dip(memory)
       was_call_short = false
     } else {
@@ -130,7 +125,10 @@ fn Life.power_cycle(edit self) {
   if ending is not (:no_warning | :processor_resets) and not Rig.is_dead() { _ = @run_plan(memory) }
   if ending == :full_capacitor and was_call_short and @plan is not none { expect not Rig.is_dead() }
 
-  if ending is :full_capacitor | :supply_recovers and not @is_worn { @mark_saved(:critical) }
+  if ending is :full_capacitor | :supply_recovers and not @scenario.is_worn {
+    @mark_saved(:critical)
+  }
+
   if loses_power { Rig.power_off() }
 }
 
@@ -178,7 +176,7 @@ fn Life.dip(edit self, take memory: FaultMemory) -> FaultMemory {
 // Returns false after a call that may wait for several erases, which the budget doesn't allow for.
 fn Life.step(edit self, edit memory: FaultMemory, reports_in_ten: Int, warning_us: Int) -> Bool {
   chance = @rng.below(400)
-  is_long = chance <= 2 or (@has_drives and chance < 20)
+  is_long = chance <= 2 or (@scenario.has_drives and chance < 20)
   if chance < 2 {
     @flush(edit memory)
   } else if chance == 2 {
@@ -236,7 +234,7 @@ fn Life.report(edit self, edit memory: FaultMemory) {
   memory.report(priority, code, snapshot) catch refusal {
     expect refusal != :no_erased_space or was_flush_needed
     expect priority == :critical and refusal != :table_full
-    expect refusal == :no_erased_space or @is_worn or Rig.is_dead()
+    expect refusal == :no_erased_space or @scenario.is_worn or Rig.is_dead()
 
     // A call that the power cut short gave no answer, so its record may have been saved.
     if Rig.is_dead() {
@@ -254,7 +252,7 @@ fn Life.report(edit self, edit memory: FaultMemory) {
 
 fn Life.flush(self, edit memory: FaultMemory) {
   memory.flush() catch _ {
-    expect @is_worn or Rig.is_dead()
+    expect @scenario.is_worn or Rig.is_dead()
     return
   }
 
@@ -283,7 +281,11 @@ fn Life.clear_code(edit self, edit memory: FaultMemory, priority: Priority) {
 fn Life.end_drive(edit self, edit memory: FaultMemory) {
   befores = Priority.all.map(priority => copy memory.records(priority))
   forgotten: faultmem.Counts? = memory.end_drive() catch _ { none }
-  expect if forgotten is none { @is_worn or Rig.is_dead() } else { not memory.needs_flush() }
+  expect if forgotten is none {
+    @scenario.is_worn or Rig.is_dead()
+  } else {
+    not memory.needs_flush()
+  }
 
   for at, priority in Priority.all {
     records = after_a_drive(befores[at], @config.priorities.get(priority))
@@ -301,7 +303,7 @@ fn Life.end_drive(edit self, edit memory: FaultMemory) {
 }
 
 fn Life.expect_unmade(edit self, change: Change, memory: FaultMemory, before: [Record]) {
-  expect @is_worn or Rig.is_dead()
+  expect @scenario.is_worn or Rig.is_dead()
   expect memory.records(change.priority) == before
   if Rig.is_dead() { @half_made.push(change) }
 }
@@ -362,7 +364,7 @@ fn Life.check_startup(edit self, memory: FaultMemory) {
     }
   }
 
-  if @is_worn { return }
+  if @scenario.is_worn { return }
   expect is_true_account(memory.last_shutdown, @reached)
   if @plan is some(plan) { check_progress(memory, plan, behind) }
 }
@@ -398,35 +400,40 @@ fn check_progress(memory: FaultMemory, plan: Plan, behind: ByPriority<Int>) {
 
 test "whenever the power fails, the next startup finds what it should" (seed: u64) {
   set_time_limit(120s)
-  live(seed, is_worn: false)
+  live(seed, Scenario {})
 }
 
 test "on flash that's wearing out, records stay whole and saved ones stay saved" (seed: u64) {
   set_time_limit(120s)
-  live(seed, is_worn: true)
+  live(seed, Scenario { is_worn: true })
 }
 
 test "whenever the power fails, ages are exact, and only what should go has gone" (seed: u64) {
   set_time_limit(120s)
-  live(seed, is_worn: false, has_drives: true)
+  live(seed, Scenario { has_drives: true })
 }
 
 test "on flash that's wearing out, each priority has all of an end or none" (seed: u64) {
   set_time_limit(120s)
-  live(seed, is_worn: true, has_drives: true)
+  live(seed, Scenario { is_worn: true, has_drives: true })
 }
 
 test "dips lose no report and count none twice, whenever the power fails later" (seed: u64) {
   set_time_limit(120s)
-  live(seed, is_worn: false, has_drives: seed % 2 == 0, has_dips: true)
+  live(seed, Scenario { has_drives: seed % 2 == 0, has_dips: true })
 }
 
 test "on flash that's wearing out, dips keep every record, and saved ones stay saved" (seed: u64) {
   set_time_limit(120s)
-  live(seed, is_worn: true, has_drives: seed % 2 == 0, has_dips: true)
+  live(seed, Scenario { is_worn: true, has_drives: seed % 2 == 0, has_dips: true })
 }
 
 test "changing the numbers of codes loses no saved record, and stops no startup" (seed: u64) {
   set_time_limit(120s)
-  live(seed, is_worn: seed % 3 == 2, has_drives: seed % 2 == 0, has_dips: true, has_updates: true)
+  live(seed, Scenario {
+    is_worn: seed % 3 == 2,
+    has_drives: seed % 2 == 0,
+    has_dips: true,
+    has_updates: true,
+  })
 }

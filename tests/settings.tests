@@ -1,4 +1,4 @@
-// Draws the settings of a controller, and a chip to go with them.
+// Draws the settings of a controller, and a chip to go with them, for tests of random runs.
 
 import faultmem { AgeLimit, Allotment, Budget, ByPriority, Config, Priority }
 import random
@@ -6,6 +6,16 @@ import faultmem/flash { slot_size }
 import faultmem/simulated { Chip }
 
 pub const write_us = 100
+
+// What a random controller goes through, besides reports, ticks, flushes, clears and startups.
+pub data Scenario {
+  is_worn: Bool = false,
+  // It ends drives and clears single codes, with limits and reserves that change between startups.
+  has_drives: Bool = false,
+  has_dips: Bool = false,
+  // Its numbers of codes change between startups.
+  has_updates: Bool = false,
+}
 
 // A sector often has not one slot more than README.md asks for.
 pub fn draw_settings(edit rng: random.Rng) -> (Config, Chip) {
