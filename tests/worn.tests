@@ -1,11 +1,15 @@
-// What the caller is told when the critical records run out of flash, and what still works.
+// Worn-out slots and sectors: what gets past them, what the caller is told when nothing can, and
+// what still works then.
 
 import faultmem { FaultMemory, WornOut }
+import random
 import faultmem/flash { Flash, slot_size }
 import faultmem/simulated { Rig, SimulatedFlash }
 import ./controller {
-  after_a_saved_round, chip, counts, has_whole_rounds, listed, repeats, restart, round, run_plan,
+  after_a_saved_round, chip, counts, has_whole_rounds, listed, repeats, restart, round, run_cycles,
+  run_plan,
 }
+import ./settings { draw_settings }
 
 with Flash, Rig = SimulatedFlash.new(chip)
 
@@ -69,4 +73,41 @@ test "an end and the clearing of a code leave a backlog its slots too" {
   next = restart()
   expect listed(next, :critical) == "1:2/0 2:1/0 3:1/0 4:1/0 5:1/0 6:1/0 7:1/0 8:1/0"
   expect listed(next, :warning) == "2:1/1"
+}
+
+// Reports come much faster than ticks, and any call may fail.
+fn outrun_the_ticks(edit memory: FaultMemory, codes: u16, edit rng: random.Rng) {
+  for _ in 0..rng.below(600) {
+    match rng.below(200) {
+      0 => memory.flush() catch _ {}
+      1..=4 => memory.tick()
+      else => memory.report(:critical, u32(rng.below(codes))) catch _ {}
+    }
+  }
+}
+
+test "after any storm, ticks get past three worn slots in each sector" (seed: u64) {
+  set_time_limit(120s)
+  var rng = random.new(seed)
+  (settings, drawn_chip) = draw_settings(edit rng)
+  critical = settings.priorities.critical
+  with Flash, Rig = SimulatedFlash.new(drawn_chip, seed) {
+    // They're among the last slots, which the backlog is counting on.
+    for sector in 1..=Int(critical.sectors) {
+      for _ in 0..3 {
+        from_end = 1 + rng.below(critical.codes + 5)
+        Rig.wear_out_slot(sector * drawn_chip.sector_size - from_end * slot_size)
+      }
+    }
+
+    var memory = FaultMemory.open(settings)
+    for _ in 0..8 {
+      outrun_the_ticks(edit memory, critical.codes, edit rng)
+
+      // This is time enough for a holding period, two moves and their erases.
+      run_cycles(edit memory, 200)
+      expect memory.plan().waiting.critical == 0
+      expect memory.report(:critical, 0) succeeds
+    }
+  }
 }
