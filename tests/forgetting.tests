@@ -1,6 +1,6 @@
 // The end of a drive forgets old records, by the age limit and by the reserve.
 
-import faultmem { AgeLimit, Allotment, Config, FaultMemory, Priority, WornOut }
+import faultmem { AgeLimit, Config, FaultMemory, Priority, WornOut }
 import faultmem/flash { Flash }
 import faultmem/simulated { Chip, Rig, SimulatedFlash }
 import ./controller {
@@ -167,32 +167,6 @@ test "with a limit, a new passing fault every 25 drives is never refused" {
   }
 
   expect listed(memory, :critical) == "40:1/25"
-}
-
-test "the largest tables forget and age their records, and clear a code" {
-  var settings = Config { ..config, sector_size: 1 << 20 }
-  for priority in Priority.all {
-    codes: u16 = if priority == :critical { 8189 } else { 16_383 }
-    settings.priorities.get(priority) = Allotment { codes, hold_ticks: 10, reserve: 5000 }
-  }
-
-  with Flash, Rig = SimulatedFlash.new(Chip { ..chip, sector_size: 1 << 20 }) {
-    var memory = start(settings)
-    for priority in Priority.all {
-      report_all(edit memory, priority, codes_from(1, settings.priorities.get(priority).codes))
-    }
-
-    expect memory.end_drive() == counts(0, 0, 0)
-    expect memory.end_drive() == counts(5000, 5000, 5000)
-    for priority in Priority.all { expect memory.clear_code(priority, 5001) }
-    expect memory.end_drive() == counts(0, 0, 0)
-
-    next = restart(settings)
-    for priority in Priority.all {
-      expect next.records(priority).map(record => (Int(record.code), Int(record.age)))
-        == codes_from(5002, settings.priorities.get(priority).codes).map(code => (code, 3))
-    }
-  }
 }
 
 test "an end leaves a flush nothing to do, whether it forgot records or brought on a move" {

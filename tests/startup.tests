@@ -2,10 +2,12 @@
 
 import faultmem { FaultMemory, Progress }
 import faultmem/flash { Flash }
-import faultmem/simulated { Rig, SimulatedFlash }
+import faultmem/simulated { Chip, Rig, SimulatedFlash }
 import ./controller {
-  after_a_saved_round, chip, counts, has_whole_rounds, repeats, restart, round, run_plan,
+  after_a_saved_round, chip, counts, has_whole_rounds, listed, repeats, restart, round, run_cycles,
+  run_plan,
 }
+import ./small
 
 with Flash, Rig = SimulatedFlash.new(chip)
 
@@ -121,4 +123,44 @@ test "lesser records don't decide whether a second note that's cut short is whol
   })
 
   expect times_us[0] == times_us[1]
+}
+
+test "a startup after a finished plan erases nothing" {
+  with Flash, Rig = SimulatedFlash.new(small.chip) {
+    _ = small.start().power_failing()
+    before = Rig.erases_by_sector()
+    for _ in 0..4 {
+      var memory = restart(small.config)
+      memory.report(:critical, 1)
+      run_cycles(edit memory, 3)
+      _ = memory.power_failing()
+    }
+
+    expect Rig.erases_by_sector() == before and listed(restart(small.config), :critical) == "1:4/0"
+  }
+}
+
+test "the memory can be opened again if the supply recovers during a suspended erase" {
+  with Flash, Rig = SimulatedFlash.new(Chip { ..small.chip, erase_us: 9000, suspend_us: 50 }) {
+    var memory = small.start()
+    memory.report(:critical, 1)
+    _ = memory.power_failing()
+    expect Rig.is_erasing()
+    expect listed(FaultMemory.open(small.config), :critical) == "1:1/0"
+  }
+}
+
+test "a startup whose first write is torn doesn't spoil the next one" {
+  with Flash, Rig = SimulatedFlash.new(small.chip, u64(each(0..12))) {
+    var memory = small.start()
+    memory.report(:critical, 1)
+    _ = memory.power_failing()
+
+    Rig.lose_supply(50)
+    _ = FaultMemory.open(small.config)
+    memory = restart(small.config)
+    memory.report(:critical, 1)
+    _ = memory.power_failing()
+    expect listed(restart(small.config), :critical) == "1:2/0"
+  }
 }

@@ -1,15 +1,17 @@
 // Worn-out slots and sectors: what gets past them, what the caller is told when nothing can, and
 // what still works then.
 
-import faultmem { FaultMemory, WornOut }
+import faultmem { Budget, Config, FaultMemory, Record, WornOut }
 import random
 import faultmem/flash { Flash, slot_size }
 import faultmem/simulated { Rig, SimulatedFlash }
+import ../internal/slot
 import ./controller {
-  after_a_saved_round, chip, counts, has_whole_rounds, listed, repeats, restart, round, run_cycles,
-  run_plan,
+  after_a_saved_round, chip, counts, has_whole_rounds, listed, repeats, report_all, restart, round,
+  run_cycles, run_plan,
 }
 import ./settings { draw_settings }
+import ./small
 
 with Flash, Rig = SimulatedFlash.new(chip)
 
@@ -109,5 +111,65 @@ test "after any storm, ticks get past three worn slots in each sector" (seed: u6
       expect memory.plan().waiting.critical == 0
       expect memory.report(:critical, 0) succeeds
     }
+  }
+}
+
+test "worn-out lesser sectors keep their records, and don't stop critical ones" {
+  with Flash, Rig = SimulatedFlash.new(small.chip) {
+    var memory = small.start()
+    memory.report(:warning, 1)
+    run_cycles(edit memory, 20)
+    for sector in 2..6 { Rig.wear_out_sector(sector) }
+
+    memory = restart(small.config)
+    expect memory.flush() fails WornOut {}
+    memory.report(:warning, 1)
+    memory.report(:critical, 2)
+    run_cycles(edit memory, 30)
+    memory = restart(small.config)
+    expect listed(memory, :warning) == "1:1/0" and listed(memory, :critical) == "2:1/0"
+  }
+}
+
+// No run could count this far, but a tool that prepares the flash could write it.
+test "a sector with the last generation keeps its records, as one with no spare left does" {
+  with Flash, Rig = SimulatedFlash.new(small.chip) {
+    layout = slot.Layout { sector_size: 1024, first_sector: 0, sectors: 2 }
+    Flash.write(0, slot.encode(:seal(slot.Seal { generation: u64.max_value(), layout })))
+    Flash.write(32, slot.encode(:record(Record { code: 7, count: 3, snapshot: [0; 16] })))
+
+    var memory = small.start()
+    expect memory.report(:critical, 7) fails :no_erased_space
+    expect listed(restart(small.config), :critical) == "7:3/0"
+  }
+}
+
+// Without ticks, nothing makes more.
+fn use_up_erased_space(edit memory: FaultMemory) {
+  for n in 0..1000 {
+    memory.report(:critical, u32(n % 4)) catch :no_erased_space { return }
+  }
+
+  panic("it never ran out")
+}
+
+test "one worn slot, just as erased space runs out, doesn't stop the critical records" {
+  with Flash, Rig = SimulatedFlash.new(small.chip) {
+    // The plan has time for two records, and none during an erase.
+    var memory = small.start(Config {
+      ..small.config,
+      budget: Budget { ..small.config.budget, capacitor_us: 600 },
+    })
+
+    use_up_erased_space(edit memory)
+    memory.tick()  // This begins a move, which the flush gives up.
+    last_slot = Flash.write.calls.last()?.args.address else panic("it has written")
+    Rig.wear_out_slot(last_slot + 32)
+    memory.flush() catch _ {}
+
+    run_cycles(edit memory, 100)
+    expect memory.plan().waiting.critical == 0
+    expect report_all(edit memory, :critical, [0, 1, 2, 3]) succeeds
+    expect memory.flush() succeeds
   }
 }

@@ -1,11 +1,13 @@
-// A workshop clears just the fault that it has repaired.
+// A workshop clears just the fault that it has repaired, or a whole priority.
 
 import faultmem { FaultMemory, Priority, WornOut }
 import faultmem/flash { Flash }
 import faultmem/simulated { Chip, Rig, SimulatedFlash }
 import ./controller {
-  chip, config, counts, full_capacitor_us, listed, report_all, restart, run_plan, start,
+  chip, config, counts, does_succeed, full_capacitor_us, listed, report_all, restart, run_plan,
+  start,
 }
+import ./small
 
 with Flash, Rig = SimulatedFlash.new(chip)
 
@@ -104,5 +106,38 @@ test "whenever the supply fails, the code is whole or gone, and the critical bac
     }
 
     expect next.records(:critical).last_items(2) == before[2..]
+  }
+}
+
+test "clearing a priority makes room in it, and leaves the others alone" {
+  with Flash, Rig = SimulatedFlash.new(small.chip) {
+    cleared = each(Priority.all)
+    var memory = small.start()
+    for priority in Priority.all { report_all(edit memory, priority, [0, 1, 2, 3]) }
+    memory.flush()
+
+    memory.clear(cleared)
+    memory.report(cleared, 9)
+    _ = memory.power_failing()
+
+    next = restart(small.config)
+    for priority in Priority.all {
+      expect listed(next, priority)
+        == if priority == cleared { "9:1/0" } else { "0:1/0 1:1/0 2:1/0 3:1/0" }
+    }
+  }
+}
+
+test "a clear that's cut short keeps all of the records or none" {
+  with Flash, Rig = SimulatedFlash.new(small.chip) {
+    var memory = small.start()
+    report_all(edit memory, :warning, [0, 1, 2, 3])
+    memory.flush()
+
+    Rig.lose_supply(each(0..14) * 50)
+    is_cleared = does_succeed(() => memory.clear(:warning))
+
+    left = restart(small.config).records(:warning).size
+    expect left == 0 or (left == 4 and not is_cleared)
   }
 }

@@ -1,11 +1,13 @@
-// An update allots a priority fewer codes than it has records.
+// How many codes a priority takes, also when an update allots it fewer than it has records.
 
-import faultmem { Config, FaultMemory, Priority }
+import faultmem { Config, FaultMemory, Priority, Record }
 import faultmem/flash { Flash }
 import faultmem/simulated { Rig, SimulatedFlash }
+import ../internal/slot
 import ./controller {
   chip, codes_from, codes_in, config, counts, listed, repeats, report_all, restart, run_plan, start,
 }
+import ./small
 
 with Flash, Rig = SimulatedFlash.new(chip)
 
@@ -60,4 +62,36 @@ test "a reserve of 0 forgets none of them, and a larger one forgets until its pl
   expect memory.end_drive() == counts(7, 0, 0)
   expect listed(memory, :critical) == "1:2/1 2:2/1 10:1/3"
   expect listed(update(memory, reserving), :critical) == "1:2/1 2:2/1 10:1/3"
+}
+
+test "a full table refuses only new codes of its own priority" {
+  with Flash, Rig = SimulatedFlash.new(small.chip) {
+    var memory = small.start()
+    for code in 0..4 { memory.report(:warning, u32(code)) }
+    expect memory.report(:warning, 9) fails :table_full
+    expect memory.report(:warning, 3) succeeds
+    expect memory.report(:critical, 9) succeeds
+  }
+}
+
+// No run could save them, but a tool that prepares the flash could.
+test "a startup fails only for more records than the sector size allows codes" {
+  with Flash, Rig = SimulatedFlash.new(small.chip) {
+    (priority, most) = each((Priority.critical, 5), (Priority.warning, 15), (Priority.info, 15))
+    saved = most + each(0, 1)
+    first_sector = 2 * Int(priority)
+    layout = slot.Layout { sector_size: 1024, first_sector: u32(first_sector), sectors: 2 }
+    Flash.write(first_sector * 1024, slot.encode(:seal(slot.Seal { generation: 1, layout })))
+    for code in 1..=saved {
+      record = Record { code: u32(code), count: 1, snapshot: [0; 16] }
+      Flash.write(first_sector * 1024 + code * 32, slot.encode(:record(record)))
+    }
+
+    if saved == most {
+      expect restart(small.config).records(priority).size == most
+    } else {
+      expect restart(small.config) fails :too_many_records(priority)
+      expect Rig.writes() == saved + 1 and Rig.erases_by_sector().sum() == 0
+    }
+  }
 }

@@ -1,10 +1,11 @@
-// An update lays the flash out differently.
+// Sector sizes that can't work, and flash that was laid out differently before an update.
 
-import faultmem { Allotment, ByPriority, Config, FaultMemory, Priority }
+import faultmem { Allotment, ByPriority, Config, FaultMemory, Priority, SizeNeeded }
 import random
 import faultmem/flash { Flash, SlotBytes, slot_size }
 import faultmem/simulated { Chip, Rig, SimulatedFlash }
-import ./controller { chip, config, listed, restart, run_plan, start }
+import ./controller { chip, config, listed, restart, run_cycles, run_plan, start }
+import ./small
 
 // It makes each of its sectors from this many of the chip's.
 type Grouping { sectors: Size }
@@ -97,5 +98,31 @@ test "no startup takes flash to be new if another layout's sector begins in it" 
     }
 
     expect watcher.is_touched == (earlier == later or not is_in_sight)
+  }
+}
+
+test "a sector size that can't work is refused" {
+  with Flash, Rig = SimulatedFlash.new(small.chip) {
+    expect FaultMemory.open(Config {
+      ..small.config,
+      sector_size: each(u32(1000), 1 << 21),
+    }) fails :bad_sector_size
+
+    needed = SizeNeeded { priority: :critical, bytes: 800 }
+    too_small = Config { ..small.config, sector_size: 768 }
+    expect FaultMemory.open(too_small) fails :sector_too_small(needed)
+  }
+}
+
+test "a config that doesn't match the flash is refused, and nothing is lost" {
+  with Flash, Rig = SimulatedFlash.new(small.chip) {
+    var memory = small.start()
+    for code in 0..2 { memory.report(:info, u32(code)) }
+    run_cycles(edit memory, 21)
+
+    var changed = small.config
+    changed.priorities.critical.sectors = 3
+    expect restart(changed) fails :other_layout
+    expect listed(restart(small.config), :info) == "0:1/0 1:1/0"
   }
 }
