@@ -1,9 +1,9 @@
 // What the next startup says of how far the plan got.
 
-import faultmem { Priority, Progress }
+import faultmem { FaultMemory, Priority, Progress }
 import faultmem/flash { Flash }
 import faultmem/simulated { Rig, SimulatedFlash }
-import ./controller { codes_from, counts, report_all, restart }
+import ./controller { chip, codes_from, config, counts, dip, listed, report_all, restart, run_plan }
 import ./small
 
 with Flash, Rig = SimulatedFlash.new(small.chip)
@@ -124,4 +124,30 @@ test "an earlier run's plan isn't reported again" {
   _ = small.start().power_failing()
   expect restart(small.config).last_shutdown is :finished(_)
   expect restart(small.config).last_shutdown == :no_plan
+}
+
+test "a startup that the power cuts short can use up the last plan's account" {
+  does_supply_last = each(false, true)
+  with Flash, Rig = SimulatedFlash.new(chip) {
+    var memory = FaultMemory.open(config)
+    for _ in 0..35 { memory = dip(memory) }
+    memory.report(:critical, 1)
+    run_plan(memory)
+
+    if not does_supply_last {
+      Rig.power_off()
+      Rig.power_on()
+      Rig.lose_supply(20_000)
+      _ = FaultMemory.open(config)
+      expect Rig.is_dead()
+    }
+
+    next = restart()
+    expect listed(next, :critical) == "1:1/0"
+    if does_supply_last {
+      expect next.last_shutdown is :finished(_) and not next.needs_flush()
+    } else {
+      expect next.last_shutdown == :no_plan and next.needs_flush()
+    }
+  }
 }

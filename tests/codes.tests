@@ -5,7 +5,8 @@ import faultmem/flash { Flash }
 import faultmem/simulated { Rig, SimulatedFlash }
 import ../internal/slot
 import ./controller {
-  chip, codes_from, codes_in, config, counts, listed, repeats, report_all, restart, run_plan, start,
+  chip, codes_from, codes_in, config, counts, dip, listed, repeats, report_all, restart, run_plan,
+  start,
 }
 import ./small
 
@@ -62,6 +63,27 @@ test "a reserve of 0 forgets none of them, and a larger one forgets until its pl
   expect memory.end_drive() == counts(7, 0, 0)
   expect listed(memory, :critical) == "1:2/1 2:2/1 10:1/3"
   expect listed(update(memory, reserving), :critical) == "1:2/1 2:2/1 10:1/3"
+}
+
+test "the reserve has to fit the lowered codes, and new ones are held to them after a clear" {
+  var memory = start()
+  report_all(edit memory, :info, codes_from(1, 17))
+  memory.flush()
+  run_plan(memory)
+
+  before = (Rig.writes(), Rig.erases_by_sector())
+  expect restart(with_codes(:info, 16, reserve: 17)) fails :reserve_too_large(:info)
+  expect (Rig.writes(), Rig.erases_by_sector()) == before
+
+  memory = FaultMemory.open(with_codes(:info, 16))
+  expect memory.last_shutdown is :finished(_) and codes_in(memory, :info) == codes_from(1, 17)
+  memory = dip(memory)
+  expect codes_in(memory, :info) == codes_from(1, 17)
+  expect memory.report(:info, 18) fails :table_full
+
+  memory.clear(:info)
+  expect report_all(edit memory, :info, codes_from(101, 116)) succeeds
+  expect memory.report(:info, 117) fails :table_full
 }
 
 test "a full table refuses only new codes of its own priority" {

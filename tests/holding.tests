@@ -3,7 +3,10 @@
 import faultmem { Priority, Record }
 import faultmem/flash { Flash }
 import faultmem/simulated { Rig, SimulatedFlash }
-import ./controller { counts, listed, report_all, restart, run_cycles }
+import ./controller {
+  chip, codes_from, codes_in, counts, listed, repeats, report_all, restart, run_cycles, run_plan,
+  start,
+}
 import ./small
 
 with Flash, Rig = SimulatedFlash.new(small.chip)
@@ -59,4 +62,19 @@ test "lesser records stop being saved early before they use the plan's erased sp
 
   expect memory.power_failing().progress.saved == counts(0, 4, 0)
   expect restart(small.config).records(:warning).map(each => each.count) == [20, 20, 20, 20]
+}
+
+test "two critical faults that keep recurring keep lesser records off the flash, and one doesn't" {
+  (faults, left_waiting, returned) = each((2, 20, 15), (1, 0, 20))
+  with Flash, Rig = SimulatedFlash.new(chip) {
+    var memory = start()
+    report_all(edit memory, :warning, codes_from(1, 20))
+    run_cycles(edit memory, 30_000, critical: codes_from(1, faults))
+    expect memory.plan().waiting.warning == left_waiting
+
+    run_plan(memory)
+    next = restart()
+    expect repeats(next, :critical) == List.filled(faults, 30_000)
+    expect codes_in(next, :warning) == codes_from(1, returned)
+  }
 }

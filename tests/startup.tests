@@ -1,11 +1,11 @@
 // How long a startup takes, and what it leaves to the next flush.
 
 import faultmem { FaultMemory, Progress }
-import faultmem/flash { Flash }
+import faultmem/flash { Flash, SlotBytes }
 import faultmem/simulated { Chip, Rig, SimulatedFlash }
 import ./controller {
-  after_a_saved_round, chip, counts, has_whole_rounds, listed, repeats, restart, round, run_cycles,
-  run_plan,
+  after_a_saved_round, chip, config, counts, has_whole_rounds, listed, repeats, restart, round,
+  run_cycles, run_plan, start,
 }
 import ./small
 
@@ -163,4 +163,49 @@ test "a startup whose first write is torn doesn't spoil the next one" {
     _ = memory.power_failing()
     expect listed(restart(small.config), :critical) == "1:2/0"
   }
+}
+
+test "if the chip kept its power, a startup first waits out its erase" {
+  has_plan = each(false, true)
+  var memory = FaultMemory.open(config)
+  memory.tick()
+  expect Rig.is_erasing()
+  if has_plan { _ = memory.power_failing() }
+
+  start_us = Rig.now_us()
+  next = FaultMemory.open(config)
+  expect Rig.now_us() - start_us == if has_plan { 45_170 } else { 90_200 }
+  expect if has_plan { next.last_shutdown is :finished(_) } else { next.last_shutdown == :no_plan }
+}
+
+// One bit of the slot at address 0 reads as 1 and not 0, until its sector is erased.
+type Decay { is_erased: Bool = false }
+
+Decay is Flash {
+  forward write, pause_erase, poll_erase
+
+  fn read(self, address: Size) -> SlotBytes {
+    var bytes = Flash.read(address)
+    if address == 0 and not @is_erased { bytes[0] |= 2 }
+    bytes
+  }
+
+  fn start_erase(edit self, sector: Size) {
+    if sector == 0 { @is_erased = true }
+    Flash.start_erase(sector)
+  }
+}
+
+test "a first start that finds lesser records keeps them, and leaves their sectors alone" {
+  var memory = start()
+  memory.report(:critical, 1)
+  memory.report(:warning, 1)
+  memory.flush()
+
+  (writes, erases) = (Flash.write.calls.size, Rig.erases_by_sector())
+  next = with Flash = Decay {} { restart() }
+  expect next.last_shutdown == :first_start and next.needs_flush()
+  expect listed(next, :critical) == "" and listed(next, :warning) == "1:1/0"
+  expect Flash.write.calls[writes..].all(call => call.args.address < 2 * chip.sector_size)
+  expect Rig.erases_by_sector()[2..] == erases[2..]
 }

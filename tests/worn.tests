@@ -7,8 +7,8 @@ import faultmem/flash { Flash, slot_size }
 import faultmem/simulated { Rig, SimulatedFlash }
 import ../internal/slot
 import ./controller {
-  after_a_saved_round, chip, counts, has_whole_rounds, listed, repeats, report_all, restart, round,
-  run_cycles, run_plan,
+  after_a_saved_round, chip, codes_from, config, counts, does_succeed, has_whole_rounds, listed,
+  repeats, report_all, restart, round, run_cycles, run_plan, start,
 }
 import ./settings { draw_settings }
 import ./small
@@ -172,4 +172,19 @@ test "one worn slot, just as erased space runs out, doesn't stop the critical re
     expect report_all(edit memory, :critical, [0, 1, 2, 3]) succeeds
     expect memory.flush() succeeds
   }
+}
+
+test "at the most lesser codes that a sector allows, one worn slot rules that sector out" {
+  (codes, left_waiting) = each((63, 62), (62, 0))
+  var settings = config
+  settings.priorities.warning.codes = u16(codes)
+  var memory = start(settings)
+  Rig.wear_out_slot(3 * chip.sector_size + 5 * slot_size)
+  report_all(edit memory, :warning, codes_from(1, codes))
+  memory.flush()
+  expect memory.plan().waiting == counts(0, 0, 0)
+
+  report_all(edit memory, :warning, codes_from(1, codes))
+  expect does_succeed(() => memory.flush()) == (left_waiting == 0)
+  expect memory.plan().waiting == counts(0, u16(left_waiting), 0)
 }

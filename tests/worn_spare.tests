@@ -31,12 +31,47 @@ test "ticks give up on it, a flush says so, and records are still saved" {
   expect listed(next, :critical) == "1:1/0 2:1/0" and listed(next, :warning) == "1:1/0"
 }
 
-test "a flush succeeds if another spare erases" {
+fn with_three_sectors() -> Config {
   var settings = config
   settings.priorities.critical.sectors = 3
+  settings
+}
+
+test "ticks try each of two spares three times, and a flush once more" {
+  with Flash, Rig = SimulatedFlash.new(Chip { ..chip, sectors: 7 }) {
+    for sector in [1, 2] { Rig.wear_out_sector(sector) }
+    var memory = FaultMemory.open(with_three_sectors())
+    run_cycles(edit memory, 1000)
+    expect Rig.erases_by_sector()[1..3] == [3, 3] and memory.needs_flush()
+
+    memory.report(:critical, 1)
+    expect memory.flush() fails WornOut {}
+    expect Rig.erases_by_sector()[1..3] == [4, 4]
+    expect memory.clear_code(:critical, 1) fails WornOut {}
+    expect listed(memory, :critical) == "1:1/0"
+  }
+}
+
+test "a worn-out sector can make a good one wear about 40 times as fast, with no flush needed" {
+  (is_worn, erases) = each((false, 13), (true, 525))
+  with Flash, Rig = SimulatedFlash.new(Chip { ..chip, sectors: 7 }) {
+    if is_worn { Rig.wear_out_sector(1) }
+    var memory = start(with_three_sectors())
+    for _ in 0..1000 {
+      memory.report(:critical, 1)
+      run_cycles(edit memory, 200)
+      run_plan(memory)
+      memory = restart(with_three_sectors())
+    }
+
+    expect Rig.erases_by_sector()[2] == erases and not memory.needs_flush()
+  }
+}
+
+test "a flush succeeds if another spare erases" {
   with Flash, Rig = SimulatedFlash.new(Chip { ..chip, sectors: 7 }) {
     Rig.wear_out_sector(1)
-    var memory = FaultMemory.open(settings)
+    var memory = FaultMemory.open(with_three_sectors())
     expect memory.flush() succeeds
     expect not memory.needs_flush()
   }
