@@ -191,7 +191,7 @@ pub fn FaultMemory.report(
   claim if fails :no_erased_space { (old self).needs_flush() }
 
   claim write_times() <= writes_in_a_call and Flash.pause_erase.calls.size <= 1
-  claim if Flash.pause_erase called { is_erasing(@areas) and @areas.critical.log.is_paused }
+  claim if Flash.pause_erase called { is_erasing(@areas) and @areas.critical.log.is_paused() }
   claim Flash.start_erase never called or Flash.pause_erase never called
   claim critical.stays_given_up(old @areas.critical, @areas.critical)
   claim if priority != :critical {
@@ -240,7 +240,7 @@ pub fn FaultMemory.flush(edit self) fails WornOut uses flash.Flash {
   }
 
   // The lamp stays off only if the critical records have an erased sector to move to.
-  claim if succeeds { @areas.critical.log.spare_state == :erased }
+  claim if succeeds { @areas.critical.log.spare == :erased }
 
   // Even if it fails, a lesser record is left waiting only if its own sectors are worn out.
   claim is_saved_or_stuck(@areas.warning) and is_saved_or_stuck(@areas.info)
@@ -276,7 +276,7 @@ pub fn FaultMemory.end_drive(edit self) -> Counts fails WornOut uses flash.Flash
     }
   }
 
-  claim if succeeds { @areas.critical.log.spare_state == :erased }
+  claim if succeeds { @areas.critical.log.spare == :erased }
 
   // The critical records are finished with first, so that lesser ones can't hold them up.
   claim before lesser.end_drive(_, _, _) { critical.end_drive returned _ }
@@ -295,7 +295,7 @@ pub fn FaultMemory.end_drive(edit self) -> Counts fails WornOut uses flash.Flash
 // sector would erase. It's also true if the lesser records' space is down to what the plan needs,
 // or less. Ticks then don't save those, and the plan only saves the ones that it has room for.
 pub fn FaultMemory.needs_flush(self) -> Bool {
-  claim if @areas.critical.log.has_given_up() { result }
+  claim if @areas.critical.log.spare == :given_up { result }
 
   critical.needs_flush(@areas.critical)
     or not lesser.has_room(@areas.warning)
@@ -385,7 +385,7 @@ pub fn FaultMemory.power_failing(take self) -> Halted uses flash.Flash {
 // A memory whose plan has been carried out. Nothing may be written after the plan's notes until
 // they've been retired, so it has no other call. Drop it to `open` the memory again instead.
 pub unique type Halted { pub readonly progress: Progress, has_notes: Bool, memory: FaultMemory }
-  claim @memory.areas.critical.log.spare_state is not :filling(_)
+  claim @memory.areas.critical.log.spare is not :filling(_)
   claim @memory.areas.critical.table.waiting == 0 or @memory.areas.critical.log.wasted.slots >= 2
 
 // Returns the memory with every record as it was, and those that the plan didn't save still

@@ -38,7 +38,7 @@ pub spec fn Area.is_accounted_for(self) -> Bool {
 
 // The same is true of the copies in a move, and none of them is behind the active sector.
 pub spec fn Area.is_move_sound(self) -> Bool {
-  :filling(filling) = @log.spare_state else return true
+  :filling(filling) = @log.spare else return true
   filling.copied <= @table.size
     and is_within(@log.copies, @table.all()[..filling.copied])
     and every place, record in @table.all()[..filling.copied] {
@@ -64,7 +64,7 @@ spec fn holds_once_aged(
 // Reads the log's records into a new table.
 pub fn Area.load(take log: Log, codes: Capacity, capacity: Capacity, hold_ticks: u32) -> Area {
   proved require codes <= capacity
-  proved require log.saved.size() == 0 and log.spare_state == :needs_erase
+  proved require log.saved.size() == 0 and log.is_idle()
   claim if succeeds { result.is_sound() }
   claim if succeeds {
     result.table.waiting == 0
@@ -73,7 +73,7 @@ pub fn Area.load(take log: Log, codes: Capacity, capacity: Capacity, hold_ticks:
       and result.log.layout == old log.layout
       and result.log.slots == old log.slots
       and result.log.min_free == old log.min_free
-      and result.log.spare_state == :needs_erase
+      and result.log.is_idle()
   }
 
   // Each record is aged once, by all the ends that come after it, so many of those take no longer
@@ -128,7 +128,7 @@ pub fn Area.save_oldest(edit self) -> Bool {
   claim @is_sound()
   claim @table.waiting == old @table.waiting - Int(result) and @log.free == old @log.free - 1
   claim @log.wasted.slots == old @log.wasted.slots + Int(not result)
-  claim if old @log.spare_state is not :filling(_) { @log.spare_state == old @log.spare_state }
+  claim if old @log.spare is not :filling(_) { @log.spare == old @log.spare }
 
   @save_waiting(@table.oldest())
 }
@@ -141,8 +141,8 @@ pub fn Area.save_waiting(edit self, place: u16) -> Bool {
   claim @is_sound()
   claim @table.waiting == old @table.waiting - Int(result) and @log.free == old @log.free - 1
   claim @log.wasted.slots == old @log.wasted.slots + Int(not result)
-  claim (@log.spare_state == :erasing) == (old @log.spare_state == :erasing)
-  claim if old @log.spare_state is not :filling(_) { @log.spare_state == old @log.spare_state }
+  claim @log.is_erasing() == (old @log).is_erasing()
+  claim if old @log.spare is not :filling(_) { @log.spare == old @log.spare }
   claim @table.all() == (old self).table.all()
   claim every other: u16 {
     not @table.backlog().has(other) or (old self).table.backlog().has(other)
@@ -161,8 +161,8 @@ pub fn Area.save_directly(edit self, place: u16, record: Record) -> Bool {
   proved require place == @table.size or record.count >= @table.all()[place].count
   claim @is_sound()
   claim @table.waiting == old @table.waiting and @log.free == old @log.free - 1
-  claim (@log.spare_state == :erasing) == (old @log.spare_state == :erasing)
-  claim if old @log.spare_state is not :filling(_) { @log.spare_state == old @log.spare_state }
+  claim @log.is_erasing() == (old @log).is_erasing()
+  claim if old @log.spare is not :filling(_) { @log.spare == old @log.spare }
   claim @table.all()
     == if result { (old self).table.all_with(place, record) } else { (old self).table.all() }
 
@@ -190,7 +190,7 @@ pub fn Area.move_now(edit self) -> Bool {
   claim @is_sound()
   claim @table.waiting == if result { 0 } else { old @table.waiting }
   claim if result { @log.free >= @log.min_free } else { @log.has_space_of(old @log) }
-  claim @log.spare_state == :needs_erase
+  claim @log.is_idle()
 
   if not @log.move_now(@table.all()) { return false }
   @table.dequeue_all()
@@ -206,7 +206,7 @@ pub fn Area.keep_only(edit self, records: [Record]) -> Bool {
   claim if result { @table.all() == records } else { @is_stuck_as(old self) }
   claim @table.waiting == if result { 0 } else { old @table.waiting }
   claim if result { @log.free >= @log.min_free } else { @log.has_space_of(old @log) }
-  claim @log.spare_state == :needs_erase
+  claim @log.is_idle()
 
   if not @log.move_now(records, is_forgetting: true) { return false }
   @table.replace_all(records)
@@ -216,7 +216,7 @@ pub fn Area.keep_only(edit self, records: [Record]) -> Bool {
 // Forgets one record, in the same way.
 pub fn Area.forget(edit self, place: u16, edit draft: Draft) -> Bool {
   proved require @is_sound() and place < @table.size and draft.capacity >= @table.capacity
-  claim @is_sound() and @log.spare_state == :needs_erase
+  claim @is_sound() and @log.is_idle()
   claim if result {
     @table.all() == (old self).table.all().without(place) and @table.waiting == 0
   } else {
@@ -249,10 +249,10 @@ pub fn Area.end_drive(
   kept_slots: Size,
   edit draft: Draft,
 ) -> u16? {
-  proved require @is_sound() and @log.spare_state is :needs_erase | :erased
+  proved require @is_sound() and not @log.is_busy()
   proved require draft.capacity >= @table.capacity
-  claim @is_sound() and @log.spare_state is :needs_erase | :erased
-  claim if old @log.spare_state == :needs_erase { @log.spare_state == :needs_erase }
+  claim @is_sound() and not @log.is_busy()
+  claim if (old @log).is_idle() { @log.is_idle() }
   claim @has_ended(old self, retention, result) or (result is none and @is_stuck_as(old self))
   claim @table.waiting == if result is none { old @table.waiting } else { 0 }
 
@@ -283,7 +283,7 @@ pub fn Area.end_drive(
 
 // If the write fails, no record has aged.
 fn Area.age_by_one_write(edit self, aged: [Record]) -> Bool {
-  proved require @is_sound() and @log.spare_state is :needs_erase | :erased
+  proved require @is_sound() and not @log.is_busy()
   proved require @log.free > 0 and @table.waiting == 0 and are_all_aged(aged, @table.all())
   claim @is_sound() and @table.waiting == 0 and @log.free == old @log.free - 1
   claim @table.all() == if result { aged } else { (old self).table.all() }

@@ -30,7 +30,7 @@ const slots_to_accept = 2
 // The backlog can be saved on the capacitor: there's time for it, and erased space. Only a plan can
 // leave it short of space, and only after two failed writes.
 pub spec fn is_covered(area: Area, budget: Budget) -> Bool {
-  budget.covers(area.table.waiting, area.log.spare_state == :erasing)
+  budget.covers(area.table.waiting, area.log.is_erasing())
     and (has_its_slots(area) or area.log.wasted.slots >= 2)
     and area.log.min_free >= area.table.capacity + note_slots + slots_to_accept
 }
@@ -49,7 +49,7 @@ pub spec fn keeps_its_slots(before: Area, after: Area) -> Bool {
 
 // Once no spare would erase, none is tried, and the plan keeps all its time.
 pub spec fn stays_given_up(before: Area, after: Area) -> Bool {
-  not before.log.has_given_up() or (after.log.has_given_up() and Flash.start_erase never called)
+  before.log.spare != :given_up or (after.log.spare == :given_up and Flash.start_erase never called)
 }
 
 // A move takes a tick for each record and one for the seal. It begins while there are still enough
@@ -76,7 +76,7 @@ fn slots_for_every_code(area: Area) -> Int {
 }
 
 // Whether erased space has run out, or will with no sector to move to.
-pub fn needs_flush(area: Area) -> Bool { not has_erased_space(area) or area.log.has_given_up() }
+pub fn needs_flush(area: Area) -> Bool { not has_erased_space(area) or area.log.spare == :given_up }
 
 // A waiting record has a slot kept for it, but writing it takes another in case the write fails.
 // That may be a note's, since a backlog that's never written would hold up the erase for good.
@@ -87,9 +87,12 @@ pub fn is_stranded(area: Area) -> Bool { area.log.free < area.table.waiting }
 
 pub fn needs_move(area: Area) -> Bool { unclaimed_slots(area) <= move_margin(area.table.capacity) }
 
+// The background work keeps a spare erased, unless it has given up on them all.
+fn wants_erase(area: Area) -> Bool { area.log.spare is :unerased(_) }
+
 // The limit tightens as soon as an erase is wanted, so that the backlog shrinks until it can begin.
 pub fn backlog_limit(area: Area, budget: Budget) -> Size {
-  budget.records(is_erasing: area.log.wants_erase() or area.log.spare_state == :erasing)
+  budget.records(is_erasing: wants_erase(area) or area.log.is_erasing())
 }
 
 // How many more records may wait. It's negative while the backlog is too large for the erase.
@@ -115,7 +118,7 @@ pub fn report(edit area: Area, budget: Budget, code: u32, snapshot: Snapshot, no
   claim write_times() <= writes_in_a_call and Flash.pause_erase.calls.size <= 1
   claim Flash.start_erase never called or Flash.pause_erase never called
   claim before Flash.poll_erase() { Flash.pause_erase never called }
-  claim if Flash.pause_erase called { area.log.spare_state == :erasing and area.log.is_paused }
+  claim if Flash.pause_erase called { area.log.is_paused() }
 
   claim area.table.all()
     == if succeeds {
@@ -148,10 +151,10 @@ pub fn report(edit area: Area, budget: Budget, code: u32, snapshot: Snapshot, no
 
   if not has_erased_space(area) { fail Refusal.no_erased_space }
 
-  is_erase_wanted = area.log.wants_erase()
+  is_erase_wanted = wants_erase(area)
 
   // The erase may have ended since the last tick, as it has if another report waited it out.
-  if room(area, budget) <= 0 and area.log.spare_state == :erasing { area.log.poll_erase() }
+  if room(area, budget) <= 0 and area.log.is_erasing() { area.log.poll_erase() }
 
   record = area.table.after_report(place, code, snapshot)
   if room(area, budget) > 0 { return area.table.enqueue(place, record, now) }
@@ -174,9 +177,9 @@ fn admit_by_writing(edit area: Area, place: u16, record: Record, now: Size) -> B
   proved require place == area.table.size or record.count >= area.table.all()[place].count
   claim area.is_sound()
   claim area.table.waiting == old area.table.waiting and area.log.free == old area.log.free - 1
-  claim (area.log.spare_state == :erasing) == (old area.log.spare_state == :erasing)
-  claim if old area.log.spare_state == :needs_erase { area.log.spare_state == :needs_erase }
-  claim Flash.write.calls.size <= 1 + Int(old area.log.spare_state is :filling(_))
+  claim area.log.is_erasing() == (old area.log).is_erasing()
+  claim if old area.log.spare is not :filling(_) { area.log.spare == old area.log.spare }
+  claim Flash.write.calls.size <= 1 + Int(old area.log.spare is :filling(_))
   claim area.table.all()
     == if result { (old area).table.all_with(place, record) } else { (old area).table.all() }
 
@@ -205,25 +208,25 @@ pub fn tick(edit area: Area, budget: Budget, now: Size) {
   // Outside an erase or a move, a record that's due is written while there's any slot to spare,
   // unless the slots are short and a move begins.
   spec is_short = old area.log.free <= slots_for_every_code(old area)
-  claim if old area.log.spare_state is :needs_erase | :erased and (old area).is_due(now) {
+  claim if not (old area).log.is_busy() and (old area).is_due(now) {
     old area.log.free <= old area.table.waiting
       or Area.save_oldest called
-      or (is_short and area.log.spare_state is :filling(_))
+      or (is_short and area.log.spare is :filling(_))
   }
 
   // Once the spare is erased, no tick takes a slot that a report could be refused for.
-  claim if is_short and old area.log.spare_state is :erased | :filling(_) {
+  claim if is_short and old area.log.spare is :erased | :filling(_) {
     area.log.free >= old area.log.free or area.log.free >= slots_for_every_code(area)
   }
 
-  match area.log.spare_state {
-    :needs_erase => {
+  match area.log.spare {
+    :unerased(_) | :given_up => {
       // A backlog that only gathers repeats uses no slots, so the erase can wait until it's due.
       is_pressing = room(area, budget) < 0 and needs_move(area)
       if area.is_due(now) or is_pressing { save_oldest_if_room(edit area) }
-      if area.log.wants_erase() and room(area, budget) >= 0 { area.log.start_erase() }
+      if wants_erase(area) and room(area, budget) >= 0 { area.log.start_erase() }
     }
-    :erasing => area.log.poll_erase()
+    :erasing(_) => area.log.poll_erase()
     :erased => {
       // A record waits for the move that's about to begin, rather than take a slot that a report
       // needs.
@@ -244,9 +247,9 @@ pub fn flush(edit area: Area, budget: Budget) {
   proved require is_covered(area, budget) and area.is_sound()
   claim is_covered(area, budget) and keeps_its_slots(old area, area)
   claim area.is_sound()
-  claim (area.log.spare_state == :erased or area.log.has_given_up()) and is_drained(area)
+  claim area.log.spare is :erased | :given_up and is_drained(area)
   claim has_erased_space(area) or Area.move_now returned false
-  claim area.table.all() == (old area).table.all() and area.log.spare_state is not :filling(_)
+  claim area.table.all() == (old area).table.all() and area.log.spare is not :filling(_)
   claim if old area.table.waiting == 0 {
     area.table.waiting == 0 and (has_erased_space(area) or not has_erased_space(old area))
   }
@@ -268,12 +271,12 @@ pub fn flush(edit area: Area, budget: Budget) {
 
 // Saves the backlog, for as long as there's a slot to spare. No erase may be running.
 pub fn drain(edit area: Area) {
-  proved require area.is_sound() and area.log.spare_state is not :filling(_)
+  proved require area.is_sound() and area.log.spare is not :filling(_)
   claim area.is_sound() and is_drained(area) and keeps_its_slots(old area, area)
   claim stays_in(old area.log.layout)
 
   while area.table.waiting > 0 and has_slot_to_spare(area) {
-    invariant keeps_its_slots(old area, area) and area.log.spare_state is not :filling(_)
+    invariant keeps_its_slots(old area, area) and area.log.spare is not :filling(_)
 
     _ = area.save_oldest()
   }
@@ -285,11 +288,11 @@ pub fn end_drive(edit area: Area, budget: Budget, retention: Retention, edit dra
   proved require draft.capacity >= area.table.capacity
   claim is_covered(area, budget) and keeps_its_slots(old area, area)
   claim area.is_sound()
-  claim area.log.spare_state != :erasing and is_drained(area)
+  claim not area.log.is_erasing() and is_drained(area)
   claim area.has_ended(old area, retention, result)
     or (result is none and area.is_stuck_as(old area))
   claim if result is not none {
-    area.table.waiting == 0 and has_erased_space(area) and area.log.spare_state == :erased
+    area.table.waiting == 0 and has_erased_space(area) and area.log.spare == :erased
   }
 
   claim before Area.end_drive(ending, _, _, _) { is_drained(ending) }
@@ -301,7 +304,7 @@ pub fn end_drive(edit area: Area, budget: Budget, retention: Retention, edit dra
 
   // The end may have used the spare, or brought on a move. If that move fails, there's still space.
   flush(edit area, budget)
-  if area.log.has_given_up() { none } else { forgotten }
+  if area.log.spare == :given_up { none } else { forgotten }
 }
 
 // The backlog has been saved, unless failed writes have taken every slot but its own.
@@ -310,10 +313,10 @@ pub spec fn is_drained(area: Area) -> Bool {
 }
 
 fn save_oldest_if_room(edit area: Area) {
-  proved require area.table.waiting > 0 and area.log.spare_state is not :filling(_)
+  proved require area.table.waiting > 0 and area.log.spare is not :filling(_)
   proved require area.is_sound()
   claim area.is_sound()
-  claim area.log.spare_state == old area.log.spare_state
+  claim area.log.spare == old area.log.spare
   claim area.table.waiting <= old area.table.waiting
   claim keeps_its_slots(old area, area) and area.log.wasted.slots >= old area.log.wasted.slots
 

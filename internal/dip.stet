@@ -12,7 +12,7 @@ import ./record { ByPriority }
 // `has_notes` is whether the plan wrote to the critical log, in which case it paused any erase.
 pub fn carry_on(edit areas: ByPriority<Area>, budget: ProofOnly<Budget>, has_notes: Bool) {
   proved require critical.is_covered(areas.critical, budget) and are_sound(areas)
-  proved require areas.critical.log.spare_state is not :filling(_)
+  proved require areas.critical.log.spare is not :filling(_)
   proved require areas.critical.table.waiting == 0 or areas.critical.log.wasted.slots >= 2
   claim critical.is_covered(areas.critical, budget) and are_sound(areas)
   claim areas.critical.table.all() == (old areas).critical.table.all()
@@ -67,8 +67,8 @@ fn retire_notes(edit area: Area) -> Bool {
 
 // The budget has no time for a move, so any record that the plan failed to save goes first.
 fn save_and_move(edit area: Area) -> Bool {
-  proved require area.is_sound() and area.log.spare_state is not :filling(_)
-  claim area.is_sound() and area.log.spare_state == :needs_erase
+  proved require area.is_sound() and area.log.spare is not :filling(_)
+  claim area.is_sound() and area.log.is_idle()
   claim area.table.all() == (old area).table.all() and area.table.waiting <= old area.table.waiting
   claim if result {
     area.table.waiting == 0 and area.log.free >= area.log.min_free

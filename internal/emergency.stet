@@ -29,7 +29,7 @@ pub fn plan(areas: ByPriority<Area>, budget: Budget) -> Plan {
   Plan { waiting, planned: share_out(budget.records(is_erasing(areas)), with_room) }
 }
 
-pub fn is_erasing(areas: ByPriority<Area>) -> Bool { areas.critical.log.spare_state == :erasing }
+pub fn is_erasing(areas: ByPriority<Area>) -> Bool { areas.critical.log.is_erasing() }
 
 // The budget has time for these records, and for all that has been asked of the flash.
 pub spec fn keeps_to_time(areas: ByPriority<Area>, budget: Budget, planned: Counts) -> Bool {
@@ -39,7 +39,8 @@ pub spec fn keeps_to_time(areas: ByPriority<Area>, budget: Budget, planned: Coun
       or budget.time_to_save(writes - plan_notes, is_erasing(areas)) <= budget.capacitor_us)
     and Flash.start_erase never called
     and Flash.poll_erase never called
-    and Flash.pause_erase.calls.size <= Int(is_erasing(areas) and not areas.critical.log.is_paused)
+    and Flash.pause_erase.calls.size
+      <= Int(is_erasing(areas) and not areas.critical.log.is_paused())
 }
 
 pub fn run(edit areas: ByPriority<Area>, budget: Budget) -> Progress {
@@ -90,7 +91,7 @@ pub fn run(edit areas: ByPriority<Area>, budget: Budget) -> Progress {
 
   // The run can carry on from here.
   claim are_sound(areas) and critical.is_covered(areas.critical, budget)
-  claim are_rest_of(areas, old areas, result.saved)
+  claim are_rest_of(areas, old areas, result.saved) and are_none_moving(areas)
 
   Plan { waiting, planned } = plan(areas, budget)
   var progress = Progress { waiting, planned, saved: no_counts }
@@ -117,9 +118,9 @@ pub fn run(edit areas: ByPriority<Area>, budget: Budget) -> Progress {
 }
 
 spec fn are_none_moving(areas: ByPriority<Area>) -> Bool {
-  areas.critical.log.spare_state is not :filling(_)
-    and areas.warning.log.spare_state is not :filling(_)
-    and areas.info.log.spare_state is not :filling(_)
+  areas.critical.log.spare is not :filling(_)
+    and areas.warning.log.spare is not :filling(_)
+    and areas.info.log.spare is not :filling(_)
 }
 
 pub spec fn are_rest_of(areas: ByPriority<Area>, before: ByPriority<Area>, saved: Counts) -> Bool {

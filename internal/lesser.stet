@@ -20,8 +20,8 @@ fn needs_move(area: Area) -> Bool {
   area.log.free <= capacity + (Int(area.log.slots) - 1 - 2 * capacity) / 2
 }
 
-// Nothing is ever under way in a lesser record's spare sector.
-pub spec fn is_at_rest(area: Area) -> Bool { area.log.spare_state == :needs_erase }
+// Between calls, nothing is ever under way in a lesser record's spare sector.
+pub spec fn is_at_rest(area: Area) -> Bool { area.log.is_idle() }
 
 pub spec fn has_enough_slots(area: Area) -> Bool {
   area.log.slots >= slots_needed(area.table.capacity)

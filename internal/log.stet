@@ -18,9 +18,21 @@ pub const max_slots = 32_768
 // An erase may fail once by chance, so the background work tries each spare this many times.
 const tries_for_a_spare = 3
 
-// While it's :filling, the spare has the first `copied` records.
-pub type Spare = needs_erase | erasing | erased | filling(Filling)
+// How far the spare sector is from taking over. It doesn't say whether an erase is wanted, which
+// depends on the priority.
+pub type Spare =
+  // This many erases have failed in a row, which isn't yet too many.
+  | unerased(Size)
+  // No spare would erase, so only the calls that wait for erases try again.
+  | given_up
+  | erasing(Erase)
+  | erased
+  | filling(Filling)
 
+// It comes after `failures` in a row, and may have been paused since it was last started or polled.
+pub data Erase { failures: Size, is_paused: Bool = false }
+
+// The spare has the first `copied` records.
 pub data Filling { copied: Size, next_slot: Size }
 
 pub spec data Tally { slots: Int }
@@ -35,13 +47,8 @@ pub type Log {
   active: u32,
   // The number of erased slots at the end of the active sector.
   pub readonly free: u16 = 0,
-  spare: u32,
-  pub readonly spare_state: Spare = :needs_erase,
-  // Whether the spare's erase has been paused since it was last started or polled.
-  pub readonly is_paused: Bool = false,
-  // The erases that have failed since the last one that didn't, and whether that's too many.
-  failed_erases: u32 = 0,
-  is_worn_out: Bool = false,
+  spare_sector: u32,
+  pub readonly spare: Spare = :unerased(0),
   // What the active sector holds and, while it's :filling, the spare.
   pub readonly saved: ProofOnly<Contents> = proof_only(Contents()),
   pub readonly copies: ProofOnly<Contents> = proof_only(Contents()),
@@ -51,9 +58,9 @@ pub type Log {
   claim @wasted.slots >= 0
   claim @layout.sectors >= 2 and @free <= @slots
   claim @slots == @layout.sector_size / slot_size and @slots <= max_slots
-  claim @active < @layout.sectors and @spare < @layout.sectors
-  claim @generation == 0 or @spare != @active
-  claim if @spare_state is :filling(filling) { filling.next_slot > 0 }
+  claim @active < @layout.sectors and @spare_sector < @layout.sectors
+  claim @generation == 0 or @spare_sector != @active
+  claim if @spare is :filling(filling) { filling.next_slot > 0 }
 
 // Every write and erase so far has been in this layout's sectors.
 pub spec fn stays_in(layout: Layout) -> Bool {
@@ -72,7 +79,7 @@ pub data OtherLayout {}
 pub fn Log.find(layout: Layout, min_free: u16) -> Log {
   require layout.sectors >= 2, layout.sector_size / slot_size <= max_slots
   claim if succeeds {
-    result.spare_state == :needs_erase
+    result.is_idle()
       and result.layout == layout
       and result.min_free == min_free
       and result.slots == layout.sector_size / slot_size
@@ -87,7 +94,7 @@ pub fn Log.find(layout: Layout, min_free: u16) -> Log {
   }
 
   slots = u16(layout.sector_size / slot_size)
-  Log { layout, slots, min_free, generation, active, spare: sector_after(layout, active) }
+  Log { layout, slots, min_free, generation, active, spare_sector: sector_after(layout, active) }
 }
 
 // Whether a seal lies inside one of these sectors, where only another layout can have put it.
@@ -172,102 +179,115 @@ pub fn Log.append(edit self, slot: Slot) -> Bool {
   is_saved
 }
 
+// Whether the spare isn't erased, and no erase is under way.
+pub fn Log.is_idle(self) -> Bool { @spare is :unerased(_) | :given_up }
+
+pub fn Log.is_erasing(self) -> Bool { @spare is :erasing(_) }
+pub fn Log.is_paused(self) -> Bool { @spare is :erasing(erase) and erase.is_paused }
+
+// Whether an erase or a move is under way.
+pub spec fn Log.is_busy(self) -> Bool { @spare is :erasing(_) | :filling(_) }
+
 pub fn Log.start_erase(edit self) {
-  require @spare_state == :needs_erase
+  require @is_idle()
 
   // The sector that has the records is never erased.
   claim before Flash.start_erase(sector) {
     not (old self).is_sealed() or sector != old @layout.first_sector + old @active
   }
 
-  Flash.start_erase(Int(@layout.first_sector) + @spare)
-  @spare_state = :erasing
-  @is_paused = false
+  Flash.start_erase(Int(@layout.first_sector) + @spare_sector)
+  failures = if @spare is :unerased(so_far) { so_far } else { @tries() }
+  @spare = :erasing(Erase { failures })
 }
 
 // Lets the active sector be written. It doesn't wait again for an erase that's already paused.
 pub fn Log.pause_erase(edit self) {
-  if @spare_state != :erasing or @is_paused { return }
+  :erasing(erase) = @spare else return
+  if erase.is_paused { return }
 
   Flash.pause_erase()
-  @is_paused = true
+  @spare = :erasing(Erase { ..erase, is_paused: true })
 }
 
 pub fn Log.poll_erase(edit self) {
-  require @spare_state == :erasing
+  require @is_erasing()
 
-  @is_paused = false
+  :erasing(erase) = @spare else never
+  failures = erase.failures
   match Flash.poll_erase() {
-    :busy => {}
-    :done => (@spare_state, @failed_erases, @is_worn_out) = (:erased, 0, false)
+    :busy => @spare = :erasing(Erase { failures })
+    :done => @spare = :erased
     :failed => {
       @try_another_spare()
-      @failed_erases = @failed_erases.saturating_add(1)
-      if @failed_erases >= tries_for_a_spare * @spares() { @is_worn_out = true }
+      @spare = if failures >= @tries() - 1 { :given_up } else { :unerased(failures + 1) }
     }
   }
 }
 
-fn Log.spares(self) -> Int { Int(@layout.sectors) - Int(@is_sealed()) }
+fn Log.spares(self) -> Size { Int(@layout.sectors) - Int(@is_sealed()) }
 
-// Whether the background work should start an erase.
-pub fn Log.wants_erase(self) -> Bool { @spare_state == :needs_erase and not @is_worn_out }
+// The background work gives up once this many erases have failed in a row.
+fn Log.tries(self) -> Size { tries_for_a_spare * @spares() }
 
-// No spare would erase, so only the calls that wait for erases try again.
-pub fn Log.has_given_up(self) -> Bool { @spare_state == :needs_erase and @is_worn_out }
-
-// Waits until a spare is erased, or else gives up after a new try of each one.
+// Waits until a spare is erased, or else gives up. An erase that's under way doesn't count as a
+// try, so each spare gets one that begins in this call.
 pub fn Log.erase_a_spare(edit self) {
-  proved require @spare_state is not :filling(_)
-  claim @spare_state == :erased or @has_given_up()
+  proved require @spare is not :filling(_)
+  claim @spare is :erased | :given_up
 
   @wait_for_erase()
   for _ in 0..@spares() {
-    if @spare_state == :erased { return }
-    @start_erase()
-    @wait_for_erase()
+    if @try_to_erase() { return }
   }
 
-  if @spare_state != :erased { @is_worn_out = true }
+  @spare = :given_up
+}
+
+// Waits for the spare's erase, starting one if need be, and returns whether it's now erased.
+fn Log.try_to_erase(edit self) -> Bool {
+  if @is_idle() { @start_erase() }
+  @wait_for_erase()
+  @spare == :erased
 }
 
 pub fn Log.wait_for_erase(edit self) {
-  claim @spare_state != :erasing
-  claim if old @spare_state is not :filling(_) { @spare_state is not :filling(_) }
+  claim not @is_erasing()
+  claim if old @spare is not :filling(_) { @spare is not :filling(_) }
 
-  while @spare_state == :erasing { @poll_erase() }
+  while @is_erasing() { @poll_erase() }
 }
 
 // Whether the spare that `find` would choose is fully erased.
 pub fn Log.is_next_sector_erased(self) -> Bool {
-  @spare_state == :erased and @spare == sector_after(@layout, @active)
+  @spare == :erased and @spare_sector == sector_after(@layout, @active)
 }
 
 // A half-erased sector can read as blank too, so the caller has to know that
 // `is_next_sector_erased` was true when the last run ended.
 pub fn Log.trust_spare_if_blank(edit self) {
   for slot in 0..@slots {
-    if Flash.read(address(@layout, @spare, slot)) != erased_slot { return }
+    if Flash.read(address(@layout, @spare_sector, slot)) != erased_slot { return }
   }
 
-  @spare_state = :erased
+  @spare = :erased
 }
 
 pub fn Log.begin_move(edit self) {
-  require @spare_state == :erased
+  require @spare == :erased
 
-  @spare_state = :filling(Filling { copied: 0, next_slot: 1 })
+  @spare = :filling(Filling { copied: 0, next_slot: 1 })
   @copies = proof_only(Contents())
 }
 
 pub spec fn Log.has_copied(self, count: Int) -> Bool {
-  @spare_state is :filling(filling) and filling.copied == count
+  @spare is :filling(filling) and filling.copied == count
 }
 
 // Copies one more record to the spare, or seals it if it has them all. Between the steps of a move,
 // records may be added at the end, and any that's appended has to be passed to `mirror` too.
 pub fn Log.step_move(edit self, records: [Record], is_forgetting: Bool = false) {
-  proved require @spare_state is :filling(filling) and filling.copied <= records.size
+  proved require @spare is :filling(filling) and filling.copied <= records.size
 
   // The seal takes no count down either, except those of the records that are being forgotten.
   proved require not @has_copied(records.size)
@@ -276,12 +296,12 @@ pub fn Log.step_move(edit self, records: [Record], is_forgetting: Bool = false) 
       count_in(@copies, record.code) >= count_in(@saved, record.code)
     })
 
-  claim if @spare_state is :filling(filling) { filling.copied <= records.size }
+  claim if @spare is :filling(filling) { filling.copied <= records.size }
   claim @free == old @free or @free >= @min_free
-  claim @spare_state is :needs_erase | :filling(_)
+  claim @is_idle() or @spare is :filling(_)
   claim Flash.write.calls.size <= 1
 
-  :filling(filling) = @spare_state else never
+  :filling(filling) = @spare else never
   if filling.next_slot + (records.size - filling.copied) + @min_free > @slots {
     @try_another_spare()  // Too many of its slots have failed.
   } else if @generation == u64.max_value() {
@@ -289,14 +309,14 @@ pub fn Log.step_move(edit self, records: [Record], is_forgetting: Bool = false) 
   } else if filling.copied < records.size {
     is_saved = @copy_record(filling.next_slot, records[filling.copied])
     copied = filling.copied + Int(is_saved)
-    @spare_state = :filling(Filling { copied, next_slot: filling.next_slot + 1 })
+    @spare = :filling(Filling { copied, next_slot: filling.next_slot + 1 })
   } else if @write_spare(0, :seal(Seal { generation: @generation + 1, layout: @layout })) {
     @generation += 1
     @saved = proof_only(@copies)
     @wasted = proof_only(Tally { slots: 0 })
     @free = u16(@slots - filling.next_slot)
-    (@active, @spare) = (@spare, sector_after(@layout, @spare))
-    @spare_state = :needs_erase
+    (@active, @spare_sector) = (@spare_sector, sector_after(@layout, @spare_sector))
+    @spare = :unerased(0)
   } else {
     @try_another_spare()
   }
@@ -304,25 +324,25 @@ pub fn Log.step_move(edit self, records: [Record], is_forgetting: Bool = false) 
 
 // Updates the spare's copy of a record, if it has one, so that sealing it can't undo an append.
 pub fn Log.mirror(edit self, place: u16, record: Record) {
-  claim if @spare_state is :filling(now) {
-    old @spare_state is :filling(before) and now.copied == before.copied
+  claim if @spare is :filling(now) {
+    old @spare is :filling(before) and now.copied == before.copied
   }
 
-  claim (@spare_state == :erasing) == (old @spare_state == :erasing)
-  claim Flash.write.calls.size <= Int(old @spare_state is :filling(_))
+  claim @is_erasing() == (old self).is_erasing()
+  claim Flash.write.calls.size <= Int(old @spare is :filling(_))
 
-  :filling(filling) = @spare_state else return
+  :filling(filling) = @spare else return
   if place >= filling.copied { return }
 
   if filling.next_slot < @slots and @copy_record(filling.next_slot, record) {
-    @spare_state = :filling(Filling { ..filling, next_slot: filling.next_slot + 1 })
+    @spare = :filling(Filling { ..filling, next_slot: filling.next_slot + 1 })
   } else {
     @try_another_spare()
   }
 }
 
 pub fn Log.abandon_move(edit self) {
-  if @spare_state is :filling(_) { @spare_state = :needs_erase }
+  if @spare is :filling(_) { @spare = :unerased(0) }
 }
 
 // Makes a whole move, waiting for its erase. Returns false if every spare sector failed, in which
@@ -332,26 +352,27 @@ pub fn Log.move_now(edit self, records: [Record], is_forgetting: Bool = false) -
   proved require overstates_none(@saved, records) and (is_forgetting or is_within(@saved, records))
   claim if result { holds_just(@saved, records) } else { identical(@saved, old @saved) }
   claim if result { @free >= @min_free } else { @has_space_of(old self) }
-  claim @spare_state == :needs_erase
+  claim @is_idle()
   claim stays_in(old @layout)
 
   generation = @generation
   @abandon_move()
+
+  // Once a sector is in use, this is one attempt more than there are spares, since the first may go
+  // on an erase from before this call. `erase_a_spare` waits for that one outside its loop.
   for attempt in 0..@layout.sectors {
-    invariant attempt == 0 or @spare_state == :needs_erase
+    invariant attempt == 0 or @is_idle()
     invariant @has_space_of(old self)
 
-    if @spare_state == :needs_erase { @start_erase() }
-    @wait_for_erase()
-    if @spare_state == :erased { @begin_move() }
-    while @spare_state is :filling(_) {
+    if @try_to_erase() { @begin_move() }
+    while @spare is :filling(_) {
       invariant if @generation == generation {
         identical(@saved, old @saved) and @has_space_of(old self)
       } else {
-        holds_just(@saved, records) and @spare_state == :needs_erase and @free >= @min_free
+        holds_just(@saved, records) and @is_idle() and @free >= @min_free
       }
 
-      invariant if @spare_state is :filling(filling) {
+      invariant if @spare is :filling(filling) {
         filling.copied <= records.size and holds_just(@copies, records[..filling.copied])
       }
 
@@ -370,9 +391,9 @@ pub spec fn Log.has_space_of(self, other: Log) -> Bool {
 
 // The sectors take turns, which spreads the wear and gets past any that are worn out.
 fn Log.try_another_spare(edit self) {
-  next = sector_after(@layout, @spare)
-  @spare = if @is_sealed() and next == @active { sector_after(@layout, next) } else { next }
-  @spare_state = :needs_erase
+  next = sector_after(@layout, @spare_sector)
+  @spare_sector = if @is_sealed() and next == @active { sector_after(@layout, next) } else { next }
+  @spare = :unerased(0)
 }
 
 fn Log.copy_record(edit self, at: Size, record: Record) -> Bool {
@@ -386,7 +407,7 @@ fn Log.copy_record(edit self, at: Size, record: Record) -> Bool {
 fn Log.write_spare(self, at: Size, slot: Slot) -> Bool {
   proved require at < @slots
 
-  write_and_verify(address(@layout, @spare, at), slot)
+  write_and_verify(address(@layout, @spare_sector, at), slot)
 }
 
 // What's read back decides, and not what the chip reports. If a seal that seemed to have failed

@@ -30,7 +30,7 @@ pub type Shutdown =
 pub fn load(config: Config) -> ByPriority<Area> fails OpenError {
   claim if succeeds { critical.is_covered(result.critical, config.budget) }
   claim if succeeds {
-    result.critical.table.waiting == 0 and result.critical.log.spare_state == :needs_erase
+    result.critical.table.waiting == 0 and result.critical.log.is_idle()
   }
 
   claim if succeeds { result.critical.log.layout == layout(config, :critical) }
@@ -124,7 +124,7 @@ spec fn is_loaded(area: Area, config: Config, priority: Priority) -> Bool {
     and area.log.layout == layout(config, priority)
     and area.log.slots == config.sector_size / slot_size
     and area.log.min_free == min_free(priority, area.table.capacity)
-    and area.log.spare_state == :needs_erase
+    and area.log.is_idle()
 }
 
 // Returns the last note of the last run's plan, if one reached the flash.
@@ -209,7 +209,7 @@ fn records_from(log: Log, first: u16) -> Found {
 // has no erased space until it moves. Nothing can be reported yet, so lesser ones wait for a flush.
 pub fn prepare(edit areas: ByPriority<Area>, note: PlanNote?, is_finished: Bool) {
   proved require note is none or areas.critical.log.is_sealed()
-  proved require are_sound(areas) and areas.critical.log.spare_state == :needs_erase
+  proved require are_sound(areas) and areas.critical.log.is_idle()
   claim are_sound(areas)
   claim if old areas.critical.table.waiting == 0 { areas.critical.table.waiting == 0 }
   claim if lesser.is_at_rest(old areas.warning) { lesser.is_at_rest(areas.warning) }
@@ -243,7 +243,7 @@ fn is_new(areas: ByPriority<Area>) -> Bool {
 // Records that a new run has started, so that nothing will take this note to be its last word.
 // Returns false, and leaves the log without erased space, if that can't be done.
 fn resume_critical(edit area: Area, note: PlanNote) -> Bool {
-  proved require area.log.is_sealed() and area.is_sound() and area.log.spare_state == :needs_erase
+  proved require area.log.is_sealed() and area.is_sound() and area.log.is_idle()
   claim area.is_sound()
   claim stays_in(old area.log.layout)
 
