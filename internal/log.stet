@@ -97,23 +97,19 @@ pub fn Log.find(layout: Layout, min_free: u16) -> Log {
   Log { layout, slots, min_free, generation, active, spare_sector: sector_after(layout, active) }
 }
 
-// Whether a seal lies inside one of these sectors, where only another layout can have put it.
-pub fn Log.has_stray_seal(self) -> Bool {
-  for sector in 0..@layout.sectors {
-    for slot in 1..@slots {
-      if decode(Flash.read(address(@layout, u32(sector), slot))) is some(:seal(_)) { return true }
-    }
-  }
-
-  false
-}
-
 pub fn Log.is_sealed(self) -> Bool { @generation > 0 }
 
 pub fn Log.read(self, slot: u16) -> SlotBytes {
   require @is_sealed(), slot < @slots
 
-  Flash.read(address(@layout, @active, slot))
+  @read_in(@active, slot)
+}
+
+// Reads a slot of any of the log's sectors, which count from its first.
+pub fn Log.read_in(self, sector: u32, slot: u16) -> SlotBytes {
+  proved require sector < @layout.sectors and slot < @slots
+
+  Flash.read(address(@layout, sector, slot))
 }
 
 // Returns what's in this slot, if it's whole. A startup reads each slot in turn.
@@ -134,16 +130,6 @@ pub fn Log.end(self) -> u16 {
   var end = @slots
   while end > 0 and @read(end - 1) == erased_slot { end -= 1 }
   end
-}
-
-// Returns how many different codes the active sector has.
-pub fn Log.count_codes(self) -> Size {
-  var codes = Set<u32>()
-  for slot in 1..@end() {
-    if decode(@read(u16(slot))) is some(:record(record)) { codes.add(record.code) }
-  }
-
-  codes.size
 }
 
 pub fn Log.next_slot(self) -> u16 { @slots - @free }
@@ -267,7 +253,7 @@ pub fn Log.is_next_sector_erased(self) -> Bool {
 // `is_next_sector_erased` was true when the last run ended.
 pub fn Log.trust_spare_if_blank(edit self) {
   for slot in 0..@slots {
-    if Flash.read(address(@layout, @spare_sector, slot)) != erased_slot { return }
+    if @read_in(@spare_sector, u16(slot)) != erased_slot { return }
   }
 
   @spare = :erased

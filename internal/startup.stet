@@ -69,11 +69,22 @@ pub fn load(config: Config) -> ByPriority<Area> fails OpenError {
   // them.
   if not areas.critical.log.is_sealed() {
     for priority in Priority.all {
-      if areas.get(priority).log.has_stray_seal() { fail :other_layout }
+      if has_stray_seal(areas.get(priority).log) { fail :other_layout }
     }
   }
 
   areas
+}
+
+// Whether a seal lies inside one of the log's sectors, where only another layout can have put it.
+fn has_stray_seal(log: Log) -> Bool {
+  for sector in 0..log.layout.sectors {
+    for slot in 1..log.slots {
+      if decode(log.read_in(u32(sector), u16(slot))) is some(:seal(_)) { return true }
+    }
+  }
+
+  false
 }
 
 // Earlier settings may have allowed more codes. Then the table, and the erased space that's kept
@@ -85,7 +96,7 @@ fn load_area(config: Config, priority: Priority) -> Area fails OpenError {
   codes = config.priorities.get(priority).codes
   if load_up_to(codes, config, priority) is some(area) { return area }
 
-  saved = Capacity.of(find_log(config, priority, codes).count_codes())
+  saved = Capacity.of(count_codes(find_log(config, priority, codes)))
   if saved is some(capacity) and capacity > codes and fits(config, priority, capacity) {
     if load_up_to(capacity, config, priority) is some(area) { return area }
   }
@@ -110,6 +121,16 @@ fn find_log(config: Config, priority: Priority, capacity: Capacity) -> Log fails
   Log.find(layout(config, priority), u16(min_free(priority, capacity))) catch _ {
     fail :other_layout
   }
+}
+
+// Returns how many different codes the active sector has.
+fn count_codes(log: Log) -> Size {
+  var codes = Set<u32>()
+  for slot in 1..log.end() {
+    if decode(log.read(u16(slot))) is some(:record(record)) { codes.add(record.code) }
+  }
+
+  codes.size
 }
 
 fn fits(config: Config, priority: Priority, capacity: Capacity) -> Bool {
