@@ -24,6 +24,7 @@ import ./internal/lesser
 import ./internal/log { Log, stays_in }
 import ./internal/record { with_report, without_code }
 import ./internal/retention { Retention }
+import ./internal/space
 import ./internal/startup
 import ./internal/table
 
@@ -72,7 +73,7 @@ pub unique type FaultMemory {
   // The capacitor can save the critical backlog. Only a plan's failed writes can take its slots.
   claim critical.is_covered(@areas.critical, @budget)
   claim every pub method except [power_failing] {
-    critical.keeps_its_slots(old @areas.critical, @areas.critical)
+    space.keeps_its_slots(old @areas.critical, @areas.critical)
   }
   // Each record is either waiting or on the flash as it stands.
   claim are_sound(@areas)
@@ -177,15 +178,15 @@ pub fn FaultMemory.report(
   }
 
   // A lesser report is refused only for a full table. `critical.report` says when the others are.
-  spec has_room = before.size < old @areas.get(priority).table.codes
+  spec has_place = before.size < old @areas.get(priority).table.codes
   claim if priority != :critical {
-    succeeds == (has_room or before.any(known => known.code == code))
+    succeeds == (has_place or before.any(known => known.code == code))
   }
 
   claim if priority == :critical and fails { critical.report failed _ }
 
   // At any priority, a new code needs a free place.
-  claim if succeeds { has_room or before.any(known => known.code == code) }
+  claim if succeeds { has_place or before.any(known => known.code == code) }
 
   // The caller could have known before a fault was lost this way.
   claim if fails :no_erased_space { (old self).needs_flush() }
@@ -293,13 +294,13 @@ pub fn FaultMemory.end_drive(edit self) -> Counts fails WornOut uses flash.Flash
 
 // Whether a new critical code would be refused for lack of erased space, or no spare critical
 // sector would erase. It's also true if the lesser records' space is down to what the plan needs,
-// or less. Ticks then don't save those, and the plan only saves the ones that it has room for.
+// or less. Ticks then don't save those, and the plan only saves the ones that it has slots for.
 pub fn FaultMemory.needs_flush(self) -> Bool {
   claim if @areas.critical.log.spare == :given_up { result }
 
   critical.needs_flush(@areas.critical)
-    or not lesser.has_room(@areas.warning)
-    or not lesser.has_room(@areas.info)
+    or not lesser.has_erased_space(@areas.warning)
+    or not lesser.has_erased_space(@areas.info)
 }
 
 // Forgets one priority's records, as a workshop does after a repair. If it fails or the power dies,
@@ -353,7 +354,7 @@ pub fn FaultMemory.clear_code(edit self, priority: Priority, code: u32) -> Bool 
 
 // Returns what `power_failing` would write if it were called now.
 pub fn FaultMemory.plan(self) -> Plan {
-  claim result.planned.critical == result.waiting.critical or critical.is_stranded(@areas.critical)
+  claim result.planned.critical == result.waiting.critical or space.is_stranded(@areas.critical)
 
   emergency.plan(@areas, @budget)
 }
@@ -402,7 +403,7 @@ pub fn Halted.carry_on(take self) -> FaultMemory uses flash.Flash {
   claim identical(result.areas.warning.table, before.warning.table)
     and identical(result.areas.info.table, before.info.table)
 
-  claim critical.has_erased_space(result.areas.critical) or Area.move_now returned false
+  claim space.has_erased_space(result.areas.critical) or Area.move_now returned false
   claim stays_in(before.critical.log.layout)
 
   var memory = take @memory

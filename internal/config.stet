@@ -2,12 +2,12 @@
 
 import ../flash { slot_size }
 import ./budget { Budget }
-import ./critical
 import ./lesser
 import ./log { max_slots }
 import ./record { ByPriority, Priority }
 import ./retention { AgeLimit, Retention }
 import ./slot { Layout }
+import ./space
 import ./table { Capacity }
 
 pub data Config {
@@ -67,7 +67,7 @@ pub spec fn reserves_fit(config: Config) -> Bool {
 pub fn Config.validate(self) fails OpenError {
   claim if succeeds {
     slots = @sector_size / slot_size
-    critical.slots_needed(@priorities.critical.codes) <= slots <= max_slots
+    space.slots_needed(@priorities.critical.codes) <= slots <= max_slots
       and lesser.slots_needed(@priorities.warning.codes) <= slots
       and lesser.slots_needed(@priorities.info.codes) <= slots
   }
@@ -85,11 +85,11 @@ pub fn Config.validate(self) fails OpenError {
 }
 
 pub fn slots_needed(priority: Priority, codes: Capacity) -> Int {
-  if priority == :critical { critical.slots_needed(codes) } else { lesser.slots_needed(codes) }
+  if priority == :critical { space.slots_needed(codes) } else { lesser.slots_needed(codes) }
 }
 
 pub fn min_free(priority: Priority, codes: Capacity) -> Int {
-  if priority == :critical { critical.min_free(codes) } else { lesser.min_free(codes) }
+  if priority == :critical { space.min_free(codes) } else { lesser.min_free(codes) }
 }
 
 pub fn retention_for(allotment: Allotment) -> Retention {

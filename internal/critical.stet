@@ -1,13 +1,19 @@
 // When critical records are held, written and refused. Nothing here can see a lesser record.
+//
+// A record may wait if the capacitor has time for it (budget.stet) and the sector has an erased
+// slot for it (space.stet).
 
 import ../flash { Flash }
 import ./area { Area }
-import ./budget { Budget, plan_notes, write_times, writes_in_a_call }
+import ./budget { Budget, write_times, writes_in_a_call }
 import ./draft { Draft }
 import ./log { Log, stays_in }
 import ./record { Record, Snapshot, with_report }
 import ./retention { Retention }
-import ./table { Capacity }
+import ./space {
+  has_erased_space, has_its_slots, has_slot_to_spare, is_drained, is_stranded, keeps_its_slots,
+  needs_move, note_slots, slots_to_accept,
+}
 
 pub type Refusal = table_full | no_erased_space | write_failed
 
@@ -21,12 +27,6 @@ Refusal is Shown {
   }
 }
 
-// The plan's notes need a slot each, and so does the next startup's.
-const note_slots = plan_notes + 1
-
-// A report takes one unclaimed slot, and has to leave one for the writes that drain the backlog.
-const slots_to_accept = 2
-
 // The backlog can be saved on the capacitor: there's time for it, and erased space. Only a plan can
 // leave it short of space, and only after two failed writes.
 pub spec fn is_covered(area: Area, budget: Budget) -> Bool {
@@ -35,57 +35,13 @@ pub spec fn is_covered(area: Area, budget: Budget) -> Bool {
     and area.log.min_free >= area.table.capacity + note_slots + slots_to_accept
 }
 
-// The backlog has its slots, and so do the notes, less one for each write that has failed.
-spec fn has_its_slots(area: Area) -> Bool {
-  for_notes = max(note_slots - area.log.wasted.slots, 0)
-  area.table.waiting == 0 or area.log.free >= area.table.waiting + for_notes
-}
-
-// Whatever slots it had for the backlog and the notes, it still has.
-pub spec fn keeps_its_slots(before: Area, after: Area) -> Bool {
-  (has_its_slots(after) or not has_its_slots(before))
-    and (is_stranded(before) or not is_stranded(after))
-}
-
 // Once no spare would erase, none is tried, and the plan keeps all its time.
 pub spec fn stays_given_up(before: Area, after: Area) -> Bool {
   before.log.spare != :given_up or (after.log.spare == :given_up and Flash.start_erase never called)
 }
 
-// A move takes a tick for each record and one for the seal. It begins while there are still enough
-// unclaimed slots to accept a report in each of those ticks.
-fn move_margin(capacity: Capacity) -> Int { Int(capacity) + slots_to_accept }
-
-// With this many erased slots, even a full backlog doesn't call for a move.
-pub fn min_free(capacity: Capacity) -> Int { move_margin(capacity) + capacity + note_slots + 1 }
-
-// A sector holds its seal, a copy of each record, those that changed in the move, and `min_free`.
-pub fn slots_needed(capacity: Capacity) -> Int {
-  1 + Int(capacity) + move_margin(capacity) + min_free(capacity)
-}
-
-// The erased slots that aren't being kept for the emergency plan.
-fn unclaimed_slots(area: Area) -> Int { Int(area.log.free) - area.table.waiting - note_slots }
-
-// Whether there's erased space for a record that isn't already waiting.
-pub fn has_erased_space(area: Area) -> Bool { unclaimed_slots(area) >= slots_to_accept }
-
-// With this many erased slots, every code can join the backlog.
-fn slots_for_every_code(area: Area) -> Int {
-  Int(area.table.capacity) - 1 + note_slots + slots_to_accept
-}
-
 // Whether erased space has run out, or will with no sector to move to.
 pub fn needs_flush(area: Area) -> Bool { not has_erased_space(area) or area.log.spare == :given_up }
-
-// A waiting record has a slot kept for it, but writing it takes another in case the write fails.
-// That may be a note's, since a backlog that's never written would hold up the erase for good.
-pub fn has_slot_to_spare(area: Area) -> Bool { area.log.free > area.table.waiting }
-
-// A plan's failed writes took the backlog's own slots, and the run carried on with no move.
-pub fn is_stranded(area: Area) -> Bool { area.log.free < area.table.waiting }
-
-pub fn needs_move(area: Area) -> Bool { unclaimed_slots(area) <= move_margin(area.table.capacity) }
 
 // The background work keeps a spare erased, unless it has given up on them all.
 fn wants_erase(area: Area) -> Bool { area.log.spare is :unerased(_) }
@@ -95,8 +51,11 @@ pub fn backlog_limit(area: Area, budget: Budget) -> Size {
   budget.records(is_erasing: wants_erase(area) or area.log.is_erasing())
 }
 
-// How many more records may wait. It's negative while the backlog is too large for the erase.
-fn room(area: Area, budget: Budget) -> Int { backlog_limit(area, budget) - area.table.waiting }
+// How many more waiting records the capacitor has time for. It's negative while the backlog is too
+// large for the erase.
+fn budget_left(area: Area, budget: Budget) -> Int {
+  backlog_limit(area, budget) - area.table.waiting
+}
 
 // Returns the record to write when the fault at `place` finds the backlog full. It's that fault's
 // own, so that the others stay where their repeats are free, unless one of them seems to have
@@ -137,7 +96,7 @@ pub fn report(edit area: Area, budget: Budget, code: u32, snapshot: Snapshot, no
   // It's refused only for a full table, a lack of erased space or a failed write.
   claim if fails {
     (old area).table.place_for(code) is none
-      or unclaimed_slots(old area) < slots_to_accept
+      or old area.log.free < old area.table.waiting + note_slots + slots_to_accept
       or Log.append returned false
   }
 
@@ -154,10 +113,10 @@ pub fn report(edit area: Area, budget: Budget, code: u32, snapshot: Snapshot, no
   is_erase_wanted = wants_erase(area)
 
   // The erase may have ended since the last tick, as it has if another report waited it out.
-  if room(area, budget) <= 0 and area.log.is_erasing() { area.log.poll_erase() }
+  if budget_left(area, budget) <= 0 and area.log.is_erasing() { area.log.poll_erase() }
 
   record = area.table.after_report(place, code, snapshot)
-  if room(area, budget) > 0 { return area.table.enqueue(place, record, now) }
+  if budget_left(area, budget) > 0 { return area.table.enqueue(place, record, now) }
 
   area.log.pause_erase()
   if not admit_by_writing(edit area, place, record, now) { fail Refusal.write_failed }
@@ -166,7 +125,11 @@ pub fn report(edit area: Area, budget: Budget, code: u32, snapshot: Snapshot, no
   // long that they'd fill the sector, and call for another erase. There's time for one step toward
   // it, unless that went on the poll.
   if is_erase_wanted {
-    if room(area, budget) < 0 { save_oldest_if_room(edit area) } else { area.log.start_erase() }
+    if budget_left(area, budget) < 0 {
+      save_if_slot_to_spare(edit area)
+    } else {
+      area.log.start_erase()
+    }
   }
 }
 
@@ -207,7 +170,7 @@ pub fn tick(edit area: Area, budget: Budget, now: Size) {
 
   // Outside an erase or a move, a record that's due is written while there's any slot to spare,
   // unless the slots are short and a move begins.
-  spec is_short = old area.log.free <= slots_for_every_code(old area)
+  spec is_short = old area.log.free <= space.for_every_code(old area)
   claim if not (old area).log.is_busy() and (old area).is_due(now) {
     old area.log.free <= old area.table.waiting
       or Area.save_oldest called
@@ -216,22 +179,22 @@ pub fn tick(edit area: Area, budget: Budget, now: Size) {
 
   // Once the spare is erased, no tick takes a slot that a report could be refused for.
   claim if is_short and old area.log.spare is :erased | :filling(_) {
-    area.log.free >= old area.log.free or area.log.free >= slots_for_every_code(area)
+    area.log.free >= old area.log.free or area.log.free >= space.for_every_code(area)
   }
 
   match area.log.spare {
     :unerased(_) | :given_up => {
       // A backlog that only gathers repeats uses no slots, so the erase can wait until it's due.
-      is_pressing = room(area, budget) < 0 and needs_move(area)
-      if area.is_due(now) or is_pressing { save_oldest_if_room(edit area) }
-      if wants_erase(area) and room(area, budget) >= 0 { area.log.start_erase() }
+      is_pressing = budget_left(area, budget) < 0 and needs_move(area)
+      if area.is_due(now) or is_pressing { save_if_slot_to_spare(edit area) }
+      if wants_erase(area) and budget_left(area, budget) >= 0 { area.log.start_erase() }
     }
     :erasing(_) => area.log.poll_erase()
     :erased => {
       // A record waits for the move that's about to begin, rather than take a slot that a report
       // needs.
-      if area.is_due(now) and area.log.free > slots_for_every_code(area) {
-        save_oldest_if_room(edit area)
+      if area.is_due(now) and area.log.free > space.for_every_code(area) {
+        save_if_slot_to_spare(edit area)
       }
 
       if needs_move(area) { area.log.begin_move() }
@@ -299,7 +262,7 @@ pub fn end_drive(edit area: Area, budget: Budget, retention: Retention, edit dra
 
   flush(edit area, budget)
   is_flushed = not needs_flush(area)
-  forgotten = area.end_drive(retention, kept_slots: note_slots + slots_to_accept, edit draft)
+  forgotten = area.end_drive(retention, kept_slots: space.to_accept(waiting: 0), edit draft)
   if not is_flushed { return none }
 
   // The end may have used the spare, or brought on a move. If that move fails, there's still space.
@@ -307,12 +270,7 @@ pub fn end_drive(edit area: Area, budget: Budget, retention: Retention, edit dra
   if area.log.spare == :given_up { none } else { forgotten }
 }
 
-// The backlog has been saved, unless failed writes have taken every slot but its own.
-pub spec fn is_drained(area: Area) -> Bool {
-  area.table.waiting == 0 or area.log.free <= area.table.waiting
-}
-
-fn save_oldest_if_room(edit area: Area) {
+fn save_if_slot_to_spare(edit area: Area) {
   proved require area.table.waiting > 0 and area.log.spare is not :filling(_)
   proved require area.is_sound()
   claim area.is_sound()

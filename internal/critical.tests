@@ -1,6 +1,7 @@
 import ../simulated { Chip, Rig, SimulatedFlash }
 import ./log { Log }
 import ./slot { Layout }
+import ./space { min_free, slots_needed }
 
 const chip = Chip { sector_size: 1024, sectors: 2, write_us: 100, erase_us: 300 }
 

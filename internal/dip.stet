@@ -8,6 +8,7 @@ import ./budget { Budget }
 import ./critical
 import ./log { Log, stays_in }
 import ./record { ByPriority }
+import ./space
 
 // `has_notes` is whether the plan wrote to the critical log, in which case it paused any erase.
 pub fn carry_on(edit areas: ByPriority<Area>, budget: ProofOnly<Budget>, has_notes: Bool) {
@@ -21,7 +22,7 @@ pub fn carry_on(edit areas: ByPriority<Area>, budget: ProofOnly<Budget>, has_not
 
   // Unless a move fails, there's space for a critical report, and the lesser logs keep theirs.
   claim Area.move_now returned false
-    or (critical.has_erased_space(areas.critical)
+    or (space.has_erased_space(areas.critical)
       and identical(areas.warning, old areas.warning)
       and identical(areas.info, old areas.info))
 
@@ -30,12 +31,11 @@ pub fn carry_on(edit areas: ByPriority<Area>, budget: ProofOnly<Budget>, has_not
     or (Flash.write.calls.size == Int(has_notes) and Flash.start_erase never called)
 
   // A startup can't carry on from notes that have no slot after them.
-  are_notes_live = has_notes
-    and critical.has_slot_to_spare(areas.critical)
-    and not retire_notes(edit areas.critical)
+  are_notes_live =
+    has_notes and space.has_slot_to_spare(areas.critical) and not retire_notes(edit areas.critical)
 
   // The notes took slots, and a move may have been given up, so ticks might not make space in time.
-  has_moved = critical.needs_move(areas.critical) and save_and_move(edit areas.critical)
+  has_moved = space.needs_move(areas.critical) and save_and_move(edit areas.critical)
 
   // The failed writes may have left no trace. Then a startup would go on in the lesser logs from
   // where the notes say, and couldn't see a write that had been torn there since.
@@ -50,12 +50,12 @@ pub fn carry_on(edit areas: ByPriority<Area>, budget: ProofOnly<Budget>, has_not
 fn retire_notes(edit area: Area) -> Bool {
   claim identical(area.log.saved, old area.log.saved)
   claim area.log.wasted.slots >= old area.log.wasted.slots
-  claim result or not critical.has_slot_to_spare(area)
+  claim result or not space.has_slot_to_spare(area)
   claim stays_in(old area.log.layout)
   claim Log.append returned false
-    or Flash.write.calls.size == Int(critical.has_slot_to_spare(old area))
+    or Flash.write.calls.size == Int(space.has_slot_to_spare(old area))
 
-  while critical.has_slot_to_spare(area) {
+  while space.has_slot_to_spare(area) {
     invariant Log.append returned false
       or (Flash.write.calls.size == 0 and area.log.free == old area.log.free)
 

@@ -11,6 +11,7 @@ import ./critical
 import ./log { Log }
 import ./record { ByPriority, Counts, no_counts }
 import ./slot { PlanNote, Slot, Stage }
+import ./space { has_slot_to_spare }
 
 // How many records are waiting in memory, and how many of those the plan would write. It writes
 // the most urgent priority first, and in each one the records that have waited longest.
@@ -25,8 +26,8 @@ pub fn plan(areas: ByPriority<Area>, budget: Budget) -> Plan {
   claim budget.covers(total(result.planned), is_erasing(areas))
 
   waiting = counts(areas, area => area.table.waiting)
-  with_room = counts(areas, area => min(area.table.waiting, area.log.free))
-  Plan { waiting, planned: share_out(budget.records(is_erasing(areas)), with_room) }
+  with_slots = counts(areas, area => min(area.table.waiting, area.log.free))
+  Plan { waiting, planned: share_out(budget.records(is_erasing(areas)), with_slots) }
 }
 
 pub fn is_erasing(areas: ByPriority<Area>) -> Bool { areas.critical.log.is_erasing() }
@@ -101,7 +102,7 @@ pub fn run(edit areas: ByPriority<Area>, budget: Budget) -> Progress {
   areas.critical.log.pause_erase()
 
   // Another try at this note would hold up the critical records.
-  has_first_note = has_slot_for_note(areas.critical)
+  has_first_note = has_slot_to_spare(areas.critical)
     and areas.critical.log.append(full_note(areas, progress, :begun))
   writes_left -= 1
 
@@ -208,7 +209,7 @@ fn write_second_note(
   claim identical(areas.critical.log.saved, old areas.critical.log.saved)
   claim areas.critical.log.wasted.slots >= old areas.critical.log.wasted.slots
 
-  while writes_left > 0 and has_slot_for_note(areas.critical) {
+  while writes_left > 0 and has_slot_to_spare(areas.critical) {
     writes_left -= 1
 
     // Whether a torn write is whole depends on its bits, so those leave out the lesser records.
@@ -221,9 +222,6 @@ fn write_second_note(
     if areas.critical.log.append(note) { return }
   }
 }
-
-// The rest are kept for the records.
-fn has_slot_for_note(area: Area) -> Bool { area.log.free > area.table.waiting }
 
 fn full_note(areas: ByPriority<Area>, progress: Progress, stage: Stage) -> Slot {
   var next_slots = counts(areas, area => area.log.next_slot())

@@ -12,7 +12,7 @@ pub fn min_free(capacity: Capacity) -> Int { Int(capacity) + 1 }
 
 pub fn slots_needed(capacity: Capacity) -> Int { 1 + Int(capacity) + min_free(capacity) }
 
-pub fn has_room(area: Area) -> Bool { area.log.free > area.table.capacity }
+pub fn has_erased_space(area: Area) -> Bool { area.log.free > area.table.capacity }
 
 // Whether half of the slots for saving early have gone, of those that any move would leave.
 fn needs_move(area: Area) -> Bool {
@@ -56,7 +56,7 @@ pub fn tick(edit area: Area, now: Size) -> Bool {
   claim area.is_sound()
   claim if is_at_rest(old area) { is_at_rest(area) }
 
-  if not (area.is_due(now) and has_room(area)) { return false }
+  if not (area.is_due(now) and has_erased_space(area)) { return false }
   _ = area.save_oldest()
   true
 }
@@ -66,15 +66,15 @@ pub fn flush(edit area: Area) -> Bool {
   proved require has_enough_slots(area)
   proved require area.is_sound()
   claim area.is_sound()
-  claim if result { area.table.waiting == 0 and has_room(area) }
+  claim if result { area.table.waiting == 0 and has_erased_space(area) }
   claim area.table.all() == (old area).table.all()
   claim if old area.table.waiting == 0 {
-    area.table.waiting == 0 and (has_room(area) or not has_room(old area))
+    area.table.waiting == 0 and (has_erased_space(area) or not has_erased_space(old area))
   }
 
   claim if is_at_rest(old area) { is_at_rest(area) }
 
-  while area.table.waiting > 0 and has_room(area) { _ = area.save_oldest() }
+  while area.table.waiting > 0 and has_erased_space(area) { _ = area.save_oldest() }
 
   not needs_move(area) or area.move_now()
 }
@@ -86,13 +86,13 @@ pub fn end_drive(edit area: Area, retention: Retention, edit draft: Draft) -> u1
   claim area.is_sound() and is_at_rest(area)
   claim area.has_ended(old area, retention, result)
     or (result is none and area.is_stuck_as(old area))
-  claim if result is not none { area.table.waiting == 0 and has_room(area) }
+  claim if result is not none { area.table.waiting == 0 and has_erased_space(area) }
 
   is_flushed = flush(edit area)
   forgotten = area.end_drive(retention, kept_slots: min_free(area.table.capacity), edit draft)
   if not is_flushed { return none }
 
-  // The end may have brought on a move. If that fails, there's still room.
+  // The end may have brought on a move. If that fails, there's still space.
   _ = flush(edit area)
   forgotten
 }

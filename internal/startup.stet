@@ -9,6 +9,7 @@ import ./lesser
 import ./log { Log, max_slots, stays_in }
 import ./record { ByPriority, Counts, Priority, no_counts }
 import ./slot { PlanNote, decode }
+import ./space
 import ./table { Capacity }
 
 // How the last run ended. It may be stale once the critical records have no erased space left and
@@ -247,7 +248,7 @@ pub fn prepare(edit areas: ByPriority<Area>, note: PlanNote?, is_finished: Bool)
   }
 
   // A move retires the notes too, which refer to slots in the other logs.
-  if critical.needs_move(areas.critical) { _ = areas.critical.move_now() }
+  if space.needs_move(areas.critical) { _ = areas.critical.move_now() }
   if is_first_start {
     _ = areas.warning.move_now()
     _ = areas.info.move_now()
