@@ -112,6 +112,11 @@ spec fn FaultMemory.is_all_saved(self, priority: Priority) -> Bool {
   holds_just(@areas.get(priority).log.saved, @records(priority))
 }
 
+// What this priority's records have to be once a drive has ended.
+spec fn FaultMemory.after_drive(self, priority: Priority) -> [Record] {
+  @retention.get(priority).after_drive(@records(priority), @areas.get(priority).table.codes)
+}
+
 // Reads the saved records, and gets erased space ready for critical ones, which may mean waiting
 // for erases. Check `needs_flush` afterward. If it fails, the flash hasn't been changed.
 pub fn FaultMemory.open(settings: Config) -> FaultMemory fails OpenError uses flash.Flash {
@@ -264,9 +269,7 @@ pub fn FaultMemory.end_drive(edit self) -> Counts fails WornOut uses flash.Flash
   // Each priority has had all three steps, in memory and on the flash. Or else it has had none,
   // because a move of its own sectors failed, and the call fails.
   claim every priority: Priority {
-    (@records(priority)
-          == (old self).retention.get(priority).after_drive((old self).records(priority))
-        and @is_all_saved(priority))
+    (@records(priority) == (old self).after_drive(priority) and @is_all_saved(priority))
       or (fails and @areas.get(priority).is_stuck_as((old self).areas.get(priority)))
   }
 

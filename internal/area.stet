@@ -6,7 +6,7 @@ import ./draft { Draft }
 import ./log { Log }
 import ./record { ByPriority, Record, older }
 import ./retention { Retention, are_all_aged }
-import ./table { Capacity, Table }
+import ./table { Capacity, CodeLimit, Table }
 
 pub data Area { table: Table, log: Log, hold_ticks: u32 }
 
@@ -62,7 +62,7 @@ spec fn holds_once_aged(
 }
 
 // Reads the log's records into a new table.
-pub fn Area.load(take log: Log, codes: Capacity, capacity: Capacity, hold_ticks: u32) -> Area {
+pub fn Area.load(take log: Log, codes: CodeLimit, capacity: Capacity, hold_ticks: u32) -> Area {
   proved require codes <= capacity
   proved require log.saved.size() == 0 and log.is_idle()
   claim if succeeds { result.is_sound() }
@@ -230,7 +230,7 @@ pub fn Area.forget(edit self, place: u16, edit draft: Draft) -> Bool {
 
 // The drive has ended here, in memory and on the flash, and this many records were forgotten.
 pub spec fn Area.has_ended(self, before: Area, retention: Retention, forgotten: u16?) -> Bool {
-  @table.all() == retention.after_drive(before.table.all())
+  @table.all() == retention.after_drive(before.table.all(), before.table.codes)
     and @table.waiting == 0
     and (forgotten is none or (forgotten else 0) == before.table.size - @table.size)
 }
@@ -266,7 +266,7 @@ pub fn Area.end_drive(
   }
 
   if @table.size == 0 { return 0 }
-  retention.apply(@table.all(), edit draft)
+  retention.apply(@table.all(), @table.codes, edit draft)
   forgotten = @table.size - draft.size
 
   // One slot can stand for the whole draft, if that only ages what the flash already has.

@@ -84,19 +84,18 @@ pub fn Config.validate(self) fails OpenError {
   }
 }
 
-pub fn slots_needed(priority: Priority, codes: Capacity) -> Int {
-  if priority == :critical { space.slots_needed(codes) } else { lesser.slots_needed(codes) }
+pub fn slots_needed(priority: Priority, capacity: Capacity) -> Int {
+  if priority == :critical { space.slots_needed(capacity) } else { lesser.slots_needed(capacity) }
 }
 
-pub fn min_free(priority: Priority, codes: Capacity) -> Int {
-  if priority == :critical { space.min_free(codes) } else { lesser.min_free(codes) }
+pub fn min_free(priority: Priority, capacity: Capacity) -> Int {
+  if priority == :critical { space.min_free(capacity) } else { lesser.min_free(capacity) }
 }
 
 pub fn retention_for(allotment: Allotment) -> Retention {
-  claim result.places == allotment.codes
   claim result.age_limit == allotment.age_limit and result.reserve == allotment.reserve
 
-  Retention { places: allotment.codes, age_limit: allotment.age_limit, reserve: allotment.reserve }
+  Retention { age_limit: allotment.age_limit, reserve: allotment.reserve }
 }
 
 pub fn layout(config: Config, priority: Priority) -> Layout {

@@ -2,11 +2,12 @@
 
 import ./draft { Draft }
 import ./record { Record, max_age, older }
+import ./table { CodeLimit }
 
 pub type AgeLimit = u8 where it > 0
 
 // One priority's settings, as `Allotment` describes them.
-pub data Retention { places: u16, age_limit: AgeLimit?, reserve: u16 }
+pub data Retention { age_limit: AgeLimit?, reserve: u16 }
 
 spec fn with_age(records: [Record], age: Int) -> Int { records.count(record => record.age == age) }
 
@@ -23,30 +24,34 @@ spec fn left_at_turn_of(records: [Record], place: Int) -> Int {
   younger_than(records, age) + with_age(records[place..], age)
 }
 
-spec fn Retention.forgets(self, records: [Record], place: Int) -> Bool {
+spec fn Retention.forgets(self, records: [Record], codes: CodeLimit, place: Int) -> Bool {
   require 0 <= place < records.size
 
   age = records[place].age
-  free = max(@places - left_at_turn_of(records, place), 0)
+  free = max(codes - left_at_turn_of(records, place), 0)
   (@age_limit is some(limit) and age >= limit) or (free < @reserve and age != 0)
 }
 
 // What the first `count` of the records have to be after the end of a drive.
-spec fn Retention.kept_of_first(self, count: Int, records: [Record]) -> [Record] {
+spec fn Retention.kept_of_first(self, count: Int, records: [Record], codes: CodeLimit) -> [Record] {
   if count <= 0 or count > records.size { return [] }
 
-  earlier = @kept_of_first(count - 1, records)
-  if @forgets(records, count - 1) { earlier } else { earlier + [older(records[count - 1], 1)] }
+  earlier = @kept_of_first(count - 1, records, codes)
+  if @forgets(records, codes, count - 1) {
+    earlier
+  } else {
+    earlier + [older(records[count - 1], 1)]
+  }
 }
 
-pub spec fn Retention.after_drive(self, records: [Record]) -> [Record] {
+pub spec fn Retention.after_drive(self, records: [Record], codes: CodeLimit) -> [Record] {
   opaque
-  @kept_of_first(records.size, records)
+  @kept_of_first(records.size, records, codes)
 }
 
-spec fn Retention.must_keep(self, record: Record, of: Int) -> Bool {
+spec fn Retention.must_keep(self, record: Record, free_places: Int) -> Bool {
   is_young = @age_limit is none or record.age < (@age_limit else 0)
-  record.age == 0 or (is_young and (@reserve == 0 or @places - of >= @reserve))
+  record.age == 0 or (is_young and (@reserve == 0 or free_places >= @reserve))
 }
 
 pub spec fn are_all_aged(after: [Record], before: [Record]) -> Bool {
@@ -60,20 +65,20 @@ spec fn are_drawn_from(after: [Record], before: [Record]) -> Bool {
 }
 
 // Drafts the records that the end of a drive leaves. It reads them twice, however many go.
-pub fn Retention.apply(self, records: [Record], edit draft: Draft) {
+pub fn Retention.apply(self, records: [Record], codes: CodeLimit, edit draft: Draft) {
   proved require records.size <= draft.capacity
   claim draft.size <= records.size
-  claim draft.all() == @after_drive(records)
+  claim draft.all() == @after_drive(records, codes)
   claim draft.size < records.size or are_all_aged(draft.all(), records)
   claim are_drawn_from(draft.all(), records)
   claim if records.all_distinct(record => record.code) {
     draft.all().all_distinct(record => record.code)
   }
 
-  // A fault that was seen in this drive is never forgotten, nor one below the limit while there's
-  // room or no reserve.
+  // A fault that was seen in this drive is never forgotten, nor one below the limit while the
+  // reserve's places are free.
   claim every record in records {
-    not @must_keep(record, records.size) or draft.all().has(older(record, 1))
+    not @must_keep(record, codes - records.size) or draft.all().has(older(record, 1))
   }
 
   // For each age, how many records would be left when the turn of its next one came.
@@ -101,16 +106,16 @@ pub fn Retention.apply(self, records: [Record], edit draft: Draft) {
       left[age] == younger_than(records, age) + with_age(records[place..], age)
     }
 
-    invariant draft.all() == @kept_of_first(place, records) and draft.size <= place
+    invariant draft.all() == @kept_of_first(place, records, codes) and draft.size <= place
     invariant draft.size < place or are_all_aged(draft.all(), records[..place])
     invariant are_drawn_from(draft.all(), records[..place])
 
     invariant every done in records[..place] {
-      not @must_keep(done, records.size) or draft.all().has(older(done, 1))
+      not @must_keep(done, codes - records.size) or draft.all().has(older(done, 1))
     }
 
     is_expired = @age_limit is some(limit) and record.age >= limit
-    is_in_the_way = record.age > 0 and @reserve > 0 and left[record.age] > Int(@places) - @reserve
+    is_in_the_way = record.age > 0 and @reserve > 0 and left[record.age] > Int(codes) - @reserve
     if not (is_expired or is_in_the_way) { draft.push(older(record, 1)) }
     left[record.age] -= 1
   }

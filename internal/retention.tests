@@ -3,7 +3,7 @@ import random
 import ../tests/model { after_a_drive }
 
 // Few ages are drawn, so that there are ties, and they include both ends of the range. There may be
-// more records than places, as after an update.
+// more records than codes, as after an update.
 test "it forgets what the three steps do, one record at a time" (seed: u64) {
   var rng = random.new(seed)
   ages: [u8; 6] = [0, 1, 2, 3, 254, 255]
@@ -22,7 +22,7 @@ test "it forgets what the three steps do, one record at a time" (seed: u64) {
     age_limit = AgeLimit.of(ages[rng.below(6)])
     reserve = u16(rng.below(codes + 1))
     var draft = Draft(u16(size))
-    Retention { places: codes, age_limit, reserve }.apply(records, edit draft)
+    Retention { age_limit, reserve }.apply(records, codes, edit draft)
     expect draft.all()
       == after_a_drive(records, Allotment { codes, hold_ticks: 0, age_limit, reserve })
   }

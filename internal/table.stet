@@ -6,13 +6,16 @@ import ./index { Index }
 import ./queue { Queue, all_but }
 import ./record { Record, Snapshot, blank_record, with_report }
 
+// The records that a table has memory for, and that its sectors keep erased space for.
 pub type Capacity = u16 where it > 0
+
+// A new code is taken only while there are fewer records than this.
+pub type CodeLimit = u16 where it > 0
 
 const max_count = u32.max_value()
 
 pub type Table {
-  // A new code is taken only while there are fewer records than this.
-  pub readonly codes: Capacity,
+  pub readonly codes: CodeLimit,
   // It's larger than `codes` if the startup found more records than that.
   pub readonly capacity: Capacity,
   pub readonly size: u16 = 0,
@@ -76,7 +79,7 @@ pub spec fn Table.is_rest_of(self, before: Table, saved: Int) -> Bool {
     and @since_tick == before.since_tick
 }
 
-pub fn Table.new(codes: Capacity, capacity: Capacity) -> Table {
+pub fn Table.new(codes: CodeLimit, capacity: Capacity) -> Table {
   proved require codes <= capacity
   claim result.codes == codes and result.capacity == capacity
   claim result.size == 0 and result.waiting == 0
