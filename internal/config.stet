@@ -78,14 +78,25 @@ pub fn Config.validate(self) fails OpenError {
 
   for priority in Priority.all {
     codes = @priorities.get(priority).codes
-    bytes = slots_needed(priority, codes) * slot_size
-    if @sector_size < bytes { fail :sector_too_small(SizeNeeded { priority, bytes }) }
+    if not @fits(priority, capacity: codes) {
+      fail :sector_too_small(SizeNeeded {
+        priority,
+        bytes: bytes_needed(priority, capacity: codes),
+      })
+    }
+
     if @priorities.get(priority).reserve > codes { fail :reserve_too_large(priority) }
   }
 }
 
-pub fn slots_needed(priority: Priority, capacity: Capacity) -> Int {
-  if priority == :critical { space.slots_needed(capacity) } else { lesser.slots_needed(capacity) }
+// Whether a sector is large enough for a table of this capacity.
+pub fn Config.fits(self, priority: Priority, capacity: Capacity) -> Bool {
+  @sector_size >= bytes_needed(priority, capacity)
+}
+
+fn bytes_needed(priority: Priority, capacity: Capacity) -> Int {
+  is_critical = priority == :critical
+  slot_size * if is_critical { space.slots_needed(capacity) } else { lesser.slots_needed(capacity) }
 }
 
 pub fn min_free(priority: Priority, capacity: Capacity) -> Int {

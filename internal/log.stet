@@ -97,6 +97,8 @@ pub fn Log.find(layout: Layout, min_free: u16) -> Log {
   Log { layout, slots, min_free, generation, active, spare_sector: sector_after(layout, active) }
 }
 
+pub fn Log.with_min_free(self, min_free: u16) -> Log { Log { ..self, min_free } }
+
 pub fn Log.is_sealed(self) -> Bool { @generation > 0 }
 
 pub fn Log.read(self, slot: u16) -> SlotBytes {

@@ -1,9 +1,8 @@
 // Reads what the last run left in flash, and gets erased space ready for this one.
 
 import ../flash { Flash, slot_size }
-import ./area { Area, are_apart, are_sound }
-import ./config { Config, OpenError, layout, min_free, reserves_fit, slots_needed }
-import ./critical
+import ./area { Area, are_sound }
+import ./config { Allotment, Config, OpenError, layout, min_free, reserves_fit }
 import ./emergency { Progress }
 import ./lesser
 import ./log { Log, max_slots, stays_in }
@@ -29,28 +28,9 @@ pub type Shutdown =
 
 // This only reads, so a config that doesn't match the flash destroys nothing.
 pub fn load(config: Config) -> ByPriority<Area> fails OpenError {
-  claim if succeeds { critical.is_covered(result.critical, config.budget) }
   claim if succeeds {
-    result.critical.table.waiting == 0 and result.critical.log.is_idle()
-  }
-
-  claim if succeeds { result.critical.log.layout == layout(config, :critical) }
-  claim if succeeds {
-    every priority: Priority {
-      result.get(priority).table.codes == config.priorities.get(priority).codes
-    }
-  }
-
-  claim if succeeds {
-    are_sound(result) and are_apart(result) and reserves_fit(config)
-  }
-
-  claim if succeeds {
-    lesser.has_enough_slots(result.warning) and lesser.has_enough_slots(result.info)
-  }
-
-  claim if succeeds {
-    lesser.is_at_rest(result.warning) and lesser.is_at_rest(result.info)
+    reserves_fit(config)
+      and every priority: Priority { is_loaded(result.get(priority), config, priority) }
   }
 
   claim Flash.write never called and Flash.start_erase never called
@@ -88,39 +68,26 @@ fn has_stray_seal(log: Log) -> Bool {
   false
 }
 
-// Earlier settings may have allowed more codes. Then the table, and the erased space that's kept
-// for it, are made large enough for all that were saved.
 fn load_area(config: Config, priority: Priority) -> Area fails OpenError {
-  proved require fits(config, priority, config.priorities.get(priority).codes)
+  proved require config.sector_size / slot_size <= max_slots
+  proved require config.fits(priority, config.priorities.get(priority).codes)
   claim if succeeds { is_loaded(result, config, priority) }
 
-  codes = config.priorities.get(priority).codes
-  if load_up_to(codes, config, priority) is some(area) { return area }
-
-  saved = Capacity.of(count_codes(find_log(config, priority, codes)))
-  if saved is some(capacity) and capacity > codes and fits(config, priority, capacity) {
-    if load_up_to(capacity, config, priority) is some(area) { return area }
+  Allotment { codes, hold_ticks, .. } = config.priorities.get(priority)
+  log = Log.find(layout(config, priority), u16(min_free(priority, capacity: codes))) catch _ {
+    fail :other_layout
   }
 
-  fail :too_many_records(priority)
-}
+  // Earlier settings may have allowed more codes. Then the table, and the erased space that's kept
+  // for it, are made large enough for all that were saved. Counting those first would slow every
+  // startup.
+  too_many = OpenError.too_many_records(priority)
+  Area.load(log, codes, capacity: codes, hold_ticks) catch _ {
+    capacity = Capacity.of(count_codes(log)) else fail too_many
+    if capacity <= codes or not config.fits(priority, capacity) { fail too_many }
 
-// Returns none if there are more records than that.
-fn load_up_to(capacity: Capacity, config: Config, priority: Priority) -> Area? fails OpenError {
-  proved require fits(config, priority, capacity)
-    and config.priorities.get(priority).codes <= capacity
-  claim if succeeds and result is some(area) { is_loaded(area, config, priority) }
-
-  allotment = config.priorities.get(priority)
-  log = find_log(config, priority, capacity)
-  Area.load(log, allotment.codes, capacity, allotment.hold_ticks) catch _ { none }
-}
-
-fn find_log(config: Config, priority: Priority, capacity: Capacity) -> Log fails OpenError {
-  proved require fits(config, priority, capacity)
-
-  Log.find(layout(config, priority), u16(min_free(priority, capacity))) catch _ {
-    fail :other_layout
+    larger = log.with_min_free(u16(min_free(priority, capacity)))
+    Area.load(larger, codes, capacity, hold_ticks) catch _ { fail too_many }
   }
 }
 
@@ -134,15 +101,12 @@ fn count_codes(log: Log) -> Size {
   codes.size
 }
 
-fn fits(config: Config, priority: Priority, capacity: Capacity) -> Bool {
-  slots_needed(priority, capacity) <= config.sector_size / slot_size <= max_slots
-}
-
-spec fn is_loaded(area: Area, config: Config, priority: Priority) -> Bool {
+// The area has just what's saved, and is laid out as the settings say.
+pub spec fn is_loaded(area: Area, config: Config, priority: Priority) -> Bool {
   area.is_sound()
     and area.table.waiting == 0
     and area.table.codes == config.priorities.get(priority).codes
-    and fits(config, priority, area.table.capacity)
+    and config.fits(priority, area.table.capacity)
     and area.log.layout == layout(config, priority)
     and area.log.slots == config.sector_size / slot_size
     and area.log.min_free == min_free(priority, area.table.capacity)
