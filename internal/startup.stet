@@ -14,7 +14,8 @@ import ./table { Capacity }
 // How the last run ended. It may be stale once the critical records have no erased space left and
 // no sector to move to, since no note can then be saved.
 pub type Shutdown =
-  // The flash had no fault memory in it.
+  // No critical sector was in use. Either the flash is new, or that sector's first slot has decayed
+  // and its records are lost. Any lesser records are still returned.
   | first_start
   // No note of a plan reached the flash. No warning came, the capacitor died at once, the budget
   // had no time for a plan, or the flash failed to write its notes. A plan that the run carried on
@@ -25,6 +26,14 @@ pub type Shutdown =
   | cut_short(Progress)
   // The plan ran to its end. It saved all that it planned to, unless the flash failed to write.
   | finished(Progress)
+
+// The account of the last run is kept in the critical log, so a first start goes by that alone.
+fn is_first_start(areas: ByPriority<Area>) -> Bool { not areas.critical.log.is_sealed() }
+
+// Whether no priority has a sector in use. A first start may still find lesser ones that are.
+fn is_unused(areas: ByPriority<Area>) -> Bool {
+  is_first_start(areas) and not (areas.warning.log.is_sealed() or areas.info.log.is_sealed())
+}
 
 // This only reads, so a config that doesn't match the flash destroys nothing.
 pub fn load(config: Config) -> ByPriority<Area> fails OpenError {
@@ -48,7 +57,7 @@ pub fn load(config: Config) -> ByPriority<Area> fails OpenError {
 
   // Another layout's sectors needn't begin where any of these do, and a first start would erase
   // them.
-  if not areas.critical.log.is_sealed() {
+  if is_first_start(areas) {
     for priority in Priority.all {
       if has_stray_seal(areas.get(priority).log) { fail :other_layout }
     }
@@ -138,7 +147,7 @@ pub fn last_note(log: Log) -> PlanNote? {
 pub fn last_shutdown(areas: ByPriority<Area>, note: PlanNote?) -> Shutdown {
   claim (result == :first_start) == not areas.critical.log.is_sealed()
 
-  if not areas.critical.log.is_sealed() { return :first_start }
+  if is_first_start(areas) { return :first_start }
   some(last) = note else return :no_plan
 
   var progress = Progress { waiting: last.waiting, planned: last.planned, saved: no_counts }
@@ -200,9 +209,9 @@ pub fn prepare(edit areas: ByPriority<Area>, note: PlanNote?, is_finished: Bool)
   claim if old areas.critical.table.waiting == 0 { areas.critical.table.waiting == 0 }
   claim if lesser.is_at_rest(old areas.warning) { lesser.is_at_rest(areas.warning) }
   claim if lesser.is_at_rest(old areas.info) { lesser.is_at_rest(areas.info) }
-  claim is_new(old areas) or stays_in(old areas.critical.log.layout)
+  claim is_unused(old areas) or stays_in(old areas.critical.log.layout)
 
-  is_first_start = is_new(areas)
+  was_unused = is_unused(areas)
   if note is some(last) and last.stage != :begun {
     is_note_retired = resume_critical(edit areas.critical, last)
     if is_note_retired and is_finished {
@@ -213,17 +222,12 @@ pub fn prepare(edit areas: ByPriority<Area>, note: PlanNote?, is_finished: Bool)
 
   // A move retires the notes too, which refer to slots in the other logs.
   if space.needs_move(areas.critical) { _ = areas.critical.move_now() }
-  if is_first_start {
+
+  // If any sector was in use, even at a first start, these are left to a flush.
+  if was_unused {
     _ = areas.warning.move_now()
     _ = areas.info.move_now()
   }
-}
-
-// Whether the flash has no fault memory in it.
-fn is_new(areas: ByPriority<Area>) -> Bool {
-  not (areas.critical.log.is_sealed()
-    or areas.warning.log.is_sealed()
-    or areas.info.log.is_sealed())
 }
 
 // Records that a new run has started, so that nothing will take this note to be its last word.
