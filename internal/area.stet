@@ -32,7 +32,7 @@ pub fn largest_capacity(areas: ByPriority<Area>) -> u16 {
 // Each record is either waiting or on the flash as it stands, and the flash overstates nothing.
 pub spec fn Area.is_accounted_for(self) -> Bool {
   is_within(@log.saved, @table.all()) and every place, record in @table.all() {
-    @table.backlog().has(u16(place)) or holds(@log.saved, record)
+    @table.waiting_places().has(u16(place)) or holds(@log.saved, record)
   }
 }
 
@@ -43,7 +43,7 @@ pub spec fn Area.is_move_sound(self) -> Bool {
     and is_within(@log.copies, @table.all()[..filling.copied])
     and every place, record in @table.all()[..filling.copied] {
       count_in(@log.copies, record.code) >= count_in(@log.saved, record.code)
-        and (@table.backlog().has(u16(place)) or holds(@log.copies, record))
+        and (@table.waiting_places().has(u16(place)) or holds(@log.copies, record))
     }
 }
 
@@ -122,7 +122,7 @@ fn catch_up(edit table: Table, ends_before: [u16], ends: u16) {
 // Whether a record has been held for as long as it should be.
 pub fn Area.is_due(self, now: Size) -> Bool { @table.has_waited_since(now - @hold_ticks) }
 
-pub fn Area.save_oldest(edit self) -> Bool {
+pub fn Area.save_longest_waiting(edit self) -> Bool {
   require @table.waiting > 0, @log.free > 0
   proved require @is_sound()
   claim @is_sound()
@@ -130,13 +130,13 @@ pub fn Area.save_oldest(edit self) -> Bool {
   claim @log.wasted.slots == old @log.wasted.slots + Int(not result)
   claim if old @log.spare is not :filling(_) { @log.spare == old @log.spare }
 
-  @save_waiting(@table.oldest())
+  @save_waiting(@table.longest_waiting())
 }
 
 // Writes a record that's waiting. If the write fails, it goes on waiting.
 pub fn Area.save_waiting(edit self, place: u16) -> Bool {
   require @log.free > 0
-  proved require @table.backlog().has(place) and place <= @table.first_unsaved
+  proved require @table.waiting_places().has(place) and place <= @table.first_unsaved
   proved require @is_sound()
   claim @is_sound()
   claim @table.waiting == old @table.waiting - Int(result) and @log.free == old @log.free - 1
@@ -145,11 +145,11 @@ pub fn Area.save_waiting(edit self, place: u16) -> Bool {
   claim if old @log.spare is not :filling(_) { @log.spare == old @log.spare }
   claim @table.all() == (old self).table.all()
   claim every other: u16 {
-    not @table.backlog().has(other) or (old self).table.backlog().has(other)
+    not @table.waiting_places().has(other) or (old self).table.waiting_places().has(other)
   }
 
   if not @save(place, @table.all()[place]) { return false }
-  @table.dequeue(place)
+  @table.mark_saved(place)
   true
 }
 
@@ -157,7 +157,7 @@ pub fn Area.save_waiting(edit self, place: u16) -> Bool {
 pub fn Area.save_directly(edit self, place: u16, record: Record) -> Bool {
   require @log.free > 0
   proved require @table.is_place_of(place, record.code) and place <= @table.first_unsaved
-  proved require @is_sound() and not @table.backlog().has(place)
+  proved require @is_sound() and not @table.waiting_places().has(place)
   proved require place == @table.size or record.count >= @table.all()[place].count
   claim @is_sound()
   claim @table.waiting == old @table.waiting and @log.free == old @log.free - 1
@@ -193,7 +193,7 @@ pub fn Area.move_now(edit self) -> Bool {
   claim @log.is_idle()
 
   if not @log.move_now(@table.all()) { return false }
-  @table.dequeue_all()
+  @table.mark_all_saved()
   true
 }
 

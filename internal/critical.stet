@@ -47,14 +47,14 @@ pub fn needs_flush(area: Area) -> Bool { not has_erased_space(area) or area.log.
 fn wants_erase(area: Area) -> Bool { area.log.spare is :unerased(_) }
 
 // The limit tightens as soon as an erase is wanted, so that the backlog shrinks until it can begin.
-pub fn backlog_limit(area: Area, budget: Budget) -> Size {
+pub fn waiting_limit(area: Area, budget: Budget) -> Size {
   budget.records(is_erasing: wants_erase(area) or area.log.is_erasing())
 }
 
 // How many more waiting records the capacitor has time for. It's negative while the backlog is too
 // large for the erase.
 fn budget_left(area: Area, budget: Budget) -> Int {
-  backlog_limit(area, budget) - area.table.waiting
+  waiting_limit(area, budget) - area.table.waiting
 }
 
 // Returns the record to write when the fault at `place` finds the backlog full. It's that fault's
@@ -86,11 +86,11 @@ pub fn report(edit area: Area, budget: Budget, code: u32, snapshot: Snapshot, no
       (old area).table.all()
     }
 
-  // A record is accepted only if it's in the backlog, which is covered, or has just been saved.
+  // A record is accepted only if it's waiting, and so is covered, or has just been saved.
   claim if succeeds {
     not is_stranded(area)
       and (old area).table.place_for(code) is some(at)
-      and (area.table.is_queued(at) or last Area.save(place: at) returned true)
+      and (area.table.is_waiting(at) or last Area.save(place: at) returned true)
   }
 
   // It's refused only for a full table, a lack of erased space or a failed write.
@@ -104,7 +104,7 @@ pub fn report(edit area: Area, budget: Budget, code: u32, snapshot: Snapshot, no
   claim if fails :no_erased_space { not has_erased_space(old area) }
 
   place = area.table.place_for(code) else fail Refusal.table_full
-  if area.table.is_queued(place) and not is_stranded(area) {
+  if area.table.is_waiting(place) and not is_stranded(area) {
     return area.table.repeat(place, snapshot)
   }
 
@@ -116,7 +116,7 @@ pub fn report(edit area: Area, budget: Budget, code: u32, snapshot: Snapshot, no
   if budget_left(area, budget) <= 0 and area.log.is_erasing() { area.log.poll_erase() }
 
   record = area.table.after_report(place, code, snapshot)
-  if budget_left(area, budget) > 0 { return area.table.enqueue(place, record, now) }
+  if budget_left(area, budget) > 0 { return area.table.store_waiting(place, record, now) }
 
   area.log.pause_erase()
   if not admit_by_writing(edit area, place, record, now) { fail Refusal.write_failed }
@@ -136,7 +136,8 @@ pub fn report(edit area: Area, budget: Budget, code: u32, snapshot: Snapshot, no
 // Takes a record without letting the backlog grow. Returns false if the write fails.
 fn admit_by_writing(edit area: Area, place: u16, record: Record, now: Size) -> Bool {
   proved require area.is_sound() and area.log.free > 0
-  proved require area.table.is_place_of(place, record.code) and not area.table.backlog().has(place)
+  proved require area.table.is_place_of(place, record.code)
+    and not area.table.waiting_places().has(place)
   proved require place == area.table.size or record.count >= area.table.all()[place].count
   claim area.is_sound()
   claim area.table.waiting == old area.table.waiting and area.log.free == old area.log.free - 1
@@ -147,7 +148,7 @@ fn admit_by_writing(edit area: Area, place: u16, record: Record, now: Size) -> B
     == if result { (old area).table.all_with(place, record) } else { (old area).table.all() }
 
   claim if result {
-    area.table.is_queued(place) or last Area.save(place: place) returned true
+    area.table.is_waiting(place) or last Area.save(place: place) returned true
   } else {
     Log.append returned false
   }
@@ -156,7 +157,7 @@ fn admit_by_writing(edit area: Area, place: u16, record: Record, now: Size) -> B
   if written == place { return area.save_directly(place, record) }
 
   if not area.save_waiting(written) { return false }
-  area.table.enqueue(place, record, now)
+  area.table.store_waiting(place, record, now)
   true
 }
 
@@ -173,7 +174,7 @@ pub fn tick(edit area: Area, budget: Budget, now: Size) {
   spec is_short = old area.log.free <= space.for_every_code(old area)
   claim if not (old area).log.is_busy() and (old area).is_due(now) {
     old area.log.free <= old area.table.waiting
-      or Area.save_oldest called
+      or Area.save_longest_waiting called
       or (is_short and area.log.spare is :filling(_))
   }
 
@@ -218,7 +219,7 @@ pub fn flush(edit area: Area, budget: Budget) {
   }
 
   // No waiting record is left until after an erase.
-  claim before Area.save_oldest(_) {
+  claim before Area.save_longest_waiting(_) {
     Flash.start_erase never called and Flash.poll_erase never called
   }
 
@@ -241,7 +242,7 @@ pub fn drain(edit area: Area) {
   while area.table.waiting > 0 and has_slot_to_spare(area) {
     invariant keeps_its_slots(old area, area) and area.log.spare is not :filling(_)
 
-    _ = area.save_oldest()
+    _ = area.save_longest_waiting()
   }
 }
 
@@ -278,5 +279,5 @@ fn save_if_slot_to_spare(edit area: Area) {
   claim area.table.waiting <= old area.table.waiting
   claim keeps_its_slots(old area, area) and area.log.wasted.slots >= old area.log.wasted.slots
 
-  if has_slot_to_spare(area) { _ = area.save_oldest() }
+  if has_slot_to_spare(area) { _ = area.save_longest_waiting() }
 }

@@ -35,7 +35,7 @@ fn report_all(edit area: Area, codes: [u32], limits: Budget = stated) {
 
 // Returns one of the first `codes` faults that isn't waiting, so that a full backlog has to write.
 fn not_waiting(area: Area, codes: Int) -> u32 {
-  code = List.filled_by(codes, n => n).find_where(n => not area.table.is_queued(u16(n)))
+  code = List.filled_by(codes, n => n).find_where(n => not area.table.is_waiting(u16(n)))
   u32(code else panic("they're all waiting"))
 }
 

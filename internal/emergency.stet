@@ -1,7 +1,7 @@
 // The plan for the capacitor's last milliseconds, and carrying it out.
 //
 // There's nothing to search or sort when the supply fails. The plan is the front of each priority's
-// queue, which is kept up to date as records are reported and saved.
+// backlog, which is kept up to date as records are reported and saved.
 
 import ../flash { Flash }
 import ./area { Area, are_apart, are_sound }
@@ -130,7 +130,7 @@ pub spec fn are_rest_of(areas: ByPriority<Area>, before: ByPriority<Area>, saved
     and areas.info.table.is_rest_of(before.info.table, saved.info)
 }
 
-// Whether the area's `count` oldest waiting records have each been appended to its own log.
+// Whether the `count` records that have waited longest have each been appended to the area's log.
 pub spec fn has_saved_front(area: Area, count: Int) -> Bool {
   count <= area.table.waiting and every at in 0..count {
     any Log.append(log, slot) returned is_saved {
@@ -179,20 +179,20 @@ fn save(edit area: Area, planned: u16, edit writes_left: u32) -> u16 {
     }
 
     writes_left -= 1
-    if append_oldest(edit area) { saved += 1 }
+    if append_longest_waiting(edit area) { saved += 1 }
   }
 
   saved
 }
 
-// Unlike `Area.save_oldest`, it spends no write on a move that will never be finished.
-fn append_oldest(edit area: Area) -> Bool {
+// Unlike `Area.save_longest_waiting`, it spends no write on a move that will never be finished.
+fn append_longest_waiting(edit area: Area) -> Bool {
   proved require area.table.waiting > 0 and area.log.free > 0 and area.is_accounted_for()
   claim area.is_accounted_for()
 
-  place = area.table.oldest()
+  place = area.table.longest_waiting()
   if not area.log.append(:record(area.table.all()[place])) { return false }
-  area.table.dequeue(place)
+  area.table.mark_saved(place)
   true
 }
 

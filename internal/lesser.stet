@@ -41,10 +41,10 @@ pub fn report(edit area: Area, code: u32, snapshot: Snapshot, now: Size) -> Bool
     }
 
   place = area.table.place_for(code) else return false
-  if area.table.is_queued(place) {
+  if area.table.is_waiting(place) {
     area.table.repeat(place, snapshot)
   } else {
-    area.table.enqueue(place, area.table.after_report(place, code, snapshot), now)
+    area.table.store_waiting(place, area.table.after_report(place, code, snapshot), now)
   }
 
   true
@@ -57,7 +57,7 @@ pub fn tick(edit area: Area, now: Size) -> Bool {
   claim if is_at_rest(old area) { is_at_rest(area) }
 
   if not (area.is_due(now) and has_erased_space(area)) { return false }
-  _ = area.save_oldest()
+  _ = area.save_longest_waiting()
   true
 }
 
@@ -74,7 +74,7 @@ pub fn flush(edit area: Area) -> Bool {
 
   claim if is_at_rest(old area) { is_at_rest(area) }
 
-  while area.table.waiting > 0 and has_erased_space(area) { _ = area.save_oldest() }
+  while area.table.waiting > 0 and has_erased_space(area) { _ = area.save_longest_waiting() }
 
   not needs_move(area) or area.move_now()
 }

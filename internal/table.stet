@@ -1,4 +1,7 @@
-// One priority's records in memory, and the queue of those that are waiting to be written.
+// One priority's records in memory.
+//
+// A record is *waiting* from a report that isn't on the flash until it's saved, and the backlog is
+// all of those together. How long it has waited has nothing to do with its `age`.
 //
 // All its memory is allocated when it's made. A record keeps its place until any is forgotten.
 
@@ -24,11 +27,11 @@ pub type Table {
   // order of their first saves, so those can't skip a place.
   pub readonly first_unsaved: u16 = 0,
   records: List<Record>,
-  is_waiting: List<Bool>,
+  waiting_flags: List<Bool>,
   since_tick: List<Int>,
   by_code: Index,
-  // The waiting records, oldest first.
-  by_age: Queue,
+  // The waiting records, in the order that they began to wait.
+  by_wait: Queue,
   // A direct write saves a report without letting it wait. Each place notes how many there had been
   // after its own last one and, if it's waiting, at its latest report.
   direct_writes: Int = 0,
@@ -39,21 +42,21 @@ pub type Table {
 }
   claim @codes <= @capacity
   claim @size <= @capacity and @waiting <= @capacity and @records.size == @capacity
-  claim @is_waiting.size == @capacity and @since_tick.size == @capacity
+  claim @waiting_flags.size == @capacity and @since_tick.size == @capacity
   claim @written_at.size == @capacity and @heard_at.size == @capacity
-  claim @by_age.end == @capacity and @by_quiet.end == @capacity
+  claim @by_wait.end == @capacity and @by_quiet.end == @capacity
   claim @by_code.capacity == @capacity and @by_code.codes.size == @size and @by_code.is_of(@records)
 
   // The flags, the count and both queues agree on which records are waiting.
-  claim every place in 0..@capacity { @is_waiting[place] == @by_age.order.has(u16(place)) }
-  claim every place in 0..@capacity { @is_waiting[place] == @by_quiet.order.has(u16(place)) }
-  claim @waiting == @by_age.order.size and @waiting == @by_quiet.order.size
-  claim every place in @by_age.order { place < @size }
+  claim every place in 0..@capacity { @waiting_flags[place] == @by_wait.order.has(u16(place)) }
+  claim every place in 0..@capacity { @waiting_flags[place] == @by_quiet.order.has(u16(place)) }
+  claim @waiting == @by_wait.order.size and @waiting == @by_quiet.order.size
+  claim every place in @by_wait.order { place < @size }
 
   // The records that have never been saved are all waiting, and in the order of their places.
   claim @first_unsaved <= @size
-  claim every place in @first_unsaved..@size { @is_waiting[place] }
-  claim are_in_order_from(@first_unsaved, @by_age.order)
+  claim every place in @first_unsaved..@size { @waiting_flags[place] }
+  claim are_in_order_from(@first_unsaved, @by_wait.order)
 
 spec fn are_in_order_from(first: u16, places: [u16]) -> Bool {
   every later in 0..places.size {
@@ -61,21 +64,21 @@ spec fn are_in_order_from(first: u16, places: [u16]) -> Bool {
   }
 }
 
-// The places of the waiting records, oldest first.
-pub spec fn Table.backlog(self) -> [u16] { @by_age.order }
+// The places of the waiting records, from the one that has waited longest.
+pub spec fn Table.waiting_places(self) -> [u16] { @by_wait.order }
 
 pub spec fn Table.waiting_at(self, at: Int) -> Record {
   require 0 <= at < @waiting
 
-  @records[@backlog()[at]]
+  @records[@waiting_places()[at]]
 }
 
-// The oldest `saved` records have stopped waiting. Nothing else has changed, not even since when
-// the others have waited.
+// The `saved` records that had waited longest have stopped waiting. Nothing else has changed, not
+// even since when the others have waited.
 pub spec fn Table.is_rest_of(self, before: Table, saved: Int) -> Bool {
   0 <= saved <= before.waiting
     and @all() == before.all()
-    and @backlog() == before.backlog()[saved..]
+    and @waiting_places() == before.waiting_places()[saved..]
     and @since_tick == before.since_tick
 }
 
@@ -88,10 +91,10 @@ pub fn Table.new(codes: CodeLimit, capacity: Capacity) -> Table {
     codes,
     capacity,
     records: List.filled(capacity, blank_record),
-    is_waiting: List.filled(capacity, false),
+    waiting_flags: List.filled(capacity, false),
     since_tick: List.filled(capacity, 0),
     by_code: Index(capacity),
-    by_age: Queue(capacity),
+    by_wait: Queue(capacity),
     written_at: List.filled(capacity, 0),
     heard_at: List.filled(capacity, 0),
     by_quiet: Queue(capacity),
@@ -156,8 +159,8 @@ pub fn Table.after_report(self, place: u16, code: u32, snapshot: Snapshot) -> Re
 // Counts a waiting record's repeat in place. It's the usual case, and much faster than storing a
 // new record.
 pub fn Table.repeat(edit self, place: u16, snapshot: Snapshot) {
-  proved require @backlog().has(place)
-  claim @backlog() == (old self).backlog()
+  proved require @waiting_places().has(place)
+  claim @waiting_places() == (old self).waiting_places()
   claim @all() == with_report((old self).all(), old @records[place].code, snapshot)
 
   edit record = @records[place]
@@ -175,7 +178,7 @@ pub fn Table.repeat(edit self, place: u16, snapshot: Snapshot) {
 // Takes a record that's on the flash as it stands.
 pub fn Table.store_saved(edit self, place: u16, record: Record) {
   proved require @is_place_of(place, record.code) and place <= @first_unsaved
-  proved require not @backlog().has(place)
+  proved require not @waiting_places().has(place)
   claim @all() == (old self).all_with(place, record)
 
   if place == @size {
@@ -195,53 +198,53 @@ pub fn Table.count_direct_write(edit self, place: u16) {
   @written_at[place] = @direct_writes
 }
 
-pub fn Table.is_queued(self, place: u16) -> Bool {
+pub fn Table.is_waiting(self, place: u16) -> Bool {
   proved require place < @capacity
-  claim result == @backlog().has(place)
+  claim result == @waiting_places().has(place)
 
-  @is_waiting[place]
+  @waiting_flags[place]
 }
 
 // Takes a record that has to wait to be written.
-pub fn Table.enqueue(edit self, place: u16, record: Record, tick: Int) {
-  proved require @is_place_of(place, record.code) and not @backlog().has(place)
+pub fn Table.store_waiting(edit self, place: u16, record: Record, tick: Int) {
+  proved require @is_place_of(place, record.code) and not @waiting_places().has(place)
   claim @all() == (old self).all_with(place, record)
-  claim @waiting == old @waiting + 1 and @backlog() == (old self).backlog() + [place]
+  claim @waiting == old @waiting + 1 and @waiting_places() == (old self).waiting_places() + [place]
 
-  proof pigeonhole_in_range(@backlog() + [place], each => Int(each), 0, @capacity)
+  proof pigeonhole_in_range(@waiting_places() + [place], each => Int(each), 0, @capacity)
   if place == @size {
     @by_code.add(record.code, place, @records)
     @size += 1
   }
 
   @records[place] = record
-  @is_waiting[place] = true
+  @waiting_flags[place] = true
   @since_tick[place] = tick
-  @by_age.push(place)
+  @by_wait.push(place)
   @heard_at[place] = @direct_writes
   @by_quiet.push(place)
   @waiting += 1
 }
 
 // Returns the place of the record that has waited longest.
-pub fn Table.oldest(self) -> u16 {
+pub fn Table.longest_waiting(self) -> u16 {
   require @waiting > 0
-  claim result == @backlog()[0] and result <= @first_unsaved
+  claim result == @waiting_places()[0] and result <= @first_unsaved
 
-  @by_age.first()
+  @by_wait.first()
 }
 
 // Returns a waiting record that hasn't been reported since this place's last direct write, if any.
 //
-// The newest is tried first. If the two faults only come in bursts, they then share one spot in the
-// backlog, whereas the quietest may be due next, and would push out the one after it in turn.
+// The last to begin waiting is tried first. If the two faults only come in bursts, they then take
+// turns to wait, whereas the quietest may be due next, and would push out the one after it in turn.
 pub fn Table.quiet_since_write_of(self, place: u16) -> u16? {
   proved require place < @capacity
-  claim if result is some(other) { @backlog().has(other) }
+  claim if result is some(other) { @waiting_places().has(other) }
 
   if @waiting == 0 { return none }
 
-  for other in [@by_age.last(), @by_quiet.first()] {
+  for other in [@by_wait.last(), @by_quiet.first()] {
     if @heard_at[other] < @written_at[place] { return other }
   }
 
@@ -250,26 +253,27 @@ pub fn Table.quiet_since_write_of(self, place: u16) -> u16? {
 
 // Whether a record has been waiting since this tick, or longer.
 pub fn Table.has_waited_since(self, tick: Int) -> Bool {
-  @waiting > 0 and @since_tick[@oldest()] <= tick
+  @waiting > 0 and @since_tick[@longest_waiting()] <= tick
 }
 
 // Notes that a waiting record has been saved.
-pub fn Table.dequeue(edit self, place: u16) {
-  proved require @backlog().has(place) and place <= @first_unsaved
-  claim @waiting == old @waiting - 1 and @backlog() == all_but((old self).backlog(), place)
+pub fn Table.mark_saved(edit self, place: u16) {
+  proved require @waiting_places().has(place) and place <= @first_unsaved
+  claim @waiting == old @waiting - 1
+    and @waiting_places() == all_but((old self).waiting_places(), place)
 
-  @is_waiting[place] = false
-  @by_age.remove(place)
+  @waiting_flags[place] = false
+  @by_wait.remove(place)
   @by_quiet.remove(place)
   @waiting -= 1
   if place == @first_unsaved { @first_unsaved += 1 }
 }
 
-pub fn Table.dequeue_all(edit self) {
+pub fn Table.mark_all_saved(edit self) {
   claim @waiting == 0
 
-  @is_waiting.fill(false)
-  @by_age.clear()
+  @waiting_flags.fill(false)
+  @by_wait.clear()
   @by_quiet.clear()
   @waiting = 0
   @first_unsaved = @size
@@ -278,7 +282,7 @@ pub fn Table.dequeue_all(edit self) {
 pub fn Table.clear(edit self) {
   claim @size == 0 and @waiting == 0
 
-  @dequeue_all()
+  @mark_all_saved()
   @by_code.clear()
   @size = 0
   @first_unsaved = 0

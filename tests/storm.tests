@@ -195,7 +195,7 @@ test "a round costs one write for each fault too many, however many there are" (
   expect_wear(storm, writes_per_round: storm.excess, edit rng)
 }
 
-test "faults that have stopped give way, wherever they are in the backlog" (seed: u64) {
+test "faults that have stopped give way, however long they have been waiting" (seed: u64) {
   var rng = random.new(seed)
   room = 1 + rng.below(16)
   storm = Storm { room, excess: -rng.below(room), stopping: 1 + rng.below(16) }
