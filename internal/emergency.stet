@@ -84,7 +84,7 @@ pub fn run(edit areas: ByPriority<Area>, budget: Budget) -> Progress {
   claim has_saved_front(old areas.warning, result.saved.warning)
   claim has_saved_front(old areas.info, result.saved.info)
   claim before Log.append(_, slot) {
-    slot is :plan_note(_) | :short_note(_)
+    slot is :plan_note(_) | :short_second_note(_)
       or is_waiting_in(old areas.critical, slot)
       or is_waiting_in(old areas.warning, slot)
       or is_waiting_in(old areas.info, slot)
@@ -103,7 +103,7 @@ pub fn run(edit areas: ByPriority<Area>, budget: Budget) -> Progress {
 
   // Another try at this note would hold up the critical records.
   has_first_note = has_slot_to_spare(areas.critical)
-    and areas.critical.log.append(full_note(areas, progress, :begun))
+    and areas.critical.log.append(full_note(areas, progress, :first_note))
   writes_left -= 1
 
   // If a write fails, a critical record gets another try, at the cost of all that comes after it.
@@ -214,9 +214,9 @@ fn write_second_note(
 
     // Whether a torn write is whole depends on its bits, so those leave out the lesser records.
     note = if has_first_note {
-      Slot.short_note(writes_left)
+      Slot.short_second_note(writes_left)
     } else {
-      full_note(areas, progress, :critical_saved(writes_left))
+      full_note(areas, progress, :second_note(writes_left))
     }
 
     if areas.critical.log.append(note) { return }

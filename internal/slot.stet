@@ -26,8 +26,8 @@ pub type Slot =
   | record(Record)
   | seal(Seal)
   | plan_note(PlanNote)
-  // It stands for the note before it, at the stage :critical_saved with this many writes.
-  | short_note(u32)
+  // The plan's second note, with just its number of writes. The rest is as in the first note.
+  | short_second_note(u32)
   | started
   // Each record before it in the sector is one drive older than it was.
   | drive_ended
@@ -38,7 +38,7 @@ pub data Layout { sector_size: u32, first_sector: u32, sectors: u32 }
 // The first slot of a sector, which is written once the sector has a copy of every record.
 pub data Seal { generation: u64, layout: Layout }
 
-// How an emergency plan stood before or after its critical records.
+// The plan writes its first note before the critical records, and its second after them.
 pub data PlanNote {
   waiting: Counts,
   planned: Counts,
@@ -50,11 +50,11 @@ pub data PlanNote {
 }
 
 pub type Stage =
-  | begun
+  | first_note
   // Nothing more is written to the critical log. There's time for this many lesser writes.
-  | critical_saved(u32)
+  | second_note(u32)
   // Earlier versions wrote their last note after the lesser records, with all that they'd saved.
-  | ended(Counts)
+  | old_last_note(Counts)
 
 pub fn encode(slot: Slot) -> SlotBytes {
   claim has_its_zeros(result)
@@ -83,7 +83,7 @@ pub fn encode(slot: Slot) -> SlotBytes {
       store_counts(edit bytes, 18, note.next_slots)
       bytes[25] = u8(note.is_spare_erased)
     }
-    :short_note(writes) => {
+    :short_second_note(writes) => {
       bytes[kind_at] = 'C'
       bytes.store_le32(0, writes)
     }
@@ -129,7 +129,7 @@ pub fn decode(bytes: SlotBytes) -> Slot? {
       next_slots: load_counts(bytes, 18),
       is_spare_erased: bytes[25] != 0,
     })
-    'C' => :short_note(bytes.load_le32(0))
+    'C' => :short_second_note(bytes.load_le32(0))
     'S' => :started
     'E' => :drive_ended
     else => none
@@ -138,12 +138,12 @@ pub fn decode(bytes: SlotBytes) -> Slot? {
 
 fn store_stage(edit bytes: SlotBytes, stage: Stage) {
   match stage {
-    :begun => {}
-    :critical_saved(writes) => {
+    :first_note => {}
+    :second_note(writes) => {
       bytes[12] = 1
       bytes.store_le32(14, writes)
     }
-    :ended(saved) => {
+    :old_last_note(saved) => {
       store_counts(edit bytes, 12, saved)
       bytes[24] = 1
     }
@@ -151,8 +151,8 @@ fn store_stage(edit bytes: SlotBytes, stage: Stage) {
 }
 
 fn load_stage(bytes: SlotBytes) -> Stage {
-  if bytes[24] != 0 { return :ended(load_counts(bytes, 12)) }
-  if bytes[12] != 0 { :critical_saved(bytes.load_le32(14)) } else { :begun }
+  if bytes[24] != 0 { return :old_last_note(load_counts(bytes, 12)) }
+  if bytes[12] != 0 { :second_note(bytes.load_le32(14)) } else { :first_note }
 }
 
 fn store_counts(edit bytes: SlotBytes, at: Size, counts: Counts) {

@@ -46,18 +46,18 @@ test "the formats of the other slots don't change" {
   note = PlanNote {
     waiting: Counts { critical: 1, warning: 2, info: 3 },
     planned: Counts { critical: 4, warning: 5, info: 6 },
-    stage: :ended(Counts { critical: 7, warning: 8, info: 9 }),
+    stage: :old_last_note(Counts { critical: 7, warning: 8, info: 9 }),
     next_slots: Counts { critical: 10, warning: 11, info: 12 },
     is_spare_erased: false,
   }
 
   expect codec.hex(encode(:plan_note(note)))
     == "0100020003000400050006000700080009000a000b000c00010050e8eeec24ce"
-  expect codec.hex(encode(:plan_note(PlanNote { ..note, stage: :begun })))
+  expect codec.hex(encode(:plan_note(PlanNote { ..note, stage: :first_note })))
     == "0100020003000400050006000000000000000a000b000c00000050b4dedb0ad4"
-  expect codec.hex(encode(:plan_note(PlanNote { ..note, stage: :critical_saved(0x1_0007) })))
+  expect codec.hex(encode(:plan_note(PlanNote { ..note, stage: :second_note(0x1_0007) })))
     == "0100020003000400050006000100070001000a000b000c000000504f7d1a68d0"
-  expect codec.hex(encode(:short_note(0x1_0007)))
+  expect codec.hex(encode(:short_second_note(0x1_0007)))
     == "0700010000000000000000000000000000000000000000000000433370ee05e2"
   expect codec.hex(encode(:started))
     == "00000000000000000000000000000000000000000000000000005350f7d1a4e4"

@@ -126,15 +126,15 @@ pub spec fn is_loaded(area: Area, config: Config, priority: Priority) -> Bool {
 pub fn last_note(log: Log) -> PlanNote? {
   claim result is none or log.is_sealed()
 
-  // A short note's writes, and the slot after it.
+  // A short second note's writes, and the slot after it.
   var short: (u32, u16)? = none
   for slot in reverse 1..log.end() {
     match decode(log.read(u16(slot))) {
-      some(:short_note(writes)) => short = (writes, u16(slot + 1))
+      some(:short_second_note(writes)) => short = (writes, u16(slot + 1))
       some(:plan_note(note)) => {
         some((writes, next)) = short else return note
         next_slots = Counts { ..note.next_slots, critical: next }
-        return PlanNote { ..note, stage: :critical_saved(writes), next_slots }
+        return PlanNote { ..note, stage: :second_note(writes), next_slots }
       }
       some(:started) => return none
       else => {}
@@ -152,7 +152,7 @@ pub fn last_shutdown(areas: ByPriority<Area>, note: PlanNote?) -> Shutdown {
 
   var progress = Progress { waiting: last.waiting, planned: last.planned, saved: no_counts }
   match last.stage {
-    :begun => {
+    :first_note => {
       for priority in Priority.all {
         log = areas.get(priority).log
         progress.saved.get(priority) = records_from(log, last.next_slots.get(priority)).count
@@ -160,8 +160,8 @@ pub fn last_shutdown(areas: ByPriority<Area>, note: PlanNote?) -> Shutdown {
 
       :cut_short(progress)
     }
-    :critical_saved(writes) => follow_lesser(areas, last, writes)
-    :ended(saved) => :finished(Progress { ..progress, saved })
+    :second_note(writes) => follow_lesser(areas, last, writes)
+    :old_last_note(saved) => :finished(Progress { ..progress, saved })
   }
 }
 
@@ -212,7 +212,7 @@ pub fn prepare(edit areas: ByPriority<Area>, note: PlanNote?, is_finished: Bool)
   claim is_unused(old areas) or stays_in(old areas.critical.log.layout)
 
   was_unused = is_unused(areas)
-  if note is some(last) and last.stage != :begun {
+  if note is some(last) and last.stage != :first_note {
     is_note_retired = resume_critical(edit areas.critical, last)
     if is_note_retired and is_finished {
       resume_lesser(edit areas.warning, last.next_slots.warning)
