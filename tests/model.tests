@@ -1,4 +1,4 @@
-// The end of a drive at one priority, step by step as NOTES.md words it.
+// The end of a drive at one priority, step by step as README.md words it.
 
 import faultmem { Allotment, Record }
 
